@@ -1,0 +1,21 @@
+# Notes
+
+## Open questions about the spec
+- **What holds outside the mask?** The spec gives a limit only between breakpoints. So a window that's
+  shorter than the first or longer than the last is measured, but not judged.
+- **Must a mask's limits increase too?** "Breakpoints increase strictly" is read as their observation
+  times. Limits may stay level or fall, since the standard masks have level stretches.
+- **Which window is the worst?** The one whose error is the largest multiple of its limit, which is
+  the highest above the mask on log axes. Of several such windows, it's the shortest.
+- **Who may see a capture?** The spec has no users. Here engineers sign in, and each sees their own.
+
+## Rules that must always hold
+1. The error at each window length is the largest max-minus-min spread that a direct scan of every
+   position would find.
+2. The error never decreases as the window grows.
+3. My capture fails if, and only if, some window's error exceeds the mask, whose limit is a straight
+   line on log-log axes between its breakpoints.
+4. No window stands worse against the mask than the one that's named as the worst.
+5. A mask is refused if its breakpoints don't increase strictly, or a limit isn't positive.
+6. Once my upload is accepted, it's kept and gets its verdict, even if the server crashes.
+7. Nobody else can see or change my captures.
