@@ -1,0 +1,84 @@
+// These tests run the real server on a simulated network, disk and clock.
+import multipart
+import server/access_test { Customer }
+import server/request_search
+import server/scenarios { Reply, TestClient, anonymous, as_user, day, power_loss, start, wait }
+import server/two_worlds
+
+fn with_server(scenario: fn()) { scenarios.run(main, scenario) }
+
+fn sign_up(name: Str) -> TestClient {
+  as_user(name).with_login(anonymous().post("/join", "name={name}&password={name}+password", :form))
+}
+
+fn log_in(name: Str) -> TestClient {
+  as_user(name)
+    .with_login(anonymous().post("/login", "name={name}&password={name}+password", :form))
+}
+
+fn post_form(client: TestClient, parts: [multipart.Part]) -> Reply {
+  form = multipart.encode(parts)
+  client.with_header("content-type", form.content_type)
+    .call_with_bytes("POST", "/captures", form.body)
+}
+
+fn upload(client: TestClient, samples: Str) -> Reply {
+  post_form(client, [:file("capture", "clock.txt", "text/plain", samples)])
+}
+
+test "an upload needs a member, and a form with a capture" with scenarios {
+  with_server(() => {
+    ann = sign_up("ann")
+    expect upload(ann, "0\n1\n").status() == 202
+    expect upload(anonymous(), "0\n1\n").status() == 401
+    expect post_form(ann, [:field("capture", "0\n1\n")]).status() == 400
+    expect ann.post("/captures", `{}`).status() == 415
+  })
+}
+
+test "a capture is kept as it was sent, through a power loss" with scenarios {
+  with_server(() => {
+    (ann, bo) = (sign_up("ann"), sign_up("bo"))
+    id = upload(ann, "0\r\n1.50").text_at("id")
+    power_loss()
+    start([])
+    expect ann.get("/captures/{id}/samples").body == "0\r\n1.50"
+    expect bo.get("/captures/{id}/samples").status() == 404
+  })
+}
+
+// The next three tests find each route by themselves. They can't make up a form, so this sends one.
+fn set_up_customer(name: Str) -> Customer {
+  (owner, spare) = (sign_up(name), log_in(name))
+  expect upload(owner, "# {name}'s clock\n0\n1\n").status() == 202
+  Customer { people: [owner], leavers: [(spare, spare.new_request("POST", "/logout", ""))] }
+}
+
+test "each route keeps customers apart" with scenarios {
+  set_time_limit(5m)
+  access_test.run(with_server, set_up_customer)
+}
+
+// This sends thousands of generated requests, and fails if one breaks a rule in state.stet, causes
+// a panic or gets a 500.
+test "no sequence of requests breaks a rule" (seed: request_search.Seed) with scenarios {
+  request_search.run(with_server, seed, set_up_customer)
+}
+
+// This runs in two worlds, and Ann uploads her capture in only one. Then Bo and a guest try every
+// route, and the test fails if they're sent anything different.
+test "nobody else can tell that Ann has a capture" with scenarios {
+  two_worlds.run(with_server, worlds => {
+    (ann, bo) = (set_up_customer("ann").people[0], set_up_customer("bo").people[0])
+    _ = worlds.secretly(owner: ann, outsiders: [bo, anonymous()], () => upload(ann, "0\n7\n"))
+  })
+}
+
+test "an old session needs the password to delete the account" with scenarios {
+  with_server(() => {
+    ann = sign_up("ann")
+    wait(day)
+    expect ann.delete("/me").status() == 403
+    expect ann.call("DELETE", "/me", `{"password":"ann password"}`).status() == 204
+  })
+}
