@@ -1,0 +1,10 @@
+// Phase is counted in whole femtoseconds, so that every spread and comparison is exact.
+
+// 1,000 s, which leaves an Int room for the difference of two phases.
+pub const max_phase = 1_000_000_000_000_000_000
+
+// A sample of phase error.
+pub type Phase = Int where -max_phase <= it <= max_phase
+
+// The difference between a higher phase and a lower one.
+pub type Spread = Int where 0 <= it <= 2 * max_phase
