@@ -2,19 +2,56 @@
 //
 // A window's length is counted in sampling intervals, as in ITU-T G.810. So a window of length n
 // holds n + 1 samples.
+part proofs/mtie
+
 import ./sliding { Tracker }
-import ./units { Phase, Spread }
+import ./units { Phase, Spread, max_phase }
+
+// The largest max-minus-min spread over all positions of a window.
+pub spec fn error_at(samples: [Phase], window: Int) -> Int {
+  require 0 <= window < samples.size
+  claim 0 <= result <= 2 * max_phase
+
+  widest_of(samples, window, samples.size - window)
+}
+
+// The same, over just the first few positions.
+spec fn widest_of(samples: [Phase], window: Int, positions: Int) -> Int {
+  require 0 <= window and 0 <= positions <= samples.size - window
+  decreases positions
+  claim 0 <= result <= 2 * max_phase
+
+  if positions == 0 { return 0 }
+  max(widest_of(samples, window, positions - 1), spread_at(samples, window, positions - 1))
+}
+
+spec fn spread_at(samples: [Phase], window: Int, start: Int) -> Int {
+  require 0 <= window and 0 <= start < samples.size - window
+
+  inside = samples[start..start + window + 1]
+  (inside.max() else 0) - (inside.min() else 0)
+}
 
 // The error at one window length, and the first sample of the earliest window that has it.
 pub data Measurement { error: Spread, start: Size }
 
-// The definition: try every position, and look at every sample there.
+// The plain version tries every position, and looks at every sample there.
 pub fn direct_scan(samples: [Phase], window: Size) -> Measurement {
   require window < samples.size
+  claim result.error == error_at(samples, window)
   claim result.start + window < samples.size
+  claim result.error == spread_at(samples, window, result.start)
 
   var widest = Measurement { error: 0, start: 0 }
   for start in 0..samples.size - window {
+    invariant widest.error == widest_of(samples, window, start)
+    invariant widest.start + window < samples.size
+    invariant if start == 0 {
+      widest.start == 0
+    } else {
+      widest.error == spread_at(samples, window, widest.start)
+    }
+
     inside = samples[start..start + window + 1]
     highest = inside.max() else panic("a window has a sample")
     lowest = inside.min() else panic("a window has a sample")
@@ -28,6 +65,7 @@ pub fn direct_scan(samples: [Phase], window: Size) -> Measurement {
 pub fn measure(samples: [Phase], window: Size) -> Measurement {
   require window < samples.size
   claim same as direct_scan
+  claim result.error == error_at(samples, window) and result.start + window < samples.size
 
   var highest = Tracker(samples, :highest, 0), lowest = Tracker(samples, :lowest, 0)
   for _ in 0..window {

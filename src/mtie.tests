@@ -1,5 +1,3 @@
-import ./units { max_phase }
-
 test "a window of length n holds n + 1 samples" {
   samples: List<Phase> = [0, 3, 1, -2, 2, 6]
   expect measure(samples, 0) == Measurement { error: 0, start: 0 }

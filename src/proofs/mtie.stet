@@ -1,0 +1,62 @@
+// The error at a window length is also the largest difference between two samples that are at most
+// that far apart. These lemmas show that, and what follows from it.
+part of mtie
+
+// No two samples that fit in one window differ by more than `bound`.
+spec fn bounds_pairs(samples: [Phase], window: Int, bound: Int) -> Bool {
+  every i in 0..samples.size {
+    every j in 0..samples.size {
+      if -window <= j - i <= window { samples[j] - samples[i] <= bound }
+    }
+  }
+}
+
+proof fn position_is_counted(samples: [Phase], window: Int, positions: Int, start: Int) {
+  require 0 <= window and 0 <= start < positions <= samples.size - window
+  claim spread_at(samples, window, start) <= widest_of(samples, window, positions)
+}
+
+pub proof fn pair_is_counted(samples: [Phase], window: Int, i: Int, j: Int) {
+  require 0 <= window < samples.size and 0 <= i < samples.size and 0 <= j < samples.size
+  require -window <= j - i <= window
+  claim samples[j] - samples[i] <= error_at(samples, window)
+
+  start = min(min(i, j), samples.size - window - 1)
+  inside = samples[start..start + window + 1]
+  prove inside[i - start] == samples[i] and inside[j - start] == samples[j]
+  prove samples[j] - samples[i] <= spread_at(samples, window, start)
+  position_is_counted(samples, window, samples.size - window, start)
+}
+
+proof fn error_bounds_pairs(samples: [Phase], window: Int) {
+  require 0 <= window < samples.size
+  claim bounds_pairs(samples, window, error_at(samples, window))
+
+  prove every i in 0..samples.size {
+    every j in 0..samples.size {
+      if -window <= j - i <= window { samples[j] - samples[i] <= error_at(samples, window) }
+    }
+  } by {
+    pair_is_counted(samples, window, i, j)
+  }
+}
+
+proof fn error_is_least_bound(samples: [Phase], window: Int, positions: Int, bound: Int) {
+  require 0 <= window and 0 <= positions <= samples.size - window
+  require bound >= 0 and bounds_pairs(samples, window, bound)
+  decreases positions
+  claim widest_of(samples, window, positions) <= bound
+
+  if positions > 0 {
+    error_is_least_bound(samples, window, positions - 1, bound)
+    prove spread_at(samples, window, positions - 1) <= bound
+  }
+}
+
+pub proof fn never_decreases(samples: [Phase], shorter: Int, longer: Int) {
+  require 0 <= shorter <= longer < samples.size
+  claim error_at(samples, shorter) <= error_at(samples, longer)
+
+  error_bounds_pairs(samples, longer)
+  error_is_least_bound(samples, shorter, samples.size - shorter, error_at(samples, longer))
+}
