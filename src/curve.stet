@@ -1,7 +1,9 @@
 // A capture's error at every window length.
 //
 // One pass for each of millions of lengths would take hours. But the error never decreases, so
-// where two lengths have the same error, all those between them have it too.
+// where two lengths have the same error, all those between them have it too. Where it does grow,
+// neighboring lengths are measured together, as a band.
+import ./band
 import ./mtie { Measurement, error_at }
 import ./units { Phase, Spread }
 
@@ -29,7 +31,7 @@ pub fn of(samples: [Phase]) -> List<Spread> {
 
 // Adds the errors up to the length `longest`, which has been measured already.
 fn extend(edit curve: List<Spread>, samples: [Phase], longest: Size, at_longest: Measurement) {
-  proved require 1 <= curve.size <= longest + 1 <= samples.size
+  proved require 1 <= curve.size <= longest + 1 and at_longest.start + longest < samples.size
   proved require is_start_of_curve(samples, curve)
     and at_longest.error == error_at(samples, longest)
   claim curve.size == longest + 1 and is_start_of_curve(samples, curve)
@@ -44,9 +46,43 @@ fn extend(edit curve: List<Spread>, samples: [Phase], longest: Size, at_longest:
     }
 
     curve.grow_to(longest + 1, at_longest.error)
+  } else if longest - known <= min(known, widest_band(samples.size)) {
+    add_band(edit curve, samples, longest, at_longest)
   } else {
     middle = (known + longest) / 2
     extend(edit curve, samples, middle, mtie.measure(samples, middle))
     extend(edit curve, samples, longest, at_longest)
+  }
+}
+
+// Wider bands need fewer passes, but rule out fewer samples. This was the best balance when timed.
+fn widest_band(sample_count: Size) -> Int { 8 * sample_count.isqrt() }
+
+fn add_band(edit curve: List<Spread>, samples: [Phase], longest: Size, at_longest: Measurement) {
+  proved require 1 <= curve.size <= longest < samples.size
+    and at_longest.start + longest < samples.size
+  proved require is_start_of_curve(samples, curve)
+  claim curve.size == longest + 1 and is_start_of_curve(samples, curve)
+
+  (first, width) = (curve.size, longest + 1 - curve.size)
+  (before, start) = (curve[first - 1], at_longest.start)
+
+  // The worst place for the longest window is likely to be a bad one for the others.
+  var errors = List<Spread>.filled_by(
+    width,
+    k => max(before, (samples[start + first + k] - samples[start]).abs()),
+  )
+  prove every k in 0..width { errors[k] <= error_at(samples, first + k) } by {
+    mtie.never_decreases(samples, first - 1, first + k)
+    mtie.pair_is_counted(samples, first + k, start, start + first + k)
+    mtie.pair_is_counted(samples, first + k, start + first + k, start)
+  }
+
+  band.raise(edit errors, samples, first, growth: (at_longest.error - before) / width)
+  for k, error in errors {
+    invariant curve.size == first + k and is_start_of_curve(samples, curve)
+
+    proof mtie.one_longer(samples, first + k, error)
+    curve.push(max(curve[curve.size - 1], error))
   }
 }

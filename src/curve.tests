@@ -1,4 +1,5 @@
 import random
+import ./units { max_phase }
 
 fn scanned(samples: [Phase]) -> List<Spread> {
   List.filled_by(samples.size, window => mtie.direct_scan(samples, window).error)
@@ -27,4 +28,31 @@ fn Wander.samples(self, count: Size) -> List<Phase> {
 test "every window has the direct scan's error" (wander: Wander, size: u8) {
   samples = wander.samples(Int(size) + 1)
   expect of(samples) == scanned(samples)
+}
+
+test "so it has for any samples at all" (samples: List<Phase>) {
+  few = samples.first_items(200)
+  if not few.is_empty() { expect of(few) == scanned(few) }
+}
+
+test "the steepest drift doesn't overflow" {
+  ramp = List<Phase>.filled_by(41, at => max_phase / 20 * (at - 20))
+  jump = List<Phase>.filled_by(41, at => if at == 0 {
+    max_phase
+  } else if at < 37 {
+    0
+  } else {
+    -max_phase
+  })
+
+  for samples in [ramp, jump] { expect of(samples) == scanned(samples) }
+}
+
+test "a long capture has the error that one pass finds" (wander: Wander, lengths: [u16; 8]) {
+  samples = wander.samples(3_000)
+  errors = of(samples)
+  for length in lengths {
+    window = Int(length) % samples.size
+    expect errors[window] == mtie.measure(samples, window).error
+  }
 }

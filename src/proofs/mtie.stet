@@ -60,3 +60,19 @@ pub proof fn never_decreases(samples: [Phase], shorter: Int, longer: Int) {
   error_bounds_pairs(samples, longer)
   error_is_least_bound(samples, shorter, samples.size - shorter, error_at(samples, longer))
 }
+
+// A window that's one longer gains only the pairs that are exactly its length apart.
+pub proof fn one_longer(samples: [Phase], window: Int, largest: Int) {
+  require 1 <= window < samples.size and largest <= error_at(samples, window)
+  require every at in 0..samples.size - window {
+    -largest <= samples[at + window] - samples[at] <= largest
+  }
+
+  claim error_at(samples, window) == max(error_at(samples, window - 1), largest)
+
+  bound = max(error_at(samples, window - 1), largest)
+  never_decreases(samples, window - 1, window)
+  error_bounds_pairs(samples, window - 1)
+  prove bounds_pairs(samples, window, bound)
+  error_is_least_bound(samples, window, samples.size - window, bound)
+}
