@@ -8,3 +8,7 @@ pub type Phase = Int where -max_phase <= it <= max_phase
 
 // The difference between a higher phase and a lower one.
 pub type Spread = Int where 0 <= it <= 2 * max_phase
+
+// How phases and times are written in the API. Their `units` are femtoseconds and nanoseconds.
+pub type Nanoseconds = Decimal(6)
+pub type Seconds = Decimal(9)
