@@ -12,3 +12,18 @@ pub type Spread = Int where 0 <= it <= 2 * max_phase
 // How phases and times are written in the API. Their `units` are femtoseconds and nanoseconds.
 pub type Nanoseconds = Decimal(6)
 pub type Seconds = Decimal(9)
+
+// The time from one sample to the next.
+pub type Interval = Seconds where it > 0
+
+// Whether a window of this length has an observation time that fits in Seconds, which is 292 years.
+pub fn has_tau(window: Size, interval: Interval) -> Bool {
+  window <= Int.max_value() / interval.units
+}
+
+// A window's observation time.
+pub fn tau_of(window: Size, interval: Interval) -> Seconds {
+  require has_tau(window, interval)
+
+  interval * window
+}

@@ -1,0 +1,95 @@
+// Judges a curve against a mask.
+import ./mask { Limit, Mask }
+import ./units { Interval, Spread, has_tau, tau_of }
+
+// How one window length stands against the mask.
+pub data Standing { window: Size, error: Spread, limit: Limit }
+
+pub fn Standing.exceeds(self) -> Bool { @error > @limit }
+
+// Compares the ratios of error to limit, exactly.
+fn Standing.is_worse_than(self, other: Standing) -> Bool {
+  i128(@error) * other.limit > i128(other.error) * @limit
+}
+
+// Returns the window whose error is the largest multiple of its limit, and the shortest if several
+// are. The capture fails if that one exceeds its limit. Returns none if the mask judges no window.
+pub fn worst_window(errors: [Spread], interval: Interval, mask: Mask) -> Standing? {
+  require errors.size >= 1 and has_tau(errors.size - 1, interval)
+  claim if result is some(worst) {
+    worst.window < errors.size
+      and worst.error == errors[worst.window]
+      and mask.limit_at(tau_of(worst.window, interval)) == worst.limit
+  }
+
+  claim every window in 0..errors.size {
+    if mask.limit_at(tau_of(window, interval)) is some(limit) {
+      result is some(worst) and outranks(worst, window, errors[window], limit)
+    }
+  }
+
+  // No window that's over the mask goes unnoticed.
+  claim every window in 0..errors.size {
+    if mask.limit_at(tau_of(window, interval)) is some(limit) and errors[window] > limit {
+      result is some(worst) and worst.exceeds()
+    }
+  }
+
+  var worst: Standing? = none
+  for window, error in errors {
+    invariant if worst is some(found) {
+      found.window < window
+        and found.error == errors[found.window]
+        and mask.limit_at(tau_of(found.window, interval)) == found.limit
+    }
+
+    invariant every earlier in 0..window {
+      if mask.limit_at(tau_of(earlier, interval)) is some(limit) {
+        worst is some(found) and outranks(found, earlier, errors[earlier], limit)
+      }
+    }
+
+    limit = mask.limit_at(tau_of(window, interval)) else continue
+    standing = Standing { window, error, limit }
+    if worst is some(found) {
+      if not standing.is_worse_than(found) { continue }
+      proof outranks_is_transitive(standing, found)
+    }
+
+    worst = standing
+  }
+
+  worst
+}
+
+// Whether `worst` has a larger ratio of error to limit than this window, or the same and isn't
+// longer.
+spec fn outranks(worst: Standing, window: Int, error: Int, limit: Int) -> Bool {
+  error * worst.limit < worst.error * limit
+    or (error * worst.limit == worst.error * limit and worst.window <= window)
+}
+
+proof fn outranks_is_transitive(worse: Standing, better: Standing) {
+  require worse.is_worse_than(better)
+  claim every window: Size, error: Spread, limit: Limit {
+    if outranks(better, window, error, limit) { outranks(worse, window, error, limit) }
+  }
+}
+
+// Whether the mask sets a limit for any window up to `longest`. If it doesn't, a pass would mean
+// nothing.
+pub fn judges_any(longest: Size, interval: Interval, mask: Mask) -> Bool {
+  require has_tau(longest, interval)
+  claim result
+    == any window in 0..longest + 1 { mask.limit_at(tau_of(window, interval)) is not none }
+
+  shortest = mask.first_tau().units.ceil_div(interval.units)
+  shortest <= longest and mask.limit_at(tau_of(shortest, interval)) is not none
+}
+
+// Whether the windows up to `longest` reach both ends of the mask.
+pub fn covers_mask(longest: Size, interval: Interval, mask: Mask) -> Bool {
+  require has_tau(longest, interval)
+
+  interval <= mask.first_tau() and mask.last_tau() <= tau_of(longest, interval)
+}
