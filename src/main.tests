@@ -36,6 +36,13 @@ test "an upload needs a member, and a form with a capture" with scenarios {
   })
 }
 
+test "a capture with a bad line is refused" with scenarios {
+  with_server(() => {
+    refused = upload(sign_up("ann"), "0\n1\nlost lock")
+    expect refused.status() == 400 and refused.contains("Line 3")
+  })
+}
+
 test "a capture is kept as it was sent, through a power loss" with scenarios {
   with_server(() => {
     (ann, bo) = (sign_up("ann"), sign_up("bo"))

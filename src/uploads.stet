@@ -1,5 +1,4 @@
 // Receiving a capture. Its file goes to disk as it arrives, so the form is never held in memory.
-import error
 import json { Json }
 import multipart
 import server/attachments
@@ -8,6 +7,7 @@ import server/private_rows { Private }
 import server/rules
 import server/verbs { Verbs }
 import ./access
+import ./sample_file
 import ./state { Capture, database }
 
 const max_form_bytes = 1 << 30
@@ -23,15 +23,26 @@ fn upload(caller: SignedIn<Text>, edit out: http.Stream, request: Request) {
   var form = multipart.form(request.header("content-type"), max_files: 1)
   header = form.next_file(() => out.next_chunk(request))
   if header?.field_name != "capture" {
-    fail error.bad_request("The form needs a file in the field capture.", code: "bad_capture")
+    fail sample_file.bad_capture("The form needs a file in the field capture.")
   }
 
+  var samples = sample_file.Reader()
   id = attachments.create(
     rules.caller(caller),
     caller.id,
     database.upload_folder(),
     max_form_bytes,
-    () => form.next_chunk(() => out.next_chunk(request)),
+    // A failure here, even at the file's end, leaves nothing stored.
+    () => {
+      chunk = form.next_chunk(() => out.next_chunk(request))
+      if chunk is some(bytes) {
+        samples.add(bytes, _ => {})
+      } else {
+        samples.finish(_ => {})
+      }
+
+      chunk
+    },
     database,
     (state, tx, file) => {
       id = tx.new_id()
