@@ -22,16 +22,24 @@ fn post_form(client: TestClient, parts: [multipart.Part]) -> Reply {
     .call_with_bytes("POST", "/captures", form.body)
 }
 
-fn upload(client: TestClient, samples: Str) -> Reply {
-  post_form(client, [:file("capture", "clock.txt", "text/plain", samples)])
+const usual_mask = `[{"tau_s":1,"limit_ns":10},{"tau_s":4,"limit_ns":40}]`
+
+fn capture_file(samples: Str) -> multipart.Part {
+  :file("capture", "clock.txt", "text/plain", samples)
 }
+
+fn upload(client: TestClient, samples: Str, interval: Str = "1", mask: Str = usual_mask) -> Reply {
+  post_form(client, [:field("interval_s", interval), :field("mask", mask), capture_file(samples)])
+}
+
+fn is_refused(reply: Reply, code: Str) -> Bool { reply.status() == 400 and reply.contains(code) }
 
 test "an upload needs a member, and a form with a capture" with scenarios {
   with_server(() => {
     ann = sign_up("ann")
     expect upload(ann, "0\n1\n").status() == 202
     expect upload(anonymous(), "0\n1\n").status() == 401
-    expect post_form(ann, [:field("capture", "0\n1\n")]).status() == 400
+    expect is_refused(post_form(ann, [:field("capture", "0\n1\n")]), "bad_capture")
     expect ann.post("/captures", `{}`).status() == 415
   })
 }
@@ -43,6 +51,55 @@ test "a capture with a bad line is refused" with scenarios {
   })
 }
 
+test "a bad mask is refused" with scenarios {
+  with_server(() => {
+    ann = sign_up("ann")
+    for mask in [
+      `[{"tau_s":1,"limit_ns":10},{"tau_s":1,"limit_ns":40}]`,
+      `[{"tau_s":4,"limit_ns":10},{"tau_s":1,"limit_ns":40}]`,
+      `[{"tau_s":0,"limit_ns":10},{"tau_s":4,"limit_ns":40}]`,
+      `[{"tau_s":1,"limit_ns":0},{"tau_s":4,"limit_ns":40}]`,
+      `[{"tau_s":1,"limit_ns":10},{"tau_s":4,"limit_ns":-40}]`,
+      `[{"tau_s":1,"limit_us":10}]`,
+      `[]`,
+      `G.811`,
+    ] {
+      expect is_refused(upload(ann, "0\n1\n", mask: mask), "bad_mask")
+    }
+  })
+}
+
+test "a bad interval is refused" with scenarios {
+  with_server(() => {
+    ann = sign_up("ann")
+    for interval in ["0", "-1", "1e-10", "fast", "", "9e9"] {
+      expect is_refused(upload(ann, "0\n1\n2\n", interval), "bad_interval")
+    }
+  })
+}
+
+test "a capture that the mask says nothing about is refused, and doesn't pass" with scenarios {
+  with_server(() => {
+    ann = sign_up("ann")
+    expect is_refused(upload(ann, "0\n900\n", interval: "0.5"), "outside_mask")
+    expect is_refused(upload(ann, "0\n900\n", interval: "5"), "outside_mask")
+  })
+}
+
+test "the settings come once, before the file" with scenarios {
+  with_server(() => {
+    ann = sign_up("ann")
+    interval = multipart.Part.field("interval_s", "1")
+    mask = multipart.Part.field("mask", usual_mask)
+    file = capture_file("0\n1\n")
+    expect post_form(ann, [mask, interval, file]).status() == 202
+    expect is_refused(post_form(ann, [interval, file, mask]), "bad_mask")
+    expect is_refused(post_form(ann, [mask, file]), "bad_interval")
+    expect post_form(ann, [mask, interval, file, mask]).status() == 400
+    expect post_form(ann, [mask, interval, file, file]).status() == 413
+  })
+}
+
 test "a capture is kept as it was sent, through a power loss" with scenarios {
   with_server(() => {
     (ann, bo) = (sign_up("ann"), sign_up("bo"))
@@ -50,6 +107,10 @@ test "a capture is kept as it was sent, through a power loss" with scenarios {
     power_loss()
     start([])
     expect ann.get("/captures/{id}/samples").body == "0\r\n1.50"
+    shown = ann.get("/captures/{id}")
+    expect shown.json_at("interval_s") == "1.000000000"
+    expect shown.json_at("mask.1") == `{"tau_s":4.000000000,"limit_ns":40.000000}`
+    expect bo.get("/captures/{id}").status() == 404
     expect bo.get("/captures/{id}/samples").status() == 404
   })
 }

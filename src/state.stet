@@ -4,11 +4,15 @@ import server/attachments
 import server/private_rows { Private }
 import server/saved_state { Tx }
 import server/store
+import ./mask { Mask }
+import ./units { Interval }
 
 const max_captures_per_member = 10_000
 
 pub data Capture {
   file: attachments.File,  // the samples, byte for byte as they were uploaded
+  interval: Interval,
+  mask: Mask,
   uploaded_at: Moment,
 }
 

@@ -1,8 +1,12 @@
 // These tests break each rule in `State.rules` on purpose. The routes never do, so nothing else
 // would notice if a rule were weakened or removed.
 import server/attachments { fake_file }
+import ./mask { Breakpoint }
 
-fn any_capture() -> Capture { Capture { file: fake_file(), uploaded_at: Moment.epoch() } }
+fn any_capture() -> Capture {
+  mask = Mask([Breakpoint { tau_s: 1, limit_ns: 40 }])
+  Capture { file: fake_file(), interval: 1, mask, uploaded_at: Moment.epoch() }
+}
 
 fn add_capture(edit state: State, owner: Str, number: Int) {
   state.captures.put((owner, "{number}"), Private(owner, any_capture()))

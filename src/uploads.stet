@@ -1,5 +1,6 @@
 // Receiving a capture. Its file goes to disk as it arrives, so the form is never held in memory.
-import json { Json }
+import error
+import json
 import multipart
 import server/attachments
 import server/http { Accepted, Reply, Request, SignedIn }
@@ -7,27 +8,35 @@ import server/private_rows { Private }
 import server/rules
 import server/verbs { Verbs }
 import ./access
+import ./mask { Breakpoint, Mask, Refusal }
+import ./replies
 import ./sample_file
 import ./state { Capture, database }
+import ./units { Interval, Seconds }
+import ./verdict
 
 const max_form_bytes = 1 << 30
+const max_field_bytes = 65_536  // A mask is kept in memory, and this is room for 1,000 breakpoints.
 
 pub fn add_routes(edit router: http.Router<Text>) {
   options = http.Options { max_body: max_form_bytes, stream_body: true, time_limit: 2h }
   router.with(options, group => group.write_stream("POST /captures", upload))
 }
 
-data Uploaded is Json { id: Text }
-
 fn upload(caller: SignedIn<Text>, edit out: http.Stream, request: Request) {
   var form = multipart.form(request.header("content-type"), max_files: 1)
+  form.max_total_field_bytes = max_field_bytes
   header = form.next_file(() => out.next_chunk(request))
   if header?.field_name != "capture" {
     fail sample_file.bad_capture("The form needs a file in the field capture.")
   }
 
+  // These come first, so that a bad mask is refused without waiting for a large file.
+  interval = read_interval(form.field_so_far("interval_s"))
+  mask = read_mask(form.field_so_far("mask"))
+
   var samples = sample_file.Reader()
-  id = attachments.create(
+  reply = attachments.create(
     rules.caller(caller),
     caller.id,
     database.upload_folder(),
@@ -39,6 +48,7 @@ fn upload(caller: SignedIn<Text>, edit out: http.Stream, request: Request) {
         samples.add(bytes, _ => {})
       } else {
         samples.finish(_ => {})
+        require_judgeable(samples.count - 1, interval, mask)
       }
 
       chunk
@@ -46,11 +56,58 @@ fn upload(caller: SignedIn<Text>, edit out: http.Stream, request: Request) {
     database,
     (state, tx, file) => {
       id = tx.new_id()
-      capture = Capture { file, uploaded_at: tx.now }
+      capture = Capture { file, interval, mask, uploaded_at: tx.now }
       state.captures.insert(access.writer_for(tx).key(id), Private(tx.user_id, capture))
-      id
+      replies.capture(id, capture)
     },
   )
 
-  out.send(Accepted(Uploaded { id }).respond())
+  out.send(Accepted(reply).respond())
+}
+
+fn read_interval(field: Str?) -> Interval {
+  text = field else fail bad_interval("The form needs the field interval_s, before its file.")
+  if Seconds.read(text.trim()) is some(seconds) and seconds > 0 { return seconds }
+  fail bad_interval("interval_s must be a positive number with at most 9 decimal places.")
+}
+
+fn read_mask(field: Str?) -> Mask {
+  text = field else fail bad_mask("The form needs the field mask, before its file.")
+  breakpoints = json.decode_strict<List<Breakpoint>>(text) catch _ {
+    fail bad_mask(
+      "mask must be a JSON list of breakpoints, each with the numbers tau_s (up to 9 decimal places) and limit_ns (up to 6)."
+    )
+  }
+
+  Mask(breakpoints) catch refusal { fail bad_mask(explain(refusal)) }
+}
+
+fn explain(refusal: Refusal) -> error.Sentence {
+  match refusal {
+    :empty => "The mask has no breakpoints."
+    :tau_not_positive => "Each tau_s must be positive."
+    :tau_not_increasing => "Each tau_s must be greater than the one before it."
+    :limit_not_positive => "Each limit_ns must be positive."
+  }
+}
+
+fn require_judgeable(longest_window: Size, interval: Interval, mask: Mask) {
+  if not units.has_tau(longest_window, interval) {
+    fail bad_interval("At this interval, the capture would last over 292 years.")
+  }
+
+  if not verdict.judges_any(longest_window, interval, mask) {
+    fail error.bad_request(
+      "None of the capture's windows is within the mask.",
+      code: "outside_mask",
+    )
+  }
+}
+
+fn bad_interval(take reason: error.Sentence) -> error.Error {
+  error.bad_request(reason, code: "bad_interval")
+}
+
+fn bad_mask(take reason: error.Sentence) -> error.Error {
+  error.bad_request(reason, code: "bad_mask")
 }
