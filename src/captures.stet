@@ -1,14 +1,35 @@
 // The routes for a member's stored captures.
+import json { Json }
 import server/attachments
-import server/http { Request, SignedIn }
+import server/http { Request, Response, SignedIn }
 import server/verbs { Verbs }
 import ./access
 import ./replies { CaptureReply }
 import ./state { Capture, database }
 
 pub fn add_routes(edit router: http.Router<Text>) {
+  router.read("GET /captures", list)
   router.read("GET /captures/:id", show)
+  router.write("DELETE /captures/:id", delete)
   router.stream("GET /captures/:id/samples", download_samples)
+}
+
+type PageSize = Int where 1 <= it <= 200
+data WantedPage is http.Query { from: Text = "", limit: PageSize = 50 }
+
+data Page { captures: List<CaptureReply>, next: Text? }
+Page is Json { writes_null = true }
+
+fn list(caller: SignedIn<Text>, request: Request, wanted: WantedPage) -> Page {
+  database.read(request, state => {
+    viewer = access.viewer_for(caller)
+    newest_first = state.captures.all().under(viewer.customer()).reversed()
+    page = newest_first.page(wanted.from, wanted.limit, ((_, id), stored) => {
+      replies.capture(id, try access.read_capture(viewer, stored))
+    })
+
+    Page { captures: page.items, next: page.next }
+  })
 }
 
 fn find(caller: SignedIn<Text>, request: Request, id: Str) -> Capture {
@@ -17,6 +38,15 @@ fn find(caller: SignedIn<Text>, request: Request, id: Str) -> Capture {
 
 fn show(caller: SignedIn<Text>, request: Request, id: Str) -> CaptureReply {
   replies.capture(id, find(caller, request, id))
+}
+
+fn delete(caller: SignedIn<Text>, request: Request, id: Str) -> Response {
+  database.write(request, caller, (state, tx) => {
+    viewer = access.writer_for(tx)
+    _ = access.capture(state, viewer, id)  // This fails unless the viewer has such a capture.
+    state.captures.remove(viewer.key(id))
+    http.empty(204)
+  })
 }
 
 fn download_samples(caller: SignedIn<Text>, edit out: http.Stream, id: Str, request: Request) {

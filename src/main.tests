@@ -1,5 +1,6 @@
 // These tests run the real server on a simulated network, disk and clock.
 import multipart
+import tasks
 import server/access_test { Customer }
 import server/request_search
 import server/scenarios { Reply, TestClient, anonymous, as_user, day, power_loss, start, wait }
@@ -112,6 +113,31 @@ test "a capture is kept as it was sent, through a power loss" with scenarios {
     expect shown.json_at("mask.1") == `{"tau_s":4.000000000,"limit_ns":40.000000}`
     expect bo.get("/captures/{id}").status() == 404
     expect bo.get("/captures/{id}/samples").status() == 404
+  })
+}
+
+test "captures are listed newest first, a page at a time" with scenarios {
+  with_server(() => {
+    ann = sign_up("ann")
+    ids = [1, 2, 3].map(phase => upload(ann, "0\n{phase}").text_at("id"))
+    expect is_refused(upload(ann, "0\n"), "bad_capture")
+
+    first = ann.get("/captures?limit=2")
+    expect [first.text_at("captures.0.id"), first.text_at("captures.1.id")] == [ids[2], ids[1]]
+    last = ann.get("/captures?from={first.text_at("next")}")
+    expect last.int_at("captures.size") == 1 and last.text_at("captures.0.id") == ids[0]
+    expect last.json_at("next") == "null"
+  })
+}
+
+test "when two requests delete the same capture, only one succeeds" with scenarios {
+  with_server(() => {
+    ann = sign_up("ann")
+    id = upload(ann, "0\n1\n").text_at("id")
+    statuses =
+      simulate(only: [], () => tasks.map_index(2, _ => ann.delete("/captures/{id}").status()))
+    expect statuses.has(204) and statuses.has(404)
+    expect ann.get("/captures/{id}/samples").status() == 404
   })
 }
 
