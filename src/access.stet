@@ -6,7 +6,7 @@
 import error
 import server/http
 import server/private_rows { Private, Reader }
-import server/saved_state { Tx }
+import server/saved_state { Operator, Tx }
 import ./state { Capture, State }
 
 // Who is asking. The field is private, so that handlers can't test a role or read a row themselves.
@@ -26,6 +26,13 @@ pub fn writer_for(tx: Tx) -> Viewer {
   Viewer { reader: private_rows.read_as(tx.user_id) }
 }
 
+// For a background check of a member's capture. No handler has an Operator, so none can call this.
+pub fn viewer_as(_operator: Operator, member_id: Str) -> Viewer {
+  claim result.reader.owner == member_id
+
+  Viewer { reader: private_rows.read_as(member_id) }
+}
+
 // The customer whose rows the viewer works with, which here is one member. To list them, use
 // `all().under(viewer.customer())`.
 pub fn Viewer.customer(self) -> Str { @reader.owner }
@@ -40,8 +47,11 @@ pub fn read_capture(viewer: Viewer, stored: Private<Capture>) -> Capture? {
   stored.read(viewer.reader)
 }
 
+pub fn find_capture(state: State, viewer: Viewer, id: Str) -> Capture? {
+  read_capture(viewer, try state.captures.get(viewer.key(id)))
+}
+
 // Someone else's capture gets 404, as if it didn't exist.
 pub fn capture(state: State, viewer: Viewer, id: Str) -> Capture {
-  stored = error.found(state.captures.get(viewer.key(id)))
-  error.found(read_capture(viewer, stored))
+  error.found(find_capture(state, viewer, id))
 }

@@ -14,24 +14,31 @@ import server/saved_state
 import ./access
 import ./accounts
 import ./captures
+import ./checks
 import ./uploads
 import ./state { database }
 
-// A saved capture can only be read for its owner, once they've signed in or in a change that's made
-// for them. That takes this claim and the three in src/access.stet.
+// A saved capture can only be read for its owner: once they've signed in, in a change that's made
+// for them, or in a background check. That takes this claim and those in src/access.stet.
 // - It trusts sign-in, and doesn't cover another program that opens the same data.
 // - It doesn't follow a capture's data once that's been read. Nor does it hide keys, counts or
 //   what's in an index, and `==` can confirm an exact guess.
-claim never uses private_rows.read_as except [access.viewer_for, access.writer_for]
+claim never uses private_rows.read_as except [
+  access.viewer_for,
+  access.writer_for,
+  access.viewer_as,
+]
 
+// uploads.stet has the quota, since the library's could refuse the curve of an accepted capture.
 const store_options = saved_state.Options {
-  files: attachments.Options { max_bytes_per_owner: 32 << 30 },
+  files: attachments.Options { max_bytes_per_owner: system.no_limit },
 }
 
 fn add_routes(edit router: http.Router<Text>) {
   accounts.add_routes(edit router)
   uploads.add_routes(edit router)
   captures.add_routes(edit router)
+  checks.add_workers(edit router)
   router.health("/healthz", () => true)
 }
 

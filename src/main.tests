@@ -3,7 +3,9 @@ import multipart
 import tasks
 import server/access_test { Customer }
 import server/request_search
-import server/scenarios { Reply, TestClient, anonymous, as_user, day, power_loss, start, wait }
+import server/scenarios {
+  Reply, TestClient, anonymous, as_user, becomes_true, day, power_loss, start, wait,
+}
 import server/two_worlds
 
 fn with_server(scenario: fn()) { scenarios.run(main, scenario) }
@@ -18,7 +20,7 @@ fn log_in(name: Str) -> TestClient {
 }
 
 fn post_form(client: TestClient, parts: [multipart.Part]) -> Reply {
-  form = multipart.encode(parts)
+  form = multipart.encode(parts) catch _ { panic("the test's form has a bad name") }
   client.with_header("content-type", form.content_type)
     .call_with_bytes("POST", "/captures", form.body)
 }
@@ -33,6 +35,12 @@ fn upload(client: TestClient, samples: Str, interval: Str = "1", mask: Str = usu
   post_form(client, [:field("interval_s", interval), :field("mask", mask), capture_file(samples)])
 }
 
+// Waits for a capture's check, and returns what's then shown.
+fn checked(client: TestClient, id: Str) -> Reply {
+  expect becomes_true(10m, () => client.get("/captures/{id}").text_at("status") != "pending")
+  client.get("/captures/{id}")
+}
+
 fn is_refused(reply: Reply, code: Str) -> Bool { reply.status() == 400 and reply.contains(code) }
 
 test "an upload needs a member, and a form with a capture" with scenarios {
@@ -42,6 +50,62 @@ test "an upload needs a member, and a form with a capture" with scenarios {
     expect upload(anonymous(), "0\n1\n").status() == 401
     expect is_refused(post_form(ann, [:field("capture", "0\n1\n")]), "bad_capture")
     expect ann.post("/captures", `{}`).status() == 415
+  })
+}
+
+test "a capture that's over the mask fails, and its worst window is named" with scenarios {
+  with_server(() => {
+    ann = sign_up("ann")
+    accepted = upload(ann, "0\n1\n2\n-3\n-9\n-19.5\n-18\n", interval: "0.5")
+    expect accepted.text_at("status") == "pending"
+
+    shown = checked(ann, accepted.text_at("id"))
+    expect shown.text_at("status") == "failed"
+    expect shown.int_at("result.samples") == 7 and shown.json_at("result.covers_mask") == "false"
+    expect shown.json_at("result.worst")
+      == `{"window":2,"tau_s":1.000000000,"mtie_ns":16.500000,"limit_ns":10.000000,"starts_at_s":1.500000000}`
+  })
+}
+
+test "a capture that lies exactly on the mask passes" with scenarios {
+  with_server(() => {
+    ann = sign_up("ann")
+    shown = checked(ann, upload(ann, "0\n10\n20\n30\n40\n").text_at("id"))
+    expect shown.text_at("status") == "passed" and shown.json_at("result.covers_mask") == "true"
+  })
+}
+
+// This runs many times, with a crash, a power loss, a full disk or a failed sync at each write in
+// turn.
+test "whatever fails, each accepted capture is kept and gets its own verdict" with scenarios {
+  with_server(() => {
+    ann = sign_up("ann")
+    cases = [("0\n9\n", "passed"), ("0\n11\n", "failed")]
+    replies = simulate(() => {
+      sent = tasks.map(cases, ((samples, _)) => upload(ann, samples))
+      wait(1s)  // The checks run in this time.
+      sent
+    })
+
+    for i, (samples, status) in cases {
+      if replies[i].end is not :status(202) { continue }
+      id = replies[i].text_at("id")
+      expect checked(ann, id).text_at("status") == status
+      expect ann.get("/captures/{id}/samples").body == samples
+    }
+  })
+}
+
+test "a capture that's deleted before or during its check doesn't come back" with scenarios {
+  with_server(() => {
+    ann = sign_up("ann")
+    simulate(only: [], () => {
+      id = upload(ann, "0\n1\n").text_at("id")
+      expect ann.delete("/captures/{id}").status() == 204
+      wait(5s)
+    })
+
+    expect ann.get("/captures").int_at("captures.size") == 0
   })
 }
 
@@ -144,7 +208,7 @@ test "when two requests delete the same capture, only one succeeds" with scenari
 // The next three tests find each route by themselves. They can't make up a form, so this sends one.
 fn set_up_customer(name: Str) -> Customer {
   (owner, spare) = (sign_up(name), log_in(name))
-  expect upload(owner, "# {name}'s clock\n0\n1\n").status() == 202
+  _ = checked(owner, upload(owner, "# {name}'s clock\n0\n1\n").text_at("id"))
   Customer { people: [owner], leavers: [(spare, spare.new_request("POST", "/logout", ""))] }
 }
 

@@ -2,21 +2,58 @@
 // isn't sent by accident.
 import json { Json }
 import ./mask { Breakpoint }
-import ./state { Capture }
-import ./units { Seconds }
+import ./state { Capture, Findings }
+import ./units { Nanoseconds, Seconds, tau_of }
+import ./verdict
+
+pub type Status = pending | passed | failed
 
 pub data CaptureReply is Json {
   id: Text,
+  status: Status,
   uploaded_at: Moment,
   interval_s: Seconds,
   mask: List<Breakpoint>,
+  result: ResultReply?,
+}
+
+pub data ResultReply { samples: Int, covers_mask: Bool, worst: WorstReply }
+
+pub data WorstReply {
+  window: Int,
+  tau_s: Seconds,
+  mtie_ns: Nanoseconds,
+  limit_ns: Nanoseconds,
+  starts_at_s: Seconds,
 }
 
 pub fn capture(id: Str, stored: Capture) -> CaptureReply {
+  claim (result.status is :pending) == (stored.findings is none)
+  claim (result.status is :failed) == (stored.findings is some(found) and found.worst.exceeds())
+
   CaptureReply {
     id,
+    status: match stored.findings {
+      none => :pending
+      some(findings) => if findings.worst.exceeds() { :failed } else { :passed }
+    },
     uploaded_at: stored.uploaded_at,
     interval_s: stored.interval,
     mask: stored.mask.breakpoints,
+    result: stored.findings.map(findings => result_of(stored, findings)),
+  }
+}
+
+fn result_of(stored: Capture, findings: Findings) -> ResultReply {
+  ResultReply {
+    samples: findings.sample_count,
+    covers_mask: verdict.covers_mask(findings.sample_count - 1, stored.interval, stored.mask),
+    worst: WorstReply {
+      window: findings.worst.window,
+      tau_s: tau_of(findings.worst.window, stored.interval),
+      mtie_ns: Nanoseconds.units(findings.worst.error),
+      limit_ns: Nanoseconds.units(findings.worst.limit),
+      starts_at_s: tau_of(findings.worst_start, stored.interval),
+    },
   }
 }

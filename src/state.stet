@@ -6,6 +6,7 @@ import server/saved_state { Tx }
 import server/store
 import ./mask { Mask }
 import ./units { Interval }
+import ./verdict { Standing }
 
 const max_captures_per_member = 10_000
 
@@ -14,6 +15,14 @@ pub data Capture {
   interval: Interval,
   mask: Mask,
   uploaded_at: Moment,
+  findings: Findings? = none,  // none until it has been checked
+}
+
+pub data Findings {
+  curve: attachments.File,  // in curve_file.stet's format
+  sample_count: Size,
+  worst: Standing,
+  worst_start: Size,  // the sample where the worst window begins
 }
 
 // A capture's key is its owner and its id. Only access.stet can look inside a row.
@@ -31,6 +40,7 @@ pub fn State.remove_member(edit self, edit tx: Tx, _member_id: Str) {
 pub State is saved_state.Stored {
   keeps_members = true
   keeps_files = true
+  keeps_jobs = true
 
   // This runs after every change, whichever route or job made it. If a rule is broken, nothing is
   // saved.

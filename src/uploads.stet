@@ -8,6 +8,7 @@ import server/private_rows { Private }
 import server/rules
 import server/verbs { Verbs }
 import ./access
+import ./checks
 import ./mask { Breakpoint, Mask, Refusal }
 import ./replies
 import ./sample_file
@@ -15,6 +16,7 @@ import ./state { Capture, database }
 import ./units { Interval, Seconds }
 import ./verdict
 
+const max_bytes_per_member = 32 << 30
 const max_form_bytes = 1 << 30
 const max_field_bytes = 65_536  // A mask is kept in memory, and this is room for 1,000 breakpoints.
 
@@ -55,9 +57,11 @@ fn upload(caller: SignedIn<Text>, edit out: http.Stream, request: Request) {
     },
     database,
     (state, tx, file) => {
+      require_room(tx.files.bytes_used_by(tx.user_id), file.blob.size)
       id = tx.new_id()
       capture = Capture { file, interval, mask, uploaded_at: tx.now }
       state.captures.insert(access.writer_for(tx).key(id), Private(tx.user_id, capture))
+      checks.schedule(edit tx, id)
       replies.capture(id, capture)
     },
   )
@@ -101,6 +105,12 @@ fn require_judgeable(longest_window: Size, interval: Interval, mask: Mask) {
       "None of the capture's windows is within the mask.",
       code: "outside_mask",
     )
+  }
+}
+
+fn require_room(used_bytes: Size, more_bytes: Size) {
+  if used_bytes + more_bytes > max_bytes_per_member {
+    fail error.new(403, "Your captures take too much space. Delete some first.", code: "over_quota")
   }
 }
 
