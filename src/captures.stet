@@ -1,9 +1,12 @@
 // The routes for a member's stored captures.
+import error
 import json { Json }
 import server/attachments
+import server/blobs
 import server/http { Request, Response, SignedIn }
 import server/verbs { Verbs }
 import ./access
+import ./curve_file { bytes_per_window }
 import ./replies { CaptureReply }
 import ./state { Capture, database }
 
@@ -12,6 +15,7 @@ pub fn add_routes(edit router: http.Router<Text>) {
   router.read("GET /captures/:id", show)
   router.write("DELETE /captures/:id", delete)
   router.stream("GET /captures/:id/samples", download_samples)
+  router.stream("GET /captures/:id/curve", download_curve)
 }
 
 type PageSize = Int where 1 <= it <= 200
@@ -52,4 +56,40 @@ fn delete(caller: SignedIn<Text>, request: Request, id: Str) -> Response {
 fn download_samples(caller: SignedIn<Text>, edit out: http.Stream, id: Str, request: Request) {
   file = find(caller, request, id).file
   attachments.send(request, database.upload_folder(), file, "text/plain", "samples.txt", edit out)
+}
+
+type Window = Int where it >= 1
+
+// The shortest and the longest window to send.
+data WantedWindows is http.Query { from: Window = 1, to: Window? }
+
+fn download_curve(
+  caller: SignedIn<Text>,
+  edit out: http.Stream,
+  id: Str,
+  request: Request,
+  wanted: WantedWindows,
+) {
+  capture = find(caller, request, id)
+  findings = capture.findings
+    else fail error.conflict("The capture hasn't been checked yet.", code: "pending")
+  longest = findings.sample_count - 1
+  last = min(wanted.to else longest, longest)
+
+  out.send_with(http.user_file_download("text/csv", "curve.csv", []), body => {
+    body.add(replies.curve_heading)
+    if wanted.from > last { return }
+
+    var reader = curve_file.Reader(), window = Size(wanted.from)
+    (start, end) = (wanted.from * bytes_per_window, (last + 1) * bytes_per_window)
+    blobs.read(database.upload_folder(), findings.curve.blob, start, end, chunk => {
+      var rows = ""
+      reader.add(chunk, mtie => {
+        replies.add_curve_row(edit rows, capture, window, mtie)
+        window += 1
+      })
+
+      body.add(rows)
+    })
+  })
 }

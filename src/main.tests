@@ -4,7 +4,7 @@ import tasks
 import server/access_test { Customer }
 import server/request_search
 import server/scenarios {
-  Reply, TestClient, anonymous, as_user, becomes_true, day, power_loss, start, wait,
+  Reply, TestClient, anonymous, as_user, becomes_true, day, power_loss, set_disk_fault, start, wait,
 }
 import server/two_worlds
 
@@ -75,6 +75,40 @@ test "a capture that lies exactly on the mask passes" with scenarios {
   })
 }
 
+test "the curve has every window, or those that are asked for" with scenarios {
+  with_server(() => {
+    ann = sign_up("ann")
+    id = upload(ann, "0\n1\n3\n6\n7.25\n", interval: "0.5").text_at("id")
+    _ = checked(ann, id)
+    power_loss()
+    start([])
+
+    lines = [
+      "window,tau_s,mtie_ns,limit_ns",
+      "1,0.500000000,3.000000,",
+      "2,1.000000000,5.000000,10.000000",
+      "3,1.500000000,6.250000,15.000000",
+      "4,2.000000000,7.250000,20.000000",
+    ]
+
+    curve = "/captures/{id}/curve"
+    expect ann.get(curve).body.lines() == lines
+    expect ann.get("{curve}?from=2&to=3").body.lines() == [lines[0], lines[2], lines[3]]
+    expect ann.get("{curve}?from=4&to=99").body.lines() == [lines[0], lines[4]]
+    expect ann.get("{curve}?from=9223372036854775807").body.lines() == [lines[0]]
+    expect ann.get("{curve}?from=0").status() == 400
+  })
+}
+
+test "there's no curve until the check has been saved" with scenarios {
+  with_server(() => {
+    ann = sign_up("ann")
+    set_disk_fault(:slow(2s))
+    id = upload(ann, "0\n1\n").text_at("id")
+    expect ann.get("/captures/{id}/curve").status() == 409
+  })
+}
+
 // This runs many times, with a crash, a power loss, a full disk or a failed sync at each write in
 // turn.
 test "whatever fails, each accepted capture is kept and gets its own verdict" with scenarios {
@@ -92,6 +126,7 @@ test "whatever fails, each accepted capture is kept and gets its own verdict" wi
       id = replies[i].text_at("id")
       expect checked(ann, id).text_at("status") == status
       expect ann.get("/captures/{id}/samples").body == samples
+      expect ann.get("/captures/{id}/curve").body.lines().size == 2
     }
   })
 }
