@@ -34,6 +34,8 @@ fn extend(edit curve: List<Spread>, samples: [Phase], longest: Size, at_longest:
   proved require 1 <= curve.size <= longest + 1 and at_longest.start + longest < samples.size
   proved require is_start_of_curve(samples, curve)
     and at_longest.error == error_at(samples, longest)
+  decreases longest + 1 - curve.size
+  claim terminates
   claim curve.size == longest + 1 and is_start_of_curve(samples, curve)
 
   known = curve.size - 1
@@ -50,6 +52,7 @@ fn extend(edit curve: List<Spread>, samples: [Phase], longest: Size, at_longest:
     add_band(edit curve, samples, longest, at_longest)
   } else {
     middle = (known + longest) / 2
+    // allow(deep-input): each call has half as many lengths left.
     extend(edit curve, samples, middle, mtie.measure(samples, middle))
     extend(edit curve, samples, longest, at_longest)
   }
