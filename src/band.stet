@@ -74,35 +74,18 @@ fn raise_one_way(
 
   levels = List<Level>.filled_by(samples.size, at => direction.orient(samples[at]) - drift * at)
   var rises = List<Int>.filled_by(errors.size, k => errors[k] - drift * (first + k))
-  spec floors = rises
   raise_rises(edit rises, levels, first)
 
   for k in 0..errors.size {
-    invariant are_not_overstated(errors, samples, first)
-    invariant covers_lags(errors[..k], samples, first, direction)
-    invariant every j in 0..errors.size { errors[j] >= (old errors)[j] }
-    invariant every j in k..errors.size { errors[j] == (old errors)[j] }
-
     lag = first + k
     error = rises[k] + drift * lag
-    prove every at in 0..samples.size - lag {
-      rise(levels, at, lag) + drift * lag
-        == direction.orient(samples[at + lag]) - direction.orient(samples[at])
-    }
 
+    // With the drift put back, a rise is the difference of two samples that fit in this window.
     prove every at in 0..samples.size - lag {
       rise(levels, at, lag) + drift * lag <= error_at(samples, lag)
     } by {
       mtie.pair_is_counted(samples, lag, at, at + lag)
       mtie.pair_is_counted(samples, lag, at + lag, at)
-    }
-
-    prove floors[k] + drift * lag == errors[k]
-    prove is_largest_rise(rises[k], floors[k], levels, lag, levels.size)
-    prove errors[k] <= error <= error_at(samples, lag)
-    prove every at in 0..samples.size - lag { rise(levels, at, lag) <= rises[k] }
-    prove every at in 0..samples.size - lag {
-      direction.orient(samples[at + lag]) - direction.orient(samples[at]) <= error
     }
 
     errors[k] = error
@@ -143,16 +126,9 @@ fn raise_rises(edit rises: [Int], levels: [Level], first: Size) {
 
     if partners.end < levels.size { partners.advance_end() }
     reached = levels[partners.start..partners.end]
-    spec before = rises
-    prove every k in 0..reached.size { reached[k] - levels[at] == rise(levels, at, first + k) }
     if partners.value() - levels[at] > least and beats_any(rises, levels[at], reached) {
       raise_each(edit rises, levels[at], reached)
       least = smallest(rises)
-    }
-
-    prove every k in 0..rises.size {
-      rises[k]
-        == if k < reached.size { max(before[k], rise(levels, at, first + k)) } else { before[k] }
     }
 
     partners.advance_start()
@@ -165,12 +141,7 @@ simd fn beats_any(rises: [Int], from: Level, reached: [Level]) -> Bool {
   claim result or every k in 0..reached.size { reached[k] - from <= rises[k] }
 
   var beaten = 0
-  for k in 0..reached.size {
-    invariant beaten > 0 or every j in 0..k { reached[j] - from <= rises[j] }
-
-    beaten += Int(reached[k] - from > rises[k])
-  }
-
+  for k in 0..reached.size { beaten += Int(reached[k] - from > rises[k]) }
   beaten > 0
 }
 

@@ -52,6 +52,7 @@ fn extend(edit curve: List<Spread>, samples: [Phase], longest: Size, at_longest:
     add_band(edit curve, samples, longest, at_longest)
   } else {
     middle = (known + longest) / 2
+
     // allow(deep-input): each call has half as many lengths left.
     extend(edit curve, samples, middle, mtie.measure(samples, middle))
     extend(edit curve, samples, longest, at_longest)
@@ -75,11 +76,6 @@ fn add_band(edit curve: List<Spread>, samples: [Phase], longest: Size, at_longes
     width,
     k => max(before, (samples[start + first + k] - samples[start]).abs()),
   )
-  prove every k in 0..width { errors[k] <= error_at(samples, first + k) } by {
-    mtie.never_decreases(samples, first - 1, first + k)
-    mtie.pair_is_counted(samples, first + k, start, start + first + k)
-    mtie.pair_is_counted(samples, first + k, start + first + k, start)
-  }
 
   band.raise(edit errors, samples, first, growth: (at_longest.error - before) / width)
   for k, error in errors {

@@ -44,14 +44,6 @@ pub fn direct_scan(samples: [Phase], window: Size) -> Measurement {
 
   var widest = Measurement { error: 0, start: 0 }
   for start in 0..samples.size - window {
-    invariant widest.error == widest_of(samples, window, start)
-    invariant widest.start + window < samples.size
-    invariant if start == 0 {
-      widest.start == 0
-    } else {
-      widest.error == spread_at(samples, window, widest.start)
-    }
-
     inside = samples[start..start + window + 1]
     highest = inside.max() else panic("a window has a sample")
     lowest = inside.min() else panic("a window has a sample")

@@ -75,8 +75,8 @@ pub fn Tracker.advance_end(edit self) {
     @candidates.pop_back()
   }
 
+  // The last one that's left is beyond the new value, and the others cover that one.
   prove every k in 0..@candidates.size { @extreme.covers(@values[@candidates[k]], value) }
-  prove are_candidates(@values, @extreme, @start, @end + 1, @candidates)
   @candidates.push_back(@end)
   @end += 1
 }

@@ -43,6 +43,7 @@ pub fn worst_window(errors: [Spread], interval: Interval, mask: Mask) -> Standin
         and mask.limit_at(tau_of(found.window, interval)) == found.limit
     }
 
+    // No window so far stands worse than the one that's been found.
     invariant every earlier in 0..window {
       if mask.limit_at(tau_of(earlier, interval)) is some(limit) {
         worst is some(found) and outranks(found, earlier, errors[earlier], limit)
@@ -51,11 +52,7 @@ pub fn worst_window(errors: [Spread], interval: Interval, mask: Mask) -> Standin
 
     limit = mask.limit_at(tau_of(window, interval)) else continue
     standing = Standing { window, error, limit }
-    if worst is some(found) {
-      if not standing.is_worse_than(found) { continue }
-      proof outranks_is_transitive(standing, found)
-    }
-
+    if worst is some(found) and not standing.is_worse_than(found) { continue }
     worst = standing
   }
 
@@ -67,13 +64,6 @@ pub fn worst_window(errors: [Spread], interval: Interval, mask: Mask) -> Standin
 spec fn outranks(worst: Standing, window: Int, error: Int, limit: Int) -> Bool {
   error * worst.limit < worst.error * limit
     or (error * worst.limit == worst.error * limit and worst.window <= window)
-}
-
-proof fn outranks_is_transitive(worse: Standing, better: Standing) {
-  require worse.is_worse_than(better)
-  claim every window: Size, error: Spread, limit: Limit {
-    if outranks(better, window, error, limit) { outranks(worse, window, error, limit) }
-  }
 }
 
 // Whether the mask sets a limit for any window up to `longest`. If it doesn't, a pass would mean

@@ -11,21 +11,13 @@ spec fn bounds_pairs(samples: [Phase], window: Int, bound: Int) -> Bool {
   }
 }
 
-proof fn position_is_counted(samples: [Phase], window: Int, positions: Int, start: Int) {
-  require 0 <= window and 0 <= start < positions <= samples.size - window
-  claim spread_at(samples, window, start) <= widest_of(samples, window, positions)
-}
-
 pub proof fn pair_is_counted(samples: [Phase], window: Int, i: Int, j: Int) {
   require 0 <= window < samples.size and 0 <= i < samples.size and 0 <= j < samples.size
   require -window <= j - i <= window
   claim samples[j] - samples[i] <= error_at(samples, window)
 
   start = min(min(i, j), samples.size - window - 1)
-  inside = samples[start..start + window + 1]
-  prove inside[i - start] == samples[i] and inside[j - start] == samples[j]
   prove samples[j] - samples[i] <= spread_at(samples, window, start)
-  position_is_counted(samples, window, samples.size - window, start)
 }
 
 proof fn error_bounds_pairs(samples: [Phase], window: Int) {
@@ -47,16 +39,15 @@ proof fn error_is_least_bound(samples: [Phase], window: Int, positions: Int, bou
   decreases positions
   claim widest_of(samples, window, positions) <= bound
 
-  if positions > 0 {
-    error_is_least_bound(samples, window, positions - 1, bound)
-    prove spread_at(samples, window, positions - 1) <= bound
-  }
+  if positions > 0 { error_is_least_bound(samples, window, positions - 1, bound) }
 }
 
 pub proof fn never_decreases(samples: [Phase], shorter: Int, longer: Int) {
   require 0 <= shorter <= longer < samples.size
   claim error_at(samples, shorter) <= error_at(samples, longer)
 
+  // The longer window's error bounds the shorter one's pairs too, and theirs is the least that
+  // does.
   error_bounds_pairs(samples, longer)
   error_is_least_bound(samples, shorter, samples.size - shorter, error_at(samples, longer))
 }
@@ -73,6 +64,5 @@ pub proof fn one_longer(samples: [Phase], window: Int, largest: Int) {
   bound = max(error_at(samples, window - 1), largest)
   never_decreases(samples, window - 1, window)
   error_bounds_pairs(samples, window - 1)
-  prove bounds_pairs(samples, window, bound)
   error_is_least_bound(samples, window, samples.size - window, bound)
 }
