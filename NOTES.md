@@ -1,10 +1,10 @@
 # Notes
 
 ## Open questions about the spec
-- **What holds outside the mask?** The spec gives a limit only between breakpoints. So a window that's
-  shorter than the first or longer than the last is measured, but not judged.
-- **Must a mask's limits increase too?** "Breakpoints increase strictly" is read as their observation
-  times. Limits may stay level or fall, since the standard masks have level stretches.
+- **What holds outside the mask?** The spec gives a limit only between breakpoints. So a window
+  that's shorter than the first or longer than the last is measured, but not judged.
+- **Must a mask's limits increase too?** "Breakpoints increase strictly" is read as their
+  observation times. Limits may stay level or fall, since the standard masks have level stretches.
 - **Which window is the worst?** The one whose error is the largest multiple of its limit, which is
   the highest above the mask on log axes. Of several such windows, it's the shortest.
 - **Who may see a capture?** The spec has no users. Here engineers sign in, and each sees their own.
@@ -19,3 +19,17 @@
 5. A mask is refused if its breakpoints don't increase strictly, or a limit isn't positive.
 6. Once my upload is accepted, it's kept and gets its verdict, even if the server crashes.
 7. Nobody else can see or change my captures.
+
+## Other rules
+- A capture is refused if the mask judges none of its windows, so that it can't pass by default.
+- A mask may have a single breakpoint, which judges just that observation time.
+- A line that isn't a number refuses the whole capture. Blank lines are skipped, and don't stand for
+  missing samples.
+- A sample with digits below a femtosecond is read as a double, and rounded to a femtosecond. An
+  interval or a breakpoint with too many decimal places is refused instead.
+- An upload that's sent twice makes two captures, even with the same `idempotency-key`.
+- Four checks run at once, and at most two of them are one member's. A check has no time limit, and
+  deleting its capture stops it.
+- A check that runs out of memory or disk stays `pending`, and is tried again at least once an hour.
+- Curves count toward a member's 32 GiB, but only an upload is ever refused for being over it.
+- Deleting an account deletes its captures.

@@ -15,8 +15,8 @@ pub type Direction = rising | falling
 
 // Raises each `errors[k]` to the largest difference of two samples that are `first + k` apart.
 //
-// `growth` is a guess at how much the error grows with each length. It and the errors that are
-// passed in only affect the speed, which is best if both are close to the truth.
+// `growth` is a guess at how much the error grows with each length. The closer it and the errors
+// that are passed in are to the truth, the more samples are ruled out.
 pub fn raise(edit errors: [Spread], samples: [Phase], first: Size, growth: Spread) {
   require errors.size >= 1 and first + errors.size <= samples.size
   proved require are_not_overstated(errors, samples, first)
