@@ -2,11 +2,9 @@
 import error
 import json { Json }
 import server/attachments
-import server/blobs
 import server/http { Request, Response, SignedIn }
 import server/verbs { Verbs }
 import ./access
-import ./curve_file { bytes_per_window }
 import ./replies { CaptureReply }
 import ./state { Capture, database }
 
@@ -58,38 +56,15 @@ fn download_samples(caller: SignedIn<Text>, edit out: http.Stream, id: Str, requ
   attachments.send(request, database.upload_folder(), file, "text/plain", "samples.txt", edit out)
 }
 
-type Window = Int where it >= 1
-
-// The shortest and the longest window to send.
-data WantedWindows is http.Query { from: Window = 1, to: Window? }
-
-fn download_curve(
-  caller: SignedIn<Text>,
-  edit out: http.Stream,
-  id: Str,
-  request: Request,
-  wanted: WantedWindows,
-) {
-  capture = find(caller, request, id)
-  findings = capture.findings
-    else fail error.conflict("The capture hasn't been checked yet.", code: "pending")
-  longest = findings.sample_count - 1
-  last = min(wanted.to else longest, longest)
-
-  out.send_with(http.user_file_download("text/csv", "curve.csv", []), body => {
-    body.add(replies.curve_heading)
-    if wanted.from > last { return }
-
-    var reader = curve_file.Reader(), window = Size(wanted.from)
-    (start, end) = (wanted.from * bytes_per_window, (last + 1) * bytes_per_window)
-    blobs.read(database.upload_folder(), findings.curve.blob, start, end, chunk => {
-      var rows = ""
-      reader.add(chunk, mtie => {
-        replies.add_curve_row(edit rows, capture, window, mtie)
-        window += 1
-      })
-
-      body.add(rows)
-    })
-  })
+fn download_curve(caller: SignedIn<Text>, edit out: http.Stream, id: Str, request: Request) {
+  findings = find(caller, request, id).findings
+    else fail error.conflict("The capture hasn't been checked.", code: "not_checked")
+  attachments.send(
+    request,
+    database.upload_folder(),
+    findings.curve,
+    "text/csv",
+    "curve.csv",
+    edit out,
+  )
 }

@@ -3,6 +3,7 @@
 import cores
 import error
 import json { Json }
+import system
 import tasks
 import server/attachments
 import server/blobs
@@ -62,7 +63,7 @@ fn run(operator: Operator, check: Check) {
   )
 
   if computed is some(finished) {
-    save(operator, check, finished)
+    save(operator, check, capture, finished)
   } else if is_stored(viewer, check.id) {
     fail error.unavailable("the check was interrupted")
   }
@@ -85,19 +86,19 @@ fn read_samples(file: attachments.File) -> List<Phase> {
 }
 
 // Saves the curve and the verdict in one change, unless the capture has been deleted meanwhile.
-fn save(operator: Operator, check: Check, finished: Analysis) {
+fn save(operator: Operator, check: Check, capture: Capture, finished: Analysis) {
   var window: Size = 0
   attachments.create(
     rules.no_caller(),
     check.owner,
     database.upload_folder(),
-    finished.errors.size * curve_file.bytes_per_window,
-    () => curve_file.next_chunk(finished.errors, edit window),
+    system.no_limit,
+    () => curve_file.next_chunk(finished.errors, capture.interval, capture.mask, edit window),
     database,
     (state, tx, curve) => {
       tx.act_for(operator, check.owner)
       viewer = access.writer_for(tx)
-      capture = access.find_capture(state, viewer, check.id) else return
+      current = access.find_capture(state, viewer, check.id) else return
       findings = Findings {
         curve,
         sample_count: finished.errors.size,
@@ -105,7 +106,7 @@ fn save(operator: Operator, check: Check, finished: Analysis) {
         worst_start: finished.worst_start,
       }
 
-      state.captures.put(viewer.key(check.id), Private(tx.user_id, Capture { ..capture, findings }))
+      state.captures.put(viewer.key(check.id), Private(tx.user_id, Capture { ..current, findings }))
     },
   )
 }

@@ -1,31 +1,27 @@
-// A stored curve. Its file has the error at each window length, from 0 up, as a count of
-// femtoseconds in 8 little-endian bytes.
-import streams
-import ./units { Spread }
+// A curve as it's stored and sent: CSV, with a row for each window length from 1 up.
+import ./mask { Mask }
+import ./units { Interval, Nanoseconds, Spread, tau_of }
 
-pub const bytes_per_window = 8
-const windows_per_chunk = 8_192
+const rows_per_chunk = 2_048
 
-// Returns the file's next chunk, which begins at `window`, or none at its end.
-pub fn next_chunk(errors: [Spread], edit window: Size) -> List<u8>? {
+// Returns the file's next chunk, or none at its end. `window` keeps the place, and starts at 0.
+pub fn next_chunk(
+  errors: [Spread],
+  interval: Interval,
+  mask: Mask,
+  edit window: Size,
+) -> List<u8>? {
   if window >= errors.size { return none }
 
-  end = min(window + windows_per_chunk, errors.size)
-  var chunk = List<u8>()
-  for error in errors[window..end] { chunk.put_le64(u64(error)) }
-  window = end
-  chunk
-}
-
-// Takes the file's bytes in chunks, which may end anywhere.
-pub unique type Reader { unread: streams.Buffer }
-
-pub fn Reader.new() -> Reader { Reader { unread: streams.Buffer() } }
-
-pub fn Reader.add(edit self, chunk: [u8], on_error: fn(Spread)) {
-  @unread.push(chunk)
-  while @unread.buffered().le64(0) is some(error) {
-    @unread.skip(bytes_per_window)
-    on_error(Spread(error))
+  var csv: Text = if window == 0 { "window,tau_s,mtie_ns,limit_ns\n" } else { "" }
+  end = min(window + rows_per_chunk, errors.size)
+  for length in max(window, 1)..end {
+    tau = tau_of(length, interval)
+    csv.add("{length},{tau},{Nanoseconds.units(errors[length])},")
+    if mask.limit_at(tau) is some(limit) { csv.add("{Nanoseconds.units(limit)}") }
+    csv.add("\n")
   }
+
+  window = end
+  csv.into_bytes()
 }

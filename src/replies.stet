@@ -3,7 +3,7 @@
 import json { Json }
 import ./mask { Breakpoint }
 import ./state { Capture, Findings }
-import ./units { Nanoseconds, Seconds, Spread, tau_of }
+import ./units { Nanoseconds, Seconds, tau_of }
 import ./verdict
 
 pub type Status = pending | passed | failed
@@ -56,14 +56,4 @@ fn result_of(stored: Capture, findings: Findings) -> ResultReply {
       starts_at_s: tau_of(findings.worst_start, stored.interval),
     },
   }
-}
-
-pub const curve_heading = "window,tau_s,mtie_ns,limit_ns\n"
-
-// Adds a line of CSV. Its limit is empty if the window is outside the mask.
-pub fn add_curve_row(edit csv: Text, stored: Capture, window: Size, error: Spread) {
-  tau = tau_of(window, stored.interval)
-  csv.add("{window},{tau},{Nanoseconds.units(error)},")
-  if stored.mask.limit_at(tau) is some(limit) { csv.add("{Nanoseconds.units(limit)}") }
-  csv.add("\n")
 }

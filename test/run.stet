@@ -1,5 +1,6 @@
 // Runs the built server on real sockets and files, with a long capture and the largest one.
 import exec
+import io
 import json { Json }
 import multipart
 import random
@@ -44,10 +45,19 @@ fn checked(api: web.Client, id: Str) -> Capture {
   panic("the check took over five minutes")
 }
 
-fn served_error(api: web.Client, id: Str, window: Int) -> F64 {
-  response = api.request("/captures/{id}/curve?from={window}&to={window}", web.Request {})
-  csv = response.full_body().utf8_lossy()
-  csv.lines()[1].split(',').get(2)?.to_float() else panic("the curve has no such row")
+// Returns the curve's errors at these window lengths, which have to be in order.
+fn served_errors(api: web.Client, id: Str, windows: [Int]) -> List<F64> {
+  api.download("/captures/{id}/curve", "curve.csv")
+  var errors = List<F64>(), window = 0
+  io.reader("curve.csv").each_line(f: row => {
+    if windows.has(window) {
+      errors.push(row.split(',').get(2)?.to_float() else panic("a row has no error"))
+    }
+
+    window += 1
+  })
+
+  errors
 }
 
 // This shares nothing with the server's way. Each round doubles the stretch that `highs` and `lows`
@@ -87,10 +97,9 @@ fn check_wandering_clock(api: web.Client, edit server: exec.Child) {
     panic("the verdict is wrong")
   }
 
-  for window in [1, 77, 12_345, 65_432, 199_000, 199_999] {
-    if served_error(api, id, window) != expected_error(samples, window) {
-      panic("the error at window {window} is wrong")
-    }
+  windows = [1, 77, 12_345, 65_432, 199_000, 199_999]
+  if served_errors(api, id, windows) != windows.map(window => expected_error(samples, window)) {
+    panic("the curve is wrong")
   }
 }
 
@@ -99,7 +108,7 @@ fn check_largest_capture(api: web.Client) {
   capture = checked(api, id)
   findings = Findings { samples: max_samples, worst: Worst { window: 1, mtie_ns: 100.0 } }
   if capture.status != "passed" or capture.result != findings { panic("the verdict is wrong") }
-  if served_error(api, id, max_samples - 1) != 100.0 { panic("the curve's end is wrong") }
+  if served_errors(api, id, [max_samples - 1]) != [100.0] { panic("the curve's end is wrong") }
 }
 
 fn main() {
