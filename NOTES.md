@@ -32,4 +32,6 @@
   deleting its capture stops it.
 - A check that runs out of memory or disk stays `pending`, and is tried again at least once an hour.
 - Curves count toward a member's 32 GiB, but only an upload is ever refused for being over it.
+- A capture's status becomes `lost` if DATA/unchecked loses its copy before the check, as when a
+  backup is restored. Its file can still be downloaded, and uploaded again.
 - Deleting an account deletes its captures.

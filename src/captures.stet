@@ -5,6 +5,7 @@ import server/attachments
 import server/http { Request, Response, SignedIn }
 import server/verbs { Verbs }
 import ./access
+import ./work_files
 import ./replies { CaptureReply }
 import ./state { Capture, database }
 
@@ -43,12 +44,20 @@ fn show(caller: SignedIn<Text>, request: Request, id: Str) -> CaptureReply {
 }
 
 fn delete(caller: SignedIn<Text>, request: Request, id: Str) -> Response {
-  database.write(request, caller, (state, tx) => {
+  before = access.find_capture(database.state(), access.viewer_for(caller), id)
+  response = database.write(request, caller, (state, tx) => {
     viewer = access.writer_for(tx)
     _ = access.capture(state, viewer, id)  // This fails unless the viewer has such a capture.
     state.captures.remove(viewer.key(id))
     http.empty(204)
   })
+
+  // Its check would remove this too, but may be waiting behind long ones.
+  if response.status == 204 and before?.progress is some(:waiting(work_file)) {
+    work_files.discard(work_file)
+  }
+
+  response
 }
 
 fn download_samples(caller: SignedIn<Text>, edit out: http.Stream, id: Str, request: Request) {
@@ -57,7 +66,7 @@ fn download_samples(caller: SignedIn<Text>, edit out: http.Stream, id: Str, requ
 }
 
 fn download_curve(caller: SignedIn<Text>, edit out: http.Stream, id: Str, request: Request) {
-  findings = find(caller, request, id).findings
+  :checked(findings) = find(caller, request, id).progress
     else fail error.conflict("The capture hasn't been checked.", code: "not_checked")
   attachments.send(
     request,

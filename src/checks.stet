@@ -6,20 +6,18 @@ import json { Json }
 import system
 import tasks
 import server/attachments
-import server/blobs
 import server/http
 import server/jobs
 import server/private_rows { Private }
 import server/rules
 import server/saved_state { Operator, Tx }
-import ./access { Viewer }
+import ./access
 import ./analysis { Analysis }
 import ./curve_file
-import ./sample_file
-import ./state { Capture, Findings, database }
-import ./units { Phase }
+import ./state { Capture, Findings, Progress, State, database }
+import ./work_files
 
-data Check { owner: Text, id: Text }
+data Check { owner: Text, id: Text, work_file: Text }
 Check is Json { is_saved = true }
 
 data Checks {}
@@ -41,8 +39,8 @@ const options = jobs.Options {
 }
 
 // Call this in the change that saves the capture.
-pub inline fn schedule(edit tx: Tx, id: Str) {
-  Checks {}.add(edit tx, tx.user_id, Check { owner: tx.user_id, id })
+pub inline fn schedule(edit tx: Tx, id: Str, work_file: Str) {
+  Checks {}.add(edit tx, tx.user_id, Check { owner: tx.user_id, id, work_file })
 }
 
 pub fn add_workers(edit router: http.Router<Text>) {
@@ -52,40 +50,44 @@ pub fn add_workers(edit router: http.Router<Text>) {
 }
 
 fn run(operator: Operator, check: Check) {
+  // It may have been deleted, or a crash may have come between its save and this job's end.
   viewer = access.viewer_as(operator, check.owner)
-  capture = access.find_capture(database.state(), viewer, check.id) else return
-  if capture.findings is not none { return }  // A crash came between the save and the job's end.
+  if access.find_capture(database.state(), viewer, check.id) is some(capture)
+      and capture.progress is :waiting(_) {
+    check_capture(operator, check, capture)
+  }
 
-  samples = read_samples(capture.file)
+  work_files.discard(check.work_file)
+}
+
+fn check_capture(operator: Operator, check: Check, capture: Capture) {
+  samples = work_files.read_samples(check.work_file) else {
+    database.change(
+      rules.no_caller(),
+      (state, tx) => set_progress(edit state, edit tx, operator, check, :lost),
+    )
+    return
+  }
+
   computed = tasks.cancel_when(
     () => cores.compute(() => analysis.analyze(samples, capture.interval, capture.mask)),
-    () => wait_until_deleted(viewer, check.id),
+    () => wait_until_deleted(check),
   )
 
   if computed is some(finished) {
     save(operator, check, capture, finished)
-  } else if is_stored(viewer, check.id) {
+  } else if is_stored(check) {
     fail error.unavailable("the check was interrupted")
   }
 }
 
-fn is_stored(viewer: Viewer, id: Str) -> Bool { database.state().captures.has(viewer.key(id)) }
+fn is_stored(check: Check) -> Bool { database.state().captures.has((check.owner, check.id)) }
 
-fn wait_until_deleted(viewer: Viewer, id: Str) {
-  while is_stored(viewer, id) and tasks.sleep(1s) is not :canceled {}
+fn wait_until_deleted(check: Check) {
+  while is_stored(check) and tasks.sleep(1s) is not :canceled {}
 }
 
-fn read_samples(file: attachments.File) -> List<Phase> {
-  var reader = sample_file.Reader(), samples = List<Phase>()
-  blobs.read(database.upload_folder(), file.blob, 0, file.blob.size, chunk => {
-    reader.add(chunk, phase => samples.push(phase))
-  })
-
-  reader.finish(phase => samples.push(phase))
-  samples
-}
-
-// Saves the curve and the verdict in one change, unless the capture has been deleted meanwhile.
+// Saves the curve and the verdict in one change.
 fn save(operator: Operator, check: Check, capture: Capture, finished: Analysis) {
   var window: Size = 0
   attachments.create(
@@ -96,9 +98,6 @@ fn save(operator: Operator, check: Check, capture: Capture, finished: Analysis) 
     () => curve_file.next_chunk(finished.errors, capture.interval, capture.mask, edit window),
     database,
     (state, tx, curve) => {
-      tx.act_for(operator, check.owner)
-      viewer = access.writer_for(tx)
-      current = access.find_capture(state, viewer, check.id) else return
       findings = Findings {
         curve,
         sample_count: finished.errors.size,
@@ -106,7 +105,21 @@ fn save(operator: Operator, check: Check, capture: Capture, finished: Analysis) 
         worst_start: finished.worst_start,
       }
 
-      state.captures.put(viewer.key(check.id), Private(tx.user_id, Capture { ..current, findings }))
+      set_progress(edit state, edit tx, operator, check, :checked(findings))
     },
   )
+}
+
+// Does nothing if the capture has been deleted meanwhile.
+fn set_progress(
+  edit state: State,
+  edit tx: Tx,
+  operator: Operator,
+  check: Check,
+  take progress: Progress,
+) {
+  tx.act_for(operator, check.owner)
+  viewer = access.writer_for(tx)
+  capture = access.find_capture(state, viewer, check.id) else return
+  state.captures.put(viewer.key(check.id), Private(tx.user_id, Capture { ..capture, progress }))
 }

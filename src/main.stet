@@ -16,6 +16,7 @@ import ./accounts
 import ./captures
 import ./checks
 import ./uploads
+import ./work_files
 import ./state { database }
 
 // A saved capture can only be read for its owner: once they've signed in, in a change that's made
@@ -60,6 +61,8 @@ fn main() {
   // Check the settings first, since opening the data may upgrade it, and that can't be undone.
   http_config.validate(host)
   with saved_state.Store = database.open(store_options) {
+    work_files.remove_strays()
+
     // Up to four cores serve requests. They share what's provided above, and each has its own
     // copy of anything that's created inside this call.
     cores.each(config.core_count(port), _ => {

@@ -1,10 +1,12 @@
 // These tests run the real server on a simulated network, disk and clock.
+import io
 import multipart
 import tasks
 import server/access_test { Customer }
 import server/request_search
 import server/scenarios {
-  Reply, TestClient, anonymous, as_user, becomes_true, day, power_loss, set_disk_fault, start, wait,
+  Reply, TestClient, anonymous, as_user, becomes_true, count_files_containing, day, kill,
+  power_loss, set_disk_fault, start, wait, write_file,
 }
 import server/two_worlds
 
@@ -136,6 +138,51 @@ test "a capture that's deleted before or during its check doesn't come back" wit
     })
 
     expect ann.get("/captures").int_at("captures.size") == 0
+  })
+}
+
+test "no copy of a capture is left once it's refused, checked or deleted" with scenarios {
+  with_server(() => {
+    ann = sign_up("ann")
+    expect upload(ann, "# refused\n0\n").status() == 400
+    _ = checked(ann, upload(ann, "# checked\n0\n1\n").text_at("id"))
+    expect ann.delete("/captures/{upload(ann, "# deleted\n0\n1\n").text_at("id")}").status() == 204
+    wait(1m)
+    expect count_files_containing("# refused") == 0 and count_files_containing("# deleted") == 0
+    expect count_files_containing("# checked") == 1  // the attachment
+  })
+}
+
+// Leaves the server stopped, with a capture that's accepted but not yet checked.
+fn kill_after_upload(client: TestClient) -> Text {
+  set_disk_fault(:slow(2s))
+  id = upload(client, "0\n11\n").text_at("id")
+  kill()
+  set_disk_fault(:ok)
+  id
+}
+
+const work_folder: Path = "data/unchecked"
+
+test "a start keeps the work files that are needed, and removes the others" with scenarios {
+  with_server(() => {
+    ann = sign_up("ann")
+    id = kill_after_upload(ann)
+    write_file("{work_folder}/stray", "# stray")
+    start([])
+    expect count_files_containing("# stray") == 0
+    expect checked(ann, id).text_at("status") == "failed"
+  })
+}
+
+test "a capture whose work file has gone says so, and can still be downloaded" with scenarios {
+  with_server(() => {
+    ann = sign_up("ann")
+    id = kill_after_upload(ann)
+    for name in io.list_names(work_folder) { io.remove("{work_folder}/{name}") }
+    start([])
+    expect checked(ann, id).text_at("status") == "lost"
+    expect ann.get("/captures/{id}/samples").body == "0\n11\n"
   })
 }
 

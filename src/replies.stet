@@ -6,7 +6,7 @@ import ./state { Capture, Findings }
 import ./units { Nanoseconds, Seconds, tau_of }
 import ./verdict
 
-pub type Status = pending | passed | failed
+pub type Status = pending | passed | failed | lost
 
 pub data CaptureReply is Json {
   id: Text,
@@ -28,19 +28,21 @@ pub data WorstReply {
 }
 
 pub fn capture(id: Str, stored: Capture) -> CaptureReply {
-  claim (result.status is :pending) == (stored.findings is none)
-  claim (result.status is :failed) == (stored.findings is some(found) and found.worst.exceeds())
+  claim (result.status is :passed)
+    == (stored.progress is :checked(found) and not found.worst.exceeds())
+  claim (result.status is :failed) == (stored.progress is :checked(found) and found.worst.exceeds())
 
   CaptureReply {
     id,
-    status: match stored.findings {
-      none => :pending
-      some(findings) => if findings.worst.exceeds() { :failed } else { :passed }
+    status: match stored.progress {
+      :waiting(_) => :pending
+      :lost => :lost
+      :checked(findings) => if findings.worst.exceeds() { :failed } else { :passed }
     },
     uploaded_at: stored.uploaded_at,
     interval_s: stored.interval,
     mask: stored.mask.breakpoints,
-    result: stored.findings.map(findings => result_of(stored, findings)),
+    result: if stored.progress is :checked(findings) { result_of(stored, findings) } else { none },
   }
 }
 

@@ -15,8 +15,12 @@ pub data Capture {
   interval: Interval,
   mask: Mask,
   uploaded_at: Moment,
-  findings: Findings? = none,  // none until it has been checked
+  progress: Progress,
 }
+
+// A capture is lost if its work file has gone, as when it's restored from a backup that was made
+// before its check.
+pub type Progress = waiting(work_file: Text) | checked(Findings) | lost
 
 pub data Findings {
   curve: attachments.File,  // in curve_file.stet's format
@@ -25,8 +29,20 @@ pub data Findings {
   worst_start: Size,  // the sample where the worst window begins
 }
 
+pub data CaptureIndexes { work_file: store.Index<Text> }
+
+pub CaptureIndexes is store.Indexes<(Text, Text), Private<Capture>> {
+  fn add_keys(edit self, _key: (Text, Text), stored: Private<Capture>) {
+    if stored.read_for_index(@work_file).progress is :waiting(name) { @work_file.add(name) }
+  }
+}
+
 // A capture's key is its owner and its id. Only access.stet can look inside a row.
-pub type State { pub captures: store.Table<(Text, Text), Private<Capture>> = store.Table() }
+pub type State {
+  pub captures: store.Table<(Text, Text), Private<Capture>, store.InMemory, CaptureIndexes> =
+    store.Table(),
+}
+
 pub State is store.Tables
 
 pub const database = saved_state.Database<State>.new()

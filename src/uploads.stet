@@ -10,11 +10,12 @@ import server/verbs { Verbs }
 import ./access
 import ./checks
 import ./mask { Breakpoint, Mask, Refusal }
-import ./replies
+import ./replies { CaptureReply }
 import ./sample_file
 import ./state { Capture, database }
 import ./units { Interval, Seconds }
 import ./verdict
+import ./work_files
 
 const max_bytes_per_member = 32 << 30
 const max_form_bytes = 1 << 30
@@ -37,20 +38,46 @@ fn upload(caller: SignedIn<Text>, edit out: http.Stream, request: Request) {
   interval = read_interval(form.field_so_far("interval_s"))
   mask = read_mask(form.field_so_far("mask"))
 
+  work_file = work_files.new_name()
+  reply = store(
+    caller,
+    interval,
+    mask,
+    work_file,
+    () => form.next_chunk(() => out.next_chunk(request)),
+  ) catch e {
+    if e.had_no_effect() { work_files.discard(work_file) }
+    fail e
+  }
+
+  out.send(Accepted(reply).respond())
+}
+
+// Saves the file that `source` gives, and then its row and its check in one change.
+fn store(
+  caller: SignedIn<Text>,
+  interval: Interval,
+  mask: Mask,
+  work_file: Str,
+  source: fn() -> List<u8>? fails error.Error,
+) -> CaptureReply {
   var samples = sample_file.Reader()
-  reply = attachments.create(
+  var work_copy = work_files.create(work_file) catch e { fail e.no_effect_error() }
+  attachments.create(
     rules.caller(caller),
     caller.id,
     database.upload_folder(),
     max_form_bytes,
-    // A failure here, even at the file's end, leaves nothing stored.
+    // A failure here, even at the file's end, saves no row.
     () => {
-      chunk = form.next_chunk(() => out.next_chunk(request))
+      chunk = source()
       if chunk is some(bytes) {
         samples.add(bytes, _ => {})
+        work_copy.add(bytes) catch e { fail e.no_effect_error() }
       } else {
         samples.finish(_ => {})
         require_judgeable(samples.count - 1, interval, mask)
+        work_copy.sync() catch e { fail e.no_effect_error() }
       }
 
       chunk
@@ -59,14 +86,12 @@ fn upload(caller: SignedIn<Text>, edit out: http.Stream, request: Request) {
     (state, tx, file) => {
       require_room(tx.files.bytes_used_by(tx.user_id), file.blob.size)
       id = tx.new_id()
-      capture = Capture { file, interval, mask, uploaded_at: tx.now }
+      capture = Capture { file, interval, mask, uploaded_at: tx.now, progress: :waiting(work_file) }
       state.captures.insert(access.writer_for(tx).key(id), Private(tx.user_id, capture))
-      checks.schedule(edit tx, id)
+      checks.schedule(edit tx, id, work_file)
       replies.capture(id, capture)
     },
   )
-
-  out.send(Accepted(reply).respond())
 }
 
 fn read_interval(field: Str?) -> Interval {
