@@ -1,10 +1,12 @@
 // A capture's error at every window length.
 //
-// One pass for each of millions of lengths would take hours. But the error never decreases, so
-// where two lengths have the same error, all those between them have it too. Where it does grow,
-// neighboring lengths are measured together, as a band.
-import ./band
-import ./mtie { Measurement, error_at }
+// One pass over the samples for each of millions of lengths would take hours. So the lengths are
+// taken a stretch at a time, and the deques slide over blocks of samples. That gives a floor for
+// the stretch's errors, and the blocks where a window could beat it, and only those are searched.
+import ./band { Band, Tile }
+import ./mtie { error_at }
+import ./sliding { Tracker }
+import ./trace { Grid, Lane, Narrow, Scale, Slope, Trace, Wide }
 import ./units { Phase, Spread }
 
 // `curve[n]` is the error at window length n, as far as the list goes.
@@ -14,74 +16,124 @@ pub spec fn is_start_of_curve(samples: [Phase], curve: [Spread]) -> Bool {
 }
 
 // Returns the errors by window length, from 0, which holds one sample, to the whole capture.
-pub fn of(samples: [Phase]) -> List<Spread> {
+pub fn of(samples: [Phase], grid: Grid = Grid {}) -> List<Spread> {
   require samples.size >= 1
-  claim result.size == samples.size and is_start_of_curve(samples, result)
-  claim every longer in 0..result.size {
+  tested claim result.size == samples.size and is_start_of_curve(samples, result)
+  tested claim every longer in 0..result.size {
     every shorter in 0..longer { result[shorter] <= result[longer] }
-  } by {
-    mtie.never_decreases(samples, shorter, longer)
   }
 
-  var curve: List<Spread> = [mtie.measure(samples, 0).error]
-  longest = samples.size - 1
-  extend(edit curve, samples, longest, mtie.measure(samples, longest))
+  scale = Scale.of(samples)
+  if scale.is_narrow() {
+    of_trace(Trace<Narrow>.of(samples, scale, grid))
+  } else {
+    of_trace(Trace<Wide>.of(samples, scale, grid))
+  }
+}
+
+pub fn of_trace<T: Lane>(trace: Trace<T>) -> List<Spread> {
+  var curve = List<Spread>(), largest = 0
+  for stretch in stretches(trace.blocks.size) {
+    each_band(
+      trace,
+      stretch,
+      errors => for error in errors {
+        largest = max(largest, trace.scale.spread(error.fine()))
+        curve.push(largest)
+      },
+    )
+  }
+
   curve
 }
 
-// Adds the errors up to the length `longest`, which has been measured already.
-fn extend(edit curve: List<Spread>, samples: [Phase], longest: Size, at_longest: Measurement) {
-  proved require 1 <= curve.size <= longest + 1 and at_longest.start + longest < samples.size
-  proved require is_start_of_curve(samples, curve)
-    and at_longest.error == error_at(samples, longest)
-  decreases longest + 1 - curve.size
-  claim terminates
-  claim curve.size == longest + 1 and is_start_of_curve(samples, curve)
+// The bands from `first` up to `end`. Band n begins at the length of n blocks.
+pub data Stretch { first: Size, end: Size }
 
-  known = curve.size - 1
-  if longest == known + 1 or curve[known] == at_longest.error {
-    prove every window in known + 1..longest + 1 {
-      error_at(samples, window) == at_longest.error
-    } by {
-      mtie.never_decreases(samples, known, window)
-      mtie.never_decreases(samples, window, longest)
+const most_bands = 16
+
+// The shortest lengths take the most work, so their stretches are short.
+pub fn stretches(band_count: Size) -> List<Stretch> {
+  var found = List<Stretch>(), first: Size = 0
+  while first < band_count {
+    end = min(first + min(first / 2 + 1, most_bands), band_count)
+    found.push(Stretch { first, end })
+    first = end
+  }
+
+  found
+}
+
+// Passes on each band's errors, in order. Any of them that's too low is an error from before the
+// stretch, so the true one is the larger of it and the last of those.
+pub fn each_band<T: Lane>(trace: Trace<T>, stretch: Stretch, f: fn([T])) {
+  (highs, lows) = (trace.blocks.map(it => it.flat.highest), trace.blocks.map(it => it.flat.lowest))
+  floor = widest_spread(highs, lows, stretch.first)
+  starts = starts_above(highs, lows, stretch, floor)
+  width = trace.grid.block
+
+  scale = trace.scale
+  var largest = T.of_count((floor >> scale.fraction_bits()) * scale.count_per_quantum())
+  var slope: Slope = 0
+  for number in stretch.first..stretch.end {
+    first = number * width
+    errors = List.filled(min(width, trace.heights.size - first), largest)
+    var band = Band(number, errors, slope), tiles = List<Tile>()
+    for (block, is_rising) in starts {
+      partner = block + number
+      if partner >= highs.size { break }
+      next = min(partner + 1, highs.size - 1)
+      spread = if is_rising {
+        max(highs[partner], highs[next]) - lows[block]
+      } else {
+        highs[block] - min(lows[partner], lows[next])
+      }
+
+      if spread > largest.fine() { tiles.push(Tile { block, is_rising }) }
     }
 
-    curve.grow_to(longest + 1, at_longest.error)
-  } else if longest - known <= min(known, widest_band(samples.size)) {
-    add_band(edit curve, samples, longest, at_longest)
-  } else {
-    middle = (known + longest) / 2
-
-    // allow(deep-input): each call has half as many lengths left.
-    extend(edit curve, samples, middle, mtie.measure(samples, middle))
-    extend(edit curve, samples, longest, at_longest)
+    if number == stretch.first { band.estimate(trace, edit tiles) }
+    band.search(trace, tiles)
+    (largest, slope) = (band.errors[band.errors.size - 1], band.slope)
+    f(band.errors)
   }
 }
 
-// Wider bands need fewer passes, but rule out fewer samples. This was the best balance when timed.
-fn widest_band(sample_count: Size) -> Int { 8 * sample_count.isqrt() }
+// The largest max-minus-min spread of `count` blocks in a row.
+fn widest_spread(highs: [Int], lows: [Int], count: Size) -> Int {
+  require lows.size == highs.size
 
-fn add_band(edit curve: List<Spread>, samples: [Phase], longest: Size, at_longest: Measurement) {
-  proved require 1 <= curve.size <= longest < samples.size
-    and at_longest.start + longest < samples.size
-  proved require is_start_of_curve(samples, curve)
-  claim curve.size == longest + 1 and is_start_of_curve(samples, curve)
-
-  (first, width) = (curve.size, longest + 1 - curve.size)
-  (before, start) = (curve[first - 1], at_longest.start)
-
-  // The worst place for the longest window is likely to be a bad one for the others.
-  var errors = List<Spread>.filled_by(
-    width,
-    k => max(before, (samples[start + first + k] - samples[start]).abs()),
-  )
-
-  band.raise(edit errors, samples, first, growth: (at_longest.error - before) / width)
-  for k, error in errors {
-    invariant curve.size == first + k and is_start_of_curve(samples, curve)
-
-    proof mtie.one_longer(samples, first + k, error)
-    curve.push(max(curve[curve.size - 1], error))
+  if count == 0 { return 0 }
+  var highest = Tracker(highs, :highest, 0), lowest = Tracker(lows, :lowest, 0), widest = 0
+  for end in 1..=highs.size {
+    highest.advance_end()
+    lowest.advance_end()
+    if end < count { continue }
+    widest = max(widest, highest.value() - lowest.value())
+    highest.advance_start()
+    lowest.advance_start()
   }
+
+  widest
+}
+
+// The blocks from which the phase may rise, or fall, by more than `floor` at one of these lengths.
+fn starts_above(highs: [Int], lows: [Int], stretch: Stretch, floor: Int) -> List<(Size, Bool)> {
+  require lows.size == highs.size and stretch.first < stretch.end <= highs.size
+
+  var highest = Tracker(highs, :highest, stretch.first)
+  var lowest = Tracker(lows, :lowest, stretch.first), starts = List<(Size, Bool)>()
+  for block in 0..highs.size - stretch.first {
+    while highest.end < min(block + stretch.end + 1, highs.size) {
+      highest.advance_end()
+      lowest.advance_end()
+    }
+
+    if highest.value() - lows[block] > floor { starts.push((block, true)) }
+    if highs[block] - lowest.value() > floor { starts.push((block, false)) }
+    highest.advance_start()
+    lowest.advance_start()
+  }
+
+  starts
 }

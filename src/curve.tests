@@ -1,8 +1,22 @@
 import random
+import ./trace { Grid }
 import ./units { max_phase }
 
 fn scanned(samples: [Phase]) -> List<Spread> {
   List.filled_by(samples.size, window => mtie.direct_scan(samples, window).error)
+}
+
+// The deque pass is proved to give the direct scan's answer, and is quick enough for more samples.
+fn measured(samples: [Phase]) -> List<Spread> {
+  List.filled_by(samples.size, window => mtie.measure(samples, window).error)
+}
+
+// With small blocks, a short capture has as many bands and stretches as a long one really has.
+data AnyGrid { cell: u8, cells: u8 }
+
+fn AnyGrid.grid(self) -> Grid {
+  cell = Int(@cell % 5) + 1
+  Grid { cell, block: cell * [1, 2, 3, 8, 9, 16, 64][@cells % 7] }
 }
 
 expect of([7]) == [0]
@@ -30,9 +44,35 @@ test "every window has the direct scan's error" (wander: Wander, size: u8) {
   expect of(samples) == scanned(samples)
 }
 
-test "so it has for any samples at all" (samples: List<Phase>) {
+test "so it has with many blocks" (wander: Wander, size: u8, any_grid: AnyGrid) {
+  samples = wander.samples(Int(size) + 200)
+  expect of(samples, any_grid.grid()) == measured(samples)
+}
+
+test "so it has when it's read by a coarse counter" (wander: Wander, step: u8, any_grid: AnyGrid) {
+  quantum = Int(step) + 1
+  samples = wander.samples(300).map(phase => Phase(phase.round_down(quantum) + 7))
+  expect of(samples, any_grid.grid()) == measured(samples)
+}
+
+test "so it has when its range needs over 32 bits" (wander: Wander, bits: u8, any_grid: AnyGrid) {
+  // The wandering itself takes up to 17 bits.
+  gain = 1 << (Int(bits) % 43)
+  coarse = wander.samples(300)
+  samples = List<Phase>.filled_by(coarse.size, at => coarse[at] * gain + at * at % 3)
+  expect of(samples, any_grid.grid()) == measured(samples)
+}
+
+test "so it has for any samples at all" (samples: List<Phase>, any_grid: AnyGrid) {
   few = samples.first_items(200)
-  if not few.is_empty() { expect of(few) == scanned(few) }
+  if few.is_empty() { return }
+  expect of(few) == scanned(few) and of(few, any_grid.grid()) == scanned(few)
+}
+
+test "a range may be just within 32 bits, or just past them" {
+  top = Int(i32.max_value()) + each(0, 1)
+  samples: List<Phase> = [1, top, 0, 5, top - 1, top]
+  expect of(samples) == scanned(samples)
 }
 
 test "the steepest drift doesn't overflow" {
@@ -48,8 +88,20 @@ test "the steepest drift doesn't overflow" {
   for samples in [ramp, jump] { expect of(samples) == scanned(samples) }
 }
 
+test "nor does the widest range, with the steepest slopes along whole blocks" {
+  period = each(2, 4_096, 8_192, 12_000)
+  samples = List<Phase>.filled_by(9_000, at => {
+    if at % period < period / 2 { at % 3 - max_phase } else { max_phase - at % 5 }
+  })
+
+  errors = of(samples)
+  for window in [1, 2, 4_095, 4_096, 8_999] {
+    expect errors[window] == mtie.measure(samples, window).error
+  }
+}
+
 test "a long capture has the error that one pass finds" (wander: Wander, lengths: [u16; 8]) {
-  samples = wander.samples(3_000)
+  samples = wander.samples(9_000)
   errors = of(samples)
   for length in lengths {
     window = Int(length) % samples.size
