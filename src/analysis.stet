@@ -1,22 +1,60 @@
 // The whole check, from a capture's samples to its curve and verdict.
 import ./curve
+import ./helpers
 import ./mask { Mask }
 import ./mtie { error_at }
-import ./units { Interval, Phase, Spread, has_tau, tau_of }
+import ./piece { Piece }
+import ./trace { Lane, Trace }
+import ./units { Interval, Spread, has_tau, tau_of }
 import ./verdict { Standing }
+import ./worst_start
 
-// `errors` is indexed by window length. `worst_start` is the sample where the worst window begins.
-pub data Analysis { errors: List<Spread>, worst: Standing, worst_start: Size }
+// `worst_start` is the sample where the worst window begins.
+pub data Analysis { curve: List<Piece>, sample_count: Size, worst: Standing, worst_start: Size }
 
-pub fn analyze(samples: [Phase], interval: Interval, mask: Mask) -> Analysis {
-  require samples.size >= 1 and has_tau(samples.size - 1, interval)
-  require verdict.judges_any(samples.size - 1, interval, mask)
-  claim result.errors.size == samples.size and curve.is_start_of_curve(samples, result.errors)
-  claim result.worst.exceeds() == any window in 0..samples.size {
-    mask.limit_at(tau_of(window, interval)) is some(limit) and error_at(samples, window) > limit
+// It fails only if it's canceled.
+pub fn analyze<T: Lane>(trace: Trace<T>, interval: Interval, mask: Mask) -> Analysis {
+  require trace.heights.size >= 1 and has_tau(trace.heights.size - 1, interval)
+  require verdict.judges_any(trace.heights.size - 1, interval, mask)
+  tested claim if succeeds {
+    curve.is_curve(trace.all_phases(), curve.errors_of(result.curve))
   }
 
-  errors = curve.of(samples)
-  worst = verdict.worst_window(errors, interval, mask) else panic("the mask judges some window")
-  Analysis { errors, worst, worst_start: mtie.measure(samples, worst.window).start }
+  tested claim if succeeds {
+    samples = trace.all_phases()
+    result.worst.exceeds() == any window in 0..samples.size {
+      mask.limit_at(tau_of(window, interval)) is some(limit) and error_at(samples, window) > limit
+    }
+  }
+
+  tested claim if succeeds {
+    result.worst == verdict.worst_window(curve.errors_of(result.curve), interval, mask)
+  }
+
+  pieces = curve.of(trace)
+  worst = worst_window(pieces, interval, mask) else panic("the mask judges some window")
+  start = helpers.compute(() => {
+    worst_start.find(trace, worst.window, shortest_with(pieces, worst.error), worst.error)
+  })
+
+  Analysis { curve: pieces, sample_count: trace.heights.size, worst, worst_start: start }
+}
+
+fn worst_window(pieces: [Piece], interval: Interval, mask: Mask) -> Standing? {
+  from = pieces.partition_point(it => tau_of(it.end() - 1, interval) < mask.first_tau())
+  to = pieces.partition_point(it => tau_of(it.first, interval) <= mask.last_tau())
+  found = helpers.map(pieces[from..to], it => {
+    verdict.worst_window(it.errors(), interval, mask, it.first)
+  })
+
+  var worst: Standing? = none
+  for standing in found { worst = verdict.worse_of(worst, standing) }
+  worst
+}
+
+// The first window length that has this error.
+fn shortest_with(pieces: [Piece], error: Spread) -> Size {
+  // A piece's floor is the last error before it.
+  piece = pieces[max(pieces.partition_point(it => it.floor < error) - 1, 0)]
+  piece.first + piece.errors().partition_point(it => it < error)
 }

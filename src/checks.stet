@@ -1,7 +1,5 @@
 // Checks captures in the background. A check is a job that's saved along with its upload, so one
 // that a crash or a failure cuts short is run again.
-import cores
-import error
 import json { Json }
 import system
 import tasks
@@ -14,6 +12,9 @@ import server/saved_state { Operator, Tx }
 import ./access
 import ./analysis { Analysis }
 import ./curve_file
+import ./helpers
+import ./trace { Grid, Narrow, Scale, Trace, Wide }
+import ./units { Phase }
 import ./state { Capture, Findings, Progress, State, database }
 import ./work_files
 
@@ -69,15 +70,22 @@ fn check_capture(operator: Operator, check: Check, capture: Capture) {
     return
   }
 
-  computed = tasks.cancel_when(
-    () => cores.compute(() => analysis.analyze(samples, capture.interval, capture.mask)),
+  finished = tasks.cancel_when(
+    () => analyze(samples, capture),
     () => wait_until_deleted(check),
-  )
+  ) catch e {
+    if is_stored(check) { fail e } else { return }
+  }
 
-  if computed is some(finished) {
-    save(operator, check, capture, finished)
-  } else if is_stored(check) {
-    fail error.unavailable("the check was interrupted")
+  save(operator, check, capture, finished)
+}
+
+fn analyze(samples: [Phase], capture: Capture) -> Analysis {
+  scale = helpers.compute(() => Scale.of(samples))
+  if scale.is_narrow() {
+    analysis.analyze(Trace<Narrow>.of(samples, scale, Grid {}), capture.interval, capture.mask)
+  } else {
+    analysis.analyze(Trace<Wide>.of(samples, scale, Grid {}), capture.interval, capture.mask)
   }
 }
 
@@ -89,18 +97,22 @@ fn wait_until_deleted(check: Check) {
 
 // Saves the curve and the verdict in one change.
 fn save(operator: Operator, check: Check, capture: Capture, finished: Analysis) {
-  var window: Size = 0
+  var sent: Size = 0
   attachments.create(
     rules.no_caller(),
     check.owner,
     database.upload_folder(),
     system.no_limit,
-    () => curve_file.next_chunk(finished.errors, capture.interval, capture.mask, edit window),
+    () => {
+      piece = try finished.curve.get(sent)
+      sent += 1
+      curve_file.rows(piece, capture.interval, capture.mask)
+    },
     database,
     (state, tx, curve) => {
       findings = Findings {
         curve,
-        sample_count: finished.errors.size,
+        sample_count: finished.sample_count,
         worst: finished.worst,
         worst_start: finished.worst_start,
       }

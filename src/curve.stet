@@ -4,56 +4,44 @@
 // taken a stretch at a time, and the deques slide over blocks of samples. That gives a floor for
 // the stretch's errors, and the blocks where a window could beat it, and only those are searched.
 import ./band { Band, Tile }
+import ./helpers
 import ./mtie { error_at }
+import ./piece { Piece, Writer }
 import ./sliding { Tracker }
-import ./trace { Grid, Lane, Narrow, Scale, Slope, Trace, Wide }
+import ./trace { Lane, Slope, Trace }
 import ./units { Phase, Spread }
 
-// `curve[n]` is the error at window length n, as far as the list goes.
-pub spec fn is_start_of_curve(samples: [Phase], curve: [Spread]) -> Bool {
-  curve.size <= samples.size
-    and every window in 0..curve.size { curve[window] == error_at(samples, window) }
+// `errors[n]` is the error at window length n, from 0, which holds one sample, to the whole
+// capture.
+pub spec fn is_curve(samples: [Phase], errors: [Spread]) -> Bool {
+  errors.size == samples.size
+    and every window in 0..errors.size { errors[window] == error_at(samples, window) }
 }
 
-// Returns the errors by window length, from 0, which holds one sample, to the whole capture.
-pub fn of(samples: [Phase], grid: Grid = Grid {}) -> List<Spread> {
-  require samples.size >= 1
-  tested claim result.size == samples.size and is_start_of_curve(samples, result)
-  tested claim every longer in 0..result.size {
-    every shorter in 0..longer { result[shorter] <= result[longer] }
+pub fn errors_of(pieces: [Piece]) -> List<Spread> { pieces.flat_map(piece => piece.errors()) }
+
+// Searches the stretches side by side. It fails only if it's canceled.
+pub fn of<T: Lane>(trace: Trace<T>) -> List<Piece> {
+  require trace.heights.size >= 1
+  tested claim if succeeds { is_curve(trace.all_phases(), errors_of(result)) }
+  tested claim if succeeds { errors_of(result).is_sorted() }
+
+  var pieces = List<Piece>(), floor: Spread = 0
+  for (piece, last) in take helpers.map(stretches(trace.blocks.size), it => search(trace, it)) {
+    pieces.push(Piece { ..piece, floor })
+    floor = max(floor, last)
   }
 
-  scale = Scale.of(samples)
-  if scale.is_narrow() {
-    of_trace(Trace<Narrow>.of(samples, scale, grid))
-  } else {
-    of_trace(Trace<Wide>.of(samples, scale, grid))
-  }
-}
-
-pub fn of_trace<T: Lane>(trace: Trace<T>) -> List<Spread> {
-  var curve = List<Spread>(), largest = 0
-  for stretch in stretches(trace.blocks.size) {
-    each_band(
-      trace,
-      stretch,
-      errors => for error in errors {
-        largest = max(largest, trace.scale.spread(error.fine()))
-        curve.push(largest)
-      },
-    )
-  }
-
-  curve
+  pieces
 }
 
 // The bands from `first` up to `end`. Band n begins at the length of n blocks.
-pub data Stretch { first: Size, end: Size }
+data Stretch { first: Size, end: Size }
 
 const most_bands = 16
 
 // The shortest lengths take the most work, so their stretches are short.
-pub fn stretches(band_count: Size) -> List<Stretch> {
+fn stretches(band_count: Size) -> List<Stretch> {
   var found = List<Stretch>(), first: Size = 0
   while first < band_count {
     end = min(first + min(first / 2 + 1, most_bands), band_count)
@@ -64,17 +52,17 @@ pub fn stretches(band_count: Size) -> List<Stretch> {
   found
 }
 
-// Passes on each band's errors, in order. Any of them that's too low is an error from before the
-// stretch, so the true one is the larger of it and the last of those.
-pub fn each_band<T: Lane>(trace: Trace<T>, stretch: Stretch, f: fn([T])) {
-  (highs, lows) = (trace.blocks.map(it => it.flat.highest), trace.blocks.map(it => it.flat.lowest))
+// Returns the stretch's errors, and the last of them. Where one is too low, the true one is the
+// last before the stretch.
+fn search<T: Lane>(trace: Trace<T>, stretch: Stretch) -> (Piece, Spread) {
+  (highs, lows) = (trace.highs(), trace.lows())
   floor = widest_spread(highs, lows, stretch.first)
   starts = starts_above(highs, lows, stretch, floor)
   width = trace.grid.block
 
   scale = trace.scale
   var largest = T.of_count((floor >> scale.fraction_bits()) * scale.count_per_quantum())
-  var slope: Slope = 0
+  var slope: Slope = 0, writer = Writer<T>(stretch.first * width, scale)
   for number in stretch.first..stretch.end {
     first = number * width
     errors = List.filled(min(width, trace.heights.size - first), largest)
@@ -95,8 +83,10 @@ pub fn each_band<T: Lane>(trace: Trace<T>, stretch: Stretch, f: fn([T])) {
     if number == stretch.first { band.estimate(trace, edit tiles) }
     band.search(trace, tiles)
     (largest, slope) = (band.errors[band.errors.size - 1], band.slope)
-    f(band.errors)
+    writer.add(band.errors)
   }
+
+  writer.finish()
 }
 
 // The largest max-minus-min spread of `count` blocks in a row.

@@ -1,6 +1,10 @@
-import random
+import ./clocks { AnyGrid, Wander }
 import ./trace { Grid }
 import ./units { max_phase }
+
+fn found(samples: [Phase], grid: Grid = Grid {}) -> List<Spread> {
+  errors_of(clocks.pieces_of(samples, grid))
+}
 
 fn scanned(samples: [Phase]) -> List<Spread> {
   List.filled_by(samples.size, window => mtie.direct_scan(samples, window).error)
@@ -11,48 +15,25 @@ fn measured(samples: [Phase]) -> List<Spread> {
   List.filled_by(samples.size, window => mtie.measure(samples, window).error)
 }
 
-// With small blocks, a short capture has as many bands and stretches as a long one really has.
-data AnyGrid { cell: u8, cells: u8 }
-
-fn AnyGrid.grid(self) -> Grid {
-  cell = Int(@cell % 5) + 1
-  Grid { cell, block: cell * [1, 2, 3, 8, 9, 16, 64][@cells % 7] }
-}
-
-expect of([7]) == [0]
-expect of([4, 4, 4]) == [0, 0, 0]
-expect of([0, 3, 1, -2, 2, 6]) == [0, 4, 8, 8, 8, 8]
-expect of([0, -2, -4, -6]) == [0, 2, 4, 6]
-
-// Any mix of the things that real clocks do.
-data Wander { noise: u8, walk: u8, offset: i8, aging: i8, swing: u8, period: u8, seed: u32 }
-
-fn Wander.samples(self, count: Size) -> List<Phase> {
-  var rng = random.new(@seed), walked = 0, samples = List<Phase>()
-  for at in 0..count {
-    walked += rng.below(2 * Int(@walk) + 1) - Int(@walk)
-    drift = at * Int(@offset) / 7 + at * at * Int(@aging) / 1000
-    swing = (F64(at) / (F64(@period) + 1.0)).sin() * F64(@swing) * 10.0
-    samples.push(rng.below(Int(@noise) + 1) + walked + drift + swing.to_int_clamped())
-  }
-
-  samples
-}
+expect found([7]) == [0]
+expect found([4, 4, 4]) == [0, 0, 0]
+expect found([0, 3, 1, -2, 2, 6]) == [0, 4, 8, 8, 8, 8]
+expect found([0, -2, -4, -6]) == [0, 2, 4, 6]
 
 test "every window has the direct scan's error" (wander: Wander, size: u8) {
   samples = wander.samples(Int(size) + 1)
-  expect of(samples) == scanned(samples)
+  expect found(samples) == scanned(samples)
 }
 
 test "so it has with many blocks" (wander: Wander, size: u8, any_grid: AnyGrid) {
   samples = wander.samples(Int(size) + 200)
-  expect of(samples, any_grid.grid()) == measured(samples)
+  expect found(samples, any_grid.grid()) == measured(samples)
 }
 
 test "so it has when it's read by a coarse counter" (wander: Wander, step: u8, any_grid: AnyGrid) {
   quantum = Int(step) + 1
   samples = wander.samples(300).map(phase => Phase(phase.round_down(quantum) + 7))
-  expect of(samples, any_grid.grid()) == measured(samples)
+  expect found(samples, any_grid.grid()) == measured(samples)
 }
 
 test "so it has when its range needs over 32 bits" (wander: Wander, bits: u8, any_grid: AnyGrid) {
@@ -60,19 +41,19 @@ test "so it has when its range needs over 32 bits" (wander: Wander, bits: u8, an
   gain = 1 << (Int(bits) % 43)
   coarse = wander.samples(300)
   samples = List<Phase>.filled_by(coarse.size, at => coarse[at] * gain + at * at % 3)
-  expect of(samples, any_grid.grid()) == measured(samples)
+  expect found(samples, any_grid.grid()) == measured(samples)
 }
 
 test "so it has for any samples at all" (samples: List<Phase>, any_grid: AnyGrid) {
   few = samples.first_items(200)
   if few.is_empty() { return }
-  expect of(few) == scanned(few) and of(few, any_grid.grid()) == scanned(few)
+  expect found(few) == scanned(few) and found(few, any_grid.grid()) == scanned(few)
 }
 
 test "a range may be just within 32 bits, or just past them" {
   top = Int(i32.max_value()) + each(0, 1)
   samples: List<Phase> = [1, top, 0, 5, top - 1, top]
-  expect of(samples) == scanned(samples)
+  expect found(samples) == scanned(samples)
 }
 
 test "the steepest drift doesn't overflow" {
@@ -85,7 +66,7 @@ test "the steepest drift doesn't overflow" {
     -max_phase
   })
 
-  for samples in [ramp, jump] { expect of(samples) == scanned(samples) }
+  for samples in [ramp, jump] { expect found(samples) == scanned(samples) }
 }
 
 test "nor does the widest range, with the steepest slopes along whole blocks" {
@@ -94,7 +75,7 @@ test "nor does the widest range, with the steepest slopes along whole blocks" {
     if at % period < period / 2 { at % 3 - max_phase } else { max_phase - at % 5 }
   })
 
-  errors = of(samples)
+  errors = found(samples)
   for window in [1, 2, 4_095, 4_096, 8_999] {
     expect errors[window] == mtie.measure(samples, window).error
   }
@@ -102,7 +83,7 @@ test "nor does the widest range, with the steepest slopes along whole blocks" {
 
 test "a long capture has the error that one pass finds" (wander: Wander, lengths: [u16; 8]) {
   samples = wander.samples(9_000)
-  errors = of(samples)
+  errors = found(samples)
   for length in lengths {
     window = Int(length) % samples.size
     expect errors[window] == mtie.measure(samples, window).error

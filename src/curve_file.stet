@@ -1,27 +1,18 @@
 // A curve as it's stored and sent: CSV, with a row for each window length from 1 up.
 import ./mask { Mask }
-import ./units { Interval, Nanoseconds, Spread, tau_of }
+import ./piece { Piece }
+import ./units { Interval, Nanoseconds, tau_of }
 
-const rows_per_chunk = 2_048
-
-// Returns the file's next chunk, or none at its end. `window` keeps the place, and starts at 0.
-pub fn next_chunk(
-  errors: [Spread],
-  interval: Interval,
-  mask: Mask,
-  edit window: Size,
-) -> List<u8>? {
-  if window >= errors.size { return none }
-
-  var csv: Text = if window == 0 { "window,tau_s,mtie_ns,limit_ns\n" } else { "" }
-  end = min(window + rows_per_chunk, errors.size)
-  for length in max(window, 1)..end {
+// The part of the file that has this piece's lengths.
+pub fn rows(piece: Piece, interval: Interval, mask: Mask) -> List<u8> {
+  var csv: Text = if piece.first == 0 { "window,tau_s,mtie_ns,limit_ns\n" } else { "" }
+  errors = piece.errors()
+  for length in max(piece.first, 1)..piece.end() {
     tau = tau_of(length, interval)
-    csv.add("{length},{tau},{Nanoseconds.units(errors[length])},")
+    csv.add("{length},{tau},{Nanoseconds.units(errors[length - piece.first])},")
     if mask.limit_at(tau) is some(limit) { csv.add("{Nanoseconds.units(limit)}") }
     csv.add("\n")
   }
 
-  window = end
   csv.into_bytes()
 }

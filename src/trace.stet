@@ -5,6 +5,7 @@
 // come with the extremes of each block, and of each cell of a block, which let a search pass over
 // most of them unread.
 import masks
+import ./helpers
 import ./units { Phase, Spread, max_phase }
 
 // A height in fractions of a quantum, so that a slope can be less than one quantum a sample.
@@ -53,7 +54,7 @@ pub Wide is Lane {
 pub type Quantum = Spread where it >= 1
 
 // How a capture's phases become heights.
-pub data Scale { lowest: Phase, highest: Phase, quantum: Quantum }
+pub data Scale { lowest: Phase, highest: Phase, quantum: Quantum } where lowest <= highest
 
 pub fn Scale.of(samples: [Phase]) -> Scale {
   require samples.size >= 1
@@ -153,14 +154,53 @@ pub simd fn slope_of<T: Lane>(heights: [T]) -> Slope {
   Int((i128(gain) * 2_048 / (half * half)).clamp(-max_slope, max_slope))
 }
 
-pub data Trace<T: Lane> { heights: List<T>, scale: Scale, grid: Grid, blocks: List<Block> }
+pub type Trace<T: Lane> {
+  pub readonly heights: List<T>,
+  pub readonly scale: Scale,
+  pub readonly grid: Grid,
+  pub readonly blocks: List<Block>,
+}
+  tested claim @blocks == blocks_of(@heights, @scale, @grid)
+
+fn blocks_of<T: Lane>(heights: [T], scale: Scale, grid: Grid) -> List<Block> {
+  heights.chunks(grid.block).map(block => {
+    if not are_on_scale(block, scale) { panic("the heights are on their scale") }
+    Block.of(block, grid.cell)
+  })
+}
+
+// Whether each height is a whole number of quanta within the scale, in the Lane that it calls for.
+simd fn are_on_scale<T: Lane>(heights: [T], scale: Scale) -> Bool {
+  var bits = 0
+  for height in heights { bits |= height.fine() }
+  quantum = 1 << scale.fraction_bits()
+  T.of_count(scale.count_per_quantum()).fine() == quantum
+    and bits % quantum == 0
+    and (heights.max()?.fine() else 0) / quantum <= scale.quanta()
+}
 
 pub fn Trace.of<T: Lane>(samples: [Phase], scale: Scale, grid: Grid) -> Trace<T> {
   per_quantum = scale.count_per_quantum()
   heights = samples.map(phase => T.of_count((phase - scale.lowest) / scale.quantum * per_quantum))
-  blocks = heights.chunks(grid.block).map(block => Block.of(block, grid.cell))
+  Trace(heights, scale, grid)
+}
+
+// It fails only if it's canceled.
+pub fn Trace.new<T: Lane>(take heights: List<T>, scale: Scale, grid: Grid = Grid {}) -> Trace<T> {
+  parts = heights.chunks(64 * grid.block).list()
+  blocks = helpers.map(parts, part => blocks_of(part, scale, grid)).flatten()
   Trace { heights, scale, grid, blocks }
 }
+
+// Each block's highest fine height, and its lowest.
+pub fn Trace.highs<T: Lane>(self) -> List<Int> { @blocks.map(block => block.flat.highest) }
+pub fn Trace.lows<T: Lane>(self) -> List<Int> { @blocks.map(block => block.flat.lowest) }
+
+pub fn Trace.phases<T: Lane>(self, from: Size, to: Size) -> List<Phase> {
+  @heights[from..to].map(height => Phase(@scale.lowest + @scale.spread(height.fine())))
+}
+
+pub fn Trace.all_phases<T: Lane>(self) -> List<Phase> { @phases(0, @heights.size) }
 
 // A way of looking at the heights: upright or upside down, and less a slope from the sample
 // `origin`. What a height looks like is its *level*.

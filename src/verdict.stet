@@ -14,49 +14,64 @@ fn Standing.is_worse_than(self, other: Standing) -> Bool {
 
 // Returns the window whose error is the largest multiple of its limit, and the shortest if several
 // are. The capture fails if that one exceeds its limit. Returns none if the mask judges no window.
-pub fn worst_window(errors: [Spread], interval: Interval, mask: Mask) -> Standing? {
-  require errors.size >= 1 and has_tau(errors.size - 1, interval)
+// `errors` begins at the length `first`.
+pub fn worst_window(
+  errors: [Spread],
+  interval: Interval,
+  mask: Mask,
+  first: Size = 0,
+) -> Standing? {
+  require errors.size >= 1 and has_tau(first + errors.size - 1, interval)
   claim if result is some(worst) {
-    worst.window < errors.size
-      and worst.error == errors[worst.window]
+    first <= worst.window < first + errors.size
+      and worst.error == errors[worst.window - first]
       and mask.limit_at(tau_of(worst.window, interval)) == worst.limit
   }
 
-  claim every window in 0..errors.size {
+  claim every window in first..first + errors.size {
     if mask.limit_at(tau_of(window, interval)) is some(limit) {
-      result is some(worst) and outranks(worst, window, errors[window], limit)
+      result is some(worst) and outranks(worst, window, errors[window - first], limit)
     }
   }
 
   // No window that's over the mask goes unnoticed.
-  claim every window in 0..errors.size {
-    if mask.limit_at(tau_of(window, interval)) is some(limit) and errors[window] > limit {
+  claim every window in first..first + errors.size {
+    if mask.limit_at(tau_of(window, interval)) is some(limit) and errors[window - first] > limit {
       result is some(worst) and worst.exceeds()
     }
   }
 
   var worst: Standing? = none
-  for window, error in errors {
+  for window in first..first + errors.size {
     invariant if worst is some(found) {
-      found.window < window
-        and found.error == errors[found.window]
+      first <= found.window < window
+        and found.error == errors[found.window - first]
         and mask.limit_at(tau_of(found.window, interval)) == found.limit
     }
 
     // No window so far stands worse than the one that's been found.
-    invariant every earlier in 0..window {
+    invariant every earlier in first..window {
       if mask.limit_at(tau_of(earlier, interval)) is some(limit) {
-        worst is some(found) and outranks(found, earlier, errors[earlier], limit)
+        worst is some(found) and outranks(found, earlier, errors[earlier - first], limit)
       }
     }
 
     limit = mask.limit_at(tau_of(window, interval)) else continue
-    standing = Standing { window, error, limit }
+    standing = Standing { window, error: errors[window - first], limit }
     if worst is some(found) and not standing.is_worse_than(found) { continue }
     worst = standing
   }
 
   worst
+}
+
+// Joins the worst of some window lengths with the worst of some longer ones.
+pub fn worse_of(shorter: Standing?, longer: Standing?) -> Standing? {
+  if shorter is some(found) and not (longer is some(other) and other.is_worse_than(found)) {
+    shorter
+  } else {
+    longer
+  }
 }
 
 // Whether `worst` has a larger ratio of error to limit than this window, or the same and isn't
