@@ -7,6 +7,7 @@ import error
 import server/http
 import server/private_rows { Private, Reader }
 import server/saved_state { Operator, Tx }
+import ./piece { Piece }
 import ./state { Capture, State }
 
 // Who is asking. The field is private, so that handlers can't test a role or read a row themselves.
@@ -49,6 +50,12 @@ pub fn read_capture(viewer: Viewer, stored: Private<Capture>) -> Capture? {
 
 pub fn find_capture(state: State, viewer: Viewer, id: Str) -> Capture? {
   read_capture(viewer, try state.captures.get(viewer.key(id)))
+}
+
+// Returns none if the capture has been deleted, or isn't the viewer's.
+pub fn find_piece(state: State, viewer: Viewer, id: Str, number: Int) -> Piece? {
+  stored = try state.curves.get((viewer.customer(), id, number))
+  stored.read(viewer.reader)
 }
 
 // Someone else's capture gets 404, as if it didn't exist.

@@ -5,6 +5,7 @@ import server/attachments
 import server/http { Request, Response, SignedIn }
 import server/verbs { Verbs }
 import ./access
+import ./curve_downloads
 import ./work_files
 import ./replies { CaptureReply }
 import ./state { Capture, database }
@@ -48,7 +49,7 @@ fn delete(caller: SignedIn<Text>, request: Request, id: Str) -> Response {
   response = database.write(request, caller, (state, tx) => {
     viewer = access.writer_for(tx)
     _ = access.capture(state, viewer, id)  // This fails unless the viewer has such a capture.
-    state.captures.remove(viewer.key(id))
+    state.remove_capture(viewer.key(id))
     http.empty(204)
   })
 
@@ -66,14 +67,16 @@ fn download_samples(caller: SignedIn<Text>, edit out: http.Stream, id: Str, requ
 }
 
 fn download_curve(caller: SignedIn<Text>, edit out: http.Stream, id: Str, request: Request) {
-  :checked(findings) = find(caller, request, id).progress
+  capture = find(caller, request, id)
+  :checked(findings) = capture.progress
     else fail error.conflict("The capture hasn't been checked.", code: "not_checked")
-  attachments.send(
-    request,
-    database.upload_folder(),
-    findings.curve,
-    "text/csv",
-    "curve.csv",
-    edit out,
-  )
+  match findings.curve {
+    :file(file) =>
+      attachments.send(request, database.upload_folder(), file, "text/csv", "curve.csv", edit out)
+    :packed(pieces, _) => curve_downloads.send(request, id, capture, pieces, number => {
+      database.read(request, state => {
+        error.found(access.find_piece(state, access.viewer_for(caller), id, number))
+      })
+    }, edit out)
+  }
 }

@@ -15,7 +15,7 @@ import ./curve_file
 import ./helpers
 import ./trace { Grid, Narrow, Scale, Trace, Wide }
 import ./units { Phase }
-import ./state { Capture, Findings, Progress, State, database }
+import ./state { Capture, Curve, Findings, Progress, State, database }
 import ./work_files
 
 data Check { owner: Text, id: Text, work_file: Text }
@@ -63,7 +63,7 @@ fn run(operator: Operator, check: Check) {
 
 fn check_capture(operator: Operator, check: Check, capture: Capture) {
   samples = work_files.read_samples(check.work_file) else {
-    database.change(
+    _ = database.change(
       rules.no_caller(),
       (state, tx) => set_progress(edit state, edit tx, operator, check, :lost),
     )
@@ -95,43 +95,63 @@ fn wait_until_deleted(check: Check) {
   while is_stored(check) and tasks.sleep(1s) is not :canceled {}
 }
 
+// Other writers wait for a change, and it may write 64 MiB at most.
+const max_packed_bytes = 32 << 20
+
 // Saves the curve and the verdict in one change.
 fn save(operator: Operator, check: Check, capture: Capture, finished: Analysis) {
-  var sent: Size = 0
+  bytes = finished.curve.sum(piece => piece.rises.size)
+  if bytes > max_packed_bytes { return save_as_file(operator, check, capture, finished) }
+
+  database.change(rules.no_caller(), (state, tx) => {
+    progress = checked(finished, :packed(finished.curve.size, bytes))
+    if set_progress(edit state, edit tx, operator, check, progress) {
+      for number, piece in finished.curve {
+        state.curves.put((check.owner, check.id, number), Private(tx.user_id, piece))
+      }
+    }
+  })
+}
+
+fn save_as_file(operator: Operator, check: Check, capture: Capture, finished: Analysis) {
+  var written: Size = 0
   attachments.create(
     rules.no_caller(),
     check.owner,
     database.upload_folder(),
     system.no_limit,
     () => {
-      piece = try finished.curve.get(sent)
-      sent += 1
+      piece = try finished.curve.get(written)
+      written += 1
       curve_file.rows(piece, capture.interval, capture.mask)
     },
     database,
-    (state, tx, curve) => {
-      findings = Findings {
-        curve,
-        sample_count: finished.sample_count,
-        worst: finished.worst,
-        worst_start: finished.worst_start,
-      }
-
-      set_progress(edit state, edit tx, operator, check, :checked(findings))
+    (state, tx, file) => {
+      _ = set_progress(edit state, edit tx, operator, check, checked(finished, :file(file)))
     },
   )
 }
 
-// Does nothing if the capture has been deleted meanwhile.
+fn checked(finished: Analysis, take curve: Curve) -> Progress {
+  :checked(Findings {
+    curve,
+    sample_count: finished.sample_count,
+    worst: finished.worst,
+    worst_start: finished.worst_start,
+  })
+}
+
+// Does nothing, and returns false, if the capture has been deleted meanwhile.
 fn set_progress(
   edit state: State,
   edit tx: Tx,
   operator: Operator,
   check: Check,
   take progress: Progress,
-) {
+) -> Bool {
   tx.act_for(operator, check.owner)
   viewer = access.writer_for(tx)
-  capture = access.find_capture(state, viewer, check.id) else return
+  capture = access.find_capture(state, viewer, check.id) else return false
   state.captures.put(viewer.key(check.id), Private(tx.user_id, Capture { ..capture, progress }))
+  true
 }

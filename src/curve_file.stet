@@ -1,18 +1,71 @@
-// A curve as it's stored and sent: CSV, with a row for each window length from 1 up.
+// A curve as it's sent: CSV, with a row for each window length from 1 up.
 import ./mask { Mask }
 import ./piece { Piece }
-import ./units { Interval, Nanoseconds, tau_of }
+import ./units { Interval, tau_of }
 
-// The part of the file that has this piece's lengths.
-pub fn rows(piece: Piece, interval: Interval, mask: Mask) -> List<u8> {
-  var csv: Text = if piece.first == 0 { "window,tau_s,mtie_ns,limit_ns\n" } else { "" }
+const heading = "window,tau_s,mtie_ns,limit_ns\n"
+const rows_per_chunk = 2_048
+
+// Passes on the part of the file that has this piece's lengths, until `add` returns false.
+pub fn write<E>(piece: Piece, interval: Interval, mask: Mask, add: fn([u8]) -> Bool fails E) -> Bool
+    fails E {
   errors = piece.errors()
-  for length in max(piece.first, 1)..piece.end() {
-    tau = tau_of(length, interval)
-    csv.add("{length},{tau},{Nanoseconds.units(errors[length - piece.first])},")
-    if mask.limit_at(tau) is some(limit) { csv.add("{Nanoseconds.units(limit)}") }
-    csv.add("\n")
+  var csv = List<u8>()
+  if piece.first == 0 { csv.extend(heading) }
+  for start in piece.first..piece.end() by rows_per_chunk {
+    for window in max(start, 1)..min(start + rows_per_chunk, piece.end()) {
+      tau = tau_of(window, interval)
+      csv.extend_number(window, 10)
+      csv.push(',')
+      add_decimal(edit csv, tau.units, 9)
+      csv.push(',')
+      add_decimal(edit csv, errors[window - piece.first], 6)
+      csv.push(',')
+      if mask.limit_at(tau) is some(limit) { add_decimal(edit csv, limit, 6) }
+      csv.push('\n')
+    }
+
+    if not add(csv) { return false }
+    csv.clear()
   }
 
-  csv.into_bytes()
+  true
 }
+
+// That part of the file, whole.
+pub fn rows(piece: Piece, interval: Interval, mask: Mask) -> List<u8> {
+  var csv = List<u8>()
+  _ = write(piece, interval, mask, chunk => {
+    csv.extend(chunk)
+    true
+  })
+
+  csv
+}
+
+// How many bytes that part has.
+pub fn size(piece: Piece, interval: Interval, mask: Mask) -> Size {
+  errors = piece.errors()
+  var size = if piece.first == 0 { heading.size } else { 0 }
+  for window in max(piece.first, 1)..piece.end() {
+    tau = tau_of(window, interval)
+    size += digits(window) + decimal_size(tau.units, 9)
+    size += decimal_size(errors[window - piece.first], 6) + ",,,\n".size
+    if mask.limit_at(tau) is some(limit) { size += decimal_size(limit, 6) }
+  }
+
+  size
+}
+
+inline fn add_decimal(edit csv: List<u8>, units: Int, places: Int) {
+  one = if places == 9 { 1_000_000_000 } else { 1_000_000 }
+  csv.extend_number(units / one, 10)
+
+  // A leading 1 keeps the fraction's zeros, and then becomes the point.
+  point = csv.size
+  csv.extend_number(one + units % one, 10)
+  csv[point] = '.'
+}
+
+inline fn decimal_size(units: Int, places: Int) -> Int { max(digits(units), places + 1) + 1 }
+inline fn digits(number: Int) -> Int { max(number, 1).ilog10() + 1 }

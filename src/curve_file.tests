@@ -1,7 +1,7 @@
 import ./clocks
 import ./mask { Breakpoint }
 import ./trace { Grid }
-import ./units { Phase }
+import ./units { Nanoseconds, Phase, Seconds }
 
 test "each window has one row, wherever the pieces end" {
   count = each(2, 2_048, 2_049, 5_000)
@@ -15,5 +15,41 @@ test "each window has one row, wherever the pieces end" {
   expect lines.size == count and lines[1] == "1,1.000000000,1.000000,40.000000"
   for window in 2..count {
     expect lines[window] == "{window},{window}.000000000,{window}.000000,"
+  }
+}
+
+// The plain version leaves the numbers to their own types.
+fn plain_rows(piece: Piece, interval: Interval, mask: Mask) -> Text {
+  var csv: Text = if piece.first == 0 { "window,tau_s,mtie_ns,limit_ns\n" } else { "" }
+  for k, error in piece.errors() {
+    window = piece.first + k
+    if window == 0 { continue }
+    tau = tau_of(window, interval)
+    csv.add("{window},{tau},{Nanoseconds.units(error)},")
+    if mask.limit_at(tau) is some(limit) { csv.add("{Nanoseconds.units(limit)}") }
+    csv.add("\n")
+  }
+
+  csv
+}
+
+test "the rows and their size are the plain version's" (
+  samples: List<Phase>,
+  shift: u8,
+  nanos: u32,
+  limit: u32,
+) {
+  few = samples.first_items(40).map(phase => Phase(phase >> (shift % 60)))
+  if few.is_empty() { return }
+  interval = Seconds.units(Int(nanos) + 1)
+  mask = Mask([
+    Breakpoint { tau_s: interval * 2, limit_ns: Nanoseconds.units(Int(limit) + 1) },
+    Breakpoint { tau_s: interval * 20, limit_ns: 1_000_000 },
+  ])
+
+  for piece in clocks.pieces_of(few, Grid { cell: 2, block: 4 }) {
+    expected = plain_rows(piece, interval, mask)
+    expect rows(piece, interval, mask).utf8() == expected
+    expect size(piece, interval, mask) == expected.size
   }
 }

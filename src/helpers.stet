@@ -5,7 +5,7 @@ import tasks
 
 // Runs `f` on a helper thread. Canceling the caller stops it, and then this fails.
 pub fn compute<R: Copy + Owned>(f: pure fn() -> R) -> R {
-  cores.compute(f) else fail error.unavailable("the check was interrupted")
+  cores.compute(f) else fail error.unavailable("the work was interrupted")
 }
 
 // The same for each item, several at a time. `cores.map` would go on after a cancel.

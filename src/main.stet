@@ -11,6 +11,7 @@ import server/http
 import server/members
 import server/private_rows
 import server/saved_state
+import server/saved_state_disk
 import ./access
 import ./accounts
 import ./captures
@@ -60,7 +61,7 @@ fn main() {
 
   // Check the settings first, since opening the data may upgrade it, and that can't be undone.
   http_config.validate(host)
-  with saved_state.Store = database.open(store_options) {
+  with saved_state.Store = saved_state_disk.open(database, store_options) {
     work_files.remove_strays()
 
     // Up to four cores serve requests. They share what's provided above, and each has its own

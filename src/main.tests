@@ -97,6 +97,32 @@ test "the curve has every window, and outlasts a power loss" with scenarios {
   })
 }
 
+test "a curve's download can be resumed anywhere" with scenarios {
+  with_server(() => {
+    ann = sign_up("ann")
+    id = upload(ann, List.filled_by(4_200, at => "{at}").join("\n")).text_at("id")
+    _ = checked(ann, id)
+    path = "/captures/{id}/curve"
+    whole = ann.get(path)
+    (csv, etag) = (whole.body, whole.header("etag"))
+    expect csv.lines().size == 4_200 and whole.header("content-type") == "text/csv"
+
+    // The curve's second piece begins at this row.
+    seam = csv.find_bytes("\n4096,") else panic("each window has a row")
+    resuming = ann.with_header("if-range", etag)
+    for (from, to) in [(0, 5), (70_000, seam + 1), (seam, seam + 2), (seam + 1, csv.size)] {
+      part = resuming.with_header("range", "bytes={from}-{to - 1}").get(path)
+      expect part.status() == 206 and part.body == csv[from..to]
+      expect part.header("content-range") == "bytes {from}-{to - 1}/{csv.size}"
+    }
+
+    expect resuming.with_header("range", "bytes={csv.size}-").get(path).status() == 416
+    expect ann.with_header("range", "bytes=5-").get(path).body == csv
+    expect ann.with_header("if-none-match", etag).get(path).status() == 304
+    expect ann.with_header("if-match", `"other"`).get(path).status() == 412
+  })
+}
+
 test "there's no curve until the check has been saved" with scenarios {
   with_server(() => {
     ann = sign_up("ann")

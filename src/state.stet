@@ -1,10 +1,11 @@
-// The stored data, and the rules that it follows. Rows are kept in memory, and each change is
-// synced to a log on disk before its response is sent.
+// The stored data, and the rules that it follows. Rows are kept in memory, apart from the curves,
+// and each change is synced to a log on disk before its response is sent.
 import server/attachments
 import server/private_rows { Private }
 import server/saved_state { Tx }
 import server/store
 import ./mask { Mask }
+import ./piece { Piece }
 import ./units { Interval }
 import ./verdict { Standing }
 
@@ -23,34 +24,76 @@ pub data Capture {
 pub type Progress = waiting(work_file: Text) | checked(Findings) | lost
 
 pub data Findings {
-  curve: attachments.File,  // in curve_file.stet's format
+  curve: Curve,
   sample_count: Size,
   worst: Standing,
   worst_start: Size,  // the sample where the worst window begins
 }
 
-pub data CaptureIndexes { work_file: store.Index<Text> }
+// A curve is packed into rows of `State.curves`. It's a file in curve_file.stet's format if it's
+// too large for one change, or was saved before there were such rows.
+pub type Curve = packed(pieces: Size, bytes: Size) | file(attachments.File)
 
-pub CaptureIndexes is store.Indexes<(Text, Text), Private<Capture>> {
-  fn add_keys(edit self, _key: (Text, Text), stored: Private<Capture>) {
-    if stored.read_for_index(@work_file).progress is :waiting(name) { @work_file.add(name) }
+pub Findings is store.Row {
+  version = 2
+  fn upgrade(take old: FindingsV1) -> Findings {
+    Findings {
+      curve: :file(old.curve),
+      sample_count: old.sample_count,
+      worst: old.worst,
+      worst_start: old.worst_start,
+    }
   }
 }
 
-// A capture's key is its owner and its id. Only access.stet can look inside a row.
+data FindingsV1 { curve: attachments.File, sample_count: Size, worst: Standing, worst_start: Size }
+pub FindingsV1 is store.Row
+
+pub data CaptureIndexes { work_file: store.Index<Text>, packed_bytes: store.Index<Text> }
+
+pub CaptureIndexes is store.Indexes<(Text, Text), Private<Capture>> {
+  fn add_keys(edit self, _key: (Text, Text), stored: Private<Capture>) {
+    match stored.read_for_index(@work_file).progress {
+      :waiting(name) => @work_file.add(name)
+      :checked(findings) => if findings.curve is :packed(_, bytes) {
+        @packed_bytes.add_amount(stored.owner, bytes)
+      }
+      :lost => {}
+    }
+  }
+}
+
+// A capture's key is its owner and its id, and a piece of its curve has its number after those.
+// Only access.stet can look inside a row.
 pub type State {
   pub captures: store.Table<(Text, Text), Private<Capture>, store.InMemory, CaptureIndexes> =
     store.Table(),
+  pub curves: store.Table<(Text, Text, Int), Private<Piece>, store.OnDisk> = store.Table(),
 }
 
 pub State is store.Tables
 
 pub const database = saved_state.Database<State>.new()
 
-// Deletes a removed member's captures. The library calls it as that member.
-pub fn State.remove_member(edit self, edit tx: Tx, _member_id: Str) {
-  State { captures: _ } = self  // A new table won't compile until it's listed here.
-  _ = @captures.remove_range(:under(tx.user_id))
+// What a member's packed curves take.
+pub fn State.packed_bytes_of(self, member_id: Str) -> Size {
+  @captures.sum_by(it => it.packed_bytes, member_id)
+}
+
+pub fn State.remove_capture(edit self, key: (Text, Text)) {
+  @captures.remove(key)
+  _ = @curves.remove_range(:under(key))
+}
+
+// A piece takes under half a megabyte.
+const pieces_per_change = 64
+
+// Deletes a removed member's captures, and a batch of their curves. Returns whether more may be
+// left.
+pub fn State.remove_member(edit self, member_id: Str) -> Bool {
+  State { captures: _, curves: _ } = self  // A new table won't compile until it's listed here.
+  _ = @captures.remove_range(:under(member_id))
+  @curves.remove_range(:under(member_id), limit: pieces_per_change).size == pieces_per_change
 }
 
 pub State is saved_state.Stored {
@@ -61,7 +104,7 @@ pub State is saved_state.Stored {
   // This runs after every change, whichever route or job made it. If a rule is broken, nothing is
   // saved.
   fn rules(before: State, after: State, edit tx: Tx) {
-    State { captures } = after  // A new table won't compile until it's listed here.
+    State { captures, curves } = after  // A new table won't compile until it's listed here.
 
     only_own = captures.all_changes(before.captures, ((owner, _), _, _) => owner == tx.user_id)
     tx.guard_rule("a member can change only their own captures", only_own)
@@ -69,6 +112,12 @@ pub State is saved_state.Stored {
     // A capture's owner decides who can read it.
     true_owner = captures.all_new_values(before.captures, row => row.owner, id => id == tx.user_id)
     tx.guard_rule("a capture belongs to the member who uploaded it", true_owner)
+
+    only_own_curves = curves.all_changes(before.curves, ((owner, _, _), _, new) => {
+      owner == tx.user_id and (new?.owner else owner) == owner
+    })
+
+    tx.guard_rule("a member can change only their own curves", only_own_curves)
 
     count = captures.count_under(tx.user_id)
     tx.guard_rule(

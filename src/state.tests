@@ -12,11 +12,16 @@ fn add_capture(edit state: State, owner: Str, number: Int) {
   state.captures.put((owner, "{number}"), Private(owner, any_capture()))
 }
 
+fn add_piece(edit state: State, owner: Str, id: Str, number: Int, reader: Str) {
+  state.curves.put((owner, id, number), Private(reader, Piece { first: 0, quantum: 1 }))
+}
+
 // Returns whether the rules let `user_id` make this edit, starting from a State in which Ann has
-// one capture.
+// one capture and its curve.
 fn is_allowed(user_id: Str, make_edit: fn(edit State)) -> Bool {
   var before = State {}
   add_capture(edit before, "ann", 0)
+  add_piece(edit before, "ann", "0", 0, "ann")
   var after = copy before, tx = saved_state.fake_tx(user_id, Moment.epoch())
   make_edit(edit after)
   saved_state.run_rules(before, after, edit tx)
@@ -39,9 +44,48 @@ test "a member has at most 10,000 captures" {
   expect not is_allowed("ann", state => for i in 1..10_001 { add_capture(edit state, "ann", i) })
 }
 
-test "a removed member's captures are deleted, and nobody else's are" {
-  var state = State {}, tx = saved_state.fake_tx("ann", Moment.epoch())
-  for owner in ["ann", "bo"] { add_capture(edit state, owner, 0) }
-  state.remove_member(edit tx, "ann")
+test "a member can change only their own curves" {
+  expect is_allowed("ann", state => state.remove_capture(("ann", "0")))
+  expect is_allowed("bo", state => add_piece(edit state, "bo", "0", 0, "bo"))
+  expect not is_allowed("bo", state => state.curves.remove(("ann", "0", 0)))
+  expect not is_allowed("bo", state => add_piece(edit state, "ann", "0", 1, "ann"))
+  expect not is_allowed("bo", state => add_piece(edit state, "bo", "0", 0, "ann"))
+}
+
+test "a capture's curve is deleted with it, and no other is" {
+  var state = State {}
+  for id in ["1", "10"] {
+    for number in 0..3 { add_piece(edit state, "ann", id, number, "ann") }
+  }
+
+  state.remove_capture(("ann", "1"))
+  expect state.curves.size() == 3 and state.curves.count_under(("ann", "10")) == 3
+}
+
+test "a member's packed curves are added up" {
+  var state = State {}
+  for (owner, id, bytes) in [("ann", "0", 5), ("ann", "1", 7), ("bo", "0", 100)] {
+    worst = Standing { window: 1, error: 0, limit: 1 }
+    findings = Findings { curve: :packed(1, bytes), sample_count: 2, worst, worst_start: 0 }
+    state.captures.put((owner, id), Private(owner, Capture {
+      ..any_capture(),
+      progress: :checked(findings),
+    }))
+  }
+
+  expect state.packed_bytes_of("ann") == 12
+  state.remove_capture(("ann", "0"))
+  expect state.packed_bytes_of("ann") == 7
+}
+
+test "a removed member's captures and curves are deleted, and nobody else's are" {
+  var state = State {}
+  for owner in ["ann", "bo"] {
+    add_capture(edit state, owner, 0)
+    for number in 0..100 { add_piece(edit state, owner, "0", number, owner) }
+  }
+
+  while state.remove_member("ann") {}
   expect state.captures.size() == 1 and state.captures.has(("bo", "0"))
+  expect state.curves.size() == 100 and state.curves.count_under("bo") == 100
 }

@@ -84,7 +84,8 @@ fn store(
     },
     database,
     (state, tx, file) => {
-      require_room(tx.files.bytes_used_by(tx.user_id), file.blob.size)
+      used_bytes = tx.files.bytes_used_by(tx.user_id) + state.packed_bytes_of(tx.user_id)
+      require_room(used_bytes, file.blob.size)
       id = tx.new_id()
       capture = Capture { file, interval, mask, uploaded_at: tx.now, progress: :waiting(work_file) }
       state.captures.insert(access.writer_for(tx).key(id), Private(tx.user_id, capture))
