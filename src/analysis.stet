@@ -4,7 +4,7 @@ import ./helpers
 import ./mask { Mask }
 import ./mtie { error_at }
 import ./piece { Piece }
-import ./trace { Lane, Trace }
+import ./trace { AnyTrace, Lane, Trace }
 import ./units { Interval, Spread, has_tau, tau_of }
 import ./verdict { Standing }
 import ./worst_start
@@ -13,7 +13,14 @@ import ./worst_start
 pub data Analysis { curve: List<Piece>, sample_count: Size, worst: Standing, worst_start: Size }
 
 // It fails only if it's canceled.
-pub fn analyze<T: Lane>(trace: Trace<T>, interval: Interval, mask: Mask) -> Analysis {
+pub fn of(any_trace: AnyTrace, interval: Interval, mask: Mask) -> Analysis {
+  match any_trace {
+    :narrow(trace) => analyze(trace, interval, mask)
+    :wide(trace) => analyze(trace, interval, mask)
+  }
+}
+
+fn analyze<T: Lane>(trace: Trace<T>, interval: Interval, mask: Mask) -> Analysis {
   require trace.heights.size >= 1 and has_tau(trace.heights.size - 1, interval)
   require verdict.judges_any(trace.heights.size - 1, interval, mask)
   tested claim if succeeds {

@@ -12,9 +12,6 @@ import server/saved_state { Operator, Tx }
 import ./access
 import ./analysis { Analysis }
 import ./curve_file
-import ./helpers
-import ./trace { Grid, Narrow, Scale, Trace, Wide }
-import ./units { Phase }
 import ./state { Capture, Curve, Findings, Progress, State, database }
 import ./work_files
 
@@ -62,7 +59,7 @@ fn run(operator: Operator, check: Check) {
 }
 
 fn check_capture(operator: Operator, check: Check, capture: Capture) {
-  samples = work_files.read_samples(check.work_file) else {
+  trace = work_files.read(check.work_file) else {
     _ = database.change(
       rules.no_caller(),
       (state, tx) => set_progress(edit state, edit tx, operator, check, :lost),
@@ -71,22 +68,13 @@ fn check_capture(operator: Operator, check: Check, capture: Capture) {
   }
 
   finished = tasks.cancel_when(
-    () => analyze(samples, capture),
+    () => analysis.of(trace, capture.interval, capture.mask),
     () => wait_until_deleted(check),
   ) catch e {
     if is_stored(check) { fail e } else { return }
   }
 
   save(operator, check, capture, finished)
-}
-
-fn analyze(samples: [Phase], capture: Capture) -> Analysis {
-  scale = helpers.compute(() => Scale.of(samples))
-  if scale.is_narrow() {
-    analysis.analyze(Trace<Narrow>.of(samples, scale, Grid {}), capture.interval, capture.mask)
-  } else {
-    analysis.analyze(Trace<Wide>.of(samples, scale, Grid {}), capture.interval, capture.mask)
-  }
 }
 
 fn is_stored(check: Check) -> Bool { database.state().captures.has((check.owner, check.id)) }

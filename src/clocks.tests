@@ -3,8 +3,9 @@ import random
 import ./analysis { Analysis }
 import ./curve
 import ./mask { Mask }
+import ./packed_samples { Packer }
 import ./piece { Piece }
-import ./trace { Grid, Narrow, Scale, Trace, Wide }
+import ./trace { AnyTrace, Grid }
 import ./units { Interval, Phase }
 
 // Any mix of the things that real clocks do.
@@ -30,12 +31,18 @@ pub fn AnyGrid.grid(self) -> Grid {
   Grid { cell, block: cell * [1, 2, 3, 8, 9, 16, 64][@cells % 7] }
 }
 
+// This goes by way of the packed form, as the server does.
+pub fn trace_of(samples: [Phase], grid: Grid = Grid {}, batch_size: Size = 100) -> AnyTrace {
+  var packer = Packer {}, packed = List<u8>()
+  for batch in samples.chunks(batch_size) { packed.append(packer.add(batch)) }
+  packed.append(packer.finish())
+  packed_samples.unpack(packed.size, (at, count) => copy packed[at..at + count], grid)
+}
+
 pub fn pieces_of(samples: [Phase], grid: Grid = Grid {}) -> List<Piece> {
-  scale = Scale.of(samples)
-  if scale.is_narrow() {
-    curve.of(Trace<Narrow>.of(samples, scale, grid))
-  } else {
-    curve.of(Trace<Wide>.of(samples, scale, grid))
+  match trace_of(samples, grid) {
+    :narrow(trace) => curve.of(trace)
+    :wide(trace) => curve.of(trace)
   }
 }
 
@@ -45,10 +52,5 @@ pub fn analysis_of(
   mask: Mask,
   grid: Grid = Grid {},
 ) -> Analysis {
-  scale = Scale.of(samples)
-  if scale.is_narrow() {
-    analysis.analyze(Trace<Narrow>.of(samples, scale, grid), interval, mask)
-  } else {
-    analysis.analyze(Trace<Wide>.of(samples, scale, grid), interval, mask)
-  }
+  analysis.of(trace_of(samples, grid), interval, mask)
 }

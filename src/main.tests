@@ -176,14 +176,16 @@ test "no copy of a capture is left once it's refused, checked or deleted" with s
     wait(1m)
     expect count_files_containing("# refused") == 0 and count_files_containing("# deleted") == 0
     expect count_files_containing("# checked") == 1  // the attachment
+    expect io.list_names(work_folder).is_empty()
   })
 }
 
-// Leaves the server stopped, with a capture that's accepted but not yet checked.
-fn kill_after_upload(client: TestClient) -> Text {
+// Leaves the server stopped, with a capture that's accepted but not yet checked. A check takes only
+// one write, which would outlast a kill, so this cuts the power before that's synced.
+fn stop_after_upload(client: TestClient) -> Text {
   set_disk_fault(:slow(2s))
   id = upload(client, "0\n11\n").text_at("id")
-  kill()
+  power_loss()
   set_disk_fault(:ok)
   id
 }
@@ -193,7 +195,7 @@ const work_folder: Path = "data/unchecked"
 test "a start keeps the work files that are needed, and removes the others" with scenarios {
   with_server(() => {
     ann = sign_up("ann")
-    id = kill_after_upload(ann)
+    id = stop_after_upload(ann)
     write_file("{work_folder}/stray", "# stray")
     start([])
     expect count_files_containing("# stray") == 0
@@ -201,10 +203,20 @@ test "a start keeps the work files that are needed, and removes the others" with
   })
 }
 
+test "a work file of text, as an earlier release left, is still checked" with scenarios {
+  with_server(() => {
+    ann = sign_up("ann")
+    id = stop_after_upload(ann)
+    for name in io.list_names(work_folder) { write_file("{work_folder}/{name}", "# old\n0\n12") }
+    start([])
+    expect checked(ann, id).json_at("result.worst.mtie_ns") == "12.000000"
+  })
+}
+
 test "a capture whose work file has gone says so, and can still be downloaded" with scenarios {
   with_server(() => {
     ann = sign_up("ann")
-    id = kill_after_upload(ann)
+    id = stop_after_upload(ann)
     for name in io.list_names(work_folder) { io.remove("{work_folder}/{name}") }
     start([])
     expect checked(ann, id).text_at("status") == "lost"
@@ -216,6 +228,35 @@ test "a capture with a bad line is refused" with scenarios {
   with_server(() => {
     refused = upload(sign_up("ann"), "0\n1\nlost lock")
     expect refused.status() == 400 and refused.contains("Line 3")
+  })
+}
+
+// Comments make a capture long enough for several batches, and keep it quick to check.
+fn padded(samples: [Str]) -> Text { samples.join("\n" + ("#".repeat(999) + "\n").repeat(300)) }
+
+test "a long capture is read in batches, and a bad line in any of them refuses it" with scenarios {
+  with_server(() => {
+    ann = sign_up("ann")
+    id = upload(ann, padded(["0", "4", "7.5"])).text_at("id")
+    expect checked(ann, id).json_at("result.worst.mtie_ns") == "4.000000"
+    expect upload(ann, padded(["x", "4", "7"])).contains("Line 1 ")
+    expect upload(ann, padded(["0", "x", "7"])).contains("Line 302 ")
+    expect upload(ann, padded(["0", "4", "x"])).contains("Line 603 ")
+    expect ann.get("/captures").int_at("captures.size") == 1
+    expect io.list_names(work_folder).is_empty()
+  })
+}
+
+test "a bad line is reported before a fault that comes later in the form" with scenarios {
+  with_server(() => {
+    file = capture_file("0\nx\n{padded(["1", "2"]).first_bytes(100_000)}")
+    parts: List<multipart.Part> = [
+      :field("interval_s", "1"),
+      :field("mask", usual_mask),
+      file,
+      file,
+    ]
+    expect post_form(sign_up("ann"), parts).contains("Line 2 ")
   })
 }
 

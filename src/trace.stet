@@ -56,18 +56,6 @@ pub type Quantum = Spread where it >= 1
 // How a capture's phases become heights.
 pub data Scale { lowest: Phase, highest: Phase, quantum: Quantum } where lowest <= highest
 
-pub fn Scale.of(samples: [Phase]) -> Scale {
-  require samples.size >= 1
-
-  var lowest = samples[0], highest = samples[0], quantum = 0
-  for phase in samples {
-    (lowest, highest) = (min(lowest, phase), max(highest, phase))
-    quantum = (phase - samples[0]).gcd(quantum)
-  }
-
-  Scale { lowest, highest, quantum: max(quantum, 1) }
-}
-
 fn Scale.quanta(self) -> Int { (@highest - @lowest) / @quantum }
 
 pub fn Scale.is_narrow(self) -> Bool { @quanta() <= i32.max_value() }
@@ -179,14 +167,10 @@ simd fn are_on_scale<T: Lane>(heights: [T], scale: Scale) -> Bool {
     and (heights.max()?.fine() else 0) / quantum <= scale.quanta()
 }
 
-pub fn Trace.of<T: Lane>(samples: [Phase], scale: Scale, grid: Grid) -> Trace<T> {
-  per_quantum = scale.count_per_quantum()
-  heights = samples.map(phase => T.of_count((phase - scale.lowest) / scale.quantum * per_quantum))
-  Trace(heights, scale, grid)
-}
+pub type AnyTrace = narrow(Trace<Narrow>) | wide(Trace<Wide>)
 
 // It fails only if it's canceled.
-pub fn Trace.new<T: Lane>(take heights: List<T>, scale: Scale, grid: Grid = Grid {}) -> Trace<T> {
+pub fn Trace.new<T: Lane>(take heights: List<T>, scale: Scale, grid: Grid) -> Trace<T> {
   parts = heights.chunks(64 * grid.block).list()
   blocks = helpers.map(parts, part => blocks_of(part, scale, grid)).flatten()
   Trace { heights, scale, grid, blocks }

@@ -39,16 +39,12 @@ fn upload(caller: SignedIn<Text>, edit out: http.Stream, request: Request) {
   mask = read_mask(form.field_so_far("mask"))
 
   work_file = work_files.new_name()
-  reply = store(
-    caller,
-    interval,
-    mask,
+  reply = work_files.with_copy(
     work_file,
     () => form.next_chunk(() => out.next_chunk(request)),
-  ) catch e {
-    if e.had_no_effect() { work_files.discard(work_file) }
-    fail e
-  }
+    count => require_judgeable(count - 1, interval, mask),
+    source => store(caller, interval, mask, work_file, source),
+  )
 
   out.send(Accepted(reply).respond())
 }
@@ -61,27 +57,12 @@ fn store(
   work_file: Str,
   source: fn() -> List<u8>? fails error.Error,
 ) -> CaptureReply {
-  var samples = sample_file.Reader()
-  var work_copy = work_files.create(work_file) catch e { fail e.no_effect_error() }
   attachments.create(
     rules.caller(caller),
     caller.id,
     database.upload_folder(),
     max_form_bytes,
-    // A failure here, even at the file's end, saves no row.
-    () => {
-      chunk = source()
-      if chunk is some(bytes) {
-        samples.add(bytes, _ => {})
-        work_copy.add(bytes) catch e { fail e.no_effect_error() }
-      } else {
-        samples.finish(_ => {})
-        require_judgeable(samples.count - 1, interval, mask)
-        work_copy.sync() catch e { fail e.no_effect_error() }
-      }
-
-      chunk
-    },
+    source,  // A failure here, even at the file's end, saves no row.
     database,
     (state, tx, file) => {
       used_bytes = tx.files.bytes_used_by(tx.user_id) + state.packed_bytes_of(tx.user_id)

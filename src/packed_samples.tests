@@ -1,0 +1,29 @@
+import ./clocks { Wander }
+
+fn read_back(samples: [Phase], batch_size: Size) -> (List<Phase>, Scale) {
+  match clocks.trace_of(samples, batch_size: batch_size) {
+    :narrow(trace) => (trace.all_phases(), trace.scale)
+    :wide(trace) => (trace.all_phases(), trace.scale)
+  }
+}
+
+test "any samples read back exactly" (samples: List<Phase>, batch_size: u8) {
+  if not samples.is_empty() { expect read_back(samples, Int(batch_size) + 1).0 == samples }
+}
+
+test "so do a counter's, and their quantum is found" (wander: Wander, step: u32, batch_size: u8) {
+  samples = wander.samples(200).map(phase => Phase(phase * step + 5))
+  var quantum = 0
+  for phase in samples { quantum = (phase - samples[0]).gcd(quantum) }
+  (phases, scale) = read_back(samples, Int(batch_size) + 1)
+  expect phases == samples and scale.quantum == max(quantum, 1)
+}
+
+test "steps may just fit a width, or just not" {
+  top = each(0xff, 0xffff, 0xffff_ffff, 2 * max_phase - 1) + each(0, 1)
+  samples: List<Phase> = [-max_phase, 1 - max_phase, 1 - max_phase, -max_phase, top - max_phase]
+  expect read_back(samples, 5).0 == samples
+  expect read_back(samples, 3).0 == samples
+}
+
+expect read_back([7, 7, 7, 19, 13, 14], 1).0 == [7, 7, 7, 19, 13, 14]
