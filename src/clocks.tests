@@ -36,7 +36,11 @@ pub fn trace_of(samples: [Phase], grid: Grid = Grid {}, batch_size: Size = 100) 
   var packer = Packer {}, packed = List<u8>()
   for batch in samples.chunks(batch_size) { packed.append(packer.add(batch)) }
   packed.append(packer.finish())
-  packed_samples.unpack(packed.size, (at, count) => copy packed[at..at + count], grid)
+  packed_samples.unpack(
+    packed.size,
+    (at, edit into) => into.copy_from(packed[at..at + into.size]),
+    grid,
+  )
 }
 
 pub fn pieces_of(samples: [Phase], grid: Grid = Grid {}) -> List<Piece> {

@@ -231,10 +231,10 @@ test "a capture with a bad line is refused" with scenarios {
   })
 }
 
-// Comments make a capture long enough for several batches, and keep it quick to check.
+// Comments make a capture long enough for several chunks, and keep it quick to check.
 fn padded(samples: [Str]) -> Text { samples.join("\n" + ("#".repeat(999) + "\n").repeat(300)) }
 
-test "a long capture is read in batches, and a bad line in any of them refuses it" with scenarios {
+test "a long capture is read in chunks, and a bad line in any of them refuses it" with scenarios {
   with_server(() => {
     ann = sign_up("ann")
     id = upload(ann, padded(["0", "4", "7.5"])).text_at("id")

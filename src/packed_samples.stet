@@ -1,24 +1,25 @@
 // A capture's samples in a form that's small, and quick to read back.
 //
-// It's a mark, a run for each batch of samples, and a summary. A run has each sample's step from
-// the one before, in the quantum that was known by then, less the least of those steps, and in as
-// few bytes as they all fit in.
+// It's a mark, a run for each batch of samples, and a summary. A run counts each sample's distance
+// from the capture's first, in the quantum that was known by then. It has a row for each 64 of
+// them: the least count, a width, and how far each is above the least, in that many bytes.
 import error
+import hint
 import ./trace { AnyTrace, Grid, Lane, Narrow, Scale, Trace, Wide }
 import ./units { Phase, Spread, max_phase }
 
 // No capture's text begins with this, since it isn't UTF-8.
 pub const mark: u8 = 0xff
 
-// A run begins with its count, its width, its quantum and its least step.
-const header_bytes = 4 * 8
+// A run begins with its number of samples, the size of its rows and its quantum.
+const header_bytes = 3 * 8
 const summary_bytes = 5 * 8
+const row_size = 64
 
 // What's been packed so far. `quantum` is 0 until two samples differ.
 pub data Packer {
   count: Size = 0,
   first: Phase = 0,
-  last: Phase = 0,
   lowest: Phase = max_phase,
   highest: Phase = -max_phase,
   quantum: Spread = 0,
@@ -28,25 +29,23 @@ pub data Packer {
 pub fn Packer.add(edit self, samples: [Phase]) -> List<u8> {
   if samples.is_empty() { return [] }
   var out = List<u8>()
+  out.reserve(samples.size * 9 / 4 + 1_024)
   if @count == 0 {
     out.push(mark)
-    (@first, @last) = (samples[0], samples[0])
+    @first = samples[0]
   }
 
   // Each new quantum is at most half of the last, so this is seldom repeated.
-  var steps = List<Step>.filled(samples.size, 0)
-  while divide_steps(samples, @last, @quantum, edit steps) is some(uneven) {
+  header = out.size
+  loop {
+    out.truncate(header)
+    out.grow_by(header_bytes, 0)
+    uneven = @add_rows(samples, edit out) else break
     @quantum = uneven.gcd(@quantum)
   }
 
-  (least, most) = extremes(steps)
-  width = width_of(most - least)
-  put_numbers(edit out, [samples.size, width, @quantum, least])
-  put_steps(edit out, steps, least, width)
-
-  (lowest, highest) = extremes(samples)
-  (@lowest, @highest) = (min(@lowest, lowest), max(@highest, highest))
-  (@count, @last) = (@count + samples.size, samples[samples.size - 1])
+  store_numbers(edit out[header..], [samples.size, out.size - header - header_bytes, @quantum])
+  @count += samples.size
   out
 }
 
@@ -54,9 +53,55 @@ pub fn Packer.add(edit self, samples: [Phase]) -> List<u8> {
 pub fn Packer.finish(self) -> List<u8> {
   require @count >= 1
 
-  var out = List<u8>()
-  put_numbers(edit out, [@count, @first, @lowest, @highest, max(@quantum, 1)])
+  var out = List<u8>.filled(summary_bytes, 0)
+  store_numbers(edit out, [@count, @first, @lowest, @highest, max(@quantum, 1)])
   out
+}
+
+// Stops at a distance that isn't a whole number of quanta, and returns that.
+simd fn Packer.add_rows(edit self, samples: [Phase], edit out: List<u8>) -> Int? {
+  hint.no_inline()
+
+  // An exact division by an odd number is a multiplication by its inverse, modulo 2^64. Multiplying
+  // back shows whether it was exact, as long as the count is too small for that to wrap.
+  (first, quantum) = (@first, @quantum)
+  twos = if quantum == 0 { 0 } else { quantum.trailing_zeros() & 63 }
+  (odd, most) = (quantum >> twos, 2 * max_phase / max(quantum, 1))
+  var inverse = odd
+  for _ in 0..5 { inverse = inverse *% (2 -% odd *% inverse) }
+
+  var phases = [first; row_size], counts = [0; row_size], bytes = [u8(0); 8 * row_size]
+  for row in samples.chunks(row_size) {
+    if row.size < row_size { phases.fill(row[0]) }
+    phases[..row.size].copy_from(row)
+    var least = Int.max_value(), greatest = Int.min_value(), errors = 0
+    for k in 0..row_size {
+      counts[k] = ((phases[k] - first) >> twos) *% inverse
+      errors |= (counts[k] *% quantum) ^ (phases[k] - first)
+      (least, greatest) = (min(least, counts[k]), max(greatest, counts[k]))
+    }
+
+    if errors != 0 or least < -most or greatest > most {
+      return row.map(phase => phase - first).first_where(it => it.gcd(quantum) != quantum)
+        else panic("an exact division passes")
+    }
+
+    (@lowest, @highest) =
+      (min(@lowest, first + least * quantum), max(@highest, first + greatest * quantum))
+    width = width_of(greatest - least)
+    match width {
+      1 => for k in 0..row_size { bytes[k] = u8(counts[k] - least) }
+      2 => for k in 0..row_size { bytes.store_le16(2 * k, u16(counts[k] - least)) }
+      4 => for k in 0..row_size { bytes.store_le32(4 * k, u32(counts[k] - least)) }
+      else => for k in 0..row_size { bytes.store_le64(8 * k, u64(counts[k] - least)) }
+    }
+
+    out.put_le64(u64.wrap(least))
+    out.push(u8(width))
+    out.extend(bytes[..width * row_size])
+  }
+
+  none
 }
 
 table width_of(largest: Int) -> Int {
@@ -66,71 +111,25 @@ table width_of(largest: Int) -> Int {
   else            => 8
 }
 
-type Step = Int where -2 * max_phase <= it <= 2 * max_phase
-
-// Sets each step in quanta, or returns the first that isn't a whole number of them.
-fn divide_steps(samples: [Phase], before: Phase, quantum: Spread, edit steps: [Step]) -> Int? {
-  require steps.size == samples.size
-
-  // An exact division by an odd number is a multiplication by its inverse, modulo 2^64.
-  twos = if quantum == 0 { 0 } else { quantum.trailing_zeros() }
-  odd = quantum >> twos
-  var inverse = odd, last = before
-  for _ in 0..5 { inverse = inverse *% (2 -% odd *% inverse) }
-
-  for at, phase in samples {
-    step = phase - last
-    quotient = (step >> twos) *% inverse
-    if i128(quotient) * quantum != step { return step }
-    (steps[at], last) = (quotient, phase)
-  }
-
-  none
-}
-
-simd fn extremes<N: Ordered + Plain>(numbers: [N]) -> (N, N) {
-  var least = numbers[0], most = numbers[0]
-  for number in numbers {
-    least = if number < least { number } else { least }
-    most = if number > most { number } else { most }
-  }
-
-  (least, most)
-}
-
-fn put_numbers(edit out: List<u8>, numbers: [Int]) {
-  for number in numbers { out.put_le64(u64.wrap(number)) }
+fn store_numbers(edit bytes: [u8], numbers: [Int]) {
+  for k, number in numbers { bytes.store_le64(8 * k, u64.wrap(number)) }
 }
 
 fn numbers_in<n>(bytes: [u8]) -> [Int; n] {
   var numbers = [0; n]
-  for k in 0..n {
-    numbers[k] = bytes.le_i64(8 * k) else panic("it was written whole")
-  }
-
+  for k in 0..n { numbers[k] = Int.wrap(bytes.load_le64(8 * k)) }
   numbers
 }
 
-fn put_steps(edit out: List<u8>, steps: [Step], least: Step, width: Size) {
-  start = out.size
-  out.grow_by(steps.size * width, 0)
-  edit bytes = out[start..]
-  match width {
-    1 => for k, step in steps { bytes[k] = u8(step - least) }
-    2 => for k, step in steps { bytes.store_le16(2 * k, u16(step - least)) }
-    4 => for k, step in steps { bytes.store_le32(4 * k, u32(step - least)) }
-    else => for k, step in steps { bytes.store_le64(8 * k, u64(step - least)) }
-  }
-}
-
-// `read(at, count)` returns bytes of the packed form, which has `size` in all.
+// `read(at, edit into)` fills a buffer from the packed form, which has `size` bytes in all.
 pub fn unpack(
   size: Size,
-  read: fn(Size, Size) -> List<u8> fails error.Error,
+  read: fn(Size, edit [u8]) fails error.Error,
   grid: Grid = Grid {},
 ) -> AnyTrace {
-  [count, first, lowest, highest, quantum] =
-    numbers_in<5>(read(size - summary_bytes, summary_bytes))
+  var summary = [u8(0); summary_bytes]
+  read(size - summary_bytes, edit summary)
+  [count, first, lowest, highest, quantum] = numbers_in<5>(summary)
   scale = Scale { lowest, highest, quantum }
   if scale.is_narrow() {
     :narrow(Trace(heights<Narrow>(count, first, scale, read), scale, grid))
@@ -143,35 +142,60 @@ fn heights<T: Lane>(
   count: Size,
   first: Phase,
   scale: Scale,
-  read: fn(Size, Size) -> List<u8> fails error.Error,
+  read: fn(Size, edit [u8]) fails error.Error,
 ) -> List<T> {
-  var found = List.filled(count, T.of_count(0)), done: Size = 0, at: Size = 1
-  var height = (first - scale.lowest) / scale.quantum * scale.count_per_quantum()
-  while done < count {
-    [run_count, width, quantum, least] = numbers_in<4>(read(at, header_bytes))
-    bytes = read(at + header_bytes, run_count * width)
-    gain = quantum / scale.quantum * scale.count_per_quantum()
-    edit run = found[done..done + run_count]
-    height = match width {
-      1 => add_up(edit run, height, gain, k => least + bytes[k])
-      2 => add_up(edit run, height, gain, k => least + bytes.load_le16(2 * k))
-      4 => add_up(edit run, height, gain, k => least + bytes.load_le32(4 * k))
-      else => add_up(edit run, height, gain, k => least + Int(bytes.load_le64(8 * k)))
-    }
-
-    (done, at) = (done + run_count, at + header_bytes + bytes.size)
+  var found = List<T>(), buffer = List<u8>.filled(header_bytes, 0), at: Size = 1
+  found.reserve(count + row_size)
+  origin = (first - scale.lowest) / scale.quantum * scale.count_per_quantum()
+  while found.size < count {
+    read(at, edit buffer[..header_bytes])
+    [run_count, size, quantum] = numbers_in<3>(buffer)
+    buffer.grow_to(size, 0)
+    read(at + header_bytes, edit buffer[..size])
+    end = found.size + run_count
+    add_heights(
+      edit found,
+      buffer[..size],
+      origin,
+      quantum / scale.quantum * scale.count_per_quantum(),
+    )
+    found.truncate(end)
+    at += header_bytes + size
   }
 
   found
 }
 
-// Returns the last height.
-inline fn add_up<T: Lane>(edit run: [T], before: Int, gain: Int, step: fn(Size) -> Int) -> Int {
-  var height = before
-  for k in 0..run.size {
-    height += step(k) * gain
-    run[k] = T.of_count(height)
-  }
+// A count of 0 has the height `origin`, and each one more adds `gain`.
+simd fn add_heights<T: Lane>(edit found: List<T>, rows: [u8], origin: Int, gain: Spread) {
+  hint.no_inline()
+  var at: Size = 0, above = [0; row_size], row = [T.of_count(0); row_size]
+  while at < rows.size {
+    (least, width) = (Int.wrap(rows.load_le64(at)), Int(rows[at + 8]))
+    bytes = rows[at + 9..]
+    match width {
+      1 => {
+        part = bytes[..row_size]
+        for k in 0..row_size { above[k] = part[k] }
+      }
+      2 => {
+        part = bytes[..2 * row_size]
+        for k in 0..row_size { above[k] = part.load_le16(2 * k) }
+      }
+      4 => {
+        part = bytes[..4 * row_size]
+        for k in 0..row_size { above[k] = part.load_le32(4 * k) }
+      }
+      else => for k in 0..row_size { above[k] = Int(bytes.load_le64(8 * k)) }
+    }
 
-  height
+    if gain != 1 {
+      for k in 0..row_size { above[k] *= gain }
+    }
+
+    lowest = origin + least * gain
+    for k in 0..row_size { row[k] = T.of_count(lowest + above[k]) }
+    found.extend(row)
+    at += 9 + width * row_size
+  }
 }

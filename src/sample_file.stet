@@ -1,70 +1,60 @@
 // Reads a capture's file, which has a phase error in nanoseconds on each line.
 import error
+import hint
+import masks
 import ./units { Nanoseconds, Phase }
 
 const max_samples = 20_000_000
 const max_line_bytes = 65_536
 const byte_order_mark = "\u{feff}"
 
-// Gathers a file's chunks, which may end anywhere, into batches of whole lines.
-pub type Batcher { waiting: List<u8>, batch_bytes: Size }
+// Takes a file in chunks, which may end anywhere.
+pub type Reader { unfinished: List<u8> = [], lines: Size = 0, pub readonly count: Size = 0 }
 
-pub fn Batcher.new(batch_bytes: Size = 256 << 10) -> Batcher {
-  Batcher { waiting: [], batch_bytes }
-}
+pub fn Reader.new() -> Reader { Reader {} }
 
-// Returns a batch once there's enough for one.
-pub fn Batcher.add(edit self, chunk: [u8]) -> List<u8>? {
-  if @waiting.size + chunk.size < @batch_bytes {
-    @waiting.extend(chunk)
-    return none
+// Adds the samples of the lines that end in this chunk.
+pub fn Reader.add(edit self, chunk: [u8], edit samples: List<Phase>) {
+  var rest = chunk
+  if chunk.find('\n') is some(first) {
+    @unfinished.extend(chunk[..first + 1])
+    @read_unfinished(edit samples)
+    end = (chunk.find_last('\n') else first) + 1
+    @read_lines(chunk[first + 1..end], edit samples)
+    rest = chunk[end..]
   }
 
-  end = if chunk.find_last('\n') is some(at) { at + 1 } else { chunk.size }
-  @waiting.extend(chunk[..end])
-  batch = @whole_lines()
-  @waiting.reserve(batch.size + chunk.size)
-  @waiting.extend(chunk[end..])
-  batch
-}
+  @unfinished.extend(rest)
 
-// Takes out all but an unfinished line. If that's already too long, it goes too, to be refused.
-pub fn Batcher.whole_lines(edit self) -> List<u8> {
-  end = (@waiting.find_last('\n') else -1) + 1
-  if @waiting.size - end > max_line_bytes { return @rest() }
-  unfinished = @waiting.split_off(end)
-  replace(edit @waiting, unfinished)
-}
-
-// The last batch, at the end of the file.
-pub fn Batcher.rest(edit self) -> List<u8> { replace(edit @waiting, []) }
-
-// How much of a file has been read.
-pub data Place { lines: Size = 0, samples: Size = 0 }
-
-// Returns the samples of the next batch.
-pub fn Place.read(edit self, batch: [u8]) -> List<Phase> {
-  var samples = List<Phase>(), at: Size = 0
-  samples.reserve(batch.size / 6)
-  while at < batch.size {
-    before = samples.size
-    at = read_usual_lines(batch, at, max_samples - @samples, edit samples)
-    (@lines, @samples) = (@lines + samples.size - before, @samples + samples.size - before)
-    if at == batch.size { break }
-
-    line = batch[at..].first_items(batch[at..].find_or_end('\n') + 1)
-    at += line.size
-    if @read_line(line) is some(phase) { samples.push(phase) }
-  }
-
-  samples
+  // This refuses the line, whose end may never come.
+  if @unfinished.size > max_line_bytes { @read_unfinished(edit samples) }
 }
 
 // Call this at the end of the file.
-pub fn Place.require_enough(self) {
-  claim if succeeds { @samples >= 2 }
+pub fn Reader.finish(edit self, edit samples: List<Phase>) {
+  claim if succeeds { @count >= 2 }
 
-  if @samples < 2 { fail bad_capture("A capture needs at least two samples.") }
+  @read_unfinished(edit samples)
+  if @count < 2 { fail bad_capture("A capture needs at least two samples.") }
+}
+
+fn Reader.read_unfinished(edit self, edit samples: List<Phase>) {
+  line = replace(edit @unfinished, [])
+  @read_lines(line, edit samples)
+}
+
+fn Reader.read_lines(edit self, text: [u8], edit samples: List<Phase>) {
+  var at: Size = 0
+  while at < text.size {
+    before = samples.size
+    at = read_usual_lines(text, at, max_samples - @count, edit samples)
+    (@lines, @count) = (@lines + samples.size - before, @count + samples.size - before)
+    if at == text.size { break }
+
+    line = text[at..].first_items(text[at..].find_or_end('\n') + 1)
+    at += line.size
+    if @read_line(line) is some(phase) { samples.push(phase) }
+  }
 }
 
 // Femtoseconds in the last of this many decimal places.
@@ -77,8 +67,8 @@ const usual_line_bytes = 22
 // Twelve digits can't be out of range.
 fn read_usual_lines(text: [u8], start: Size, most: Int, edit samples: List<Phase>) -> Size {
   var at = start
-  for _ in 0..most {
-    if at + usual_line_bytes > text.size { break }
+  full = samples.size + most
+  while samples.size < full and at + usual_line_bytes <= text.size {
     line = text[at..at + usual_line_bytes]
     is_negative = line[0] == '-'
     first = Int(is_negative)
@@ -88,7 +78,8 @@ fn read_usual_lines(text: [u8], start: Size, most: Int, edit samples: List<Phase
       end += 1
     }
 
-    if end == first { break }
+    digits = end - first
+    if digits == 0 { break }
     if line[end] == '.' {
       end += 1
       while places < 6 and line[end].is_digit() {
@@ -101,13 +92,94 @@ fn read_usual_lines(text: [u8], start: Size, most: Int, edit samples: List<Phase
     if line[end] != '\n' { break }
     samples.push(number * last_place[places] * (1 - 2 * first))
     at += end + 1
+
+    (head, tail) = (line[..first + digits], line[first + digits..end + 1])
+    if head.size <= 8 and tail.size <= 8 {
+      at = read_alike(text, at, Layout.of(head), Layout.of(tail), full - samples.size, edit samples)
+    }
   }
 
   at
 }
 
+// Up to eight bytes, in which any digit may stand for another. An exclusive or with `pattern`
+// leaves a digit's value, and 0 for any other byte that's right. Adding `margin` then sets the top
+// bit of one that's wrong.
+data Layout { size: WordSize, pattern: u64, margin: u64, kept: u64 }
+type WordSize = Int where 1 <= it <= 8
+
+fn Layout.of(bytes: [u8]) -> Layout {
+  var pattern: u64 = 0, margin: u64 = 0, kept: u64 = 0
+  for byte in reverse bytes {
+    pattern = (pattern << 8) | if byte.is_digit() { '0' } else { byte }
+    margin = (margin << 8) | if byte.is_digit() { 0x7f - 9 } else { 0x7f }
+    kept = (kept << 8) | 0xff
+  }
+
+  Layout { size: bytes.size, pattern, margin, kept }
+}
+
+inline fn Layout.values(self, word: u64) -> u64 { (word ^ @pattern) & @kept }
+
+inline fn Layout.faults(self, values: u64) -> u64 {
+  (values | (values +% @margin)) & 0x8080_8080_8080_8080
+}
+
+// Most lines are laid out like the one before. This reads up to `most` that are, given the parts
+// before and from its point, and returns where it stopped.
+simd fn read_alike(
+  text: [u8],
+  start: Size,
+  head: Layout,
+  tail: Layout,
+  most: Size,
+  edit samples: List<Phase>,
+) -> Size {
+  hint.no_inline()
+  (size, is_negative) = (head.size + tail.size, u8.wrap(head.pattern) == '-')
+  unused_bits = 64 - 8 * head.size
+  var at = start, left = most
+  while left >= 16 and at + 16 * 16 + 8 <= text.size {
+    lines = text[at..at + 16 * 16 + 8]
+    var wholes = [u64(0); 16], fractions = [u64(0); 16], row: [Phase; 16] = [0; 16]
+    for k in 0..16 {
+      (wholes[k], fractions[k]) = (lines.load_le64(k * size), lines.load_le64(k * size + head.size))
+    }
+
+    for k in 0..16 {
+      (wholes[k], fractions[k]) = (head.values(wholes[k]), tail.values(fractions[k]))
+    }
+
+    faults = masks.bitmask_x16(k => head.faults(wholes[k]) | tail.faults(fractions[k]) != 0)
+    for k in 0..16 {
+      // The point and one more byte make two zeros before the six decimal places.
+      number =
+        eight_digits(wholes[k] <<% unused_bits) * 1_000_000 + eight_digits(fractions[k] <<% 8)
+      row[k] = if is_negative { -number } else { number }
+    }
+
+    if faults != 0 {
+      count = faults.trailing_zeros()
+      samples.extend(row[..count])
+      return at + count * size
+    }
+
+    samples.extend(row)
+    (at, left) = (at + 16 * size, left - 16)
+  }
+
+  at
+}
+
+// The number whose digits are these bytes, lowest byte first. Each step joins neighbors in pairs.
+inline fn eight_digits(bytes: u64) -> Int {
+  twos = ((bytes *% (10 * 0x100 + 1)) >> 8) & 0x00ff_00ff_00ff_00ff
+  fours = ((twos *% (100 * 0x1_0000 + 1)) >> 16) & 0x0000_ffff_0000_ffff
+  Int((fours *% (10_000 * 0x1_0000_0000 + 1)) >> 32)
+}
+
 // Takes any line, with its ending. Returns none if it's blank or a comment.
-fn Place.read_line(edit self, whole: [u8]) -> Phase? {
+fn Reader.read_line(edit self, whole: [u8]) -> Phase? {
   @lines += 1
   if whole.size > max_line_bytes {
     fail bad_capture("Line {@lines} is longer than {max_line_bytes} bytes.")
@@ -118,11 +190,11 @@ fn Place.read_line(edit self, whole: [u8]) -> Phase? {
 
   phase = parse_phase(line)
     else fail bad_capture("Line {@lines} isn't a number of nanoseconds from -1e12 to 1e12.")
-  if @samples == max_samples {
+  if @count == max_samples {
     fail error.new(413, "A capture may have at most {max_samples} samples.", code: "too_large")
   }
 
-  @samples += 1
+  @count += 1
   phase
 }
 

@@ -1,31 +1,27 @@
 import sim
 import streams
 
-fn read_in_chunks(file: [u8], chunk_size: Size, batch_bytes: Size = 100) -> List<Phase> {
-  var batcher = Batcher(batch_bytes), place = Place {}, samples = List<Phase>()
-  for chunk in file.chunks(chunk_size) {
-    if batcher.add(chunk) is some(batch) { samples.append(place.read(batch)) }
-  }
-
-  samples.append(place.read(batcher.rest()))
-  place.require_enough()
+fn read_in_chunks(file: [u8], chunk_size: Size) -> List<Phase> {
+  var reader = Reader(), samples = List<Phase>()
+  for chunk in file.chunks(chunk_size) { reader.add(chunk, edit samples) }
+  reader.finish(edit samples)
   samples
 }
 
 // The plain version has the library split the lines, and reads each in the same way.
 fn plain_read(file: [u8]) -> List<Phase> {
   var lines = streams.LineReader.new_fail_fast(max_line_bytes), rest = copy file
-  var place = Place {}, samples = List<Phase>()
+  var reader = Reader(), samples = List<Phase>()
   loop {
     has_line = lines.next_from_buffer(edit rest, true) catch too_long {
       fail bad_capture("Line {too_long.number} is longer than {max_line_bytes} bytes.")
     }
 
     if not has_line { break }
-    if place.read_line(lines.line_with_ending()) is some(phase) { samples.push(phase) }
+    if reader.read_line(lines.line_with_ending()) is some(phase) { samples.push(phase) }
   }
 
-  place.require_enough()
+  reader.finish(edit samples)
   samples
 }
 
@@ -49,7 +45,7 @@ expect read_all("999999999999.999999\n-1e12")
 
 test "comments, blank lines and Windows' habits are passed over, wherever the chunks end" {
   file = "\u{feff}# counter 2\r\n 1\t\r\n\r\n  # locked\r\n2\r\n"
-  expect read_in_chunks(file, each(1..40), each(1, 100)) == [1_000_000, 2_000_000]
+  expect read_in_chunks(file, each(1..40)) == [1_000_000, 2_000_000]
 }
 
 test "a line that isn't a sample is named, and not skipped" {
@@ -63,11 +59,17 @@ expect refusal("# a\n1\n") == "400 A capture needs at least two samples."
 expect refusal("1\n" + "0".repeat(70_000)) == "400 Line 2 is longer than 65536 bytes."
 
 test "there's a limit on the number of samples" {
-  // With comments after them, these lines are read the quick way.
-  after = each("", "#\n".repeat(20))
-  var place = Place { samples: max_samples - 1 }
-  expect place.read("1\n{after}") == [1_000_000]
-  expect place.read("2\n{after}") fails error.Error { status: 413, .. }
+  var reader = Reader(), samples = List<Phase>()
+  reader.count = max_samples - 1
+  reader.add("1\n", edit samples)
+  expect reader.add("2\n", edit samples) fails error.Error { status: 413, .. }
+}
+
+test "it holds for lines that are read many at a time" {
+  room = each(1, 2, 17, 18, 19, 100)
+  var reader = Reader { count: max_samples - room }, samples = List<Phase>()
+  expect reader.add("1\n".repeat(400), edit samples) fails error.Error { status: 413, .. }
+  expect samples.size == room
 }
 
 fn any_digits(most: Int) -> Text {
@@ -91,6 +93,26 @@ test "lines are read or refused as the plain version does" (lines: u8, chunk_siz
   expect outcome(() => read_in_chunks(file, Int(chunk_size) + 1)) == outcome(() => plain_read(file))
 }
 
+test "so are lines that are alike, with one byte changed" (place: u16, byte: u8) {
+  (digits, places) = (Sim.below(10) + 1, Sim.below(8))
+  ending = sim.one_of(["\n", "\r\n"])
+  var file = List<u8>()
+  sign = sim.one_of(["", "-"])
+  for _ in 0..160 {
+    file.extend(if Sim.below(30) == 0 { "-" } else { sign })
+    for k in 0..digits + places {
+      if k == digits { file.push('.') }
+      file.push(u8('0' + Sim.below(10)))
+    }
+
+    file.extend(ending)
+  }
+
+  expect read_all(file) == plain_read(file)
+  file[place % file.size] = sim.one_of([byte, '/', ':', '.', '-', '\n', '\r', '0', 0xb0])
+  expect outcome(() => read_all(file)) == outcome(() => plain_read(file))
+}
+
 test "so are the longest lines" {
   line = "#".repeat(max_line_bytes + each(-2, -1, 0, 1))
   file = "1\n2\n{line}{each("", "\r", "\n", "\r\n3", "\r\r\n")}"
@@ -99,9 +121,9 @@ test "so are the longest lines" {
 }
 
 test "a line with no end is refused before it has all come" {
-  var batcher = Batcher(), place = Place {}
-  batch = batcher.add("0".repeat(1 << 20)) else panic("that's enough for a batch")
-  expect place.read(batch) fails error.Error { status: 400, .. }
+  var reader = Reader(), samples = List<Phase>()
+  reader.add("0".repeat(max_line_bytes), edit samples)
+  expect reader.add("0", edit samples) fails error.Error { status: 400, .. }
 }
 
 test "any samples read back exactly" (samples: List<Phase>, chunk_size: u8) {

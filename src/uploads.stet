@@ -44,7 +44,10 @@ fn upload(caller: SignedIn<Text>, edit out: http.Stream, request: Request) {
     () => form.next_chunk(() => out.next_chunk(request)),
     count => require_judgeable(count - 1, interval, mask),
     source => store(caller, interval, mask, work_file, source),
-  )
+  ) catch e {
+    if e.had_no_effect() { work_files.discard(work_file) }
+    fail e
+  }
 
   out.send(Accepted(reply).respond())
 }

@@ -1,124 +1,107 @@
 // An attachment can be sent to a client, but not read back. So until a capture has been checked,
 // there's a packed copy of its samples for the check to read, in DATA/unchecked.
-import cores
 import error
 import io
 import queue
 import tasks
 import uuid
+import ./helpers
 import ./packed_samples { Packer }
-import ./sample_file { Batcher, Place }
+import ./sample_file { Reader }
 import ./state { database }
 import ./trace { AnyTrace }
+import ./units { Phase }
 
 fn folder() -> Path { "{database.upload_folder().path}/unchecked" }
 fn path_of(name: Str) -> Path { "{folder()}/{name}" }
 
 pub fn new_name() -> Text { "{uuid.v4(Random.bytes(16))}" }
 
-// Turns a capture's text into its packed form, a batch at a time.
-data Converter { place: Place = Place {}, packer: Packer = Packer {} }
+// Turns a capture's text into what its work file holds. `samples` is only kept for its memory.
+type Converter { reader: Reader, packer: Packer, samples: List<Phase> }
 
-fn Converter.add(edit self, batch: [u8]) -> List<u8> { @packer.add(@place.read(batch)) }
-
-// The same, on a helper thread if one can be had, so that this core can go on with the upload.
-fn Converter.add_elsewhere(edit self, batch: [u8]) -> List<u8> {
-  before = self
-  (after, bytes) = cores.compute(() => {
-    var converter = before
-    packed = converter.add(batch)
-    (converter, packed)
-  }) else return @add(batch)
-
-  self = after
-  bytes
+fn Converter.new() -> Converter {
+  Converter { reader: Reader(), packer: Packer {}, samples: [] }
 }
 
-fn Converter.finish(self) -> List<u8> {
-  @place.require_enough()
-  @packer.finish()
+// Takes the next chunk, or none at the end, and returns the work file's next bytes.
+fn Converter.next(edit self, chunk: [u8]?) -> List<u8> {
+  @samples.clear()
+  if chunk is some(bytes) {
+    @reader.add(bytes, edit @samples)
+    @packer.add(@samples)
+  } else {
+    @reader.finish(edit @samples)
+    @packer.add(@samples) + @packer.finish()
+  }
 }
 
-data Batch { text: Frozen<List<u8>>, is_last: Bool }
+// The file is synced in the background each time that it grows by this much, so that there's little
+// left to wait for at its end.
+const bytes_per_sync = 1 << 20
 
-const batches_in_flight = 4
-
-// Calls `store` with a source that passes on the capture's text from `source`, while another task
-// writes its work file. By the time that source ends, every line has been read, the work file is
-// synced, and `accept` has been given the number of samples. If `store` has no effect, no file is
-// left.
+// Calls `store` with a source that passes on the capture's text from `source`, and writes its work
+// file on the way. By the time that source ends, `accept` has been given the number of samples, and
+// the work file is synced.
 pub fn with_copy<R: Owned>(
   name: Str,
   source: fn() -> List<u8>? fails error.Error,
   accept: fn(Size) fails error.Error,
   store: fn(fn() -> List<u8>? fails error.Error) -> R fails error.Error,
 ) -> R {
-  var batcher = Batcher(), has_ended = false
-  (result, _) = queue.Queue<Batch>.new(batches_in_flight).with_handle(batches => {
-    queue.Queue<Size>.new(1).with_handle(
-      counts => tasks.all(
-        () => store(() => {
-          chunk = source() catch e {
-            // A bad line that came before this failure is the one to report.
-            _ = queue.put(batches, Batch { text: Frozen.of(batcher.whole_lines()), is_last: false })
-            queue.close(batches)
-            _ = queue.pop(counts)
-            fail e
-          }
-
-          if chunk is some(bytes) {
-            if batcher.add(bytes) is some(text) {
-              if not queue.put(batches, Batch { text: Frozen.of(text), is_last: false }) {
-                fail interrupted()
-              }
-            }
-
-            if not tasks.yield_now() { fail interrupted() }
-          } else {
-            _ = queue.put(batches, Batch { text: Frozen.of(batcher.rest()), is_last: true })
-            :ok(count) = queue.pop(counts) else fail interrupted()
-            accept(count)
-            has_ended = true
-          }
-
-          chunk
-        }),
-        () => {
-          if write(name, () => queue.pop(batches)) is some(count) { _ = queue.put(counts, count) }
-          queue.close(counts)
-        },
-      )
-    )
-  }) catch e {
-    if not has_ended or e.had_no_effect() { discard(name) }
-    fail e
-  }
-
-  result
-}
-
-fn interrupted() -> error.Error { error.unavailable("the work was interrupted") }
-
-// Returns the number of samples, or none if the batches stop before the last.
-fn write(name: Str, next: fn() -> tasks.Next<Batch>) -> Size? {
-  {
-    io.make_folders(folder())
-    var file = io.open_appender(path_of(name)), converter = Converter {}
-    while next() is :ok(batch) {
-      if not batch.is_last {
-        file.add(converter.add_elsewhere(batch.text))
-        continue
-      }
-
-      file.add(converter.add(batch.text) + converter.finish())
-      file.sync()
-      return converter.place.samples
+  file = create(name) catch e { fail e.no_effect_error() }
+  var converter = Converter(), size: Size = 0
+  with_syncs(file, (start_sync, finish_syncs) => store(() => {
+    chunk = source()
+    bytes = converter.next(chunk)
+    file.write_at(size, bytes) catch e { fail e.no_effect_error() }
+    if chunk is none {
+      accept(converter.reader.count)
+      finish_syncs()
+    } else if size % bytes_per_sync + bytes.size >= bytes_per_sync {
+      start_sync()
     }
 
-    none
-  } catch io.Error(e) {
-    fail e.no_effect_error()
-  }
+    size += bytes.size
+    chunk
+  }))
+}
+
+fn create(name: Str) -> io.File {
+  io.make_folders(folder())
+  io.open_to_write(path_of(name))
+}
+
+// One task makes all of the file's syncs, since of two at once, only one might learn of a failure.
+// `body` is given a function that asks for a sync, and one that waits for a last one.
+fn with_syncs<R: Owned>(
+  file: io.File,
+  body: fn(fn(), fn() fails error.Error) -> R fails error.Error,
+) -> R {
+  queue.Queue<()>.new(1).with_handle(wanted => queue.Queue<()>.new(1).with_handle(finished => {
+    (result, _) = tasks.all(
+      () => body(
+        () => {
+          _ = queue.try_put(wanted, ())
+          _ = tasks.sleep(0s)
+        },
+        () => {
+          _ = queue.try_put(wanted, ())
+          queue.close(wanted)
+          if queue.pop(finished) is not :ok(_) { fail helpers.interrupted() }
+        },
+      ),
+      () => {
+        while queue.pop(wanted) is :ok(_) {
+          file.sync() catch e { fail e.no_effect_error() }
+        }
+
+        if not tasks.is_canceled() { _ = queue.put(finished, ()) }
+      },
+    )
+
+    result
+  }))
 }
 
 // Returns none if the file is missing.
@@ -129,32 +112,37 @@ pub fn read(name: Str) -> AnyTrace? {
   }
 
   {
-    if bytes_at(file, 0, 1)[0] == packed_samples.mark {
-      return packed_samples.unpack(file.size(), (at, count) => bytes_at(file, at, count))
+    var mark = [u8(0)]
+    fill_from(file, 0, edit mark)
+    if mark[0] == packed_samples.mark {
+      return packed_samples.unpack(file.size(), (at, edit into) => fill_from(file, at, edit into))
     }
 
     packed = pack_text(file)
-    packed_samples.unpack(packed.size, (at, count) => copy packed[at..at + count])
+    packed_samples.unpack(
+      packed.size,
+      (at, edit into) => into.copy_from(packed[at..at + into.size]),
+    )
   } catch io.Error(e) {
     fail e.error()
   }
 }
 
-fn bytes_at(file: io.File, at: Size, count: Size) -> List<u8> {
-  if not tasks.yield_now() { fail interrupted() }
-  found = file.read_exact(at, count) catch e { fail e.error() }
-  found else fail error.other("a work file is cut short")
+fn fill_from(file: io.File, at: Size, edit into: [u8]) {
+  if not tasks.yield_now() { fail helpers.interrupted() }
+  count = file.read_at(at, edit into) catch e { fail e.error() }
+  if count < into.size { fail error.other("a work file is cut short") }
 }
 
 // An earlier release left the capture's text as its work file.
 fn pack_text(file: io.File) -> List<u8> {
-  var batcher = Batcher(), converter = Converter {}, packed = List<u8>(), at: Size = 0
+  var converter = Converter(), packed = List<u8>(), at: Size = 0
   while file.next_at(edit at) is some(chunk) {
-    if batcher.add(chunk) is some(batch) { packed.append(converter.add(batch)) }
-    if not tasks.yield_now() { fail interrupted() }
+    packed.append(converter.next(chunk))
+    if not tasks.yield_now() { fail helpers.interrupted() }
   }
 
-  packed + converter.add(batcher.rest()) + converter.finish()
+  packed + converter.next(none)
 }
 
 // A file that can't be removed now is left for `remove_strays`.
