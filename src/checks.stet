@@ -25,8 +25,8 @@ Checks is jobs.Queue {
   Value = Check
 }
 
-// A large capture takes minutes, so a check has no time limit. Its file was read once already, so
-// it can only fail for want of memory or disk, and is worth trying until there's room.
+// An unusual capture can take hours, so a check has no time limit. Its file was read once already,
+// so it can only fail for want of memory or disk, and is worth trying until there's room.
 const options = jobs.Options {
   waits: jobs.doubling(1s, 1h),
   give_up: :not_ever,
@@ -59,22 +59,26 @@ fn run(operator: Operator, check: Check) {
 }
 
 fn check_capture(operator: Operator, check: Check, capture: Capture) {
-  trace = work_files.read(check.work_file) else {
-    _ = database.change(
-      rules.no_caller(),
-      (state, tx) => set_progress(edit state, edit tx, operator, check, :lost),
-    )
-    return
-  }
-
-  finished = tasks.cancel_when(
-    () => analysis.of(trace, capture.interval, capture.mask),
+  analyzed = tasks.cancel_when(
+    () => analyze(check, capture),
     () => wait_until_deleted(check),
   ) catch e {
     if is_stored(check) { fail e } else { return }
   }
 
-  save(operator, check, capture, finished)
+  if analyzed is some(finished) {
+    save(operator, check, capture, finished)
+  } else {
+    _ = database.change(
+      rules.no_caller(),
+      (state, tx) => set_progress(edit state, edit tx, operator, check, :lost),
+    )
+  }
+}
+
+// Returns none if the work file is missing. The samples' memory is freed before the curve is saved.
+fn analyze(check: Check, capture: Capture) -> Analysis? {
+  analysis.of(try work_files.read(check.work_file), capture.interval, capture.mask)
 }
 
 fn is_stored(check: Check) -> Bool { database.state().captures.has((check.owner, check.id)) }

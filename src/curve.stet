@@ -38,10 +38,10 @@ pub fn of<T: Lane>(trace: Trace<T>) -> List<Piece> {
 // The bands from `first` up to `end`. Band n begins at the length of n blocks.
 data Stretch { first: Size, end: Size }
 
-const most_bands = 16
-
-// The shortest lengths take the most work, so their stretches are short.
+// There are enough to share among the cores, but each begins afresh. The shortest lengths take the
+// most work, so their stretches are short.
 fn stretches(band_count: Size) -> List<Stretch> {
+  most_bands = (band_count / 16).clamp(4, 16)
   var found = List<Stretch>(), first: Size = 0
   while first < band_count {
     end = min(first + min(first / 2 + 1, most_bands), band_count)

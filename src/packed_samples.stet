@@ -2,7 +2,7 @@
 //
 // It's a mark, a run for each batch of samples, and a summary. A run counts each sample's distance
 // from the capture's first, in the quantum that was known by then. It has a row for each 64 of
-// them: the least count, a width, and how far each is above the least, in that many bytes.
+// them: the least count, a width in bytes, and how far each is above the least, lowest bytes first.
 import error
 import hint
 import ./trace { AnyTrace, Grid, Lane, Narrow, Scale, Trace, Wide }
@@ -70,7 +70,7 @@ simd fn Packer.add_rows(edit self, samples: [Phase], edit out: List<u8>) -> Int?
   var inverse = odd
   for _ in 0..5 { inverse = inverse *% (2 -% odd *% inverse) }
 
-  var phases = [first; row_size], counts = [0; row_size], bytes = [u8(0); 8 * row_size]
+  var phases = [first; row_size], counts = [0; row_size], bytes = [u8(0); row_size]
   for row in samples.chunks(row_size) {
     if row.size < row_size { phases.fill(row[0]) }
     phases[..row.size].copy_from(row)
@@ -88,27 +88,17 @@ simd fn Packer.add_rows(edit self, samples: [Phase], edit out: List<u8>) -> Int?
 
     (@lowest, @highest) =
       (min(@lowest, first + least * quantum), max(@highest, first + greatest * quantum))
-    width = width_of(greatest - least)
-    match width {
-      1 => for k in 0..row_size { bytes[k] = u8(counts[k] - least) }
-      2 => for k in 0..row_size { bytes.store_le16(2 * k, u16(counts[k] - least)) }
-      4 => for k in 0..row_size { bytes.store_le32(4 * k, u32(counts[k] - least)) }
-      else => for k in 0..row_size { bytes.store_le64(8 * k, u64(counts[k] - least)) }
-    }
-
+    width = (greatest - least).bit_width().ceil_div(8)
     out.put_le64(u64.wrap(least))
     out.push(u8(width))
-    out.extend(bytes[..width * row_size])
+    for k in 0..row_size { counts[k] -= least }
+    for _ in 0..width {
+      for k in 0..row_size { (bytes[k], counts[k]) = (u8.wrap(counts[k]), counts[k] >> 8) }
+      out.extend(bytes)
+    }
   }
 
   none
-}
-
-table width_of(largest: Int) -> Int {
-  0..=0xff        => 1
-  0..=0xffff      => 2
-  0..=0xffff_ffff => 4
-  else            => 8
 }
 
 fn store_numbers(edit bytes: [u8], numbers: [Int]) {
@@ -169,24 +159,13 @@ fn heights<T: Lane>(
 // A count of 0 has the height `origin`, and each one more adds `gain`.
 simd fn add_heights<T: Lane>(edit found: List<T>, rows: [u8], origin: Int, gain: Spread) {
   hint.no_inline()
-  var at: Size = 0, above = [0; row_size], row = [T.of_count(0); row_size]
+  var at: Size = 0, row = [T.of_count(0); row_size]
   while at < rows.size {
     (least, width) = (Int.wrap(rows.load_le64(at)), Int(rows[at + 8]))
-    bytes = rows[at + 9..]
-    match width {
-      1 => {
-        part = bytes[..row_size]
-        for k in 0..row_size { above[k] = part[k] }
-      }
-      2 => {
-        part = bytes[..2 * row_size]
-        for k in 0..row_size { above[k] = part.load_le16(2 * k) }
-      }
-      4 => {
-        part = bytes[..4 * row_size]
-        for k in 0..row_size { above[k] = part.load_le32(4 * k) }
-      }
-      else => for k in 0..row_size { above[k] = Int(bytes.load_le64(8 * k)) }
+    var above = [0; row_size]
+    for place in reverse 0..width {
+      bytes = rows[at + 9 + place * row_size..][..row_size]
+      for k in 0..row_size { above[k] = (above[k] <<% 8) | bytes[k] }
     }
 
     if gain != 1 {

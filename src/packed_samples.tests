@@ -19,8 +19,8 @@ test "so do a counter's, and their quantum is found" (wander: Wander, step: u32,
   expect phases == samples and scale.quantum == max(quantum, 1)
 }
 
-test "steps may just fit a width, or just not" {
-  top = each(0xff, 0xffff, 0xffff_ffff, 2 * max_phase - 1) + each(0, 1)
+test "a row's counts may just fit a width, or just not" {
+  top = each(0xff, 0xffff, 0xff_ffff, 0xffff_ffff, (1 << 56) - 1, 2 * max_phase - 1) + each(0, 1)
   samples: List<Phase> = [-max_phase, 1 - max_phase, 1 - max_phase, -max_phase, top - max_phase]
   expect read_back(samples, 5).0 == samples
   expect read_back(samples, 3).0 == samples

@@ -1,4 +1,4 @@
-// Runs the built server on real sockets and files, with a long capture and the largest one.
+// Runs the built server on real sockets and files, with long captures and the largest one.
 import exec
 import io
 import json { Json }
@@ -103,6 +103,23 @@ fn check_wandering_clock(api: web.Client, edit server: exec.Child) {
   }
 }
 
+// The error grows by 100 microseconds, to the femtosecond, at each length. That's too much to pack
+// into one change, so the curve is stored as a file.
+fn check_steep_clock(api: web.Client) {
+  count = 5_600_000
+  var file: Text = "0.000001\n"
+  for at in 1..count { file.add("{at}00000\n") }
+  id = upload(api, file)
+  if checked(api, id).result?.worst != Worst { window: 1_000, mtie_ns: 1e8 } {
+    panic("the steep clock's verdict is wrong")
+  }
+
+  windows = [1, 4_096, 3_000_001, count - 2]
+  if served_errors(api, id, windows) != windows.map(window => F64(window) * 1e5) {
+    panic("the steep clock's curve is wrong")
+  }
+}
+
 fn check_largest_capture(api: web.Client) {
   id = upload(api, "0\n".repeat(max_samples - 2) + "-50\n50\n")
   capture = checked(api, id)
@@ -118,6 +135,7 @@ fn main() {
   api.auth = web.bearer_from_secret(copy token, url)
 
   check_wandering_clock(api, edit server)
+  check_steep_clock(api)
   check_largest_capture(api)
   if exec.stop(server, :term, 20s) is not :exited(0) { panic("the server didn't stop cleanly") }
 }
