@@ -4,7 +4,6 @@
 // from the capture's first, in the quantum that was known by then. It has a row for each 64 of
 // them: the least count, a width in bytes, and how far each is above the least, lowest bytes first.
 import error
-import hint
 import ./trace { AnyTrace, Grid, Lane, Narrow, Scale, Trace, Wide }
 import ./units { Phase, Spread, max_phase }
 
@@ -60,8 +59,6 @@ pub fn Packer.finish(self) -> List<u8> {
 
 // Stops at a distance that isn't a whole number of quanta, and returns that.
 simd fn Packer.add_rows(edit self, samples: [Phase], edit out: List<u8>) -> Int? {
-  hint.no_inline()
-
   // An exact division by an odd number is a multiplication by its inverse, modulo 2^64. Multiplying
   // back shows whether it was exact, as long as the count is too small for that to wrap.
   (first, quantum) = (@first, @quantum)
@@ -158,7 +155,6 @@ fn heights<T: Lane>(
 
 // A count of 0 has the height `origin`, and each one more adds `gain`.
 simd fn add_heights<T: Lane>(edit found: List<T>, rows: [u8], origin: Int, gain: Spread) {
-  hint.no_inline()
   var at: Size = 0, row = [T.of_count(0); row_size]
   while at < rows.size {
     (least, width) = (Int.wrap(rows.load_le64(at)), Int(rows[at + 8]))

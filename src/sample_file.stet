@@ -1,6 +1,5 @@
 // Reads a capture's file, which has a phase error in nanoseconds on each line.
 import error
-import hint
 import masks
 import ./units { Nanoseconds, Phase }
 
@@ -135,7 +134,6 @@ simd fn read_alike(
   most: Size,
   edit samples: List<Phase>,
 ) -> Size {
-  hint.no_inline()
   (size, is_negative) = (head.size + tail.size, u8.wrap(head.pattern) == '-')
   unused_bits = 64 - 8 * head.size
   var at = start, left = most

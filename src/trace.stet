@@ -181,6 +181,8 @@ pub fn Trace.highs<T: Lane>(self) -> List<Int> { @blocks.map(block => block.flat
 pub fn Trace.lows<T: Lane>(self) -> List<Int> { @blocks.map(block => block.flat.lowest) }
 
 pub fn Trace.phases<T: Lane>(self, from: Size, to: Size) -> List<Phase> {
+  claim result.size == to - from
+
   @heights[from..to].map(height => Phase(@scale.lowest + @scale.spread(height.fine())))
 }
 

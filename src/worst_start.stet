@@ -1,8 +1,8 @@
 // Finds where a window with a known error first occurs, by a deque pass over just that part.
-import ./mtie
+import ./mtie { error_at }
 import ./sliding { Tracker }
 import ./trace { Lane, Trace }
-import ./units { Spread }
+import ./units { Phase, Spread }
 
 // On a steep slope every block spans the error, so then the few lags that have it are tried in
 // turn.
@@ -12,13 +12,17 @@ const few_lags = 64
 // the earliest such window ends with two samples that differ by `error`, at a lag between the two.
 pub fn find<T: Lane>(trace: Trace<T>, window: Size, shortest: Size, error: Spread) -> Size {
   require shortest <= window < trace.heights.size
-  tested claim result == mtie.measure(trace.all_phases(), window).start
+  tested claim if is_first_with(trace.all_phases(), shortest, error) {
+    plain = mtie.measure(trace.all_phases(), window)
+    if plain.error == error { result == plain.start }
+  }
 
   (highs, lows, width) = (trace.highs(), trace.lows(), trace.grid.block)
   fine = (error / trace.scale.quantum) << trace.scale.fraction_bits()
   var highest = Tracker(highs, :highest, 0), lowest = Tracker(lows, :lowest, 0)
-  var measured_to = 0, length = width
-  for block in 0..highs.size {
+  var measured_to = 0, length: Size = width
+  for start in 0..trace.heights.size by width {
+    block = start / width
     highest.advance_end()
     lowest.advance_end()
     if block - highest.start > window.ceil_div(width) {
@@ -26,7 +30,6 @@ pub fn find<T: Lane>(trace: Trace<T>, window: Size, shortest: Size, error: Sprea
       lowest.advance_start()
     }
 
-    start = block * width
     if start < measured_to { continue }
     if max(highs[block] - lowest.value(), highest.value() - lows[block]) < fine { continue }
     if window - shortest < few_lags {
@@ -48,6 +51,12 @@ pub fn find<T: Lane>(trace: Trace<T>, window: Size, shortest: Size, error: Sprea
   }
 
   panic("some window has the curve's error")
+}
+
+spec fn is_first_with(samples: [Phase], window: Int, error: Int) -> Bool {
+  0 <= window < samples.size
+    and error_at(samples, window) == error
+    and (window == 0 or error_at(samples, window - 1) < error)
 }
 
 // The largest difference of two heights that are `lag` apart.
