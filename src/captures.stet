@@ -15,7 +15,12 @@ pub fn add_routes(edit router: http.Router<Text>) {
   router.read("GET /captures/:id", show)
   router.write("DELETE /captures/:id", delete)
   router.stream("GET /captures/:id/samples", download_samples)
-  router.stream("GET /captures/:id/curve", download_curve)
+
+  // Helper threads work out the CSV's size before anything is sent, which can take seconds of CPU.
+  router.with(
+    http.Options { cpu: 60s },
+    group => group.stream("GET /captures/:id/curve", download_curve),
+  )
 }
 
 type PageSize = Int where 1 <= it <= 200

@@ -384,3 +384,14 @@ test "an old session needs the password to delete the account" with scenarios {
     expect ann.call("DELETE", "/me", `{"password":"ann password"}`).status() == 204
   })
 }
+
+test "deleting an account deletes its captures, and leaves other members'" with scenarios {
+  with_server(() => {
+    (ann, bo) = (sign_up("ann"), sign_up("bo"))
+    _ = checked(ann, upload(ann, "# ann's clock\n0\n1\n").text_at("id"))
+    kept = checked(bo, upload(bo, "# bo's clock\n0\n1\n").text_at("id")).text_at("id")
+    expect ann.delete("/me").status() == 204
+    expect becomes_true(10m, () => count_files_containing("# ann's clock") == 0)
+    expect bo.get("/captures/{kept}/curve").body.lines().size == 2
+  })
+}

@@ -13,7 +13,7 @@ data Worst is Json { window: Int, mtie_ns: F64 }
 data Findings is Json { samples: Int, worst: Worst }
 data Capture is Json { id: Text, status: Text, result: Findings? }
 
-const mask = `[{"tau_s":1,"limit_ns":100},{"tau_s":1000,"limit_ns":100}]`
+const usual_mask = `[{"tau_s":1,"limit_ns":100},{"tau_s":1000,"limit_ns":100}]`
 const max_samples = 20_000_000
 
 // Starts the server, and waits until it says that it's ready.
@@ -25,7 +25,7 @@ fn start() -> exec.Child {
   server
 }
 
-fn upload(api: web.Client, file: Str) -> Text {
+fn upload(api: web.Client, file: Str, mask: Str = usual_mask) -> Text {
   form = multipart.encode([
     :field("interval_s", "1"),
     :field("mask", mask),
@@ -121,7 +121,9 @@ fn check_steep_clock(api: web.Client) {
 }
 
 fn check_largest_capture(api: web.Client) {
-  id = upload(api, "0\n".repeat(max_samples - 2) + "-50\n50\n")
+  // With a limit in every row, its curve takes the longest to send.
+  mask = `[{"tau_s":1,"limit_ns":100},{"tau_s":1e8,"limit_ns":100}]`
+  id = upload(api, "0\n".repeat(max_samples - 2) + "-50\n50\n", mask)
   capture = checked(api, id)
   findings = Findings { samples: max_samples, worst: Worst { window: 1, mtie_ns: 100.0 } }
   if capture.status != "passed" or capture.result != findings { panic("the verdict is wrong") }
