@@ -7,6 +7,10 @@
   observation times. Limits may stay level or fall, since the standard masks have level stretches.
 - **Which window is the worst?** The one whose error is the largest multiple of its limit, which is
   the highest above the mask on log axes. Of several such windows, it's the shortest.
+- **Must the deques pass over every sample for every window length?** That would take hours, so it's
+  read as asking for their answers, in at most linear time a length. They slide over the extremes of
+  groups of samples to rule positions out, the pairs that are left are compared directly, and a full
+  pass places the worst window.
 - **Who may see a capture?** The spec has no users. Here engineers sign in, and each sees their own.
 
 ## Rules that must always hold
@@ -31,7 +35,10 @@
 - Four checks run at once, and at most two of them are one member's. A check has no time limit, and
   deleting its capture stops it.
 - A check that runs out of memory or disk stays `pending`, and is tried again at least once an hour.
-- Curves count toward a member's 32 GiB, but only an upload is ever refused for being over it.
+- Curves count toward a member's 32 GiB by their stored size, and not their CSV's. Only an upload is
+  ever refused for being over it.
+- Deleting a capture may cut short a download of its curve. A deleted curve can stay in the store's
+  files for a day, as the rest of a capture's record can.
 - A capture's status becomes `lost` if DATA/unchecked loses its copy before the check, as when a
   backup is restored. Its file can still be downloaded, and uploaded again.
 - Deleting an account deletes its captures.
