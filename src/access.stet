@@ -54,6 +54,11 @@ pub fn find_capture(state: State, viewer: Viewer, id: Str) -> Capture? {
 
 // Returns none if the capture has been deleted, or isn't the viewer's.
 pub fn find_piece(state: State, viewer: Viewer, id: Str, number: Int) -> Piece? {
+  claim if result is not none {
+    state.curves.row((viewer.reader.owner, id, number)) is some(stored)
+      and stored.owner == viewer.reader.owner
+  }
+
   stored = try state.curves.get((viewer.customer(), id, number))
   stored.read(viewer.reader)
 }
