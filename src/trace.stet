@@ -4,6 +4,8 @@
 // the step that all of its samples differ by multiples of, so most captures fit in 32 bits. They
 // come with the extremes of each block, and of each cell of a block, which let a search pass over
 // most of them unread.
+part proofs/trace
+
 import masks
 import ./helpers
 import ./units { Phase, Spread, max_phase }
@@ -62,7 +64,22 @@ pub fn Scale.is_narrow(self) -> Bool { @quanta() <= i32.max_value() }
 
 // A quantum is 2 to this power in fine units. 58 bits leave room for a slope that crosses the whole
 // range in one block.
-pub fn Scale.fraction_bits(self) -> Int { min(fraction_bits, max(58 - @quanta().bit_width(), 0)) }
+pub fn Scale.fraction_bits(self) -> Int {
+  claim 0 <= result <= fraction_bits
+
+  min(fraction_bits, max(58 - @quanta().bit_width(), 0))
+}
+
+// Whether a fine height, or the difference of two, is a whole number of quanta.
+pub spec fn Scale.is_whole(self, fine: Int) -> Bool {
+  opaque
+  fine % (1 << @fraction_bits()) == 0
+}
+
+// Whether a height is a whole number of quanta, and within the scale.
+pub spec fn Scale.has(self, fine: Int) -> Bool {
+  @is_whole(fine) and 0 <= fine / (1 << @fraction_bits()) <= @quanta()
+}
 
 // What a Lane counts for one quantum.
 pub fn Scale.count_per_quantum(self) -> Int {
@@ -80,6 +97,8 @@ pub fn Grid.cells(self) -> Int { @block / @cell }
 // The extremes of some fine heights, which may have had a slope taken out.
 pub data Extent { highest: Int, lowest: Int }
 
+pub spec fn Extent.has(self, fine: Int) -> Bool { @lowest <= fine <= @highest }
+
 fn Extent.join(self, other: Extent) -> Extent {
   Extent { highest: max(@highest, other.highest), lowest: min(@lowest, other.lowest) }
 }
@@ -87,21 +106,52 @@ fn Extent.join(self, other: Extent) -> Extent {
 // `sloped` and the cells have the block's own slope taken out, counted from its first sample.
 pub data Block { flat: Extent, slope: Slope, sloped: Extent, cells: List<Extent> }
 
+// Whether the block's extents take in all of these heights, and its flat one is no wider than that.
+spec fn Block.describes<T: Lane>(self, heights: [T], cell: Int) -> Bool {
+  opaque
+  is_extent_of(@flat, heights) and every at in 0..heights.size {
+    level = heights[at].fine() - @slope * at
+    @sloped.has(level) and is_in_its_cell(@cells, cell, at, level)
+  }
+}
+
+spec fn is_extent_of<T: Lane>(extent: Extent, heights: [T]) -> Bool {
+  (every at in 0..heights.size { extent.has(heights[at].fine()) })
+    and (any at in 0..heights.size { heights[at].fine() == extent.highest })
+    and (any at in 0..heights.size { heights[at].fine() == extent.lowest })
+}
+
+spec fn is_in_its_cell(cells: [Extent], cell: Int, at: Int, level: Int) -> Bool {
+  cell >= 1 and 0 <= at / cell < cells.size and cells[at / cell].has(level)
+}
+
 pub fn Block.of<T: Lane>(heights: [T], cell: Size) -> Block {
   require 1 <= heights.size <= max_block and cell >= 1
+  claim result.describes(heights, cell)
 
   slope = slope_of(heights)
   cells = cell_extents(heights, cell, slope)
   var sloped = cells[0]
-  for extent in cells { sloped = sloped.join(extent) }
+  for c, extent in cells {
+    invariant every done in 0..c {
+      sloped.lowest <= cells[done].lowest and cells[done].highest <= sloped.highest
+    }
+
+    sloped = sloped.join(extent)
+  }
+
   Block { flat: flat_extent(heights), slope, sloped, cells }
 }
 
 simd fn flat_extent<T: Lane>(heights: [T]) -> Extent {
   require heights.size >= 1
+  claim is_extent_of(result, heights)
 
   var highest = heights[0], lowest = heights[0]
-  for height in heights {
+  for done, height in heights {
+    invariant every at in 0..done { lowest <= heights[at] <= highest }
+    invariant heights.has(highest) and heights.has(lowest)
+
     highest = if height > highest { height } else { highest }
     lowest = if height < lowest { height } else { lowest }
   }
@@ -111,11 +161,21 @@ simd fn flat_extent<T: Lane>(heights: [T]) -> Extent {
 
 simd fn cell_extents<T: Lane>(heights: [T], cell: Size, slope: Slope) -> List<Extent> {
   require heights.size <= max_block and cell >= 1
+  claim every at in 0..heights.size {
+    is_in_its_cell(result, cell, at, heights[at].fine() - slope * at)
+  }
 
   var cells = List<Extent>()
   for start in 0..heights.size by cell {
+    invariant start == cells.size * cell
+    invariant every at in 0..min(start, heights.size) {
+      is_in_its_cell(cells, cell, at, heights[at].fine() - slope * at)
+    }
+
     var highest = Int.min_value(), lowest = Int.max_value()
     for at in start..min(start + cell, heights.size) {
+      invariant every done in start..at { lowest <= heights[done].fine() - slope * done <= highest }
+
       level = heights[at].fine() - slope * at
       (highest, lowest) = (max(highest, level), min(lowest, level))
     }
@@ -148,20 +208,51 @@ pub type Trace<T: Lane> {
   pub readonly grid: Grid,
   pub readonly blocks: List<Block>,
 }
-  tested claim @blocks == blocks_of(@heights, @scale, @grid)
+  claim @blocks.size == @heights.size.ceil_div(@grid.block)
+  claim every number, block in @blocks { is_block(block, number, @heights, @scale, @grid) }
 
-fn blocks_of<T: Lane>(heights: [T], scale: Scale, grid: Grid) -> List<Block> {
-  heights.chunks(grid.block).map(block => {
-    if not are_on_scale(block, scale) { panic("the heights are on their scale") }
-    Block.of(block, grid.cell)
-  })
+spec fn is_block<T: Lane>(
+  block: Block,
+  number: Int,
+  heights: [T],
+  scale: Scale,
+  grid: Grid,
+) -> Bool {
+  opaque
+  start = number * grid.block
+  end = min(start + grid.block, heights.size)
+  0 <= start < end
+    and block.describes(heights[start..end], grid.cell)
+    and every at in start..end { scale.has(heights[at].fine()) }
+}
+
+fn block_at<T: Lane>(number: Size, heights: [T], scale: Scale, grid: Grid) -> Block {
+  claim is_block(result, number, heights, scale, grid)
+
+  start = number * grid.block
+  inside = heights[start..min(start + grid.block, heights.size)]
+  if not are_on_scale(inside, scale) { panic("the heights are on their scale") }
+  Block.of(inside, grid.cell)
 }
 
 // Whether each height is a whole number of quanta within the scale, in the Lane that it calls for.
 simd fn are_on_scale<T: Lane>(heights: [T], scale: Scale) -> Bool {
-  var bits = 0
-  for height in heights { bits |= height.fine() }
+  claim if result {
+    every height in heights { scale.has(height.fine()) }
+  }
+
   quantum = 1 << scale.fraction_bits()
+  var bits = 0
+  for done, height in heights {
+    invariant bits >= 0
+    invariant if scale.is_whole(bits) {
+      every at in 0..done { scale.is_whole(heights[at].fine()) }
+    }
+
+    proof either_is_whole(scale, bits, height.fine())
+    bits |= height.fine()
+  }
+
   T.of_count(scale.count_per_quantum()).fine() == quantum
     and bits % quantum == 0
     and (heights.max()?.fine() else 0) / quantum <= scale.quanta()
@@ -169,11 +260,71 @@ simd fn are_on_scale<T: Lane>(heights: [T], scale: Scale) -> Bool {
 
 pub type AnyTrace = narrow(Trace<Narrow>) | wide(Trace<Wide>)
 
+const blocks_per_task = 64
+
 // It fails only if it's canceled.
 pub fn Trace.new<T: Lane>(take heights: List<T>, scale: Scale, grid: Grid) -> Trace<T> {
-  parts = heights.chunks(64 * grid.block).list()
-  blocks = helpers.map(parts, part => blocks_of(part, scale, grid)).flatten()
+  claim if succeeds {
+    result.heights == heights and result.scale == scale and result.grid == grid
+  }
+
+  count = heights.size.ceil_div(grid.block)
+  firsts = List<Size>.filled_by(count.ceil_div(blocks_per_task), task => task * blocks_per_task)
+  parts = helpers.map(firsts, first => blocks_from(first, count, heights, scale, grid))
+  var blocks = List<Block>()
+  prove every task, part in parts {
+    are_blocks_from(part, firsts[task], count, heights, scale, grid)
+  }
+
+  for task, part in take parts {
+    invariant blocks.size == min(task * blocks_per_task, count)
+    invariant every number, block in blocks { is_block(block, number, heights, scale, grid) }
+
+    blocks.append(part)
+  }
+
   Trace { heights, scale, grid, blocks }
+}
+
+spec fn are_blocks_from<T: Lane>(
+  blocks: [Block],
+  first: Int,
+  count: Int,
+  heights: [T],
+  scale: Scale,
+  grid: Grid,
+) -> Bool {
+  blocks.size == min(count - first, blocks_per_task)
+    and every k, block in blocks { is_block(block, first + k, heights, scale, grid) }
+}
+
+// One task's share of the `count` blocks.
+fn blocks_from<T: Lane>(
+  first: Size,
+  count: Size,
+  heights: [T],
+  scale: Scale,
+  grid: Grid,
+) -> List<Block> {
+  claim are_blocks_from(result, first, count, heights, scale, grid)
+
+  List.filled_by(
+    min(count - first, blocks_per_task),
+    k => block_at(first + k, heights, scale, grid),
+  )
+}
+
+// A sample's fine height.
+pub spec fn Trace.height<T: Lane>(self, at: Int) -> Int {
+  opaque
+
+  claim 0 <= result <= 2 * max_phase
+
+  if 0 <= at < @heights.size { @heights[at].fine() } else { 0 }
+}
+
+pub spec fn Trace.is_in_block<T: Lane>(self, number: Int, at: Int) -> Bool {
+  0 <= at < @heights.size and number * @grid.block <= at < number * @grid.block + @grid.block
 }
 
 // Each block's highest fine height, and its lowest.
@@ -197,6 +348,29 @@ pub inline fn View.level(self, fine: Fine, offset: Int) -> Int {
   (if @is_upright { fine } else { -fine }) - @slope * offset
 }
 
+pub spec fn Trace.level<T: Lane>(self, view: View, at: Int) -> Int {
+  opaque
+  (if view.is_upright { @height(at) } else { -@height(at) }) - view.slope * (at - view.origin)
+}
+
+// The cell that a sample is in, if they're counted from the sample `origin`.
+pub spec fn Grid.cell_of(self, origin: Int, at: Int) -> Int {
+  opaque
+  (at - origin).floor_div(@cell)
+}
+
+// Whether a sample's level is within its cell's bound. The cells are counted from `origin`.
+pub spec fn Trace.is_under<T: Lane>(
+  self,
+  bounds: [Level],
+  view: View,
+  origin: Int,
+  at: Int,
+) -> Bool {
+  cell = @grid.cell_of(origin, at)
+  0 <= cell < bounds.size and @level(view, at) <= bounds[cell]
+}
+
 // No level in `start..end` is above this. `extent` covers them, less `slope` from `block_start`.
 inline fn View.bound(
   self,
@@ -206,6 +380,14 @@ inline fn View.bound(
   start: Int,
   end: Int,
 ) -> Int {
+  claim every at in start..end {
+    top = if @is_upright { extent.highest } else { -extent.lowest }
+    rise = if @is_upright { slope } else { -slope }
+    top + rise * (at - block_start) - @slope * (at - @origin) <= result
+  } by {
+    line_peaks_at_an_end(if @is_upright { slope } else { -slope }, @slope, start, at, end - 1)
+  }
+
   (top, rise) = if @is_upright { (extent.highest, slope) } else { (-extent.lowest, -slope) }
   at = if rise > @slope { end - 1 } else { start }
   top + rise * (at - block_start) - @slope * (at - @origin)
@@ -213,6 +395,13 @@ inline fn View.bound(
 
 // No level in this block is above the result.
 pub inline fn Trace.block_bound<T: Lane>(self, view: View, number: Int) -> Int {
+  claim every at in 0..@heights.size {
+    if @is_in_block(number, at) { @level(view, at) <= result }
+  } by {
+    is_described(self, number, at)
+    unfold @level(view, at)
+  }
+
   (block, start) = (@blocks[number], number * @grid.block)
   end = min(start + @grid.block, @heights.size)
   min(
@@ -223,12 +412,21 @@ pub inline fn Trace.block_bound<T: Lane>(self, view: View, number: Int) -> Int {
 
 // Sets a bound on the levels in each cell of this block, if there's such a block.
 pub inline fn Trace.cell_bounds<T: Lane>(self, view: View, number: Int, edit bounds: [Level]) {
+  claim every at in 0..@heights.size {
+    if @is_in_block(number, at) { @is_under(bounds, view, number * @grid.block, at) }
+  } by {
+    is_within_cell_bound(self, view, number, at)
+  }
+
   block = @blocks.get(number) else return
   (start, cell) = (number * @grid.block, @grid.cell)
   rise = (if view.is_upright { block.slope } else { -block.slope }) - view.slope
   var offset = max(rise, 0) * (cell - 1) - view.slope * (start - view.origin)
   step = rise * cell
   for c, extent in block.cells {
+    invariant offset == cell_offset(view, block.slope, start, cell, c) and c <= bounds.size
+    invariant every done in 0..c { bounds[done] == cell_bound(view, block, start, cell, done) }
+
     bounds[c] = (if view.is_upright { extent.highest } else { -extent.lowest }) + offset
     offset += step
   }
@@ -237,6 +435,16 @@ pub inline fn Trace.cell_bounds<T: Lane>(self, view: View, number: Int, edit bou
 // The levels in a cell, which is counted from the view's origin. Where there's no sample, it has
 // the lowest level.
 inline fn Trace.levels<T: Lane>(self, view: View, cell: Size) -> [Level; max_cell] {
+  claim every at in 0..@heights.size {
+    k = at - view.origin - cell * @grid.cell
+    if @grid.cell_of(view.origin, at) == cell {
+      0 <= k < max_cell and result[k] == @level(view, at) and result[k] > -max_level
+    }
+  } by {
+    place_in_cell(@grid, view.origin, at)
+    level_is_above_lowest(self, view, at)
+  }
+
   offset: Offset = cell * @grid.cell
   heights = @heights[min(view.origin + offset, @heights.size)..].first_items(@grid.cell)
   var levels: [Level; max_cell] = [-max_level; max_cell]
@@ -253,6 +461,12 @@ type Offset = Int where 0 <= it <= 2 * max_block
 
 // A mask of the cell's samples whose level is at least `least`.
 pub inline fn Trace.levels_from<T: Lane>(self, view: View, cell: Size, least: Int) -> u64 {
+  claim every at in 0..@heights.size {
+    if @grid.cell_of(view.origin, at) == cell and @level(view, at) >= least {
+      has_bit(result, at - view.origin - cell * @grid.cell)
+    }
+  }
+
   (levels, bar) = (@levels(view, cell), max(least, 1 - max_level))
   masks.bitmask_x64(k => levels[k] >= bar)
 }
@@ -263,6 +477,12 @@ pub data Peak { start: Size, samples: u64 }
 // Finds the highest samples that are within the highest of these bounds on cells, and lowers that
 // bound to below them.
 pub inline fn Trace.take_peak<T: Lane, n>(self, view: View, edit bounds: [Level; n]) -> Peak {
+  claim every at in 0..@heights.size {
+    if @is_under(old bounds, view, view.origin, at) {
+      @is_under(bounds, view, view.origin, at) or has_bit(result.samples, at - result.start)
+    }
+  }
+
   top = highest(bounds)
   if top == -max_level { return Peak { start: 0, samples: 0 } }
   var cell = 0
@@ -274,10 +494,14 @@ pub inline fn Trace.take_peak<T: Lane, n>(self, view: View, edit bounds: [Level;
   levels = @levels(view, cell)
   var peak = -max_level, next = -max_level
   for k in 0..max_cell {
+    invariant every done in 0..k { levels[done] > top or levels[done] <= peak }
+
     peak = max(peak, if levels[k] <= top { levels[k] } else { -max_level })
   }
 
   for k in 0..max_cell {
+    invariant every done in 0..k { levels[done] >= peak or levels[done] <= next }
+
     next = max(next, if levels[k] < peak { levels[k] } else { -max_level })
   }
 
@@ -293,6 +517,8 @@ pub fn Peak.first(self) -> Size? {
 }
 
 pub inline fn highest<n>(levels: [Level; n]) -> Level {
+  claim every k in 0..n { levels[k] <= result }
+
   var top = -max_level
   for k in 0..n { top = max(top, levels[k]) }
   top
