@@ -8,6 +8,7 @@ part proofs/trace
 
 import masks
 import ./helpers
+import ./mtie { error_at }
 import ./units { Phase, Spread, max_phase }
 
 // A height in fractions of a quantum, so that a slope can be less than one quantum a sample.
@@ -86,7 +87,17 @@ pub fn Scale.count_per_quantum(self) -> Int {
   if @is_narrow() { 1 } else { 1 << @fraction_bits() }
 }
 
-pub fn Scale.spread(self, fine: Fine) -> Spread { (fine >> @fraction_bits()) * @quantum }
+// A fine height, or the difference of two, in femtoseconds.
+pub spec fn Scale.exact(self, fine: Int) -> Int {
+  opaque
+  fine.floor_div(1 << @fraction_bits()) * @quantum
+}
+
+pub fn Scale.spread(self, fine: Fine) -> Spread {
+  claim result == @exact(fine)
+
+  (fine >> @fraction_bits()) * @quantum
+}
 
 // How many samples are in a cell, and in a block of up to 64 cells. Tests use small ones too.
 pub data Grid { cell: Size = max_cell, block: Size = max_block }
@@ -327,6 +338,51 @@ pub spec fn Trace.is_in_block<T: Lane>(self, number: Int, at: Int) -> Bool {
   0 <= at < @heights.size and number * @grid.block <= at < number * @grid.block + @grid.block
 }
 
+pub spec fn Trace.block_of<T: Lane>(self, at: Int) -> Int {
+  opaque
+  at.floor_div(@grid.block)
+}
+
+// The samples that the heights stand for.
+pub spec fn Trace.samples<T: Lane>(self) -> [Phase] {
+  opaque
+
+  claim result.size == @heights.size
+  claim every at in 0..@heights.size { result[at] == @scale.lowest + @scale.exact(@height(at)) }
+
+  range_list(0, @heights.size).map(at => @phase(at))
+}
+
+spec fn Trace.phase<T: Lane>(self, at: Int) -> Phase {
+  require 0 <= at < @heights.size
+
+  is_on_scale(self, at)
+  @scale.lowest + @scale.exact(@height(at))
+}
+
+// Two samples, and whether it's the rise or the fall between them that's of interest.
+pub spec data Pair { earlier: Int, later: Int, is_rising: Bool }
+
+pub spec fn Pair.lag(self) -> Int { @later - @earlier }
+
+pub spec fn Trace.has<T: Lane>(self, pair: Pair) -> Bool {
+  0 <= pair.earlier <= pair.later < @heights.size
+}
+
+// How far the pair rises, or falls.
+pub spec fn Trace.move<T: Lane>(self, pair: Pair) -> Int {
+  rise = @height(pair.later) - @height(pair.earlier)
+  if pair.is_rising { rise } else { -rise }
+}
+
+// Whether `fine` is a whole number of quanta, and isn't above the true error at this window length.
+pub spec fn Trace.attains<T: Lane>(self, window: Int, fine: Int) -> Bool {
+  opaque
+  0 <= window < @heights.size
+    and @scale.is_whole(fine)
+    and @scale.exact(fine) <= error_at(@samples(), window)
+}
+
 // Each block's highest fine height, and its lowest.
 pub fn Trace.highs<T: Lane>(self) -> List<Int> { @blocks.map(block => block.flat.highest) }
 pub fn Trace.lows<T: Lane>(self) -> List<Int> { @blocks.map(block => block.flat.lowest) }
@@ -349,8 +405,18 @@ pub inline fn View.level(self, fine: Fine, offset: Int) -> Int {
 }
 
 pub spec fn Trace.level<T: Lane>(self, view: View, at: Int) -> Int {
+  @level_with(view.is_upright, view.slope, view.origin, at)
+}
+
+pub spec fn Trace.level_with<T: Lane>(
+  self,
+  is_upright: Bool,
+  slope: Int,
+  origin: Int,
+  at: Int,
+) -> Int {
   opaque
-  (if view.is_upright { @height(at) } else { -@height(at) }) - view.slope * (at - view.origin)
+  (if is_upright { @height(at) } else { -@height(at) }) - slope * (at - origin)
 }
 
 // The cell that a sample is in, if they're counted from the sample `origin`.
@@ -399,7 +465,7 @@ pub inline fn Trace.block_bound<T: Lane>(self, view: View, number: Int) -> Int {
     if @is_in_block(number, at) { @level(view, at) <= result }
   } by {
     is_described(self, number, at)
-    unfold @level(view, at)
+    unfold @level_with(view.is_upright, view.slope, view.origin, at)
   }
 
   (block, start) = (@blocks[number], number * @grid.block)

@@ -84,11 +84,78 @@ proof fn is_within_cell_bound<T: Lane>(trace: Trace<T>, view: View, number: Int,
   prove c == (at - start) / cell
   rise = (if view.is_upright { block.slope } else { -block.slope }) - view.slope
   prove rise * (at - start - c * cell) <= max(rise, 0) * (cell - 1)
-  unfold trace.level(view, at)
+  unfold trace.level_with(view.is_upright, view.slope, view.origin, at)
   unfold cell_bound(view, block, start, cell, c)
 }
 
 // So the lowest level can stand for no sample.
 proof fn level_is_above_lowest<T: Lane>(trace: Trace<T>, view: View, at: Int) {
   claim if 0 <= at - view.origin <= 3 * max_block { trace.level(view, at) > -max_level }
+}
+
+pub proof fn is_in_its_block<T: Lane>(trace: Trace<T>, at: Int) {
+  require 0 <= at < trace.heights.size
+  claim trace.is_in_block(trace.block_of(at), at) and 0 <= trace.block_of(at) < trace.blocks.size
+
+  unfold trace.block_of(at)
+  has_a_block(trace, trace.block_of(at), at)
+}
+
+pub proof fn is_on_scale<T: Lane>(trace: Trace<T>, at: Int) {
+  require 0 <= at < trace.heights.size
+  claim trace.scale.is_whole(trace.height(at))
+  claim 0 <= trace.scale.exact(trace.height(at)) <= trace.scale.highest - trace.scale.lowest
+
+  is_in_its_block(trace, at)
+  is_described(trace, trace.block_of(at), at)
+  unfold trace.scale.exact(trace.height(at))
+}
+
+// Whole numbers of quanta subtract and compare as their femtoseconds do, and are a quantum apart.
+pub proof fn wholes_subtract(scale: Scale, a: Int, b: Int) {
+  require scale.is_whole(a) and scale.is_whole(b)
+  claim scale.is_whole(a - b) and scale.exact(a - b) == scale.exact(a) - scale.exact(b)
+  claim (a <= b) == (scale.exact(a) <= scale.exact(b))
+  claim a <= b or a >= b + (1 << scale.fraction_bits())
+
+  unit = 1 << scale.fraction_bits()
+  unfold scale.is_whole(a)
+  unfold scale.is_whole(b)
+  multiples_subtract(unit, a, b)
+  unfold scale.is_whole(a - b)
+  unfold scale.exact(a)
+  unfold scale.exact(b)
+  unfold scale.exact(a - b)
+}
+
+proof fn multiples_subtract(unit: Int, a: Int, b: Int) {
+  require unit >= 1 and a % unit == 0 and b % unit == 0
+  claim (a - b) % unit == 0 and (a - b).floor_div(unit) == a.floor_div(unit) - b.floor_div(unit)
+  claim (a <= b) == (a.floor_div(unit) <= b.floor_div(unit))
+  claim a <= b or a >= b + unit
+
+  (m, n) = (a.floor_div(unit), b.floor_div(unit))
+  prove a == m * unit and b == n * unit
+  prove a - b == (m - n) * unit
+}
+
+pub proof fn difference_is_attained<T: Lane>(trace: Trace<T>, window: Int, from: Int, to: Int) {
+  require 0 <= from < trace.heights.size and 0 <= to < trace.heights.size
+  require -window <= to - from <= window and window < trace.heights.size
+  claim trace.attains(window, trace.height(to) - trace.height(from))
+
+  is_on_scale(trace, from)
+  is_on_scale(trace, to)
+  wholes_subtract(trace.scale, trace.height(to), trace.height(from))
+  mtie.pair_is_counted(trace.samples(), window, from, to)
+  unfold trace.attains(window, trace.height(to) - trace.height(from))
+}
+
+pub proof fn stays_attained<T: Lane>(trace: Trace<T>, shorter: Int, longer: Int, fine: Int) {
+  require trace.attains(shorter, fine) and shorter <= longer < trace.heights.size
+  claim trace.attains(longer, fine)
+
+  unfold trace.attains(shorter, fine)
+  mtie.never_decreases(trace.samples(), shorter, longer)
+  unfold trace.attains(longer, fine)
 }
