@@ -589,11 +589,3 @@ pub inline fn highest<n>(levels: [Level; n]) -> Level {
   for k in 0..n { top = max(top, levels[k]) }
   top
 }
-
-pub inline fn each_bit(mask: u64, f: fn(masks.Lane64)) {
-  var left = mask
-  while left != 0 {
-    f(masks.first_set_bit(left))
-    left = masks.clear_first_set_bit(left)
-  }
-}
