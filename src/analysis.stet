@@ -23,9 +23,7 @@ pub fn of(any_trace: AnyTrace, interval: Interval, mask: Mask) -> Analysis {
 fn analyze<T: Lane>(trace: Trace<T>, interval: Interval, mask: Mask) -> Analysis {
   require trace.heights.size >= 1 and has_tau(trace.heights.size - 1, interval)
   require verdict.judges_any(trace.heights.size - 1, interval, mask)
-  tested claim if succeeds {
-    curve.is_curve(trace.all_phases(), curve.errors_of(result.curve))
-  }
+  claim if succeeds { curve.is_curve(trace.samples(), result.curve) }
 
   tested claim if succeeds {
     samples = trace.all_phases()
@@ -35,7 +33,8 @@ fn analyze<T: Lane>(trace: Trace<T>, interval: Interval, mask: Mask) -> Analysis
   }
 
   tested claim if succeeds {
-    result.worst == verdict.worst_window(curve.errors_of(result.curve), interval, mask)
+    result.worst
+      == verdict.worst_window(result.curve.flat_map(piece => piece.errors()), interval, mask)
   }
 
   pieces = curve.of(trace)

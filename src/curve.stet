@@ -3,35 +3,78 @@
 // One pass over the samples for each of millions of lengths would take hours. So the lengths are
 // taken a stretch at a time, and the deques slide over blocks of samples. That gives a floor for
 // the stretch's errors, and the blocks where a window could beat it, and only those are searched.
-import ./band { Band, Tile }
+part proofs/curve
+
+import cores
+import tasks
+import ./band { Band, Tile, are_attained, is_among, is_missed }
 import ./helpers
-import ./mtie { error_at }
-import ./piece { Piece, Writer }
+import ./mtie { error_at, error_before }
+import ./piece { Piece, Writer, can_be_written }
 import ./sliding { Tracker }
-import ./trace { Lane, Slope, Trace }
+import ./trace {
+  Lane, Outline, Pair, Slope, Trace, difference_is_attained, has_a_sample, samples_differ,
+  is_within_reach, reach_is_attained, stays_attained, wholes_subtract,
+}
 import ./units { Phase, Spread }
 
-// `errors[n]` is the error at window length n, from 0, which holds one sample, to the whole
-// capture.
-pub spec fn is_curve(samples: [Phase], errors: [Spread]) -> Bool {
-  errors.size == samples.size
-    and every window in 0..errors.size { errors[window] == error_at(samples, window) }
+// Whether the pieces have each window length once and in order, from 0, which holds one sample, to
+// the whole capture, and each has the error that a direct scan would find.
+pub spec fn is_curve(samples: [Phase], pieces: [Piece]) -> Bool {
+  end_of(pieces, pieces.size) == samples.size and every number, piece in pieces {
+    piece.first == end_of(pieces, number) and is_exact(samples, piece)
+  }
 }
 
-pub fn errors_of(pieces: [Piece]) -> List<Spread> { pieces.flat_map(piece => piece.errors()) }
+// Where the first `count` pieces end.
+pub spec fn end_of(pieces: [Piece], count: Int) -> Int {
+  if 1 <= count <= pieces.size { pieces[count - 1].first + pieces[count - 1].count } else { 0 }
+}
+
+pub spec fn is_exact(samples: [Phase], piece: Piece) -> Bool {
+  piece.count >= 1
+    and piece.first + piece.count <= samples.size
+    and piece.floor == error_before(samples, piece.first)
+    and every k in 0..piece.count { piece.error(k) == error_at(samples, piece.first + k) }
+}
+
+pub spec fn never_decreases(pieces: [Piece]) -> Bool {
+  every shorter in pieces {
+    every longer in pieces {
+      every j in 0..shorter.count {
+        every k in 0..longer.count {
+          if shorter.first + j <= longer.first + k { shorter.error(j) <= longer.error(k) }
+        }
+      }
+    }
+  }
+}
 
 // Searches the stretches side by side. It fails only if it's canceled.
 pub fn of<T: Lane>(trace: Trace<T>) -> List<Piece> {
   require trace.heights.size >= 1
-  tested claim if succeeds { is_curve(trace.all_phases(), errors_of(result)) }
-  tested claim if succeeds { errors_of(result).is_sorted() }
+  claim if succeeds { is_curve(trace.samples(), result) }
+  claim if succeeds { never_decreases(result) }
 
+  parts = stretches(trace.blocks.size)
+  found = tasks.map(parts, max_tasks: cores.count(), it => search_on_helper(trace, it))
+  prove every number, searched in found { is_searched(trace, parts[number], searched) }
   var pieces = List<Piece>(), floor: Spread = 0
-  for (piece, last) in take helpers.map(stretches(trace.blocks.size), it => search(trace, it)) {
+  for number, (piece, last) in take found {
+    invariant pieces.size == number
+    invariant end_of(pieces, number) == first_length(trace, bands_in(parts, number))
+    invariant floor == error_before(trace.samples(), end_of(pieces, number))
+    invariant every done, each in pieces {
+      each.first == end_of(pieces, done) and is_exact(trace.samples(), each)
+    }
+
+    proof unfold is_searched(trace, parts[number], (piece, last))
     pieces.push(Piece { ..piece, floor })
     floor = max(floor, last)
   }
 
+  proof has_a_sample(trace, trace.blocks.size)
+  proof exact_never_decreases(trace.samples(), pieces)
   pieces
 }
 
@@ -41,9 +84,13 @@ data Stretch { first: Size, end: Size }
 // There are enough to share among the cores, but each begins afresh. The shortest lengths take the
 // most work, so their stretches are short.
 fn stretches(band_count: Size) -> List<Stretch> {
+  claim bands_in(result, result.size) == band_count and are_in_turn(result, band_count)
+
   most_bands = (band_count / 16).clamp(4, 16)
   var found = List<Stretch>(), first: Size = 0
   while first < band_count {
+    invariant first == bands_in(found, found.size) and are_in_turn(found, band_count)
+
     end = min(first + min(first / 2 + 1, most_bands), band_count)
     found.push(Stretch { first, end })
     first = end
@@ -52,36 +99,47 @@ fn stretches(band_count: Size) -> List<Stretch> {
   found
 }
 
+// A proof can't follow so long a search through `helpers.map`.
+fn search_on_helper<T: Lane>(trace: Trace<T>, stretch: Stretch) -> (Piece, Spread) {
+  claim if succeeds { is_searched(trace, stretch, result) }
+
+  helpers.compute(() => search(trace, stretch))
+}
+
 // Returns the stretch's errors, and the last of them. Where one is too low, the true one is the
 // last before the stretch.
 fn search<T: Lane>(trace: Trace<T>, stretch: Stretch) -> (Piece, Spread) {
-  (highs, lows) = (trace.highs(), trace.lows())
-  floor = widest_spread(highs, lows, stretch.first)
-  starts = starts_above(highs, lows, stretch, floor)
-  width = trace.grid.block
+  require stretch.first < stretch.end <= trace.blocks.size
+  claim is_searched(trace, stretch, result)
 
-  scale = trace.scale
-  var largest = T.of_count((floor >> scale.fraction_bits()) * scale.count_per_quantum())
-  var slope: Slope = 0, writer = Writer<T>(stretch.first * width, scale)
+  outline = trace.outline()
+  var largest = floor_of(trace, outline, stretch.first)
+  starts = starts_above(outline, stretch, largest.fine())
+  spec floor = largest.fine()
+  spec start = stretch.first * trace.grid.block
+  proof has_a_sample(trace, stretch.first)
+
+  var slope: Slope = 0, writer = Writer<T>(stretch.first * trace.grid.block, trace.scale)
   for number in stretch.first..stretch.end {
-    first = number * width
-    errors = List.filled(min(width, trace.heights.size - first), largest)
-    var band = Band(number, errors, slope), tiles = List<Tile>()
-    for (block, is_rising) in starts {
-      partner = block + number
-      if partner >= highs.size { break }
-      next = min(partner + 1, highs.size - 1)
-      spread = if is_rising {
-        max(highs[partner], highs[next]) - lows[block]
-      } else {
-        highs[block] - min(lows[partner], lows[next])
-      }
+    invariant writer.piece.first == start and writer.scale == trace.scale
+    invariant start + writer.written.size == first_length(trace, number)
+    invariant are_found(trace, start, writer.written)
+    invariant floor <= largest.fine() and carries_on(trace, start, writer.written, largest)
 
-      if spread > largest.fine() { tiles.push(Tile { block, is_rising }) }
+    proof has_a_sample(trace, number)
+    tiles = tiles_above(outline, starts, number, largest.fine())
+    proof tiles_have_the_rest(trace, outline, stretch, starts, floor, number, largest.fine(), tiles)
+    proof if number > stretch.first {
+      stays_attained(
+        trace,
+        number * trace.grid.block - 1,
+        number * trace.grid.block,
+        largest.fine(),
+      )
     }
 
-    if number == stretch.first { band.estimate(trace, edit tiles) }
-    band.search(trace, tiles)
+    band = search_band(trace, number, largest, slope, tiles, number == stretch.first)
+    proof band_is_found(trace, start, writer.written, largest, number, band.errors)
     (largest, slope) = (band.errors[band.errors.size - 1], band.slope)
     writer.add(band.errors)
   }
@@ -89,16 +147,53 @@ fn search<T: Lane>(trace: Trace<T>, stretch: Stretch) -> (Piece, Spread) {
   writer.finish()
 }
 
+// No error in the band is below `least`, and `tiles` has the pairs that move by more.
+fn search_band<T: Lane>(
+  trace: Trace<T>,
+  number: Size,
+  least: T,
+  slope: Slope,
+  take tiles: List<Tile>,
+  is_first: Bool,
+) -> Band<T> {
+  proved require trace.attains(number * trace.grid.block, least.fine())
+  proved require has_pairs_above(tiles, trace, number, least.fine())
+  claim is_complete(trace, number, least, result.errors)
+
+  first = number * trace.grid.block
+  errors = List.filled(min(trace.grid.block, trace.heights.size - first), least)
+  proof level_band_is_sound(trace, number, least, errors, tiles)
+  var band = Band(number, errors, slope)
+  if is_first { band.estimate(trace, edit tiles) }
+  band.search(trace, tiles)
+  band
+}
+
+// A spread that fits in a window as long as `count` blocks, as does that of any `count` in a row.
+fn floor_of<T: Lane>(trace: Trace<T>, outline: Outline, count: Size) -> T {
+  proved require outline.is_of(trace) and count < trace.blocks.size
+  claim trace.attains(count * trace.grid.block, result.fine())
+
+  widest = widest_spread(outline, count)
+  proof spread_is_attained(trace, outline, count, widest)
+  trace.to_lane(widest)
+}
+
 // The largest max-minus-min spread of `count` blocks in a row.
-fn widest_spread(highs: [Int], lows: [Int], count: Size) -> Int {
-  require lows.size == highs.size
+fn widest_spread(outline: Outline, count: Size) -> Int {
+  claim is_spread_within(outline, count, result)
 
   if count == 0 { return 0 }
-  var highest = Tracker(highs, :highest, 0), lowest = Tracker(lows, :lowest, 0), widest = 0
-  for end in 1..=highs.size {
+  var highest = Tracker(outline.highs, :highest, 0), lowest = Tracker(outline.lows, :lowest, 0)
+  var widest = 0
+  for block in 0..outline.highs.size {
+    invariant highest.end == block and highest.start == max(block + 1 - count, 0)
+    invariant lowest.end == highest.end and lowest.start == highest.start
+    invariant is_spread_within(outline, count, widest)
+
     highest.advance_end()
     lowest.advance_end()
-    if end < count { continue }
+    if block + 1 < count { continue }
     widest = max(widest, highest.value() - lowest.value())
     highest.advance_start()
     lowest.advance_start()
@@ -108,22 +203,60 @@ fn widest_spread(highs: [Int], lows: [Int], count: Size) -> Int {
 }
 
 // The blocks from which the phase may rise, or fall, by more than `floor` at one of these lengths.
-fn starts_above(highs: [Int], lows: [Int], stretch: Stretch, floor: Int) -> List<(Size, Bool)> {
-  require lows.size == highs.size and stretch.first < stretch.end <= highs.size
+fn starts_above(outline: Outline, stretch: Stretch, floor: Int) -> List<Tile> {
+  require stretch.first < stretch.end <= outline.highs.size
+  claim are_in_order(result) and has_starts(result, outline, stretch, floor, outline.highs.size)
 
+  (highs, lows) = (outline.highs, outline.lows)
   var highest = Tracker(highs, :highest, stretch.first)
-  var lowest = Tracker(lows, :lowest, stretch.first), starts = List<(Size, Bool)>()
+  var lowest = Tracker(lows, :lowest, stretch.first), starts = List<Tile>()
   for block in 0..highs.size - stretch.first {
+    invariant highest.start == block + stretch.first and lowest.start == highest.start
+    invariant lowest.end == highest.end
+    invariant are_in_order(starts) and every start in starts { start.block < block }
+    invariant has_starts(starts, outline, stretch, floor, block)
+
     while highest.end < min(block + stretch.end + 1, highs.size) {
+      invariant lowest.end == highest.end
+
       highest.advance_end()
       lowest.advance_end()
     }
 
-    if highest.value() - lows[block] > floor { starts.push((block, true)) }
-    if highs[block] - lowest.value() > floor { starts.push((block, false)) }
+    if highest.value() - lows[block] > floor { starts.push(Tile { block, is_rising: true }) }
+    if highs[block] - lowest.value() > floor { starts.push(Tile { block, is_rising: false }) }
     highest.advance_start()
     lowest.advance_start()
   }
 
   starts
+}
+
+// Those of the starts from which it may move by more than `least` in the band `number`.
+fn tiles_above(outline: Outline, starts: [Tile], number: Size, least: Int) -> List<Tile> {
+  proved require are_in_order(starts)
+  claim every start in starts {
+    if may_exceed(outline, start, number, least) { result.has(start) }
+  }
+
+  (highs, lows) = (outline.highs, outline.lows)
+  var tiles = List<Tile>()
+  for done, start in starts {
+    invariant every t in 0..done {
+      if may_exceed(outline, starts[t], number, least) { tiles.has(starts[t]) }
+    }
+
+    partner = start.block + number
+    if partner >= highs.size { break }
+    next = min(partner + 1, highs.size - 1)
+    spread = if start.is_rising {
+      max(highs[partner], highs[next]) - lows[start.block]
+    } else {
+      highs[start.block] - min(lows[partner], lows[next])
+    }
+
+    if spread > least { tiles.push(start) }
+  }
+
+  tiles
 }

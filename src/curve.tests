@@ -3,7 +3,7 @@ import ./trace { Grid }
 import ./units { max_phase }
 
 fn found(samples: [Phase], grid: Grid = Grid {}) -> List<Spread> {
-  errors_of(clocks.pieces_of(samples, grid))
+  clocks.pieces_of(samples, grid).flat_map(piece => piece.errors())
 }
 
 fn scanned(samples: [Phase]) -> List<Spread> {

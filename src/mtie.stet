@@ -15,7 +15,12 @@ pub spec fn error_at(samples: [Phase], window: Int) -> Int {
   widest_of(samples, window, samples.size - window)
 }
 
-// The same, over just the first few positions.
+// The error at the length that's one shorter, if there is one.
+pub spec fn error_before(samples: [Phase], window: Int) -> Int {
+  if 1 <= window <= samples.size { error_at(samples, window - 1) } else { 0 }
+}
+
+// The largest spread over just the first few positions.
 spec fn widest_of(samples: [Phase], window: Int, positions: Int) -> Int {
   require 0 <= window and 0 <= positions <= samples.size - window
   decreases positions

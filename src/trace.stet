@@ -87,6 +87,11 @@ pub fn Scale.count_per_quantum(self) -> Int {
   if @is_narrow() { 1 } else { 1 << @fraction_bits() }
 }
 
+// Whether that count is one quantum in this Lane.
+spec fn Scale.suits<T: Lane>(self) -> Bool {
+  T.of_count(@count_per_quantum()).fine() == 1 << @fraction_bits()
+}
+
 // A fine height, or the difference of two, in femtoseconds.
 pub spec fn Scale.exact(self, fine: Int) -> Int {
   opaque
@@ -233,6 +238,7 @@ spec fn is_block<T: Lane>(
   start = number * grid.block
   end = min(start + grid.block, heights.size)
   0 <= start < end
+    and scale.suits<T>()
     and block.describes(heights[start..end], grid.cell)
     and every at in start..end { scale.has(heights[at].fine()) }
 }
@@ -249,7 +255,7 @@ fn block_at<T: Lane>(number: Size, heights: [T], scale: Scale, grid: Grid) -> Bl
 // Whether each height is a whole number of quanta within the scale, in the Lane that it calls for.
 simd fn are_on_scale<T: Lane>(heights: [T], scale: Scale) -> Bool {
   claim if result {
-    every height in heights { scale.has(height.fine()) }
+    scale.suits<T>() and every height in heights { scale.has(height.fine()) }
   }
 
   quantum = 1 << scale.fraction_bits()
@@ -384,8 +390,40 @@ pub spec fn Trace.attains<T: Lane>(self, window: Int, fine: Int) -> Bool {
 }
 
 // Each block's highest fine height, and its lowest.
-pub fn Trace.highs<T: Lane>(self) -> List<Int> { @blocks.map(block => block.flat.highest) }
-pub fn Trace.lows<T: Lane>(self) -> List<Int> { @blocks.map(block => block.flat.lowest) }
+pub data Outline { highs: List<Int>, lows: List<Int> } where lows.size == highs.size
+
+pub spec fn Outline.is_of<T: Lane>(self, trace: Trace<T>) -> Bool {
+  @highs.size == trace.blocks.size and every number in 0..@highs.size {
+    @highs[number] == trace.blocks[number].flat.highest
+      and @lows[number] == trace.blocks[number].flat.lowest
+  }
+}
+
+// The most that the phase could rise, or fall, from one block to another.
+pub spec fn Outline.reach(self, from: Int, to: Int, is_rising: Bool) -> Int {
+  require 0 <= from < @highs.size and 0 <= to < @highs.size
+
+  if is_rising { @highs[to] - @lows[from] } else { @highs[from] - @lows[to] }
+}
+
+pub fn Trace.outline<T: Lane>(self) -> Outline {
+  claim result.is_of(self)
+
+  Outline {
+    highs: @blocks.map(block => block.flat.highest),
+    lows: @blocks.map(block => block.flat.lowest),
+  }
+}
+
+// A whole number of quanta, as a Lane holds it.
+pub fn Trace.to_lane<T: Lane>(self, fine: Fine) -> T {
+  proved require @blocks.size >= 1 and @scale.is_whole(fine)
+  claim result.fine() == fine
+
+  proof unfold is_block(@blocks[0], 0, @heights, @scale, @grid)
+  proof unfold @scale.is_whole(fine)
+  T.of_count((fine >> @scale.fraction_bits()) * @scale.count_per_quantum())
+}
 
 pub fn Trace.phases<T: Lane>(self, from: Size, to: Size) -> List<Phase> {
   claim result.size == to - from

@@ -17,7 +17,8 @@ pub fn find<T: Lane>(trace: Trace<T>, window: Size, shortest: Size, error: Sprea
     if plain.error == error { result == plain.start }
   }
 
-  (highs, lows, width) = (trace.highs(), trace.lows(), trace.grid.block)
+  (outline, width) = (trace.outline(), trace.grid.block)
+  (highs, lows) = (outline.highs, outline.lows)
   fine = (error / trace.scale.quantum) << trace.scale.fraction_bits()
   var highest = Tracker(highs, :highest, 0), lowest = Tracker(lows, :lowest, 0)
   var measured_to = 0, length: Size = width

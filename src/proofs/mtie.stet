@@ -53,16 +53,14 @@ pub proof fn never_decreases(samples: [Phase], shorter: Int, longer: Int) {
 }
 
 // A window that's one longer gains only the pairs that are exactly its length apart.
-pub proof fn one_longer(samples: [Phase], window: Int, largest: Int) {
-  require 1 <= window < samples.size and largest <= error_at(samples, window)
+pub proof fn one_longer(samples: [Phase], window: Int, bound: Int) {
+  require 0 <= window < samples.size and error_before(samples, window) <= bound
   require every at in 0..samples.size - window {
-    -largest <= samples[at + window] - samples[at] <= largest
+    -bound <= samples[at + window] - samples[at] <= bound
   }
 
-  claim error_at(samples, window) == max(error_at(samples, window - 1), largest)
+  claim error_at(samples, window) <= bound
 
-  bound = max(error_at(samples, window - 1), largest)
-  never_decreases(samples, window - 1, window)
-  error_bounds_pairs(samples, window - 1)
+  if window >= 1 { error_bounds_pairs(samples, window - 1) }
   error_is_least_bound(samples, window, samples.size - window, bound)
 }

@@ -159,3 +159,83 @@ pub proof fn stays_attained<T: Lane>(trace: Trace<T>, shorter: Int, longer: Int,
   mtie.never_decreases(trace.samples(), shorter, longer)
   unfold trace.attains(longer, fine)
 }
+
+// No pair moves by more than its blocks' extremes allow.
+pub proof fn is_within_reach<T: Lane>(trace: Trace<T>, outline: Outline, pair: Pair) {
+  spec (from, to) = (trace.block_of(pair.earlier), trace.block_of(pair.later))
+
+  require outline.is_of(trace) and trace.has(pair)
+
+  claim 0 <= from <= to < outline.highs.size
+  claim (to - from - 1) * trace.grid.block < pair.lag() < (to - from + 1) * trace.grid.block
+  claim trace.move(pair) <= outline.reach(from, to, pair.is_rising)
+
+  is_in_its_block(trace, pair.earlier)
+  is_in_its_block(trace, pair.later)
+  is_described(trace, from, pair.earlier)
+  is_described(trace, to, pair.later)
+}
+
+proof fn extremes_are_heights<T: Lane>(trace: Trace<T>, number: Int) {
+  require 0 <= number < trace.blocks.size
+  claim any at in 0..trace.heights.size {
+    trace.is_in_block(number, at) and trace.height(at) == trace.blocks[number].flat.highest
+  }
+
+  claim any at in 0..trace.heights.size {
+    trace.is_in_block(number, at) and trace.height(at) == trace.blocks[number].flat.lowest
+  }
+
+  (block, start) = (trace.blocks[number], number * trace.grid.block)
+  inside = trace.heights[start..min(start + trace.grid.block, trace.heights.size)]
+  unfold is_block(block, number, trace.heights, trace.scale, trace.grid)
+  unfold block.describes(inside, trace.grid.cell)
+  prove every at in 0..inside.size { inside[at].fine() == trace.height(start + at) }
+}
+
+// A window that's as long as `count` blocks can hold the extremes of any two among `count` in a
+// row.
+pub proof fn reach_is_attained<T: Lane>(trace: Trace<T>, count: Int, high: Int, low: Int) {
+  require 0 <= high < trace.blocks.size and 0 <= low < trace.blocks.size
+  require -count < high - low < count and count < trace.blocks.size
+
+  spec (highest, lowest) = (trace.blocks[high].flat.highest, trace.blocks[low].flat.lowest)
+  claim trace.attains(count * trace.grid.block, highest - lowest)
+
+  extremes_are_heights(trace, high)
+  extremes_are_heights(trace, low)
+  has_a_sample(trace, count)
+  prove (high - low + 1) * trace.grid.block <= count * trace.grid.block
+  prove (low - high + 1) * trace.grid.block <= count * trace.grid.block
+  prove every to in 0..trace.heights.size {
+    every from in 0..trace.heights.size {
+      if trace.is_in_block(high, to) and trace.is_in_block(low, from) {
+        trace.attains(count * trace.grid.block, trace.height(to) - trace.height(from))
+      }
+    }
+  } by {
+    difference_is_attained(trace, count * trace.grid.block, from, to)
+  }
+}
+
+pub proof fn has_a_sample<T: Lane>(trace: Trace<T>, number: Int) {
+  require 0 <= number
+  claim (number < trace.blocks.size) == (number * trace.grid.block < trace.heights.size)
+}
+
+// Two samples compare with a spread as their heights do.
+pub proof fn samples_differ<T: Lane>(trace: Trace<T>, from: Int, to: Int, fine: Int) {
+  require 0 <= from < trace.heights.size and 0 <= to < trace.heights.size
+  require trace.scale.is_whole(fine)
+
+  spec (rise, difference) =
+    (trace.height(to) - trace.height(from), trace.samples()[to] - trace.samples()[from])
+  claim (rise <= fine) == (difference <= trace.scale.exact(fine))
+  claim (rise >= fine) == (difference >= trace.scale.exact(fine))
+
+  is_on_scale(trace, from)
+  is_on_scale(trace, to)
+  wholes_subtract(trace.scale, trace.height(to), trace.height(from))
+  wholes_subtract(trace.scale, rise, fine)
+  wholes_subtract(trace.scale, fine, rise)
+}

@@ -1,0 +1,278 @@
+// Why the bands' errors add up to the true curve.
+//
+// A band's errors aren't too high, and no pair at one of its lags moves by more. By induction on
+// the length, each is then the true error, or else that's the one from before the stretch.
+part of curve
+
+// How many bands the first `count` stretches have.
+spec fn bands_in(parts: [Stretch], count: Int) -> Int {
+  if 1 <= count <= parts.size { parts[count - 1].end } else { 0 }
+}
+
+spec fn are_in_turn(parts: [Stretch], band_count: Int) -> Bool {
+  every number, part in parts {
+    part.first == bands_in(parts, number) and part.first < part.end <= band_count
+  }
+}
+
+// Where a band begins, or the curve's end if there's no such band.
+spec fn first_length<T: Lane>(trace: Trace<T>, number: Int) -> Int {
+  min(number * trace.grid.block, trace.heights.size)
+}
+
+// Whether `error` is the true one at this length, unless that's the one from before `start`.
+spec fn is_found(samples: [Phase], start: Int, window: Int, error: Int) -> Bool {
+  0 <= start <= window < samples.size
+    and max(error, error_before(samples, start)) == error_at(samples, window)
+}
+
+spec fn are_found<T: Lane>(trace: Trace<T>, start: Int, errors: [T]) -> Bool {
+  every k in 0..errors.size {
+    is_found(trace.samples(), start, start + k, trace.scale.exact(errors[k].fine()))
+  }
+}
+
+spec fn is_searched<T: Lane>(trace: Trace<T>, stretch: Stretch, found: (Piece, Spread)) -> Bool {
+  opaque
+  (piece, last) = found
+  piece.first == first_length(trace, stretch.first)
+    and piece.first + piece.count == first_length(trace, stretch.end)
+    and piece.count >= 1
+    and piece.floor == 0
+    and last == piece.error(piece.count - 1)
+    and every k in 0..piece.count {
+      is_found(trace.samples(), piece.first, piece.first + k, piece.error(k))
+    }
+}
+
+// Whether the next band can begin from `largest`.
+spec fn carries_on<T: Lane>(trace: Trace<T>, start: Int, written: [T], largest: T) -> Bool {
+  if written.size == 0 {
+    trace.attains(start, largest.fine())
+  } else {
+    trace.attains(start + written.size - 1, largest.fine()) and largest == written[written.size - 1]
+  }
+}
+
+spec fn is_spread_within(outline: Outline, count: Int, spread: Int) -> Bool {
+  spread == 0 or any high in 0..outline.highs.size {
+    any low in 0..outline.lows.size {
+      -count < high - low < count and spread == outline.highs[high] - outline.lows[low]
+    }
+  }
+}
+
+spec fn are_in_order(tiles: [Tile]) -> Bool {
+  every j in 0..tiles.size {
+    every i in 0..j { tiles[i].block <= tiles[j].block }
+  }
+}
+
+// Whether `starts` has each block before `end` that reaches above the floor in this stretch.
+spec fn has_starts(
+  starts: [Tile],
+  outline: Outline,
+  stretch: Stretch,
+  floor: Int,
+  end: Int,
+) -> Bool {
+  every block in 0..min(end, outline.highs.size) {
+    every partner in block + stretch.first..min(block + stretch.end + 1, outline.highs.size) {
+      (outline.reach(block, partner, true) <= floor or starts.has(Tile { block, is_rising: true }))
+        and (outline.reach(block, partner, false) <= floor
+          or starts.has(Tile { block, is_rising: false }))
+    }
+  }
+}
+
+spec fn may_exceed(outline: Outline, tile: Tile, number: Size, least: Int) -> Bool {
+  (partner, size) = (tile.block + number, outline.highs.size)
+  (partner < size and outline.reach(tile.block, partner, tile.is_rising) > least)
+    or (partner + 1 < size and outline.reach(tile.block, partner + 1, tile.is_rising) > least)
+}
+
+spec fn is_above<T: Lane>(trace: Trace<T>, number: Int, least: Int, pair: Pair) -> Bool {
+  opaque
+  trace.has(pair)
+    and 0 <= pair.lag() - number * trace.grid.block < trace.grid.block
+    and trace.move(pair) > least
+}
+
+// Whether the tiles have each of the band's pairs that moves by more than `least`.
+spec fn has_pairs_above<T: Lane>(tiles: [Tile], trace: Trace<T>, number: Int, least: Int) -> Bool {
+  every pair: Pair {
+    if is_above(trace, number, least, pair) { is_among(tiles, trace, pair) }
+  }
+}
+
+// Whether these are a band's errors once it's been searched.
+spec fn is_complete<T: Lane>(trace: Trace<T>, number: Int, least: T, errors: [T]) -> Bool {
+  1 <= errors.size
+    and errors.size == min(trace.grid.block, trace.heights.size - number * trace.grid.block)
+    and least <= errors[0]
+    and errors.is_sorted()
+    and are_attained(trace, number, errors)
+    and every pair: Pair { not is_missed(trace, number, errors, pair) }
+}
+
+proof fn spread_is_attained<T: Lane>(trace: Trace<T>, outline: Outline, count: Int, spread: Int) {
+  require outline.is_of(trace) and 0 <= count < trace.blocks.size
+  require is_spread_within(outline, count, spread)
+  claim trace.attains(count * trace.grid.block, spread) and trace.scale.is_whole(spread)
+
+  has_a_sample(trace, count)
+  difference_is_attained(trace, count * trace.grid.block, 0, 0)
+  prove every high in 0..outline.highs.size {
+    every low in 0..outline.lows.size {
+      if -count < high - low < count {
+        trace.attains(count * trace.grid.block, outline.highs[high] - outline.lows[low])
+      }
+    }
+  } by {
+    reach_is_attained(trace, count, high, low)
+  }
+
+  unfold trace.attains(count * trace.grid.block, spread)
+}
+
+proof fn tiles_have_the_rest<T: Lane>(
+  trace: Trace<T>,
+  outline: Outline,
+  stretch: Stretch,
+  starts: [Tile],
+  floor: Int,
+  number: Size,
+  least: Int,
+  tiles: [Tile],
+) {
+  require outline.is_of(trace) and stretch.first <= number < stretch.end and floor <= least
+  require has_starts(starts, outline, stretch, floor, outline.highs.size)
+  require every start in starts {
+    if may_exceed(outline, start, number, least) { tiles.has(start) }
+  }
+
+  claim has_pairs_above(tiles, trace, number, least)
+
+  prove every pair: Pair {
+    if is_above(trace, number, least, pair) { is_among(tiles, trace, pair) }
+  } by {
+    unfold is_above(trace, number, least, pair)
+    is_within_reach(trace, outline, pair)
+    (block, partner) = (trace.block_of(pair.earlier), trace.block_of(pair.later))
+    prove number <= partner - block <= number + 1
+    tile = Tile { block, is_rising: pair.is_rising }
+    prove starts.has(tile) and may_exceed(outline, tile, number, least)
+    prove tiles.has(tile)
+  }
+}
+
+proof fn level_band_is_sound<T: Lane>(
+  trace: Trace<T>,
+  number: Size,
+  least: T,
+  errors: [T],
+  tiles: [Tile],
+) {
+  spec first = number * trace.grid.block
+
+  require trace.attains(first, least.fine()) and has_pairs_above(tiles, trace, number, least.fine())
+  require errors.size <= min(trace.grid.block, trace.heights.size - first)
+  require every error in errors { error == least }
+
+  claim are_attained(trace, number, errors)
+  claim every pair: Pair {
+    if is_missed(trace, number, errors, pair) { is_among(tiles, trace, pair) }
+  } by {
+    unfold is_missed(trace, number, errors, pair)
+    unfold is_above(trace, number, least.fine(), pair)
+  }
+
+  prove every k in 0..errors.size { trace.attains(first + k, errors[k].fine()) } by {
+    stays_attained(trace, first, first + k, least.fine())
+  }
+}
+
+// If no pair at one lag is missed, its error bounds their samples' differences.
+proof fn bounds_its_lag<T: Lane>(trace: Trace<T>, number: Size, errors: [T], k: Int) {
+  spec (samples, lag) = (trace.samples(), number * trace.grid.block + k)
+
+  require 0 <= k < errors.size and trace.scale.is_whole(errors[k].fine())
+  require every pair: Pair { not is_missed(trace, number, errors, pair) }
+
+  claim every at in 0..samples.size - lag {
+    error = trace.scale.exact(errors[k].fine())
+    samples[at + lag] - samples[at] <= error and samples[at] - samples[at + lag] <= error
+  } by {
+    unfold is_missed(trace, number, errors, Pair { earlier: at, later: at + lag, is_rising: true })
+    unfold is_missed(trace, number, errors, Pair { earlier: at, later: at + lag, is_rising: false })
+    samples_differ(trace, at, at + lag, errors[k].fine())
+    samples_differ(trace, at + lag, at, errors[k].fine())
+  }
+}
+
+proof fn error_is_found<T: Lane>(
+  trace: Trace<T>,
+  start: Int,
+  number: Size,
+  least: T,
+  errors: [T],
+  k: Int,
+) {
+  spec (samples, first) = (trace.samples(), number * trace.grid.block)
+  spec before = error_before(samples, start)
+
+  require is_complete(trace, number, least, errors) and 0 <= start <= first and 0 <= k < errors.size
+  require trace.scale.is_whole(least.fine())
+  require error_before(samples, first) <= max(trace.scale.exact(least.fine()), before)
+  decreases k
+
+  claim is_found(samples, start, first + k, trace.scale.exact(errors[k].fine()))
+  claim trace.scale.is_whole(errors[k].fine()) and trace.attains(first + k, errors[k].fine())
+
+  if k > 0 { error_is_found(trace, start, number, least, errors, k - 1) }
+  unfold are_attained(trace, number, errors)
+  unfold trace.attains(first + k, errors[k].fine())
+  previous = if k > 0 { errors[k - 1] } else { least }
+  wholes_subtract(trace.scale, previous.fine(), errors[k].fine())
+  bounds_its_lag(trace, number, errors, k)
+  mtie.one_longer(samples, first + k, max(trace.scale.exact(errors[k].fine()), before))
+  if start > 0 { mtie.never_decreases(samples, start - 1, first + k) }
+}
+
+proof fn band_is_found<T: Lane>(
+  trace: Trace<T>,
+  start: Int,
+  written: [T],
+  least: T,
+  number: Size,
+  errors: [T],
+) {
+  spec (all, first) = (written + errors, number * trace.grid.block)
+
+  require 0 <= start and start + written.size == first and is_complete(trace, number, least, errors)
+  require are_found(trace, start, written) and can_be_written(written, trace.scale)
+  require carries_on(trace, start, written, least)
+
+  claim are_found(trace, start, all) and can_be_written(all, trace.scale)
+  claim carries_on(trace, start, all, errors[errors.size - 1]) and least <= errors[errors.size - 1]
+
+  unfold trace.attains(start, least.fine())
+  prove every k in 0..errors.size {
+    is_found(trace.samples(), start, first + k, trace.scale.exact(errors[k].fine()))
+      and trace.scale.is_whole(errors[k].fine())
+      and trace.attains(first + k, errors[k].fine())
+  } by {
+    error_is_found(trace, start, number, least, errors, k)
+  }
+}
+
+proof fn exact_never_decreases(samples: [Phase], pieces: [Piece]) {
+  require every piece in pieces { is_exact(samples, piece) }
+  claim never_decreases(pieces)
+
+  prove every longer in 0..samples.size {
+    every shorter in 0..longer + 1 { error_at(samples, shorter) <= error_at(samples, longer) }
+  } by {
+    mtie.never_decreases(samples, shorter, longer)
+  }
+}
