@@ -1,65 +1,165 @@
 // The whole check, from a capture's samples to its curve and verdict.
-import ./curve
+part proofs/analysis
+
+import ./curve { end_of, is_curve, is_exact }
 import ./helpers
-import ./mask { Mask }
-import ./mtie { error_at }
+import ./mask { Limit, Mask }
+import ./mtie { error_at, error_before }
 import ./piece { Piece }
 import ./trace { AnyTrace, Lane, Trace }
-import ./units { Interval, Spread, has_tau, tau_of }
-import ./verdict { Standing }
+import ./units { Interval, Phase, Spread, has_tau, tau_of }
+import ./verdict { Standing, outranks }
 import ./worst_start
 
 // `worst_start` is the sample where the worst window begins.
 pub data Analysis { curve: List<Piece>, sample_count: Size, worst: Standing, worst_start: Size }
 
-// It fails only if it's canceled.
-pub fn of(any_trace: AnyTrace, interval: Interval, mask: Mask) -> Analysis {
-  match any_trace {
-    :narrow(trace) => analyze(trace, interval, mask)
-    :wide(trace) => analyze(trace, interval, mask)
+// The mask's limit for a window length, if it judges that one.
+pub spec fn limit_for(window: Int, interval: Interval, mask: Mask) -> Limit? {
+  opaque
+  if 0 <= window <= Size.largest() and has_tau(window, interval) {
+    mask.limit_at(tau_of(window, interval))
+  } else {
+    none
   }
 }
 
-fn analyze<T: Lane>(trace: Trace<T>, interval: Interval, mask: Mask) -> Analysis {
-  require trace.heights.size >= 1 and has_tau(trace.heights.size - 1, interval)
-  require verdict.judges_any(trace.heights.size - 1, interval, mask)
-  claim if succeeds { curve.is_curve(trace.samples(), result.curve) }
+// Whether this is the judged length in `from..to` whose error is the largest multiple of its limit,
+// and the shortest if several are. It's none if none of them is judged.
+pub spec fn is_worst(
+  found: Standing?,
+  samples: [Phase],
+  interval: Interval,
+  mask: Mask,
+  from: Int,
+  to: Int,
+) -> Bool {
+  0 <= from <= to <= samples.size
+    and (if found is some(worst) {
+      from <= worst.window < to
+        and worst.error == error_at(samples, worst.window)
+        and limit_for(worst.window, interval, mask) == worst.limit
+    })
+    and every window in from..to {
+      if limit_for(window, interval, mask) is some(limit) {
+        found is some(worst) and outranks(worst, window, error_at(samples, window), limit)
+      }
+    }
+}
 
-  tested claim if succeeds {
-    samples = trace.all_phases()
+// It fails only if it's canceled.
+pub fn of(any_trace: AnyTrace, interval: Interval, mask: Mask) -> Analysis {
+  spec samples = any_trace.samples()
+  claim if succeeds {
+    result.sample_count == samples.size and is_curve(samples, result.curve)
+  }
+
+  claim if succeeds { curve.never_decreases(result.curve) }
+
+  // A capture fails if, and only if, some window's error exceeds the mask.
+  claim if succeeds {
     result.worst.exceeds() == any window in 0..samples.size {
-      mask.limit_at(tau_of(window, interval)) is some(limit) and error_at(samples, window) > limit
+      limit_for(window, interval, mask) is some(limit) and error_at(samples, window) > limit
     }
   }
 
-  tested claim if succeeds {
-    result.worst
-      == verdict.worst_window(result.curve.flat_map(piece => piece.errors()), interval, mask)
+  claim if succeeds {
+    is_worst(result.worst, samples, interval, mask, 0, samples.size)
+  }
+
+  claim if succeeds {
+    mtie.is_earliest(samples, result.worst.window, result.worst_start)
+  }
+
+  found = match any_trace {
+    :narrow(trace) => analyze(trace, interval, mask)
+    :wide(trace) => analyze(trace, interval, mask)
+  }
+
+  proof worst_decides(found.worst, samples, interval, mask)
+  found
+}
+
+fn analyze<T: Lane>(trace: Trace<T>, interval: Interval, mask: Mask) -> Analysis {
+  spec samples = trace.samples()
+  require trace.heights.size >= 1 and has_tau(trace.heights.size - 1, interval)
+  require verdict.judges_any(trace.heights.size - 1, interval, mask)
+  claim if succeeds {
+    result.sample_count == samples.size
+      and is_curve(samples, result.curve)
+      and curve.never_decreases(result.curve)
+      and is_worst(result.worst, samples, interval, mask, 0, samples.size)
+      and mtie.is_earliest(samples, result.worst.window, result.worst_start)
   }
 
   pieces = curve.of(trace)
-  worst = worst_window(pieces, interval, mask) else panic("the mask judges some window")
-  start = helpers.compute(() => {
-    worst_start.find(trace, worst.window, shortest_with(pieces, worst.error), worst.error)
-  })
-
+  worst = worst_window<T>(pieces, interval, mask, proof_only(trace))
+    else panic("the mask judges some window")
+  start = start_of(worst, trace, pieces)
   Analysis { curve: pieces, sample_count: trace.heights.size, worst, worst_start: start }
 }
 
-fn worst_window(pieces: [Piece], interval: Interval, mask: Mask) -> Standing? {
+fn worst_window<T: Lane>(
+  pieces: [Piece],
+  interval: Interval,
+  mask: Mask,
+  trace: ProofOnly<Trace<T>>,
+) -> Standing? {
+  spec samples = trace.samples()
+  proved require is_curve(samples, pieces)
+  claim if succeeds { is_worst(result, samples, interval, mask, 0, samples.size) }
+
   from = pieces.partition_point(it => tau_of(it.end() - 1, interval) < mask.first_tau())
   to = pieces.partition_point(it => tau_of(it.first, interval) <= mask.last_tau())
-  found = helpers.map(pieces[from..to], it => {
-    verdict.worst_window(it.errors(), interval, mask, it.first)
-  })
+  judged = pieces[from..to]
+  found = helpers.map(judged, it => worst_in<T>(it, interval, mask, trace))
+  prove every number, standing in found {
+    is_worst_in(standing, pieces[from + number], samples, interval, mask)
+  }
 
+  proof none_are_judged_before(samples, interval, mask, end_of(pieces, from))
   var worst: Standing? = none
-  for standing in found { worst = verdict.worse_of(worst, standing) }
+  for number, standing in found {
+    invariant is_worst(worst, samples, interval, mask, 0, end_of(pieces, from + number))
+
+    proof unfold is_worst_in(standing, pieces[from + number], samples, interval, mask)
+    spec before = worst
+    worst = verdict.worse_of(worst, standing)
+    proof joined(before, standing, worst, pieces[from + number], samples, interval, mask)
+  }
+
+  proof none_are_judged_from(samples, interval, mask, end_of(pieces, to))
   worst
+}
+
+fn worst_in<T: Lane>(
+  piece: Piece,
+  interval: Interval,
+  mask: Mask,
+  trace: ProofOnly<Trace<T>>,
+) -> Standing? {
+  claim if succeeds { is_worst_in(result, piece, trace.samples(), interval, mask) }
+
+  helpers.compute(() => verdict.worst_window(piece.errors(), interval, mask, piece.first))
+}
+
+fn start_of<T: Lane>(worst: Standing, trace: Trace<T>, pieces: [Piece]) -> Size {
+  spec samples = trace.samples()
+  proved require is_curve(samples, pieces) and worst.window < samples.size
+  proved require worst.error == error_at(samples, worst.window)
+  claim if succeeds { mtie.is_earliest(samples, worst.window, result) }
+
+  helpers.compute(() => {
+    worst_start.find(trace, worst.window, shortest_with(pieces, worst.error), worst.error)
+  })
 }
 
 // The first window length that has this error.
 fn shortest_with(pieces: [Piece], error: Spread) -> Size {
+  claim every samples: List<Phase> {
+    if is_curve(samples, pieces) { result == 0 or error_before(samples, result) < error }
+  }
+
   // A piece's floor is the last error before it.
   piece = pieces[max(pieces.partition_point(it => it.floor < error) - 1, 0)]
   piece.first + piece.errors().partition_point(it => it < error)

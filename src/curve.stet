@@ -5,8 +5,6 @@
 // the stretch's errors, and the blocks where a window could beat it, and only those are searched.
 part proofs/curve
 
-import cores
-import tasks
 import ./band { Band, Tile, are_attained, is_among, is_missed }
 import ./helpers
 import ./mtie { error_at, error_before }
@@ -57,7 +55,7 @@ pub fn of<T: Lane>(trace: Trace<T>) -> List<Piece> {
   claim if succeeds { never_decreases(result) }
 
   parts = stretches(trace.blocks.size)
-  found = tasks.map(parts, max_tasks: cores.count(), it => search_on_helper(trace, it))
+  found = helpers.map(parts, it => search_on_helper(trace, it))
   prove every number, searched in found { is_searched(trace, parts[number], searched) }
   var pieces = List<Piece>(), floor: Spread = 0
   for number, (piece, last) in take found {
@@ -99,7 +97,6 @@ fn stretches(band_count: Size) -> List<Stretch> {
   found
 }
 
-// A proof can't follow so long a search through `helpers.map`.
 fn search_on_helper<T: Lane>(trace: Trace<T>, stretch: Stretch) -> (Piece, Spread) {
   claim if succeeds { is_searched(trace, stretch, result) }
 

@@ -8,7 +8,9 @@ pub fn compute<R: Copy + Owned>(f: pure fn() -> R) -> R { cores.compute(f) else 
 
 pub fn interrupted() -> error.Error { error.unavailable("the work was interrupted") }
 
-// The same for each item, several at a time. `cores.map` would go on after a cancel.
-pub inline fn map<T, R: Copy + Owned>(items: [T], f: pure fn(T) -> R) -> List<R> {
-  tasks.map(items, max_tasks: cores.count(), item => compute(() => f(item)))
+// Calls `f` for each item, as many at a time as there are cores. `f` hands its work to `compute`,
+// and has a claim of its own, since a proof loses sight of long work that's any deeper in closures.
+// `cores.map` would go on after a cancel.
+pub inline fn map<T, R>(items: [T], f: concurrent fn(T) -> R fails error.Error) -> List<R> {
+  tasks.map(items, max_tasks: cores.count(), f)
 }

@@ -30,11 +30,21 @@ spec fn widest_of(samples: [Phase], window: Int, positions: Int) -> Int {
   max(widest_of(samples, window, positions - 1), spread_at(samples, window, positions - 1))
 }
 
-spec fn spread_at(samples: [Phase], window: Int, start: Int) -> Int {
+pub spec fn spread_at(samples: [Phase], window: Int, start: Int) -> Int {
   require 0 <= window and 0 <= start < samples.size - window
 
   inside = samples[start..start + window + 1]
   (inside.max() else 0) - (inside.min() else 0)
+}
+
+// Whether the window that begins at `start` has this length's error, and no earlier one does.
+pub spec fn is_earliest(samples: [Phase], window: Int, start: Int) -> Bool {
+  0 <= window
+    and 0 <= start < samples.size - window
+    and spread_at(samples, window, start) == error_at(samples, window)
+    and every earlier in 0..start {
+      spread_at(samples, window, earlier) < error_at(samples, window)
+    }
 }
 
 // The error at one window length, and the first sample of the earliest window that has it.
@@ -44,11 +54,18 @@ pub data Measurement { error: Spread, start: Size }
 pub fn direct_scan(samples: [Phase], window: Size) -> Measurement {
   require window < samples.size
   claim result.error == error_at(samples, window)
-  claim result.start + window < samples.size
-  claim result.error == spread_at(samples, window, result.start)
+  claim is_earliest(samples, window, result.start)
 
   var widest = Measurement { error: 0, start: 0 }
   for start in 0..samples.size - window {
+    invariant widest.error == widest_of(samples, window, start)
+    invariant widest.start + window < samples.size and widest.start <= start
+    invariant start == 0 or widest.error == spread_at(samples, window, widest.start)
+    invariant every earlier in 0..start { spread_at(samples, window, earlier) <= widest.error }
+    invariant every earlier in 0..widest.start {
+      spread_at(samples, window, earlier) < widest.error
+    }
+
     inside = samples[start..start + window + 1]
     highest = inside.max() else panic("a window has a sample")
     lowest = inside.min() else panic("a window has a sample")
@@ -62,7 +79,7 @@ pub fn direct_scan(samples: [Phase], window: Size) -> Measurement {
 pub fn measure(samples: [Phase], window: Size) -> Measurement {
   require window < samples.size
   claim same as direct_scan
-  claim result.error == error_at(samples, window) and result.start + window < samples.size
+  claim result.error == error_at(samples, window) and is_earliest(samples, window, result.start)
 
   var highest = Tracker(samples, :highest, 0), lowest = Tracker(samples, :lowest, 0)
   for _ in 0..window {

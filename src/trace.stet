@@ -277,6 +277,13 @@ simd fn are_on_scale<T: Lane>(heights: [T], scale: Scale) -> Bool {
 
 pub type AnyTrace = narrow(Trace<Narrow>) | wide(Trace<Wide>)
 
+pub spec fn AnyTrace.samples(self) -> [Phase] {
+  match self {
+    :narrow(trace) => trace.samples()
+    :wide(trace) => trace.samples()
+  }
+}
+
 const blocks_per_task = 64
 
 // It fails only if it's canceled.
@@ -323,12 +330,10 @@ fn blocks_from<T: Lane>(
   scale: Scale,
   grid: Grid,
 ) -> List<Block> {
-  claim are_blocks_from(result, first, count, heights, scale, grid)
+  claim if succeeds { are_blocks_from(result, first, count, heights, scale, grid) }
 
-  List.filled_by(
-    min(count - first, blocks_per_task),
-    k => block_at(first + k, heights, scale, grid),
-  )
+  size = min(count - first, blocks_per_task)
+  helpers.compute(() => List.filled_by(size, k => block_at(first + k, heights, scale, grid)))
 }
 
 // A sample's fine height.
@@ -426,7 +431,7 @@ pub fn Trace.to_lane<T: Lane>(self, fine: Fine) -> T {
 }
 
 pub fn Trace.phases<T: Lane>(self, from: Size, to: Size) -> List<Phase> {
-  claim result.size == to - from
+  claim result == @samples()[from..to]
 
   @heights[from..to].map(height => Phase(@scale.lowest + @scale.spread(height.fine())))
 }

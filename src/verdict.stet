@@ -67,6 +67,10 @@ pub fn worst_window(
 
 // Joins the worst of some window lengths with the worst of some longer ones.
 pub fn worse_of(shorter: Standing?, longer: Standing?) -> Standing? {
+  proved require if shorter is some(a) and longer is some(b) { a.window < b.window }
+  claim result == shorter or result == longer
+  claim stands_for(result, shorter) and stands_for(result, longer)
+
   if shorter is some(found) and not (longer is some(other) and other.is_worse_than(found)) {
     shorter
   } else {
@@ -76,9 +80,23 @@ pub fn worse_of(shorter: Standing?, longer: Standing?) -> Standing? {
 
 // Whether `worst` has a larger ratio of error to limit than this window, or the same and isn't
 // longer.
-spec fn outranks(worst: Standing, window: Int, error: Int, limit: Int) -> Bool {
+pub spec fn outranks(worst: Standing, window: Int, error: Int, limit: Int) -> Bool {
   error * worst.limit < worst.error * limit
     or (error * worst.limit == worst.error * limit and worst.window <= window)
+}
+
+// Whether `worst` outranks `other`, if there is one.
+pub spec fn stands_for(worst: Standing?, other: Standing?) -> Bool {
+  if other is some(it) {
+    worst is some(found) and outranks(found, it.window, it.error, it.limit)
+  }
+}
+
+pub proof fn outranks_in_turn(a: Standing, b: Standing, window: Int, error: Int, limit: Int) {
+  require limit >= 1
+    and outranks(a, b.window, b.error, b.limit)
+    and outranks(b, window, error, limit)
+  claim outranks(a, window, error, limit)
 }
 
 // Whether the mask sets a limit for any window up to `longest`. If it doesn't, a pass would mean

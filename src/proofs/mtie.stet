@@ -11,6 +11,11 @@ spec fn bounds_pairs(samples: [Phase], window: Int, bound: Int) -> Bool {
   }
 }
 
+pub proof fn window_is_counted(samples: [Phase], window: Int, start: Int) {
+  require 0 <= window and 0 <= start < samples.size - window
+  claim spread_at(samples, window, start) <= error_at(samples, window)
+}
+
 pub proof fn pair_is_counted(samples: [Phase], window: Int, i: Int, j: Int) {
   require 0 <= window < samples.size and 0 <= i < samples.size and 0 <= j < samples.size
   require -window <= j - i <= window
