@@ -33,14 +33,10 @@ pub fn AnyGrid.grid(self) -> Grid {
 
 // This goes by way of the packed form, as the server does.
 pub fn trace_of(samples: [Phase], grid: Grid = Grid {}, batch_size: Size = 100) -> AnyTrace {
-  var packer = Packer {}, packed = List<u8>()
+  var packer = Packer(), packed = List<u8>()
   for batch in samples.chunks(batch_size) { packed.append(packer.add(batch)) }
   packed.append(packer.finish())
-  packed_samples.unpack(
-    packed.size,
-    (at, edit into) => into.copy_from(packed[at..at + into.size]),
-    grid,
-  )
+  packed_samples.unpack_bytes(packed, grid)
 }
 
 pub fn pieces_of(samples: [Phase], grid: Grid = Grid {}) -> List<Piece> {

@@ -36,6 +36,11 @@ pub trait Lane: Plain + Ordered {
   raised(self, higher: Self, lower: Self) -> Self
 }
 
+// Whether this is what `of_count` makes of the count.
+pub spec fn holds<T: Lane>(height: T, count: Int) -> Bool {
+  height.fine() == count * T.of_count(1).fine()
+}
+
 // A count of quanta.
 pub type Narrow = i32 where it >= 0
 

@@ -21,7 +21,7 @@ pub fn new_name() -> Text { "{uuid.v4(Random.bytes(16))}" }
 type Converter { reader: Reader, packer: Packer, samples: List<Phase> }
 
 fn Converter.new() -> Converter {
-  Converter { reader: Reader(), packer: Packer {}, samples: [] }
+  Converter { reader: Reader(), packer: Packer(), samples: [] }
 }
 
 // Takes the next chunk, or none at the end, and returns the work file's next bytes.
@@ -118,11 +118,7 @@ pub fn read(name: Str) -> AnyTrace? {
       return packed_samples.unpack(file.size(), (at, edit into) => fill_from(file, at, edit into))
     }
 
-    packed = pack_text(file)
-    packed_samples.unpack(
-      packed.size,
-      (at, edit into) => into.copy_from(packed[at..at + into.size]),
-    )
+    packed_samples.unpack_bytes(pack_text(file))
   } catch io.Error(e) {
     fail e.error()
   }

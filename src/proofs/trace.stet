@@ -239,3 +239,17 @@ pub proof fn samples_differ<T: Lane>(trace: Trace<T>, from: Int, to: Int, fine: 
   wholes_subtract(trace.scale, rise, fine)
   wholes_subtract(trace.scale, fine, rise)
 }
+
+pub proof fn counts_are_phases<T: Lane>(trace: Trace<T>, at: Int, quanta: Int) {
+  spec scale = trace.scale
+
+  require 0 <= at < trace.heights.size
+    and holds(trace.heights[at], quanta * scale.count_per_quantum())
+
+  claim trace.samples()[at] == scale.lowest + quanta * scale.quantum
+
+  has_a_sample(trace, 0)
+  unfold is_block(trace.blocks[0], 0, trace.heights, scale, trace.grid)
+  prove trace.height(at) == quanta * (1 << scale.fraction_bits())
+  unfold scale.exact(trace.height(at))
+}
