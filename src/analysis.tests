@@ -1,4 +1,4 @@
-import ./clocks { AnyGrid, Wander, analysis_of }
+import ./clocks { AnyGrid, Faults, Wander, analysis_of }
 import ./mask { Breakpoint }
 import ./units { Nanoseconds, Phase, Seconds }
 
@@ -27,11 +27,12 @@ test "a step that only reaches the mask passes" {
 // order.
 test "it names the plain check's worst window" (
   wander: Wander,
+  faults: Faults,
   any_grid: AnyGrid,
   ends: [u8; 4],
   step: u8,
 ) {
-  samples = wander.samples(300).map(phase => Phase(phase.round_down(Int(step) + 1)))
+  samples = wander.with_faults(300, faults).map(phase => Phase(phase.round_down(Int(step) + 1)))
   first = Int(ends[0]) + 1
   mask = Mask([
     Breakpoint { tau_s: Seconds(first), limit_ns: Nanoseconds.units(Int(ends[2]) + 1) },

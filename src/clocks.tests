@@ -6,7 +6,7 @@ import ./mask { Mask }
 import ./packed_samples { Packer }
 import ./piece { Piece }
 import ./trace { AnyTrace, Grid }
-import ./units { Interval, Phase }
+import ./units { Interval, Phase, Spread }
 
 // Any mix of the things that real clocks do.
 pub data Wander { noise: u8, walk: u8, offset: i8, aging: i8, swing: u8, period: u8, seed: u32 }
@@ -21,6 +21,43 @@ pub fn Wander.samples(self, count: Size) -> List<Phase> {
   }
 
   samples
+}
+
+// What goes wrong with a real clock. One that's stuck repeats a reading.
+pub type FaultKind = phase_step | spike | frequency_step | stuck
+pub data Fault { kind: FaultKind, place: u16, size: i16 }
+pub type Faults = List<Fault> where it.size <= 6
+
+pub fn Wander.with_faults(self, count: Size, faults: [Fault]) -> List<Phase> {
+  var samples = @samples(count)
+  for fault in faults {
+    // Small places are drawn most often, so this scatters them.
+    (from, size) = (Int(fault.place) * 4_095 % count, Int(fault.size))
+    match fault.kind {
+      :phase_step => for at in from..count { samples[at] += size * 10 }
+      :spike => samples[from] += size * 100
+      :frequency_step => for at in from..count { samples[at] += (at - from) * size / 64 }
+      :stuck => for at in from..min(from + size.abs(), count) { samples[at] = samples[from] }
+    }
+  }
+
+  samples
+}
+
+// The error at every length, from every pair of samples. It shares nothing with the server's way.
+pub fn plain_curve(samples: [Phase]) -> List<Spread> {
+  var errors = List<Spread>(), largest = 0
+  for lag in 0..samples.size {
+    for at in lag..samples.size {
+      difference = samples[at] - samples[at - lag]
+      if difference > largest { largest = difference }
+      if -difference > largest { largest = -difference }
+    }
+
+    errors.push(largest)
+  }
+
+  errors
 }
 
 // With small blocks, a short capture has as many bands and stretches as a long one really has.

@@ -1,4 +1,4 @@
-import ./clocks { AnyGrid, Wander }
+import ./clocks { AnyGrid, Faults, Wander, plain_curve }
 import ./trace { Grid }
 import ./units { max_phase }
 
@@ -28,6 +28,12 @@ test "every window has the direct scan's error" (wander: Wander, size: u8) {
 test "so it has with many blocks" (wander: Wander, size: u8, any_grid: AnyGrid) {
   samples = wander.samples(Int(size) + 200)
   expect found(samples, any_grid.grid()) == measured(samples)
+}
+
+test "so it has when the clock fails" (wander: Wander, faults: Faults, any_grid: AnyGrid) {
+  samples = wander.with_faults(300, faults)
+  errors = measured(samples)
+  expect found(samples, any_grid.grid()) == errors and plain_curve(samples) == errors
 }
 
 test "so it has when it's read by a coarse counter" (wander: Wander, step: u8, any_grid: AnyGrid) {
@@ -88,4 +94,15 @@ test "a long capture has the error that one pass finds" (wander: Wander, lengths
     window = Int(length) % samples.size
     expect errors[window] == mtie.measure(samples, window).error
   }
+}
+
+// Its blocks have 4,096 samples. test/failing_clocks.stet does the same for more of them.
+test "with the server's grid, a failing clock's whole curve is exact" (
+  wander: Wander,
+  faults: Faults,
+  past_two_blocks: u8,
+) {
+  set_time_limit(120s)
+  samples = wander.with_faults(8_192 + Int(past_two_blocks), faults)
+  expect found(samples) == plain_curve(samples)
 }

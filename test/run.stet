@@ -1,64 +1,10 @@
 // Runs the built server on real sockets and files, with long captures and the largest one.
 import exec
-import io
-import json { Json }
-import multipart
 import random
-import settings
-import tasks
 import web
+import ./client { Findings, Worst, checked, served_errors, start, upload }
 
-data Joined is Json { token: Text }
-data Worst is Json { window: Int, mtie_ns: F64 }
-data Findings is Json { samples: Int, worst: Worst }
-data Capture is Json { id: Text, status: Text, result: Findings? }
-
-const usual_mask = `[{"tau_s":1,"limit_ns":100},{"tau_s":1000,"limit_ns":100}]`
 const max_samples = 20_000_000
-
-// Starts the server, and waits until it says that it's ready.
-fn start() -> exec.Child {
-  program = settings.program("PROGRAM") else panic("PROGRAM isn't set")
-  options = exec.Start { output: :pipe, error: :inherit, overrides: exec.any_environment() }
-  :started(server) = exec.start(program, options) else panic("the server didn't start")
-  if Exec.stream(server, :output)?.next() is none { panic("the server didn't start") }
-  server
-}
-
-fn upload(api: web.Client, file: Str, mask: Str = usual_mask) -> Text {
-  form = multipart.encode([
-    :field("interval_s", "1"),
-    :field("mask", mask),
-    :file("capture", "clock.txt", "", file),
-  ])
-  post = web.Request { method: "POST", body: :bytes(form.content_type, form.body), timeout: 2m }
-  api.request("/captures", post).parse_json<Capture>().id
-}
-
-fn checked(api: web.Client, id: Str) -> Capture {
-  for _ in 0..1_200 {
-    capture = api.get_json<Capture>("/captures/{id}")
-    if capture.status != "pending" { return capture }
-    _ = tasks.sleep(250ms)
-  }
-
-  panic("the check took over five minutes")
-}
-
-// Returns the curve's errors at these window lengths, which have to be in order.
-fn served_errors(api: web.Client, id: Str, windows: [Int]) -> List<F64> {
-  api.download("/captures/{id}/curve", "curve.csv")
-  var errors = List<F64>(), window = 0
-  io.reader("curve.csv").each_line(f: row => {
-    if windows.has(window) {
-      errors.push(row.split(',').get(2)?.to_float() else panic("a row has no error"))
-    }
-
-    window += 1
-  })
-
-  errors
-}
 
 // This shares nothing with the server's way. Each round doubles the stretch that `highs` and `lows`
 // cover, until it's a window's.
@@ -110,7 +56,7 @@ fn check_steep_clock(api: web.Client) {
   var file: Text = "0.000001\n"
   for at in 1..count { file.add("{at}00000\n") }
   id = upload(api, file)
-  if checked(api, id).result?.worst != Worst { window: 1_000, mtie_ns: 1e8 } {
+  if checked(api, id).result?.worst != Worst { window: 1_000, mtie_ns: 1e8, starts_at_s: 1.0 } {
     panic("the steep clock's verdict is wrong")
   }
 
@@ -125,19 +71,17 @@ fn check_largest_capture(api: web.Client) {
   mask = `[{"tau_s":1,"limit_ns":100},{"tau_s":1e8,"limit_ns":100}]`
   id = upload(api, "0\n".repeat(max_samples - 2) + "-50\n50\n", mask)
   capture = checked(api, id)
-  findings = Findings { samples: max_samples, worst: Worst { window: 1, mtie_ns: 100.0 } }
+  worst = Worst { window: 1, mtie_ns: 100.0, starts_at_s: F64(max_samples - 2) }
+  findings = Findings { samples: max_samples, worst }
   if capture.status != "passed" or capture.result != findings { panic("the verdict is wrong") }
   if served_errors(api, id, [max_samples - 1]) != [100.0] { panic("the curve's end is wrong") }
 }
 
 fn main() {
-  url = settings.url("URL") else panic("URL isn't set")
-  var api = web.Client { site: web.site(url) }, server = start()
-  token = api.post_json<Joined>("/join", `{"name":"ann","password":"a long password"}`).token
-  api.auth = web.bearer_from_secret(copy token, url)
-
+  var server = start()
+  api = client.sign_in("/join")
   check_wandering_clock(api, edit server)
   check_steep_clock(api)
   check_largest_capture(api)
-  if exec.stop(server, :term, 20s) is not :exited(0) { panic("the server didn't stop cleanly") }
+  client.stop(server)
 }

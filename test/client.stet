@@ -1,0 +1,72 @@
+// What the scripts share: starting the built server, and calling it.
+import exec
+import io
+import json { Json }
+import multipart
+import settings
+import tasks
+import web
+
+data Joined is Json { token: Text }
+pub data Worst is Json { window: Int, mtie_ns: F64, starts_at_s: F64 }
+pub data Findings is Json { samples: Int, worst: Worst }
+pub data Capture is Json { id: Text, status: Text, result: Findings? }
+
+const usual_mask = `[{"tau_s":1,"limit_ns":100},{"tau_s":1000,"limit_ns":100}]`
+
+// Starts the server, and waits until it says that it's ready.
+pub fn start() -> exec.Child {
+  program = settings.program("PROGRAM") else panic("PROGRAM isn't set")
+  options = exec.Start { output: :pipe, error: :inherit, overrides: exec.any_environment() }
+  :started(server) = exec.start(program, options) else panic("the server didn't start")
+  if Exec.stream(server, :output)?.next() is none { panic("the server didn't start") }
+  server
+}
+
+// `path` is /join or /login.
+pub fn sign_in(path: Url) -> web.Client {
+  url = settings.url("URL") else panic("URL isn't set")
+  var api = web.Client { site: web.site(url) }
+  token = api.post_json<Joined>(path, `{"name":"ann","password":"a long password"}`).token
+  api.auth = web.bearer_from_secret(copy token, url)
+  api
+}
+
+pub fn stop(server: exec.Child) {
+  if exec.stop(server, :term, 20s) is not :exited(0) { panic("the server didn't stop cleanly") }
+}
+
+pub fn upload(api: web.Client, file: Str, mask: Str = usual_mask) -> Text {
+  form = multipart.encode([
+    :field("interval_s", "1"),
+    :field("mask", mask),
+    :file("capture", "clock.txt", "", file),
+  ])
+  post = web.Request { method: "POST", body: :bytes(form.content_type, form.body), timeout: 2m }
+  api.request("/captures", post).parse_json<Capture>().id
+}
+
+pub fn checked(api: web.Client, id: Str) -> Capture {
+  for _ in 0..1_200 {
+    capture = api.get_json<Capture>("/captures/{id}")
+    if capture.status != "pending" { return capture }
+    _ = tasks.sleep(250ms)
+  }
+
+  panic("the check took over five minutes")
+}
+
+// Returns the curve's errors at these window lengths, which have to be in order.
+pub fn served_errors(api: web.Client, id: Str, windows: [Int]) -> List<F64> {
+  api.download("/captures/{id}/curve", "curve.csv")
+  var errors = List<F64>(), window = 0
+  io.reader("curve.csv").each_line(f: row => {
+    if windows.get(errors.size) == window {
+      errors.push(row.split(',').get(2)?.to_float() else panic("a row has no error"))
+    }
+
+    window += 1
+  })
+
+  errors
+}
