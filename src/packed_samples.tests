@@ -1,3 +1,4 @@
+import codec
 import ./clocks { Wander }
 
 fn read_back(samples: [Phase], batch_size: Size) -> (List<Phase>, Scale) {
@@ -27,3 +28,22 @@ test "a row's counts may just fit a width, or just not" {
 }
 
 expect read_back([7, 7, 7, 19, 13, 14], 1).0 == [7, 7, 7, 19, 13, 14]
+
+// A capture may be waiting for its check when a new release starts. These bytes are from the
+// release that first packed samples, and have two runs.
+test "samples that an earlier release packed read the same" {
+  parts: List<Text> = [
+    "ff",
+    "020000000000000049000000000000001e00000000000000",
+    "000000000000000001",
+    "0001" + "00".repeat(62),
+    "020000000000000089000000000000000500000000000000",
+    "a8fdffffffffffff02",
+    "0059" + "00".repeat(62),
+    "0002" + "00".repeat(62),
+    "04000000000000006400000000000000acf4ffffffffffff82000000000000000500000000000000",
+  ]
+
+  packed = codec.from_hex(parts.join("")) else panic("it's hex")
+  expect unpack_bytes(packed) is :narrow(trace) and trace.all_phases() == [100, 130, -2_900, 105]
+}

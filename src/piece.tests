@@ -1,3 +1,4 @@
+import codec
 import ./trace { Wide }
 import ./units { max_phase }
 
@@ -25,4 +26,12 @@ expect Piece { ..packed([1, 2, 5, 5], 64), floor: 3 }.errors() == [3, 3, 5, 5]
 
 test "a level stretch takes no more room than one error" {
   expect packed(List.filled(10_000, 7), 4_096).rises == packed([7], 64).rises
+}
+
+// The proof would still hold if the writer and the reader changed together, and stored curves were
+// then misread. These bytes are from the release that first packed them.
+test "a piece that an earlier release saved reads the same" {
+  rises = codec.from_hex("000a0000000000000001ab02640000000004000000c4a004") else panic("it's hex")
+  piece = Piece { first: 0, count: 135, floor: 1, quantum: 2, rises }
+  expect piece.errors() == [1, 2, 2] + List<Spread>.filled(131, 600) + [140_000]
 }

@@ -1,0 +1,2 @@
+
+2387956877 7328 10 2 4483

@@ -1,0 +1,1 @@
+âäÉã ^ªÛæ'	t½>ø½ec¿á=¿h$†r;1 :bÍ
