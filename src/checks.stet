@@ -10,6 +10,7 @@ import server/private_rows { Private }
 import server/rules
 import server/saved_state { Operator, Tx }
 import ./access
+import ./allowances { Allowed }
 import ./analysis { Analysis }
 import ./curve_file
 import ./state { Capture, Curve, Findings, Progress, State, database }
@@ -87,13 +88,12 @@ fn wait_until_deleted(check: Check) {
   while is_stored(check) and tasks.sleep(1s) is not :canceled {}
 }
 
-// Other writers wait for a change, and it may write 64 MiB at most.
-const max_packed_bytes = 32 << 20
-
 // Saves the curve and the verdict in one change.
 fn save(operator: Operator, check: Check, capture: Capture, finished: Analysis) {
   bytes = finished.curve.sum(piece => piece.rises.size)
-  if bytes > max_packed_bytes { return save_as_file(operator, check, capture, finished) }
+  if bytes > Allowed.get().bytes_per_packed_curve {
+    return save_as_file(operator, check, capture, finished)
+  }
 
   database.change(rules.no_caller(), (state, tx) => {
     progress = checked(finished, :packed(finished.curve.size, bytes))

@@ -9,6 +9,7 @@ import server/scenarios {
   power_loss, set_disk_fault, start, wait, write_file,
 }
 import server/two_worlds
+import ./allowances { Allowances, Allowed }
 
 fn with_server(scenario: fn()) { scenarios.run(main, scenario) }
 
@@ -321,6 +322,43 @@ test "a capture is kept as it was sent, through a power loss" with scenarios {
     expect shown.json_at("mask.1") == `{"tau_s":4.000000000,"limit_ns":40.000000}`
     expect bo.get("/captures/{id}").status() == 404
     expect bo.get("/captures/{id}/samples").status() == 404
+  })
+}
+
+// A capture whose file has this many bytes. Its curve rises once, and so packs into 10.
+fn upload_of_size(client: TestClient, size: Size) -> Reply {
+  upload(client, "0\n1\n" + "#".repeat(size - 4))
+}
+
+fn is_over_quota(reply: Reply) -> Bool { reply.status() == 403 and reply.contains("over_quota") }
+
+test "an upload may fill the quota, which counts a member's files and packed curves"
+    with scenarios, Allowed = Allowances { bytes_per_member: 100 } {
+  with_server(() => {
+    (ann, bo) = (sign_up("ann"), sign_up("bo"))
+    expect is_over_quota(upload_of_size(ann, 101))
+    first = checked(ann, upload_of_size(ann, 40).text_at("id")).text_at("id")
+    power_loss()
+    start([])
+    expect is_over_quota(upload_of_size(ann, 51))
+    expect ann.get("/captures").int_at("captures.size") == 1
+    expect io.list_names(work_folder).is_empty()
+
+    // This one's curve takes her over the quota, and is saved all the same.
+    expect checked(ann, upload_of_size(ann, 50).text_at("id")).text_at("status") == "passed"
+    expect upload_of_size(bo, 100).status() == 202
+
+    expect ann.delete("/captures/{first}").status() == 204
+    expect is_over_quota(upload_of_size(ann, 41)) and upload_of_size(ann, 40).status() == 202
+  })
+}
+
+test "uploads that race can't go over the quota together"
+    with scenarios, Allowed = Allowances { bytes_per_member: 100 } {
+  with_server(() => {
+    ann = sign_up("ann")
+    replies = simulate(only: [], () => tasks.map_index(3, _ => upload_of_size(ann, 35)))
+    expect replies.count(reply => reply.status() == 202) == 2 and replies.any(is_over_quota)
   })
 }
 

@@ -8,6 +8,7 @@ import server/private_rows { Private }
 import server/rules
 import server/verbs { Verbs }
 import ./access
+import ./allowances { Allowed }
 import ./checks
 import ./mask { Breakpoint, Mask, Refusal }
 import ./replies { CaptureReply }
@@ -17,7 +18,6 @@ import ./units { Interval, Seconds }
 import ./verdict
 import ./work_files
 
-const max_bytes_per_member = 32 << 30
 const max_form_bytes = 1 << 30
 const max_field_bytes = 65_536  // A mask is kept in memory, and this is room for 1,000 breakpoints.
 
@@ -69,7 +69,7 @@ fn store(
     database,
     (state, tx, file) => {
       used_bytes = tx.files.bytes_used_by(tx.user_id) + state.packed_bytes_of(tx.user_id)
-      require_room(used_bytes, file.blob.size)
+      require_room(used_bytes, file.blob.size, Allowed.get().bytes_per_member)
       id = tx.new_id()
       capture = Capture { file, interval, mask, uploaded_at: tx.now, progress: :waiting(work_file) }
       state.captures.insert(access.writer_for(tx).key(id), Private(tx.user_id, capture))
@@ -118,8 +118,8 @@ fn require_judgeable(longest_window: Size, interval: Interval, mask: Mask) {
   }
 }
 
-fn require_room(used_bytes: Size, more_bytes: Size) {
-  if used_bytes + more_bytes > max_bytes_per_member {
+fn require_room(used_bytes: Size, more_bytes: Size, quota: Size) {
+  if used_bytes + more_bytes > quota {
     fail error.new(403, "Your captures take too much space. Delete some first.", code: "over_quota")
   }
 }

@@ -1,4 +1,5 @@
-test "a member's files may fill their quota, but not go over it" {
-  require_room(max_bytes_per_member - 10, 10)
-  expect require_room(max_bytes_per_member - 10, 11) fails error.Error { status: 403, .. }
+test "a member's files may fill their quota of 32 GiB, but not go over it" {
+  (quota, used) = (Allowed.get().bytes_per_member, 32 * 1_024 * 1_024 * 1_024 - 10)
+  require_room(used, 10, quota)
+  expect require_room(used, 11, quota) fails error.Error { status: 403, .. }
 }
