@@ -5,9 +5,10 @@ import tasks
 import server/access_test { Customer }
 import server/request_search
 import server/scenarios {
-  Reply, TestClient, anonymous, as_user, becomes_true, count_files_containing, day, kill,
-  power_loss, set_disk_fault, start, wait, write_file,
+  Reply, TestClient, anonymous, as_user, becomes_true, consistently, count_files_containing, day,
+  kill, power_loss, set_disk_fault, start, wait, write_file,
 }
+import server/scenarios_disk { disk_store_rows }
 import server/two_worlds
 import ./allowances { Allowances, Allowed }
 
@@ -135,23 +136,99 @@ test "there's no curve until the check has been saved" with scenarios {
 
 // This runs many times, with a crash, a power loss, a full disk or a failed sync at each write in
 // turn.
+fn check_captures_outlast_faults() {
+  ann = sign_up("ann")
+  cases = [("0\n9\n", "passed", "9"), ("0\n11\n", "failed", "11")]
+  replies = simulate(() => {
+    sent = tasks.map(cases, ((samples, _, _)) => upload(ann, samples))
+    wait(1s)  // The checks run in this time.
+    sent
+  })
+
+  for i, (samples, status, error) in cases {
+    if replies[i].end is not :status(202) { continue }
+    id = replies[i].text_at("id")
+    expect checked(ann, id).text_at("status") == status
+    expect ann.get("/captures/{id}/samples").body == samples
+    expect ann.get("/captures/{id}/curve").body
+      == "{curve_heading}\n1,1.000000000,{error}.000000,10.000000\n"
+  }
+}
+
 test "whatever fails, each accepted capture is kept and gets its own verdict" with scenarios {
+  set_time_limit(5m)
+  with_server(check_captures_outlast_faults)
+}
+
+const curve_heading = "window,tau_s,mtie_ns,limit_ns"
+
+// With this, any curve that rises is too large to pack, and is saved as a file.
+const no_packing = Allowances { bytes_per_packed_curve: 0 }
+
+fn count_curve_files() -> Int { count_files_containing(curve_heading) }
+
+test "so it is if its curve is too large to pack" with scenarios, Allowed = no_packing {
+  set_time_limit(5m)
+  with_server(check_captures_outlast_faults)
+}
+
+test "a curve that's saved as a file has the rows of all its pieces"
+    with scenarios, Allowed = no_packing {
   with_server(() => {
     ann = sign_up("ann")
-    cases = [("0\n9\n", "passed"), ("0\n11\n", "failed")]
-    replies = simulate(() => {
-      sent = tasks.map(cases, ((samples, _)) => upload(ann, samples))
-      wait(1s)  // The checks run in this time.
-      sent
-    })
+    id = upload(ann, List.filled_by(4_200, at => "{at}").join("\n")).text_at("id")
+    expect checked(ann, id).text_at("status") == "passed" and count_curve_files() == 1
 
-    for i, (samples, status) in cases {
-      if replies[i].end is not :status(202) { continue }
-      id = replies[i].text_at("id")
-      expect checked(ann, id).text_at("status") == status
-      expect ann.get("/captures/{id}/samples").body == samples
-      expect ann.get("/captures/{id}/curve").body.lines().size == 2
+    var csv: Text = "{curve_heading}\n"
+    for window in 1..4_200 {
+      limit = if window <= 4 { "{window}0.000000" } else { "" }
+      csv.add("{window},{window}.000000000,{window}.000000,{limit}\n")
     }
+
+    expect ann.get("/captures/{id}/curve").body == csv
+    expect sign_up("bo").get("/captures/{id}/curve").status() == 404
+    expect ann.delete("/captures/{id}").status() == 204
+    expect becomes_true(10m, () => count_curve_files() == 0)
+  })
+}
+
+// A curve that rises once packs into 10 bytes, and one that rises twice into 11.
+const one_rise_packs = Allowances { bytes_per_packed_curve: 10 }
+
+test "a curve that finds the disk full waits for room, packed or not"
+    with scenarios, Allowed = one_rise_packs {
+  (samples, files) = each(("0\n1\n", 0), ("0\n1\n2\n", 1))
+  with_server(() => {
+    ann = sign_up("ann")
+    set_disk_fault(:slow(2s))
+    id = upload(ann, samples).text_at("id")
+    power_loss()
+    set_disk_fault(:full)
+    start([])
+    expect consistently(1m, () => ann.get("/captures/{id}").text_at("status") == "pending")
+
+    set_disk_fault(:ok)
+    expect checked(ann, id).text_at("status") == "passed" and count_curve_files() == files
+    expect disk_store_rows("curves").size == 1 - files
+    expect ann.get("/captures/{id}/curve").body.lines().size == samples.lines().size
+  })
+}
+
+test "a deletion at any point while a curve is saved leaves nothing of it, packed or not"
+    with scenarios, Allowed = one_rise_packs {
+  (samples, delay, is_account) =
+    (each("0\n1\n", "0\n1\n2\n"), 200ms * each(0..6), each(false, true))
+  with_server(() => {
+    ann = sign_up("ann")
+    set_disk_fault(:slow(200ms))
+    id = upload(ann, "# ann's clock\n{samples}").text_at("id")
+    wait(delay)
+    expect ann.delete(if is_account { "/me" } else { "/captures/{id}" }).status() == 204
+    set_disk_fault(:ok)
+    wait(1m)
+    expect disk_store_rows("captures").is_empty()
+    expect disk_store_rows("curves").is_empty() and io.list_names(work_folder).is_empty()
+    expect count_curve_files() == 0 and count_files_containing("# ann's clock") == 0
   })
 }
 
@@ -350,6 +427,17 @@ test "an upload may fill the quota, which counts a member's files and packed cur
 
     expect ann.delete("/captures/{first}").status() == 204
     expect is_over_quota(upload_of_size(ann, 41)) and upload_of_size(ann, 40).status() == 202
+  })
+}
+
+test "a curve that's saved as a file counts by that file's size"
+    with scenarios, Allowed = Allowances { ..no_packing, bytes_per_member: 200 } {
+  with_server(() => {
+    ann = sign_up("ann")
+    id = checked(ann, upload_of_size(ann, 40).text_at("id")).text_at("id")
+    room = 200 - 40 - ann.get("/captures/{id}/curve").body.size
+    expect is_over_quota(upload_of_size(ann, room + 1))
+    expect checked(ann, upload_of_size(ann, room).text_at("id")).text_at("status") == "passed"
   })
 }
 
