@@ -71,13 +71,10 @@ pub fn of(any_trace: AnyTrace, interval: Interval, mask: Mask) -> Analysis {
     mtie.is_earliest(samples, result.worst.window, result.worst_start)
   }
 
-  found = match any_trace {
+  match any_trace {
     :narrow(trace) => analyze(trace, interval, mask)
     :wide(trace) => analyze(trace, interval, mask)
   }
-
-  proof worst_decides(found.worst, samples, interval, mask)
-  found
 }
 
 fn analyze<T: Lane>(trace: Trace<T>, interval: Interval, mask: Mask) -> Analysis {

@@ -119,7 +119,7 @@ pub fn Band.search<T: Lane>(edit self, trace: Trace<T>, take tiles: List<Tile>) 
   tiles.sort_by(tile => -tile.bound)
 
   for done, tile in tiles {
-    invariant @follows(trace, old self) and (@number == 0 or @has_bars(trace))
+    // Each pair that's still missed is in a tile that's left, and within its bound.
     invariant every pair: Pair {
       if @misses(trace, pair) {
         any t in done..tiles.size {
@@ -168,7 +168,6 @@ inline fn Band.bound_of<T: Lane>(self, trace: Trace<T>, tile: Tile) -> Int {
   partner = tile.block + @number
   var to = trace.block_bound(later, partner)
   if partner + 1 < trace.blocks.size { to = max(to, trace.block_bound(later, partner + 1)) }
-  proof partners_lie(self, trace)
   trace.block_bound(earlier, tile.block) + to
 }
 
@@ -199,8 +198,6 @@ simd fn Band.probe<T: Lane>(edit self, trace: Trace<T>, tile: Tile) {
   (earlier, later) = @views(trace, tile)
   var cells = @cells(trace, tile)
   for _ in 0..probes {
-    invariant @follows(trace, old self)
-
     if trace.take_peak(earlier, edit cells.earlier).first() is some(at) {
       @compare_earlier(trace, tile, at, 0, @errors.size)
     }
@@ -231,6 +228,7 @@ simd fn Band.search_tile<T: Lane>(edit self, trace: Trace<T>, tile: Tile) {
     reach[c] = max(cells.later[c], cells.later[c + 1])
   }
 
+  // So that bounds the partner in each pair that's still missed.
   prove every pair: Pair {
     if @misses_in(trace, tile, pair) {
       @later_level(trace, pair) <= reach[@earlier_cell(trace, pair) + @strip_of(trace, pair)]
@@ -326,7 +324,6 @@ inline fn Band.compare_in_strips<T: Lane>(
 
   width = trace.grid.cell
   for strip in set_bits(strips) {
-    invariant @follows(trace, old self)
     invariant every pair: Pair {
       if @misses_in(trace, tile, pair) and pair.earlier == at {
         has_bit(_rest.left, @strip_of(trace, pair)) == has_bit(strips, @strip_of(trace, pair))
@@ -343,11 +340,7 @@ inline fn Band.renew_bars<T: Lane>(edit self, trace: Trace<T>) {
   claim @follows(trace, old self) and @has_bars(trace)
 
   stale = masks.bitmask_x64(strip => @compared[strip] >= samples_per_bar)
-  for strip in set_bits(stale) {
-    invariant @follows(trace, old self) and @has_bars(trace)
-
-    @set_bar(trace, strip)
-  }
+  for strip in set_bits(stale) { @set_bar(trace, strip) }
 
   if stale != 0 { @set_lowest_bar() }
 }
@@ -375,7 +368,6 @@ inline fn Band.search_few_cells<T: Lane>(
   if count > few_cells { return false }
 
   for half in 0..2 {
-    invariant @follows(trace, old self)
     invariant every pair: Pair {
       if @misses_in(trace, tile, pair) { @later_cell(trace, pair) >= 64 * half }
     }
@@ -433,7 +425,6 @@ inline fn Band.compare_each_later<T: Lane>(
 
   first = tile.block * trace.grid.block
   for k in set_bits(samples) {
-    invariant @follows(trace, old self)
     invariant every pair: Pair {
       if @misses_in(trace, tile, pair) and has_bit(samples, pair.later - start) {
         has_bit(_rest.left, pair.later - start)
@@ -465,8 +456,6 @@ inline fn Band.search_peaks<T: Lane>(edit self, trace: Trace<T>, tile: Tile, edi
 
   (_, later) = @views(trace, tile)
   for _ in 0..most_peaks {
-    invariant @follows(trace, old self) and @is_under(trace, tile, cells)
-
     if highest(cells.later) + common < mean_bar { return }
     peak = trace.take_peak(later, edit cells.later)
     @compare_each_later(trace, tile, peak.start, peak.samples)
@@ -500,11 +489,6 @@ inline fn Band.compare_earlier<T: Lane>(
     raise(edit @errors[from..end], (error, k) => error.raised(height, partners[k]))
   }
 
-  prove every k in from..end {
-    rise = trace.height(nearest + k) - trace.height(at)
-    @errors[k].fine() == max((old @errors)[k].fine(), if tile.is_rising { rise } else { -rise })
-  }
-
   proof compared_with_later(trace, @number, old @errors, @errors, tile.is_rising, at, from, end)
 }
 
@@ -534,11 +518,6 @@ simd fn Band.compare_later<T: Lane>(
     raise(edit @errors[from..to], (error, k) => error.raised(partners[last - k], height))
   }
 
-  prove every k in from..to {
-    rise = trace.height(at) - trace.height(after - 1 - k)
-    @errors[k].fine() == max((old @errors)[k].fine(), if tile.is_rising { rise } else { -rise })
-  }
-
   proof compared_with_earlier(trace, @number, old @errors, @errors, tile.is_rising, at, from, to)
 }
 
@@ -548,7 +527,6 @@ inline fn raise<T: Lane>(edit errors: [T], raised: fn(T, Size) -> T) {
 
   var at: Size = 0
   while at + max_cell <= errors.size {
-    invariant at <= errors.size
     invariant every k in 0..at { errors[k] == raised((old errors)[k], k) }
     invariant every k in at..errors.size { errors[k] == (old errors)[k] }
 
@@ -566,7 +544,6 @@ simd fn Band.set_bars<T: Lane>(edit self, trace: Trace<T>) {
   claim @follows(trace, old self) and @has_bars(trace)
 
   for strip in 0..@errors.size.ceil_div(trace.grid.cell) {
-    invariant @follows(trace, old self)
     invariant every pair: Pair {
       if @misses(trace, pair) and @strip_of(trace, pair) < strip { @reaches_bar(trace, pair) }
     }
@@ -597,7 +574,6 @@ inline fn Band.set_bar<T: Lane>(edit self, trace: Trace<T>, strip: Size) {
   from = if @number == 0 { max(start, 1) } else { start }
   if from == end { return }
   lowest = lowest_level(@errors[from..end], @slope) - @slope * from
-  prove every k in from..end { lowest <= @errors[k].fine() - @slope * k }
   @bars[strip] = lowest + (1 << trace.scale.fraction_bits())
 }
 
@@ -623,11 +599,7 @@ inline fn keep_largest<T: Lane>(edit errors: [T]) {
   claim every k in 0..errors.size { is_largest_so_far(errors, old errors, k) }
 
   var largest = errors[0]
-  for at, edit error in errors {
-    invariant largest == errors[max(at - 1, 0)]
-    invariant every k in 0..at { is_largest_so_far(errors, old errors, k) }
-    invariant every k in at..errors.size { errors[k] == (old errors)[k] }
-
+  for edit error in errors {
     largest = if error > largest { error } else { largest }
     error = largest
   }

@@ -66,12 +66,10 @@ pub fn of<T: Lane>(trace: Trace<T>) -> List<Piece> {
       each.first == end_of(pieces, done) and is_exact(trace.samples(), each)
     }
 
-    proof unfold is_searched(trace, parts[number], (piece, last))
     pieces.push(Piece { ..piece, floor })
     floor = max(floor, last)
   }
 
-  proof has_a_sample(trace, trace.blocks.size)
   proof exact_never_decreases(trace.samples(), pieces)
   pieces
 }
@@ -87,8 +85,6 @@ fn stretches(band_count: Size) -> List<Stretch> {
   most_bands = (band_count / 16).clamp(4, 16)
   var found = List<Stretch>(), first: Size = 0
   while first < band_count {
-    invariant first == bands_in(found, found.size) and are_in_turn(found, band_count)
-
     end = min(first + min(first / 2 + 1, most_bands), band_count)
     found.push(Stretch { first, end })
     first = end
@@ -114,13 +110,12 @@ fn search<T: Lane>(trace: Trace<T>, stretch: Stretch) -> (Piece, Spread) {
   starts = starts_above(outline, stretch, largest.fine())
   spec floor = largest.fine()
   spec start = stretch.first * trace.grid.block
-  proof has_a_sample(trace, stretch.first)
 
   var slope: Slope = 0, writer = Writer<T>(stretch.first * trace.grid.block, trace.scale)
   for number in stretch.first..stretch.end {
-    invariant writer.piece.first == start and writer.scale == trace.scale
-    invariant start + writer.written.size == first_length(trace, number)
+    // Each error so far is the true one, unless that's the one from before the stretch.
     invariant are_found(trace, start, writer.written)
+    invariant start + writer.written.size == first_length(trace, number)
     invariant floor <= largest.fine() and carries_on(trace, start, writer.written, largest)
 
     proof has_a_sample(trace, number)
@@ -186,7 +181,6 @@ fn widest_spread(outline: Outline, count: Size) -> Int {
   for block in 0..outline.highs.size {
     invariant highest.end == block and highest.start == max(block + 1 - count, 0)
     invariant lowest.end == highest.end and lowest.start == highest.start
-    invariant is_spread_within(outline, count, widest)
 
     highest.advance_end()
     lowest.advance_end()
@@ -211,11 +205,8 @@ fn starts_above(outline: Outline, stretch: Stretch, floor: Int) -> List<Tile> {
     invariant highest.start == block + stretch.first and lowest.start == highest.start
     invariant lowest.end == highest.end
     invariant are_in_order(starts) and every start in starts { start.block < block }
-    invariant has_starts(starts, outline, stretch, floor, block)
 
     while highest.end < min(block + stretch.end + 1, highs.size) {
-      invariant lowest.end == highest.end
-
       highest.advance_end()
       lowest.advance_end()
     }
@@ -238,11 +229,7 @@ fn tiles_above(outline: Outline, starts: [Tile], number: Size, least: Int) -> Li
 
   (highs, lows) = (outline.highs, outline.lows)
   var tiles = List<Tile>()
-  for done, start in starts {
-    invariant every t in 0..done {
-      if may_exceed(outline, starts[t], number, least) { tiles.has(starts[t]) }
-    }
-
+  for start in starts {
     partner = start.block + number
     if partner >= highs.size { break }
     next = min(partner + 1, highs.size - 1)

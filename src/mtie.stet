@@ -59,7 +59,6 @@ pub fn direct_scan(samples: [Phase], window: Size) -> Measurement {
   var widest = Measurement { error: 0, start: 0 }
   for start in 0..samples.size - window {
     invariant widest.error == widest_of(samples, window, start)
-    invariant widest.start + window < samples.size and widest.start <= start
     invariant start == 0 or widest.error == spread_at(samples, window, widest.start)
     invariant every earlier in 0..start { spread_at(samples, window, earlier) <= widest.error }
     invariant every earlier in 0..widest.start {

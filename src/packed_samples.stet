@@ -71,7 +71,6 @@ pub fn Packer.add(edit self, samples: [Phase]) -> List<u8> {
     quantum,
     @summary.quantum,
   )
-  prove (@bytes + out)[1..] == runs + out[start..]
   @summary.count += samples.size
   (@samples, @bytes) = (proof_only(@samples + samples), proof_only(@bytes + out))
   out
@@ -86,7 +85,6 @@ pub fn Packer.finish(self) -> List<u8> {
   var out = List<u8>.filled(summary_bytes, 0)
   store_numbers(edit out, [count, first, lowest, highest, max(quantum, 1)])
   proof has_finer_quantum(@bytes[1..], @samples, first, quantum, max(quantum, 1))
-  prove (@bytes + out)[1..@bytes.size] == @bytes[1..] and (@bytes + out)[@bytes.size..] == out
   out
 }
 
@@ -145,7 +143,6 @@ simd fn Summary.add_rows(edit self, samples: [Phase], edit out: List<u8>) -> Int
 
   var phases = [first; row_size], counts = [0; row_size], bytes = [u8(0); row_size]
   for at in 0..samples.size by row_size {
-    invariant @is_even() and (old out).is_prefix_of(out) and at % row_size == 0
     invariant are_rows_of(out[old out.size..], samples[..min(at, samples.size)], first, quantum)
 
     row = samples[at..].first_items(row_size)
@@ -167,18 +164,12 @@ simd fn Summary.add_rows(edit self, samples: [Phase], edit out: List<u8>) -> Int
         else panic("an exact division passes")
     }
 
-    prove every k in 0..row.size { row[k] == first + counts[k] * quantum } by {
-      does_not_wrap(counts[k], quantum)
-    }
-
     proof product_is_multiple(-least, quantum)
     (@lowest, @highest) =
       (min(@lowest, first + least * quantum), max(@highest, first + greatest * quantum))
     spec (rows, start, exact) = (out[old out.size..], out.size, counts)
     put_row(edit out, edit counts, least, greatest, edit bytes)
     proof one_more_row(rows, samples[..at], out[start..], row, exact, first, quantum)
-    prove out[old out.size..] == rows + out[start..]
-    prove samples[..at] + row == samples[..at + row.size]
   }
 
   none
@@ -351,13 +342,11 @@ simd fn add_heights<T: Lane>(edit found: List<T>, rows: [u8], origin: Int, gain:
   while at < rows.size {
     spec done = found.size - old found.size
 
-    invariant (old found).is_prefix_of(found) and at <= rows.size and done <= counts.size
     invariant counts[done..] == counts_in(rows[at..])
     invariant every k in 0..done { holds(found[old found.size + k], origin + counts[k] * gain) }
 
     bytes = rows[at..][..row_head_bytes + Int(rows[at + 8]) * row_size]
     read_row(edit row, bytes, origin, gain)
-    prove counts_in(rows[at..]) == row_counts(bytes) + counts_in(rows[at + bytes.size..])
     found.extend(row)
     at += bytes.size
   }
@@ -380,7 +369,6 @@ inline fn read_row<T: Lane>(edit row: [T; row_size], bytes: [u8], origin: Int, g
     for k in 0..row_size { above[k] *= gain }
   }
 
-  prove every k in 0..row_size { above[k] == above_least(bytes, k, 0) * gain }
   lowest = origin + least * gain
   for k in 0..row_size { row[k] = T.of_count(lowest + above[k]) }
 }

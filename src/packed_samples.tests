@@ -1,10 +1,12 @@
 import codec
 import ./clocks { Wander }
 
+fn all_phases<T: Lane>(trace: Trace<T>) -> List<Phase> { trace.phases(0, trace.heights.size) }
+
 fn read_back(samples: [Phase], batch_size: Size) -> (List<Phase>, Scale) {
   match clocks.trace_of(samples, batch_size: batch_size) {
-    :narrow(trace) => (trace.all_phases(), trace.scale)
-    :wide(trace) => (trace.all_phases(), trace.scale)
+    :narrow(trace) => (all_phases(trace), trace.scale)
+    :wide(trace) => (all_phases(trace), trace.scale)
   }
 }
 
@@ -45,5 +47,5 @@ test "samples that an earlier release packed read the same" {
   ]
 
   packed = codec.from_hex(parts.join("")) else panic("it's hex")
-  expect unpack_bytes(packed) is :narrow(trace) and trace.all_phases() == [100, 130, -2_900, 105]
+  expect unpack_bytes(packed) is :narrow(trace) and all_phases(trace) == [100, 130, -2_900, 105]
 }

@@ -76,7 +76,6 @@ pub spec fn can_be_written<T: Lane>(errors: [T], scale: Scale) -> Bool {
 pub fn Writer.new<T: Lane>(first: Size, scale: Scale) -> Writer<T> {
   claim result.piece.first == first and result.scale == scale and result.written.is_empty()
 
-  proof starts_at_zero<T>(scale)
   Writer { piece: Piece { first, quantum: scale.quantum }, scale, last: T.of_count(0) }
 }
 
@@ -90,9 +89,6 @@ pub simd fn Writer.add<T: Lane>(edit self, errors: [T]) {
 
   var record = [u8(0); group_size * leb128.max_size], row = [@last; group_size + 1]
   for at in 0..errors.size by group_size {
-    invariant @written == old @written + errors[..min(at, errors.size)]
-    invariant @piece.first == old @piece.first and @scale == old @scale
-
     @add_group(errors[at..].first_items(group_size), edit record, edit row)
   }
 }
@@ -110,8 +106,6 @@ inline fn Writer.add_group<T: Lane>(
   claim @piece.first == old @piece.first and @scale == old @scale
 
   (start, before, latest) = (@piece.count, @last, group[group.size - 1])
-  prove every k in 0..group.size { (@written + group)[start + k] == group[k] }
-  proof leads_up_to_more(@piece.rises, @group, before.fine(), @written, group, @scale)
   @piece.count += group.size
   @written = proof_only(@written + group)
   if latest == before { return }
@@ -163,7 +157,6 @@ inline fn put_number<n>(edit bytes: [u8; n], edit size: Size, number: Int) {
 
   var left = number
   while left >= 128 {
-    invariant left >= 0 and size <= n
     invariant bytes[..size] + leb128.encoding(left)
       == (old bytes)[..old size] + leb128.encoding(number)
 

@@ -169,10 +169,7 @@ simd fn flat_extent<T: Lane>(heights: [T]) -> Extent {
   claim is_extent_of(result, heights)
 
   var highest = heights[0], lowest = heights[0]
-  for done, height in heights {
-    invariant every at in 0..done { lowest <= heights[at] <= highest }
-    invariant heights.has(highest) and heights.has(lowest)
-
+  for height in heights {
     highest = if height > highest { height } else { highest }
     lowest = if height < lowest { height } else { lowest }
   }
@@ -189,9 +186,6 @@ simd fn cell_extents<T: Lane>(heights: [T], cell: Size, slope: Slope) -> List<Ex
   var cells = List<Extent>()
   for start in 0..heights.size by cell {
     invariant start == cells.size * cell
-    invariant every at in 0..min(start, heights.size) {
-      is_in_its_cell(cells, cell, at, heights[at].fine() - slope * at)
-    }
 
     var highest = Int.min_value(), lowest = Int.max_value()
     for at in start..min(start + cell, heights.size) {
@@ -307,7 +301,6 @@ pub fn Trace.new<T: Lane>(take heights: List<T>, scale: Scale, grid: Grid) -> Tr
 
   for task, part in take parts {
     invariant blocks.size == min(task * blocks_per_task, count)
-    invariant every number, block in blocks { is_block(block, number, heights, scale, grid) }
 
     blocks.append(part)
   }
@@ -430,8 +423,6 @@ pub fn Trace.to_lane<T: Lane>(self, fine: Fine) -> T {
   proved require @blocks.size >= 1 and @scale.is_whole(fine)
   claim result.fine() == fine
 
-  proof unfold is_block(@blocks[0], 0, @heights, @scale, @grid)
-  proof unfold @scale.is_whole(fine)
   T.of_count((fine >> @scale.fraction_bits()) * @scale.count_per_quantum())
 }
 
@@ -440,8 +431,6 @@ pub fn Trace.phases<T: Lane>(self, from: Size, to: Size) -> List<Phase> {
 
   @heights[from..to].map(height => Phase(@scale.lowest + @scale.spread(height.fine())))
 }
-
-pub fn Trace.all_phases<T: Lane>(self) -> List<Phase> { @phases(0, @heights.size) }
 
 // A way of looking at the heights: upright or upside down, and less a slope from the sample
 // `origin`. What a height looks like is its *level*.
@@ -498,8 +487,6 @@ inline fn View.bound(
     top = if @is_upright { extent.highest } else { -extent.lowest }
     rise = if @is_upright { slope } else { -slope }
     top + rise * (at - block_start) - @slope * (at - @origin) <= result
-  } by {
-    line_peaks_at_an_end(if @is_upright { slope } else { -slope }, @slope, start, at, end - 1)
   }
 
   (top, rise) = if @is_upright { (extent.highest, slope) } else { (-extent.lowest, -slope) }
@@ -513,7 +500,6 @@ pub inline fn Trace.block_bound<T: Lane>(self, view: View, number: Int) -> Int {
     if @is_in_block(number, at) { @level(view, at) <= result }
   } by {
     is_described(self, number, at)
-    unfold @level_with(view.is_upright, view.slope, view.origin, at)
   }
 
   (block, start) = (@blocks[number], number * @grid.block)

@@ -81,11 +81,8 @@ fn moves_less<T: Lane>(
 
   end = min(start + trace.grid.block, trace.heights.size)
   for lag in shortest..longest + 1 {
-    invariant every done in shortest..lag { is_calm(trace, start, done, fine) }
-
     from = max(start - lag, 0)
     if largest_move(trace.heights[from..end], lag).fine() >= fine { return false }
-    proof slice_is_calm(trace, start, lag, fine)
   }
 
   true

@@ -18,17 +18,11 @@ proof fn none_are_judged_before(samples: [Phase], interval: Interval, mask: Mask
   require 0 <= end <= samples.size
   require end == 0 or (end - 1) * interval.units < mask.first_tau().units
   claim is_worst(none, samples, interval, mask, 0, end)
-
-  prove every window in 0..end { limit_for(window, interval, mask) is none } by {
-    prove window * interval.units <= (end - 1) * interval.units
-  }
 }
 
 proof fn none_are_judged_from(samples: [Phase], interval: Interval, mask: Mask, first: Int) {
   require first == samples.size or first * interval.units > mask.last_tau().units
-  claim every window in first..samples.size { limit_for(window, interval, mask) is none } by {
-    prove window * interval.units >= first * interval.units
-  }
+  claim every window in first..samples.size { limit_for(window, interval, mask) is none }
 }
 
 proof fn joined(
@@ -48,23 +42,4 @@ proof fn joined(
   require verdict.stands_for(found, shorter) and verdict.stands_for(found, longer)
 
   claim is_worst(found, samples, interval, mask, 0, end)
-
-  prove every window in 0..end {
-    if limit_for(window, interval, mask) is some(limit) {
-      found is some(worst) and outranks(worst, window, error_at(samples, window), limit)
-    }
-  } by {
-    nearest = if window < piece.first { shorter } else { longer }
-    if found is some(a) and nearest is some(b) and limit_for(window, interval, mask) is some(it) {
-      verdict.outranks_in_turn(a, b, window, error_at(samples, window), it)
-    }
-  }
-}
-
-// If any window exceeds its limit, the worst does.
-proof fn worst_decides(worst: Standing, samples: [Phase], interval: Interval, mask: Mask) {
-  require is_worst(worst, samples, interval, mask, 0, samples.size)
-  claim worst.exceeds() == any window in 0..samples.size {
-    limit_for(window, interval, mask) is some(limit) and error_at(samples, window) > limit
-  }
 }

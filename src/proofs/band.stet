@@ -106,11 +106,7 @@ proof fn missed_pair_lies<T: Lane>(trace: Trace<T>, number: Int, errors: [T], pa
 
   grid = trace.grid
   unfold is_missed(trace, number, errors, pair)
-  if trace.has(pair) { is_in_its_block(trace, pair.earlier) }
   place_in_cell(grid, origin_of(trace, 0, pair), pair.earlier)
-  place_in_cell(grid, number * grid.block, pair.lag())
-  place_in_cell(grid, origin_of(trace, number, pair), pair.later)
-  prove grid.cells() * grid.cell == grid.block
 }
 
 // A missed pair's later sample is in one of two blocks, and the second's cells follow the first's.
@@ -128,12 +124,6 @@ proof fn partners_lie<T: Lane>(band: Band<T>, trace: Trace<T>) {
           and band.later_cell(trace, pair) == trace.grid.cells() + next_cell
       }
     }
-  } by {
-    (grid, partner) = (trace.grid, trace.block_of(pair.earlier) + band.number)
-    place_in_cell(grid, partner * grid.block, pair.later)
-    place_in_cell(grid, (partner + 1) * grid.block, pair.later)
-    prove grid.cells() * grid.cell == grid.block
-    if trace.is_in_block(partner + 1, pair.later) { has_a_block(trace, partner + 1, pair.later) }
   }
 }
 
@@ -149,29 +139,9 @@ proof fn exceeds_by_a_quantum<T: Lane>(band: Band<T>, trace: Trace<T>, pair: Pai
   }
 
   k = pair.lag() - band.number * trace.grid.block
-  unfold is_missed(trace, band.number, band.errors, pair)
-  unfold are_attained(trace, band.number, band.errors)
-  prove trace.attains(pair.lag(), band.errors[k].fine())
-  unfold trace.attains(pair.lag(), band.errors[k].fine())
   is_on_scale(trace, pair.earlier)
   is_on_scale(trace, pair.later)
-  wholes_subtract(trace.scale, trace.height(pair.later), trace.height(pair.earlier))
-  wholes_subtract(trace.scale, trace.height(pair.earlier), trace.height(pair.later))
   wholes_subtract(trace.scale, trace.move(pair), band.errors[k].fine())
-  prove band.sum(trace, pair) == trace.move(pair) - band.slope * k by {
-    unfold trace.level_with(
-      not pair.is_rising,
-      -band.slope,
-      origin_of(trace, 0, pair),
-      pair.earlier,
-    )
-    unfold trace.level_with(
-      pair.is_rising,
-      band.slope,
-      origin_of(trace, band.number, pair),
-      pair.later,
-    )
-  }
 }
 
 // Whether only the errors in `from..to` have changed.
@@ -208,18 +178,12 @@ proof fn compared_with_later<T: Lane>(
           and pair.earlier == at
           and from <= pair.lag() - first < to)
     }
-  } by {
-    unfold is_missed(trace, number, errors, pair)
-    unfold is_missed(trace, number, before, pair)
   }
 
-  unfold are_attained(trace, number, before)
   prove every k in from..to { trace.attains(first + k, errors[k].fine()) } by {
     difference_is_attained(trace, first + k, at, at + first + k)
     difference_is_attained(trace, first + k, at + first + k, at)
   }
-
-  unfold are_attained(trace, number, errors)
 }
 
 proof fn compared_with_earlier<T: Lane>(
@@ -249,18 +213,12 @@ proof fn compared_with_earlier<T: Lane>(
           and pair.later == at
           and from <= pair.lag() - first < to)
     }
-  } by {
-    unfold is_missed(trace, number, errors, pair)
-    unfold is_missed(trace, number, before, pair)
   }
 
-  unfold are_attained(trace, number, before)
   prove every k in from..to { trace.attains(first + k, errors[k].fine()) } by {
     difference_is_attained(trace, first + k, at, at - first - k)
     difference_is_attained(trace, first + k, at - first - k, at)
   }
-
-  unfold are_attained(trace, number, errors)
 }
 
 proof fn carried_up<T: Lane>(
@@ -281,19 +239,11 @@ proof fn carried_up<T: Lane>(
   claim are_attained(trace, number, errors)
   claim every pair: Pair {
     if is_missed(trace, number, errors, pair) { is_missed(trace, number, before, pair) }
-  } by {
-    unfold is_missed(trace, number, errors, pair)
-    unfold is_missed(trace, number, before, pair)
   }
 
-  unfold are_attained(trace, number, before)
   prove every k in from..to { trace.attains(first + k, errors[k].fine()) } by {
-    prove trace.attains(first + k, before[k].fine())
-    unfold trace.attains(first + k, before[k].fine())
     if errors[k] != before[k] {
       stays_attained(trace, first + k - 1, first + k, errors[k].fine())
     }
   }
-
-  unfold are_attained(trace, number, errors)
 }

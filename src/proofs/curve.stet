@@ -120,8 +120,6 @@ proof fn spread_is_attained<T: Lane>(trace: Trace<T>, outline: Outline, count: I
   require is_spread_within(outline, count, spread)
   claim trace.attains(count * trace.grid.block, spread) and trace.scale.is_whole(spread)
 
-  has_a_sample(trace, count)
-  difference_is_attained(trace, count * trace.grid.block, 0, 0)
   prove every high in 0..outline.highs.size {
     every low in 0..outline.lows.size {
       if -count < high - low < count {
@@ -131,8 +129,6 @@ proof fn spread_is_attained<T: Lane>(trace: Trace<T>, outline: Outline, count: I
   } by {
     reach_is_attained(trace, count, high, low)
   }
-
-  unfold trace.attains(count * trace.grid.block, spread)
 }
 
 proof fn tiles_have_the_rest<T: Lane>(
@@ -160,9 +156,6 @@ proof fn tiles_have_the_rest<T: Lane>(
     is_within_reach(trace, outline, pair)
     (block, partner) = (trace.block_of(pair.earlier), trace.block_of(pair.later))
     prove number <= partner - block <= number + 1
-    tile = Tile { block, is_rising: pair.is_rising }
-    prove starts.has(tile) and may_exceed(outline, tile, number, least)
-    prove tiles.has(tile)
   }
 }
 
@@ -182,9 +175,6 @@ proof fn level_band_is_sound<T: Lane>(
   claim are_attained(trace, number, errors)
   claim every pair: Pair {
     if is_missed(trace, number, errors, pair) { is_among(tiles, trace, pair) }
-  } by {
-    unfold is_missed(trace, number, errors, pair)
-    unfold is_above(trace, number, least.fine(), pair)
   }
 
   prove every k in 0..errors.size { trace.attains(first + k, errors[k].fine()) } by {
@@ -230,10 +220,6 @@ proof fn error_is_found<T: Lane>(
   claim trace.scale.is_whole(errors[k].fine()) and trace.attains(first + k, errors[k].fine())
 
   if k > 0 { error_is_found(trace, start, number, least, errors, k - 1) }
-  unfold are_attained(trace, number, errors)
-  unfold trace.attains(first + k, errors[k].fine())
-  previous = if k > 0 { errors[k - 1] } else { least }
-  wholes_subtract(trace.scale, previous.fine(), errors[k].fine())
   bounds_its_lag(trace, number, errors, k)
   mtie.one_longer(samples, first + k, max(trace.scale.exact(errors[k].fine()), before))
   if start > 0 { mtie.never_decreases(samples, start - 1, first + k) }
@@ -256,7 +242,6 @@ proof fn band_is_found<T: Lane>(
   claim are_found(trace, start, all) and can_be_written(all, trace.scale)
   claim carries_on(trace, start, all, errors[errors.size - 1]) and least <= errors[errors.size - 1]
 
-  unfold trace.attains(start, least.fine())
   prove every k in 0..errors.size {
     is_found(trace.samples(), start, first + k, trace.scale.exact(errors[k].fine()))
       and trace.scale.is_whole(errors[k].fine())

@@ -38,15 +38,6 @@ proof fn error_bounds_pairs(samples: [Phase], window: Int) {
   }
 }
 
-proof fn error_is_least_bound(samples: [Phase], window: Int, positions: Int, bound: Int) {
-  require 0 <= window and 0 <= positions <= samples.size - window
-  require bound >= 0 and bounds_pairs(samples, window, bound)
-  decreases positions
-  claim widest_of(samples, window, positions) <= bound
-
-  if positions > 0 { error_is_least_bound(samples, window, positions - 1, bound) }
-}
-
 pub proof fn never_decreases(samples: [Phase], shorter: Int, longer: Int) {
   require 0 <= shorter <= longer < samples.size
   claim error_at(samples, shorter) <= error_at(samples, longer)
@@ -54,7 +45,6 @@ pub proof fn never_decreases(samples: [Phase], shorter: Int, longer: Int) {
   // The longer window's error bounds the shorter one's pairs too, and theirs is the least that
   // does.
   error_bounds_pairs(samples, longer)
-  error_is_least_bound(samples, shorter, samples.size - shorter, error_at(samples, longer))
 }
 
 // A window that's one longer gains only the pairs that are exactly its length apart.
@@ -67,5 +57,4 @@ pub proof fn one_longer(samples: [Phase], window: Int, bound: Int) {
   claim error_at(samples, window) <= bound
 
   if window >= 1 { error_bounds_pairs(samples, window - 1) }
-  error_is_least_bound(samples, window, samples.size - window, bound)
 }

@@ -152,13 +152,6 @@ spec fn adds_run<T: Lane>(
 proof fn multiples_chain(a: Int, b: Int, c: Int) {
   require is_multiple(a, b) and is_multiple(b, c)
   claim is_multiple(a, c)
-
-  unfold is_multiple(a, b)
-  unfold is_multiple(b, c)
-  if b != 0 {
-    prove a == (a / b) * (b / c) * c
-    product_is_multiple((a / b) * (b / c), c)
-  }
 }
 
 proof fn product_is_multiple(n: Int, of: Int) {
@@ -166,22 +159,9 @@ proof fn product_is_multiple(n: Int, of: Int) {
   claim is_multiple(n * of, of)
 }
 
-proof fn does_not_wrap(count: Int, quantum: Spread) {
-  spec most = 2 * max_phase / max(quantum, 1)
-
-  require -most <= count <= most
-
-  claim count *% quantum == count * quantum
-
-  prove -2 * max_phase <= count * quantum <= 2 * max_phase
-}
-
 proof fn fits_its_width(n: Int, most: Int) {
   require 0 <= n <= most <= Int.max_value()
-  claim shifted(n, most.bit_width().ceil_div(8)) == 0 by {
-    cases most.bit_width().ceil_div(8)
-    unfold shifted(n, most.bit_width().ceil_div(8)) 9
-  }
+  claim shifted(n, most.bit_width().ceil_div(8)) == 0
 }
 
 proof fn one_more_place(digits: [u8], more: [u8], counts: [Int], least: Int, place: Int) {
@@ -189,10 +169,6 @@ proof fn one_more_place(digits: [u8], more: [u8], counts: [Int], least: Int, pla
   require more.size == row_size
   require every k in 0..row_size { more[k] == shifted(counts[k] - least, place) % 256 }
   claim has_places(digits + more, counts, least)
-
-  prove every at in digits.size..digits.size + row_size {
-    at % row_size == at - digits.size and at / row_size == place
-  }
 }
 
 proof fn count_reads_back(row: [u8], counts: [Int], least: Int, k: Int, place: Int) {
@@ -202,17 +178,7 @@ proof fn count_reads_back(row: [u8], counts: [Int], least: Int, k: Int, place: I
   decreases row[8] - place
   claim above_least(row, k, place) == shifted(counts[k] - least, place)
 
-  if place < row[8] {
-    count_reads_back(row, counts, least, k, place + 1)
-    n = shifted(counts[k] - least, place)
-    prove row[row_head_bytes..][place * row_size + k] == n % 256
-    bytes_rejoin(n)
-  }
-}
-
-proof fn bytes_rejoin(n: Int) {
-  require 0 <= n <= Int.max_value()
-  claim ((n / 256) <<% 8) | (n % 256) == n
+  if place < row[8] { count_reads_back(row, counts, least, k, place + 1) }
 }
 
 proof fn row_reads_back(row: [u8], counts: [Int], least: Int, greatest: Int) {
@@ -236,8 +202,6 @@ proof fn rows_join(rows: [u8], row: [u8]) {
   if rows.size > 0 {
     size = row_bytes(rows)
     rows_join(rows[size..], row)
-    prove row_bytes(rows + row) == size
-    prove (rows + row)[size..] == rows[size..] + row and (rows + row)[..size] == rows[..size]
   }
 }
 
@@ -255,9 +219,7 @@ proof fn one_more_row(
   require every k in 0..more.size { more[k] == first + counts[k] * quantum }
   claim are_rows_of(rows + row, samples + more, first, quantum)
 
-  unfold are_rows_of(rows, samples, first, quantum)
   rows_join(rows, row)
-  unfold are_rows_of(rows + row, samples + more, first, quantum)
 }
 
 proof fn has_finer_quantum(runs: [u8], samples: [Phase], first: Int, quantum: Int, finer: Int) {
@@ -268,8 +230,6 @@ proof fn has_finer_quantum(runs: [u8], samples: [Phase], first: Int, quantum: In
   if runs.size >= header_bytes {
     header = runs[..header_bytes]
     (count, size) = (number_in(header, 0), header_bytes + number_in(header, 1))
-    prove runs[..size][..header_bytes] == header
-    multiples_chain(number_in(header, 2), quantum, finer)
     has_finer_quantum(runs[size..], samples[count..], first, quantum, finer)
   }
 }
@@ -290,12 +250,6 @@ proof fn runs_join(
     header = runs[..header_bytes]
     (count, size) = (number_in(header, 0), header_bytes + number_in(header, 1))
     runs_join(runs[size..], samples[count..], run, more, first, quantum)
-    prove (runs + run)[..header_bytes] == header and (runs + run)[..size] == runs[..size]
-    prove (runs + run)[size..] == runs[size..] + run
-    prove (samples + more)[..count] == samples[..count]
-    prove (samples + more)[count..] == samples[count..] + more
-  } else {
-    prove runs + run == run and samples + more == more
   }
 }
 
@@ -327,10 +281,7 @@ proof fn height_stands_for<T: Lane>(height: T, count: Int, quantum: Int, first: 
 
   claim stands_for(height, first + count * quantum, scale)
 
-  prove first - scale.lowest == base * scale.quantum and quantum == step * scale.quantum
   prove first + count * quantum - scale.lowest == (base + count * step) * scale.quantum
-  prove (first + count * quantum - scale.lowest) / scale.quantum == base + count * step
-  unfold stands_for(height, first + count * quantum, scale)
 }
 
 proof fn run_is_read<T: Lane>(
@@ -360,24 +311,11 @@ proof fn run_is_read<T: Lane>(
   } by {
     (runs, left) =
       (packing.bytes[at..packing.bytes.size - summary_bytes], packing.samples[before.size..])
-    unfold are_runs(runs, left, first, scale.quantum)
     prove runs[..header_bytes] == header
-    run = runs[..header_bytes + rows.size]
-    prove run[..header_bytes] == header and run[header_bytes..] == rows
     unfold are_rows_of(rows, left[..count], first, quantum)
-    prove found.size == before.size + count
     prove every k in 0..count { stands_for(found[before.size + k], left[..count][k], scale) } by {
       height_stands_for(found[before.size + k], counts_in(rows)[k], quantum, first, scale)
     }
-
-    prove every k in before.size..found.size {
-      stands_for(found[k], packing.samples[k], scale)
-    } by {
-      prove left[..count][k - before.size] == packing.samples[k]
-    }
-
-    prove runs[run.size..] == packing.bytes[next..packing.bytes.size - summary_bytes]
-    prove left[count..] == packing.samples[found.size..]
   }
 }
 
@@ -389,7 +327,6 @@ proof fn all_are_read<T: Lane>(trace: Trace<T>, at: Int, first: Int) {
     }
   } by {
     prove every k in 0..trace.heights.size { trace.samples()[k] == packing.samples[k] } by {
-      unfold stands_for(trace.heights[k], packing.samples[k], trace.scale)
       counts_are_phases(trace, k, (packing.samples[k] - trace.scale.lowest) / trace.scale.quantum)
     }
   }

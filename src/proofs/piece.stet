@@ -88,29 +88,6 @@ proof fn with_sequel<T: Lane>(
   claim gives(bytes, sequel, group, mask, fine, errors, scale)
 }
 
-proof fn starts_at_zero<T: Lane>(scale: Scale) {
-  claim every errors: List<T> { leads_up_to([], 0, 0, 0, errors, scale) }
-
-  prove scale.exact(0) == 0
-}
-
-proof fn leads_up_to_more<T: Lane>(
-  bytes: [u8],
-  group: Int,
-  fine: Int,
-  errors: [T],
-  more: [T],
-  scale: Scale,
-) {
-  require leads_up_to(bytes, group, 0, fine, errors, scale)
-  require every error in more { error.fine() >= fine }
-  claim leads_up_to(bytes, group, 0, fine, errors + more, scale)
-
-  prove every sequel: Sequel { gives(bytes, sequel, group, 0, fine, errors + more, scale) } by {
-    with_sequel(bytes, sequel, group, 0, fine, errors, scale)
-  }
-}
-
 proof fn wrote_header<T: Lane>(
   earlier: [u8],
   bytes: [u8],
@@ -126,14 +103,9 @@ proof fn wrote_header<T: Lane>(
   require bytes.load_le64(bytes.size - 8) == mask
   claim leads_up_to(bytes, start, mask, fine, errors, scale)
 
-  size = leb128.encoding(start - group).size
   prove every sequel: Sequel { gives(bytes, sequel, start, mask, fine, errors, scale) } by {
     rest = bytes[earlier.size..] + sequel.bytes
     with_sequel(earlier, Sequel { bytes: rest, k: sequel.k }, group, 0, fine, errors, scale)
-    prove earlier + rest == bytes + sequel.bytes
-    leb128.reads_back(rest, u64(start - group))
-    prove rest[size + 8..] == sequel.bytes and rest.load_le64(size) == mask
-    unfold read_on(rest, scale.quantum, group, 0, scale.exact(fine), sequel.k)
   }
 }
 
@@ -162,19 +134,13 @@ proof fn wrote_rise<T: Lane>(
       scale,
     )
 
-  prove scale.is_whole(before) and scale.is_whole(fine)
   wholes_subtract(scale, fine, before)
-  prove scale.exact(fine - before) == rise * scale.quantum by { unfold scale.exact(fine - before) }
   (number, left) = (leb128.encoding(rise), masks.clear_first_set_bit(mask))
   prove every sequel: Sequel {
     gives(bytes + number, sequel, group, left, fine, errors, scale)
   } by {
     rest = number + sequel.bytes
     with_sequel(bytes, Sequel { bytes: rest, k: sequel.k }, group, mask, before, errors, scale)
-    prove bytes + rest == bytes + number + sequel.bytes
-    leb128.reads_back(rest, u64(rise))
-    prove rest[number.size..] == sequel.bytes
-    unfold read_on(rest, scale.quantum, group, mask, scale.exact(before), sequel.k)
   }
 }
 

@@ -7,9 +7,7 @@ proof fn either_is_whole(scale: Scale, a: Int, b: Int) {
   claim if scale.is_whole(a | b) { scale.is_whole(a) and scale.is_whole(b) }
 
   bits = scale.fraction_bits()
-  prove if (a | b) % (1 << bits) == 0 { a % (1 << bits) == 0 and b % (1 << bits) == 0 } by {
-    cases bits
-  }
+  prove if (a | b) % (1 << bits) == 0 { a % (1 << bits) == 0 and b % (1 << bits) == 0 }
 }
 
 pub proof fn place_in_cell(grid: Grid, origin: Int, at: Int) {
@@ -32,25 +30,8 @@ proof fn is_described<T: Lane>(trace: Trace<T>, number: Int, at: Int) {
     block.sloped.has(level) and is_in_its_cell(block.cells, trace.grid.cell, offset, level)
   }
 
-  has_a_block(trace, number, at)
   (block, start) = (trace.blocks[number], number * trace.grid.block)
-  inside = trace.heights[start..min(start + trace.grid.block, trace.heights.size)]
   unfold is_block(block, number, trace.heights, trace.scale, trace.grid)
-  unfold block.describes(inside, trace.grid.cell)
-  prove inside[at - start].fine() == trace.height(at)
-}
-
-// A straight line is highest at one of its ends.
-proof fn line_peaks_at_an_end(rise: Int, slope: Int, first: Int, at: Int, last: Int) {
-  require first <= at <= last
-  claim if rise > slope {
-    rise * at - slope * at <= rise * last - slope * last
-  } else {
-    rise * at - slope * at <= rise * first - slope * first
-  }
-
-  prove (rise - slope) * (last - at) >= 0 or rise <= slope
-  prove (slope - rise) * (at - first) >= 0 or rise > slope
 }
 
 spec fn cell_offset(view: View, slope: Int, start: Int, cell: Int, c: Int) -> Int {
@@ -80,12 +61,8 @@ proof fn is_within_cell_bound<T: Lane>(trace: Trace<T>, view: View, number: Int,
   is_described(trace, number, at)
   (block, start, cell) = (trace.blocks[number], number * trace.grid.block, trace.grid.cell)
   c = trace.grid.cell_of(start, at)
-  place_in_cell(trace.grid, start, at)
-  prove c == (at - start) / cell
   rise = (if view.is_upright { block.slope } else { -block.slope }) - view.slope
   prove rise * (at - start - c * cell) <= max(rise, 0) * (cell - 1)
-  unfold trace.level_with(view.is_upright, view.slope, view.origin, at)
-  unfold cell_bound(view, block, start, cell, c)
 }
 
 // So the lowest level can stand for no sample.
@@ -96,9 +73,6 @@ proof fn level_is_above_lowest<T: Lane>(trace: Trace<T>, view: View, at: Int) {
 pub proof fn is_in_its_block<T: Lane>(trace: Trace<T>, at: Int) {
   require 0 <= at < trace.heights.size
   claim trace.is_in_block(trace.block_of(at), at) and 0 <= trace.block_of(at) < trace.blocks.size
-
-  unfold trace.block_of(at)
-  has_a_block(trace, trace.block_of(at), at)
 }
 
 pub proof fn is_on_scale<T: Lane>(trace: Trace<T>, at: Int) {
@@ -106,9 +80,7 @@ pub proof fn is_on_scale<T: Lane>(trace: Trace<T>, at: Int) {
   claim trace.scale.is_whole(trace.height(at))
   claim 0 <= trace.scale.exact(trace.height(at)) <= trace.scale.highest - trace.scale.lowest
 
-  is_in_its_block(trace, at)
   is_described(trace, trace.block_of(at), at)
-  unfold trace.scale.exact(trace.height(at))
 }
 
 // Whole numbers of quanta subtract and compare as their femtoseconds do, and are a quantum apart.
@@ -119,13 +91,7 @@ pub proof fn wholes_subtract(scale: Scale, a: Int, b: Int) {
   claim a <= b or a >= b + (1 << scale.fraction_bits())
 
   unit = 1 << scale.fraction_bits()
-  unfold scale.is_whole(a)
-  unfold scale.is_whole(b)
   multiples_subtract(unit, a, b)
-  unfold scale.is_whole(a - b)
-  unfold scale.exact(a)
-  unfold scale.exact(b)
-  unfold scale.exact(a - b)
 }
 
 proof fn multiples_subtract(unit: Int, a: Int, b: Int) {
@@ -136,7 +102,6 @@ proof fn multiples_subtract(unit: Int, a: Int, b: Int) {
 
   (m, n) = (a.floor_div(unit), b.floor_div(unit))
   prove a == m * unit and b == n * unit
-  prove a - b == (m - n) * unit
 }
 
 pub proof fn difference_is_attained<T: Lane>(trace: Trace<T>, window: Int, from: Int, to: Int) {
@@ -146,18 +111,14 @@ pub proof fn difference_is_attained<T: Lane>(trace: Trace<T>, window: Int, from:
 
   is_on_scale(trace, from)
   is_on_scale(trace, to)
-  wholes_subtract(trace.scale, trace.height(to), trace.height(from))
   mtie.pair_is_counted(trace.samples(), window, from, to)
-  unfold trace.attains(window, trace.height(to) - trace.height(from))
 }
 
 pub proof fn stays_attained<T: Lane>(trace: Trace<T>, shorter: Int, longer: Int, fine: Int) {
   require trace.attains(shorter, fine) and shorter <= longer < trace.heights.size
   claim trace.attains(longer, fine)
 
-  unfold trace.attains(shorter, fine)
   mtie.never_decreases(trace.samples(), shorter, longer)
-  unfold trace.attains(longer, fine)
 }
 
 // No pair moves by more than its blocks' extremes allow.
@@ -170,10 +131,8 @@ pub proof fn is_within_reach<T: Lane>(trace: Trace<T>, outline: Outline, pair: P
   claim (to - from - 1) * trace.grid.block < pair.lag() < (to - from + 1) * trace.grid.block
   claim trace.move(pair) <= outline.reach(from, to, pair.is_rising)
 
-  is_in_its_block(trace, pair.earlier)
   is_in_its_block(trace, pair.later)
   is_described(trace, from, pair.earlier)
-  is_described(trace, to, pair.later)
 }
 
 proof fn extremes_are_heights<T: Lane>(trace: Trace<T>, number: Int) {
@@ -188,8 +147,6 @@ proof fn extremes_are_heights<T: Lane>(trace: Trace<T>, number: Int) {
 
   (block, start) = (trace.blocks[number], number * trace.grid.block)
   inside = trace.heights[start..min(start + trace.grid.block, trace.heights.size)]
-  unfold is_block(block, number, trace.heights, trace.scale, trace.grid)
-  unfold block.describes(inside, trace.grid.cell)
   prove every at in 0..inside.size { inside[at].fine() == trace.height(start + at) }
 }
 
@@ -204,9 +161,6 @@ pub proof fn reach_is_attained<T: Lane>(trace: Trace<T>, count: Int, high: Int, 
 
   extremes_are_heights(trace, high)
   extremes_are_heights(trace, low)
-  has_a_sample(trace, count)
-  prove (high - low + 1) * trace.grid.block <= count * trace.grid.block
-  prove (low - high + 1) * trace.grid.block <= count * trace.grid.block
   prove every to in 0..trace.heights.size {
     every from in 0..trace.heights.size {
       if trace.is_in_block(high, to) and trace.is_in_block(low, from) {
@@ -237,7 +191,6 @@ pub proof fn samples_differ<T: Lane>(trace: Trace<T>, from: Int, to: Int, fine: 
   is_on_scale(trace, to)
   wholes_subtract(trace.scale, trace.height(to), trace.height(from))
   wholes_subtract(trace.scale, rise, fine)
-  wholes_subtract(trace.scale, fine, rise)
 }
 
 pub proof fn counts_are_phases<T: Lane>(trace: Trace<T>, at: Int, quanta: Int) {
@@ -248,7 +201,6 @@ pub proof fn counts_are_phases<T: Lane>(trace: Trace<T>, at: Int, quanta: Int) {
 
   claim trace.samples()[at] == scale.lowest + quanta * scale.quantum
 
-  has_a_sample(trace, 0)
   unfold is_block(trace.blocks[0], 0, trace.heights, scale, trace.grid)
   prove trace.height(at) == quanta * (1 << scale.fraction_bits())
   unfold scale.exact(trace.height(at))

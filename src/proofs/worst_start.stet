@@ -29,29 +29,6 @@ spec fn stands_for<T: Lane>(trace: Trace<T>, error: Int, fine: Int) -> Bool {
 proof fn rounds_down<T: Lane>(trace: Trace<T>, error: Spread, fine: Int) {
   require fine == (error / trace.scale.quantum) << trace.scale.fraction_bits()
   claim stands_for(trace, error, fine)
-
-  unfold trace.scale.is_whole(fine)
-  unfold trace.scale.exact(fine)
-  prove fine.floor_div(1 << trace.scale.fraction_bits()) == error / trace.scale.quantum
-}
-
-proof fn slice_is_calm<T: Lane>(trace: Trace<T>, start: Size, lag: Size, fine: Int) {
-  spec (from, end) = (max(start - lag, 0), min(start + trace.grid.block, trace.heights.size))
-  spec heights = trace.heights[from..end]
-
-  require from <= end
-  require every at in lag..heights.size {
-    (heights[at].fine() - heights[at - lag].fine()).abs() < fine
-  }
-
-  claim is_calm(trace, start, lag, fine)
-
-  prove every at in max(start, lag)..end {
-    -fine < trace.height(at) - trace.height(at - lag) < fine
-  } by {
-    prove trace.height(at) == heights[at - from].fine()
-    prove trace.height(at - lag) == heights[at - from - lag].fine()
-  }
 }
 
 proof fn block_is_clear<T: Lane>(
@@ -75,14 +52,11 @@ proof fn block_is_clear<T: Lane>(
   claim every later in block * width..min(block * width + width, samples.size) {
     is_clear_at(samples, window, error, later)
   } by {
-    is_in_its_block(trace, later)
-    prove trace.block_of(later) == block
     prove every earlier in max(later - window, 0)..later + 1 {
       -error < samples[later] - samples[earlier] < error
     } by {
       is_within_reach(trace, outline, Pair { earlier, later, is_rising: true })
       is_within_reach(trace, outline, Pair { earlier, later, is_rising: false })
-      prove block - trace.block_of(earlier) <= window.ceil_div(width)
       samples_differ(trace, earlier, later, fine)
       samples_differ(trace, later, earlier, fine)
     }
@@ -125,14 +99,6 @@ proof fn lags_are_clear<T: Lane>(
 proof fn clear_window_is_narrower(samples: [Phase], window: Size, error: Int, start: Size) {
   require start + window < samples.size and is_clear(samples, window, error, start + window + 1)
   claim spread_at(samples, window, start) < error
-
-  inside = samples[start..start + window + 1]
-  prove every i in 0..inside.size {
-    every j in 0..inside.size { inside[j] - inside[i] < error }
-  } by {
-    unfold is_clear_at(samples, window, error, start + max(i, j))
-    prove -error < samples[start + max(i, j)] - samples[start + min(i, j)] < error
-  }
 }
 
 // What a pass over `from..to` shows, if the samples before `start` are clear.
@@ -148,20 +114,10 @@ proof fn measured(samples: [Phase], window: Size, start: Size, from: Size, to: S
     is_clear(samples, window, error, to)
   }
 
-  prove every at in 0..inside.size - window {
-    spread_at(inside, window, at) == spread_at(samples, window, from + at)
-  } by {
-    prove inside[at..at + window + 1] == samples[from + at..from + at + window + 1]
-  }
-
   mtie.window_is_counted(samples, window, from + found)
   if error_at(inside, window) == error {
     prove every earlier in 0..from + found { spread_at(samples, window, earlier) < error } by {
-      if earlier < from {
-        clear_window_is_narrower(samples, window, error, earlier)
-      } else {
-        prove spread_at(inside, window, earlier - from) < error
-      }
+      if earlier < from { clear_window_is_narrower(samples, window, error, earlier) }
     }
   } else {
     prove every later in start..to { is_clear_at(samples, window, error, later) } by {
