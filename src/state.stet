@@ -119,6 +119,13 @@ pub State is saved_state.Stored {
 
     tx.guard_rule("a member can change only their own curves", only_own_curves)
 
+    // Or a capture that was deleted during its check would leave a curve that nothing deletes.
+    has_capture = curves.all_changes(before.curves, ((owner, id, _), _, new) => {
+      new is none or captures.has((owner, id))
+    })
+
+    tx.guard_rule("a curve is saved only for a capture that's stored", has_capture)
+
     count = captures.count_under(tx.user_id)
     tx.guard_rule(
       "a member's captures are within their quota",

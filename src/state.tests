@@ -16,6 +16,11 @@ fn add_piece(edit state: State, owner: Str, id: Str, number: Int, reader: Str) {
   state.curves.put((owner, id, number), Private(reader, Piece { first: 0, quantum: 1 }))
 }
 
+fn add_checked(edit state: State, owner: Str, reader: Str) {
+  add_capture(edit state, owner, 0)
+  add_piece(edit state, owner, "0", 0, reader)
+}
+
 // Returns whether the rules let `user_id` make this edit, starting from a State in which Ann has
 // one capture and its curve.
 fn is_allowed(user_id: Str, make_edit: fn(edit State)) -> Bool {
@@ -46,10 +51,15 @@ test "a member has at most 10,000 captures" {
 
 test "a member can change only their own curves" {
   expect is_allowed("ann", state => state.remove_capture(("ann", "0")))
-  expect is_allowed("bo", state => add_piece(edit state, "bo", "0", 0, "bo"))
+  expect is_allowed("bo", state => add_checked(edit state, "bo", reader: "bo"))
   expect not is_allowed("bo", state => state.curves.remove(("ann", "0", 0)))
   expect not is_allowed("bo", state => add_piece(edit state, "ann", "0", 1, "ann"))
-  expect not is_allowed("bo", state => add_piece(edit state, "bo", "0", 0, "ann"))
+  expect not is_allowed("bo", state => add_checked(edit state, "bo", reader: "ann"))
+}
+
+test "a curve is saved only for a capture that's stored" {
+  expect is_allowed("ann", state => add_piece(edit state, "ann", "0", 1, "ann"))
+  expect not is_allowed("ann", state => add_piece(edit state, "ann", "1", 0, "ann"))
 }
 
 test "a capture's curve is deleted with it, and no other is" {
