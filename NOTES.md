@@ -19,7 +19,8 @@
 2. The error never decreases as the window grows.
 3. My capture fails if, and only if, some window's error exceeds the mask, whose limit is a straight
    line on log-log axes between its breakpoints.
-4. No window stands worse against the mask than the one that's named as the worst.
+4. No window stands worse against the mask than the one that's named as the worst, and it's placed
+   at the earliest position that has its error.
 5. A mask is refused if its breakpoints don't increase strictly, or a limit isn't positive.
 6. Once my upload is accepted, it's kept and gets its verdict, even if the server crashes.
 7. Nobody else can see or change my captures.
