@@ -78,6 +78,26 @@ test "a capture that lies exactly on the mask passes" with scenarios {
   })
 }
 
+test "so does one whose errors are too long for a float" with scenarios {
+  with_server(() => {
+    ann = sign_up("ann")
+    mask = `[{"tau_s":1,"limit_ns":1e9},{"tau_s":1000,"limit_ns":1e12}]`
+    id = upload(ann, List.filled_by(200, at => "{at}e9").join("\n"), mask: mask).text_at("id")
+    expect checked(ann, id).text_at("status") == "passed"
+  })
+}
+
+// At 2 s, the mask is at 14.1421356 ns.
+test "a capture fails if it's over the mask by part of a femtosecond" with scenarios {
+  (error, status) = each(("14.142135", "passed"), ("14.142136", "failed"))
+  with_server(() => {
+    ann = sign_up("ann")
+    mask = `[{"tau_s":1,"limit_ns":10},{"tau_s":4,"limit_ns":20}]`
+    id = upload(ann, "0\n7\n{error}\n", mask: mask).text_at("id")
+    expect checked(ann, id).text_at("status") == status
+  })
+}
+
 test "the curve has every window, and outlasts a power loss" with scenarios {
   with_server(() => {
     ann = sign_up("ann")
