@@ -28,6 +28,8 @@
 ## Other rules
 - A capture is refused if the mask judges none of its windows, so that it can't pass by default.
 - A mask may have a single breakpoint, which judges just that observation time.
+- A capture keeps the result that it was given. Earlier releases rounded a limit to the nearest
+  femtosecond, so its last digits there may differ from the curve's.
 - A line that isn't a number refuses the whole capture. Blank lines are skipped, and don't stand for
   missing samples.
 - A sample with digits below a femtosecond is read as a double, and rounded to a femtosecond. An

@@ -9,7 +9,11 @@ import ./state { Capture }
 
 const outside = `{"error":"refused","message":"the requested range is outside the resource"}`
 
-// A capture's curve never changes, so its id is the tag. `read` returns each of the `count` pieces.
+// A capture's curve never changes, so its tag is its id and this. Raise it whenever the same curve
+// would be written differently, or a download that's resumed after an upgrade would mix the two.
+const edition = 2
+
+// `read` returns each of the `count` pieces.
 pub fn send(
   request: Request,
   id: Str,
@@ -27,7 +31,7 @@ pub fn send(
 
   // As for an attachment, a range is sent only to a download that's being resumed.
   is_resumed = request.header("if-range") is not none
-  version = http.Version { tag: id, size: if is_resumed { size } else { none } }
+  version = http.Version { tag: "{id}.{edition}", size: if is_resumed { size } else { none } }
   answer = request.check_preconditions(version)
   (from, to) = match answer {
     :full => (0, size)

@@ -1,6 +1,7 @@
 // A wander mask: the most error that's allowed at each observation time.
 import json { Json }
 import server/store
+import ./precise
 import ./units { Nanoseconds, Seconds }
 
 pub data Breakpoint is Json { tau_s: Seconds, limit_ns: Nanoseconds }
@@ -61,9 +62,8 @@ pub fn Mask.limit_at(self, tau: Seconds) -> Limit? {
   }
 }
 
-// Follows the straight line between two breakpoints on log-log axes. The limit is rounded to a
-// whole femtosecond, as errors are, so that one that's exactly on the line doesn't fail by a
-// float's last digit.
+// Follows the straight line between two breakpoints on log-log axes. Errors are whole femtoseconds,
+// so the limit is rounded down: an error exceeds it just when it's above the line.
 fn interpolate(left: Breakpoint, right: Breakpoint, tau: Seconds) -> Limit {
   require 0 < left.tau_s < tau < right.tau_s and left.limit_ns > 0 and right.limit_ns > 0
   claim never panics
@@ -72,11 +72,45 @@ fn interpolate(left: Breakpoint, right: Breakpoint, tau: Seconds) -> Limit {
     <= max(left.limit_ns, right.limit_ns).units
 
   (from, to) = (left.limit_ns.units, right.limit_ns.units)
+
+  // A limit that's proportional to time is often whole, which is the slowest case below.
+  if i128(from) * right.tau_s.units == i128(to) * left.tau_s.units {
+    return Int(i128(from) * tau.units / left.tau_s.units)
+  }
+
   along = log_ratio(left.tau_s, tau) / log_ratio(left.tau_s, right.tau_s)
-  limit = F64(from) * (F64(to) / F64(from)).pow(along)
+  estimate = F64(from) * (F64(to) / F64(from)).pow(along)
 
   // Only rounding could take it past either end.
-  limit.round().to_int_clamped(min(from, to), max(from, to))
+  (lowest, highest) = (min(from, to), max(from, to))
+  most = (estimate * (1.0 + float_error)).to_int_clamped(lowest, highest)
+  if most == (estimate * (1.0 - float_error)).to_int_clamped(lowest, highest) { return most }
+
+  most + height_above(left, right, tau, most).floor().to_int_clamped(lowest - most, 0)
+}
+
+// How far a limit that's worked out in floats may be off, as a share of itself. `along` is within
+// 11 roundings, which the steepest line magnifies 44 times.
+const float_error = 1e-13
+
+// Well over the error of the precise logarithms, so that they never put the line under a limit
+// that's exactly on it.
+const precise_error = 1e-26
+
+// How many femtoseconds the line is above a limit that's close to it.
+fn height_above(left: Breakpoint, right: Breakpoint, tau: Seconds, limit: Limit) -> F64 {
+  claim never panics
+
+  (start, from) = (left.tau_s.units, left.limit_ns.units)
+  [run, run_to_tau, rise, rise_to_limit] = precise.log_ratios([
+    (right.tau_s.units, start),
+    (tau.units, start),
+    (right.limit_ns.units, from),
+    (limit, from),
+  ])
+
+  log_height = rise.times(run_to_tau).minus(rise_to_limit.times(run)).high / run.high
+  F64(limit) * (log_height.expm1() + precise_error)
 }
 
 // ln(later / earlier), in a form that stays accurate when the two are close.
