@@ -1,3 +1,4 @@
+import tasks
 import ./clocks
 import ./mask { Breakpoint }
 import ./trace { Grid }
@@ -52,4 +53,12 @@ test "the rows and their size are the plain version's" (
     expect rows(piece, interval, mask).utf8() == expected
     expect size(piece, interval, mask) == expected.size
   }
+}
+
+// Every request for a curve needs its size, even one that's sent none of it.
+test "the size of a million rows takes little work" {
+  piece = Piece { first: 0, count: 1_000_000, quantum: 1 }
+  mask = Mask([Breakpoint { tau_s: 1, limit_ns: 10 }, Breakpoint { tau_s: 1e8, limit_ns: 40_000 }])
+  limits = tasks.Limits { cpu: :total(50ms) }
+  expect tasks.isolated(limits: limits, () => size(piece, 1, mask)) > 40_000_000
 }
