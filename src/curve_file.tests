@@ -55,10 +55,41 @@ test "the rows and their size are the plain version's" (
   }
 }
 
+// A mask that rises and falls by any number of digits, with breakpoints on windows and between
+// them.
+data Turn { gap: u8, digits: u8, last: u8 }
+type Turns = List<Turn> where 1 <= it.size <= 8
+
+fn zigzag(turns: Turns, step: Seconds) -> Mask {
+  var points = List<Breakpoint>(), tau_s: Seconds = 0
+  for turn in turns {
+    tau_s += step * (Int(turn.gap) + 1)
+    limit = max(10.pow(Int(turn.digits) % 19) + Int(turn.last) % 3 - 1, 1)
+    points.push(Breakpoint { tau_s, limit_ns: Nanoseconds.units(limit) })
+  }
+
+  Mask(points)
+}
+
+test "a long piece's size is its rows', under any mask" (turns: Turns, nanos: u32, gain: u32) {
+  step = Seconds.units(Int(nanos) + 1)
+  (interval, mask) = (step * 2, zigzag(turns, step))
+  for piece in clocks.pieces_of(List<Phase>.filled_by(600, at => at * at * gain)) {
+    expect size(piece, interval, mask) == rows(piece, interval, mask).size
+  }
+}
+
 // Every request for a curve needs its size, even one that's sent none of it.
-test "the size of a million rows takes little work" {
+fn quick_size(mask: Mask) -> Size {
   piece = Piece { first: 0, count: 1_000_000, quantum: 1 }
+  tasks.isolated(limits: tasks.Limits { cpu: :total(50ms) }, () => size(piece, 1, mask))
+}
+
+test "the size of a million rows takes little work" {
   mask = Mask([Breakpoint { tau_s: 1, limit_ns: 10 }, Breakpoint { tau_s: 1e8, limit_ns: 40_000 }])
-  limits = tasks.Limits { cpu: :total(50ms) }
-  expect tasks.isolated(limits: limits, () => size(piece, 1, mask)) > 40_000_000
+  expect quick_size(mask) > 40_000_000
+}
+
+test "so it does under any mask" (turns: Turns) {
+  expect quick_size(zigzag(turns, 1_000)) > 30_000_000
 }
