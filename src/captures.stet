@@ -16,7 +16,7 @@ pub fn add_routes(edit router: http.Router<Text>) {
   router.write("DELETE /captures/:id", delete)
   router.stream("GET /captures/:id/samples", download_samples)
 
-  // Helper threads work out the CSV's size before anything is sent, which can take seconds of CPU.
+  // Writing the longest curve's CSV can take over 10 s of CPU.
   router.with(
     http.Options { cpu: 60s },
     group => group.stream("GET /captures/:id/curve", download_curve),

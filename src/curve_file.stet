@@ -1,7 +1,7 @@
 // A curve as it's sent: CSV, with a row for each window length from 1 up.
 import ./mask { Mask }
 import ./piece { Piece }
-import ./units { Interval, tau_of }
+import ./units { Interval, Spread, tau_of }
 
 const heading = "window,tau_s,mtie_ns,limit_ns\n"
 const rows_per_chunk = 2_048
@@ -43,18 +43,38 @@ pub fn rows(piece: Piece, interval: Interval, mask: Mask) -> List<u8> {
   csv
 }
 
-// How many bytes that part has.
+// How many bytes that part has. Every request for a curve needs this, so it looks at few rows.
 pub fn size(piece: Piece, interval: Interval, mask: Mask) -> Size {
   errors = piece.errors()
   var size = if piece.first == 0 { heading.size } else { 0 }
-  for window in max(piece.first, 1)..piece.end() {
-    tau = tau_of(window, interval)
-    size += digits(window) + decimal_size(tau.units, 9)
-    size += decimal_size(errors[window - piece.first], 6) + ",,,\n".size
-    if mask.limit_at(tau) is some(limit) { size += decimal_size(limit, 6) }
+  var from = max(piece.first, 1)
+  while from < piece.end() {
+    shape = Shape.of(from, errors[from - piece.first], interval, mask)
+    var count = piece.end() - from
+    loop {
+      last = from + count - 1
+      if Shape.of(last, errors[last - piece.first], interval, mask) == shape { break }
+      count /= 2
+    }
+
+    size += count * (shape.widths.sum() + ",,,\n".size)
+    from += count
   }
 
   size
+}
+
+// The bytes in each of a row's columns, and which part of the mask it's in. Along one part each
+// column only rises or only falls, so the rows between two of the same shape have that shape too.
+data Shape { widths: [Int; 4], mask_part: Size }
+
+fn Shape.of(window: Size, error: Spread, interval: Interval, mask: Mask) -> Shape {
+  tau = tau_of(window, interval)
+  limit_width = if mask.limit_at(tau) is some(limit) { decimal_size(limit, 6) } else { 0 }
+  Shape {
+    widths: [digits(window), decimal_size(tau.units, 9), decimal_size(error, 6), limit_width],
+    mask_part: mask.breakpoints.partition_point(point => point.tau_s <= tau),
+  }
 }
 
 inline fn add_decimal(edit csv: List<u8>, units: Int, places: Int) {
