@@ -321,6 +321,34 @@ test "a capture whose work file has gone says so, and can still be downloaded" w
   })
 }
 
+// Returns the status of a failing capture whose work file is changed before its check.
+fn status_after(damage: fn(edit List<u8>)) -> Text {
+  ann = sign_up("ann")
+  id = stop_after_upload(ann)
+  for name in io.list_names(work_folder) {
+    var bytes = io.read("{work_folder}/{name}")
+    damage(edit bytes)
+    write_file("{work_folder}/{name}", bytes)
+  }
+
+  start([])
+  checked(ann, id).text_at("status")
+}
+
+test "so does one whose work file is cut short" with scenarios {
+  with_server(() => expect status_after(bytes => bytes.truncate(bytes.size / 2)) == "lost")
+}
+
+test "a capture doesn't pass because its work file has lost a bit" with scenarios {
+  // This is the count of quanta in the second sample, which follows a count of 0.
+  with_server(
+    () => expect status_after(bytes => {
+      at = bytes.find_bytes([1, 0, 1, 0]) else panic("the row has a width, and two counts")
+      bytes[at + 2] = 0
+    }) == "lost"
+  )
+}
+
 test "a capture with a bad line is refused" with scenarios {
   with_server(() => {
     refused = upload(sign_up("ann"), "0\n1\nlost lock")
