@@ -1,6 +1,7 @@
 // These tests run the real server on a simulated network, disk and clock.
 import io
 import multipart
+import sim
 import tasks
 import server/access_test { Customer }
 import server/request_search
@@ -321,32 +322,48 @@ test "a capture whose work file has gone says so, and can still be downloaded" w
   })
 }
 
-// Returns the status of a failing capture whose work file is changed before its check.
-fn status_after(damage: fn(edit List<u8>)) -> Text {
-  ann = sign_up("ann")
-  id = stop_after_upload(ann)
-  for name in io.list_names(work_folder) {
-    var bytes = io.read("{work_folder}/{name}")
-    damage(edit bytes)
-    write_file("{work_folder}/{name}", bytes)
-  }
+// Changes a failing capture's work file before its check, and expects it to end with this status.
+fn check_after_change(status: Str, change: fn(edit List<u8>)) {
+  with_server(() => {
+    ann = sign_up("ann")
+    id = stop_after_upload(ann)
+    for name in io.list_names(work_folder) {
+      var bytes = io.read("{work_folder}/{name}")
+      change(edit bytes)
+      write_file("{work_folder}/{name}", bytes)
+    }
 
-  start([])
-  checked(ann, id).text_at("status")
+    start([])
+    expect checked(ann, id).text_at("status") == status
+  })
 }
 
 test "so does one whose work file is cut short" with scenarios {
-  with_server(() => expect status_after(bytes => bytes.truncate(bytes.size / 2)) == "lost")
+  check_after_change("lost", bytes => bytes.truncate(bytes.size / 2))
 }
 
 test "a capture doesn't pass because its work file has lost a bit" with scenarios {
-  // This is the count of quanta in the second sample, which follows a count of 0.
-  with_server(
-    () => expect status_after(bytes => {
-      at = bytes.find_bytes([1, 0, 1, 0]) else panic("the row has a width, and two counts")
-      bytes[at + 2] = 0
-    }) == "lost"
-  )
+  check_after_change("lost", bytes => {
+    at = bytes.find_bytes([1, 0, 1, 0]) else panic("the row has a width, and two counts")
+    bytes[at + 2] = 0  // the second sample's count of quanta
+  })
+}
+
+type Damage = flipped(bit: u8) | cut_short | zeroed_to_end | repeated
+
+test "nor does any other damage to it give a verdict" (damage: Damage) with scenarios {
+  check_after_change("lost", bytes => {
+    (before, at) = (copy bytes, Sim.below(bytes.size))
+    match damage {
+      :flipped(bit) => bytes[at] ^= 1 << (bit % 8)
+      :cut_short => bytes.truncate(at)
+      :zeroed_to_end => bytes[at..].fill(0)
+      :repeated => bytes.extend(before[at..])
+    }
+
+    // The end was all zeros already.
+    if bytes == before { bytes.truncate(at) }
+  })
 }
 
 test "a capture with a bad line is refused" with scenarios {
