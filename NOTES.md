@@ -42,6 +42,6 @@
   ever refused for being over it.
 - Deleting a capture may cut short a download of its curve. A deleted curve can stay in the store's
   files for a day, as the rest of a capture's record can.
-- A capture's status becomes `lost` if DATA/unchecked loses its copy before the check, as when a
-  backup is restored. Its file can still be downloaded, and uploaded again.
+- A capture's status becomes `lost` if its copy in DATA/unchecked is missing or damaged when it's
+  checked, as when a backup is restored. Its file can still be downloaded, and uploaded again.
 - Deleting an account deletes its captures.

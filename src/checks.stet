@@ -77,7 +77,8 @@ fn check_capture(operator: Operator, check: Check, capture: Capture) {
   }
 }
 
-// Returns none if the work file is missing. The samples' memory is freed before the curve is saved.
+// Returns none if the work file is missing or damaged. The samples' memory is freed before the
+// curve is saved.
 fn analyze(check: Check, capture: Capture) -> Analysis? {
   analysis.of(try work_files.read(check.work_file), capture.interval, capture.mask)
 }

@@ -11,6 +11,7 @@ import server/scenarios {
 }
 import server/two_worlds
 import ./allowances { Allowances, Allowed }
+import ./packed_samples { Packer }
 
 fn with_server(scenario: fn()) { scenarios.run(main, scenario) }
 
@@ -363,6 +364,13 @@ test "nor does any other damage to it give a verdict" (damage: Damage) with scen
 
     // The end was all zeros already.
     if bytes == before { bytes.truncate(at) }
+  })
+}
+
+test "a work file with no checksum, as an earlier release left, is still checked" with scenarios {
+  check_after_change("failed", bytes => {
+    var packer = Packer()
+    bytes = packer.add([0, 11_000_000]) + packer.finish()
   })
 }
 

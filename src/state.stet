@@ -19,8 +19,8 @@ pub data Capture {
   progress: Progress,
 }
 
-// A capture is lost if its work file has gone, as when it's restored from a backup that was made
-// before its check.
+// A capture is lost if its work file has gone or is damaged, as when it's restored from a backup
+// that was made before its check.
 pub type Progress = waiting(work_file: Text) | checked(Findings) | lost
 
 pub data Findings {

@@ -1,5 +1,7 @@
 // An attachment can be sent to a client, but not read back. So until a capture has been checked,
-// there's a packed copy of its samples for the check to read, in DATA/unchecked.
+// there's a packed copy of its samples for the check to read, in DATA/unchecked. It comes between
+// a mark and a checksum, since the store doesn't look after that folder.
+import crc
 import error
 import io
 import queue
@@ -15,16 +17,21 @@ import ./units { Phase }
 fn folder() -> Path { "{database.upload_folder().path}/unchecked" }
 fn path_of(name: Str) -> Path { "{folder()}/{name}" }
 
+// No capture's text begins with this, since it isn't UTF-8, and it's far from
+// `packed_samples.mark`.
+const mark: u8 = 0xc0
+const checksum_bytes = 4
+
 pub fn new_name() -> Text { "{uuid.v4(Random.bytes(16))}" }
 
-// Turns a capture's text into what its work file holds. `samples` is only kept for its memory.
+// Turns a capture's text into its packed form. `samples` is only kept for its memory.
 type Converter { reader: Reader, packer: Packer, samples: List<Phase> }
 
 fn Converter.new() -> Converter {
   Converter { reader: Reader(), packer: Packer(), samples: [] }
 }
 
-// Takes the next chunk, or none at the end, and returns the work file's next bytes.
+// Takes the next chunk, or none at the end, and returns the packed form's next bytes.
 fn Converter.next(edit self, chunk: [u8]?) -> List<u8> {
   @samples.clear()
   if chunk is some(bytes) {
@@ -50,10 +57,13 @@ pub fn with_copy<R: Owned>(
   store: fn(fn() -> List<u8>? fails error.Error) -> R fails error.Error,
 ) -> R {
   file = create(name) catch e { fail e.no_effect_error() }
-  var converter = Converter(), size: Size = 0
+  var converter = Converter(), size: Size = 0, checksum: u32 = 0
   with_syncs(file, (start_sync, finish_syncs) => store(() => {
     chunk = source()
-    bytes = converter.next(chunk)
+    var bytes = converter.next(chunk)
+    if size == 0 { bytes.insert(0, mark) }
+    checksum = crc.crc32c(checksum, bytes)
+    if chunk is none { bytes.put_le32(checksum) }
     file.write_at(size, bytes) catch e { fail e.no_effect_error() }
     if chunk is none {
       accept(converter.reader.count)
@@ -104,7 +114,7 @@ fn with_syncs<R: Owned>(
   }))
 }
 
-// Returns none if the file is missing.
+// Returns none if the file is missing or damaged.
 pub fn read(name: Str) -> AnyTrace? {
   file = io.open(path_of(name)) catch e {
     if e.reason is :missing { return none }
@@ -112,33 +122,51 @@ pub fn read(name: Str) -> AnyTrace? {
   }
 
   {
-    var mark = [u8(0)]
-    fill_from(file, 0, edit mark)
-    if mark[0] == packed_samples.mark {
-      return packed_samples.unpack(file.size(), (at, edit into) => fill_from(file, at, edit into))
+    var first = [u8(0)]
+    _ = file.read_at(0, edit first)
+    if first[0] == mark {
+      if not is_intact(file) { return none }
+      return unpack(file, 1, file.size() - checksum_bytes)
     }
 
-    packed_samples.unpack_bytes(pack_text(file))
+    // Earlier releases left just the packed form, and before that the capture's text.
+    if first[0] == packed_samples.mark { return unpack(file, 0, file.size()) }
+    packed_samples.unpack_bytes(try pack_text(file))
   } catch io.Error(e) {
     fail e.error()
   }
 }
 
-fn fill_from(file: io.File, at: Size, edit into: [u8]) {
-  if not tasks.yield_now() { fail helpers.interrupted() }
-  count = file.read_at(at, edit into) catch e { fail e.error() }
-  if count < into.size { fail error.other("a work file is cut short") }
-}
+// Any bytes that are followed by their own CRC-32C have this one.
+const intact_checksum: u32 = 0x4867_4bc7
 
-// An earlier release left the capture's text as its work file.
-fn pack_text(file: io.File) -> List<u8> {
-  var converter = Converter(), packed = List<u8>(), at: Size = 0
+fn is_intact(file: io.File) -> Bool {
+  var checksum: u32 = 0, at: Size = 0
   while file.next_at(edit at) is some(chunk) {
-    packed.append(converter.next(chunk))
+    checksum = crc.crc32c(checksum, chunk)
     if not tasks.yield_now() { fail helpers.interrupted() }
   }
 
-  packed + converter.next(none)
+  checksum == intact_checksum
+}
+
+fn unpack(file: io.File, start: Size, end: Size) -> AnyTrace {
+  packed_samples.unpack(end - start, (at, edit into) => {
+    if not tasks.yield_now() { fail helpers.interrupted() }
+    count = file.read_at(start + at, edit into) catch e { fail e.error() }
+    if count < into.size { fail error.other("a work file is cut short") }
+  })
+}
+
+// Returns none if it isn't a capture's text.
+fn pack_text(file: io.File) -> List<u8>? {
+  var converter = Converter(), packed = List<u8>(), at: Size = 0
+  loop {
+    chunk = file.next_at(edit at)
+    packed.append(converter.next(chunk) catch _ { return none })
+    if chunk is none { return packed }
+    if not tasks.yield_now() { fail helpers.interrupted() }
+  }
 }
 
 // A file that can't be removed now is left for `remove_strays`.
