@@ -43,6 +43,11 @@ expect read_all("0.30000000000000004\n-1.2e-16\n0.0000016\n") == [300_000, 0, 2]
 expect read_all("999999999999.999999\n-1e12")
   == [999_999_999_999_999_999, -1_000_000_000_000_000_000]
 
+test "a digit below a femtosecond doesn't disturb those above it" {
+  expect read_all("999999999999.000060\n999999999999.0000601")
+    == [999_999_999_999_000_060, 999_999_999_999_000_060]
+}
+
 test "comments, blank lines and Windows' habits are passed over, wherever the chunks end" {
   file = "\u{feff}# counter 2\r\n 1\t\r\n\r\n  # locked\r\n2\r\n"
   expect read_in_chunks(file, each(1..40)) == [1_000_000, 2_000_000]
