@@ -136,6 +136,20 @@ test "any samples read back exactly" (samples: List<Phase>, chunk_size: u8) {
   if samples.size >= 2 { expect read_in_chunks(file, Int(chunk_size) + 1) == samples }
 }
 
+// The line is a whole number of femtoseconds and some more digits, with its point anywhere.
+test "a sample is its nearest femtosecond, or the even one of two" (phase: Phase, shift: u8) {
+  whole = min(phase.abs(), units.max_phase - 1)
+  more = sim.one_of(["", "5", "5{"0".repeat(30)}", "5{"0".repeat(30)}1", "4{"9".repeat(30)}"])
+    + any_digits(2)
+  is_half = more.trim_chars("0") == "5" and more.starts_with("5")
+  nearest = whole + if is_half { whole % 2 } else { Int(more >= "5") }
+
+  (digits, sign) = ("{whole.zero_pad(19)}{more}", if phase < 0 { "-" } else { "" })
+  point = Int(shift) % (digits.size + 1)
+  line = "{sign}{digits[..point]}.{digits[point..]}{if point == 13 { "" } else { "e{13 - point}" }}"
+  expect read_all("0\n{line}") == [0, nearest * if phase < 0 { -1 } else { 1 }]
+}
+
 test "any bytes are read or refused" (file: List<u8>) {
   expect refusal(file) == "accepted" or refusal(file).starts_with("400 ")
 }
