@@ -32,7 +32,7 @@
   femtosecond, so its last digits there may differ from the curve's.
 - A line that isn't a number refuses the whole capture. Blank lines are skipped, and don't stand for
   missing samples.
-- A sample with digits below a femtosecond is read as a double, and rounded to a femtosecond. An
+- A sample with digits below a femtosecond is rounded to the nearest, or the even one of two. An
   interval or a breakpoint with too many decimal places is refused instead.
 - An upload that's sent twice makes two captures, even with the same `idempotency-key`.
 - Four checks run at once, and at most two of them are one member's. A check has no time limit, and

@@ -1,4 +1,5 @@
 // Reads a capture's file, which has a phase error in nanoseconds on each line.
+import decimal
 import error
 import masks
 import ./units { Nanoseconds, Phase }
@@ -198,11 +199,27 @@ fn Reader.read_line(edit self, whole: [u8]) -> Phase? {
 
 fn without_mark(line: [u8]) -> [u8] { line.strip_prefix(byte_order_mark) else line }
 
-// Programs that print floats write digits far below a femtosecond, so those are rounded off.
 fn parse_phase(line: [u8]) -> Phase? {
   text = try line.utf8()
-  phase = Nanoseconds.read(text) else Nanoseconds.from_float(try text.to_float(), :half_even)
-  Phase.of((try phase).units)
+  Phase.of(try (Nanoseconds.read(text)?.units else nearest_femtosecond(text)))
+}
+
+// Programs that print floats write digits far below a femtosecond, so those are rounded off, with a
+// half going to the even one. Returns none if it isn't a number, or doesn't fit.
+fn nearest_femtosecond(nanoseconds: Str) -> Int? {
+  written = try decimal.split(nanoseconds)
+  (digits, exponent) = written.significant()
+  whole_digits = digits.size + exponent + 6
+  if whole_digits < 0 { return 0 }
+
+  var whole = 0
+  for at in 0..whole_digits {
+    whole = try (try whole.checked_mul(10)).checked_add((digits.get(at) else '0') - '0')
+  }
+
+  rest = digits[min(whole_digits, digits.size)..]
+  if rest > "5" or (rest == "5" and whole % 2 == 1) { whole = try whole.checked_add(1) }
+  if written.is_negative { -whole } else { whole }
 }
 
 pub fn bad_capture(take reason: error.Sentence) -> error.Error {

@@ -40,6 +40,9 @@ fn refusal(file: [u8]) -> Text {
 expect read_all("1\n-2.5\n+.000001\n1.5E3") == [1_000_000, -2_500_000, 1, 1_500_000_000]
 expect read_all("0.30000000000000004\n-1.2e-16\n0.0000016\n") == [300_000, 0, 2]
 
+expect read_all("1e0001\n7e-99999999999999999999\n0e99999") == [10_000_000, 0, 0]
+expect refusal("0\n1e99999999999999999999").starts_with("400 Line 2")
+
 expect read_all("999999999999.999999\n-1e12")
   == [999_999_999_999_999_999, -1_000_000_000_000_000_000]
 
