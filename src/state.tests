@@ -99,3 +99,16 @@ test "a removed member's captures and curves are deleted, and nobody else's are"
   expect state.captures.size() == 1 and state.captures.has(("bo", "0"))
   expect state.curves.size() == 100 and state.curves.count_under("bo") == 100
 }
+
+test "the most captures that a member can have are deleted a batch at a time" {
+  var state = State {}
+  for number in 0..max_captures_per_member { add_capture(edit state, "ann", number) }
+  var has_more = true
+  while has_more {
+    before = state.captures.size()
+    has_more = state.remove_member("ann")
+    expect before - state.captures.size() <= 1_000
+  }
+
+  expect state.captures.size() == 0
+}
