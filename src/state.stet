@@ -85,15 +85,15 @@ pub fn State.remove_capture(edit self, key: (Text, Text)) {
   _ = @curves.remove_range(:under(key))
 }
 
-// A piece takes under half a megabyte.
-const pieces_per_change = 64
+// Other writers wait for a change, and a piece may take half a megabyte.
+const rows_per_change = 64
 
-// Deletes a removed member's captures, and a batch of their curves. Returns whether more may be
-// left.
+// Deletes a batch of a removed member's captures and curves. Returns whether more may be left.
 pub fn State.remove_member(edit self, member_id: Str) -> Bool {
   State { captures: _, curves: _ } = self  // A new table won't compile until it's listed here.
-  _ = @captures.remove_range(:under(member_id))
-  @curves.remove_range(:under(member_id), limit: pieces_per_change).size == pieces_per_change
+  captures = @captures.remove_range(:under(member_id), limit: rows_per_change)
+  pieces = @curves.remove_range(:under(member_id), limit: rows_per_change)
+  captures.size == rows_per_change or pieces.size == rows_per_change
 }
 
 pub State is saved_state.Stored {
