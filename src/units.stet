@@ -24,6 +24,7 @@ pub fn has_tau(window: Size, interval: Interval) -> Bool {
 // A window's observation time.
 pub fn tau_of(window: Size, interval: Interval) -> Seconds {
   require has_tau(window, interval)
+  claim result.units == window * interval.units
 
   interval * window
 }
