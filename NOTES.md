@@ -12,6 +12,16 @@
   groups of samples to rule positions out, the pairs that are left are compared directly, and a full
   pass places the worst window.
 - **Who may see a capture?** The spec has no users. Here engineers sign in, and each sees their own.
+- **May anyone sign up?** They may, and the limits are for each member, with none for the server.
+  Three members can hold every check's turn for hours with contrived captures. One can keep 450 MB
+  of masks in memory. The 32 GiB leaves out masks, uploads under way, and the copies in
+  DATA/unchecked, which can be four times their files' size. If strangers can reach the server, it
+  needs invitations, or limits that would also refuse some honest work.
+- **How is a 30th of a second given?** As 0.033333333, since an interval has 9 decimal places.
+  Window 30 is then just short of 1 s, so a mask that starts at 1 s doesn't judge it. The
+  alternative is to take a rate in hertz.
+- **What unit are samples in?** The spec gives none, so it's nanoseconds. A file in seconds is read
+  as a billion times steadier, and passes. The alternative is a field that has to name the unit.
 
 ## Rules that must always hold
 1. The error at each window length is the largest max-minus-min spread that a direct scan of every
