@@ -1,5 +1,4 @@
 // Logarithms to about 30 digits, for when a float's 16 can't settle a limit's last femtosecond.
-import arrays
 
 // The sum of two floats. `low` is what's too small for `high` to hold.
 pub data Precise { high: F64, low: F64 = 0.0 }
@@ -48,9 +47,9 @@ const coefficients = List.filled_by(20, k => Precise.of(2).over(Precise.of(2 * k
 pub simd fn log_ratios<n>(pairs: [(Int, Int); n]) -> [Precise; n] {
   claim never panics
 
-  twos = arrays.map(pairs, ((a, b)) => (F64(a) / F64(b)).log2().round())
-  var zs = [zero; n], sums = [zero; n]
+  var twos = [0.0; n], zs = [zero; n], sums = [zero; n]
   for k, (a, b) in pairs {
+    twos[k] = (F64(a) / F64(b)).log2().round()
     (top, bottom) = (Precise.of(a), Precise.of(b).times(Precise { high: twos[k].exp2() }))
     zs[k] = top.minus(bottom).over(top.plus(bottom))
   }
