@@ -36,8 +36,19 @@ fn capture_file(samples: Str) -> multipart.Part {
   :file("capture", "clock.txt", "text/plain", samples)
 }
 
-fn upload(client: TestClient, samples: Str, interval: Str = "1", mask: Str = usual_mask) -> Reply {
-  post_form(client, [:field("interval_s", interval), :field("mask", mask), capture_file(samples)])
+fn upload(
+  client: TestClient,
+  samples: Str,
+  interval: Str = "1",
+  mask: Str = usual_mask,
+  unit: Str = "ns",
+) -> Reply {
+  post_form(client, [
+    :field("interval_s", interval),
+    :field("mask", mask),
+    :field("unit", unit),
+    capture_file(samples),
+  ])
 }
 
 // Waits for a capture's check, and returns what's then shown.
@@ -97,6 +108,49 @@ test "a capture fails if it's over the mask by part of a femtosecond" with scena
     mask = `[{"tau_s":1,"limit_ns":10},{"tau_s":4,"limit_ns":20}]`
     id = upload(ann, "0\n7\n{error}\n", mask: mask).text_at("id")
     expect checked(ann, id).text_at("status") == status
+  })
+}
+
+test "a clock that moves 135 ns in a second fails, in each unit" with scenarios {
+  (unit, samples) = each(
+    ("s", "0\n55e-9\n-80e-9\n"),
+    ("ms", "0\n0.000055\n-0.00008\n"),
+    ("us", "0\n0.055\n-0.08\n"),
+    ("ns", "0\n55\n-80\n"),
+    ("ps", "0\n55000\n-80000\n"),
+  )
+  with_server(() => {
+    ann = sign_up("ann")
+    id = upload(ann, samples, unit: unit).text_at("id")
+    shown = checked(ann, id)
+    expect shown.text_at("status") == "failed" and shown.text_at("unit") == unit
+    expect shown.json_at("result")
+      == `{"samples":3,"covers_mask":false,"worst":{"window":1,"tau_s":1.000000000,"mtie_ns":135.000000,"limit_ns":10.000000,"starts_at_s":1.000000000}}`
+    expect ann.get("/captures/{id}/curve").body
+      == "{curve_heading}\n1,1.000000000,135.000000,10.000000\n2,2.000000000,135.000000,20.000000\n"
+    expect ann.get("/captures/{id}/samples").body == samples
+  })
+}
+
+test "an upload that doesn't name a unit before its file is refused, and nothing is kept"
+    with scenarios {
+  with_server(() => {
+    (ann, samples) = (sign_up("ann"), "# ann's clock\n0\n55e-9\n-80e-9\n")
+    interval = multipart.Part.field("interval_s", "1")
+    mask = multipart.Part.field("mask", usual_mask)
+    file = capture_file(samples)
+    for refused in [
+      post_form(ann, [interval, mask, file]),
+      post_form(ann, [interval, mask, file, :field("unit", "s")]),
+      upload(ann, samples, unit: ""),
+      upload(ann, samples, unit: "sec"),
+      upload(ann, samples, unit: "NS"),
+    ] {
+      expect is_refused(refused, "bad_unit") and refused.contains("s, ms, us, ns or ps")
+    }
+
+    expect ann.get("/captures").int_at("captures.size") == 0
+    expect count_files_containing("# ann's clock") == 0
   })
 }
 
