@@ -1,4 +1,5 @@
 // These tests run the real server on a simulated network, disk and clock.
+import decimal
 import io
 import multipart
 import sim
@@ -11,7 +12,9 @@ import server/scenarios {
 }
 import server/two_worlds
 import ./allowances { Allowances, Allowed }
+import ./clocks
 import ./packed_samples { Packer }
+import ./units { Nanoseconds, Phase }
 
 fn with_server(scenario: fn()) { scenarios.run(main, scenario) }
 
@@ -151,6 +154,48 @@ test "an upload that doesn't name a unit before its file is refused, and nothing
 
     expect ann.get("/captures").int_at("captures.size") == 0
     expect count_files_containing("# ann's clock") == 0
+  })
+}
+
+// Each unit, and how many of its decimal places make a femtosecond.
+const unit_places: List<(Text, decimal.Places)> = [
+  ("s", 15),
+  ("ms", 12),
+  ("us", 9),
+  ("ns", 6),
+  ("ps", 3),
+]
+
+type FewPhases = List<Phase> where 2 <= it.size <= 5
+
+test "any phase errors get their own curve and verdict, in each unit" (phases: FewPhases)
+    with scenarios {
+  var csv: Text = "{curve_heading}\n", status = "passed"
+  for window, error in clocks.plain_curve(phases) {
+    if window == 0 { continue }
+    csv.add("{window},{window}.000000000,{Nanoseconds.units(error)},{window}0.000000\n")
+    if error > window * 10_000_000 { status = "failed" }
+  }
+
+  with_server(() => {
+    ann = sign_up("ann")
+    for (unit, places) in unit_places {
+      file = phases.map(phase => decimal.text(phase, places)).join("\n")
+      id = upload(ann, file, unit: unit).text_at("id")
+      expect checked(ann, id).text_at("status") == status
+      expect ann.get("/captures/{id}/curve").body == csv
+    }
+  })
+}
+
+test "no other word is taken for a unit, even if it has one in it" (before: Text, after: Text)
+    with scenarios {
+  with_server(() => {
+    ann = sign_up("ann")
+    for word in unit_places.map(((unit, _)) => "{before}{unit}{after}") + [before] {
+      is_unit = unit_places.any(((unit, _)) => unit == word)
+      expect is_refused(upload(ann, "0\n1\n", unit: word), "bad_unit") == not is_unit
+    }
   })
 }
 
