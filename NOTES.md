@@ -20,8 +20,6 @@
 - **How is a 30th of a second given?** As 0.033333333, since an interval has 9 decimal places.
   Window 30 is then just short of 1 s, so a mask that starts at 1 s doesn't judge it. The
   alternative is to take a rate in hertz.
-- **What unit are samples in?** The spec gives none, so it's nanoseconds. A file in seconds is read
-  as a billion times steadier, and passes. The alternative is a field that has to name the unit.
 
 ## Rules that must always hold
 1. The error at each window length is the largest max-minus-min spread that a direct scan of every
@@ -34,12 +32,15 @@
 5. A mask is refused if its breakpoints don't increase strictly, or a limit isn't positive.
 6. Once my upload is accepted, it's kept and gets its verdict, even if the server crashes.
 7. Nobody else can see or change my captures.
+8. The same phase errors give the same curve and verdict, whichever unit I write them in, and no
+   upload is judged in a unit that I didn't name.
 
 ## Other rules
 - A capture is refused if the mask judges none of its windows, so that it can't pass by default.
 - A mask may have a single breakpoint, which judges just that observation time.
 - A capture keeps the result that it was given. Earlier releases rounded a limit to the nearest
   femtosecond, so its last digits there may differ from the curve's.
+- Captures that were stored before uploads named a unit are in `ns`.
 - A line that isn't a number refuses the whole capture. Blank lines are skipped, and don't stand for
   missing samples.
 - A sample with digits below a femtosecond is rounded to the nearest, or the even one of two. An

@@ -157,6 +157,33 @@ test "an upload that doesn't name a unit before its file is refused, and nothing
   })
 }
 
+test "a bad interval or mask is reported before a bad unit" with scenarios {
+  with_server(() => {
+    ann = sign_up("ann")
+    expect is_refused(upload(ann, "0\n1\n", interval: "0", unit: "sec"), "bad_interval")
+    expect is_refused(upload(ann, "0\n1\n", mask: "[]", unit: "sec"), "bad_mask")
+  })
+}
+
+test "a sample is scaled exactly, rounded once, and has to be within 1,000 s" with scenarios {
+  with_server(() => {
+    ann = sign_up("ann")
+    for (unit, sample, error) in [
+      ("s", "1000", "1000000000000.000000"),
+      ("s", "999.9999999999999994", "999999999999.999999"),
+      ("ps", "0.0025", "0.000002"),
+      ("ps", "0.0035", "0.000004"),
+      ("ps", "1e15", "1000000000000.000000"),
+    ] {
+      id = upload(ann, "0\n{sample}\n", unit: unit).text_at("id")
+      expect checked(ann, id).json_at("result.worst.mtie_ns") == error
+    }
+
+    refused = upload(ann, "0\n1000.000000000000001\n", unit: "s")
+    expect is_refused(refused, "bad_capture") and refused.contains("Line 2 ")
+  })
+}
+
 // Each unit, and how many of its decimal places make a femtosecond.
 const unit_places: List<(Text, decimal.Places)> = [
   ("s", 15),
@@ -502,6 +529,7 @@ test "a bad line is reported before a fault that comes later in the form" with s
     parts: List<multipart.Part> = [
       :field("interval_s", "1"),
       :field("mask", usual_mask),
+      :field("unit", "ns"),
       file,
       file,
     ]
@@ -549,12 +577,15 @@ test "the settings come once, before the file" with scenarios {
     ann = sign_up("ann")
     interval = multipart.Part.field("interval_s", "1")
     mask = multipart.Part.field("mask", usual_mask)
+    unit = multipart.Part.field("unit", "ns")
     file = capture_file("0\n1\n")
-    expect post_form(ann, [mask, interval, file]).status() == 202
-    expect is_refused(post_form(ann, [interval, file, mask]), "bad_mask")
-    expect is_refused(post_form(ann, [mask, file]), "bad_interval")
-    expect post_form(ann, [mask, interval, file, mask]).status() == 400
-    expect post_form(ann, [mask, interval, file, file]).status() == 413
+    expect post_form(ann, [unit, mask, interval, file]).status() == 202
+    expect is_refused(post_form(ann, [unit, interval, file, mask]), "bad_mask")
+    expect is_refused(post_form(ann, [unit, mask, file]), "bad_interval")
+    expect is_refused(post_form(ann, [unit, mask, interval, unit, file]), "bad_unit")
+    expect post_form(ann, [unit, mask, interval, file, mask]).status() == 400
+    expect post_form(ann, [unit, mask, interval, file, :field("unit", "s")]).status() == 400
+    expect post_form(ann, [unit, mask, interval, file, file]).status() == 413
   })
 }
 

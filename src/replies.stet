@@ -3,7 +3,7 @@
 import json { Json }
 import ./mask { Breakpoint }
 import ./state { Capture, Findings }
-import ./units { Nanoseconds, Seconds, tau_of }
+import ./units { Nanoseconds, Seconds, Unit, tau_of }
 import ./verdict
 
 pub type Status = pending | passed | failed | lost
@@ -12,6 +12,7 @@ pub data CaptureReply is Json {
   id: Text,
   status: Status,
   uploaded_at: Moment,
+  unit: Unit,
   interval_s: Seconds,
   mask: List<Breakpoint>,
   result: ResultReply?,
@@ -40,6 +41,7 @@ pub fn capture(id: Str, stored: Capture) -> CaptureReply {
       :checked(findings) => if findings.worst.exceeds() { :failed } else { :passed }
     },
     uploaded_at: stored.uploaded_at,
+    unit: stored.unit,
     interval_s: stored.interval,
     mask: stored.mask.breakpoints,
     result: if stored.progress is :checked(findings) { result_of(stored, findings) } else { none },

@@ -1,17 +1,22 @@
-// Reads a capture's file, which has a phase error in nanoseconds on each line.
+// Reads a capture's file, which has a phase error on each line.
 import decimal
 import error
 import masks
-import ./units { Nanoseconds, Phase }
+import ./units { Phase, Unit }
 
 const max_samples = 20_000_000
 const max_line_bytes = 65_536
 const byte_order_mark = "\u{feff}"
 
 // Takes a file in chunks, which may end anywhere.
-pub type Reader { unfinished: List<u8> = [], lines: Size = 0, pub readonly count: Size = 0 }
+pub type Reader {
+  unit: Unit,
+  unfinished: List<u8> = [],
+  lines: Size = 0,
+  pub readonly count: Size = 0,
+}
 
-pub fn Reader.new() -> Reader { Reader {} }
+pub fn Reader.new(unit: Unit) -> Reader { Reader { unit } }
 
 // Adds the samples of the lines that end in this chunk.
 pub fn Reader.add(edit self, chunk: [u8], edit samples: List<Phase>) {
@@ -46,10 +51,12 @@ fn Reader.read_unfinished(edit self, edit samples: List<Phase>) {
 fn Reader.read_lines(edit self, text: [u8], edit samples: List<Phase>) {
   var at: Size = 0
   while at < text.size {
-    before = samples.size
-    at = read_usual_lines(text, at, max_samples - @count, edit samples)
-    (@lines, @count) = (@lines + samples.size - before, @count + samples.size - before)
-    if at == text.size { break }
+    if @unit is :ns {
+      before = samples.size
+      at = read_usual_lines(text, at, max_samples - @count, edit samples)
+      (@lines, @count) = (@lines + samples.size - before, @count + samples.size - before)
+      if at == text.size { break }
+    }
 
     line = text[at..].first_items(text[at..].find_or_end('\n') + 1)
     at += line.size
@@ -63,8 +70,8 @@ const last_place = [1_000_000, 100_000, 10_000, 1_000, 100, 10, 1]
 // The most that's looked at in one line: a sign, 12 digits, a point, 6 more, and CR LF.
 const usual_line_bytes = 22
 
-// Reads up to `most` lines that have only a plain decimal number, and returns where it stopped.
-// Twelve digits can't be out of range.
+// Reads up to `most` lines that have only a plain decimal number of nanoseconds, and returns where
+// it stopped. Twelve digits can't be out of range.
 fn read_usual_lines(text: [u8], start: Size, most: Int, edit samples: List<Phase>) -> Size {
   var at = start
   full = samples.size + most
@@ -187,8 +194,9 @@ fn Reader.read_line(edit self, whole: [u8]) -> Phase? {
   line = if @lines == 1 { without_mark(whole).trim() } else { whole.trim() }
   if line.is_empty() or line.starts_with("#") { return none }
 
-  phase = parse_phase(line)
-    else fail bad_capture("Line {@lines} isn't a number of nanoseconds from -1e12 to 1e12.")
+  phase = parse_phase(line, @unit) else fail bad_capture(
+    "Line {@lines} isn't a number of {@unit.plural} from -{@unit.most} to {@unit.most}."
+  )
   if @count == max_samples {
     fail error.new(413, "A capture may have at most {max_samples} samples.", code: "too_large")
   }
@@ -199,17 +207,17 @@ fn Reader.read_line(edit self, whole: [u8]) -> Phase? {
 
 fn without_mark(line: [u8]) -> [u8] { line.strip_prefix(byte_order_mark) else line }
 
-fn parse_phase(line: [u8]) -> Phase? {
+fn parse_phase(line: [u8], unit: Unit) -> Phase? {
   text = try line.utf8()
-  Phase.of(try (Nanoseconds.read(text)?.units else nearest_femtosecond(text)))
+  Phase.of(try (decimal.read(text, unit.places) else nearest_femtosecond(text, unit)))
 }
 
 // Programs that print floats write digits far below a femtosecond, so those are rounded off, with a
 // half going to the even one. Returns none if it isn't a number, or doesn't fit.
-fn nearest_femtosecond(nanoseconds: Str) -> Int? {
-  written = try decimal.split(nanoseconds)
+fn nearest_femtosecond(text: Str, unit: Unit) -> Int? {
+  written = try decimal.split(text)
   (digits, exponent) = written.significant()
-  whole_digits = digits.size + exponent + 6
+  whole_digits = digits.size + exponent + unit.places
   if whole_digits < 0 { return 0 }
 
   var whole = 0

@@ -1,8 +1,9 @@
 import sim
 import streams
+import ./units { Nanoseconds }
 
-fn read_in_chunks(file: [u8], chunk_size: Size) -> List<Phase> {
-  var reader = Reader(), samples = List<Phase>()
+fn read_in_chunks(file: [u8], chunk_size: Size, unit: Unit = :ns) -> List<Phase> {
+  var reader = Reader(unit), samples = List<Phase>()
   for chunk in file.chunks(chunk_size) { reader.add(chunk, edit samples) }
   reader.finish(edit samples)
   samples
@@ -11,7 +12,7 @@ fn read_in_chunks(file: [u8], chunk_size: Size) -> List<Phase> {
 // The plain version has the library split the lines, and reads each in the same way.
 fn plain_read(file: [u8]) -> List<Phase> {
   var lines = streams.LineReader.new_fail_fast(max_line_bytes), rest = copy file
-  var reader = Reader(), samples = List<Phase>()
+  var reader = Reader(:ns), samples = List<Phase>()
   loop {
     has_line = lines.next_from_buffer(edit rest, true) catch too_long {
       fail bad_capture("Line {too_long.number} is longer than {max_line_bytes} bytes.")
@@ -30,10 +31,10 @@ fn outcome(read: fn() -> List<Phase> fails error.Error) -> Text {
   "{samples}"
 }
 
-fn read_all(file: [u8]) -> List<Phase> { read_in_chunks(file, 4096) }
+fn read_all(file: [u8], unit: Unit = :ns) -> List<Phase> { read_in_chunks(file, 4096, unit) }
 
-fn refusal(file: [u8]) -> Text {
-  _ = read_all(file) catch e { return "{e.status} {e.reason}" }
+fn refusal(file: [u8], unit: Unit = :ns) -> Text {
+  _ = read_all(file, unit) catch e { return "{e.status} {e.reason}" }
   "accepted"
 }
 
@@ -62,12 +63,24 @@ test "a line that isn't a sample is named, and not skipped" {
     == "400 Line 3 isn't a number of nanoseconds from -1e12 to 1e12."
 }
 
+test "a sample is rounded before its range is tested, and the range is given in its unit" {
+  (unit, most, range) = each(
+    (Unit.s, "1000.000000000000000", "seconds from -1000 to 1000"),
+    (Unit.ms, "1000000.000000000000", "milliseconds from -1e6 to 1e6"),
+    (Unit.us, "1000000000.000000000", "microseconds from -1e9 to 1e9"),
+    (Unit.ns, "1000000000000.000000", "nanoseconds from -1e12 to 1e12"),
+    (Unit.ps, "1000000000000000.000", "picoseconds from -1e15 to 1e15"),
+  )
+  expect read_all("{most}\n-{most}5", unit) == [units.max_phase, -units.max_phase]
+  expect refusal("0\n{each("", "-")}{most}51", unit) == "400 Line 2 isn't a number of {range}."
+}
+
 expect refusal("") == "400 A capture needs at least two samples."
 expect refusal("# a\n1\n") == "400 A capture needs at least two samples."
 expect refusal("1\n" + "0".repeat(70_000)) == "400 Line 2 is longer than 65536 bytes."
 
 test "there's a limit on the number of samples" {
-  var reader = Reader(), samples = List<Phase>()
+  var reader = Reader(:ns), samples = List<Phase>()
   reader.count = max_samples - 1
   reader.add("1\n", edit samples)
   expect reader.add("2\n", edit samples) fails error.Error { status: 413, .. }
@@ -75,7 +88,7 @@ test "there's a limit on the number of samples" {
 
 test "it holds for lines that are read many at a time" {
   room = each(1, 2, 17, 18, 19, 100)
-  var reader = Reader { count: max_samples - room }, samples = List<Phase>()
+  var reader = Reader { unit: :ns, count: max_samples - room }, samples = List<Phase>()
   expect reader.add("1\n".repeat(400), edit samples) fails error.Error { status: 413, .. }
   expect samples.size == room
 }
@@ -129,7 +142,7 @@ test "so are the longest lines" {
 }
 
 test "a line with no end is refused before it has all come" {
-  var reader = Reader(), samples = List<Phase>()
+  var reader = Reader(:ns), samples = List<Phase>()
   reader.add("0".repeat(max_line_bytes), edit samples)
   expect reader.add("0", edit samples) fails error.Error { status: 400, .. }
 }
@@ -139,8 +152,24 @@ test "any samples read back exactly" (samples: List<Phase>, chunk_size: u8) {
   if samples.size >= 2 { expect read_in_chunks(file, Int(chunk_size) + 1) == samples }
 }
 
+// How many digits are before the point, if a count of femtoseconds has 19.
+table whole_digits(unit: Unit) -> Int {
+  :s  => 4
+  :ms => 7
+  :us => 10
+  :ns => 13
+  :ps => 16
+}
+
+test "a long file of plain numbers is read in its own unit" (number: u8) {
+  unit = each(Unit.all)
+  phase = Int(number) * 10.pow(19 - whole_digits(unit))
+  expect read_all("{number}\n".repeat(200), unit) == List<Phase>.filled(200, phase)
+}
+
 // The line is a whole number of femtoseconds and some more digits, with its point anywhere.
 test "a sample is its nearest femtosecond, or the even one of two" (phase: Phase, shift: u8) {
+  unit = each(Unit.all)
   whole = min(phase.abs(), units.max_phase - 1)
   more = sim.one_of(["", "5", "5{"0".repeat(30)}", "5{"0".repeat(30)}1", "4{"9".repeat(30)}"])
     + any_digits(2)
@@ -149,10 +178,12 @@ test "a sample is its nearest femtosecond, or the even one of two" (phase: Phase
 
   (digits, sign) = ("{whole.zero_pad(19)}{more}", if phase < 0 { "-" } else { "" })
   point = Int(shift) % (digits.size + 1)
-  line = "{sign}{digits[..point]}.{digits[point..]}{if point == 13 { "" } else { "e{13 - point}" }}"
-  expect read_all("0\n{line}") == [0, nearest * if phase < 0 { -1 } else { 1 }]
+  exponent = whole_digits(unit) - point
+  line = "{sign}{digits[..point]}.{digits[point..]}{if exponent == 0 { "" } else { "e{exponent}" }}"
+  expect read_all("0\n{line}", unit) == [0, nearest * if phase < 0 { -1 } else { 1 }]
 }
 
 test "any bytes are read or refused" (file: List<u8>) {
-  expect refusal(file) == "accepted" or refusal(file).starts_with("400 ")
+  unit = each(Unit.all)
+  expect refusal(file, unit) == "accepted" or refusal(file, unit).starts_with("400 ")
 }

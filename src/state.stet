@@ -6,13 +6,14 @@ import server/saved_state { Tx }
 import server/store
 import ./mask { Mask }
 import ./piece { Piece }
-import ./units { Interval }
+import ./units { Interval, Unit }
 import ./verdict { Standing }
 
 const max_captures_per_member = 10_000
 
 pub data Capture {
   file: attachments.File,  // the samples, byte for byte as they were uploaded
+  unit: Unit = :ns,        // Captures that were saved with no unit are in nanoseconds.
   interval: Interval,
   mask: Mask,
   uploaded_at: Moment,

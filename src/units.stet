@@ -13,6 +13,16 @@ pub type Spread = Int where 0 <= it <= 2 * max_phase
 pub type Nanoseconds = Decimal(6)
 pub type Seconds = Decimal(9)
 
+// What a capture's file is written in. A femtosecond is the last of `places` decimal places, and
+// `most` is `max_phase` in that unit.
+pub table Unit | places: Int | plural: Literal | most: Literal {
+  s            | 15          | "seconds"       | "1000"
+  ms           | 12          | "milliseconds"  | "1e6"
+  us           | 9           | "microseconds"  | "1e9"
+  ns           | 6           | "nanoseconds"   | "1e12"
+  ps           | 3           | "picoseconds"   | "1e15"
+}
+
 // The time from one sample to the next.
 pub type Interval = Seconds where it > 0
 

@@ -14,7 +14,7 @@ import ./mask { Breakpoint, Mask, Refusal }
 import ./replies { CaptureReply }
 import ./sample_file
 import ./state { Capture, database }
-import ./units { Interval, Seconds }
+import ./units { Interval, Seconds, Unit }
 import ./verdict
 import ./work_files
 
@@ -37,13 +37,15 @@ fn upload(caller: SignedIn<Text>, edit out: http.Stream, request: Request) {
   // These come first, so that a bad mask is refused without waiting for a large file.
   interval = read_interval(form.field_so_far("interval_s"))
   mask = read_mask(form.field_so_far("mask"))
+  unit = read_unit(edit form)
 
   work_file = work_files.new_name()
   reply = work_files.with_copy(
     work_file,
+    unit,
     () => form.next_chunk(() => out.next_chunk(request)),
     count => require_judgeable(count - 1, interval, mask),
-    source => store(caller, interval, mask, work_file, source),
+    source => store(caller, unit, interval, mask, work_file, source),
   ) catch e {
     if e.had_no_effect() { work_files.discard(work_file) }
     fail e
@@ -55,6 +57,7 @@ fn upload(caller: SignedIn<Text>, edit out: http.Stream, request: Request) {
 // Saves the file that `source` gives, and then its row and its check in one change.
 fn store(
   caller: SignedIn<Text>,
+  unit: Unit,
   interval: Interval,
   mask: Mask,
   work_file: Str,
@@ -71,7 +74,15 @@ fn store(
       used_bytes = tx.files.bytes_used_by(tx.user_id) + state.packed_bytes_of(tx.user_id)
       require_room(used_bytes, file.blob.size, Allowed.get().bytes_per_member)
       id = tx.new_id()
-      capture = Capture { file, interval, mask, uploaded_at: tx.now, progress: :waiting(work_file) }
+      capture = Capture {
+        file,
+        unit,
+        interval,
+        mask,
+        uploaded_at: tx.now,
+        progress: :waiting(work_file),
+      }
+
       state.captures.insert(access.writer_for(tx).key(id), Private(tx.user_id, capture))
       checks.schedule(edit tx, id, work_file)
       replies.capture(id, capture)
@@ -105,6 +116,12 @@ fn explain(refusal: Refusal) -> error.Sentence {
   }
 }
 
+// A file can't say what its unit is, so there's no default.
+fn read_unit(edit form: multipart.Reader) -> Unit {
+  field = form.field_so_far("unit") catch _ { fail bad_unit() }  // It's repeated, or isn't UTF-8.
+  Unit.from_name(field else fail bad_unit()) else fail bad_unit()
+}
+
 fn require_judgeable(longest_window: Size, interval: Interval, mask: Mask) {
   if not units.has_tau(longest_window, interval) {
     fail bad_interval("At this interval, the capture would last over 292 years.")
@@ -130,4 +147,11 @@ fn bad_interval(take reason: error.Sentence) -> error.Error {
 
 fn bad_mask(take reason: error.Sentence) -> error.Error {
   error.bad_request(reason, code: "bad_mask")
+}
+
+fn bad_unit() -> error.Error {
+  error.bad_request(
+    "The form needs one field unit, before its file: s, ms, us, ns or ps.",
+    code: "bad_unit",
+  )
 }

@@ -12,7 +12,7 @@ import ./packed_samples { Packer }
 import ./sample_file { Reader }
 import ./state { database }
 import ./trace { AnyTrace }
-import ./units { Phase }
+import ./units { Phase, Unit }
 
 fn folder() -> Path { "{database.upload_folder().path}/unchecked" }
 fn path_of(name: Str) -> Path { "{folder()}/{name}" }
@@ -27,8 +27,8 @@ pub fn new_name() -> Text { "{uuid.v4(Random.bytes(16))}" }
 // Turns a capture's text into its packed form. `samples` is only kept for its memory.
 type Converter { reader: Reader, packer: Packer, samples: List<Phase> }
 
-fn Converter.new() -> Converter {
-  Converter { reader: Reader(), packer: Packer(), samples: [] }
+fn Converter.new(unit: Unit) -> Converter {
+  Converter { reader: Reader(unit), packer: Packer(), samples: [] }
 }
 
 // Takes the next chunk, or none at the end, and returns the packed form's next bytes.
@@ -52,12 +52,13 @@ const bytes_per_sync = 1 << 20
 // the work file is synced.
 pub fn with_copy<R: Owned>(
   name: Str,
+  unit: Unit,
   source: fn() -> List<u8>? fails error.Error,
   accept: fn(Size) fails error.Error,
   store: fn(fn() -> List<u8>? fails error.Error) -> R fails error.Error,
 ) -> R {
   file = create(name) catch e { fail e.no_effect_error() }
-  var converter = Converter(), size: Size = 0, checksum: u32 = 0
+  var converter = Converter(unit), size: Size = 0, checksum: u32 = 0
   with_syncs(file, (start_sync, finish_syncs) => store(() => {
     chunk = source()
     var bytes = converter.next(chunk)
@@ -114,8 +115,8 @@ fn with_syncs<R: Owned>(
   }))
 }
 
-// Returns none if the file is missing or damaged.
-pub fn read(name: Str) -> AnyTrace? {
+// Returns none if the file is missing or damaged. `unit` is its capture's.
+pub fn read(name: Str, unit: Unit) -> AnyTrace? {
   file = io.open(path_of(name)) catch e {
     if e.reason is :missing { return none }
     fail e.error()
@@ -131,7 +132,7 @@ pub fn read(name: Str) -> AnyTrace? {
 
     // Earlier releases left just the packed form, and before that the capture's text.
     if first[0] == packed_samples.mark { return unpack(file, 0, file.size()) }
-    packed_samples.unpack_bytes(try pack_text(file))
+    packed_samples.unpack_bytes(try pack_text(file, unit))
   } catch io.Error(e) {
     fail e.error()
   }
@@ -159,8 +160,8 @@ fn unpack(file: io.File, start: Size, end: Size) -> AnyTrace {
 }
 
 // Returns none if it isn't a capture's text.
-fn pack_text(file: io.File) -> List<u8>? {
-  var converter = Converter(), packed = List<u8>(), at: Size = 0
+fn pack_text(file: io.File, unit: Unit) -> List<u8>? {
+  var converter = Converter(unit), packed = List<u8>(), at: Size = 0
   loop {
     chunk = file.next_at(edit at)
     packed.append(converter.next(chunk) catch _ { return none })

@@ -40,6 +40,7 @@ pub fn upload(api: web.Client, file: Str, mask: Str = usual_mask) -> Text {
   form = multipart.encode([
     :field("interval_s", "1"),
     :field("mask", mask),
+    :field("unit", "ns"),
     :file("capture", "clock.txt", "", file),
   ])
   post = web.Request { method: "POST", body: :bytes(form.content_type, form.body), timeout: 2m }
