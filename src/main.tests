@@ -54,6 +54,15 @@ fn upload(
   ])
 }
 
+fn upload_at_rate(client: TestClient, samples: Str, rate: Str, mask: Str = usual_mask) -> Reply {
+  post_form(client, [
+    :field("rate_hz", rate),
+    :field("mask", mask),
+    :field("unit", "ns"),
+    capture_file(samples),
+  ])
+}
+
 // Waits for a capture's check, and returns what's then shown.
 fn checked(client: TestClient, id: Str) -> Reply {
   expect becomes_true(10m, () => client.get("/captures/{id}").text_at("status") != "pending")
@@ -223,6 +232,22 @@ test "no other word is taken for a unit, even if it has one in it" (before: Text
       is_unit = unit_places.any(((unit, _)) => unit == word)
       expect is_refused(upload(ann, "0\n1\n", unit: word), "bad_unit") == not is_unit
     }
+  })
+}
+
+test "at 30 samples a second, window 30 is judged at 1 s" with scenarios {
+  with_server(() => {
+    (ann, samples) = (sign_up("ann"), "0\n".repeat(60) + "10.2\n".repeat(61))
+    shown = checked(ann, upload_at_rate(ann, samples, "30").text_at("id"))
+    expect shown.text_at("status") == "failed" and shown.json_at("result.covers_mask") == "true"
+    expect shown.json_at("result.worst")
+      == `{"window":30,"tau_s":1.000000000,"mtie_ns":10.200000,"limit_ns":10.000000,"starts_at_s":1.000000000}`
+    expect shown.json_at("rate_hz") == "30" and shown.json_at("interval_s") == "0.033333333"
+
+    // An interval means just what it says.
+    near = checked(ann, upload(ann, samples, interval: "0.033333333").text_at("id"))
+    expect near.text_at("status") == "passed" and near.json_at("result.covers_mask") == "false"
+    expect near.int_at("result.worst.window") == 31 and near.json_at("rate_hz") == "null"
   })
 }
 
