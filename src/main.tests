@@ -1,6 +1,7 @@
 // These tests run the real server on a simulated network, disk and clock.
 import decimal
 import io
+import json
 import multipart
 import sim
 import tasks
@@ -13,8 +14,9 @@ import server/scenarios {
 import server/two_worlds
 import ./allowances { Allowances, Allowed }
 import ./clocks
+import ./mask { Breakpoint }
 import ./packed_samples { Packer }
-import ./units { Nanoseconds, Phase }
+import ./units { Nanoseconds, Phase, Seconds }
 
 fn with_server(scenario: fn()) { scenarios.run(main, scenario) }
 
@@ -248,6 +250,75 @@ test "at 30 samples a second, window 30 is judged at 1 s" with scenarios {
     near = checked(ann, upload(ann, samples, interval: "0.033333333").text_at("id"))
     expect near.text_at("status") == "passed" and near.json_at("result.covers_mask") == "false"
     expect near.int_at("result.worst.window") == 31 and near.json_at("rate_hz") == "null"
+  })
+}
+
+type Hertz = Int where 1 <= it <= 1_000_000
+type Slope = level | rising | falling
+
+// A mask from `start` to `end` nanoseconds whose limits, in femtoseconds, are fractions.
+data Line { start: Int, end: Int, slope: Slope, gain: Int }
+
+// The limit at `nanos / rate` nanoseconds, rounded down.
+fn Line.limit(self, nanos: Int, rate: Hertz = 1) -> Int {
+  match @slope {
+    :level => @gain
+    :rising => @gain * nanos / rate
+    :falling => Int(i128(@gain) * @start * @end * rate / nanos)
+  }
+}
+
+fn Line.mask(self) -> Text {
+  json.encode([@start, @end].map(nanos => Breakpoint {
+    tau_s: Seconds.units(nanos),
+    limit_ns: Nanoseconds.units(@limit(nanos)),
+  }))
+}
+
+const second = 1_000_000_000
+
+// The mask's ends are within a nanosecond or two of some windows' times. The clock steps once, by
+// some window's limit or a femtosecond more, so that's its error at every length.
+test "at any rate, each window is judged at its exact time" (rate: Hertz, slope: Slope, gain: u16)
+    with scenarios {
+  with_server(() => {
+    ann = sign_up("ann")
+    for _ in 0..4 {
+      first = Sim.below(3) + 1
+      [start, end] = [first, first + Sim.below(3) + 1].map(
+        n => n * second / rate + Sim.below(3) - 1
+      ) else panic("it has two ends")
+      line = Line { start, end, slope, gain: Int(gain) + 1 }
+      (longest, error) =
+        (Sim.below(7) + 1, line.limit((first + Sim.below(3)) * second, rate) + Sim.below(2))
+
+      var csv: Text = "{curve_heading}\n", limits = List<Int>()
+      for window in 1..=longest {
+        csv.add("{window},{Seconds(window).div(rate, :half_even)},{Nanoseconds.units(error)},")
+        if start * rate <= window * second <= end * rate {
+          limit = line.limit(window * second, rate)
+          limits.push(limit)
+          csv.add("{Nanoseconds.units(limit)}")
+        }
+
+        csv.add("\n")
+      }
+
+      samples = "0\n" + "{Nanoseconds.units(error)}\n".repeat(longest)
+      reply = upload_at_rate(ann, samples, "{rate}", line.mask())
+      if limits.is_empty() {
+        expect is_refused(reply, "outside_mask")
+        continue
+      }
+
+      id = reply.text_at("id")
+      shown = checked(ann, id)
+      expect shown.text_at("status")
+        == if limits.any(limit => error > limit) { "failed" } else { "passed" }
+      expect shown.json_at("result.covers_mask")
+        == "{second <= start * rate and end * rate <= longest * second}"
+      expect ann.get("/captures/{id}/curve").body == csv
+    }
   })
 }
 
