@@ -106,8 +106,8 @@ fn worst_window<T: Lane>(
   proved require is_curve(samples, pieces)
   claim if succeeds { is_worst(result, samples, interval, mask, 0, samples.size) }
 
-  from = pieces.partition_point(it => tau_of(it.end() - 1, interval) < mask.first_tau())
-  to = pieces.partition_point(it => tau_of(it.first, interval) <= mask.last_tau())
+  from = pieces.partition_point(it => tau_of(it.end() - 1, interval).is_before(mask.first_tau()))
+  to = pieces.partition_point(it => not tau_of(it.first, interval).is_after(mask.last_tau()))
   judged = pieces[from..to]
   found = helpers.map(judged, it => worst_in<T>(it, interval, mask, trace))
   prove every number, standing in found {

@@ -17,7 +17,7 @@ pub fn write<E>(piece: Piece, interval: Interval, mask: Mask, add: fn([u8]) -> B
       tau = tau_of(window, interval)
       csv.extend_number(window, 10)
       csv.push(',')
-      add_decimal(edit csv, tau.units, 9)
+      add_decimal(edit csv, tau.rounded().units, 9)
       csv.push(',')
       add_decimal(edit csv, errors[window - piece.first], 6)
       csv.push(',')
@@ -72,8 +72,13 @@ fn Shape.of(window: Size, error: Spread, interval: Interval, mask: Mask) -> Shap
   tau = tau_of(window, interval)
   limit_width = if mask.limit_at(tau) is some(limit) { decimal_size(limit, 6) } else { 0 }
   Shape {
-    widths: [digits(window), decimal_size(tau.units, 9), decimal_size(error, 6), limit_width],
-    mask_part: mask.breakpoints.partition_point(point => point.tau_s <= tau),
+    widths: [
+      digits(window),
+      decimal_size(tau.rounded().units, 9),
+      decimal_size(error, 6),
+      limit_width,
+    ],
+    mask_part: mask.breakpoints.partition_point(point => not tau.is_before(point.tau_s)),
   }
 }
 

@@ -26,7 +26,7 @@ fn plain_rows(piece: Piece, interval: Interval, mask: Mask) -> Text {
     window = piece.first + k
     if window == 0 { continue }
     tau = tau_of(window, interval)
-    csv.add("{window},{tau},{Nanoseconds.units(error)},")
+    csv.add("{window},{tau.rounded()},{Nanoseconds.units(error)},")
     if mask.limit_at(tau) is some(limit) { csv.add("{Nanoseconds.units(limit)}") }
     csv.add("\n")
   }

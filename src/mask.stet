@@ -2,7 +2,7 @@
 import json { Json }
 import server/store
 import ./precise
-import ./units { Nanoseconds, Seconds }
+import ./units { Nanoseconds, Seconds, Tau }
 
 pub data Breakpoint is Json { tau_s: Seconds, limit_ns: Nanoseconds }
 
@@ -40,45 +40,52 @@ pub fn Mask.first_tau(self) -> Seconds { @breakpoints[0].tau_s }
 pub fn Mask.last_tau(self) -> Seconds { @breakpoints[@breakpoints.size - 1].tau_s }
 
 // Returns none before the first breakpoint and after the last.
-pub fn Mask.limit_at(self, tau: Seconds) -> Limit? {
+pub fn Mask.limit_at(self, tau: Tau) -> Limit? {
   claim never panics
-  claim (result is not none) == (@first_tau() <= tau <= @last_tau())
+  claim (result is not none)
+    == (@first_tau().units * tau.denominator
+      <= tau.numerator
+      <= @last_tau().units * tau.denominator)
   claim every point in @breakpoints {
-    if point.tau_s == tau { result == point.limit_ns.units }
+    if point.tau_s.units * tau.denominator == tau.numerator { result == point.limit_ns.units }
   }
 
   claim every i in 1..@breakpoints.size {
     (left, right) = (@breakpoints[i - 1], @breakpoints[i])
-    if left.tau_s < tau < right.tau_s { result == interpolate(left, right, tau) }
+    if left.tau_s.units * tau.denominator < tau.numerator < right.tau_s.units * tau.denominator {
+      result == interpolate(left, right, tau)
+    }
   }
 
-  if tau < @first_tau() or tau > @last_tau() { return none }
-  next = @breakpoints.partition_point(point => point.tau_s < tau)
+  if tau.is_before(@first_tau()) or tau.is_after(@last_tau()) { return none }
+  next = @breakpoints.partition_point(point => tau.is_after(point.tau_s))
   right = @breakpoints[next]
-  if right.tau_s == tau {
-    right.limit_ns.units
-  } else {
+  if tau.is_before(right.tau_s) {
     interpolate(@breakpoints[next - 1], right, tau)
+  } else {
+    right.limit_ns.units
   }
 }
 
 // Follows the straight line between two breakpoints on log-log axes. Errors are whole femtoseconds,
 // so the limit is rounded down: an error exceeds it just when it's above the line.
-fn interpolate(left: Breakpoint, right: Breakpoint, tau: Seconds) -> Limit {
-  require 0 < left.tau_s < tau < right.tau_s and left.limit_ns > 0 and right.limit_ns > 0
+fn interpolate(left: Breakpoint, right: Breakpoint, tau: Tau) -> Limit {
+  require 0 < left.tau_s < right.tau_s and tau.is_after(left.tau_s) and tau.is_before(right.tau_s)
+  require left.limit_ns > 0 and right.limit_ns > 0
   claim never panics
   claim min(left.limit_ns, right.limit_ns).units
     <= result
     <= max(left.limit_ns, right.limit_ns).units
 
   (from, to) = (left.limit_ns.units, right.limit_ns.units)
+  start = left.tau_s.units * tau.denominator  // over tau's denominator
 
   // A limit that's proportional to time is often whole, which is the slowest case below.
   if i128(from) * right.tau_s.units == i128(to) * left.tau_s.units {
-    return Int(i128(from) * tau.units / left.tau_s.units)
+    return Int(i128(from) * tau.numerator / start)
   }
 
-  along = log_ratio(left.tau_s, tau) / log_ratio(left.tau_s, right.tau_s)
+  along = log_ratio(start, tau.numerator) / log_ratio(left.tau_s.units, right.tau_s.units)
   estimate = F64(from) * (F64(to) / F64(from)).pow(along)
 
   // Only rounding could take it past either end.
@@ -98,13 +105,14 @@ const float_error = 1e-13
 const precise_error = 1e-26
 
 // How many femtoseconds the line is above a limit that's close to it.
-fn height_above(left: Breakpoint, right: Breakpoint, tau: Seconds, limit: Limit) -> F64 {
+fn height_above(left: Breakpoint, right: Breakpoint, tau: Tau, limit: Limit) -> F64 {
+  require left.tau_s > 0 and tau.is_after(left.tau_s)
   claim never panics
 
   (start, from) = (left.tau_s.units, left.limit_ns.units)
   [run, run_to_tau, rise, rise_to_limit] = precise.log_ratios([
     (right.tau_s.units, start),
-    (tau.units, start),
+    (tau.numerator, start * tau.denominator),
     (right.limit_ns.units, from),
     (limit, from),
   ])
@@ -114,8 +122,8 @@ fn height_above(left: Breakpoint, right: Breakpoint, tau: Seconds, limit: Limit)
 }
 
 // ln(later / earlier), in a form that stays accurate when the two are close.
-fn log_ratio(earlier: Seconds, later: Seconds) -> F64 {
+fn log_ratio(earlier: Int, later: Int) -> F64 {
   require 0 < earlier < later
 
-  (F64((later - earlier).units) / F64(earlier.units)).log1p()
+  (F64(later - earlier) / F64(earlier)).log1p()
 }

@@ -54,10 +54,10 @@ fn result_of(stored: Capture, findings: Findings) -> ResultReply {
     covers_mask: verdict.covers_mask(findings.sample_count - 1, stored.interval, stored.mask),
     worst: WorstReply {
       window: findings.worst.window,
-      tau_s: tau_of(findings.worst.window, stored.interval),
+      tau_s: tau_of(findings.worst.window, stored.interval).rounded(),
       mtie_ns: Nanoseconds.units(findings.worst.error),
       limit_ns: Nanoseconds.units(findings.worst.limit),
-      starts_at_s: tau_of(findings.worst_start, stored.interval),
+      starts_at_s: tau_of(findings.worst_start, stored.interval).rounded(),
     },
   }
 }

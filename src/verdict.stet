@@ -114,5 +114,6 @@ pub fn judges_any(longest: Size, interval: Interval, mask: Mask) -> Bool {
 pub fn covers_mask(longest: Size, interval: Interval, mask: Mask) -> Bool {
   require has_tau(longest, interval)
 
-  interval <= mask.first_tau() and mask.last_tau() <= tau_of(longest, interval)
+  not tau_of(1, interval).is_after(mask.first_tau())
+    and not tau_of(longest, interval).is_before(mask.last_tau())
 }
