@@ -17,16 +17,14 @@
   of masks in memory. The 32 GiB leaves out masks, uploads under way, and the copies in
   DATA/unchecked, which can be four times their files' size. If strangers can reach the server, it
   needs invitations, or limits that would also refuse some honest work.
-- **How is a 30th of a second given?** As 0.033333333, since an interval has 9 decimal places.
-  Window 30 is then just short of 1 s, so a mask that starts at 1 s doesn't judge it. The
-  alternative is to take a rate in hertz.
 
 ## Rules that must always hold
 1. The error at each window length is the largest max-minus-min spread that a direct scan of every
    position would find.
 2. The error never decreases as the window grows.
-3. My capture fails if, and only if, some window's error exceeds the mask, whose limit is a straight
-   line on log-log axes between its breakpoints.
+3. At any interval or rate, my capture fails if, and only if, some window's error exceeds the mask
+   at that window's exact observation time. Its limit is a straight line on log-log axes between
+   its breakpoints.
 4. No window stands worse against the mask than the one that's named as the worst, and it's placed
    at the earliest position that has its error.
 5. A mask is refused if its breakpoints don't increase strictly, or a limit isn't positive.
@@ -40,7 +38,11 @@
 - A mask may have a single breakpoint, which judges just that observation time.
 - A capture keeps the result that it was given. Earlier releases rounded a limit to the nearest
   femtosecond, so its last digits there may differ from the curve's.
-- Captures that were stored before uploads named a unit are in `ns`.
+- Captures that were stored before uploads named a unit are in `ns`, and have no rate.
+- A bad interval or rate is reported first, then a bad mask, a bad unit and a bad line.
+- A form that has both `interval_s` and `rate_hz` is refused even if one is empty, or follows the
+  file.
+- A rate goes by its value, as an interval does, so `30.0` and `1e3` are whole numbers.
 - A line that isn't a number refuses the whole capture. Blank lines are skipped, and don't stand for
   missing samples.
 - A sample with digits below a femtosecond is rounded to the nearest, or the even one of two. An

@@ -7,7 +7,7 @@ import ./mask { Limit, Mask }
 import ./mtie { error_at, error_before }
 import ./piece { Piece }
 import ./trace { AnyTrace, Lane, Trace }
-import ./units { Interval, Phase, Spread, has_tau, tau_of }
+import ./units { Phase, Sampling, Spread, has_tau, tau_of }
 import ./verdict { Standing, outranks }
 import ./worst_start
 
@@ -15,10 +15,10 @@ import ./worst_start
 pub data Analysis { curve: List<Piece>, sample_count: Size, worst: Standing, worst_start: Size }
 
 // The mask's limit for a window length, if it judges that one.
-pub spec fn limit_for(window: Int, interval: Interval, mask: Mask) -> Limit? {
+pub spec fn limit_for(window: Int, sampling: Sampling, mask: Mask) -> Limit? {
   opaque
-  if 0 <= window <= Size.largest() and has_tau(window, interval) {
-    mask.limit_at(tau_of(window, interval))
+  if 0 <= window <= Size.largest() and has_tau(window, sampling) {
+    mask.limit_at(tau_of(window, sampling))
   } else {
     none
   }
@@ -29,7 +29,7 @@ pub spec fn limit_for(window: Int, interval: Interval, mask: Mask) -> Limit? {
 pub spec fn is_worst(
   found: Standing?,
   samples: [Phase],
-  interval: Interval,
+  sampling: Sampling,
   mask: Mask,
   from: Int,
   to: Int,
@@ -38,17 +38,17 @@ pub spec fn is_worst(
     and (if found is some(worst) {
       from <= worst.window < to
         and worst.error == error_at(samples, worst.window)
-        and limit_for(worst.window, interval, mask) == worst.limit
+        and limit_for(worst.window, sampling, mask) == worst.limit
     })
     and every window in from..to {
-      if limit_for(window, interval, mask) is some(limit) {
+      if limit_for(window, sampling, mask) is some(limit) {
         found is some(worst) and outranks(worst, window, error_at(samples, window), limit)
       }
     }
 }
 
 // It fails only if it's canceled.
-pub fn of(any_trace: AnyTrace, interval: Interval, mask: Mask) -> Analysis {
+pub fn of(any_trace: AnyTrace, sampling: Sampling, mask: Mask) -> Analysis {
   spec samples = any_trace.samples()
   claim if succeeds {
     result.sample_count == samples.size and is_curve(samples, result.curve)
@@ -59,12 +59,12 @@ pub fn of(any_trace: AnyTrace, interval: Interval, mask: Mask) -> Analysis {
   // A capture fails if, and only if, some window's error exceeds the mask.
   claim if succeeds {
     result.worst.exceeds() == any window in 0..samples.size {
-      limit_for(window, interval, mask) is some(limit) and error_at(samples, window) > limit
+      limit_for(window, sampling, mask) is some(limit) and error_at(samples, window) > limit
     }
   }
 
   claim if succeeds {
-    is_worst(result.worst, samples, interval, mask, 0, samples.size)
+    is_worst(result.worst, samples, sampling, mask, 0, samples.size)
   }
 
   claim if succeeds {
@@ -72,25 +72,25 @@ pub fn of(any_trace: AnyTrace, interval: Interval, mask: Mask) -> Analysis {
   }
 
   match any_trace {
-    :narrow(trace) => analyze(trace, interval, mask)
-    :wide(trace) => analyze(trace, interval, mask)
+    :narrow(trace) => analyze(trace, sampling, mask)
+    :wide(trace) => analyze(trace, sampling, mask)
   }
 }
 
-fn analyze<T: Lane>(trace: Trace<T>, interval: Interval, mask: Mask) -> Analysis {
+fn analyze<T: Lane>(trace: Trace<T>, sampling: Sampling, mask: Mask) -> Analysis {
   spec samples = trace.samples()
-  require trace.heights.size >= 1 and has_tau(trace.heights.size - 1, interval)
-  require verdict.judges_any(trace.heights.size - 1, interval, mask)
+  require trace.heights.size >= 1 and has_tau(trace.heights.size - 1, sampling)
+  require verdict.judges_any(trace.heights.size - 1, sampling, mask)
   claim if succeeds {
     result.sample_count == samples.size
       and is_curve(samples, result.curve)
       and curve.never_decreases(result.curve)
-      and is_worst(result.worst, samples, interval, mask, 0, samples.size)
+      and is_worst(result.worst, samples, sampling, mask, 0, samples.size)
       and mtie.is_earliest(samples, result.worst.window, result.worst_start)
   }
 
   pieces = curve.of(trace)
-  worst = worst_window<T>(pieces, interval, mask, proof_only(trace))
+  worst = worst_window<T>(pieces, sampling, mask, proof_only(trace))
     else panic("the mask judges some window")
   start = start_of(worst, trace, pieces)
   Analysis { curve: pieces, sample_count: trace.heights.size, worst, worst_start: start }
@@ -98,46 +98,46 @@ fn analyze<T: Lane>(trace: Trace<T>, interval: Interval, mask: Mask) -> Analysis
 
 fn worst_window<T: Lane>(
   pieces: [Piece],
-  interval: Interval,
+  sampling: Sampling,
   mask: Mask,
   trace: ProofOnly<Trace<T>>,
 ) -> Standing? {
   spec samples = trace.samples()
   proved require is_curve(samples, pieces)
-  claim if succeeds { is_worst(result, samples, interval, mask, 0, samples.size) }
+  claim if succeeds { is_worst(result, samples, sampling, mask, 0, samples.size) }
 
-  from = pieces.partition_point(it => tau_of(it.end() - 1, interval).is_before(mask.first_tau()))
-  to = pieces.partition_point(it => not tau_of(it.first, interval).is_after(mask.last_tau()))
+  from = pieces.partition_point(it => tau_of(it.end() - 1, sampling).floor() < mask.first_tau())
+  to = pieces.partition_point(it => tau_of(it.first, sampling).ceiling() <= mask.last_tau())
   judged = pieces[from..to]
-  found = helpers.map(judged, it => worst_in<T>(it, interval, mask, trace))
+  found = helpers.map(judged, it => worst_in<T>(it, sampling, mask, trace))
   prove every number, standing in found {
-    is_worst_in(standing, pieces[from + number], samples, interval, mask)
+    is_worst_in(standing, pieces[from + number], samples, sampling, mask)
   }
 
-  proof none_are_judged_before(samples, interval, mask, end_of(pieces, from))
+  proof none_are_judged_before(samples, sampling, mask, end_of(pieces, from))
   var worst: Standing? = none
   for number, standing in found {
-    invariant is_worst(worst, samples, interval, mask, 0, end_of(pieces, from + number))
+    invariant is_worst(worst, samples, sampling, mask, 0, end_of(pieces, from + number))
 
-    proof unfold is_worst_in(standing, pieces[from + number], samples, interval, mask)
+    proof unfold is_worst_in(standing, pieces[from + number], samples, sampling, mask)
     spec before = worst
     worst = verdict.worse_of(worst, standing)
-    proof joined(before, standing, worst, pieces[from + number], samples, interval, mask)
+    proof joined(before, standing, worst, pieces[from + number], samples, sampling, mask)
   }
 
-  proof none_are_judged_from(samples, interval, mask, end_of(pieces, to))
+  proof none_are_judged_from(samples, sampling, mask, end_of(pieces, to))
   worst
 }
 
 fn worst_in<T: Lane>(
   piece: Piece,
-  interval: Interval,
+  sampling: Sampling,
   mask: Mask,
   trace: ProofOnly<Trace<T>>,
 ) -> Standing? {
-  claim if succeeds { is_worst_in(result, piece, trace.samples(), interval, mask) }
+  claim if succeeds { is_worst_in(result, piece, trace.samples(), sampling, mask) }
 
-  helpers.compute(() => verdict.worst_window(piece.errors(), interval, mask, piece.first))
+  helpers.compute(() => verdict.worst_window(piece.errors(), sampling, mask, piece.first))
 }
 
 fn start_of<T: Lane>(worst: Standing, trace: Trace<T>, pieces: [Piece]) -> Size {

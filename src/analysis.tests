@@ -14,13 +14,13 @@ fn phase_step(height: Phase) -> List<Phase> {
 }
 
 test "a phase step fails at the first window that holds all of it" {
-  analysis = analysis_of(phase_step(40 * ns + 1), 0.5, level_mask())
+  analysis = analysis_of(phase_step(40 * ns + 1), :interval(0.5), level_mask())
   expect analysis.worst == Standing { window: 37, error: 40 * ns + 1, limit: 40 * ns }
   expect analysis.worst.exceeds() and analysis.worst_start == 200
 }
 
 test "a step that only reaches the mask passes" {
-  expect not analysis_of(phase_step(-40 * ns), 0.5, level_mask()).worst.exceeds()
+  expect not analysis_of(phase_step(-40 * ns), :interval(0.5), level_mask()).worst.exceeds()
 }
 
 // The plain check makes a deque pass over the whole capture for each length, and judges them in
@@ -43,8 +43,8 @@ test "it names the plain check's worst window" (
   ])
 
   errors = List<Spread>.filled_by(samples.size, window => mtie.measure(samples, window).error)
-  analysis = analysis_of(samples, 1, mask, any_grid.grid())
-  expect analysis.worst == verdict.worst_window(errors, 1, mask)
+  analysis = analysis_of(samples, :interval(1), mask, any_grid.grid())
+  expect analysis.worst == verdict.worst_window(errors, :interval(1), mask)
   expect analysis.worst_start == mtie.measure(samples, analysis.worst.window).start
 }
 
@@ -57,7 +57,7 @@ test "the earliest of several equal windows is named, at any length" (
   samples = List<Phase>.filled_by(levels.size * 3, at => Int(levels[at / 3]) / 16)
   window = Int(length) % (samples.size - 1) + 1
   mask = Mask([Breakpoint { tau_s: Seconds(window), limit_ns: 1 }])
-  expect analysis_of(samples, 1, mask, any_grid.grid()).worst_start
+  expect analysis_of(samples, :interval(1), mask, any_grid.grid()).worst_start
     == mtie.direct_scan(samples, window).start
 }
 
@@ -67,5 +67,5 @@ test "near misses, long before the worst window, don't hide it" (any_grid: AnyGr
   for start in [0, 150, 300] { (samples[start], samples[start + 71]) = (5, -5) }
   (samples[650], samples[651]) = (5, -5)
   mask = Mask([Breakpoint { tau_s: 70, limit_ns: 1 }])
-  expect analysis_of(samples, 1, mask, any_grid.grid()).worst_start == 581
+  expect analysis_of(samples, :interval(1), mask, any_grid.grid()).worst_start == 581
 }

@@ -80,7 +80,7 @@ fn check_capture(operator: Operator, check: Check, capture: Capture) {
 // Returns none if the work file is missing or damaged. The samples' memory is freed before the
 // curve is saved.
 fn analyze(check: Check, capture: Capture) -> Analysis? {
-  analysis.of(try work_files.read(check.work_file, capture.unit), capture.interval, capture.mask)
+  analysis.of(try work_files.read(check.work_file, capture.unit), capture.sampling, capture.mask)
 }
 
 fn is_stored(check: Check) -> Bool { database.state().captures.has((check.owner, check.id)) }
@@ -116,7 +116,7 @@ fn save_as_file(operator: Operator, check: Check, capture: Capture, finished: An
     () => {
       piece = try finished.curve.get(written)
       written += 1
-      curve_file.rows(piece, capture.interval, capture.mask)
+      curve_file.rows(piece, capture.sampling, capture.mask)
     },
     database,
     (state, tx, file) => {

@@ -6,7 +6,7 @@ import ./mask { Mask }
 import ./packed_samples { Packer }
 import ./piece { Piece }
 import ./trace { AnyTrace, Grid }
-import ./units { Interval, Phase, Spread }
+import ./units { Phase, Sampling, Spread }
 
 // Any mix of the things that real clocks do.
 pub data Wander { noise: u8, walk: u8, offset: i8, aging: i8, swing: u8, period: u8, seed: u32 }
@@ -85,9 +85,9 @@ pub fn pieces_of(samples: [Phase], grid: Grid = Grid {}) -> List<Piece> {
 
 pub fn analysis_of(
   samples: [Phase],
-  interval: Interval,
+  sampling: Sampling,
   mask: Mask,
   grid: Grid = Grid {},
 ) -> Analysis {
-  analysis.of(trace_of(samples, grid), interval, mask)
+  analysis.of(trace_of(samples, grid), sampling, mask)
 }

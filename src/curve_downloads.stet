@@ -24,7 +24,7 @@ pub fn send(
 ) {
   sizes = tasks.map_index(count, max_tasks: 4, number => {
     piece = read(number)
-    helpers.compute(() => curve_file.size(piece, capture.interval, capture.mask))
+    helpers.compute(() => curve_file.size(piece, capture.sampling, capture.mask))
   })
 
   size = sizes.sum()
@@ -64,7 +64,7 @@ pub fn send(
       continue
     }
 
-    has_more = curve_file.write(read(number), capture.interval, capture.mask, chunk => {
+    has_more = curve_file.write(read(number), capture.sampling, capture.mask, chunk => {
       wanted = chunk[(from - at).clamp(0, chunk.size)..min(to - at, chunk.size)]
       at += chunk.size
       out.write(wanted) and at < to

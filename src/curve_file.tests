@@ -2,14 +2,14 @@ import tasks
 import ./clocks
 import ./mask { Breakpoint }
 import ./trace { Grid }
-import ./units { Nanoseconds, Phase, Seconds }
+import ./units { Nanoseconds, Phase, Rate, Seconds }
 
 test "each window has one row, wherever the pieces end" {
   count = each(2, 2_048, 2_049, 5_000)
   ramp = List<Phase>.filled_by(count, at => at * 1_000_000)
   mask = Mask([Breakpoint { tau_s: 1, limit_ns: 40 }])
   pieces = clocks.pieces_of(ramp, Grid { block: 2_048 })
-  file = pieces.flat_map(piece => rows(piece, 1, mask))
+  file = pieces.flat_map(piece => rows(piece, :interval(1), mask))
 
   text = file.utf8_lossy()
   lines = text.lines()
@@ -20,12 +20,12 @@ test "each window has one row, wherever the pieces end" {
 }
 
 // The plain version leaves the numbers to their own types.
-fn plain_rows(piece: Piece, interval: Interval, mask: Mask) -> Text {
+fn plain_rows(piece: Piece, sampling: Sampling, mask: Mask) -> Text {
   var csv: Text = if piece.first == 0 { "window,tau_s,mtie_ns,limit_ns\n" } else { "" }
   for k, error in piece.errors() {
     window = piece.first + k
     if window == 0 { continue }
-    tau = tau_of(window, interval)
+    tau = tau_of(window, sampling)
     csv.add("{window},{tau.rounded()},{Nanoseconds.units(error)},")
     if mask.limit_at(tau) is some(limit) { csv.add("{Nanoseconds.units(limit)}") }
     csv.add("\n")
@@ -38,20 +38,22 @@ test "the rows and their size are the plain version's" (
   samples: List<Phase>,
   shift: u8,
   nanos: u32,
+  rate: Rate,
   limit: u32,
 ) {
   few = samples.first_items(40).map(phase => Phase(phase >> (shift % 60)))
   if few.is_empty() { return }
-  interval = Seconds.units(Int(nanos) + 1)
+  sampling = each(Sampling.interval(Seconds.units(Int(nanos) + 1)), Sampling.rate(rate))
+  interval = sampling.step().rounded()
   mask = Mask([
     Breakpoint { tau_s: interval * 2, limit_ns: Nanoseconds.units(Int(limit) + 1) },
     Breakpoint { tau_s: interval * 20, limit_ns: 1_000_000 },
   ])
 
   for piece in clocks.pieces_of(few, Grid { cell: 2, block: 4 }) {
-    expected = plain_rows(piece, interval, mask)
-    expect rows(piece, interval, mask).utf8() == expected
-    expect size(piece, interval, mask) == expected.size
+    expected = plain_rows(piece, sampling, mask)
+    expect rows(piece, sampling, mask).utf8() == expected
+    expect size(piece, sampling, mask) == expected.size
   }
 }
 
@@ -71,18 +73,26 @@ fn zigzag(turns: Turns, step: Seconds) -> Mask {
   Mask(points)
 }
 
-test "a long piece's size is its rows', under any mask" (turns: Turns, nanos: u32, gain: u32) {
+test "a long piece's size is its rows', under any mask" (
+  turns: Turns,
+  nanos: u32,
+  rate: Rate,
+  gain: u32,
+) {
   step = Seconds.units(Int(nanos) + 1)
-  (interval, mask) = (step * 2, zigzag(turns, step))
+  (sampling, mask) = each(
+    (Sampling.interval(step * 2), zigzag(turns, step)),
+    (Sampling.rate(rate), zigzag(turns, Seconds(1).div(2 * rate, :half_even))),
+  )
   for piece in clocks.pieces_of(List<Phase>.filled_by(600, at => at * at * gain)) {
-    expect size(piece, interval, mask) == rows(piece, interval, mask).size
+    expect size(piece, sampling, mask) == rows(piece, sampling, mask).size
   }
 }
 
 // Every request for a curve needs its size, even one that's sent none of it.
 fn quick_size(mask: Mask) -> Size {
   piece = Piece { first: 0, count: 1_000_000, quantum: 1 }
-  tasks.isolated(limits: tasks.Limits { cpu: :total(50ms) }, () => size(piece, 1, mask))
+  tasks.isolated(limits: tasks.Limits { cpu: :total(50ms) }, () => size(piece, :interval(1), mask))
 }
 
 test "the size of a million rows takes little work" {

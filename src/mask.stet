@@ -57,10 +57,11 @@ pub fn Mask.limit_at(self, tau: Tau) -> Limit? {
     }
   }
 
-  if tau.is_before(@first_tau()) or tau.is_after(@last_tau()) { return none }
-  next = @breakpoints.partition_point(point => tau.is_after(point.tau_s))
+  (floor, ceiling) = (tau.floor(), tau.ceiling())
+  if floor < @first_tau() or ceiling > @last_tau() { return none }
+  next = @breakpoints.partition_point(point => point.tau_s < ceiling)
   right = @breakpoints[next]
-  if tau.is_before(right.tau_s) {
+  if floor < right.tau_s {
     interpolate(@breakpoints[next - 1], right, tau)
   } else {
     right.limit_ns.units
@@ -70,8 +71,10 @@ pub fn Mask.limit_at(self, tau: Tau) -> Limit? {
 // Follows the straight line between two breakpoints on log-log axes. Errors are whole femtoseconds,
 // so the limit is rounded down: an error exceeds it just when it's above the line.
 fn interpolate(left: Breakpoint, right: Breakpoint, tau: Tau) -> Limit {
-  require 0 < left.tau_s < right.tau_s and tau.is_after(left.tau_s) and tau.is_before(right.tau_s)
-  require left.limit_ns > 0 and right.limit_ns > 0
+  proved require left.tau_s.units * tau.denominator
+    < tau.numerator
+    < right.tau_s.units * tau.denominator
+  require 0 < left.tau_s < right.tau_s and left.limit_ns > 0 and right.limit_ns > 0
   claim never panics
   claim min(left.limit_ns, right.limit_ns).units
     <= result
@@ -106,7 +109,7 @@ const precise_error = 1e-26
 
 // How many femtoseconds the line is above a limit that's close to it.
 fn height_above(left: Breakpoint, right: Breakpoint, tau: Tau, limit: Limit) -> F64 {
-  require left.tau_s > 0 and tau.is_after(left.tau_s)
+  proved require 0 < left.tau_s.units * tau.denominator < tau.numerator
   claim never panics
 
   (start, from) = (left.tau_s.units, left.limit_ns.units)

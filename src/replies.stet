@@ -3,7 +3,7 @@
 import json { Json }
 import ./mask { Breakpoint }
 import ./state { Capture, Findings }
-import ./units { Nanoseconds, Seconds, Unit, tau_of }
+import ./units { Nanoseconds, Rate, Seconds, Unit, tau_of }
 import ./verdict
 
 pub type Status = pending | passed | failed | lost
@@ -14,6 +14,7 @@ pub data CaptureReply is Json {
   uploaded_at: Moment,
   unit: Unit,
   interval_s: Seconds,
+  rate_hz: Rate??,  // `some(none)` is written as null, where a none would be left out.
   mask: List<Breakpoint>,
   result: ResultReply?,
 }
@@ -42,7 +43,8 @@ pub fn capture(id: Str, stored: Capture) -> CaptureReply {
     },
     uploaded_at: stored.uploaded_at,
     unit: stored.unit,
-    interval_s: stored.interval,
+    interval_s: stored.sampling.step().rounded(),
+    rate_hz: some(if stored.sampling is :rate(rate) { rate } else { none }),
     mask: stored.mask.breakpoints,
     result: if stored.progress is :checked(findings) { result_of(stored, findings) } else { none },
   }
@@ -51,13 +53,13 @@ pub fn capture(id: Str, stored: Capture) -> CaptureReply {
 fn result_of(stored: Capture, findings: Findings) -> ResultReply {
   ResultReply {
     samples: findings.sample_count,
-    covers_mask: verdict.covers_mask(findings.sample_count - 1, stored.interval, stored.mask),
+    covers_mask: verdict.covers_mask(findings.sample_count - 1, stored.sampling, stored.mask),
     worst: WorstReply {
       window: findings.worst.window,
-      tau_s: tau_of(findings.worst.window, stored.interval).rounded(),
+      tau_s: tau_of(findings.worst.window, stored.sampling).rounded(),
       mtie_ns: Nanoseconds.units(findings.worst.error),
       limit_ns: Nanoseconds.units(findings.worst.limit),
-      starts_at_s: tau_of(findings.worst_start, stored.interval).rounded(),
+      starts_at_s: tau_of(findings.worst_start, stored.sampling).rounded(),
     },
   }
 }

@@ -6,19 +6,44 @@ import server/saved_state { Tx }
 import server/store
 import ./mask { Mask }
 import ./piece { Piece }
-import ./units { Interval, Unit }
+import ./units { Interval, Sampling, Unit }
 import ./verdict { Standing }
 
 const max_captures_per_member = 10_000
 
 pub data Capture {
   file: attachments.File,  // the samples, byte for byte as they were uploaded
-  unit: Unit = :ns,        // Captures that were saved with no unit are in nanoseconds.
+  unit: Unit,
+  sampling: Sampling,
+  mask: Mask,
+  uploaded_at: Moment,
+  progress: Progress,
+}
+
+pub Capture is store.Row {
+  version = 2
+  fn upgrade(take old: CaptureV1) -> Capture {
+    Capture {
+      file: old.file,
+      unit: old.unit,
+      sampling: :interval(old.interval),
+      mask: old.mask,
+      uploaded_at: old.uploaded_at,
+      progress: old.progress,
+    }
+  }
+}
+
+data CaptureV1 {
+  file: attachments.File,
+  unit: Unit = :ns,  // Captures that were saved with no unit are in nanoseconds.
   interval: Interval,
   mask: Mask,
   uploaded_at: Moment,
   progress: Progress,
 }
+
+pub CaptureV1 is store.Row
 
 // A capture is lost if its work file has gone or is damaged, as when it's restored from a backup
 // that was made before its check.

@@ -5,7 +5,14 @@ import ./mask { Breakpoint }
 
 fn any_capture() -> Capture {
   mask = Mask([Breakpoint { tau_s: 1, limit_ns: 40 }])
-  Capture { file: fake_file(), interval: 1, mask, uploaded_at: Moment.epoch(), progress: :lost }
+  Capture {
+    file: fake_file(),
+    unit: :ns,
+    sampling: :interval(1),
+    mask,
+    uploaded_at: Moment.epoch(),
+    progress: :lost,
+  }
 }
 
 fn add_capture(edit state: State, owner: Str, number: Int) {

@@ -1,4 +1,5 @@
 // Receiving a capture. Its file goes to disk as it arrives, so the form is never held in memory.
+import decimal
 import error
 import json
 import multipart
@@ -14,7 +15,7 @@ import ./mask { Breakpoint, Mask, Refusal }
 import ./replies { CaptureReply }
 import ./sample_file
 import ./state { Capture, database }
-import ./units { Interval, Seconds, Unit }
+import ./units { Interval, Rate, Sampling, Seconds, Unit }
 import ./verdict
 import ./work_files
 
@@ -35,7 +36,7 @@ fn upload(caller: SignedIn<Text>, edit out: http.Stream, request: Request) {
   }
 
   // These come first, so that a bad mask is refused without waiting for a large file.
-  interval = read_interval(form.field_so_far("interval_s"))
+  sampling = read_sampling(edit form)
   mask = read_mask(form.field_so_far("mask"))
   unit = read_unit(edit form)
 
@@ -43,9 +44,15 @@ fn upload(caller: SignedIn<Text>, edit out: http.Stream, request: Request) {
   reply = work_files.with_copy(
     work_file,
     unit,
-    () => form.next_chunk(() => out.next_chunk(request)),
-    count => require_judgeable(count - 1, interval, mask),
-    source => store(caller, unit, interval, mask, work_file, source),
+    () => {
+      chunk = form.next_chunk(() => out.next_chunk(request))
+
+      // A form mustn't have both an interval and a rate, even if one of them follows its file.
+      if chunk is none { _ = read_sampling(edit form) }
+      chunk
+    },
+    count => require_judgeable(count - 1, sampling, mask),
+    source => store(caller, unit, sampling, mask, work_file, source),
   ) catch e {
     if e.had_no_effect() { work_files.discard(work_file) }
     fail e
@@ -58,7 +65,7 @@ fn upload(caller: SignedIn<Text>, edit out: http.Stream, request: Request) {
 fn store(
   caller: SignedIn<Text>,
   unit: Unit,
-  interval: Interval,
+  sampling: Sampling,
   mask: Mask,
   work_file: Str,
   source: fn() -> List<u8>? fails error.Error,
@@ -77,7 +84,7 @@ fn store(
       capture = Capture {
         file,
         unit,
-        interval,
+        sampling,
         mask,
         uploaded_at: tx.now,
         progress: :waiting(work_file),
@@ -90,8 +97,23 @@ fn store(
   )
 }
 
-fn read_interval(field: Str?) -> Interval {
-  text = field else fail bad_interval("The form needs the field interval_s, before its file.")
+// `field_so_far` fails if a field is repeated, or isn't UTF-8.
+fn read_sampling(edit form: multipart.Reader) -> Sampling {
+  rate_field = form.field_so_far("rate_hz") catch _ { fail bad_rate() }
+  match (form.field_so_far("interval_s"), rate_field) {
+    (some(interval), none) => :interval(read_interval(interval))
+    (none, some(rate)) => :rate(read_rate(rate))
+    else => fail bad_interval(
+      "The form needs either interval_s or rate_hz, before its file, and not both."
+    )
+  }
+}
+
+fn read_rate(text: Str) -> Rate {
+  Rate.of(decimal.read(text.trim(), 0) else fail bad_rate()) else fail bad_rate()
+}
+
+fn read_interval(text: Str) -> Interval {
   if Seconds.read(text.trim()) is some(seconds) and seconds > 0 { return seconds }
   fail bad_interval("interval_s must be a positive number with at most 9 decimal places.")
 }
@@ -122,12 +144,12 @@ fn read_unit(edit form: multipart.Reader) -> Unit {
   Unit.from_name(field else fail bad_unit()) else fail bad_unit()
 }
 
-fn require_judgeable(longest_window: Size, interval: Interval, mask: Mask) {
-  if not units.has_tau(longest_window, interval) {
+fn require_judgeable(longest_window: Size, sampling: Sampling, mask: Mask) {
+  if not units.has_tau(longest_window, sampling) {
     fail bad_interval("At this interval, the capture would last over 292 years.")
   }
 
-  if not verdict.judges_any(longest_window, interval, mask) {
+  if not verdict.judges_any(longest_window, sampling, mask) {
     fail error.bad_request(
       "None of the capture's windows is within the mask.",
       code: "outside_mask",
@@ -143,6 +165,10 @@ fn require_room(used_bytes: Size, more_bytes: Size, quota: Size) {
 
 fn bad_interval(take reason: error.Sentence) -> error.Error {
   error.bad_request(reason, code: "bad_interval")
+}
+
+fn bad_rate() -> error.Error {
+  bad_interval("rate_hz must be one whole number from 1 to 1000000.")
 }
 
 fn bad_mask(take reason: error.Sentence) -> error.Error {

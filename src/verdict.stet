@@ -1,6 +1,6 @@
 // Judges a curve against a mask.
 import ./mask { Limit, Mask }
-import ./units { Interval, Spread, has_tau, tau_of }
+import ./units { Sampling, Spread, has_tau, tau_of }
 
 // How one window length stands against the mask.
 pub data Standing { window: Size, error: Spread, limit: Limit }
@@ -17,26 +17,26 @@ fn Standing.is_worse_than(self, other: Standing) -> Bool {
 // `errors` begins at the length `first`.
 pub fn worst_window(
   errors: [Spread],
-  interval: Interval,
+  sampling: Sampling,
   mask: Mask,
   first: Size = 0,
 ) -> Standing? {
-  require errors.size >= 1 and has_tau(first + errors.size - 1, interval)
+  require errors.size >= 1 and has_tau(first + errors.size - 1, sampling)
   claim if result is some(worst) {
     first <= worst.window < first + errors.size
       and worst.error == errors[worst.window - first]
-      and mask.limit_at(tau_of(worst.window, interval)) == worst.limit
+      and mask.limit_at(tau_of(worst.window, sampling)) == worst.limit
   }
 
   claim every window in first..first + errors.size {
-    if mask.limit_at(tau_of(window, interval)) is some(limit) {
+    if mask.limit_at(tau_of(window, sampling)) is some(limit) {
       result is some(worst) and outranks(worst, window, errors[window - first], limit)
     }
   }
 
   // No window that's over the mask goes unnoticed.
   claim every window in first..first + errors.size {
-    if mask.limit_at(tau_of(window, interval)) is some(limit) and errors[window - first] > limit {
+    if mask.limit_at(tau_of(window, sampling)) is some(limit) and errors[window - first] > limit {
       result is some(worst) and worst.exceeds()
     }
   }
@@ -46,17 +46,17 @@ pub fn worst_window(
     invariant if worst is some(found) {
       first <= found.window < window
         and found.error == errors[found.window - first]
-        and mask.limit_at(tau_of(found.window, interval)) == found.limit
+        and mask.limit_at(tau_of(found.window, sampling)) == found.limit
     }
 
     // No window so far stands worse than the one that's been found.
     invariant every earlier in first..window {
-      if mask.limit_at(tau_of(earlier, interval)) is some(limit) {
+      if mask.limit_at(tau_of(earlier, sampling)) is some(limit) {
         worst is some(found) and outranks(found, earlier, errors[earlier - first], limit)
       }
     }
 
-    limit = mask.limit_at(tau_of(window, interval)) else continue
+    limit = mask.limit_at(tau_of(window, sampling)) else continue
     standing = Standing { window, error: errors[window - first], limit }
     if worst is some(found) and not standing.is_worse_than(found) { continue }
     worst = standing
@@ -101,19 +101,25 @@ pub proof fn outranks_in_turn(a: Standing, b: Standing, window: Int, error: Int,
 
 // Whether the mask sets a limit for any window up to `longest`. If it doesn't, a pass would mean
 // nothing.
-pub fn judges_any(longest: Size, interval: Interval, mask: Mask) -> Bool {
-  require has_tau(longest, interval)
+pub fn judges_any(longest: Size, sampling: Sampling, mask: Mask) -> Bool {
+  require has_tau(longest, sampling)
   claim result
-    == any window in 0..longest + 1 { mask.limit_at(tau_of(window, interval)) is not none }
+    == any window in 0..longest + 1 { mask.limit_at(tau_of(window, sampling)) is not none }
 
-  shortest = mask.first_tau().units.ceil_div(interval.units)
-  shortest <= longest and mask.limit_at(tau_of(shortest, interval)) is not none
+  step = sampling.step()
+  shortest = mask.first_tau().units.mul_div(step.denominator, step.numerator, :ceiling)
+    else panic("a step is a nanosecond or more")
+  shortest <= longest and mask.limit_at(tau_of(shortest, sampling)) is not none
 }
 
 // Whether the windows up to `longest` reach both ends of the mask.
-pub fn covers_mask(longest: Size, interval: Interval, mask: Mask) -> Bool {
-  require has_tau(longest, interval)
+pub fn covers_mask(longest: Size, sampling: Sampling, mask: Mask) -> Bool {
+  spec step = sampling.step()
+  require has_tau(longest, sampling)
+  claim result
+    == (step.numerator <= mask.first_tau().units * step.denominator
+      and mask.last_tau().units * step.denominator <= longest * step.numerator)
 
-  not tau_of(1, interval).is_after(mask.first_tau())
-    and not tau_of(longest, interval).is_before(mask.last_tau())
+  sampling.step().ceiling() <= mask.first_tau()
+    and mask.last_tau() <= tau_of(longest, sampling).floor()
 }

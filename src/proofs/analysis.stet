@@ -5,24 +5,27 @@ spec fn is_worst_in(
   found: Standing?,
   piece: Piece,
   samples: [Phase],
-  interval: Interval,
+  sampling: Sampling,
   mask: Mask,
 ) -> Bool {
   opaque
   if is_exact(samples, piece) {
-    is_worst(found, samples, interval, mask, piece.first, piece.first + piece.count)
+    is_worst(found, samples, sampling, mask, piece.first, piece.first + piece.count)
   }
 }
 
-proof fn none_are_judged_before(samples: [Phase], interval: Interval, mask: Mask, end: Int) {
-  require 0 <= end <= samples.size
-  require end == 0 or (end - 1) * interval.units < mask.first_tau().units
-  claim is_worst(none, samples, interval, mask, 0, end)
+proof fn none_are_judged_before(samples: [Phase], sampling: Sampling, mask: Mask, end: Size) {
+  require end <= samples.size
+  require end == 0
+    or (has_tau(end - 1, sampling) and tau_of(end - 1, sampling).floor() < mask.first_tau())
+  claim is_worst(none, samples, sampling, mask, 0, end)
 }
 
-proof fn none_are_judged_from(samples: [Phase], interval: Interval, mask: Mask, first: Int) {
-  require first == samples.size or first * interval.units > mask.last_tau().units
-  claim every window in first..samples.size { limit_for(window, interval, mask) is none }
+proof fn none_are_judged_from(samples: [Phase], sampling: Sampling, mask: Mask, first: Size) {
+  require first == samples.size
+    or not has_tau(first, sampling)
+    or tau_of(first, sampling).ceiling() > mask.last_tau()
+  claim every window in first..samples.size { limit_for(window, sampling, mask) is none }
 }
 
 proof fn joined(
@@ -31,15 +34,15 @@ proof fn joined(
   found: Standing?,
   piece: Piece,
   samples: [Phase],
-  interval: Interval,
+  sampling: Sampling,
   mask: Mask,
 ) {
   spec end = piece.first + piece.count
 
-  require is_worst(shorter, samples, interval, mask, 0, piece.first)
-  require is_worst(longer, samples, interval, mask, piece.first, end)
+  require is_worst(shorter, samples, sampling, mask, 0, piece.first)
+  require is_worst(longer, samples, sampling, mask, piece.first, end)
   require found == shorter or found == longer
   require verdict.stands_for(found, shorter) and verdict.stands_for(found, longer)
 
-  claim is_worst(found, samples, interval, mask, 0, end)
+  claim is_worst(found, samples, sampling, mask, 0, end)
 }
