@@ -4,6 +4,7 @@ import io
 import json { Json }
 import multipart
 import settings
+import system
 import tasks
 import web
 
@@ -13,6 +14,20 @@ pub data Findings is Json { samples: Int, worst: Worst }
 pub data Capture is Json { id: Text, status: Text, result: Findings? }
 
 const usual_mask = `[{"tau_s":1,"limit_ns":100},{"tau_s":1000,"limit_ns":100}]`
+
+// Puts an earlier release's files in the server's DATA.
+pub fn restore(saved: [(Str, [u8])]) {
+  system.private_file_modes()
+  folder: Path = "data"
+  io.make_folders(folder)
+  for (name, bytes) in saved {
+    if name.cut('/') is (subfolder, some(_)) {
+      io.make_folders(folder.inside(subfolder) else panic("that's a path"))
+    }
+
+    io.save(folder.inside(name) else panic("that's a path"), bytes)
+  }
+}
 
 // Starts the server, and waits until it says that it's ready.
 pub fn start() -> exec.Child {
@@ -55,6 +70,12 @@ pub fn checked(api: web.Client, id: Str) -> Capture {
   }
 
   panic("the check took over five minutes")
+}
+
+// `part` is what follows the capture's id in the path.
+pub fn part_of(api: web.Client, id: Str, part: Str) -> List<u8> {
+  path = Url.inside("/", "/captures/{id}{part}") else panic("that's a path")
+  api.request(path, web.Request {}).body
 }
 
 // Returns the curve's errors at these window lengths, which have to be in order.

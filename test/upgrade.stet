@@ -2,8 +2,6 @@
 //
 // first_release/ is the DATA that commit c7f74a2 left after the example in README.md, without its
 // reserve of disk space. Never make it again with a later build.
-import io
-import system
 import web
 import ./client
 
@@ -32,19 +30,12 @@ const curve = """
 
 fn check_old_capture(api: web.Client) {
   for (part, expected) in [("", shown[..]), ("/curve", curve), ("/samples", samples)] {
-    path = Url.inside("/", "/captures/{id}{part}") else panic("that's a path")
-    if api.request(path, web.Request {}).body != expected.bytes { panic("{path} has changed") }
+    if client.part_of(api, id, part) != expected.bytes { panic("/captures/{id}{part} has changed") }
   }
 }
 
 fn main() {
-  system.private_file_modes()
-  folder: Path = "data"
-  io.make_folders("{folder}/blobs")
-  for (name, bytes) in saved {
-    io.save(folder.inside(name) else panic("that's a path"), bytes)
-  }
-
+  client.restore(saved)
   var server = client.start()
   api = client.sign_in("/login")
   check_old_capture(api)

@@ -1,0 +1,1 @@
+¿C¯šc÷®pQØ®ðGK™š›4	¯’ã-îzJ!\Mðº
