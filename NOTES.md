@@ -1,22 +1,7 @@
 # Notes
 
 ## Open questions about the spec
-- **What holds outside the mask?** The spec gives a limit only between breakpoints. So a window
-  that's shorter than the first or longer than the last is measured, but not judged.
-- **Must a mask's limits increase too?** "Breakpoints increase strictly" is read as their
-  observation times. Limits may stay level or fall, since the standard masks have level stretches.
-- **Which window is the worst?** The one whose error is the largest multiple of its limit, which is
-  the highest above the mask on log axes. Of several such windows, it's the shortest.
-- **Must the deques pass over every sample for every window length?** That would take hours, so it's
-  read as asking for their answers, in at most linear time a length. They slide over the extremes of
-  groups of samples to rule positions out, the pairs that are left are compared directly, and a full
-  pass places the worst window.
-- **Who may see a capture?** The spec has no users. Here engineers sign in, and each sees their own.
-- **May anyone sign up?** They may, and the limits are for each member, with none for the server.
-  Three members can hold every check's turn for hours with contrived captures. One can keep 450 MB
-  of masks in memory. The 32 GiB leaves out masks, uploads under way, and the copies in
-  DATA/unchecked, which can be four times their files' size. If strangers can reach the server, it
-  needs invitations, or limits that would also refuse some honest work.
+None.
 
 ## Rules that must always hold
 1. The error at each window length is the largest max-minus-min spread that a direct scan of every
@@ -34,6 +19,13 @@
    upload is judged in a unit that I didn't name.
 
 ## Other rules
+- A window that's shorter than the mask's first breakpoint or longer than its last is measured, but
+  not judged.
+- Only a mask's times have to increase. Its limits may stay level or fall.
+- The worst window is the one whose error is the largest multiple of its limit, and the shortest if
+  several are.
+- The deques needn't pass over every sample for every window length, so long as the answers are
+  theirs, in at most linear time a length.
 - A capture is refused if the mask judges none of its windows, so that it can't pass by default.
 - A mask may have a single breakpoint, which judges just that observation time.
 - A capture keeps the result that it was given. Earlier releases rounded a limit to the nearest
@@ -51,6 +43,8 @@
 - Four checks run at once, and at most two of them are one member's. A check has no time limit, and
   deleting its capture stops it.
 - A check that runs out of memory or disk stays `pending`, and is tried again at least once an hour.
+- A member's 32 GiB leaves out masks, uploads under way, and the copies in DATA/unchecked, which can
+  be four times their files' size. One member can keep 450 MB of masks in memory.
 - Curves count toward a member's 32 GiB by their stored size, and not their CSV's. Only an upload is
   ever refused for being over it.
 - Deleting a capture may cut short a download of its curve. A deleted curve can stay in the store's
