@@ -19,11 +19,7 @@ None.
    upload is judged in a unit that I didn't name.
 
 ## Other rules
-- A window that's shorter than the mask's first breakpoint or longer than its last is measured, but
-  not judged.
 - Only a mask's times have to increase. Its limits may stay level or fall.
-- The worst window is the one whose error is the largest multiple of its limit, and the shortest if
-  several are.
 - The deques needn't pass over every sample for every window length, so long as the answers are
   theirs, in at most linear time a length.
 - A capture is refused if the mask judges none of its windows, so that it can't pass by default.
