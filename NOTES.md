@@ -4,6 +4,8 @@
 None.
 
 ## Rules that must always hold
+Rules 1 to 4 are about the samples that are judged: my span's, less the offset if I have it removed.
+
 1. The error at each window length is the largest max-minus-min spread that a direct scan of every
    position would find.
 2. The error never decreases as the window grows.
@@ -13,10 +15,16 @@ None.
 4. No window stands worse against the mask than the one that's named as the worst, and it's placed
    at the earliest position that has its error.
 5. A mask is refused if its breakpoints don't increase strictly, or a limit isn't positive.
-6. Once my upload is accepted, it's kept and gets its verdict, even if the server crashes.
+6. Once my upload or recheck is accepted, it's kept and gets its verdict, even if the server crashes.
 7. Nobody else can see or change my captures.
 8. The same phase errors give the same curve and verdict, whichever unit I write them in, and no
    upload is judged in a unit that I didn't name.
+9. Nothing outside my span affects its curve, verdict or offset.
+10. With the offset removed, adding a steady ramp of whole femtoseconds a sample changes neither the
+    curve nor the verdict.
+11. A recheck gives the answers that a fresh upload would. It never changes the original, and
+    deleting either one, at any moment after the 202, leaves the other whole.
+12. A setting that I misspell, or send after the file, can't change a verdict unseen.
 
 ## Other rules
 - Only a mask's times have to increase. Its limits may stay level or fall.
@@ -27,7 +35,17 @@ None.
 - A capture keeps the result that it was given. Earlier releases rounded a limit to the nearest
   femtosecond, so its last digits there may differ from the curve's.
 - Captures that were stored before uploads named a unit are in `ns`, and have no rate.
-- A bad interval or rate is reported first, then a bad mask, a bad unit and a bad line.
+- A bad interval or rate is reported first, then a bad mask, a bad unit and a bad line. Once the
+  whole file has been read, there follow `bad_field`, `bad_span`, `bad_offset`, `outside_mask` and
+  `over_quota`.
+- The limits of 20 million samples and 292 years are on the whole file, whatever its span. `to_s`
+  has no upper limit.
+- A time that's given twice before the file is `bad_span`, and `remove_offset` is `bad_offset`.
+- A recheck's values have the JSON types that a capture shows, so `"2"` isn't a time, and `"true"`
+  isn't true. `{}` checks the file again as it is.
+- A recheck whose original is deleted before the 202 may get 404. One whose original's stored file
+  is damaged is refused, and makes no capture.
+- `recheck_of` keeps its id after that capture is deleted.
 - A form that has both `interval_s` and `rate_hz` is refused even if one is empty, or follows the
   file.
 - A rate goes by its value, as an interval does, so `30.0` and `1e3` are whole numbers.
@@ -35,16 +53,16 @@ None.
   missing samples.
 - A sample with digits below a femtosecond is rounded to the nearest, or the even one of two. An
   interval or a breakpoint with too many decimal places is refused instead.
-- An upload that's sent twice makes two captures, even with the same `idempotency-key`.
+- An upload or a recheck that's sent twice makes two captures, even with the same `idempotency-key`.
 - Four checks run at once, and at most two of them are one member's. A check has no time limit, and
   deleting its capture stops it.
 - A check that runs out of memory or disk stays `pending`, and is tried again at least once an hour.
 - A member's 32 GiB leaves out masks, uploads under way, and the copies in DATA/unchecked, which can
   be four times their files' size. One member can keep 450 MB of masks in memory.
-- Curves count toward a member's 32 GiB by their stored size, and not their CSV's. Only an upload is
-  ever refused for being over it.
+- Curves count toward a member's 32 GiB by their stored size, and not their CSV's. Only an upload or
+  a recheck is ever refused for being over it.
 - Deleting a capture may cut short a download of its curve. A deleted curve can stay in the store's
   files for a day, as the rest of a capture's record can.
 - A capture's status becomes `lost` if its copy in DATA/unchecked is missing or damaged when it's
-  checked, as when a backup is restored. Its file can still be downloaded, and uploaded again.
+  checked, as when a backup is restored. Its file can still be downloaded, and rechecked.
 - Deleting an account deletes its captures.
