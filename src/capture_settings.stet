@@ -1,19 +1,42 @@
 // How a capture is to be read and judged, as its upload's form gives that.
-import decimal
+import decimal { Unbounded }
 import error
 import json
 import multipart
 import ./mask { Breakpoint, Mask, Refusal }
+import ./span { End, Span, Time }
 import ./units { Interval, Rate, Sampling, Seconds, Unit }
 
-pub data Settings { sampling: Sampling, mask: Mask, unit: Unit }
+pub data Settings {
+  sampling: Sampling,
+  mask: Mask,
+  unit: Unit,
+  span: Span = Span {},
+
+  // Some faults in an interval only show once the whole file has been read, and they're reported
+  // before a bad time. So that refusal waits here until then.
+  refusal: error.Error? = none,
+}
 
 // Reads the fields that have come before the file.
 pub fn from_form(edit form: multipart.Reader) -> Settings {
   sampling = read_sampling(edit form)
   mask = read_mask(form.field_so_far("mask"))
   unit = read_unit(edit form)
-  Settings { sampling, mask, unit }
+  var settings = Settings { sampling, mask, unit }
+  settings.read_span(form) catch e { settings.refusal = e }
+  settings
+}
+
+fn Settings.read_span(edit self, form: multipart.Reader) {
+  if peek(form, "from_s", bad_time()) is some(text) { @span.from = read_time(text) }
+  if peek(form, "to_s", bad_time()) is some(text) { @span.to = read_end(text) }
+}
+
+// Fails with `refusal` if the field is repeated, or isn't UTF-8.
+fn peek(form: multipart.Reader, name: Str, refusal: error.Error) -> Text? {
+  var reader = copy form
+  reader.field_so_far(name) catch _ { fail refusal }
 }
 
 // `field_so_far` fails if a field is repeated, or isn't UTF-8.
@@ -63,6 +86,17 @@ fn read_unit(edit form: multipart.Reader) -> Unit {
   Unit.from_name(field else fail bad_unit()) else fail bad_unit()
 }
 
+fn read_time(text: Str) -> Time {
+  Time.of(Seconds.read(text.trim()) else fail bad_time()) else fail bad_time()
+}
+
+fn read_end(text: Str) -> End {
+  number = Unbounded.read(text.trim()) else fail bad_time()
+  (_, places) = number.size()
+  if number.is_negative or places > 9 { fail bad_time() }
+  if number.to<Seconds>() is some(time) { :at(time) } else { :far("{number}") }
+}
+
 pub fn bad_interval(take reason: error.Sentence) -> error.Error {
   error.bad_request(reason, code: "bad_interval")
 }
@@ -80,4 +114,12 @@ fn bad_unit() -> error.Error {
     "The form needs one field unit, before its file: s, ms, us, ns or ps.",
     code: "bad_unit",
   )
+}
+
+pub fn bad_span(take reason: error.Sentence) -> error.Error {
+  error.bad_request(reason, code: "bad_span")
+}
+
+fn bad_time() -> error.Error {
+  bad_span("from_s and to_s must each be one number from 0 up, with at most 9 decimal places.")
 }

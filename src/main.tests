@@ -847,6 +847,157 @@ test "when two requests delete the same capture, only one succeeds" with scenari
   })
 }
 
+// Each setting is written as name=value, and they're separated by spaces. Any of `usual` that they
+// don't name are added.
+fn fields(settings: Str) -> List<(Text, Text)> {
+  var found = List<(Text, Text)>()
+  for setting in settings.words() {
+    (name, value) = setting.cut('=')
+    found.push((name, value else panic("a setting has a value")))
+  }
+
+  has_rate = found.any(((name, _)) => name == "rate_hz")
+  for (name, value) in [("unit", "ns"), ("interval_s", "1"), ("mask", usual_mask)] {
+    is_given = found.any(((given, _)) => given == name) or (name == "interval_s" and has_rate)
+    if not is_given { found.push((name, value)) }
+  }
+
+  found
+}
+
+// `late` follows the file.
+fn upload_with(
+  client: TestClient,
+  samples: Str,
+  settings: Str,
+  late: [multipart.Part] = [],
+) -> Reply {
+  early = fields(settings)
+  var parts = List<multipart.Part>()
+  for (name, value) in early { parts.push(:field(name, value)) }
+  parts.push(capture_file(samples))
+  parts.extend(late)
+  post_form(client, parts)
+}
+
+fn judged(client: TestClient, samples: Str, settings: Str) -> Reply {
+  checked(client, upload_with(client, samples, settings).text_at("id"))
+}
+
+// A checked capture's status, its number of samples and its worst window.
+fn outcome(shown: Reply) -> Text {
+  [window, error, start] = ["window", "mtie_ns", "starts_at_s"].map(
+    name => shown.json_at("result.worst.{name}").without_trailing_zeros()
+  ) else panic("it has three")
+  "{shown.text_at("status")}, {shown.int_at("result.samples")} samples, {error} ns at window {window} from {start} s"
+}
+
+fn curve_of(client: TestClient, shown: Reply) -> Text {
+  client.get("/captures/{shown.text_at("id")}/curve").body
+}
+
+// The curve's errors, in nanoseconds.
+fn errors_of(client: TestClient, shown: Reply) -> List<Text> {
+  curve_of(client, shown).lines()[1..].map(row => {
+    (row.split(',').get(2) else panic("a row has an error")).without_trailing_zeros()
+  })
+}
+
+const settling = "500\n200\n3\n0\n8\n2\n5\n90\n"
+
+test "only the span is judged, and the whole file is kept" with scenarios {
+  with_server(() => {
+    ann = sign_up("ann")
+    shown = judged(ann, settling, "from_s=2 to_s=6")
+    expect outcome(shown) == "passed, 5 samples, 8 ns at window 1 from 3 s"
+    expect shown.json_at("result.covers_mask") == "true"
+    expect shown.json_at("result.worst.limit_ns") == "10.000000"
+    expect shown.json_at("from_s") == "2.000000000" and shown.json_at("to_s") == "6.000000000"
+    expect errors_of(ann, shown) == ["8", "8", "8", "8"]
+    expect ann.get("/captures/{shown.text_at("id")}/samples").body == settling
+
+    expect judged(ann, settling, "from_s=1.5 to_s=6.9").json_at("result") == shown.json_at("result")
+    expect outcome(judged(ann, settling, "to_s=1"))
+      == "failed, 2 samples, 300 ns at window 1 from 0 s"
+    whole = judged(ann, settling, "")
+    expect whole.json_at("from_s") == "null" and whole.json_at("to_s") == "null"
+  })
+}
+
+test "a span may end any time after the file does" with scenarios {
+  with_server(() => {
+    ann = sign_up("ann")
+    for (to, shown_as) in [
+      ("100", "100.000000000"),
+      ("+99999999999.5", "99999999999.5"),
+      ("1e99", "1e99"),
+    ] {
+      shown = judged(ann, settling, "from_s=2 to_s={to}")
+      expect outcome(shown) == "failed, 6 samples, 85 ns at window 1 from 6 s"
+      expect shown.json_at("to_s") == shown_as
+    }
+  })
+}
+
+test "at a rate, a span goes by its samples' exact times" with scenarios {
+  with_server(() => {
+    (ann, samples) = (sign_up("ann"), "0\n0\n0\n50\n" + "0\n".repeat(31))
+    mask = `[{"tau_s":0.1,"limit_ns":10},{"tau_s":1,"limit_ns":10}]`
+    for (from, expected, covers) in [
+      ("0.1", "failed, 32 samples, 50 ns at window 3 from 0.1 s", "true"),
+      ("0.100000001", "passed, 31 samples, 0 ns at window 3 from 0.133333333 s", "true"),
+      ("0.133333333", "passed, 31 samples, 0 ns at window 3 from 0.133333333 s", "true"),
+      ("0.133333334", "passed, 30 samples, 0 ns at window 3 from 0.166666667 s", "false"),
+    ] {
+      shown = judged(ann, samples, "rate_hz=30 mask={mask} from_s={from}")
+      expect outcome(shown) == expected and shown.json_at("result.covers_mask") == covers
+    }
+  })
+}
+
+test "a span counts samples and not lines, across a long file's chunks" with scenarios {
+  with_server(() => {
+    ann = sign_up("ann")
+    shown = judged(ann, padded(["900", "0", "4", "7.5", "900"]), "from_s=1 to_s=3")
+    expect outcome(shown) == "passed, 3 samples, 4 ns at window 1 from 1 s"
+  })
+}
+
+fn expect_nothing_kept(client: TestClient) {
+  expect client.get("/captures").int_at("captures.size") == 0
+  expect io.list_names(work_folder).is_empty() and count_files_containing(settling) == 0
+}
+
+test "a bad span is refused, and nothing is kept" with scenarios {
+  with_server(() => {
+    ann = sign_up("ann")
+    for span in [
+      "from_s=7",
+      "from_s=2.2 to_s=2.8",
+      "from_s=6 to_s=2",
+      "from_s=-1",
+      "to_s=",
+      "from_s=",
+      "to_s=-1",
+      "to_s=0",
+      "from_s=1e99",
+      "from_s=1.0000000001",
+      "to_s=5.0000000001",
+      "to_s=soon",
+      "from_s=2 from_s=2",
+      "to_s=6 to_s=6",
+    ] {
+      expect is_refused(upload_with(ann, settling, span), "bad_span")
+    }
+
+    mask = `[{"tau_s":4,"limit_ns":40}]`
+    expect is_refused(upload_with(ann, settling, "from_s=2 to_s=5 mask={mask}"), "outside_mask")
+    expect is_refused(upload_with(ann, "x\n{settling[4..]}", "from_s=2 to_s=6"), "bad_capture")
+    expect is_refused(upload_with(ann, "{settling}x\n", "from_s=2 to_s=6"), "bad_capture")
+    expect_nothing_kept(ann)
+  })
+}
+
 // The next three tests find each route by themselves. They can't make up a form, so this sends one.
 fn set_up_customer(name: Str) -> Customer {
   (owner, spare) = (sign_up(name), log_in(name))

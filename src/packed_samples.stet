@@ -76,6 +76,8 @@ pub fn Packer.add(edit self, samples: [Phase]) -> List<u8> {
   out
 }
 
+pub fn Packer.count(self) -> Size { @summary.count }
+
 // Returns the last bytes.
 pub fn Packer.finish(self) -> List<u8> {
   require @summary.count >= 1

@@ -1,6 +1,6 @@
 // What clients are shown. These have their own types, so that a field that's added to a stored row
 // isn't sent by accident.
-import json { Json }
+import json { Json, RawJson }
 import ./mask { Breakpoint }
 import ./state { Capture, Findings }
 import ./units { Nanoseconds, Rate, Seconds, Unit, tau_of }
@@ -16,6 +16,8 @@ pub data CaptureReply is Json {
   interval_s: Seconds,
   rate_hz: Rate??,  // `some(none)` is written as null, where a none would be left out.
   mask: List<Breakpoint>,
+  from_s: Seconds??,
+  to_s: RawJson,  // It may be too large for Seconds.
   result: ResultReply?,
 }
 
@@ -46,11 +48,14 @@ pub fn capture(id: Str, stored: Capture) -> CaptureReply {
     interval_s: stored.sampling.step().rounded(),
     rate_hz: some(if stored.sampling is :rate(rate) { rate } else { none }),
     mask: stored.mask.breakpoints,
+    from_s: some(stored.span.from),
+    to_s: number_or_null(stored.span.to.map(end => end.text())),
     result: if stored.progress is :checked(findings) { result_of(stored, findings) } else { none },
   }
 }
 
 fn result_of(stored: Capture, findings: Findings) -> ResultReply {
+  start = stored.span.places(stored.sampling).first + findings.worst_start
   ResultReply {
     samples: findings.sample_count,
     covers_mask: verdict.covers_mask(findings.sample_count - 1, stored.sampling, stored.mask),
@@ -59,7 +64,11 @@ fn result_of(stored: Capture, findings: Findings) -> ResultReply {
       tau_s: tau_of(findings.worst.window, stored.sampling).rounded(),
       mtie_ns: Nanoseconds.units(findings.worst.error),
       limit_ns: Nanoseconds.units(findings.worst.limit),
-      starts_at_s: tau_of(findings.worst_start, stored.sampling).rounded(),
+      starts_at_s: tau_of(start, stored.sampling).rounded(),
     },
   }
+}
+
+fn number_or_null(number: Str?) -> RawJson {
+  RawJson.read_json(number else "null") else panic("a number is JSON")
 }

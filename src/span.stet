@@ -7,11 +7,18 @@ pub type Time = Seconds where it >= 0
 // No capture lasts longer than a Time can hold, so a later end is only kept as text, to be shown.
 pub type End = at(Time) | far(Text)
 
+pub fn End.text(self) -> Text {
+  match self {
+    :at(time) => time.text()
+    :far(text) => text
+  }
+}
+
 // Both ends are included, and one that's left out is the file's own.
 pub data Span { from: Time? = none, to: End? = none }
 
 // A span's first and last samples, counting from 0. The file may not reach them.
-pub data Places { first: Int, last: Int } where first >= 0 and last >= 0
+pub data Places { first: Int = 0, last: Int = Int.max_value() } where first >= 0 and last >= 0
 
 // Whether this sample's exact time is in the span.
 spec fn Span.has(self, sample: Int, sampling: Sampling) -> Bool {
@@ -29,10 +36,10 @@ pub fn Span.places(self, sampling: Sampling) -> Places {
     (result.first <= sample <= result.last) == @has(sample, sampling)
   }
 
-  Places {
-    first: if @from is some(from) { steps_to(from, sampling, :ceiling) } else { 0 },
-    last: if @to is some(:at(to)) { steps_to(to, sampling, :floor) } else { Int.max_value() },
-  }
+  var places = Places {}
+  if @from is some(from) { places.first = steps_to(from, sampling, :ceiling) }
+  if @to is some(:at(to)) { places.last = steps_to(to, sampling, :floor) }
+  places
 }
 
 fn steps_to(time: Time, sampling: Sampling, rounding: Round) -> Int {

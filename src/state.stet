@@ -6,6 +6,7 @@ import server/saved_state { Tx }
 import server/store
 import ./mask { Mask }
 import ./piece { Piece }
+import ./span { Span }
 import ./units { Interval, Sampling, Unit }
 import ./verdict { Standing }
 
@@ -16,6 +17,7 @@ pub data Capture {
   unit: Unit,
   sampling: Sampling,
   mask: Mask,
+  span: Span = Span {},
   uploaded_at: Moment,
   progress: Progress,
 }
@@ -51,9 +53,9 @@ pub type Progress = waiting(work_file: Text) | checked(Findings) | lost
 
 pub data Findings {
   curve: Curve,
-  sample_count: Size,
+  sample_count: Size,  // in the span
   worst: Standing,
-  worst_start: Size,  // the sample where the worst window begins
+  worst_start: Size,  // the span's sample where the worst window begins
 }
 
 // A curve is packed into rows of `State.curves`. It's a file in curve_file.stet's format if it's

@@ -8,15 +8,14 @@ import server/rules
 import server/verbs { Verbs }
 import ./access
 import ./allowances { Allowed }
-import ./capture_settings { Settings, bad_interval }
+import ./capture_settings { Settings, bad_interval, bad_span }
 import ./checks
-import ./mask { Mask }
 import ./replies { CaptureReply }
 import ./sample_file
 import ./state { Capture, database }
-import ./units { Sampling }
+import ./units
 import ./verdict
-import ./work_files
+import ./work_files { Tally }
 
 const max_form_bytes = 1 << 30
 const max_field_bytes = 65_536  // A mask is kept in memory, and this is room for 1,000 breakpoints.
@@ -41,6 +40,7 @@ fn upload(caller: SignedIn<Text>, edit out: http.Stream, request: Request) {
   reply = work_files.with_copy(
     work_file,
     settings.unit,
+    settings.span.places(settings.sampling),
     () => {
       chunk = form.next_chunk(() => out.next_chunk(request))
 
@@ -48,7 +48,7 @@ fn upload(caller: SignedIn<Text>, edit out: http.Stream, request: Request) {
       if chunk is none { _ = capture_settings.read_sampling(edit form) }
       chunk
     },
-    count => require_judgeable(count - 1, settings.sampling, settings.mask),
+    tally => require_judgeable(tally, settings),
     source => store(caller, settings, work_file, source),
   ) catch e {
     if e.had_no_effect() { work_files.discard(work_file) }
@@ -81,6 +81,7 @@ fn store(
         unit: settings.unit,
         sampling: settings.sampling,
         mask: settings.mask,
+        span: settings.span,
         uploaded_at: tx.now,
         progress: :waiting(work_file),
       }
@@ -92,12 +93,14 @@ fn store(
   )
 }
 
-fn require_judgeable(longest_window: Size, sampling: Sampling, mask: Mask) {
-  if not units.has_tau(longest_window, sampling) {
+fn require_judgeable(tally: Tally, settings: Settings) {
+  if not units.has_tau(tally.in_file - 1, settings.sampling) {
     fail bad_interval("At this interval, the capture would last over 292 years.")
   }
 
-  if not verdict.judges_any(longest_window, sampling, mask) {
+  if settings.refusal is some(refusal) { fail refusal }
+  if tally.in_span < 2 { fail bad_span("The span needs at least two samples.") }
+  if not verdict.judges_any(tally.in_span - 1, settings.sampling, settings.mask) {
     fail error.bad_request(
       "None of the capture's windows is within the mask.",
       code: "outside_mask",

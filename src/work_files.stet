@@ -1,6 +1,6 @@
 // An attachment can be sent to a client, but not read back. So until a capture has been checked,
-// there's a packed copy of its samples for the check to read, in DATA/unchecked. It comes between
-// a mark and a checksum, since the store doesn't look after that folder.
+// there's a packed copy of its span's samples for the check to read, in DATA/unchecked. It comes
+// between a mark and a checksum, since the store doesn't look after that folder.
 import crc
 import error
 import io
@@ -10,6 +10,7 @@ import uuid
 import ./helpers
 import ./packed_samples { Packer }
 import ./sample_file { Reader }
+import ./span { Places }
 import ./state { database }
 import ./trace { AnyTrace }
 import ./units { Phase, Unit }
@@ -24,50 +25,62 @@ const checksum_bytes = 4
 
 pub fn new_name() -> Text { "{uuid.v4(Random.bytes(16))}" }
 
-// Turns a capture's text into its packed form. `samples` is only kept for its memory.
-type Converter { reader: Reader, packer: Packer, samples: List<Phase> }
+// Turns a capture's text into its span's packed form. `samples` is only kept for its memory.
+type Converter { reader: Reader, places: Places, packer: Packer, samples: List<Phase> }
 
-fn Converter.new(unit: Unit) -> Converter {
-  Converter { reader: Reader(unit), packer: Packer(), samples: [] }
+fn Converter.new(unit: Unit, places: Places = Places {}) -> Converter {
+  Converter { reader: Reader(unit), places, packer: Packer(), samples: [] }
 }
 
-// Takes the next chunk, or none at the end, and returns the packed form's next bytes.
+// Takes the next chunk, or none at the end, and returns the packed form's next bytes. Its last come
+// from the packer's `finish`.
 fn Converter.next(edit self, chunk: [u8]?) -> List<u8> {
+  start = @reader.count
   @samples.clear()
   if chunk is some(bytes) {
     @reader.add(bytes, edit @samples)
-    @packer.add(@samples)
   } else {
     @reader.finish(edit @samples)
-    @packer.add(@samples) + @packer.finish()
   }
+
+  @packer.add(@places.in_batch(@samples, start))
 }
+
+// How many samples a capture has.
+pub data Tally { in_file: Size, in_span: Size }
+
+fn Converter.tally(self) -> Tally { Tally { in_file: @reader.count, in_span: @packer.count() } }
 
 // The file is synced in the background each time that it grows by this much, so that there's little
 // left to wait for at its end.
 const bytes_per_sync = 1 << 20
 
 // Calls `store` with a source that passes on the capture's text from `source`, and writes its work
-// file on the way. By the time that source ends, `accept` has been given the number of samples, and
-// the work file is synced.
+// file on the way. By the time that source ends, `accept` has been given the tally, and the work
+// file is synced. `accept` has to refuse an empty span.
 pub fn with_copy<R: Owned>(
   name: Str,
   unit: Unit,
+  places: Places,
   source: fn() -> List<u8>? fails error.Error,
-  accept: fn(Size) fails error.Error,
+  accept: fn(Tally) fails error.Error,
   store: fn(fn() -> List<u8>? fails error.Error) -> R fails error.Error,
 ) -> R {
   file = create(name) catch e { fail e.no_effect_error() }
-  var converter = Converter(unit), size: Size = 0, checksum: u32 = 0
+  var converter = Converter(unit, places), size: Size = 0, checksum: u32 = 0
   with_syncs(file, (start_sync, finish_syncs) => store(() => {
     chunk = source()
     var bytes = converter.next(chunk)
+    if chunk is none {
+      accept(converter.tally())
+      bytes.append(converter.packer.finish())
+    }
+
     if size == 0 { bytes.insert(0, mark) }
     checksum = crc.crc32c(checksum, bytes)
     if chunk is none { bytes.put_le32(checksum) }
     file.write_at(size, bytes) catch e { fail e.no_effect_error() }
     if chunk is none {
-      accept(converter.reader.count)
       finish_syncs()
     } else if size % bytes_per_sync + bytes.size >= bytes_per_sync {
       start_sync()
@@ -159,13 +172,13 @@ fn unpack(file: io.File, start: Size, end: Size) -> AnyTrace {
   })
 }
 
-// Returns none if it isn't a capture's text.
+// Returns none if it isn't a capture's text. No release that left text had spans.
 fn pack_text(file: io.File, unit: Unit) -> List<u8>? {
   var converter = Converter(unit), packed = List<u8>(), at: Size = 0
   loop {
     chunk = file.next_at(edit at)
     packed.append(converter.next(chunk) catch _ { return none })
-    if chunk is none { return packed }
+    if chunk is none { return packed + converter.packer.finish() }
     if not tasks.yield_now() { fail helpers.interrupted() }
   }
 }
