@@ -33,10 +33,27 @@ fn Settings.read_span(edit self, form: multipart.Reader) {
   if peek(form, "to_s", bad_time()) is some(text) { @span.to = read_end(text) }
 }
 
-// Fails with `refusal` if the field is repeated, or isn't UTF-8.
+// Fails with `refusal` if the field is repeated, or isn't UTF-8. It asks a copy of the form, which
+// would otherwise refuse the same field after the file itself, and not as `bad_field`.
 fn peek(form: multipart.Reader, name: Str, refusal: error.Error) -> Text? {
   var reader = copy form
   reader.field_so_far(name) catch _ { fail refusal }
+}
+
+const names: List<Text> = ["unit", "interval_s", "rate_hz", "mask", "from_s", "to_s"]
+
+// Call this at the form's end. `early` is how many fields came before its file.
+pub fn require_none_unread(form: multipart.Reader, early: Int) {
+  for at, (name, _) in (copy form).finish_as_bytes() {
+    require_known(name)
+    if at >= early {
+      fail bad_field(name, "This field has to come before the file.")
+    }
+  }
+}
+
+fn require_known(name: Str) {
+  if not names.has(name) { fail bad_field(name, "There's no such setting.") }
 }
 
 // `field_so_far` fails if a field is repeated, or isn't UTF-8.
@@ -122,4 +139,8 @@ pub fn bad_span(take reason: error.Sentence) -> error.Error {
 
 fn bad_time() -> error.Error {
   bad_span("from_s and to_s must each be one number from 0 up, with at most 9 decimal places.")
+}
+
+fn bad_field(name: Str, take reason: error.Sentence) -> error.Error {
+  error.with_field(error.bad_request(reason, code: "bad_field"), name)
 }

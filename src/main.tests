@@ -998,6 +998,48 @@ test "a bad span is refused, and nothing is kept" with scenarios {
   })
 }
 
+fn names_bad_field(reply: Reply, name: Str) -> Bool {
+  is_refused(reply, "bad_field") and reply.text_at("field") == name
+}
+
+test "a field that's unknown or late is refused by name, and nothing is kept" with scenarios {
+  with_server(() => {
+    ann = sign_up("ann")
+    expect names_bad_field(upload_with(ann, settling, "form_s=2"), "form_s")
+    expect names_bad_field(upload_with(ann, settling, "from_s=2 To_s=6"), "To_s")
+    for name in ["from_s", "to_s", "remove_offset", "colour"] {
+      expect names_bad_field(upload_with(ann, settling, "", [:field(name, "2")]), name)
+    }
+
+    expect names_bad_field(
+      upload_with(ann, settling, "from_s=2", [:field("from_s", "3")]),
+      "from_s",
+    )
+
+    // The misspelling is why the span is too short.
+    expect names_bad_field(upload_with(ann, settling, "from_s=7 rate=2"), "rate")
+    expect_nothing_kept(ann)
+  })
+}
+
+test "a bad interval, mask or unit is reported before a bad span or field" with scenarios {
+  with_server(() => {
+    ann = sign_up("ann")
+    for fault in ["from_s=-1", "from_s=7", "form_s=2"] {
+      for (first, code) in [
+        ("interval_s=0", "bad_interval"),
+        ("interval_s=9e9", "bad_interval"),
+        ("mask=[]", "bad_mask"),
+        ("unit=sec", "bad_unit"),
+      ] {
+        expect is_refused(upload_with(ann, settling, "{fault} {first}"), code)
+      }
+
+      expect is_refused(upload_with(ann, settling, fault, [:field("rate_hz", "2")]), "bad_interval")
+    }
+  })
+}
+
 // The next three tests find each route by themselves. They can't make up a form, so this sends one.
 fn set_up_customer(name: Str) -> Customer {
   (owner, spare) = (sign_up(name), log_in(name))

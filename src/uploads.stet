@@ -35,20 +35,26 @@ fn upload(caller: SignedIn<Text>, edit out: http.Stream, request: Request) {
 
   // These come first, so that a bad mask is refused without waiting for a large file.
   settings = capture_settings.from_form(edit form)
+  early = form.field_count()
 
   work_file = work_files.new_name()
   reply = work_files.with_copy(
     work_file,
     settings.unit,
     settings.span.places(settings.sampling),
-    () => {
-      chunk = form.next_chunk(() => out.next_chunk(request))
+    edit form,
+    parts => {
+      chunk = parts.next_chunk(() => out.next_chunk(request))
 
       // A form mustn't have both an interval and a rate, even if one of them follows its file.
-      if chunk is none { _ = capture_settings.read_sampling(edit form) }
+      if chunk is none { _ = capture_settings.read_sampling(edit parts) }
       chunk
     },
-    tally => require_judgeable(tally, settings),
+    (parts, tally) => {
+      require_timeable(tally, settings)
+      capture_settings.require_none_unread(parts, early)
+      require_judgeable(tally, settings)
+    },
     source => store(caller, settings, work_file, source),
   ) catch e {
     if e.had_no_effect() { work_files.discard(work_file) }
@@ -93,11 +99,13 @@ fn store(
   )
 }
 
-fn require_judgeable(tally: Tally, settings: Settings) {
+fn require_timeable(tally: Tally, settings: Settings) {
   if not units.has_tau(tally.in_file - 1, settings.sampling) {
     fail bad_interval("At this interval, the capture would last over 292 years.")
   }
+}
 
+fn require_judgeable(tally: Tally, settings: Settings) {
   if settings.refusal is some(refusal) { fail refusal }
   if tally.in_span < 2 { fail bad_span("The span needs at least two samples.") }
   if not verdict.judges_any(tally.in_span - 1, settings.sampling, settings.mask) {

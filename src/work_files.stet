@@ -55,24 +55,25 @@ fn Converter.tally(self) -> Tally { Tally { in_file: @reader.count, in_span: @pa
 // left to wait for at its end.
 const bytes_per_sync = 1 << 20
 
-// Calls `store` with a source that passes on the capture's text from `source`, and writes its work
-// file on the way. By the time that source ends, `accept` has been given the tally, and the work
-// file is synced. `accept` has to refuse an empty span.
-pub fn with_copy<R: Owned>(
+// Calls `store` with a source that passes on the text that `source` takes from `input`, and writes
+// its work file on the way. By the time that source ends, `accept` has been given the tally, and
+// the work file is synced. `accept` has to refuse an empty span.
+pub fn with_copy<I: Any, R: Owned>(
   name: Str,
   unit: Unit,
   places: Places,
-  source: fn() -> List<u8>? fails error.Error,
-  accept: fn(Tally) fails error.Error,
+  edit input: I,
+  source: fn(edit I) -> List<u8>? fails error.Error,
+  accept: fn(I, Tally) fails error.Error,
   store: fn(fn() -> List<u8>? fails error.Error) -> R fails error.Error,
 ) -> R {
   file = create(name) catch e { fail e.no_effect_error() }
   var converter = Converter(unit, places), size: Size = 0, checksum: u32 = 0
   with_syncs(file, (start_sync, finish_syncs) => store(() => {
-    chunk = source()
+    chunk = source(edit input)
     var bytes = converter.next(chunk)
     if chunk is none {
-      accept(converter.tally())
+      accept(input, converter.tally())
       bytes.append(converter.packer.finish())
     }
 
