@@ -60,6 +60,29 @@ pub fn plain_curve(samples: [Phase]) -> List<Spread> {
   errors
 }
 
+// The least-squares slope as a fraction, by the textbook's distances from the two means. Each of
+// those is multiplied by the number of samples, to keep it whole.
+pub fn plain_slope(samples: [Phase]) -> (i128, i128) {
+  n = i128(samples.size)
+  total = samples.sum(phase => i128(phase))
+  var covariance: i128 = 0, variance: i128 = 0
+  for k, phase in samples {
+    across = n * k - n * (n - 1) / 2
+    covariance += across * (n * phase - total)
+    variance += across * across
+  }
+
+  (covariance, variance)
+}
+
+// Each sample less its number times that slope, rounded down. They're moved to be around zero.
+pub fn plain_leveled(samples: [Phase]) -> List<Phase> {
+  (covariance, variance) = plain_slope(samples)
+  left = List.filled_by(samples.size, k => samples[k] - (covariance * k).floor_div(variance))
+  middle = ((left.min() else panic("it has two")) + (left.max() else panic("it has two"))) / 2
+  left.map(phase => Phase(Int(phase - middle)))
+}
+
 // With small blocks, a short capture has as many bands and stretches as a long one really has.
 pub data AnyGrid { cell: u8, cells: u8 }
 
