@@ -12,9 +12,10 @@ pub data Settings {
   mask: Mask,
   unit: Unit,
   span: Span = Span {},
+  removes_offset: Bool = false,
 
   // Some faults in an interval only show once the whole file has been read, and they're reported
-  // before a bad time. So that refusal waits here until then.
+  // before a bad time or `remove_offset`. So that refusal waits here until then.
   refusal: error.Error? = none,
 }
 
@@ -24,13 +25,14 @@ pub fn from_form(edit form: multipart.Reader) -> Settings {
   mask = read_mask(form.field_so_far("mask"))
   unit = read_unit(edit form)
   var settings = Settings { sampling, mask, unit }
-  settings.read_span(form) catch e { settings.refusal = e }
+  settings.read_optional(form) catch e { settings.refusal = e }
   settings
 }
 
-fn Settings.read_span(edit self, form: multipart.Reader) {
+fn Settings.read_optional(edit self, form: multipart.Reader) {
   if peek(form, "from_s", bad_time()) is some(text) { @span.from = read_time(text) }
   if peek(form, "to_s", bad_time()) is some(text) { @span.to = read_end(text) }
+  if peek(form, "remove_offset", bad_switch()) is some(text) { @removes_offset = read_switch(text) }
 }
 
 // Fails with `refusal` if the field is repeated, or isn't UTF-8. It asks a copy of the form, which
@@ -40,7 +42,9 @@ fn peek(form: multipart.Reader, name: Str, refusal: error.Error) -> Text? {
   reader.field_so_far(name) catch _ { fail refusal }
 }
 
-const names: List<Text> = ["unit", "interval_s", "rate_hz", "mask", "from_s", "to_s"]
+const names: List<Text> = [
+  "unit", "interval_s", "rate_hz", "mask", "from_s", "to_s", "remove_offset",
+]
 
 // Call this at the form's end. `early` is how many fields came before its file.
 pub fn require_none_unread(form: multipart.Reader, early: Int) {
@@ -114,6 +118,14 @@ fn read_end(text: Str) -> End {
   if number.to<Seconds>() is some(time) { :at(time) } else { :far("{number}") }
 }
 
+fn read_switch(text: Str) -> Bool {
+  match text {
+    "true" => true
+    "false" => false
+    else => fail bad_switch()
+  }
+}
+
 pub fn bad_interval(take reason: error.Sentence) -> error.Error {
   error.bad_request(reason, code: "bad_interval")
 }
@@ -139,6 +151,14 @@ pub fn bad_span(take reason: error.Sentence) -> error.Error {
 
 fn bad_time() -> error.Error {
   bad_span("from_s and to_s must each be one number from 0 up, with at most 9 decimal places.")
+}
+
+pub fn bad_offset(take reason: error.Sentence) -> error.Error {
+  error.bad_request(reason, code: "bad_offset")
+}
+
+fn bad_switch() -> error.Error {
+  bad_offset("remove_offset must be just one of true and false.")
 }
 
 fn bad_field(name: Str, take reason: error.Sentence) -> error.Error {

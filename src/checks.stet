@@ -13,6 +13,8 @@ import ./access
 import ./allowances { Allowed }
 import ./analysis { Analysis }
 import ./curve_file
+import ./offset
+import ./packed_samples
 import ./state { Capture, Curve, Findings, Progress, State, database }
 import ./work_files
 
@@ -77,10 +79,20 @@ fn check_capture(operator: Operator, check: Check, capture: Capture) {
   }
 }
 
+data Finished { analysis: Analysis, offset_micro_ppb: i128? }
+
 // Returns none if the work file is missing or damaged. The samples' memory is freed before the
 // curve is saved.
-fn analyze(check: Check, capture: Capture) -> Analysis? {
-  analysis.of(try work_files.read(check.work_file, capture.unit), capture.sampling, capture.mask)
+fn analyze(check: Check, capture: Capture) -> Finished? {
+  var trace = try work_files.read(check.work_file, capture.unit)
+  var offset_micro_ppb: i128? = none
+  if capture.removes_offset {
+    (line, left) = offset.remove(trace)
+    (trace, offset_micro_ppb) =
+      (packed_samples.unpack_bytes(left), line.micro_ppb(capture.sampling))
+  }
+
+  Finished { analysis: analysis.of(trace, capture.sampling, capture.mask), offset_micro_ppb }
 }
 
 fn is_stored(check: Check) -> Bool { database.state().captures.has((check.owner, check.id)) }
@@ -90,23 +102,23 @@ fn wait_until_deleted(check: Check) {
 }
 
 // Saves the curve and the verdict in one change.
-fn save(operator: Operator, check: Check, capture: Capture, finished: Analysis) {
-  bytes = finished.curve.sum(piece => piece.rises.size)
+fn save(operator: Operator, check: Check, capture: Capture, finished: Finished) {
+  bytes = finished.analysis.curve.sum(piece => piece.rises.size)
   if bytes > Allowed.get().bytes_per_packed_curve {
     return save_as_file(operator, check, capture, finished)
   }
 
   database.change(rules.no_caller(), (state, tx) => {
-    progress = checked(finished, :packed(finished.curve.size, bytes))
+    progress = checked(finished, :packed(finished.analysis.curve.size, bytes))
     if set_progress(edit state, edit tx, operator, check, progress) {
-      for number, piece in finished.curve {
+      for number, piece in finished.analysis.curve {
         state.curves.put((check.owner, check.id, number), Private(tx.user_id, piece))
       }
     }
   })
 }
 
-fn save_as_file(operator: Operator, check: Check, capture: Capture, finished: Analysis) {
+fn save_as_file(operator: Operator, check: Check, capture: Capture, finished: Finished) {
   var written: Size = 0
   attachments.create(
     rules.no_caller(),
@@ -114,7 +126,7 @@ fn save_as_file(operator: Operator, check: Check, capture: Capture, finished: An
     database.upload_folder(),
     system.no_limit,
     () => {
-      piece = try finished.curve.get(written)
+      piece = try finished.analysis.curve.get(written)
       written += 1
       curve_file.rows(piece, capture.sampling, capture.mask)
     },
@@ -125,12 +137,13 @@ fn save_as_file(operator: Operator, check: Check, capture: Capture, finished: An
   )
 }
 
-fn checked(finished: Analysis, take curve: Curve) -> Progress {
+fn checked(finished: Finished, take curve: Curve) -> Progress {
   :checked(Findings {
     curve,
-    sample_count: finished.sample_count,
-    worst: finished.worst,
-    worst_start: finished.worst_start,
+    sample_count: finished.analysis.sample_count,
+    worst: finished.analysis.worst,
+    worst_start: finished.analysis.worst_start,
+    offset_micro_ppb: finished.offset_micro_ppb,
   })
 }
 

@@ -140,7 +140,7 @@ test "a clock that moves 135 ns in a second fails, in each unit" with scenarios 
     expect shown.text_at("status") == "failed" and shown.text_at("unit") == unit
     expect shown.json_at("rate_hz") == "null"
     expect shown.json_at("result")
-      == `{"samples":3,"covers_mask":false,"worst":{"window":1,"tau_s":1.000000000,"mtie_ns":135.000000,"limit_ns":10.000000,"starts_at_s":1.000000000}}`
+      == `{"samples":3,"covers_mask":false,"offset_ppb":null,"worst":{"window":1,"tau_s":1.000000000,"mtie_ns":135.000000,"limit_ns":10.000000,"starts_at_s":1.000000000}}`
     expect ann.get("/captures/{id}/curve").body
       == "{curve_heading}\n1,1.000000000,135.000000,10.000000\n2,2.000000000,135.000000,20.000000\n"
     expect ann.get("/captures/{id}/samples").body == samples
@@ -911,6 +911,8 @@ test "only the span is judged, and the whole file is kept" with scenarios {
     shown = judged(ann, settling, "from_s=2 to_s=6")
     expect outcome(shown) == "passed, 5 samples, 8 ns at window 1 from 3 s"
     expect shown.json_at("result.covers_mask") == "true"
+    expect shown.json_at("result.offset_ppb") == "null"
+      and shown.json_at("remove_offset") == "false"
     expect shown.json_at("result.worst.limit_ns") == "10.000000"
     expect shown.json_at("from_s") == "2.000000000" and shown.json_at("to_s") == "6.000000000"
     expect errors_of(ann, shown) == ["8", "8", "8", "8"]
@@ -1022,10 +1024,10 @@ test "a field that's unknown or late is refused by name, and nothing is kept" wi
   })
 }
 
-test "a bad interval, mask or unit is reported before a bad span or field" with scenarios {
+test "a bad interval, mask or unit is reported before a bad span, offset or field" with scenarios {
   with_server(() => {
     ann = sign_up("ann")
-    for fault in ["from_s=-1", "from_s=7", "form_s=2"] {
+    for fault in ["from_s=-1", "from_s=7", "remove_offset=yes", "form_s=2"] {
       for (first, code) in [
         ("interval_s=0", "bad_interval"),
         ("interval_s=9e9", "bad_interval"),
@@ -1037,6 +1039,91 @@ test "a bad interval, mask or unit is reported before a bad span or field" with 
 
       expect is_refused(upload_with(ann, settling, fault, [:field("rate_hz", "2")]), "bad_interval")
     }
+  })
+}
+
+test "a clock that's only off frequency passes once its offset is removed" with scenarios {
+  with_server(() => {
+    (ann, fast) = (sign_up("ann"), "0\n21\n46\n61\n80\n")
+    kept = judged(ann, fast, "remove_offset=false")
+    expect outcome(kept) == "failed, 5 samples, 25 ns at window 1 from 1 s"
+    expect kept.json_at("result.offset_ppb") == "null"
+
+    shown = judged(ann, fast, "remove_offset=true")
+    expect outcome(shown) == "passed, 5 samples, 5 ns at window 1 from 1 s"
+    expect shown.json_at("remove_offset") == "true"
+    expect shown.json_at("result.offset_ppb") == "20.000000"
+    expect errors_of(ann, shown) == ["5", "6", "6", "6"]
+
+    slow = judged(ann, "7\n-2\n-7\n-22\n-33\n", "remove_offset=true")
+    expect curve_of(ann, slow) == curve_of(ann, shown)
+    expect slow.json_at("result.offset_ppb") == "-10.000000"
+  })
+}
+
+test "the ramp is rounded down, and the offset to the even one, at any size" with scenarios {
+  with_server(() => {
+    ann = sign_up("ann")
+    brief = `interval_s=1e-9 mask=[{"tau_s":1e-9,"limit_ns":1}]`
+    for (samples, settings, error, offset) in [
+      ("0\n0\n0.000001", "", "0.000000", "0.000000"),
+      ("0\n0\n-0.000001", "", "0.000001", "0.000000"),
+      ("0\n0\n0.000003", "", "0.000001", "0.000002"),
+      ("0\n500", "unit=s", "0.000000", "500000000000.000000"),
+      ("1000\n500", "unit=s {brief}", "0.000000", "-500000000000000000000.000000"),
+      ("-1000\n0\n500\n1000", "unit=s from_s=1 to_s=2", "0.000000", "500000000000.000000"),
+    ] {
+      shown = judged(ann, samples, "remove_offset=true {settings}")
+      expect shown.text_at("status") == "passed"
+        and errors_of(ann, shown)[0] == error.without_trailing_zeros()
+      expect shown.json_at("result.offset_ppb") == offset
+    }
+  })
+}
+
+test "a bad remove_offset is refused, and so is true for samples over 500 s apart" with scenarios {
+  with_server(() => {
+    ann = sign_up("ann")
+    for value in ["yes", "", "True", "1", "true remove_offset=true"] {
+      expect is_refused(upload_with(ann, settling, "remove_offset={value}"), "bad_offset")
+    }
+
+    for samples in ["0\n500.000000000000001", "0\n-250\n250.000000000000001\n0"] {
+      expect is_refused(upload_with(ann, samples, "unit=s remove_offset=true"), "bad_offset")
+    }
+
+    expect_nothing_kept(ann)
+  })
+}
+
+// With a ramp of up to 2 µs a sample, these are still within 500 s of each other.
+type NearPhases = List<Int> where 2 <= it.size <= 8 and it.all(phase => phase.abs() <= 1 << 57)
+type AnyPhases = List<Phase> where it.size <= 3
+
+test "a span gets the plain version's answers, whatever is outside it and whatever its ramp" (
+  inside: NearPhases,
+  before: AnyPhases,
+  after: AnyPhases,
+  gain: i32,
+  removes_offset: Bool,
+) with scenarios {
+  phases = inside.map(phase => Phase(phase))
+  errors = clocks.plain_curve(if removes_offset { clocks.plain_leveled(phases) } else { phases })
+  ramped = List<Phase>.filled_by(phases.size, at => phases[at] + at * gain * Int(removes_offset))
+  (covariance, variance) = clocks.plain_slope(ramped)
+  offset = covariance.div_round(variance, :half_even) else panic("there are two samples")
+  fails_mask = any window in 1..min(errors.size, 5) { errors[window] > window * 10_000_000 }
+
+  with_server(() => {
+    ann = sign_up("ann")
+    file = (before + ramped + after).map(phase => decimal.text(phase, 6)).join("\n")
+    span = "from_s={before.size} to_s={before.size + phases.size - 1}"
+    shown = judged(ann, file, "{span} remove_offset={removes_offset}")
+    expect shown.text_at("status") == if fails_mask { "failed" } else { "passed" }
+    expect errors_of(ann, shown)
+      == errors[1..].map(error => Text(decimal.text(error, 6).without_trailing_zeros()))
+    expect shown.json_at("result.offset_ppb")
+      == if removes_offset { decimal.text(offset, 6) } else { "null" }
   })
 }
 

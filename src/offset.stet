@@ -24,7 +24,7 @@ pub fn Line.micro_ppb(self, sampling: Sampling) -> i128 {
 // go, but taking `start` off every sample changes no spread, and keeps them near zero.
 //
 // It fails only if it's canceled.
-pub fn remove(any_trace: AnyTrace) -> (Line, List<u8>) {
+pub fn remove(take any_trace: AnyTrace) -> (Line, List<u8>) {
   helpers.compute(() => match any_trace {
     :narrow(trace) => level(trace)
     :wide(trace) => level(trace)

@@ -78,6 +78,9 @@ pub fn Packer.add(edit self, samples: [Phase]) -> List<u8> {
 
 pub fn Packer.count(self) -> Size { @summary.count }
 
+// How far apart the highest and lowest samples are.
+pub fn Packer.spread(self) -> Spread { @summary.highest - @summary.lowest }
+
 // Returns the last bytes.
 pub fn Packer.finish(self) -> List<u8> {
   require @summary.count >= 1

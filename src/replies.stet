@@ -1,5 +1,6 @@
 // What clients are shown. These have their own types, so that a field that's added to a stored row
 // isn't sent by accident.
+import decimal
 import json { Json, RawJson }
 import ./mask { Breakpoint }
 import ./state { Capture, Findings }
@@ -18,10 +19,11 @@ pub data CaptureReply is Json {
   mask: List<Breakpoint>,
   from_s: Seconds??,
   to_s: RawJson,  // It may be too large for Seconds.
+  remove_offset: Bool,
   result: ResultReply?,
 }
 
-pub data ResultReply { samples: Int, covers_mask: Bool, worst: WorstReply }
+pub data ResultReply { samples: Int, covers_mask: Bool, offset_ppb: RawJson, worst: WorstReply }
 
 pub data WorstReply {
   window: Int,
@@ -50,6 +52,7 @@ pub fn capture(id: Str, stored: Capture) -> CaptureReply {
     mask: stored.mask.breakpoints,
     from_s: some(stored.span.from),
     to_s: number_or_null(stored.span.to.map(end => end.text())),
+    remove_offset: stored.removes_offset,
     result: if stored.progress is :checked(findings) { result_of(stored, findings) } else { none },
   }
 }
@@ -59,6 +62,7 @@ fn result_of(stored: Capture, findings: Findings) -> ResultReply {
   ResultReply {
     samples: findings.sample_count,
     covers_mask: verdict.covers_mask(findings.sample_count - 1, stored.sampling, stored.mask),
+    offset_ppb: number_or_null(findings.offset_micro_ppb.map(it => decimal.text(it, 6))),
     worst: WorstReply {
       window: findings.worst.window,
       tau_s: tau_of(findings.worst.window, stored.sampling).rounded(),

@@ -18,6 +18,7 @@ pub data Capture {
   sampling: Sampling,
   mask: Mask,
   span: Span = Span {},
+  removes_offset: Bool = false,
   uploaded_at: Moment,
   progress: Progress,
 }
@@ -56,6 +57,7 @@ pub data Findings {
   sample_count: Size,  // in the span
   worst: Standing,
   worst_start: Size,  // the span's sample where the worst window begins
+  offset_micro_ppb: i128? = none,
 }
 
 // A curve is packed into rows of `State.curves`. It's a file in curve_file.stet's format if it's

@@ -8,8 +8,9 @@ import server/rules
 import server/verbs { Verbs }
 import ./access
 import ./allowances { Allowed }
-import ./capture_settings { Settings, bad_interval, bad_span }
+import ./capture_settings { Settings, bad_interval, bad_offset, bad_span }
 import ./checks
+import ./offset
 import ./replies { CaptureReply }
 import ./sample_file
 import ./state { Capture, database }
@@ -88,6 +89,7 @@ fn store(
         sampling: settings.sampling,
         mask: settings.mask,
         span: settings.span,
+        removes_offset: settings.removes_offset,
         uploaded_at: tx.now,
         progress: :waiting(work_file),
       }
@@ -108,6 +110,10 @@ fn require_timeable(tally: Tally, settings: Settings) {
 fn require_judgeable(tally: Tally, settings: Settings) {
   if settings.refusal is some(refusal) { fail refusal }
   if tally.in_span < 2 { fail bad_span("The span needs at least two samples.") }
+  if settings.removes_offset and tally.spread > offset.max_spread {
+    fail bad_offset("The span's samples are over 500 s apart, so no offset can be removed.")
+  }
+
   if not verdict.judges_any(tally.in_span - 1, settings.sampling, settings.mask) {
     fail error.bad_request(
       "None of the capture's windows is within the mask.",

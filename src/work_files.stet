@@ -13,7 +13,7 @@ import ./sample_file { Reader }
 import ./span { Places }
 import ./state { database }
 import ./trace { AnyTrace }
-import ./units { Phase, Unit }
+import ./units { Phase, Spread, Unit }
 
 fn folder() -> Path { "{database.upload_folder().path}/unchecked" }
 fn path_of(name: Str) -> Path { "{folder()}/{name}" }
@@ -46,10 +46,12 @@ fn Converter.next(edit self, chunk: [u8]?) -> List<u8> {
   @packer.add(@places.in_batch(@samples, start))
 }
 
-// How many samples a capture has.
-pub data Tally { in_file: Size, in_span: Size }
+// How many samples a capture has, and how far apart its span's highest and lowest are.
+pub data Tally { in_file: Size, in_span: Size, spread: Spread }
 
-fn Converter.tally(self) -> Tally { Tally { in_file: @reader.count, in_span: @packer.count() } }
+fn Converter.tally(self) -> Tally {
+  Tally { in_file: @reader.count, in_span: @packer.count(), spread: @packer.spread() }
+}
 
 // The file is synced in the background each time that it grows by this much, so that there's little
 // left to wait for at its end.
