@@ -37,12 +37,9 @@ fn upload(caller: SignedIn<Text>, edit out: http.Stream, request: Request) {
   // These come first, so that a bad mask is refused without waiting for a large file.
   settings = capture_settings.from_form(edit form)
   early = form.field_count()
-
-  work_file = work_files.new_name()
-  reply = work_files.with_copy(
-    work_file,
-    settings.unit,
-    settings.span.places(settings.sampling),
+  reply = receive(
+    caller,
+    settings,
     edit form,
     parts => {
       chunk = parts.next_chunk(() => out.next_chunk(request))
@@ -51,9 +48,31 @@ fn upload(caller: SignedIn<Text>, edit out: http.Stream, request: Request) {
       if chunk is none { _ = capture_settings.read_sampling(edit parts) }
       chunk
     },
-    (parts, tally) => {
+    parts => capture_settings.require_none_unread(parts, early),
+  )
+
+  out.send(Accepted(reply).respond())
+}
+
+// Makes a capture of the file that `next_chunk` takes from `input`, or refuses it and keeps
+// nothing. `check_fields` is called at the file's end.
+pub fn receive<I: Any>(
+  caller: SignedIn<Text>,
+  settings: Settings,
+  edit input: I,
+  next_chunk: fn(edit I) -> List<u8>? fails error.Error,
+  check_fields: fn(I) fails error.Error,
+) -> CaptureReply {
+  work_file = work_files.new_name()
+  work_files.with_copy(
+    work_file,
+    settings.unit,
+    settings.span.places(settings.sampling),
+    edit input,
+    next_chunk,
+    (ended, tally) => {
       require_timeable(tally, settings)
-      capture_settings.require_none_unread(parts, early)
+      check_fields(ended)
       require_judgeable(tally, settings)
     },
     source => store(caller, settings, work_file, source),
@@ -61,8 +80,6 @@ fn upload(caller: SignedIn<Text>, edit out: http.Stream, request: Request) {
     if e.had_no_effect() { work_files.discard(work_file) }
     fail e
   }
-
-  out.send(Accepted(reply).respond())
 }
 
 // Saves the file that `source` gives, and then its row and its check in one change.
