@@ -1,10 +1,11 @@
-// How a capture is to be read and judged, as its upload's form gives that.
+// How a capture is to be read and judged, as an upload's form or a recheck's JSON gives that.
 import decimal { Unbounded }
 import error
 import json
 import multipart
 import ./mask { Breakpoint, Mask, Refusal }
 import ./span { End, Span, Time }
+import ./state { Capture }
 import ./units { Interval, Rate, Sampling, Seconds, Unit }
 
 pub data Settings {
@@ -13,6 +14,7 @@ pub data Settings {
   unit: Unit,
   span: Span = Span {},
   removes_offset: Bool = false,
+  recheck_of: Text? = none,
 
   // Some faults in an interval only show once the whole file has been read, and they're reported
   // before a bad time or `remove_offset`. So that refusal waits here until then.
@@ -42,6 +44,49 @@ fn peek(form: multipart.Reader, name: Str, refusal: error.Error) -> Text? {
   reader.field_so_far(name) catch _ { fail refusal }
 }
 
+// Whatever `changes` leaves out stays as the original has it. Each value is read from its JSON
+// text, so a null, or a number in quotes, is as bad as it would be in a form.
+pub fn for_recheck(id: Str, original: Capture, changes: json.Node) -> Settings {
+  if changes.as_object() is none { fail error.bad_request("The body must be a JSON object.") }
+  sampling: Sampling = match (changes.get("interval_s"), changes.get("rate_hz")) {
+    (none, none) => original.sampling
+    (some(interval), none) => :interval(read_interval(interval.json()))
+    (none, some(rate)) => :rate(read_rate(rate.json()))
+    else => fail bad_interval("A recheck may have interval_s or rate_hz, but not both.")
+  }
+
+  mask = if changes.get("mask") is some(value) { read_mask(value.json()) } else { original.mask }
+  unit = if changes.get("unit") is some(value) { unit_in(value) } else { original.unit }
+  var settings = Settings {
+    sampling,
+    mask,
+    unit,
+    span: original.span,
+    removes_offset: original.removes_offset,
+    recheck_of: id,
+  }
+
+  settings.change_optional(changes) catch e { settings.refusal = e }
+  settings
+}
+
+fn Settings.change_optional(edit self, changes: json.Node) {
+  if changes.get("from_s") is some(value) {
+    @span.from = if value.has_value() { read_time(value.json()) } else { none }
+  }
+
+  if changes.get("to_s") is some(value) {
+    @span.to = if value.has_value() { read_end(value.json()) } else { none }
+  }
+
+  if changes.get("remove_offset") is some(value) { @removes_offset = read_switch(value.json()) }
+}
+
+fn unit_in(value: json.Node) -> Unit {
+  if value.as_text() is some(name) and Unit.from_name(name) is some(unit) { return unit }
+  fail error.bad_request("unit must be s, ms, us, ns or ps.", code: "bad_unit")
+}
+
 const names: List<Text> = [
   "unit", "interval_s", "rate_hz", "mask", "from_s", "to_s", "remove_offset",
 ]
@@ -53,6 +98,12 @@ pub fn require_none_unread(form: multipart.Reader, early: Int) {
     if at >= early {
       fail bad_field(name, "This field has to come before the file.")
     }
+  }
+}
+
+pub fn require_all_known(changes: json.Node) {
+  for member in changes.as_object() else panic("`for_recheck` has read it") {
+    require_known(member.name)
   }
 }
 

@@ -41,7 +41,7 @@ fn list(caller: SignedIn<Text>, request: Request, wanted: WantedPage) -> Page {
   })
 }
 
-fn find(caller: SignedIn<Text>, request: Request, id: Str) -> Capture {
+pub fn find(caller: SignedIn<Text>, request: Request, id: Str) -> Capture {
   database.read(request, state => access.capture(state, access.viewer_for(caller), id))
 }
 

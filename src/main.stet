@@ -16,6 +16,7 @@ import ./access
 import ./accounts
 import ./captures
 import ./checks
+import ./rechecks
 import ./uploads
 import ./work_files
 import ./state { database }
@@ -39,6 +40,7 @@ const store_options = saved_state.Options {
 fn add_routes(edit router: http.Router<Text>) {
   accounts.add_routes(edit router)
   uploads.add_routes(edit router)
+  rechecks.add_routes(edit router)
   captures.add_routes(edit router)
   checks.add_workers(edit router)
   router.health("/healthz", () => true)

@@ -1127,10 +1127,110 @@ test "a span gets the plain version's answers, whatever is outside it and whatev
   })
 }
 
-// The next three tests find each route by themselves. They can't make up a form, so this sends one.
+fn recheck(client: TestClient, id: Str, changes: Str) -> Reply {
+  client.post("/captures/{id}/recheck", changes)
+}
+
+fn rejudged(client: TestClient, id: Str, changes: Str) -> Reply {
+  accepted = recheck(client, id, changes)
+  expect accepted.status() == 202 and accepted.text_at("recheck_of") == id
+  checked(client, accepted.text_at("id"))
+}
+
+const settling_fast = "900\n300\n0\n21\n46\n61\n80\n"
+const after_settling = `{"from_s": 2, "remove_offset": true}`
+
+test "a recheck keeps the settings that it leaves out, and outlasts its original" with scenarios {
+  with_server(() => {
+    ann = sign_up("ann")
+    original = judged(ann, settling_fast, "")
+    (p, curve) = (original.text_at("id"), curve_of(ann, original))
+    expect outcome(original) == "failed, 7 samples, 600 ns at window 1 from 0 s"
+    expect original.json_at("recheck_of") == "null"
+
+    again = rejudged(ann, p, after_settling)
+    q = again.text_at("id")
+    expect outcome(again) == "passed, 5 samples, 5 ns at window 1 from 3 s"
+    expect again.json_at("result.offset_ppb") == "20.000000"
+    expect ann.get("/captures/{p}").body == original.body and curve_of(ann, original) == curve
+    expect ann.delete("/captures/{p}").status() == 204
+    wait(1m)
+    expect ann.get("/captures/{q}").body == again.body
+    expect ann.get("/captures/{q}/samples").body == settling_fast
+
+    tight = `{"mask": [{"tau_s": 1, "limit_ns": 4}, {"tau_s": 4, "limit_ns": 4}]}`
+    for (changes, expected, offset) in [
+      (`{}`, "passed, 5 samples, 5 ns at window 1 from 3 s", "20.000000"),
+      (tight, "failed, 5 samples, 6 ns at window 2 from 2 s", "20.000000"),
+      (`{"from_s": null}`, "failed, 7 samples, 496.714285 ns at window 1 from 0 s", "-103.285714"),
+      (`{"rate_hz": 2, "from_s": 1}`, "passed, 5 samples, 6 ns at window 2 from 1 s", "40.000000"),
+      (`{"remove_offset": false}`, "failed, 5 samples, 25 ns at window 1 from 3 s", "null"),
+      (
+        `{"unit": "us", "to_s": 4}`,
+        "failed, 3 samples, 2000 ns at window 1 from 2 s",
+        "23000.000000",
+      ),
+    ] {
+      shown = rejudged(ann, q, changes)
+      expect outcome(shown) == expected and shown.json_at("result.offset_ppb") == offset
+    }
+  })
+}
+
+test "a recheck's interval replaces a rate, and null clears the span's end" with scenarios {
+  with_server(() => {
+    ann = sign_up("ann")
+    id = upload_with(ann, settling, "rate_hz=2 to_s=1e99").text_at("id")
+    expect rejudged(ann, id, `{}`).json_at("to_s") == "1e99"
+    shown = rejudged(ann, id, `{"interval_s": 1, "to_s": null}`)
+    expect shown.json_at("rate_hz") == "null" and shown.json_at("interval_s") == "1.000000000"
+    expect shown.json_at("to_s") == "null"
+  })
+}
+
+test "a recheck has an upload's refusals, and then makes no capture" with scenarios {
+  with_server(() => {
+    (ann, bo) = (sign_up("ann"), sign_up("bo"))
+    id = judged(ann, "{settling_fast}1001\n", "from_s=2 to_s=6 remove_offset=true").text_at("id")
+    for (changes, code) in [
+      (`{"mask": []}`, "bad_mask"),
+      (`{"mask": null}`, "bad_mask"),
+      (`{"rate_hz": 2, "interval_s": 0.5}`, "bad_interval"),
+      (`{"rate_hz": null}`, "bad_interval"),
+      (`{"rate_hz": 2, "interval_s": null}`, "bad_interval"),
+      (`{"interval_s": 9e9, "colour": 1}`, "bad_interval"),
+      (`{"unit": null}`, "bad_unit"),
+      (`{"colour": 1, "from_s": -1, "unit": "sec"}`, "bad_unit"),
+      (`{"unit": "s"}`, "bad_capture"),
+      (`{"to_s": 2}`, "bad_span"),
+      (`{"from_s": "2"}`, "bad_span"),
+      (`{"remove_offset": null}`, "bad_offset"),
+      (`{"remove_offset": "true"}`, "bad_offset"),
+      (`{"mask": [{"tau_s": 5, "limit_ns": 1}]}`, "outside_mask"),
+      (`{"colour": null}`, "bad_field"),
+      (`[]`, "JSON object"),
+    ] {
+      expect is_refused(recheck(ann, id, changes), code)
+      expect recheck(bo, id, changes).status() == 404
+      expect recheck(anonymous(), id, changes).status() == 401
+    }
+
+    expect names_bad_field(recheck(ann, id, `{"colour": 1}`), "colour")
+    expect recheck(ann, id, `{"to_s": 5, "to_s": 6}`).status() == 400
+    expect recheck(bo, id, `{}`).status() == 404 and recheck(bo, id, "no JSON").status() == 404
+    expect recheck(ann, "missing", `{}`).status() == 404
+    expect ann.get("/captures").int_at("captures.size") == 1
+    expect io.list_names(work_folder).is_empty() and count_files_containing(settling_fast) == 1
+    expect_nothing_kept(bo)
+  })
+}
+
+// The next three tests find each route by themselves. They can't make up a form or a recheck's
+// JSON, so this sends those.
 fn set_up_customer(name: Str) -> Customer {
   (owner, spare) = (sign_up(name), log_in(name))
-  _ = checked(owner, upload(owner, "# {name}'s clock\n0\n1\n").text_at("id"))
+  id = checked(owner, upload(owner, "# {name}'s clock\n0\n1\n").text_at("id")).text_at("id")
+  _ = rejudged(owner, id, `{"remove_offset": true}`)
   Customer { people: [owner], leavers: [(spare, spare.new_request("POST", "/logout", ""))] }
 }
 

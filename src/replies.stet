@@ -20,6 +20,7 @@ pub data CaptureReply is Json {
   from_s: Seconds??,
   to_s: RawJson,  // It may be too large for Seconds.
   remove_offset: Bool,
+  recheck_of: Text??,
   result: ResultReply?,
 }
 
@@ -53,6 +54,7 @@ pub fn capture(id: Str, stored: Capture) -> CaptureReply {
     from_s: some(stored.span.from),
     to_s: number_or_null(stored.span.to.map(end => end.text())),
     remove_offset: stored.removes_offset,
+    recheck_of: some(stored.recheck_of),
     result: if stored.progress is :checked(findings) { result_of(stored, findings) } else { none },
   }
 }

@@ -19,6 +19,7 @@ pub data Capture {
   mask: Mask,
   span: Span = Span {},
   removes_offset: Bool = false,
+  recheck_of: Text? = none,  // an id, whose capture may have been deleted since
   uploaded_at: Moment,
   progress: Progress,
 }

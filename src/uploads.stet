@@ -107,6 +107,7 @@ fn store(
         mask: settings.mask,
         span: settings.span,
         removes_offset: settings.removes_offset,
+        recheck_of: settings.recheck_of,
         uploaded_at: tx.now,
         progress: :waiting(work_file),
       }

@@ -1,6 +1,6 @@
-// An attachment can be sent to a client, but not read back. So until a capture has been checked,
-// there's a packed copy of its span's samples for the check to read, in DATA/unchecked. It comes
-// between a mark and a checksum, since the store doesn't look after that folder.
+// An attachment is slow to find and read back. So until a capture has been checked, there's a
+// packed copy of its span's samples for the check to read, in DATA/unchecked. It comes between a
+// mark and a checksum, since the store doesn't look after that folder.
 import crc
 import error
 import io

@@ -1,0 +1,74 @@
+// Reads a capture's file back. server/attachments can only send one to a client, and doesn't tell
+// what it's called in DATA/blobs. So it's found there by its contents: a file that begins with
+// bytes of the upload's size and SHA-256. No other bytes are ever passed on.
+import codec
+import error
+import io
+import sha256 { Sha256 }
+import tasks
+import server/attachments
+import ./helpers
+import ./state { database }
+
+// Takes the first `size` bytes of a file.
+pub type Reader { file: io.File, size: Size, at: Size = 0 }
+
+const chunk_bytes = 1 << 18
+
+// Returns none at the end.
+pub fn Reader.next_chunk(edit self) -> List<u8>? {
+  if not tasks.yield_now() { fail helpers.interrupted() }
+  if @at == @size { return none }
+  found = @file.read_exact(@at, min(@size - @at, chunk_bytes)) catch e { fail e.no_effect_error() }
+  chunk = found else fail damaged()
+  @at += chunk.size
+  chunk
+}
+
+// Fails if the file is missing or damaged. Once it's open, deleting its capture doesn't disturb it.
+pub fn open(stored: attachments.File, uploaded_at: Moment) -> Reader {
+  {
+    for path in candidates(stored.blob.size, uploaded_at) {
+      file = io.open(path) catch e {
+        if e.reason is :missing { continue }
+        fail e
+      }
+
+      var reader = Reader { file, size: stored.blob.size }, hash = Sha256()
+      while reader.next_chunk() is some(chunk) { hash.add(chunk) }
+      if codec.hex(hash.digest()) == stored.sha256 {
+        reader.at = 0
+        return reader
+      }
+    }
+  } catch io.Error(e) {
+    fail e.no_effect_error()
+  }
+
+  fail damaged()
+}
+
+// The files that are about the right size. A lab's captures may all be of one size, so those that
+// were written closest to the upload come first, and it's rare for a second to be read.
+fn candidates(size: Size, uploaded_at: Moment) -> List<Path> {
+  folder: Path = "{database.upload_folder().path}/blobs"
+  var found = List<(Duration, Path)>()
+  for name in io.list_names(folder) {
+    if not tasks.yield_now() { fail helpers.interrupted() }
+    path: Path = "{folder}/{name}"
+    stat = io.stat(path) else continue
+    if stat.kind is :file and size <= stat.size <= size + most_added_to(size) {
+      found.push(((stat.modified.moment() - uploaded_at).abs(), path))
+    }
+  }
+
+  found.sort_by(((gap, _)) => gap)
+  found.map(((_, path)) => path)
+}
+
+// The library follows a file with checksums, which today take 16 bytes, and 4 for each 64 KiB.
+fn most_added_to(size: Size) -> Size { 4_096 + size / 1_024 }
+
+fn damaged() -> error.Error {
+  error.failed("a capture's stored file is missing or damaged", :damaged, :store)
+}
