@@ -1225,6 +1225,188 @@ test "a recheck has an upload's refusals, and then makes no capture" with scenar
   })
 }
 
+// Each setting's name, and two values for it as JSON. The second `to_s` makes some spans too short.
+const choices: List<(Text, [Text; 2])> = [
+  ("unit", [`"ns"`, `"us"`]),
+  ("interval_s", ["1", "0.5"]),
+  ("mask", [usual_mask, `[{"tau_s":3,"limit_ns":1e5}]`]),
+  ("from_s", ["0.5", "2"]),
+  ("to_s", ["100", "2.5"]),
+  ("remove_offset", ["true", "false"]),
+]
+
+// A value of none is left out, and otherwise says whether it's the second choice.
+type Picks = [Bool?; 6]
+
+fn picked(picks: Picks) -> List<(Text, Text)> {
+  var found = List<(Text, Text)>()
+  for at, (name, values) in choices {
+    if picks[at] is some(is_second) { found.push((name, values[Int(is_second)])) }
+  }
+
+  found
+}
+
+fn upload_picked(client: TestClient, samples: Str, picks: Picks) -> Reply {
+  settings = picked(picks).map(((name, value)) => "{name}={value.trim_chars(`"`)}")
+  upload_with(client, samples, settings.join(" "))
+}
+
+test "any recheck is answered as a fresh upload is" (first: Picks, changes: Picks, phases: [i16; 8])
+    with scenarios {
+  var merged = first
+  for at, change in changes { merged[at] = change else first[at] }
+  body = "\{" + picked(changes).map(((name, value)) => "\"{name}\":{value}").join(",") + "}"
+  samples = phases.map(phase => "{phase}").join("\n")
+
+  with_server(() => {
+    ann = sign_up("ann")
+    original = upload_picked(ann, samples, first)
+    if original.status() != 202 { return }
+    replies = [recheck(ann, original.text_at("id"), body), upload_picked(ann, samples, merged)]
+    if replies.any(reply => reply.status() != 202) {
+      expect replies[0].body == replies[1].body
+      return
+    }
+
+    (again, fresh) =
+      (checked(ann, replies[0].text_at("id")), checked(ann, replies[1].text_at("id")))
+    for name in choices.map(((name, _)) => name) + ["status", "result"] {
+      expect again.json_at(name) == fresh.json_at(name)
+    }
+
+    expect curve_of(ann, again) == curve_of(ann, fresh)
+  })
+}
+
+test "a capture that's pending or lost can be rechecked" with scenarios {
+  with_server(() => {
+    ann = sign_up("ann")
+    lost = stop_after_upload(ann)
+    for name in io.list_names(work_folder) { io.remove("{work_folder}/{name}") }
+    start([])
+    expect checked(ann, lost).text_at("status") == "lost"
+    expect outcome(rejudged(ann, lost, `{}`)) == "failed, 2 samples, 11 ns at window 1 from 0 s"
+    expect ann.get("/captures/{lost}").text_at("status") == "lost"
+
+    set_disk_fault(:slow(2s))
+    pending = upload(ann, settling_fast).text_at("id")
+    expect ann.get("/captures/{pending}").text_at("status") == "pending"
+    expect rejudged(ann, pending, after_settling).text_at("status") == "passed"
+    expect checked(ann, pending).text_at("status") == "failed"
+  })
+}
+
+test "a recheck counts toward the quota as its upload would"
+    with scenarios, Allowed = Allowances { bytes_per_member: 140 } {
+  with_server(() => {
+    ann = sign_up("ann")
+    id = checked(ann, upload_of_size(ann, 40).text_at("id")).text_at("id")
+    copied = rejudged(ann, id, `{}`).text_at("id")
+    expect is_over_quota(upload_of_size(ann, 41))
+    replies = simulate(only: [], () => tasks.map([id, copied], it => recheck(ann, it, `{}`)))
+    expect replies.count(reply => reply.status() == 202) == 1 and replies.any(is_over_quota)
+
+    expect recheck(ann, id, `{}`).body == upload_of_size(ann, 40).body
+    expect ann.get("/captures").int_at("captures.size") == 3
+  })
+}
+
+fn expect_whole(client: TestClient, id: Str, expected: Str) {
+  shown = checked(client, id)
+  expect outcome(shown) == expected
+  expect errors_of(client, shown).size == shown.int_at("result.samples") - 1
+  expect client.get("/captures/{id}/samples").body == settling_fast
+}
+
+const as_uploaded = "failed, 7 samples, 600 ns at window 1 from 0 s"
+const as_rechecked = "passed, 5 samples, 5 ns at window 1 from 3 s"
+
+test "whatever fails, deleting a recheck or its original leaves the other whole" with scenarios {
+  set_time_limit(5m)
+  deletes_original = each(true, false)
+  with_server(() => {
+    ann = sign_up("ann")
+    id = judged(ann, settling_fast, "").text_at("id")
+    reply = simulate(() => {
+      sent = recheck(ann, id, after_settling)
+      if sent.end is :status(202) {
+        _ = ann.delete("/captures/{if deletes_original { id } else { sent.text_at("id") }}")
+      }
+
+      wait(1s)  // The check runs in this time.
+      sent
+    })
+
+    if reply.end is :status(202) and deletes_original {
+      expect_whole(ann, reply.text_at("id"), as_rechecked)
+    } else {
+      expect_whole(ann, id, as_uploaded)
+    }
+  })
+}
+
+test "a recheck that races its original's deletion is whole, or is 404" with scenarios {
+  delay = 100ms * each(0..4)
+  with_server(() => {
+    ann = sign_up("ann")
+    id = judged(ann, settling_fast, "").text_at("id")
+    set_disk_fault(:slow(100ms))
+    (reply, _) = simulate(
+      only: [],
+      () => tasks.all(
+        () => recheck(ann, id, after_settling),
+        () => {
+          wait(delay)
+          expect ann.delete("/captures/{id}").status() == 204
+        },
+      ),
+    )
+
+    set_disk_fault(:ok)
+    wait(1m)
+    if reply.status() == 404 { return expect_nothing_kept(ann) }
+    expect_whole(ann, reply.text_at("id"), as_rechecked)
+  })
+}
+
+const stored_folder: Path = "data/blobs"
+
+// Writes each stored file that begins with `samples` again, after a change.
+fn change_stored(samples: Str, change: fn(edit List<u8>)) {
+  for entry in io.list(stored_folder) {
+    if entry.stat.kind is not :file { continue }
+    var bytes = io.read("{stored_folder}/{entry.name}")
+    if not bytes.starts_with(samples) { continue }
+    change(edit bytes)
+    write_file("{stored_folder}/{entry.name}", bytes)
+  }
+}
+
+test "a recheck reads its own file among others of that size, whatever their times" with scenarios {
+  with_server(() => {
+    (ann, bo) = (sign_up("ann"), sign_up("bo"))
+    id = upload(ann, "0\n11\n").text_at("id")
+    for other in ["0\n01\n", "0\n1\n", "0\n11\n0\n"] { _ = judged(bo, other, "") }
+    wait(day)
+    change_stored("0\n11\n", _ => {})
+    shown = rejudged(ann, id, `{}`)
+    expect outcome(shown) == "failed, 2 samples, 11 ns at window 1 from 0 s"
+    expect ann.get("/captures/{shown.text_at("id")}/samples").body == "0\n11\n"
+  })
+}
+
+test "a capture doesn't pass a recheck because its stored file is damaged" with scenarios {
+  is_cut_short = each(false, true)
+  with_server(() => {
+    ann = sign_up("ann")
+    id = judged(ann, "0\n11\n", "").text_at("id")
+    change_stored("0\n11\n", bytes => if is_cut_short { bytes.truncate(3) } else { bytes[2] = '0' })
+    expect recheck(ann, id, `{}`).status() == 500
+    expect ann.get("/captures").int_at("captures.size") == 1
+  })
+}
+
 // The next three tests find each route by themselves. They can't make up a form or a recheck's
 // JSON, so this sends those.
 fn set_up_customer(name: Str) -> Customer {
