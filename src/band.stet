@@ -92,9 +92,18 @@ pub fn Band.estimate<T: Lane>(edit self, trace: Trace<T>, edit tiles: [Tile]) {
   claim @follows(trace, old self) and are_same_tiles(tiles, old tiles)
 
   @set_bounds(trace, edit tiles)
-  @probe(trace, tiles.max_by(tile => tile.bound) else return)
+  likeliest = tiles.max_by(tile => tile.bound) else return
+  @probe(trace, likeliest)
   @carry_up(trace, 0, @errors.size)
-  @slope = slope_of(@errors)
+  @slope = tilt_along(trace, likeliest, @number) else slope_of(@errors)
+}
+
+// If both ends of a tile's pairs follow the trace's tilt, their moves grow at just that slope.
+fn tilt_along<T: Lane>(trace: Trace<T>, tile: Tile, number: Size) -> Slope? {
+  tilt = try trace.tilt
+  is_followed =
+    trace.blocks[tile.block].slope == tilt and trace.blocks[tile.block + number].slope == tilt
+  if is_followed and tile.is_rising == (tilt > 0) { tilt.abs() } else { none }
 }
 
 pub spec fn is_among<T: Lane>(tiles: [Tile], trace: Trace<T>, pair: Pair) -> Bool {

@@ -88,8 +88,8 @@ fn analyze(check: Check, capture: Capture) -> Finished? {
   var offset_micro_ppb: i128? = none
   if capture.removes_offset {
     (line, left) = offset.remove(trace)
-    (trace, offset_micro_ppb) =
-      (packed_samples.unpack_bytes(left), line.micro_ppb(capture.sampling))
+    trace = packed_samples.unpack_bytes(left).with_tilt()
+    offset_micro_ppb = line.micro_ppb(capture.sampling)
   }
 
   Finished { analysis: analysis.of(trace, capture.sampling, capture.mask), offset_micro_ppb }

@@ -100,7 +100,11 @@ pub fn trace_of(samples: [Phase], grid: Grid = Grid {}, batch_size: Size = 100) 
 }
 
 pub fn pieces_of(samples: [Phase], grid: Grid = Grid {}) -> List<Piece> {
-  match trace_of(samples, grid) {
+  pieces_in(trace_of(samples, grid))
+}
+
+pub fn pieces_in(any_trace: AnyTrace) -> List<Piece> {
+  match any_trace {
     :narrow(trace) => curve.of(trace)
     :wide(trace) => curve.of(trace)
   }

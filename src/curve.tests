@@ -50,10 +50,25 @@ test "so it has when its range needs over 32 bits" (wander: Wander, bits: u8, an
   expect found(samples, any_grid.grid()) == measured(samples)
 }
 
+fn found_with_tilt(samples: [Phase], grid: Grid) -> List<Spread> {
+  clocks.pieces_in(clocks.trace_of(samples, grid).with_tilt()).flat_map(piece => piece.errors())
+}
+
+test "so it has with a tilt, when a counter's readings have lost their offset" (
+  wander: Wander,
+  faults: Faults,
+  any_grid: AnyGrid,
+) {
+  moving = each(wander, Wander { ..wander, walk: 0, offset: 0, aging: 0, swing: 0 })
+  samples = clocks.plain_leveled(moving.with_faults(300, faults).map(it => Phase(it / 16 * 1_000)))
+  expect found_with_tilt(samples, any_grid.grid()) == plain_curve(samples)
+}
+
 test "so it has for any samples at all" (samples: List<Phase>, any_grid: AnyGrid) {
   few = samples.first_items(200)
   if few.is_empty() { return }
   expect found(few) == scanned(few) and found(few, any_grid.grid()) == scanned(few)
+  expect found_with_tilt(few, any_grid.grid()) == scanned(few)
 }
 
 test "a range may be just within 32 bits, or just past them" {

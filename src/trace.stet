@@ -120,6 +120,8 @@ pub data Extent { highest: Int, lowest: Int }
 
 pub spec fn Extent.has(self, fine: Int) -> Bool { @lowest <= fine <= @highest }
 
+fn Extent.width(self) -> Int { @highest - @lowest }
+
 fn Extent.join(self, other: Extent) -> Extent {
   Extent { highest: max(@highest, other.highest), lowest: min(@lowest, other.lowest) }
 }
@@ -146,11 +148,10 @@ spec fn is_in_its_cell(cells: [Extent], cell: Int, at: Int, level: Int) -> Bool 
   cell >= 1 and 0 <= at / cell < cells.size and cells[at / cell].has(level)
 }
 
-pub fn Block.of<T: Lane>(heights: [T], cell: Size) -> Block {
+pub fn Block.of<T: Lane>(heights: [T], cell: Size, slope: Slope) -> Block {
   require 1 <= heights.size <= max_block and cell >= 1
   claim result.describes(heights, cell)
 
-  slope = slope_of(heights)
   cells = cell_extents(heights, cell, slope)
   var sloped = cells[0]
   for c, extent in cells {
@@ -222,6 +223,7 @@ pub type Trace<T: Lane> {
   pub readonly scale: Scale,
   pub readonly grid: Grid,
   pub readonly blocks: List<Block>,
+  pub readonly tilt: Slope?,  // a slope that each block has in place of its own, if it fits as well
 }
   claim @blocks.size == @heights.size.ceil_div(@grid.block)
   claim every number, block in @blocks { is_block(block, number, @heights, @scale, @grid) }
@@ -242,13 +244,15 @@ spec fn is_block<T: Lane>(
     and every at in start..end { scale.has(heights[at].fine()) }
 }
 
-fn block_at<T: Lane>(number: Size, heights: [T], scale: Scale, grid: Grid) -> Block {
+fn block_at<T: Lane>(number: Size, heights: [T], scale: Scale, grid: Grid, tilt: Slope?) -> Block {
   claim is_block(result, number, heights, scale, grid)
 
   start = number * grid.block
   inside = heights[start..min(start + grid.block, heights.size)]
   if not are_on_scale(inside, scale) { panic("the heights are on their scale") }
-  Block.of(inside, grid.cell)
+  block = Block.of(inside, grid.cell, slope_of(inside))
+  tilted = Block.of(inside, grid.cell, tilt else return block)
+  if tilted.sloped.width() <= block.sloped.width() { tilted } else { block }
 }
 
 // Whether each height is a whole number of quanta within the scale, in the Lane that it calls for.
@@ -286,14 +290,19 @@ pub spec fn AnyTrace.samples(self) -> [Phase] {
 const blocks_per_task = 64
 
 // It fails only if it's canceled.
-pub fn Trace.new<T: Lane>(take heights: List<T>, scale: Scale, grid: Grid) -> Trace<T> {
+pub fn Trace.new<T: Lane>(
+  take heights: List<T>,
+  scale: Scale,
+  grid: Grid,
+  tilt: Slope? = none,
+) -> Trace<T> {
   claim if succeeds {
     result.heights == heights and result.scale == scale and result.grid == grid
   }
 
   count = heights.size.ceil_div(grid.block)
   firsts = List<Size>.filled_by(count.ceil_div(blocks_per_task), task => task * blocks_per_task)
-  parts = helpers.map(firsts, first => blocks_from(first, count, heights, scale, grid))
+  parts = helpers.map(firsts, first => blocks_from(first, count, heights, scale, grid, tilt))
   var blocks = List<Block>()
   prove every task, part in parts {
     are_blocks_from(part, firsts[task], count, heights, scale, grid)
@@ -305,7 +314,7 @@ pub fn Trace.new<T: Lane>(take heights: List<T>, scale: Scale, grid: Grid) -> Tr
     blocks.append(part)
   }
 
-  Trace { heights, scale, grid, blocks }
+  Trace { heights, scale, grid, blocks, tilt }
 }
 
 spec fn are_blocks_from<T: Lane>(
@@ -327,11 +336,48 @@ fn blocks_from<T: Lane>(
   heights: [T],
   scale: Scale,
   grid: Grid,
+  tilt: Slope?,
 ) -> List<Block> {
   claim if succeeds { are_blocks_from(result, first, count, heights, scale, grid) }
 
   size = min(count - first, blocks_per_task)
-  helpers.compute(() => List.filled_by(size, k => block_at(first + k, heights, scale, grid)))
+  helpers.compute(() => List.filled_by(size, k => block_at(first + k, heights, scale, grid, tilt)))
+}
+
+// The same samples, ready for a search once their offset has been removed. A counter's readings
+// then lie along lines that are barely tilted, and millions of pairs come within a femtosecond of
+// the curve. It takes the lines' very slope to rule those out, and in one block the noise hides it.
+//
+// It fails only if it's canceled.
+pub fn AnyTrace.with_tilt(take self) -> AnyTrace {
+  claim if succeeds { result.samples() == (old self).samples() }
+
+  match take self {
+    :narrow(trace) => :narrow(trace.with_tilt())
+    :wide(trace) => :wide(trace.with_tilt())
+  }
+}
+
+fn Trace.with_tilt<T: Lane>(take self) -> Trace<T> {
+  claim if succeeds { result.samples() == (old self).samples() }
+
+  tilt = @outline().usual_slope(@grid)
+  Trace(take @heights, @scale, @grid, tilt)
+}
+
+// The median slope between blocks' extremes, taken a sixteenth of the capture apart so that it's
+// precise. Returns none if there's only one block.
+fn Outline.usual_slope(self, grid: Grid) -> Slope? {
+  apart = @highs.size.ceil_div(16)
+  var gains = List<Int>()
+  for block in apart..@highs.size {
+    gains.push(@highs[block] - @highs[block - apart])
+    gains.push(@lows[block] - @lows[block - apart])
+  }
+
+  gains.sort()
+  median = try gains.get(gains.size / 2)
+  (median / (apart * grid.block)).clamp(-max_slope, max_slope)
 }
 
 // A sample's fine height.
