@@ -10,7 +10,7 @@ import web
 
 data Joined is Json { token: Text }
 pub data Worst is Json { window: Int, mtie_ns: F64, starts_at_s: F64 }
-pub data Findings is Json { samples: Int, worst: Worst }
+pub data Findings is Json { samples: Int, offset_ppb: F64? = none, worst: Worst }
 pub data Capture is Json { id: Text, status: Text, result: Findings? }
 
 const usual_mask = `[{"tau_s":1,"limit_ns":100},{"tau_s":1000,"limit_ns":100}]`
@@ -60,6 +60,12 @@ pub fn upload(api: web.Client, file: Str, mask: Str = usual_mask) -> Text {
   ])
   post = web.Request { method: "POST", body: :bytes(form.content_type, form.body), timeout: 2m }
   api.request("/captures", post).parse_json<Capture>().id
+}
+
+pub fn recheck(api: web.Client, id: Str, changes: Str) -> Text {
+  path = Url.inside("/", "/captures/{id}/recheck") else panic("that's a path")
+  post = web.Request { method: "POST", body: :bytes("application/json", changes), timeout: 2m }
+  api.request(path, post).parse_json<Capture>().id
 }
 
 pub fn checked(api: web.Client, id: Str) -> Capture {

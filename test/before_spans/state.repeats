@@ -1,0 +1,2 @@
+ 7»
+RF´EÔ¨lùñM€Ü†WTt÷…ç³á<fT_2ãÜ
