@@ -87,9 +87,9 @@ fn analyze(check: Check, capture: Capture) -> Finished? {
   var trace = try work_files.read(check.work_file, capture.unit)
   var offset_micro_ppb: i128? = none
   if capture.removes_offset {
-    (line, left) = offset.remove(trace)
-    trace = packed_samples.unpack_bytes(left).with_tilt()
-    offset_micro_ppb = line.micro_ppb(capture.sampling)
+    leveled = offset.remove(trace)
+    trace = packed_samples.unpack_bytes(leveled.packed).with_tilt()
+    offset_micro_ppb = leveled.line.micro_ppb(capture.sampling)
   }
 
   Finished { analysis: analysis.of(trace, capture.sampling, capture.mask), offset_micro_ppb }

@@ -3,7 +3,7 @@ import ./clocks { Wander }
 fn all_phases<T: Lane>(trace: Trace<T>) -> List<Phase> { trace.phases(0, trace.heights.size) }
 
 fn left_of(samples: [Phase]) -> List<Phase> {
-  match packed_samples.unpack_bytes(remove(clocks.trace_of(samples)).1) {
+  match packed_samples.unpack_bytes(remove(clocks.trace_of(samples)).packed) {
     :narrow(trace) => all_phases(trace)
     :wide(trace) => all_phases(trace)
   }
@@ -13,7 +13,7 @@ fn left_of(samples: [Phase]) -> List<Phase> {
 fn from_first(samples: [Phase]) -> List<Int> { samples.map(phase => phase - samples[0]) }
 
 fn offset_of(samples: [Phase], sampling: Sampling = :interval(1)) -> i128 {
-  remove(clocks.trace_of(samples)).0.micro_ppb(sampling)
+  remove(clocks.trace_of(samples)).line.micro_ppb(sampling)
 }
 
 expect from_first(left_of([0, 21, 46, 61, 80])) == [0, 1, 6, 1, 0]
