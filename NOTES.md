@@ -44,7 +44,7 @@ Rules 1 to 4 are about the samples that are judged: my span's, less the offset i
 - A recheck's values have the JSON types that a capture shows, so `"2"` isn't a time, and `"true"`
   isn't true. `{}` checks the file again as it is.
 - A recheck whose original is deleted before the 202 may get 404. One whose original's stored file
-  is damaged is refused, and makes no capture.
+  is damaged gets 500, and makes no capture.
 - `recheck_of` keeps its id after that capture is deleted.
 - A form that has both `interval_s` and `rate_hz` is refused even if one is empty, or follows the
   file.
