@@ -1,10 +1,13 @@
 # Notes
 
 ## Open questions about the spec
-None.
+- May a run of missed readings that reaches a span's edge be filled from a reading outside the span?
+  The ticket fills a run from "the readings on either side", but rule 9 says that nothing outside
+  a span affects it. I kept rule 9: such a run has no reading to use on that side, and isn't judged.
 
 ## Rules that must always hold
-Rules 1 to 4 are about the samples that are judged: my span's, less the offset if I have it removed.
+Rules 1 to 4 are about the samples that are judged: my span's, from its first reading to its last,
+with missed readings filled in, and less the offset if I have it removed.
 
 1. The error at each window length is the largest max-minus-min spread that a direct scan of every
    position would find.
@@ -25,6 +28,8 @@ Rules 1 to 4 are about the samples that are judged: my span's, less the offset i
 11. A recheck gives the answers that a fresh upload would. It never changes the original, and
     deleting either one, at any moment after the 202, leaves the other whole.
 12. A setting that I misspell, or send after the file, can't change a verdict unseen.
+13. A missed reading never changes another sample's time, or another reading's value.
+14. A file with no missed reading gets the answers that it got before `nan` was taken, as fast.
 
 ## Other rules
 - Only a mask's times have to increase. Its limits may stay level or fall.
@@ -38,8 +43,8 @@ Rules 1 to 4 are about the samples that are judged: my span's, less the offset i
 - A bad interval or rate is reported first, then a bad mask, a bad unit and a bad line. Once the
   whole file has been read, there follow `bad_field`, `bad_span`, `bad_offset`, `outside_mask` and
   `over_quota`.
-- The limits of 20 million samples and 292 years are on the whole file, whatever its span. `to_s`
-  has no upper limit.
+- The limits of 20 million samples and 292 years are on the whole file, whatever its span, and count
+  its missed readings. `to_s` has no upper limit.
 - A time that's given twice before the file is `bad_span`, and `remove_offset` is `bad_offset`.
 - A recheck's values have the JSON types that a capture shows, so `"2"` isn't a time, and `"true"`
   isn't true. `{}` checks the file again as it is.
@@ -49,8 +54,10 @@ Rules 1 to 4 are about the samples that are judged: my span's, less the offset i
 - A form that has both `interval_s` and `rate_hz` is refused even if one is empty, or follows the
   file.
 - A rate goes by its value, as an interval does, so `30.0` and `1e3` are whole numbers.
-- A line that isn't a number refuses the whole capture. Blank lines are skipped, and don't stand for
-  missing samples.
+- A line that's neither a number nor `nan` refuses the whole capture. Blank lines are skipped, and
+  don't stand for missed readings.
+- A run of missed readings may be of any length. It's filled from its two readings once they've been
+  rounded to femtoseconds, and before any offset is removed.
 - A sample with digits below a femtosecond is rounded to the nearest, or the even one of two. An
   interval or a breakpoint with too many decimal places is refused instead.
 - An upload or a recheck that's sent twice makes two captures, even with the same `idempotency-key`.
