@@ -83,6 +83,24 @@ pub fn plain_leveled(samples: [Phase]) -> List<Phase> {
   left.map(phase => Phase(Int(phase - middle)))
 }
 
+// The samples that are judged, the place of the first, and how many of them were filled in.
+pub data Filled { first: Size, samples: List<Phase>, count: Size }
+
+// Each line looks for the nearest reading on each side, and is left out if there isn't one.
+pub fn plain_filled(lines: [Phase?]) -> Filled {
+  var found = Filled { first: 0, samples: [], count: 0 }
+  for at, line in lines {
+    from = lines[..at + 1].find_last_where(it => it is not none) else continue
+    to = at + (lines[at..].find_where(it => it is not none) else continue)
+    (some(a), some(b)) = (lines[from], lines[to]) else panic("those are readings")
+    if found.samples.is_empty() { found.first = at }
+    if line is none { found.count += 1 }
+    found.samples.push(line else a + Int((i128(at - from) * (b - a)).floor_div(to - from)))
+  }
+
+  found
+}
+
 // With small blocks, a short capture has as many bands and stretches as a long one really has.
 pub data AnyGrid { cell: u8, cells: u8 }
 
