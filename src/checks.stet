@@ -13,6 +13,7 @@ import ./access
 import ./allowances { Allowed }
 import ./analysis { Analysis }
 import ./curve_file
+import ./gaps { Gaps }
 import ./offset
 import ./packed_samples
 import ./state { Capture, Curve, Findings, Progress, State, database }
@@ -79,12 +80,14 @@ fn check_capture(operator: Operator, check: Check, capture: Capture) {
   }
 }
 
-data Finished { analysis: Analysis, offset_micro_ppb: i128? }
+data Finished { analysis: Analysis, offset_micro_ppb: i128?, gaps: Gaps }
 
 // Returns none if the work file is missing or damaged. The samples' memory is freed before the
 // curve is saved.
 fn analyze(check: Check, capture: Capture) -> Finished? {
-  var trace = try work_files.read(check.work_file, capture.unit)
+  contents = try work_files.read(check.work_file, capture.unit)
+  gaps = contents.gaps
+  var trace = take contents.trace
   var offset_micro_ppb: i128? = none
   if capture.removes_offset {
     leveled = offset.remove(trace)
@@ -92,7 +95,7 @@ fn analyze(check: Check, capture: Capture) -> Finished? {
     offset_micro_ppb = leveled.line.micro_ppb(capture.sampling)
   }
 
-  Finished { analysis: analysis.of(trace, capture.sampling, capture.mask), offset_micro_ppb }
+  Finished { analysis: analysis.of(trace, capture.sampling, capture.mask), offset_micro_ppb, gaps }
 }
 
 fn is_stored(check: Check) -> Bool { database.state().captures.has((check.owner, check.id)) }
@@ -144,6 +147,7 @@ fn checked(finished: Finished, take curve: Curve) -> Progress {
     worst: finished.analysis.worst,
     worst_start: finished.analysis.worst_start,
     offset_micro_ppb: finished.offset_micro_ppb,
+    gaps: finished.gaps,
   })
 }
 

@@ -21,6 +21,10 @@ fn between(before: Reading, after: Reading, place: Size) -> Phase {
   before.phase + Int(rise.floor_div(after.place - before.place))
 }
 
+// What missed readings did to a span: how many at its start aren't judged, and how many samples
+// were filled in.
+pub data Gaps { skipped: Size = 0, filled: Size = 0 }
+
 // A run may be as long as the file, so it's filled in this many samples at a time.
 const batch_size = 65_536
 

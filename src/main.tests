@@ -140,7 +140,7 @@ test "a clock that moves 135 ns in a second fails, in each unit" with scenarios 
     expect shown.text_at("status") == "failed" and shown.text_at("unit") == unit
     expect shown.json_at("rate_hz") == "null"
     expect shown.json_at("result")
-      == `{"samples":3,"covers_mask":false,"offset_ppb":null,"worst":{"window":1,"tau_s":1.000000000,"mtie_ns":135.000000,"limit_ns":10.000000,"starts_at_s":1.000000000}}`
+      == `{"samples":3,"filled":0,"covers_mask":false,"offset_ppb":null,"worst":{"window":1,"tau_s":1.000000000,"mtie_ns":135.000000,"limit_ns":10.000000,"starts_at_s":1.000000000}}`
     expect ann.get("/captures/{id}/curve").body
       == "{curve_heading}\n1,1.000000000,135.000000,10.000000\n2,2.000000000,135.000000,20.000000\n"
     expect ann.get("/captures/{id}/samples").body == samples
@@ -1404,6 +1404,153 @@ test "a capture doesn't pass a recheck because its stored file is damaged" with 
     change_stored("0\n11\n", bytes => if is_cut_short { bytes.truncate(3) } else { bytes[2] = '0' })
     expect recheck(ann, id, `{}`).status() == 500
     expect ann.get("/captures").int_at("captures.size") == 1
+  })
+}
+
+// The lines are separated by spaces.
+fn file_of(words: Str) -> Text { words.replace(" ", "\n") }
+
+fn filled(shown: Reply) -> Int { shown.int_at("result.filled") }
+
+test "a missed reading takes its place in time, and a blank line doesn't" with scenarios {
+  with_server(() => {
+    (ann, file) = (sign_up("ann"), file_of("0 nan 16 18 20"))
+    shown = judged(ann, file, "")
+    expect outcome(shown) == "passed, 5 samples, 8 ns at window 1 from 0 s"
+    expect filled(shown) == 1 and shown.json_at("result.covers_mask") == "true"
+    expect errors_of(ann, shown) == ["8", "16", "18", "20"]
+    expect ann.get("/captures/{shown.text_at("id")}/samples").body == file
+
+    blank = judged(ann, file.replace("nan", ""), "")
+    expect outcome(blank) == "failed, 4 samples, 16 ns at window 1 from 0 s" and filled(blank) == 0
+  })
+}
+
+test "a run of missed readings is filled on a straight line, rounded down" with scenarios {
+  with_server(() => {
+    (ann, run) = (sign_up("ann"), "0\nNaN\n-nan\n +NAN \n")
+    shown = judged(ann, "{run}44", "")
+    expect shown.text_at("status") == "failed" and filled(shown) == 3
+    expect errors_of(ann, shown) == ["11", "22", "33", "44"]
+    expect judged(ann, "{run}40", "").text_at("status") == "passed"
+
+    for (unit, last) in [("ns", "0.000001"), ("ps", "0.001")] {
+      expect outcome(judged(ann, file_of("0 nan nan {last}"), "unit={unit}"))
+        == "passed, 4 samples, 0.000001 ns at window 1 from 2 s"
+      expect outcome(judged(ann, file_of("0 nan nan -{last}"), "unit={unit}"))
+        == "passed, 4 samples, 0.000001 ns at window 1 from 0 s"
+    }
+  })
+}
+
+test "a run at either end of a file isn't judged, but takes its time" with scenarios {
+  with_server(() => {
+    (ann, file) = (sign_up("ann"), file_of("nan nan 3 0 8 nan"))
+    shown = judged(ann, file, "")
+    expect outcome(shown) == "passed, 3 samples, 8 ns at window 1 from 3 s"
+    expect filled(shown) == 0 and shown.json_at("result.covers_mask") == "false"
+    expect errors_of(ann, shown) == ["8", "8"]
+    expect is_refused(upload(ann, file, mask: `[{"tau_s":4,"limit_ns":40}]`), "outside_mask")
+    expect is_refused(upload(ann, file, interval: "2e9"), "bad_interval")
+  })
+}
+
+test "a run is filled only from readings that are in the span" with scenarios {
+  with_server(() => {
+    ann = sign_up("ann")
+    whole = judged(ann, file_of("500 nan 200 3 nan 9 0 90"), "")
+    expect outcome(whole) == "failed, 8 samples, 197 ns at window 1 from 2 s" and filled(whole) == 2
+
+    id = whole.text_at("id")
+    for (span, expected, count) in [
+      (`{"from_s": 3, "to_s": 6}`, "passed, 4 samples, 9 ns at window 1 from 5 s", 1),
+      (`{"from_s": 4, "to_s": 6}`, "passed, 2 samples, 9 ns at window 1 from 5 s", 0),
+      (`{"from_s": 1, "to_s": 4}`, "failed, 2 samples, 197 ns at window 1 from 2 s", 0),
+    ] {
+      shown = rejudged(ann, id, span)
+      expect outcome(shown) == expected and filled(shown) == count
+    }
+
+    for span in [`{"to_s": 1}`, `{"from_s": 4, "to_s": 5}`, `{"from_s": 4, "to_s": 4}`] {
+      expect is_refused(recheck(ann, id, span), "bad_span")
+    }
+  })
+}
+
+test "a filled sample counts toward the offset" with scenarios {
+  with_server(() => {
+    (ann, file) = (sign_up("ann"), file_of("0 nan 46 61 80"))
+    expect outcome(judged(ann, file, "")) == "failed, 5 samples, 23 ns at window 1 from 0 s"
+    shown = judged(ann, file, "remove_offset=true")
+    expect outcome(shown) == "passed, 5 samples, 4.8 ns at window 1 from 2 s"
+    expect filled(shown) == 1 and shown.json_at("result.offset_ppb") == "19.800000"
+    expect errors_of(ann, shown) == ["4.8", "6.4", "6.4", "6.4"]
+  })
+}
+
+test "a file with under two readings, or any other word, is refused" with scenarios {
+  with_server(() => {
+    ann = sign_up("ann")
+    for words in ["nan 5 nan", "nan nan", "0 inf 1", "0 nan1 1", "0 --nan 1", "0 n/a 1"] {
+      expect is_refused(upload(ann, file_of(words)), "bad_capture")
+      expect count_files_containing(file_of(words)) == 0
+    }
+
+    expect_nothing_kept(ann)
+  })
+}
+
+test "a run may cross a long file's chunks" with scenarios {
+  with_server(() => {
+    ann = sign_up("ann")
+    shown = judged(ann, padded(["nan", "0", "nan", "nan", "9", "nan"]), "")
+    expect outcome(shown) == "passed, 4 samples, 3 ns at window 1 from 1 s" and filled(shown) == 2
+  })
+}
+
+// A value of none is a missed reading.
+type NearLines = List<i32?> where 2 <= it.size <= 10
+type AnyLines = List<Phase?> where it.size <= 3
+
+test "a span with missed readings gets the plain version's answers, whatever is outside it" (
+  inside: NearLines,
+  before: AnyLines,
+  after: AnyLines,
+  gain: i32,
+  removes_offset: Bool,
+) with scenarios {
+  span = inside.map(line => line.map(phase => Phase(phase)))
+  ramped =
+    List.filled_by(span.size, at => span[at].map(it => Phase(it + at * gain * Int(removes_offset))))
+  file = before + ramped + after
+  expected = clocks.plain_filled(span)
+
+  with_server(() => {
+    ann = sign_up("ann")
+    reply = upload_with(
+      ann,
+      file.map(line => line.map(phase => decimal.text(phase, 6)) else "nan").join("\n"),
+      "from_s={before.size} to_s={before.size + span.size - 1} remove_offset={removes_offset}",
+    )
+    if expected.samples.size < 2 {
+      has_two = file.count(line => line is not none) >= 2
+      expect is_refused(reply, if has_two { "bad_span" } else { "bad_capture" })
+      return
+    }
+
+    samples = if removes_offset { clocks.plain_leveled(expected.samples) } else { expected.samples }
+    errors = clocks.plain_curve(samples)
+    shown = checked(ann, reply.text_at("id"))
+    expect filled(shown) == expected.count
+    expect errors_of(ann, shown)
+      == errors[1..].map(error => Text(decimal.text(error, 6).without_trailing_zeros()))
+
+    // This mask is a straight line through zero, so no window stands worse than the shortest.
+    var first = 0
+    while (samples[first + 1] - samples[first]).abs() < errors[1] { first += 1 }
+    expect shown.text_at("status") == if errors[1] > 10_000_000 { "failed" } else { "passed" }
+    expect shown.json_at("result.worst.starts_at_s")
+      == "{Seconds(before.size + expected.first + first)}"
   })
 }
 

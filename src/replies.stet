@@ -24,7 +24,13 @@ pub data CaptureReply is Json {
   result: ResultReply?,
 }
 
-pub data ResultReply { samples: Int, covers_mask: Bool, offset_ppb: RawJson, worst: WorstReply }
+pub data ResultReply {
+  samples: Int,
+  filled: Int,
+  covers_mask: Bool,
+  offset_ppb: RawJson,
+  worst: WorstReply,
+}
 
 pub data WorstReply {
   window: Int,
@@ -60,9 +66,10 @@ pub fn capture(id: Str, stored: Capture) -> CaptureReply {
 }
 
 fn result_of(stored: Capture, findings: Findings) -> ResultReply {
-  start = stored.span.places(stored.sampling).first + findings.worst_start
+  start = stored.span.places(stored.sampling).first + findings.gaps.skipped + findings.worst_start
   ResultReply {
     samples: findings.sample_count,
+    filled: findings.gaps.filled,
     covers_mask: verdict.covers_mask(findings.sample_count - 1, stored.sampling, stored.mask),
     offset_ppb: number_or_null(findings.offset_micro_ppb.map(it => decimal.text(it, 6))),
     worst: WorstReply {

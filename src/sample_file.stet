@@ -1,4 +1,4 @@
-// Reads a capture's file, which has a phase error on each line.
+// Reads a capture's file, which has a phase error on each line, or `nan` for a missed reading.
 import decimal
 import error
 import masks
@@ -8,59 +8,84 @@ const max_samples = 20_000_000
 const max_line_bytes = 65_536
 const byte_order_mark = "\u{feff}"
 
-// Takes a file in chunks, which may end anywhere.
+// Some samples in a row. For each that was missed, `missed` has how many readings come before it.
+pub data Batch { readings: List<Phase> = [], missed: List<Size> = [] }
+
+pub fn Batch.clear(edit self) {
+  @readings.clear()
+  @missed.clear()
+}
+
+// Calls `f` with the readings before each missed one, and then with those after the last. It's told
+// how many of the batch's samples come before them.
+pub fn Batch.each_stretch(self, f: fn(Size, [Phase]) fails error.Error) {
+  var from: Size = 0
+  for earlier, to in @missed {
+    f(from + earlier, @readings[from..to])
+    from = to
+  }
+
+  f(from + @missed.size, @readings[from..])
+}
+
+// Takes a file in chunks, which may end anywhere. `count` is its samples, including the `missed`.
 pub type Reader {
   unit: Unit,
   unfinished: List<u8> = [],
   lines: Size = 0,
   pub readonly count: Size = 0,
+  pub readonly missed: Size = 0,
 }
 
 pub fn Reader.new(unit: Unit) -> Reader { Reader { unit } }
 
 // Adds the samples of the lines that end in this chunk.
-pub fn Reader.add(edit self, chunk: [u8], edit samples: List<Phase>) {
+pub fn Reader.add(edit self, chunk: [u8], edit batch: Batch) {
   var rest = chunk
   if chunk.find('\n') is some(first) {
     @unfinished.extend(chunk[..first + 1])
-    @read_unfinished(edit samples)
+    @read_unfinished(edit batch)
     end = (chunk.find_last('\n') else first) + 1
-    @read_lines(chunk[first + 1..end], edit samples)
+    @read_lines(chunk[first + 1..end], edit batch)
     rest = chunk[end..]
   }
 
   @unfinished.extend(rest)
 
   // This refuses the line, whose end may never come.
-  if @unfinished.size > max_line_bytes { @read_unfinished(edit samples) }
+  if @unfinished.size > max_line_bytes { @read_unfinished(edit batch) }
 }
 
 // Call this at the end of the file.
-pub fn Reader.finish(edit self, edit samples: List<Phase>) {
-  claim if succeeds { @count >= 2 }
+pub fn Reader.finish(edit self, edit batch: Batch) {
+  claim if succeeds { @count - @missed >= 2 }
 
-  @read_unfinished(edit samples)
+  @read_unfinished(edit batch)
   if @count < 2 { fail bad_capture("A capture needs at least two samples.") }
+  if @count - @missed < 2 {
+    fail bad_capture("A capture needs at least two readings that aren't nan.")
+  }
 }
 
-fn Reader.read_unfinished(edit self, edit samples: List<Phase>) {
+fn Reader.read_unfinished(edit self, edit batch: Batch) {
   line = replace(edit @unfinished, [])
-  @read_lines(line, edit samples)
+  @read_lines(line, edit batch)
 }
 
-fn Reader.read_lines(edit self, text: [u8], edit samples: List<Phase>) {
+fn Reader.read_lines(edit self, text: [u8], edit batch: Batch) {
   var at: Size = 0
   while at < text.size {
     if @unit is :ns {
-      before = samples.size
-      at = read_usual_lines(text, at, max_samples - @count, edit samples)
-      (@lines, @count) = (@lines + samples.size - before, @count + samples.size - before)
+      before = batch.readings.size
+      at = read_usual_lines(text, at, max_samples - @count, edit batch.readings)
+      added = batch.readings.size - before
+      (@lines, @count) = (@lines + added, @count + added)
       if at == text.size { break }
     }
 
     line = text[at..].first_items(text[at..].find_or_end('\n') + 1)
     at += line.size
-    if @read_line(line) is some(phase) { samples.push(phase) }
+    @read_line(line, edit batch)
   }
 }
 
@@ -184,25 +209,38 @@ inline fn eight_digits(bytes: u64) -> Int {
   Int((fours *% (10_000 * 0x1_0000_0000 + 1)) >> 32)
 }
 
-// Takes any line, with its ending. Returns none if it's blank or a comment.
-fn Reader.read_line(edit self, whole: [u8]) -> Phase? {
+// Takes any line, with its ending. It adds nothing if that's blank or a comment.
+fn Reader.read_line(edit self, whole: [u8], edit batch: Batch) {
   @lines += 1
   if whole.size > max_line_bytes {
     fail bad_capture("Line {@lines} is longer than {max_line_bytes} bytes.")
   }
 
   line = if @lines == 1 { without_mark(whole).trim() } else { whole.trim() }
-  if line.is_empty() or line.starts_with("#") { return none }
+  if line.is_empty() or line.starts_with("#") { return }
 
-  phase = parse_phase(line, @unit) else fail bad_capture(
-    "Line {@lines} isn't a number of {@unit.plural} from -{@unit.most} to {@unit.most}."
-  )
+  phase = parse_phase(line, @unit)
+  if phase is none and not is_nan(line) {
+    fail bad_capture(
+      "Line {@lines} isn't a number of {@unit.plural} from -{@unit.most} to {@unit.most}."
+    )
+  }
+
   if @count == max_samples {
     fail error.new(413, "A capture may have at most {max_samples} samples.", code: "too_large")
   }
 
   @count += 1
-  phase
+  if phase is some(reading) {
+    batch.readings.push(reading)
+  } else {
+    batch.missed.push(batch.readings.size)
+    @missed += 1
+  }
+}
+
+fn is_nan(line: [u8]) -> Bool {
+  (line.strip_prefix("+") else line.strip_prefix("-") else line).equals_no_case_ascii("nan")
 }
 
 fn without_mark(line: [u8]) -> [u8] { line.strip_prefix(byte_order_mark) else line }

@@ -2,39 +2,45 @@ import sim
 import streams
 import ./units { Nanoseconds }
 
+fn batch_of(file: [u8], chunk_size: Size, unit: Unit = :ns) -> Batch {
+  var reader = Reader(unit), batch = Batch {}
+  for chunk in file.chunks(chunk_size) { reader.add(chunk, edit batch) }
+  reader.finish(edit batch)
+  batch
+}
+
 fn read_in_chunks(file: [u8], chunk_size: Size, unit: Unit = :ns) -> List<Phase> {
-  var reader = Reader(unit), samples = List<Phase>()
-  for chunk in file.chunks(chunk_size) { reader.add(chunk, edit samples) }
-  reader.finish(edit samples)
-  samples
+  batch = batch_of(file, chunk_size, unit)
+  expect batch.missed.is_empty()
+  batch.readings
 }
 
 // The plain version has the library split the lines, and reads each in the same way.
-fn plain_read(file: [u8]) -> List<Phase> {
+fn plain_read(file: [u8]) -> Batch {
   var lines = streams.LineReader.new_fail_fast(max_line_bytes), rest = copy file
-  var reader = Reader(:ns), samples = List<Phase>()
+  var reader = Reader(:ns), batch = Batch {}
   loop {
     has_line = lines.next_from_buffer(edit rest, true) catch too_long {
       fail bad_capture("Line {too_long.number} is longer than {max_line_bytes} bytes.")
     }
 
     if not has_line { break }
-    if reader.read_line(lines.line_with_ending()) is some(phase) { samples.push(phase) }
+    reader.read_line(lines.line_with_ending(), edit batch)
   }
 
-  reader.finish(edit samples)
-  samples
+  reader.finish(edit batch)
+  batch
 }
 
-fn outcome(read: fn() -> List<Phase> fails error.Error) -> Text {
-  samples = read() catch e { return "{e.status} {e.reason}" }
-  "{samples}"
+fn outcome(read: fn() -> Batch fails error.Error) -> Text {
+  batch = read() catch e { return "{e.status} {e.reason}" }
+  "{batch}"
 }
 
 fn read_all(file: [u8], unit: Unit = :ns) -> List<Phase> { read_in_chunks(file, 4096, unit) }
 
 fn refusal(file: [u8], unit: Unit = :ns) -> Text {
-  _ = read_all(file, unit) catch e { return "{e.status} {e.reason}" }
+  _ = batch_of(file, 4096, unit) catch e { return "{e.status} {e.reason}" }
   "accepted"
 }
 
@@ -58,10 +64,43 @@ test "comments, blank lines and Windows' habits are passed over, wherever the ch
 }
 
 test "a line that isn't a sample is named, and not skipped" {
-  bad = each("nan", "inf", "1,5", "1 2", "1e999", "1000000000000.000001", "-", "ns")
+  bad = each(
+    "inf",
+    "1,5",
+    "1 2",
+    "1e999",
+    "1000000000000.000001",
+    "-",
+    "ns",
+    "n/a",
+    "nan1",
+    "--nan",
+    "+-nan",
+    "- nan",
+    "nan nan",
+    "nan(1)",
+    "na",
+  )
   expect refusal("# a\n1\n{bad}\n2\n")
     == "400 Line 3 isn't a number of nanoseconds from -1e12 to 1e12."
 }
+
+test "nan is a missed reading, in any unit and wherever the chunks end" {
+  file = "\u{feff}nan\n0\n\n# nan\nNaN\r\n-nan\n +NAN\t\n0\n0\nnAn"
+  expect batch_of(file, each(1..12), each(Unit.all))
+    == Batch { readings: [0, 0, 0], missed: [0, 1, 1, 1, 3] }
+}
+
+test "each stretch of readings is given with its place in time" {
+  var found = List<(Size, List<Phase>)>()
+  Batch { readings: [5, 6, 7], missed: [0, 1, 1] }.each_stretch((at, readings) => {
+    found.push((at, copy readings))
+  })
+
+  expect found == [(0, []), (1, [5]), (3, []), (4, [6, 7])]
+}
+
+expect refusal("nan\n5\nnan") == "400 A capture needs at least two readings that aren't nan."
 
 test "a sample is rounded before its range is tested, and the range is given in its unit" {
   (unit, most, range) = each(
@@ -80,17 +119,23 @@ expect refusal("# a\n1\n") == "400 A capture needs at least two samples."
 expect refusal("1\n" + "0".repeat(70_000)) == "400 Line 2 is longer than 65536 bytes."
 
 test "there's a limit on the number of samples" {
-  var reader = Reader(:ns), samples = List<Phase>()
+  var reader = Reader(:ns), batch = Batch {}
   reader.count = max_samples - 1
-  reader.add("1\n", edit samples)
-  expect reader.add("2\n", edit samples) fails error.Error { status: 413, .. }
+  reader.add("1\n", edit batch)
+  expect reader.add("2\n", edit batch) fails error.Error { status: 413, .. }
+}
+
+test "missed readings count toward it" {
+  var reader = Reader { unit: :ns, count: max_samples - 1 }, batch = Batch {}
+  reader.add("nan\n", edit batch)
+  expect reader.add(each("2\n", "nan\n"), edit batch) fails error.Error { status: 413, .. }
 }
 
 test "it holds for lines that are read many at a time" {
   room = each(1, 2, 17, 18, 19, 100)
-  var reader = Reader { unit: :ns, count: max_samples - room }, samples = List<Phase>()
-  expect reader.add("1\n".repeat(400), edit samples) fails error.Error { status: 413, .. }
-  expect samples.size == room
+  var reader = Reader { unit: :ns, count: max_samples - room }, batch = Batch {}
+  expect reader.add("1\n".repeat(400), edit batch) fails error.Error { status: 413, .. }
+  expect batch.readings.size == room
 }
 
 fn any_digits(most: Int) -> Text {
@@ -98,6 +143,7 @@ fn any_digits(most: Int) -> Text {
 }
 
 fn any_line() -> Text {
+  if Sim.below(10) == 0 { return "nan\n" }
   sign = sim.one_of(["", "", "", "-", "-", "+", " "])
   fraction = if Sim.below(4) == 0 { "" } else { ".{any_digits(8)}" }
   ending = if Sim.below(40) == 0 {
@@ -111,7 +157,7 @@ fn any_line() -> Text {
 
 test "lines are read or refused as the plain version does" (lines: u8, chunk_size: u8) {
   file = List.filled_by(lines % 30, _ => any_line()).join("")
-  expect outcome(() => read_in_chunks(file, Int(chunk_size) + 1)) == outcome(() => plain_read(file))
+  expect outcome(() => batch_of(file, Int(chunk_size) + 1)) == outcome(() => plain_read(file))
 }
 
 test "so are lines that are alike, with one byte changed" (place: u16, byte: u8) {
@@ -129,22 +175,22 @@ test "so are lines that are alike, with one byte changed" (place: u16, byte: u8)
     file.extend(ending)
   }
 
-  expect read_all(file) == plain_read(file)
+  expect batch_of(file, 4096) == plain_read(file)
   file[place % file.size] = sim.one_of([byte, '/', ':', '.', '-', '\n', '\r', '0', 0xb0])
-  expect outcome(() => read_all(file)) == outcome(() => plain_read(file))
+  expect outcome(() => batch_of(file, 4096)) == outcome(() => plain_read(file))
 }
 
 test "so are the longest lines" {
   line = "#".repeat(max_line_bytes + each(-2, -1, 0, 1))
   file = "1\n2\n{line}{each("", "\r", "\n", "\r\n3", "\r\r\n")}"
   chunk_size = each(21_847, max_line_bytes + 4, max_line_bytes + 5)
-  expect outcome(() => read_in_chunks(file, chunk_size)) == outcome(() => plain_read(file))
+  expect outcome(() => batch_of(file, chunk_size)) == outcome(() => plain_read(file))
 }
 
 test "a line with no end is refused before it has all come" {
-  var reader = Reader(:ns), samples = List<Phase>()
-  reader.add("0".repeat(max_line_bytes), edit samples)
-  expect reader.add("0", edit samples) fails error.Error { status: 400, .. }
+  var reader = Reader(:ns), batch = Batch {}
+  reader.add("0".repeat(max_line_bytes), edit batch)
+  expect reader.add("0", edit batch) fails error.Error { status: 400, .. }
 }
 
 test "any samples read back exactly" (samples: List<Phase>, chunk_size: u8) {

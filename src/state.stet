@@ -4,6 +4,7 @@ import server/attachments
 import server/private_rows { Private }
 import server/saved_state { Tx }
 import server/store
+import ./gaps { Gaps }
 import ./mask { Mask }
 import ./piece { Piece }
 import ./span { Span }
@@ -55,10 +56,11 @@ pub type Progress = waiting(work_file: Text) | checked(Findings) | lost
 
 pub data Findings {
   curve: Curve,
-  sample_count: Size,  // in the span
+  sample_count: Size,  // that are judged
   worst: Standing,
-  worst_start: Size,  // the span's sample where the worst window begins
+  worst_start: Size,  // which of those the worst window begins at
   offset_micro_ppb: i128? = none,
+  gaps: Gaps = Gaps {},
 }
 
 // A curve is packed into rows of `State.curves`. It's a file in curve_file.stet's format if it's

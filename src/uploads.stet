@@ -127,12 +127,12 @@ fn require_timeable(tally: Tally, settings: Settings) {
 
 fn require_judgeable(tally: Tally, settings: Settings) {
   if settings.refusal is some(refusal) { fail refusal }
-  if tally.in_span < 2 { fail bad_span("The span needs at least two samples.") }
+  if tally.judged < 2 { fail bad_span("The span needs at least two samples.") }
   if settings.removes_offset and tally.spread > offset.max_spread {
     fail bad_offset("The span's samples are over 500 s apart, so no offset can be removed.")
   }
 
-  if not verdict.judges_any(tally.in_span - 1, settings.sampling, settings.mask) {
+  if not verdict.judges_any(tally.judged - 1, settings.sampling, settings.mask) {
     fail error.bad_request(
       "None of the capture's windows is within the mask.",
       code: "outside_mask",

@@ -1,15 +1,16 @@
 // An attachment is slow to find and read back. So until a capture has been checked, there's a
-// packed copy of its span's samples for the check to read, in DATA/unchecked. It comes between a
-// mark and a checksum, since the store doesn't look after that folder.
+// packed copy of the samples to judge for the check to read, in DATA/unchecked. It comes after a
+// mark, and before its Gaps and a checksum, since the store doesn't look after that folder.
 import crc
 import error
 import io
 import queue
 import tasks
 import uuid
+import ./gaps { Filler, Gaps }
 import ./helpers
 import ./packed_samples { Packer }
-import ./sample_file { Reader }
+import ./sample_file { Batch, Reader }
 import ./span { Places }
 import ./state { database }
 import ./trace { AnyTrace }
@@ -20,37 +21,59 @@ fn path_of(name: Str) -> Path { "{folder()}/{name}" }
 
 // No capture's text begins with this, since it isn't UTF-8, and it's far from
 // `packed_samples.mark`.
-const mark: u8 = 0xc0
+const mark: u8 = 0xc1
+const mark_before_gaps: u8 = 0xc0
+const gaps_bytes = 2 * 8
 const checksum_bytes = 4
 
 pub fn new_name() -> Text { "{uuid.v4(Random.bytes(16))}" }
 
-// Turns a capture's text into its span's packed form. `samples` is only kept for its memory.
-type Converter { reader: Reader, places: Places, packer: Packer, samples: List<Phase> }
+// Turns a capture's text into the packed form of the samples that are judged. `batch` and `samples`
+// are only kept for their memory.
+type Converter {
+  reader: Reader,
+  places: Places,
+  filler: Filler = Filler(),
+  packer: Packer = Packer(),
+  batch: Batch = Batch {},
+  samples: List<Phase> = [],
+}
 
 fn Converter.new(unit: Unit, places: Places = Places {}) -> Converter {
-  Converter { reader: Reader(unit), places, packer: Packer(), samples: [] }
+  Converter { reader: Reader(unit), places }
 }
 
-// Takes the next chunk, or none at the end, and returns the packed form's next bytes. Its last come
+// Takes the next chunk, or none at the end, and writes the packed form's next bytes. Its last come
 // from the packer's `finish`.
-fn Converter.next(edit self, chunk: [u8]?) -> List<u8> {
+fn Converter.next(edit self, chunk: [u8]?, write: fn(List<u8>) fails error.Error) {
   start = @reader.count
-  @samples.clear()
-  if chunk is some(bytes) {
-    @reader.add(bytes, edit @samples)
-  } else {
-    @reader.finish(edit @samples)
-  }
+  @batch.clear()
+  if chunk is some(bytes) { @reader.add(bytes, edit @batch) } else { @reader.finish(edit @batch) }
 
-  @packer.add(@places.in_batch(@samples, start))
+  // The span is picked first, so that no reading outside it is used to fill a run.
+  @samples.clear()
+  @batch.each_stretch((offset, stretch) => {
+    readings = @places.in_batch(stretch, start + offset)
+    if readings.is_empty() { return }
+    while not @filler.add(max(start + offset, @places.first), readings, edit @samples) {
+      write(@packer.add(@samples))
+      @samples.clear()
+    }
+  })
+
+  write(@packer.add(@samples))
 }
 
-// How many samples a capture has, and how far apart its span's highest and lowest are.
-pub data Tally { in_file: Size, in_span: Size, spread: Spread }
+// How many samples a capture has, and how far apart the highest and lowest that are judged are.
+pub data Tally { in_file: Size, judged: Size, spread: Spread }
 
 fn Converter.tally(self) -> Tally {
-  Tally { in_file: @reader.count, in_span: @packer.count(), spread: @packer.spread() }
+  Tally { in_file: @reader.count, judged: @packer.count(), spread: @packer.spread() }
+}
+
+// Call this at the file's end, if the span has a reading.
+fn Converter.gaps(self) -> Gaps {
+  Gaps { skipped: @filler.first - @places.first, filled: @filler.filled }
 }
 
 // The file is synced in the background each time that it grows by this much, so that there's little
@@ -70,28 +93,40 @@ pub fn with_copy<I: Any, R: Owned>(
   store: fn(fn() -> List<u8>? fails error.Error) -> R fails error.Error,
 ) -> R {
   file = create(name) catch e { fail e.no_effect_error() }
-  var converter = Converter(unit, places), size: Size = 0, checksum: u32 = 0
+  var converter = Converter(unit, places), written = Written {}
   with_syncs(file, (start_sync, finish_syncs) => store(() => {
     chunk = source(edit input)
-    var bytes = converter.next(chunk)
+    converter.next(chunk, bytes => {
+      is_due = written.size % bytes_per_sync + bytes.size >= bytes_per_sync
+      written.add(file, bytes)
+      if is_due { start_sync() }
+    })
+
     if chunk is none {
       accept(input, converter.tally())
-      bytes.append(converter.packer.finish())
-    }
-
-    if size == 0 { bytes.insert(0, mark) }
-    checksum = crc.crc32c(checksum, bytes)
-    if chunk is none { bytes.put_le32(checksum) }
-    file.write_at(size, bytes) catch e { fail e.no_effect_error() }
-    if chunk is none {
+      written.finish(file, converter.packer.finish(), converter.gaps())
       finish_syncs()
-    } else if size % bytes_per_sync + bytes.size >= bytes_per_sync {
-      start_sync()
     }
 
-    size += bytes.size
     chunk
   }))
+}
+
+// What's in a work file so far.
+data Written { size: Size = 0, checksum: u32 = 0 }
+
+fn Written.add(edit self, file: io.File, take bytes: List<u8>) {
+  if @size == 0 { bytes.insert(0, mark) }
+  @checksum = crc.crc32c(@checksum, bytes)
+  file.write_at(@size, bytes) catch e { fail e.no_effect_error() }
+  @size += bytes.size
+}
+
+fn Written.finish(edit self, file: io.File, take last: List<u8>, gaps: Gaps) {
+  last.put_le64(u64(gaps.skipped))
+  last.put_le64(u64(gaps.filled))
+  last.put_le32(crc.crc32c(@checksum, last))
+  file.write_at(@size, last) catch e { fail e.no_effect_error() }
 }
 
 fn create(name: Str) -> io.File {
@@ -131,8 +166,10 @@ fn with_syncs<R: Owned>(
   }))
 }
 
+pub data Contents { trace: AnyTrace, gaps: Gaps = Gaps {} }
+
 // Returns none if the file is missing or damaged. `unit` is its capture's.
-pub fn read(name: Str, unit: Unit) -> AnyTrace? {
+pub fn read(name: Str, unit: Unit) -> Contents? {
   file = io.open(path_of(name)) catch e {
     if e.reason is :missing { return none }
     fail e.error()
@@ -143,12 +180,18 @@ pub fn read(name: Str, unit: Unit) -> AnyTrace? {
     _ = file.read_at(0, edit first)
     if first[0] == mark {
       if not is_intact(file) { return none }
-      return unpack(file, 1, file.size() - checksum_bytes)
+      end = file.size() - checksum_bytes - gaps_bytes
+      return Contents { trace: unpack(file, 1, end), gaps: read_gaps(file, end) }
     }
 
-    // Earlier releases left just the packed form, and before that the capture's text.
-    if first[0] == packed_samples.mark { return unpack(file, 0, file.size()) }
-    packed_samples.unpack_bytes(try pack_text(file, unit))
+    // Earlier releases left no Gaps, before that just the packed form, and at first the text.
+    if first[0] == mark_before_gaps {
+      if not is_intact(file) { return none }
+      return Contents { trace: unpack(file, 1, file.size() - checksum_bytes) }
+    }
+
+    if first[0] == packed_samples.mark { return Contents { trace: unpack(file, 0, file.size()) } }
+    Contents { trace: packed_samples.unpack_bytes(try pack_text(file, unit)) }
   } catch io.Error(e) {
     fail e.error()
   }
@@ -170,17 +213,28 @@ fn is_intact(file: io.File) -> Bool {
 fn unpack(file: io.File, start: Size, end: Size) -> AnyTrace {
   packed_samples.unpack(end - start, (at, edit into) => {
     if not tasks.yield_now() { fail helpers.interrupted() }
-    count = file.read_at(start + at, edit into) catch e { fail e.error() }
-    if count < into.size { fail error.other("a work file is cut short") }
+    read_exactly(file, start + at, edit into)
   })
 }
 
-// Returns none if it isn't a capture's text. No release that left text had spans.
+fn read_gaps(file: io.File, at: Size) -> Gaps {
+  var bytes = [u8(0); gaps_bytes]
+  read_exactly(file, at, edit bytes)
+  Gaps { skipped: Int(bytes.load_le64(0)), filled: Int(bytes.load_le64(8)) }
+}
+
+fn read_exactly(file: io.File, at: Size, edit into: [u8]) {
+  count = file.read_at(at, edit into) catch e { fail e.error() }
+  if count < into.size { fail error.other("a work file is cut short") }
+}
+
+// Returns none if it isn't a capture's text. No release that left text had spans, or took `nan`.
 fn pack_text(file: io.File, unit: Unit) -> List<u8>? {
   var converter = Converter(unit), packed = List<u8>(), at: Size = 0
   loop {
     chunk = file.next_at(edit at)
-    packed.append(converter.next(chunk) catch _ { return none })
+    converter.next(chunk, bytes => packed.extend(bytes)) catch _ { return none }
+    if converter.reader.missed > 0 { return none }
     if chunk is none { return packed + converter.packer.finish() }
     if not tasks.yield_now() { fail helpers.interrupted() }
   }
