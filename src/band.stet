@@ -7,6 +7,9 @@
 // wide as a cell. A sliding deque gives the most that a cell could differ from any partner in the
 // band, which rules out most cells. A sample in one of the rest is compared with its partners in
 // just the strips where it could reach the bar.
+//
+// If the trace has a step, levels and bars are rounded to it. That's loose in a long run of filled
+// samples, so a cell also has to reach a strip's *exact bar*, with nothing rounded.
 part proofs/band
 
 import masks
@@ -14,7 +17,8 @@ import ./bits { set_bits }
 import ./sliding { Tracker }
 import ./trace {
   difference_is_attained, has_a_block, is_in_its_block, is_on_scale, place_in_cell, stays_attained,
-  wholes_subtract, Lane, Level, Pair, Slope, Trace, View, highest, max_cell, max_level, slope_of,
+  wholes_subtract, Lane, Level, Pair, Slope, Trace, View, highest, max_cell, max_level, rounded,
+  slope_of, Step,
 }
 
 // The pairs that rise, or that fall, from the samples of one block. No pair's levels add up to more
@@ -33,6 +37,7 @@ pub type Band<T: Lane> {
   pub readonly errors: List<T>,
   pub readonly slope: Slope,
   bars: [Level; 64] = [max_level; 64],
+  exact_bars: [Level; 64] = [max_level; 64],
   lowest_bar: Level = -max_level,
   compared: [Size; 64] = [0; 64],  // for each strip, how many samples since its bar was set
 }
@@ -153,11 +158,21 @@ pub fn Band.search<T: Lane>(edit self, trace: Trace<T>, take tiles: List<Tile>) 
 }
 
 // How the tile's earlier samples are seen, and its later ones.
-inline fn Band.views<T: Lane>(self, trace: Trace<T>, tile: Tile) -> (View, View) {
+inline fn Band.views<T: Lane>(
+  self,
+  trace: Trace<T>,
+  tile: Tile,
+  is_rounded: Bool = true,
+) -> (View, View) {
   block = trace.grid.block
   (
-    View { is_upright: not tile.is_rising, slope: -@slope, origin: tile.block * block },
-    View { is_upright: tile.is_rising, slope: @slope, origin: (tile.block + @number) * block },
+    View { is_upright: not tile.is_rising, is_rounded, slope: -@slope, origin: tile.block * block },
+    View {
+      is_upright: tile.is_rising,
+      is_rounded,
+      slope: @slope,
+      origin: (tile.block + @number) * block,
+    },
   )
 }
 
@@ -184,11 +199,11 @@ inline fn Band.bound_of<T: Lane>(self, trace: Trace<T>, tile: Tile) -> Int {
 // that's past the capture's end has the lowest level.
 data Cells { earlier: [Level; 64], later: [Level; 128] }
 
-inline fn Band.cells<T: Lane>(self, trace: Trace<T>, tile: Tile) -> Cells {
+inline fn Band.cells<T: Lane>(self, trace: Trace<T>, tile: Tile, is_rounded: Bool = true) -> Cells {
   proved require @is_sound(trace)
   claim @is_under(trace, tile, result)
 
-  (earlier, later) = @views(trace, tile)
+  (earlier, later) = @views(trace, tile, is_rounded)
   var cells = Cells { earlier: [-max_level; 64], later: [-max_level; 128] }
   trace.cell_bounds(earlier, tile.block, edit cells.earlier)
   trace.cell_bounds(later, tile.block + @number, edit cells.later)
@@ -244,6 +259,7 @@ simd fn Band.search_tile<T: Lane>(edit self, trace: Trace<T>, tile: Tile) {
     }
   }
 
+  exact = if trace.step is none { none } else { some(@cells(trace, tile, is_rounded: false)) }
   var partners = Tracker(reach, :highest, 0)
   for _ in 1..trace.grid.cells() { partners.advance_end() }
   spec before = self
@@ -257,14 +273,24 @@ simd fn Band.search_tile<T: Lane>(edit self, trace: Trace<T>, tile: Tile) {
     partners.advance_end()
     top = cells.earlier[cell]
     if top + partners.value() >= @lowest_bar {
-      @search_cell(trace, tile, cell, top, reach[cell..cell + 64])
+      strips = if exact is some(bounds) { @strips_reached(bounds, cell) } else { u64.max_value() }
+      if strips != 0 {
+        @search_cell(trace, tile, cell, top, reach[cell..cell + 64], strips)
+      }
     }
 
     partners.advance_start()
   }
 }
 
-// `top` bounds the cell's levels, and `reach` its partners' in each strip.
+// The strips whose exact bars a pair from this cell could reach.
+inline fn Band.strips_reached<T: Lane>(self, exact: Cells, cell: Size) -> u64 {
+  (top, later) = (exact.earlier[cell], exact.later[cell..cell + 65])
+  masks.bitmask_x64(strip => top + max(later[strip], later[strip + 1]) >= @exact_bars[strip])
+}
+
+// `top` bounds the cell's levels, and `reach` its partners' in each strip. Only `strips` need a
+// search.
 inline fn Band.search_cell<T: Lane>(
   edit self,
   trace: Trace<T>,
@@ -272,6 +298,7 @@ inline fn Band.search_cell<T: Lane>(
   cell: Size,
   top: Level,
   reach: [Level],
+  strips: u64,
 ) {
   require reach.size == 64
   proved require @is_sound(trace) and @has_bars(trace)
@@ -307,9 +334,8 @@ inline fn Band.search_cell<T: Lane>(
     }
 
     at = view.origin + cell * width + k
-    level = view.level(trace.heights[at].fine(), at - view.origin)
-    prove level == trace.level(view, at)
-    @compare_in_strips(trace, tile, at, masks.bitmask_x64(strip => least[strip] <= level))
+    level = trace.level_at(view, at)
+    @compare_in_strips(trace, tile, at, strips & masks.bitmask_x64(strip => least[strip] <= level))
   }
 
   @renew_bars(trace)
@@ -583,7 +609,12 @@ inline fn Band.set_bar<T: Lane>(edit self, trace: Trace<T>, strip: Size) {
   from = if @number == 0 { max(start, 1) } else { start }
   if from == end { return }
   lowest = lowest_level(@errors[from..end], @slope) - @slope * from
-  @bars[strip] = lowest + (1 << trace.scale.fraction_bits())
+  @exact_bars[strip] = lowest + (1 << trace.scale.fraction_bits())
+  @bars[strip] = if trace.step is some(step) {
+    lowest_level(@errors[from..end], @slope, step) - @slope * from + step
+  } else {
+    @exact_bars[strip]
+  }
 }
 
 inline fn Band.set_lowest_bar<T: Lane>(edit self) {
@@ -614,11 +645,14 @@ inline fn keep_largest<T: Lane>(edit errors: [T]) {
   }
 }
 
-inline fn lowest_level<T: Lane>(errors: [T], slope: Slope) -> Int {
+inline fn lowest_level<T: Lane>(errors: [T], slope: Slope, step: Step? = none) -> Int {
   require errors.size <= max_cell
-  claim every k in 0..errors.size { result <= errors[k].fine() - slope * k }
+  claim every k in 0..errors.size { result <= rounded(errors[k].fine(), step, false) - slope * k }
 
   var lowest = Int.max_value()
-  for k in 0..errors.size { lowest = min(lowest, errors[k].fine() - slope * k) }
+  for k in 0..errors.size {
+    lowest = min(lowest, rounded(errors[k].fine(), step, false) - slope * k)
+  }
+
   lowest
 }

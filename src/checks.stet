@@ -93,6 +93,8 @@ fn analyze(check: Check, capture: Capture) -> Finished? {
     leveled = offset.remove(trace)
     trace = packed_samples.unpack_bytes(leveled.packed).with_tilt()
     offset_micro_ppb = leveled.line.micro_ppb(capture.sampling)
+  } else if gaps.filled > 0 {
+    trace = trace.with_step()
   }
 
   Finished { analysis: analysis.of(trace, capture.sampling, capture.mask), offset_micro_ppb, gaps }

@@ -64,11 +64,47 @@ test "so it has with a tilt, when a counter's readings have lost their offset" (
   expect found_with_tilt(samples, any_grid.grid()) == plain_curve(samples)
 }
 
+fn found_with_step(samples: [Phase], grid: Grid) -> List<Spread> {
+  clocks.pieces_in(clocks.trace_of(samples, grid).with_step()).flat_map(piece => piece.errors())
+}
+
+// Each run of missed readings has a place and a length.
+type Runs = List<(u8, u8)> where it.size <= 12
+
+// A counter's readings in steps of `step`, with these runs filled in.
+fn with_runs(readings: [Phase], step: Int, runs: [(u8, u8)]) -> List<Phase> {
+  var lines = readings.map(phase => some(Phase(phase.floor_div(16) * step)))
+  for (place, length) in runs {
+    from = Int(place) * 37 % 256 + 1
+    lines[from..from + Int(length) % 40 + 1].fill(none)
+  }
+
+  clocks.plain_filled(lines).samples
+}
+
+test "so it has with a step, when a counter's missed readings have been filled in" (
+  wander: Wander,
+  faults: Faults,
+  runs: Runs,
+  any_grid: AnyGrid,
+) {
+  moving = each(wander, Wander { ..wander, noise: wander.noise % 8, walk: 0, aging: 0, swing: 0 })
+  samples = with_runs(moving.with_faults(300, faults), each(3, 1_000, 1 << 40), runs)
+  expect found_with_step(samples, any_grid.grid()) == plain_curve(samples)
+}
+
+test "the step is found, though filled samples aren't on it" {
+  samples = with_runs(List.filled_by(300, at => at * 5 + at * at % 23), 1_000, [(1, 5), (3, 30)])
+  :narrow(trace) = clocks.trace_of(samples).with_step() else panic("its range is small")
+  expect trace.scale.quantum == 1 and trace.scale.spread(trace.step else 0) == 1_000
+}
+
 test "so it has for any samples at all" (samples: List<Phase>, any_grid: AnyGrid) {
   few = samples.first_items(200)
   if few.is_empty() { return }
   expect found(few) == scanned(few) and found(few, any_grid.grid()) == scanned(few)
   expect found_with_tilt(few, any_grid.grid()) == scanned(few)
+  expect found_with_step(few, any_grid.grid()) == scanned(few)
 }
 
 test "a range may be just within 32 bits, or just past them" {
@@ -100,6 +136,19 @@ test "nor does the widest range, with the steepest slopes along whole blocks" {
   for window in [1, 2, 4_095, 4_096, 8_999] {
     expect errors[window] == mtie.measure(samples, window).error
   }
+}
+
+test "nor does rounding the widest range to the largest step" {
+  step = 1 << 57
+  samples = List<Phase>.filled_by(9_000, at => {
+    if at == 8_999 {
+      max_phase
+    } else {
+      at / 32 % 2 * 13 * step + at / 4_000 % 2 * step * Int(at / 32 % 2 == 0) - max_phase
+    }
+  })
+
+  expect found_with_step(samples, Grid {}) == found(samples)
 }
 
 test "a long capture has the error that one pass finds" (wander: Wander, lengths: [u16; 8]) {

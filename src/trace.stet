@@ -23,6 +23,19 @@ pub type Slope = Int where -max_slope <= it <= max_slope
 pub const max_level = (1 << 62) - 1
 pub type Level = Int where -max_level <= it <= max_level
 
+// The fine height from one value that a counter can read to the next, where that's over a quantum.
+const max_step = 1 << 57
+pub type Step = Int where 1 <= it <= max_step
+
+// A fine height that may have been rounded up to a step.
+pub type Rounded = Int where 0 <= it <= 2 * max_phase + max_step
+
+// Rounds to a whole number of steps, if there's a step.
+pub inline fn rounded(fine: Fine, step: Step?, is_up: Bool) -> Rounded {
+  size = step else return fine
+  (if is_up { fine + size - 1 } else { fine }) / size * size
+}
+
 pub const max_cell = 64
 const max_block = 64 * max_cell
 const fraction_bits = 16
@@ -165,6 +178,21 @@ pub fn Block.of<T: Lane>(heights: [T], cell: Size, slope: Slope) -> Block {
   Block { flat: flat_extent(heights), slope, sloped, cells }
 }
 
+// The same block, with its extents widened to take in each height rounded either way.
+fn Block.widened<T: Lane>(take self, heights: [T], cell: Size, step: Step) -> Block {
+  var block = self
+  for at, height in heights {
+    if height.fine() % step == 0 { continue }
+    (highest, lowest) = (rounded(height.fine(), step, true), rounded(height.fine(), step, false))
+    sloped = Extent { highest: highest - block.slope * at, lowest: lowest - block.slope * at }
+    block.flat = block.flat.join(Extent { highest, lowest })
+    block.sloped = block.sloped.join(sloped)
+    block.cells[at / cell] = block.cells[at / cell].join(sloped)
+  }
+
+  block
+}
+
 simd fn flat_extent<T: Lane>(heights: [T]) -> Extent {
   require heights.size >= 1
   claim is_extent_of(result, heights)
@@ -224,6 +252,8 @@ pub type Trace<T: Lane> {
   pub readonly grid: Grid,
   pub readonly blocks: List<Block>,
   pub readonly tilt: Slope?,  // a slope that each block has in place of its own, if it fits as well
+  pub readonly step: Step? = none,
+  widened: List<Block> = [],  // the blocks again, if there's a step
 }
   claim @blocks.size == @heights.size.ceil_div(@grid.block)
   claim every number, block in @blocks { is_block(block, number, @heights, @scale, @grid) }
@@ -380,6 +410,56 @@ fn Outline.usual_slope(self, grid: Grid) -> Slope? {
   (median / (apart * grid.block)).clamp(-max_slope, max_slope)
 }
 
+// The same samples, ready for a search though some were filled in. A search rules out most pairs of
+// a counter's readings because they'd have to beat an error by a whole step, but one filled sample
+// can shrink the quantum to a femtosecond. So this finds the step again, and the search bounds a
+// pair by rounding its lower sample down and its higher one up. A bad step only makes that slower.
+//
+// It fails only if it's canceled.
+pub fn AnyTrace.with_step(take self) -> AnyTrace {
+  claim if succeeds { result.samples() == (old self).samples() }
+
+  match take self {
+    :narrow(trace) => :narrow(trace.with_step())
+    :wide(trace) => :wide(trace.with_step())
+  }
+}
+
+fn Trace.with_step<T: Lane>(take self) -> Trace<T> {
+  claim if succeeds { result.samples() == (old self).samples() }
+
+  step = helpers.compute(() => @step_of_readings()) else return self
+  widened = helpers.compute(() => List.filled_by(@blocks.size, number => @widened_at(number, step)))
+  Trace { ..self, step, widened }
+}
+
+fn Trace.widened_at<T: Lane>(self, number: Size, step: Step) -> Block {
+  start = number * @grid.block
+  @blocks[number].widened(
+    @heights[start..min(start + @grid.block, @heights.size)],
+    @grid.cell,
+    step,
+  )
+}
+
+// A filled sample is within a quantum of the line between its neighbors, so one that isn't is a
+// reading, as the lowest is. This tries one of those in each cell, and returns none if they have no
+// step that's over a quantum.
+fn Trace.step_of_readings<T: Lane>(self) -> Step? {
+  (heights, quantum) = (@heights, 1 << @scale.fraction_bits())
+  var step = 0
+  for start in 1..heights.size - 1 by @grid.cell {
+    for at in start..min(start + @grid.cell, heights.size - 1) {
+      bend = heights[at - 1].fine() - 2 * heights[at].fine() + heights[at + 1].fine()
+      if bend.abs() <= quantum { continue }
+      step = step.gcd(heights[at].fine())
+      break
+    }
+  }
+
+  if step > quantum { Step.of(step) } else { none }
+}
+
 // A sample's fine height.
 pub spec fn Trace.height<T: Lane>(self, at: Int) -> Int {
   opaque
@@ -479,11 +559,26 @@ pub fn Trace.phases<T: Lane>(self, from: Size, to: Size) -> List<Phase> {
 }
 
 // A way of looking at the heights: upright or upside down, and less a slope from the sample
-// `origin`. What a height looks like is its *level*.
-pub data View { is_upright: Bool, slope: Slope, origin: Size }
+// `origin`. What a height looks like is its *level*. If the view `is_rounded` and the trace has a
+// step, a height is first rounded the way that raises its level.
+pub data View { is_upright: Bool, is_rounded: Bool, slope: Slope, origin: Size }
+
+inline fn Trace.step_in<T: Lane>(self, view: View) -> Step? {
+  if view.is_rounded { @step } else { none }
+}
+
+inline fn Trace.blocks_in<T: Lane>(self, view: View) -> [Block] {
+  if @step_in(view) is none { @blocks } else { @widened }
+}
+
+pub inline fn Trace.level_at<T: Lane>(self, view: View, at: Size) -> Int {
+  claim result == @level(view, at)
+
+  view.level(rounded(@heights[at].fine(), @step_in(view), view.is_upright), at - view.origin)
+}
 
 // The level of a sample that's `offset` past the origin.
-pub inline fn View.level(self, fine: Fine, offset: Int) -> Int {
+inline fn View.level(self, fine: Rounded, offset: Int) -> Int {
   (if @is_upright { fine } else { -fine }) - @slope * offset
 }
 
@@ -548,7 +643,7 @@ pub inline fn Trace.block_bound<T: Lane>(self, view: View, number: Int) -> Int {
     is_described(self, number, at)
   }
 
-  (block, start) = (@blocks[number], number * @grid.block)
+  (block, start) = (@blocks_in(view)[number], number * @grid.block)
   end = min(start + @grid.block, @heights.size)
   min(
     view.bound(block.flat, 0, start, start, end),
@@ -564,7 +659,7 @@ pub inline fn Trace.cell_bounds<T: Lane>(self, view: View, number: Int, edit bou
     is_within_cell_bound(self, view, number, at)
   }
 
-  block = @blocks.get(number) else return
+  block = @blocks_in(view).get(number) else return
   (start, cell) = (number * @grid.block, @grid.cell)
   rise = (if view.is_upright { block.slope } else { -block.slope }) - view.slope
   var offset = max(rise, 0) * (cell - 1) - view.slope * (start - view.origin)
@@ -594,10 +689,13 @@ inline fn Trace.levels<T: Lane>(self, view: View, cell: Size) -> [Level; max_cel
   offset: Offset = cell * @grid.cell
   heights = @heights[min(view.origin + offset, @heights.size)..].first_items(@grid.cell)
   var levels: [Level; max_cell] = [-max_level; max_cell]
-  if heights.size == max_cell {
+  step = @step_in(view)
+  if heights.size == max_cell and step is none {
     for k in 0..max_cell { levels[k] = view.level(heights[k].fine(), offset + k) }
   } else {
-    for k, height in heights { levels[k] = view.level(height.fine(), offset + k) }
+    for k, height in heights {
+      levels[k] = view.level(rounded(height.fine(), step, view.is_upright), offset + k)
+    }
   }
 
   levels

@@ -45,7 +45,8 @@ fn main() {
   for _ in 0..2 {
     server = client.start()
     api = client.sign_in("/login")
-    for answer in [checked_before, left_pending] { check(api, answer) }
+    check(api, checked_before)
+    check(api, left_pending)
     client.stop(server)
   }
 }
