@@ -16,9 +16,9 @@ import masks
 import ./bits { set_bits }
 import ./sliding { Tracker }
 import ./trace {
-  difference_is_attained, has_a_block, is_in_its_block, is_on_scale, place_in_cell, stays_attained,
-  wholes_subtract, Lane, Level, Pair, Slope, Trace, View, highest, max_cell, max_level, rounded,
-  slope_of, Step,
+  difference_is_attained, exceeds_by_a_step, has_a_block, is_in_its_block, is_on_scale,
+  place_in_cell, stays_attained, wholes_subtract, Lane, Level, Pair, Slope, Step, Trace, View,
+  highest, max_cell, max_level, on_step, rounded, slope_of,
 }
 
 // The pairs that rise, or that fall, from the samples of one block. No pair's levels add up to more
@@ -137,7 +137,8 @@ pub fn Band.search<T: Lane>(edit self, trace: Trace<T>, take tiles: List<Tile>) 
     invariant every pair: Pair {
       if @misses(trace, pair) {
         any t in done..tiles.size {
-          tiles[t].has(trace, pair) and (@number == 0 or @sum(trace, pair) <= tiles[t].bound)
+          tiles[t].has(trace, pair)
+            and (@number == 0 or @sum(trace, pair, is_rounded: true) <= tiles[t].bound)
         }
       }
     }
@@ -201,7 +202,7 @@ data Cells { earlier: [Level; 64], later: [Level; 128] }
 
 inline fn Band.cells<T: Lane>(self, trace: Trace<T>, tile: Tile, is_rounded: Bool = true) -> Cells {
   proved require @is_sound(trace)
-  claim @is_under(trace, tile, result)
+  claim @is_under(trace, tile, result, is_rounded)
 
   (earlier, later) = @views(trace, tile, is_rounded)
   var cells = Cells { earlier: [-max_level; 64], later: [-max_level; 128] }
@@ -255,7 +256,8 @@ simd fn Band.search_tile<T: Lane>(edit self, trace: Trace<T>, tile: Tile) {
   // So that bounds the partner in each pair that's still missed.
   prove every pair: Pair {
     if @misses_in(trace, tile, pair) {
-      @later_level(trace, pair) <= reach[@earlier_cell(trace, pair) + @strip_of(trace, pair)]
+      @later_level(trace, pair, is_rounded: true)
+        <= reach[@earlier_cell(trace, pair) + @strip_of(trace, pair)]
     }
   }
 
@@ -285,6 +287,11 @@ simd fn Band.search_tile<T: Lane>(edit self, trace: Trace<T>, tile: Tile) {
 
 // The strips whose exact bars a pair from this cell could reach.
 inline fn Band.strips_reached<T: Lane>(self, exact: Cells, cell: Size) -> u64 {
+  claim every strip in 0..64 {
+    reach = max(exact.later[cell + strip], exact.later[cell + strip + 1])
+    has_bit(result, strip) == (exact.earlier[cell] + reach >= @exact_bars[strip])
+  }
+
   (top, later) = (exact.earlier[cell], exact.later[cell..cell + 65])
   masks.bitmask_x64(strip => top + max(later[strip], later[strip + 1]) >= @exact_bars[strip])
 }
@@ -304,8 +311,9 @@ inline fn Band.search_cell<T: Lane>(
   proved require @is_sound(trace) and @has_bars(trace)
   proved require every pair: Pair {
     if @misses_in_cell(trace, tile, cell, pair) {
-      @earlier_level(trace, pair) <= top
-        and @later_level(trace, pair) <= reach[@strip_of(trace, pair)]
+      has_bit(strips, @strip_of(trace, pair))
+        and @earlier_level(trace, pair, is_rounded: true) <= top
+        and @later_level(trace, pair, is_rounded: true) <= reach[@strip_of(trace, pair)]
     }
   }
 
@@ -390,7 +398,9 @@ inline fn Band.search_few_cells<T: Lane>(
   tile: Tile,
   cells: Cells,
 ) -> Bool {
-  proved require @is_sound(trace) and @has_bars(trace) and @is_under(trace, tile, cells)
+  proved require @is_sound(trace)
+    and @has_bars(trace)
+    and @is_under(trace, tile, cells, is_rounded: true)
   claim @follows(trace, old self)
   claim every pair: Pair {
     if result { not @misses_in(trace, tile, pair) }
@@ -435,7 +445,7 @@ inline fn Band.search_later_cell<T: Lane>(
   claim @follows(trace, old self)
   claim every pair: Pair {
     if @misses_in(trace, tile, pair) and @later_cell(trace, pair) == cell {
-      @later_level(trace, pair) < least
+      @later_level(trace, pair, is_rounded: true) < least
     }
   }
 
@@ -475,8 +485,8 @@ const most_peaks = 48
 // One high later sample would let many earlier ones through. So this compares those samples with
 // their partners first, which lowers the bounds on their cells.
 inline fn Band.search_peaks<T: Lane>(edit self, trace: Trace<T>, tile: Tile, edit cells: Cells) {
-  proved require @is_sound(trace) and @is_under(trace, tile, cells)
-  claim @follows(trace, old self) and @is_under(trace, tile, cells)
+  proved require @is_sound(trace) and @is_under(trace, tile, cells, is_rounded: true)
+  claim @follows(trace, old self) and @is_under(trace, tile, cells, is_rounded: true)
 
   // At least eight of the earlier cells reach the level `common`.
   var common = max_level
@@ -593,7 +603,11 @@ simd fn Band.set_bars<T: Lane>(edit self, trace: Trace<T>) {
 inline fn Band.set_bar<T: Lane>(edit self, trace: Trace<T>, strip: Size) {
   proved require @is_sound(trace)
   claim @follows(trace, old self)
-  claim every other in 0..64 { other == strip or @bars[other] == (old @bars)[other] }
+  claim every other in 0..64 {
+    other == strip
+      or (@bars[other] == (old @bars)[other] and @exact_bars[other] == (old @exact_bars)[other])
+  }
+
   claim every pair: Pair {
     if @misses(trace, pair) and @strip_of(trace, pair) == strip { @reaches_bar(trace, pair) }
   } by {
@@ -647,7 +661,7 @@ inline fn keep_largest<T: Lane>(edit errors: [T]) {
 
 inline fn lowest_level<T: Lane>(errors: [T], slope: Slope, step: Step? = none) -> Int {
   require errors.size <= max_cell
-  claim every k in 0..errors.size { result <= rounded(errors[k].fine(), step, false) - slope * k }
+  claim every k in 0..errors.size { result <= on_step(errors[k].fine(), step, false) - slope * k }
 
   var lowest = Int.max_value()
   for k in 0..errors.size {

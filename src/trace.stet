@@ -31,7 +31,19 @@ pub type Step = Int where 1 <= it <= max_step
 pub type Rounded = Int where 0 <= it <= 2 * max_phase + max_step
 
 // Rounds to a whole number of steps, if there's a step.
+pub spec fn on_step(fine: Int, step: Step?, is_up: Bool) -> Int {
+  opaque
+
+  claim if step is none { result == fine }
+  claim if fine >= 0 { 0 <= result <= fine + max_step }
+
+  size = step else return fine
+  (if is_up { fine + size - 1 } else { fine }).floor_div(size) * size
+}
+
 pub inline fn rounded(fine: Fine, step: Step?, is_up: Bool) -> Rounded {
+  claim result == on_step(fine, step, is_up)
+
   size = step else return fine
   (if is_up { fine + size - 1 } else { fine }) / size * size
 }
@@ -151,6 +163,16 @@ spec fn Block.describes<T: Lane>(self, heights: [T], cell: Int) -> Bool {
   }
 }
 
+// Whether the block's extents take in this height, which is `at` samples past its first.
+spec fn Block.takes_in(self, fine: Int, at: Int, cell: Int) -> Bool {
+  level = fine - @slope * at
+  @flat.has(fine) and @sloped.has(level) and is_in_its_cell(@cells, cell, at, level)
+}
+
+spec fn Block.takes_in_rounded(self, fine: Int, at: Int, cell: Int, step: Step) -> Bool {
+  @takes_in(on_step(fine, step, true), at, cell) and @takes_in(on_step(fine, step, false), at, cell)
+}
+
 spec fn is_extent_of<T: Lane>(extent: Extent, heights: [T]) -> Bool {
   (every at in 0..heights.size { extent.has(heights[at].fine()) })
     and (any at in 0..heights.size { heights[at].fine() == extent.highest })
@@ -180,8 +202,17 @@ pub fn Block.of<T: Lane>(heights: [T], cell: Size, slope: Slope) -> Block {
 
 // The same block, with its extents widened to take in each height rounded either way.
 fn Block.widened<T: Lane>(take self, heights: [T], cell: Size, step: Step) -> Block {
+  proved require cell >= 1 and @describes(heights, cell)
+  claim every at in 0..heights.size { result.takes_in_rounded(heights[at].fine(), at, cell, step) }
+
   var block = self
   for at, height in heights {
+    invariant every done in 0..at {
+      block.takes_in_rounded(heights[done].fine(), done, cell, step)
+    }
+
+    invariant every left in at..heights.size { block.takes_in(heights[left].fine(), left, cell) }
+
     if height.fine() % step == 0 { continue }
     (highest, lowest) = (rounded(height.fine(), step, true), rounded(height.fine(), step, false))
     sloped = Extent { highest: highest - block.slope * at, lowest: lowest - block.slope * at }
@@ -257,6 +288,24 @@ pub type Trace<T: Lane> {
 }
   claim @blocks.size == @heights.size.ceil_div(@grid.block)
   claim every number, block in @blocks { is_block(block, number, @heights, @scale, @grid) }
+  claim if @step is some(step) {
+    @widened.size == @blocks.size
+      and every number, block in @widened { is_widened(block, number, @heights, @grid, step) }
+  }
+
+spec fn is_widened<T: Lane>(
+  block: Block,
+  number: Int,
+  heights: [T],
+  grid: Grid,
+  step: Step,
+) -> Bool {
+  opaque
+  start = number * grid.block
+  0 <= start and every at in start..min(start + grid.block, heights.size) {
+    block.takes_in_rounded(heights[at].fine(), at - start, grid.cell, step)
+  }
+}
 
 spec fn is_block<T: Lane>(
   block: Block,
@@ -434,6 +483,8 @@ fn Trace.with_step<T: Lane>(take self) -> Trace<T> {
 }
 
 fn Trace.widened_at<T: Lane>(self, number: Size, step: Step) -> Block {
+  claim is_widened(result, number, @heights, @grid, step)
+
   start = number * @grid.block
   @blocks[number].widened(
     @heights[start..min(start + @grid.block, @heights.size)],
@@ -583,18 +634,20 @@ inline fn View.level(self, fine: Rounded, offset: Int) -> Int {
 }
 
 pub spec fn Trace.level<T: Lane>(self, view: View, at: Int) -> Int {
-  @level_with(view.is_upright, view.slope, view.origin, at)
+  @level_with(view.is_upright, view.is_rounded, view.slope, view.origin, at)
 }
 
 pub spec fn Trace.level_with<T: Lane>(
   self,
   is_upright: Bool,
+  is_rounded: Bool,
   slope: Int,
   origin: Int,
   at: Int,
 ) -> Int {
   opaque
-  (if is_upright { @height(at) } else { -@height(at) }) - slope * (at - origin)
+  fine = on_step(@height(at), if is_rounded { @step } else { none }, is_upright)
+  (if is_upright { fine } else { -fine }) - slope * (at - origin)
 }
 
 // The cell that a sample is in, if they're counted from the sample `origin`.
@@ -640,7 +693,7 @@ pub inline fn Trace.block_bound<T: Lane>(self, view: View, number: Int) -> Int {
   claim every at in 0..@heights.size {
     if @is_in_block(number, at) { @level(view, at) <= result }
   } by {
-    is_described(self, number, at)
+    is_taken_in(self, view, number, at)
   }
 
   (block, start) = (@blocks_in(view)[number], number * @grid.block)

@@ -36,47 +36,55 @@ spec fn Band.strip_of<T: Lane>(self, trace: Trace<T>, pair: Pair) -> Int {
   trace.grid.cell_of(@number * trace.grid.block, pair.lag())
 }
 
-spec fn Band.earlier_level<T: Lane>(self, trace: Trace<T>, pair: Pair) -> Int {
-  trace.level_with(not pair.is_rising, -@slope, origin_of(trace, 0, pair), pair.earlier)
+spec fn Band.earlier_level<T: Lane>(self, trace: Trace<T>, pair: Pair, is_rounded: Bool) -> Int {
+  trace.level_with(not pair.is_rising, is_rounded, -@slope, origin_of(trace, 0, pair), pair.earlier)
 }
 
-spec fn Band.later_level<T: Lane>(self, trace: Trace<T>, pair: Pair) -> Int {
-  trace.level_with(pair.is_rising, @slope, origin_of(trace, @number, pair), pair.later)
+spec fn Band.later_level<T: Lane>(self, trace: Trace<T>, pair: Pair, is_rounded: Bool) -> Int {
+  trace.level_with(pair.is_rising, is_rounded, @slope, origin_of(trace, @number, pair), pair.later)
 }
 
-spec fn Band.sum<T: Lane>(self, trace: Trace<T>, pair: Pair) -> Int {
-  @earlier_level(trace, pair) + @later_level(trace, pair)
+spec fn Band.sum<T: Lane>(self, trace: Trace<T>, pair: Pair, is_rounded: Bool) -> Int {
+  @earlier_level(trace, pair, is_rounded) + @later_level(trace, pair, is_rounded)
 }
 
 spec fn Band.reaches_bar<T: Lane>(self, trace: Trace<T>, pair: Pair) -> Bool {
   strip = @strip_of(trace, pair)
-  0 <= strip < 64 and @sum(trace, pair) >= @bars[strip]
+  0 <= strip < 64
+    and @sum(trace, pair, is_rounded: true) >= @bars[strip]
+    and @sum(trace, pair, is_rounded: false) >= @exact_bars[strip]
 }
 
 // Whether the bars rule out no pair that's missed.
 spec fn Band.has_bars<T: Lane>(self, trace: Trace<T>) -> Bool {
   every pair: Pair {
     if @misses(trace, pair) {
-      @reaches_bar(trace, pair) and @sum(trace, pair) >= @lowest_bar
+      @reaches_bar(trace, pair) and @sum(trace, pair, is_rounded: true) >= @lowest_bar
     }
   }
 }
 
 spec fn Band.is_within<T: Lane>(self, trace: Trace<T>, tile: Tile, bound: Int) -> Bool {
   every pair: Pair {
-    if @misses_in(trace, tile, pair) { @sum(trace, pair) <= bound }
+    if @misses_in(trace, tile, pair) { @sum(trace, pair, is_rounded: true) <= bound }
   }
 }
 
 // Whether these bounds hold for both samples of each pair that's missed in the tile.
-spec fn Band.is_under<T: Lane>(self, trace: Trace<T>, tile: Tile, cells: Cells) -> Bool {
+spec fn Band.is_under<T: Lane>(
+  self,
+  trace: Trace<T>,
+  tile: Tile,
+  cells: Cells,
+  is_rounded: Bool,
+) -> Bool {
   every pair: Pair {
     (earlier, later) = (@earlier_cell(trace, pair), @later_cell(trace, pair))
     if @misses_in(trace, tile, pair) {
       0 <= earlier < 64
-        and @earlier_level(trace, pair) <= cells.earlier[earlier]
+        and @earlier_level(trace, pair, is_rounded) <= cells.earlier[earlier]
         and 0 <= later < 128
-        and @later_level(trace, pair) <= cells.later[later]
+        and @later_level(trace, pair, is_rounded) <= cells.later[later]
     }
   }
 }
@@ -128,20 +136,35 @@ proof fn partners_lie<T: Lane>(band: Band<T>, trace: Trace<T>) {
 }
 
 // A pair's levels add up to its move, less the slope. If it's missed, that's a quantum or more
-// above the error. No pair is missed at lag 0.
+// above the error, or a step once they're rounded. No pair is missed at lag 0.
 proof fn exceeds_by_a_quantum<T: Lane>(band: Band<T>, trace: Trace<T>, pair: Pair) {
   require band.is_sound(trace) and band.misses(trace, pair)
   claim {
     k = pair.lag() - band.number * trace.grid.block
     pair.lag() > 0
-      and band.sum(trace, pair)
+      and band.sum(trace, pair, is_rounded: false)
         >= band.errors[k].fine() - band.slope * k + (1 << trace.scale.fraction_bits())
+  }
+
+  claim {
+    k = pair.lag() - band.number * trace.grid.block
+    if trace.step is some(step) {
+      band.sum(trace, pair, is_rounded: true)
+        >= on_step(band.errors[k].fine(), step, false) - band.slope * k + step
+    } else {
+      band.sum(trace, pair, is_rounded: true) == band.sum(trace, pair, is_rounded: false)
+    }
   }
 
   k = pair.lag() - band.number * trace.grid.block
   is_on_scale(trace, pair.earlier)
   is_on_scale(trace, pair.later)
   wholes_subtract(trace.scale, trace.move(pair), band.errors[k].fine())
+  if trace.step is some(step) {
+    (earlier, later) = (trace.height(pair.earlier), trace.height(pair.later))
+    (higher, lower) = if pair.is_rising { (later, earlier) } else { (earlier, later) }
+    exceeds_by_a_step(higher, lower, band.errors[k].fine(), step)
+  }
 }
 
 // Whether only the errors in `from..to` have changed.

@@ -34,6 +34,33 @@ proof fn is_described<T: Lane>(trace: Trace<T>, number: Int, at: Int) {
   unfold is_block(block, number, trace.heights, trace.scale, trace.grid)
 }
 
+// The same, for the block and the height as a view has them.
+proof fn is_taken_in<T: Lane>(trace: Trace<T>, view: View, number: Int, at: Int) {
+  require trace.is_in_block(number, at)
+  claim 0 <= number < trace.blocks.size and trace.blocks_in(view).size == trace.blocks.size
+  claim {
+    fine = on_step(trace.height(at), trace.step_in(view), view.is_upright)
+    trace.blocks_in(view)[number].takes_in(fine, at - number * trace.grid.block, trace.grid.cell)
+  }
+
+  is_described(trace, number, at)
+  if trace.step is some(step) {
+    unfold is_widened(trace.widened[number], number, trace.heights, trace.grid, step)
+  }
+}
+
+// A rise that's over an error is a whole step over it, once each is rounded.
+pub proof fn exceeds_by_a_step(higher: Int, lower: Int, error: Int, step: Step) {
+  require higher - lower > error
+  claim on_step(higher, step, true) - on_step(lower, step, false)
+    >= on_step(error, step, false) + step
+
+  (a, b, c) = ((higher + step - 1).floor_div(step), lower.floor_div(step), error.floor_div(step))
+  prove a * step >= higher and b * step <= lower and c * step <= error
+  prove (a - b - c) * step > 0
+  prove a - b - c >= 1
+}
+
 spec fn cell_offset(view: View, slope: Int, start: Int, cell: Int, c: Int) -> Int {
   rise = (if view.is_upright { slope } else { -slope }) - view.slope
   max(rise, 0) * (cell - 1) - view.slope * (start - view.origin) + rise * cell * c
@@ -50,16 +77,16 @@ spec fn cell_bound(view: View, block: Block, start: Int, cell: Int, c: Int) -> I
 
 proof fn is_within_cell_bound<T: Lane>(trace: Trace<T>, view: View, number: Int, at: Int) {
   require trace.is_in_block(number, at)
-  claim 0 <= number < trace.blocks.size
+  claim 0 <= number < trace.blocks_in(view).size
   claim {
-    (block, start) = (trace.blocks[number], number * trace.grid.block)
+    (block, start) = (trace.blocks_in(view)[number], number * trace.grid.block)
     c = trace.grid.cell_of(start, at)
     0 <= c < block.cells.size
       and trace.level(view, at) <= cell_bound(view, block, start, trace.grid.cell, c)
   }
 
-  is_described(trace, number, at)
-  (block, start, cell) = (trace.blocks[number], number * trace.grid.block, trace.grid.cell)
+  is_taken_in(trace, view, number, at)
+  (block, start, cell) = (trace.blocks_in(view)[number], number * trace.grid.block, trace.grid.cell)
   c = trace.grid.cell_of(start, at)
   rise = (if view.is_upright { block.slope } else { -block.slope }) - view.slope
   prove rise * (at - start - c * cell) <= max(rise, 0) * (cell - 1)
