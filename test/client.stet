@@ -10,7 +10,7 @@ import web
 
 data Joined is Json { token: Text }
 pub data Worst is Json { window: Int, mtie_ns: F64, starts_at_s: F64 }
-pub data Findings is Json { samples: Int, offset_ppb: F64? = none, worst: Worst }
+pub data Findings is Json { samples: Int, filled: Int = 0, offset_ppb: F64? = none, worst: Worst }
 pub data Capture is Json { id: Text, status: Text, result: Findings? }
 
 const usual_mask = `[{"tau_s":1,"limit_ns":100},{"tau_s":1000,"limit_ns":100}]`
