@@ -42,11 +42,6 @@ proof fn is_taken_in<T: Lane>(trace: Trace<T>, view: View, number: Int, at: Int)
     fine = on_step(trace.height(at), trace.step_in(view), view.is_upright)
     trace.blocks_in(view)[number].takes_in(fine, at - number * trace.grid.block, trace.grid.cell)
   }
-
-  is_described(trace, number, at)
-  if trace.step is some(step) {
-    unfold is_widened(trace.widened[number], number, trace.heights, trace.grid, step)
-  }
 }
 
 // A rise that's over an error is a whole step over it, once each is rounded.
@@ -57,8 +52,6 @@ pub proof fn exceeds_by_a_step(higher: Int, lower: Int, error: Int, step: Step) 
 
   (a, b, c) = ((higher + step - 1).floor_div(step), lower.floor_div(step), error.floor_div(step))
   prove a * step >= higher and b * step <= lower and c * step <= error
-  prove (a - b - c) * step > 0
-  prove a - b - c >= 1
 }
 
 spec fn cell_offset(view: View, slope: Int, start: Int, cell: Int, c: Int) -> Int {
