@@ -22,7 +22,8 @@ const max_form_bytes = 1 << 30
 const max_field_bytes = 65_536  // A mask is kept in memory, and this is room for 1,000 breakpoints.
 
 pub fn add_routes(edit router: http.Router<Text>) {
-  options = http.Options { max_body: max_form_bytes, stream_body: true, time_limit: 2h }
+  // One chunk can end a run of 20 million missed readings, and filling that takes more CPU time.
+  options = http.Options { max_body: max_form_bytes, stream_body: true, time_limit: 2h, cpu: 10s }
   router.with(options, group => group.write_stream("POST /captures", upload))
 }
 

@@ -58,6 +58,9 @@ fn Converter.next(edit self, chunk: [u8]?, write: fn(List<u8>) fails error.Error
     while not @filler.add(max(start + offset, @places.first), readings, edit @samples) {
       write(@packer.add(@samples))
       @samples.clear()
+
+      // A write needn't wait, and a long run would hold up the other requests on this core.
+      if not tasks.yield_now() { fail helpers.interrupted() }
     }
   })
 
