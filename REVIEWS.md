@@ -63,3 +63,77 @@ These follow the ticket, README.md or NOTES.md, but could hurt a user. The files
   took 53 s at 30 a second. Two members with slow captures could hold all four workers.
 - **A capture whose work file has gone stays `lost`,** though its file is whole. I removed one, and
   a recheck then got a verdict. Should the server do that by itself?
+
+## 2027-01-07, at 921b63c
+I found three more bugs: one in speed, and two that need a damaged file in DATA. With DATA left
+alone, I found no wrong answer, lost capture or panic.
+
+**What I tried,** on the built server, where the review above didn't look:
+- The time for 22 more kinds of day, with and without the offset removed: regular wander, wrapped
+  phase, repeated readings and numbers of few digits.
+- 71,072 limits of drawn masks, with times and limits from the least to the most that's allowed,
+  against 70-digit logarithms. Thirty were a femtosecond high, all within README.md's part in 10^25.
+- Seven captures of 300,000 to 20 million samples, against a separate deque pass at 20 lengths each.
+  Two had curves so large that they were kept as files. All read the same after a restart.
+- 400 resumed downloads, 40 downloads and 40 rechecks at once, huge exponents, and 16 callers racing
+  to the limit of 10,000 captures, and then every page of their list.
+- Dropped connections, logging out or leaving during an upload, deleting during a check, SIGTERM
+  while busy, two servers on one DATA, 128 to 512 MB of memory, and another member's slow checks.
+- Stored files and work files that were cut short or changed. I didn't try a full disk.
+
+### Bugs
+All use the mask (1 s, 10 ns) to (4 s, 40 ns).
+
+**1. A noisy day that's off frequency takes up to 90 s if it has a regular pattern.**
+- Input: `unit=ns`, `rate_hz=30`, and each row below, where `t` is in seconds:
+
+      import random
+      from math import sin, tau
+      def day(phase, noise, form='%.3f'):
+          g = random.Random(1)
+          return [form % (phase(i / 30) + g.gauss(0, noise)) for i in range(2_592_000)]
+
+- Right: a second or less. Each takes 0.35 to 0.63 s without its pattern. README.md's warning about
+  a regular wobble is only for a noiseless ramp.
+- Seen: the times below, on four cores. The last row took 1.7 s for six hours and 6.6 s for twelve,
+  so a week of it would take about 20 minutes (not run). With `remove_offset=true` each took under
+  0.4 s. This is like bug 1 above, but needs no odd tick, so try a cure for that one on these too.
+
+| The clock | Lines | Time |
+|-|-|-|
+| 4.6 ppm fast, printed with a plain `%e` | `day(lambda t: 4600.123 * t, 0.3, '%e')` | 90 s |
+| 10 ppb fast, with a new reading once a second | line i is line `i - i % 30` of `day(lambda t: 10 * t, 0.3)` | 82 s |
+| 5 ppb fast, against a GPS receiver's sawtooth | `day(lambda t: 5 * t + 3.1 * t % 20.8, 0.05)` | 35 s |
+| 100 ppb fast, with sine wander at 0.01 Hz | `day(lambda t: 100 * t + 500 * sin(tau * t / 100), 0.05)` | 26 s |
+
+**2. A recheck can judge, and keep, bytes that were never uploaded.** The stored file has to change
+during the recheck, so it would be rare. It happened in four tries out of four.
+- Input: upload 2,592,000 lines of `0` with `unit=s` and `rate_hz=30`, which passes. Recheck it with
+  `{}`. As soon as a new file shows in DATA/unchecked, write `1` over byte 5,183,000 of the
+  original's file in DATA/blobs.
+- Right: 500 and no capture, as NOTES.md says of a damaged file, or else `passed`. README.md says
+  that it's checked on every call that "a recheck reads the very bytes that were uploaded". Damage
+  from before the recheck does get 500.
+- Seen: 202, and then `failed`, with an error of 1 s. The new capture's file downloads whole with no
+  warning, while the original's download is cut off as damaged.
+
+**3. A damaged work file that begins with 0xff panics its check, which stays `pending`.**
+- Input: with two of bug 1's days being checked, have the same member upload `0 1 2 3 4` with
+  `unit=ns` and `interval_s=1`. Write 0xff over the first byte of its file in DATA/unchecked, or
+  over all of it, as erased flash reads. Then delete the two days.
+- Right: `lost`, as NOTES.md says of a damaged copy. That's what three other first bytes gave.
+- Seen: each of seven tries panicked, with `Where at src/packed_samples.stet:270 (not a valid
+  Spread)`, and was set to be tried again. It was still `pending` after a restart. A recheck passed.
+
+### For the owner to decide
+These have `unit=ns`, `interval_s=1` and the mask above, unless they say otherwise.
+- **A comment that ends in a bare CR hides the reading after it.** `0\n# relock\r99\n0\n0\n0\n0\n`
+  is `passed`, with 5 samples, though an editor may show the 99 on its own line. Should a bare CR
+  be refused?
+- **A file that's cut off in a number is judged as it stands.** With `unit=s`, four lines near
+  `1.2e-9` and then `1.2` with no newline are `failed`, with an error of 1.2 s. A copy of a log
+  that's still being written could end so. Should a result say that its last line had no ending?
+- **`covers_mask` looks only at the mask's ends.** Under (1 s, 100 ns), (1.5 s, 10 ns) and (2 s,
+  100 ns), `0 50 0 50 0` is `passed` with `covers_mask` true, though no window falls in the dip.
+- **A work file isn't tied to its capture.** I copied the waiting file of `0 1 2 3 4` over that of
+  `0 100 200 300 400`, which then `passed`. It takes someone who can write to DATA.
