@@ -29,10 +29,10 @@ fn log_in(name: Str) -> TestClient {
     .with_login(anonymous().post("/login", "name={name}&password={name}+password", :form))
 }
 
-fn post_form(client: TestClient, parts: [multipart.Part]) -> Reply {
+fn post_form(client: TestClient, parts: [multipart.Part], query: Str = "") -> Reply {
   form = multipart.encode(parts) catch _ { panic("the test's form has a bad name") }
   client.with_header("content-type", form.content_type)
-    .call_with_bytes("POST", "/captures", form.body)
+    .call_with_bytes("POST", "/captures{query}", form.body)
 }
 
 const usual_mask = `[{"tau_s":1,"limit_ns":10},{"tau_s":4,"limit_ns":40}]`
@@ -871,13 +871,14 @@ fn upload_with(
   samples: Str,
   settings: Str,
   late: [multipart.Part] = [],
+  query: Str = "",
 ) -> Reply {
   early = fields(settings)
   var parts = List<multipart.Part>()
   for (name, value) in early { parts.push(:field(name, value)) }
   parts.push(capture_file(samples))
   parts.extend(late)
-  post_form(client, parts)
+  post_form(client, parts, query)
 }
 
 fn judged(client: TestClient, samples: Str, settings: Str) -> Reply {
@@ -1127,8 +1128,8 @@ test "a span gets the plain version's answers, whatever is outside it and whatev
   })
 }
 
-fn recheck(client: TestClient, id: Str, changes: Str) -> Reply {
-  client.post("/captures/{id}/recheck", changes)
+fn recheck(client: TestClient, id: Str, changes: Str, query: Str = "") -> Reply {
+  client.post("/captures/{id}/recheck{query}", changes)
 }
 
 fn rejudged(client: TestClient, id: Str, changes: Str) -> Reply {
@@ -1222,6 +1223,23 @@ test "a recheck has an upload's refusals, and then makes no capture" with scenar
     expect ann.get("/captures").int_at("captures.size") == 1
     expect io.list_names(work_folder).is_empty() and count_files_containing(settling_fast) == 1
     expect_nothing_kept(bo)
+  })
+}
+
+test "a setting in the URL is refused by name, and nothing is kept" with scenarios {
+  with_server(() => {
+    (ann, file) = (sign_up("ann"), file_of("0 1 2 3 4 99"))
+    expect names_bad_field(upload_with(ann, file, "", query: "?to_s=4"), "to_s")
+    expect names_bad_field(upload_with(ann, file, "", query: "?nonsense&to_s=4"), "nonsense")
+    expect_nothing_kept(ann)
+    expect count_files_containing(file) == 0
+
+    id = upload_with(ann, file, "", query: "?").text_at("id")
+    expect outcome(checked(ann, id)) == "failed, 6 samples, 95 ns at window 1 from 4 s"
+    expect names_bad_field(recheck(ann, id, `{}`, "?to_s=4"), "to_s")
+    expect ann.get("/captures").int_at("captures.size") == 1 and count_files_containing(file) == 1
+    expect rejudged(ann, id, `{"to_s": 4}`).text_at("status") == "passed"
+    expect ann.get("/captures?limit=1").int_at("captures.size") == 1
   })
 }
 
