@@ -1243,6 +1243,51 @@ test "a setting in the URL is refused by name, and nothing is kept" with scenari
   })
 }
 
+// A value of none is a name with no `=`.
+type Query = List<(Text, Text?)> where it.size <= 3 and it.all(((name, _)) => name != "")
+
+test "any query is refused as an unknown field would be, whatever else is wrong" (query: Query)
+    with scenarios {
+  sent = "?"
+    + query
+      .map(((name, value)) => {
+        name.percent_encode() + (value.map(it => "={it.percent_encode()}") else "")
+      })
+      .join("&")
+
+  with_server(() => {
+    ann = sign_up("ann")
+    id = judged(ann, settling, "").text_at("id")
+    for (settings, changes, is_first) in [
+      ("", `{}`, false),
+      ("interval_s=9e9", `{"interval_s": 9e9}`, true),
+      ("mask=[]", `{"mask": []}`, true),
+      ("unit=sec", `{"unit": "sec"}`, true),
+      ("form_s=2", `{"form_s": 2}`, false),
+      ("from_s=7", `{"from_s": 7}`, false),
+      ("remove_offset=1", `{"remove_offset": 1}`, false),
+      ("interval_s=5", `{"interval_s": 5}`, false),
+    ] {
+      plain = upload_with(ann, settling, settings)
+      for reply in [
+        upload_with(ann, settling, settings, query: sent),
+        recheck(ann, id, changes, sent),
+      ] {
+        if query.first() is some((name, _)) and not is_first {
+          expect names_bad_field(reply, name)
+        } else {
+          expect reply.status() == plain.status()
+          expect reply.status() == 202 or reply.text_at("error") == plain.text_at("error")
+        }
+      }
+    }
+
+    expect is_refused(upload_with(ann, "{settling}x\n", "", query: sent), "bad_capture")
+    expect recheck(ann, "missing", `{}`, sent).status() == 404
+    expect ann.get("/captures").int_at("captures.size") == if query.is_empty() { 4 } else { 2 }
+  })
+}
+
 // Each setting's name, and two values for it as JSON. The second `to_s` makes some spans too short.
 const choices: List<(Text, [Text; 2])> = [
   ("unit", [`"ns"`, `"us"`]),
