@@ -27,7 +27,7 @@ with missed readings filled in, and less the offset if I have it removed.
     curve nor the verdict.
 11. A recheck gives the answers that a fresh upload would. It never changes the original, and
     deleting either one, at any moment after the 202, leaves the other whole.
-12. A setting that I misspell, or send after the file, can't change a verdict unseen.
+12. A setting that I misspell, or send after the file or in the URL, can't change a verdict unseen.
 13. A missed reading never changes another sample's time, or another reading's value.
 14. A file with no missed reading gets the answers that it got before `nan` was taken, as fast.
 
@@ -43,6 +43,7 @@ with missed readings filled in, and less the offset if I have it removed.
 - A bad interval or rate is reported first, then a bad mask, a bad unit and a bad line. Once the
   whole file has been read, there follow `bad_field`, `bad_span`, `bad_offset`, `outside_mask` and
   `over_quota`.
+- A query parameter is named before a bad field of the body, and by its decoded name.
 - The limits of 20 million samples and 292 years are on the whole file, whatever its span, and count
   its missed readings. `to_s` has no upper limit.
 - A time that's given twice before the file is `bad_span`, and `remove_offset` is `bad_offset`.

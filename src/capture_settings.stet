@@ -3,6 +3,8 @@ import decimal { Unbounded }
 import error
 import json
 import multipart
+import url
+import server/http { Request }
 import ./mask { Breakpoint, Mask, Refusal }
 import ./span { End, Span, Time }
 import ./state { Capture }
@@ -104,6 +106,14 @@ pub fn require_none_unread(form: multipart.Reader, early: Int) {
 pub fn require_all_known(changes: json.Node) {
   for member in changes.as_object() else panic("`for_recheck` has read it") {
     require_known(member.name)
+  }
+}
+
+// No setting is read from a URL, so one that's put there mustn't pass unseen.
+pub fn require_no_query(request: Request) {
+  (_, query) = request.target().cut('?')
+  if url.parse_query(query else return).first() is some(param) {
+    fail bad_field(param.name, "A setting goes in the request's body, and not in its URL.")
   }
 }
 

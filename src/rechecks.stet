@@ -36,7 +36,10 @@ fn recheck(
       settings,
       edit file,
       reader => reader.next_chunk(),
-      _ => capture_settings.require_all_known(changes.root()),
+      _ => {
+        capture_settings.require_no_query(request)
+        capture_settings.require_all_known(changes.root())
+      },
     )
   )
 }

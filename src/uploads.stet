@@ -49,7 +49,10 @@ fn upload(caller: SignedIn<Text>, edit out: http.Stream, request: Request) {
       if chunk is none { _ = capture_settings.read_sampling(edit parts) }
       chunk
     },
-    parts => capture_settings.require_none_unread(parts, early),
+    parts => {
+      capture_settings.require_no_query(request)
+      capture_settings.require_none_unread(parts, early)
+    },
   )
 
   out.send(Accepted(reply).respond())
