@@ -1540,6 +1540,37 @@ test "a run is filled only from readings that are in the span" with scenarios {
   })
 }
 
+fn left_out(shown: Reply) -> Int { shown.int_at("result.left_out") }
+
+test "a counter that dies early passes, and says how much was left out" with scenarios {
+  with_server(() => {
+    ann = sign_up("ann")
+    shown = judged(ann, file_of("0 1 2 3 4 ") + "nan\n".repeat(86_395), "")
+    expect outcome(shown) == "passed, 5 samples, 1 ns at window 1 from 0 s"
+    expect filled(shown) == 0 and left_out(shown) == 86_395
+    for (to, count) in [(4, 0), (10, 6), (100_000, 86_395)] {
+      again = rejudged(ann, shown.text_at("id"), "\{\"to_s\": {to}}")
+      expect again.json_at("result") == shown.json_at("result").replace("86395", "{count}")
+    }
+  })
+}
+
+test "a run at a span's edge is counted as left out" with scenarios {
+  with_server(() => {
+    (ann, step) = (sign_up("ann"), "0 nan nan 900 901 902 903 904")
+    for (words, span, status, counts) in [
+      (step, "", "failed", (8, 2, 0)),
+      (step, "from_s=1", "passed", (5, 0, 2)),
+      (step, "from_s=1.5", "passed", (5, 0, 1)),
+      ("nan nan 3 0 8 nan", "", "passed", (3, 0, 3)),
+    ] {
+      shown = judged(ann, file_of(words), span)
+      expect shown.text_at("status") == status
+      expect (shown.int_at("result.samples"), filled(shown), left_out(shown)) == counts
+    }
+  })
+}
+
 test "a filled sample counts toward the offset" with scenarios {
   with_server(() => {
     (ann, file) = (sign_up("ann"), file_of("0 nan 46 61 80"))
