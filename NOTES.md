@@ -1,9 +1,7 @@
 # Notes
 
 ## Open questions about the spec
-- May a run of missed readings that reaches a span's edge be filled from a reading outside the span?
-  The ticket fills a run from "the readings on either side", but rule 9 says that nothing outside
-  a span affects it. I kept rule 9: such a run has no reading to use on that side, and isn't judged.
+None.
 
 ## Rules that must always hold
 Rules 1 to 4 are about the samples that are judged: my span's, from its first reading to its last,
@@ -30,6 +28,7 @@ with missed readings filled in, and less the offset if I have it removed.
 12. A setting that I misspell, or send after the file or in the URL, can't change a verdict unseen.
 13. A missed reading never changes another sample's time, or another reading's value.
 14. A file with no missed reading gets the answers that it got before `nan` was taken, as fast.
+15. Every missed reading in my span is counted exactly once, in `filled` or in `left_out`.
 
 ## Other rules
 - Only a mask's times have to increase. Its limits may stay level or fall.

@@ -1648,6 +1648,33 @@ test "a span with missed readings gets the plain version's answers, whatever is 
   })
 }
 
+// A span's ends are in half seconds, so they may fall between samples, or past the file's end.
+test "each missed reading in a span is counted once, as filled or as left out" (
+  lines: NearLines,
+  from: u8?,
+  to: u8?,
+) with scenarios {
+  (first, last) = (from.map(it => Int(it % 8)), to.map(it => 24 - Int(it % 20)))
+  var inside = List<i32?>(), span = ""
+  for at, line in lines {
+    if (first else 0) <= 2 * at <= (last else 99) { inside.push(line) }
+  }
+
+  if first is some(halves) { span.add("from_s={F64(halves) / 2.0} ") }
+  if last is some(halves) { span.add("to_s={F64(halves) / 2.0}") }
+  missed = inside.count(line => line is none)
+
+  with_server(() => {
+    ann = sign_up("ann")
+    reply = upload_with(ann, lines.map(line => line.map(it => "{it}") else "nan").join("\n"), span)
+    expect (reply.status() == 202) == (inside.size - missed >= 2)
+    if reply.status() != 202 { return }
+    shown = checked(ann, reply.text_at("id"))
+    expect filled(shown) + left_out(shown) == missed
+    expect shown.int_at("result.samples") + left_out(shown) == inside.size
+  })
+}
+
 // The next three tests find each route by themselves. They can't make up a form or a recheck's
 // JSON, so this sends those.
 fn set_up_customer(name: Str) -> Customer {
