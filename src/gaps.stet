@@ -21,9 +21,9 @@ fn between(before: Reading, after: Reading, place: Size) -> Phase {
   before.phase + Int(rise.floor_div(after.place - before.place))
 }
 
-// What missed readings did to a span: how many at its start aren't judged, and how many samples
-// were filled in.
-pub data Gaps { skipped: Size = 0, filled: Size = 0 }
+// What missed readings did to a span: how many at its start aren't judged, how many samples were
+// filled in, and how many at both ends together aren't judged, which earlier releases didn't count.
+pub data Gaps { skipped: Size = 0, filled: Size = 0, left_out: Size? = none }
 
 // A run may be as long as the file, so it's filled in this many samples at a time.
 const batch_size = 65_536

@@ -140,7 +140,7 @@ test "a clock that moves 135 ns in a second fails, in each unit" with scenarios 
     expect shown.text_at("status") == "failed" and shown.text_at("unit") == unit
     expect shown.json_at("rate_hz") == "null"
     expect shown.json_at("result")
-      == `{"samples":3,"filled":0,"covers_mask":false,"offset_ppb":null,"worst":{"window":1,"tau_s":1.000000000,"mtie_ns":135.000000,"limit_ns":10.000000,"starts_at_s":1.000000000}}`
+      == `{"samples":3,"filled":0,"left_out":0,"covers_mask":false,"offset_ppb":null,"worst":{"window":1,"tau_s":1.000000000,"mtie_ns":135.000000,"limit_ns":10.000000,"starts_at_s":1.000000000}}`
     expect ann.get("/captures/{id}/curve").body
       == "{curve_heading}\n1,1.000000000,135.000000,10.000000\n2,2.000000000,135.000000,20.000000\n"
     expect ann.get("/captures/{id}/samples").body == samples

@@ -27,6 +27,7 @@ pub data CaptureReply is Json {
 pub data ResultReply {
   samples: Int,
   filled: Int,
+  left_out: Size??,
   covers_mask: Bool,
   offset_ppb: RawJson,
   worst: WorstReply,
@@ -70,6 +71,7 @@ fn result_of(stored: Capture, findings: Findings) -> ResultReply {
   ResultReply {
     samples: findings.sample_count,
     filled: findings.gaps.filled,
+    left_out: some(findings.gaps.left_out),
     covers_mask: verdict.covers_mask(findings.sample_count - 1, stored.sampling, stored.mask),
     offset_ppb: number_or_null(findings.offset_micro_ppb.map(it => decimal.text(it, 6))),
     worst: WorstReply {

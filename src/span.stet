@@ -53,6 +53,15 @@ spec fn Places.in_file(self, file: [Phase]) -> [Phase] {
   if @first < file.size and @first <= @last { file[@first..min(@last + 1, file.size)] } else { [] }
 }
 
+// How many of a file's `size` samples are in the span.
+pub fn Places.count_in(self, size: Size) -> Size {
+  claim every file: List<Phase> {
+    if file.size == size { result == @in_file(file).size }
+  }
+
+  max(min(@last, size - 1) - @first + 1, 0)
+}
+
 // The span's samples in a batch that begins at the file's sample `start`.
 pub fn Places.in_batch(self, batch: [Phase], start: Size) -> [Phase] {
   // However a file is cut into batches, those add up to the span's samples and no others.

@@ -21,9 +21,9 @@ fn path_of(name: Str) -> Path { "{folder()}/{name}" }
 
 // No capture's text begins with this, since it isn't UTF-8, and it's far from
 // `packed_samples.mark`.
-const mark: u8 = 0xc1
+const mark: u8 = 0xf5
+const mark_before_left_out: u8 = 0xc1
 const mark_before_gaps: u8 = 0xc0
-const gaps_bytes = 2 * 8
 const checksum_bytes = 4
 
 pub fn new_name() -> Text { "{uuid.v4(Random.bytes(16))}" }
@@ -76,7 +76,11 @@ fn Converter.tally(self) -> Tally {
 
 // Call this at the file's end, if the span has a reading.
 fn Converter.gaps(self) -> Gaps {
-  Gaps { skipped: @filler.first - @places.first, filled: @filler.filled }
+  Gaps {
+    skipped: @filler.first - @places.first,
+    filled: @filler.filled,
+    left_out: @places.count_in(@reader.count) - @packer.count(),
+  }
 }
 
 // The file is synced in the background each time that it grows by this much, so that there's little
@@ -128,6 +132,7 @@ fn Written.add(edit self, file: io.File, take bytes: List<u8>) {
 fn Written.finish(edit self, file: io.File, take last: List<u8>, gaps: Gaps) {
   last.put_le64(u64(gaps.skipped))
   last.put_le64(u64(gaps.filled))
+  last.put_le64(u64(gaps.left_out else panic("it's been counted")))
   last.put_le32(crc.crc32c(@checksum, last))
   file.write_at(@size, last) catch e { fail e.no_effect_error() }
 }
@@ -181,23 +186,25 @@ pub fn read(name: Str, unit: Unit) -> Contents? {
   {
     var first = [u8(0)]
     _ = file.read_at(0, edit first)
-    if first[0] == mark {
+    if counts_after(first[0]) is some(counts) {
       if not is_intact(file) { return none }
-      end = file.size() - checksum_bytes - gaps_bytes
-      return Contents { trace: unpack(file, 1, end), gaps: read_gaps(file, end) }
+      end = file.size() - checksum_bytes - 8 * counts
+      return Contents { trace: unpack(file, 1, end), gaps: read_gaps(file, end, counts) }
     }
 
-    // Earlier releases left no Gaps, before that just the packed form, and at first the text.
-    if first[0] == mark_before_gaps {
-      if not is_intact(file) { return none }
-      return Contents { trace: unpack(file, 1, file.size() - checksum_bytes) }
-    }
-
+    // Earlier releases left just the packed form, and at first the text.
     if first[0] == packed_samples.mark { return Contents { trace: unpack(file, 0, file.size()) } }
     Contents { trace: packed_samples.unpack_bytes(try pack_text(file, unit)) }
   } catch io.Error(e) {
     fail e.error()
   }
+}
+
+// How many of the Gaps' counts a file with this mark has.
+fn counts_after(first: u8) -> Size? {
+  [(mark, 3), (mark_before_left_out, 2), (mark_before_gaps, 0)].first_where(
+    ((known, _)) => known == first
+  )?.1
 }
 
 // Any bytes that are followed by their own CRC-32C have this one.
@@ -220,10 +227,15 @@ fn unpack(file: io.File, start: Size, end: Size) -> AnyTrace {
   })
 }
 
-fn read_gaps(file: io.File, at: Size) -> Gaps {
-  var bytes = [u8(0); gaps_bytes]
+fn read_gaps(file: io.File, at: Size, counts: Size) -> Gaps {
+  if counts == 0 { return Gaps {} }
+  var bytes = List<u8>.filled(8 * counts, 0)
   read_exactly(file, at, edit bytes)
-  Gaps { skipped: Int(bytes.load_le64(0)), filled: Int(bytes.load_le64(8)) }
+  Gaps {
+    skipped: Int(bytes.load_le64(0)),
+    filled: Int(bytes.load_le64(8)),
+    left_out: bytes.le64(16).map(count => Size(Int(count))),
+  }
 }
 
 fn read_exactly(file: io.File, at: Size, edit into: [u8]) {

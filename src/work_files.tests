@@ -13,5 +13,5 @@ test "a long run is written a part at a time, and packs as the filled samples wo
     packed_samples.unpack_bytes(packed + converter.packer.finish()) else panic("its range is small")
   ramp = List<Phase>.filled_by(count + 1, at => at * 1_000)
   expect trace.phases(0, trace.heights.size) == [7_000] + ramp + [75_000_500, 1_000]
-  expect converter.gaps() == Gaps { skipped: 1, filled: count } and writes == 3
+  expect converter.gaps() == Gaps { skipped: 1, filled: count, left_out: 2 } and writes == 3
 }

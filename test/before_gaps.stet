@@ -8,19 +8,19 @@ import ./client
 
 const saved = embed "before_gaps/"
 
-// What that release showed for a capture once it was checked, with the `filled` that's been added
-// since, and its curve's errors.
+// What that release showed for a capture once it was checked, with the `filled` and `left_out` that
+// have been added since, and its curve's errors.
 data Answer { id: Text, result: Text, errors: List<F64> }
 
 const checked_before = Answer {
   id: "06647fbf254191967497b37782ca16d8",
-  result: `{"samples":5,"filled":0,"covers_mask":true,"offset_ppb":null,"worst":{"window":1,"tau_s":1.000000000,"mtie_ns":8.000000,"limit_ns":10.000000,"starts_at_s":3.000000000}}`,
+  result: `{"samples":5,"filled":0,"left_out":null,"covers_mask":true,"offset_ppb":null,"worst":{"window":1,"tau_s":1.000000000,"mtie_ns":8.000000,"limit_ns":10.000000,"starts_at_s":3.000000000}}`,
   errors: [8.0, 8.0, 8.0, 8.0],
 }
 
 const left_pending = Answer {
   id: "06647fbf29e8f8c92ea3c26e11276b43",
-  result: `{"samples":5,"filled":0,"covers_mask":true,"offset_ppb":20.000000,"worst":{"window":1,"tau_s":1.000000000,"mtie_ns":5.000000,"limit_ns":10.000000,"starts_at_s":3.000000000}}`,
+  result: `{"samples":5,"filled":0,"left_out":null,"covers_mask":true,"offset_ppb":20.000000,"worst":{"window":1,"tau_s":1.000000000,"mtie_ns":5.000000,"limit_ns":10.000000,"starts_at_s":3.000000000}}`,
   errors: [5.0, 6.0, 6.0, 6.0],
 }
 

@@ -15,7 +15,7 @@ const shown = [
   `"uploaded_at":"2027-01-07T18:05:45.952Z","unit":"ns","interval_s":1.000000000,"rate_hz":null,`,
   `"mask":[{"tau_s":1.000000000,"limit_ns":10.000000},{"tau_s":4.000000000,"limit_ns":40.000000}],`,
   `"from_s":null,"to_s":null,"remove_offset":false,"recheck_of":null,`,
-  `"result":{"samples":3,"filled":0,"covers_mask":false,"offset_ppb":null,"worst":{"window":1,`,
+  `"result":{"samples":3,"filled":0,"left_out":null,"covers_mask":false,"offset_ppb":null,"worst":{"window":1,`,
   `"tau_s":1.000000000,"mtie_ns":0.000000,"limit_ns":10.000000,"starts_at_s":0.000000000}}}`,
 ].join("")
 

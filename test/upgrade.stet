@@ -14,7 +14,7 @@ const shown = [
   `"uploaded_at":"2027-01-07T14:24:00.095Z","unit":"ns","interval_s":0.500000000,"rate_hz":null,`,
   `"mask":[{"tau_s":1.000000000,"limit_ns":10.000000},{"tau_s":4.000000000,"limit_ns":40.000000}],`,
   `"from_s":null,"to_s":null,"remove_offset":false,"recheck_of":null,`,
-  `"result":{"samples":7,"filled":0,"covers_mask":false,"offset_ppb":null,"worst":{"window":2,"tau_s":1.000000000,`,
+  `"result":{"samples":7,"filled":0,"left_out":null,"covers_mask":false,"offset_ppb":null,"worst":{"window":2,"tau_s":1.000000000,`,
   `"mtie_ns":16.500000,"limit_ns":10.000000,"starts_at_s":1.500000000}}}`,
 ].join("")
 

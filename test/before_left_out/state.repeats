@@ -1,0 +1,1 @@
+Jm–®æDGO-ßJ—_kr‘j±ÉCÂsÁ=§àÐUÍVM
