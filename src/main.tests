@@ -1470,6 +1470,47 @@ test "a capture doesn't pass a recheck because its stored file is damaged" with 
   })
 }
 
+// Rechecks a capture, and calls `damage` on its stored file once the recheck has a work file, which
+// is after that file has been found to be whole.
+fn recheck_during(client: TestClient, id: Str, damage: fn(io.File)) -> Reply {
+  [name] = io.list_names(stored_folder).filter(name => not name.starts_with("-"))
+    else panic("there's one capture")
+  expect becomes_true(1m, () => io.list_names(work_folder).is_empty())
+  set_disk_fault(:slow(1s))
+  (reply, _) = tasks.all(
+    () => recheck(client, id, `{}`),
+    () => {
+      while io.list_names(work_folder).is_empty() { wait(100ms) }
+      damage(io.open_to_write("{stored_folder}/{name}", create: false))
+    },
+  )
+
+  set_disk_fault(:ok)
+  reply
+}
+
+// Expects 500 and no new capture, or else a capture that's just like the original.
+fn expect_same_or_none(client: TestClient, reply: Reply, original: Reply, samples: Str) {
+  if reply.status() == 500 {
+    expect client.get("/captures").int_at("captures.size") == 1
+    expect io.list_names(work_folder).is_empty()
+  } else {
+    id = reply.text_at("id")
+    expect checked(client, id).json_at("result") == original.json_at("result")
+    expect client.get("/captures/{id}/samples").body == samples
+  }
+}
+
+test "a good clock doesn't fail because its stored file changes during a recheck" with scenarios {
+  with_server(() => {
+    (ann, samples) = (sign_up("ann"), "0\n".repeat(1_000))
+    original = judged(ann, samples, "unit=s rate_hz=30")
+    expect original.text_at("status") == "passed"
+    reply = recheck_during(ann, original.text_at("id"), file => file.write_at(1_000, "1"))
+    expect_same_or_none(ann, reply, original, samples)
+  })
+}
+
 // The lines are separated by spaces.
 fn file_of(words: Str) -> Text { words.replace(" ", "\n") }
 
