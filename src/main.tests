@@ -1470,9 +1470,9 @@ test "a capture doesn't pass a recheck because its stored file is damaged" with 
   })
 }
 
-// Rechecks a capture, and calls `damage` on its stored file once the recheck has a work file, which
-// is after that file has been found to be whole.
-fn recheck_during(client: TestClient, id: Str, damage: fn(io.File)) -> Reply {
+// Rechecks a capture, and calls `damage` on its stored file `delay` after the recheck has a work
+// file, by when the stored one has been found to be whole. Each sync takes a second.
+fn recheck_during(client: TestClient, id: Str, delay: Duration, damage: fn(io.File)) -> Reply {
   [name] = io.list_names(stored_folder).filter(name => not name.starts_with("-"))
     else panic("there's one capture")
   expect becomes_true(1m, () => io.list_names(work_folder).is_empty())
@@ -1481,6 +1481,7 @@ fn recheck_during(client: TestClient, id: Str, damage: fn(io.File)) -> Reply {
     () => recheck(client, id, `{}`),
     () => {
       while io.list_names(work_folder).is_empty() { wait(100ms) }
+      wait(delay)
       damage(io.open_to_write("{stored_folder}/{name}", create: false))
     },
   )
@@ -1506,8 +1507,26 @@ test "a good clock doesn't fail because its stored file changes during a recheck
     (ann, samples) = (sign_up("ann"), "0\n".repeat(1_000))
     original = judged(ann, samples, "unit=s rate_hz=30")
     expect original.text_at("status") == "passed"
-    reply = recheck_during(ann, original.text_at("id"), file => file.write_at(1_000, "1"))
+    reply = recheck_during(ann, original.text_at("id"), 0s, file => file.write_at(1_000, "1"))
     expect_same_or_none(ann, reply, original, samples)
+  })
+}
+
+// A byte of none cuts the file short. Most damage makes a bad line, which isn't the member's fault.
+test "whatever the damage and whenever it comes, a recheck has my bytes or gets 500" (
+  byte: u8?,
+  is_digit: Bool,
+) with scenarios {
+  with_server(() => {
+    ann = sign_up("ann")
+    original = judged(ann, settling, "")
+    at = Sim.below(settling.size)
+    reply = recheck_during(ann, original.text_at("id"), 700ms * Sim.below(5), file => {
+      written = byte else return file.resize(at)
+      file.write_at(at, [if is_digit { '0' + written % 10 } else { written }])
+    })
+
+    expect_same_or_none(ann, reply, original, settling)
   })
 }
 
