@@ -50,7 +50,7 @@ with missed readings filled in, and less the offset if I have it removed.
 - A recheck's values have the JSON types that a capture shows, so `"2"` isn't a time, and `"true"`
   isn't true. `{}` checks the file again as it is.
 - A recheck whose original is deleted before the 202 may get 404. One whose original's stored file
-  is damaged gets 500, and makes no capture.
+  is damaged before it has all been read gets 500, and makes no capture.
 - `recheck_of` keeps its id after that capture is deleted.
 - A form that has both `interval_s` and `rate_hz` is refused even if one is empty, or follows the
   file.

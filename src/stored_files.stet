@@ -9,19 +9,14 @@ import tasks
 import server/attachments
 import ./helpers
 import ./state { database }
+import ./steady_files { SteadyFile }
 
-// Takes the first `size` bytes of a file.
-pub type Reader { file: io.File, size: Size, at: Size = 0 }
+pub type Reader { file: SteadyFile, parts_read: Size = 0 }
 
-const chunk_bytes = 1 << 18
-
-// Returns none at the end.
+// Returns none at the end. It fails if the file has been damaged since it was opened.
 pub fn Reader.next_chunk(edit self) -> List<u8>? {
-  if not tasks.yield_now() { fail helpers.interrupted() }
-  if @at == @size { return none }
-  found = @file.read_exact(@at, min(@size - @at, chunk_bytes)) catch e { fail e.no_effect_error() }
-  chunk = found else fail damaged()
-  @at += chunk.size
+  chunk = try @file.part_at(@parts_read)
+  @parts_read += 1
   chunk
 }
 
@@ -29,23 +24,21 @@ pub fn Reader.next_chunk(edit self) -> List<u8>? {
 pub fn open(stored: attachments.File, uploaded_at: Moment) -> Reader {
   {
     for path in candidates(stored.blob.size, uploaded_at) {
-      file = io.open(path) catch e {
+      opened = io.open(path) catch e {
         if e.reason is :missing { continue }
         fail e
       }
 
-      var reader = Reader { file, size: stored.blob.size }, hash = Sha256()
-      while reader.next_chunk() is some(chunk) { hash.add(chunk) }
-      if codec.hex(hash.digest()) == stored.sha256 {
-        reader.at = 0
-        return reader
-      }
+      var hash = Sha256()
+      file =
+        steady_files.read_through(opened, stored.blob.size, part => hash.add(part)) else continue
+      if codec.hex(hash.digest()) == stored.sha256 { return Reader { file } }
     }
   } catch io.Error(e) {
     fail e.no_effect_error()
   }
 
-  fail damaged()
+  fail error.failed("a capture's stored file is missing or damaged", :damaged, :store)
 }
 
 // The files that are about the right size. A lab's captures may all be of one size, so those that
@@ -68,7 +61,3 @@ fn candidates(size: Size, uploaded_at: Moment) -> List<Path> {
 
 // The library follows a file with checksums, which today take 16 bytes, and 4 for each 64 KiB.
 fn most_added_to(size: Size) -> Size { 4_096 + size / 1_024 }
-
-fn damaged() -> error.Error {
-  error.failed("a capture's stored file is missing or damaged", :damaged, :store)
-}
