@@ -539,9 +539,9 @@ test "no copy of a capture is left once it's refused, checked or deleted" with s
 
 // Leaves the server stopped, with a capture that's accepted but not yet checked. A check takes only
 // one write, which would outlast a kill, so this cuts the power before that's synced.
-fn stop_after_upload(client: TestClient) -> Text {
+fn stop_after_upload(client: TestClient, samples: Str = "0\n11\n", settings: Str = "") -> Text {
   set_disk_fault(:slow(2s))
-  id = upload(client, "0\n11\n").text_at("id")
+  id = upload_with(client, samples, settings).text_at("id")
   power_loss()
   set_disk_fault(:ok)
   id
@@ -581,17 +581,23 @@ test "a capture whose work file has gone says so, and can still be downloaded" w
   })
 }
 
+fn work_file() -> Path {
+  [name] = io.list_names(work_folder) else panic("one capture is waiting")
+  "{work_folder}/{name}"
+}
+
+fn change_work_file(change: fn(edit List<u8>)) {
+  var bytes = io.read(work_file())
+  change(edit bytes)
+  write_file("{work_file()}", bytes)
+}
+
 // Changes a failing capture's work file before its check, and expects it to end with this status.
 fn check_after_change(status: Str, change: fn(edit List<u8>)) {
   with_server(() => {
     ann = sign_up("ann")
     id = stop_after_upload(ann)
-    for name in io.list_names(work_folder) {
-      var bytes = io.read("{work_folder}/{name}")
-      change(edit bytes)
-      write_file("{work_folder}/{name}", bytes)
-    }
-
+    change_work_file(change)
     start([])
     expect checked(ann, id).text_at("status") == status
   })
@@ -605,6 +611,19 @@ test "a capture doesn't pass because its work file has lost a bit" with scenario
   check_after_change("lost", bytes => {
     at = bytes.find_bytes([1, 0, 1, 0]) else panic("the row has a width, and two counts")
     bytes[at + 2] = 0  // the second sample's count of quanta
+  })
+}
+
+test "a work file that begins with 0xff is lost, and its capture can be rechecked" with scenarios {
+  is_all_over = each(false, true)
+  with_server(() => {
+    (ann, samples) = (sign_up("ann"), file_of("0 100 200 300 400"))
+    id = stop_after_upload(ann, samples)
+    change_work_file(bytes => if is_all_over { bytes.fill(0xff) } else { bytes[0] = 0xff })
+    start([])
+    expect checked(ann, id).text_at("status") == "lost"
+    expect ann.get("/captures/{id}/samples").body == samples
+    expect outcome(rejudged(ann, id, `{}`)) == "failed, 5 samples, 100 ns at window 1 from 0 s"
   })
 }
 
