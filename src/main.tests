@@ -644,11 +644,64 @@ test "nor does any other damage to it give a verdict" (damage: Damage) with scen
   })
 }
 
-test "a work file with no checksum, as an earlier release left, is still checked" with scenarios {
-  check_after_change("failed", bytes => {
-    var packer = Packer()
-    bytes = packer.add([0, 11_000_000]) + packer.finish()
+fn packed(phases: [Phase]) -> List<u8> {
+  var packer = Packer()
+  packer.add(phases) + packer.finish()
+}
+
+// What a work file may have become. Each case after the first is fine in itself.
+type Impostor =
+  | overwritten(from: u8, count: u8, byte: u8)
+  | text_of(FewPhases)
+  | packed_form_of(FewPhases)
+  | whole_file
+  | work_file_of_another
+  | folder
+
+test "a capture is lost if its work file is anything but the one that was written" (
+  impostor: Impostor,
+) with scenarios {
+  with_server(() => {
+    (ann, samples) = (sign_up("ann"), file_of("0 1 2 99 99 99"))
+    other = stop_after_upload(ann)
+    others = io.read(work_file())
+    start([])
+    _ = checked(ann, other)
+    expect becomes_true(1m, () => io.list_names(work_folder).is_empty())
+
+    id = stop_after_upload(ann, samples, "to_s=2")
+    change_work_file(bytes => match impostor {
+      :overwritten(from, count, byte) => {
+        (before, at) = (copy bytes, Int(from) % bytes.size)
+        bytes[at..min(at + Int(count) + 1, before.size)].fill(byte)
+        if bytes == before { bytes[at] = ~byte }
+      }
+      :text_of(phases) => bytes = phases.map(it => decimal.text(it, 6)).join("\n").into_bytes()
+      :packed_form_of(phases) => bytes = packed(phases)
+      :whole_file => bytes = copy samples.bytes
+      :work_file_of_another => bytes = others
+      :folder => {}
+    })
+
+    if impostor is :folder {
+      path = work_file()
+      io.remove(path)
+      io.make_folders(path)
+    }
+
+    start([])
+    expect checked(ann, id).text_at("status") == "lost"
   })
+}
+
+test "so it is whichever other byte its work file begins with" with scenarios {
+  set_time_limit(5m)
+  mask = each(1..256)
+  check_after_change("lost", bytes => bytes[0] ^= u8(mask))
+}
+
+test "a work file with no checksum, as an earlier release left, is still checked" with scenarios {
+  check_after_change("failed", bytes => bytes = packed([0, 11_000_000]))
 }
 
 test "a capture with a bad line is refused" with scenarios {
