@@ -72,5 +72,8 @@ with missed readings filled in, and less the offset if I have it removed.
 - Deleting a capture may cut short a download of its curve. A deleted curve can stay in the store's
   files for a day, as the rest of a capture's record can.
 - A capture's status becomes `lost` if its copy in DATA/unchecked is missing or damaged when it's
-  checked, as when a backup is restored. Its file can still be downloaded, and rechecked.
+  checked, as when a backup is restored. Its file can still be downloaded, and rechecked. A copy
+  that the disk can't read is tried ten times first, which takes about ten minutes.
+- A packed copy from before they had checksums isn't trusted. Its capture is judged from its stored
+  file, and is `lost` only if that's damaged, or the copy's first byte or summary is.
 - Deleting an account deletes its captures.

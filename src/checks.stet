@@ -47,24 +47,29 @@ pub inline fn schedule(edit tx: Tx, id: Str, work_file: Str) {
 
 pub fn add_workers(edit router: http.Router<Text>) {
   database.background(edit router, operator => {
-    Checks {}.run_calls(database, :exact, job => run(operator, job.value), options)
+    Checks {}.run_calls(
+      database,
+      :exact,
+      job => run(operator, job.value, job.earlier_tries),
+      options,
+    )
   })
 }
 
-fn run(operator: Operator, check: Check) {
+fn run(operator: Operator, check: Check, earlier_tries: Int) {
   // It may have been deleted, or a crash may have come between its save and this job's end.
   viewer = access.viewer_as(operator, check.owner)
   if access.find_capture(database.state(), viewer, check.id) is some(capture)
       and capture.progress is :waiting(_) {
-    check_capture(operator, check, capture)
+    check_capture(operator, check, capture, earlier_tries)
   }
 
   work_files.discard(check.work_file)
 }
 
-fn check_capture(operator: Operator, check: Check, capture: Capture) {
+fn check_capture(operator: Operator, check: Check, capture: Capture, earlier_tries: Int) {
   analyzed = tasks.cancel_when(
-    () => analyze(check, capture),
+    () => analyze(check, capture, earlier_tries),
     () => wait_until_deleted(check),
   ) catch e {
     if is_stored(check) { fail e } else { return }
@@ -84,8 +89,8 @@ data Finished { analysis: Analysis, offset_micro_ppb: i128?, gaps: Gaps }
 
 // Returns none if the work file is missing or damaged. The samples' memory is freed before the
 // curve is saved.
-fn analyze(check: Check, capture: Capture) -> Finished? {
-  contents = try work_files.read(check.work_file, capture.unit)
+fn analyze(check: Check, capture: Capture, earlier_tries: Int) -> Finished? {
+  contents = try work_files.read(check.work_file, capture, earlier_tries)
   gaps = contents.gaps
   var trace = take contents.trace
   var offset_micro_ppb: i128? = none

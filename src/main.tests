@@ -1,5 +1,6 @@
 // These tests run the real server on a simulated network, disk and clock.
 import decimal
+import file_details
 import io
 import json
 import multipart
@@ -563,8 +564,8 @@ test "a start keeps the work files that are needed, and removes the others" with
 test "a work file of text, as an earlier release left, is still checked" with scenarios {
   with_server(() => {
     ann = sign_up("ann")
-    id = stop_after_upload(ann)
-    for name in io.list_names(work_folder) { write_file("{work_folder}/{name}", "# old\n0\n12") }
+    id = stop_after_upload(ann, "# old\n0\n12")
+    write_file("{work_file()}", "# old\n0\n12")
     start([])
     expect checked(ann, id).json_at("result.worst.mtie_ns") == "12.000000"
   })
@@ -702,6 +703,26 @@ test "so it is whichever other byte its work file begins with" with scenarios {
 
 test "a work file with no checksum, as an earlier release left, is still checked" with scenarios {
   check_after_change("failed", bytes => bytes = packed([0, 11_000_000]))
+}
+
+test "but its samples come from the stored file, so damage to them changes nothing" with scenarios {
+  check_after_change("failed", bytes => {
+    bytes = packed([0, 11_000_000])
+    at = bytes.find_bytes([1, 0, 1, 0]) else panic("the row has a width, and two counts")
+    bytes[at + 2] = 0  // the second sample's count of quanta
+  })
+}
+
+test "a work file that can't be read is tried for some minutes, and is then lost" with scenarios {
+  with_server(() => {
+    ann = sign_up("ann")
+    id = stop_after_upload(ann)
+    file_details.chmod(work_file(), 0)
+    start([])
+    expect consistently(1m, () => ann.get("/captures/{id}").text_at("status") == "pending")
+    wait(20m)
+    expect ann.get("/captures/{id}").text_at("status") == "lost"
+  })
 }
 
 test "a capture with a bad line is refused" with scenarios {

@@ -14,7 +14,7 @@ pub const mark: u8 = 0xff
 
 // A run begins with its number of samples, the size of its rows and its quantum.
 const header_bytes = 3 * 8
-const summary_bytes = 5 * 8
+pub const summary_bytes = 5 * 8
 const row_head_bytes = 8 + 1
 const row_size = 64
 

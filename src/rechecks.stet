@@ -1,5 +1,6 @@
 // Checking a stored capture again, with other settings. Its file takes the same way in as an
 // upload's, so the new capture has a copy of its own, and shares nothing with the original.
+import error
 import json
 import server/http { Accepted, Later, Request, SignedIn }
 import server/verbs { Verbs }
@@ -25,9 +26,9 @@ fn recheck(
   original = captures.find(caller, request, id)
   changes = body.read()
   settings = capture_settings.for_recheck(id, original, changes.root())
-  var file = stored_files.open(original.file, original.uploaded_at) catch e {
+  var file = stored_files.open(original.file, original.uploaded_at) else {
     _ = captures.find(caller, request, id)  // It's 404 if the original has just been deleted.
-    fail e
+    fail error.failed("a capture's stored file is missing or damaged", :damaged, :store)
   }
 
   Accepted(

@@ -45,3 +45,25 @@ pub fn SteadyFile.part_at(self, number: Size) -> List<u8>? {
   if found is some(part) and crc.crc32c(0, part) == checksum { return part }
   fail error.failed("a file changed while it was being read", :damaged, :store)
 }
+
+// Reads a SteadyFile at any offsets. It's quickest if they mostly come in order.
+pub type Cursor { file: SteadyFile, number: Size? = none, part: List<u8> = [] }
+
+pub fn Cursor.new(take file: SteadyFile) -> Cursor { Cursor { file } }
+
+pub fn Cursor.read_at(edit self, at: Size, edit into: [u8]) {
+  require at + into.size <= @file.size
+
+  var done: Size = 0
+  while done < into.size {
+    number = (at + done) / @file.part_bytes
+    if @number != number {
+      @part = @file.part_at(number) else panic("it's within the file")
+      @number = number
+    }
+
+    bytes = @part[(at + done) % @file.part_bytes..].first_items(into.size - done)
+    into[done..done + bytes.size].copy_from(bytes)
+    done += bytes.size
+  }
+}

@@ -32,3 +32,18 @@ test "a file that's too short isn't taken" {
   io.save("file", "1234")
   expect read_through(io.open("file"), 5, _ => {}, part_bytes: 3) is none
 }
+
+test "a cursor reads any stretches, in any order" (bytes: List<u8>, stretches: List<(u8, u8)>) {
+  io.save("file", bytes)
+  var cursor = Cursor(
+    read_through(io.open("file"), bytes.size, _ => {}, part_bytes: 3) else panic("it's whole")
+  )
+
+  for (place, count) in stretches {
+    at = Int(place) % (bytes.size + 1)
+    expected = bytes[at..].first_items(Int(count))
+    var found = List<u8>.filled(expected.size, 0)
+    cursor.read_at(at, edit found)
+    expect found == expected
+  }
+}

@@ -2,7 +2,6 @@
 // what it's called in DATA/blobs. So it's found there by its contents: a file that begins with
 // bytes of the upload's size and SHA-256. No other bytes are ever passed on.
 import codec
-import error
 import io
 import sha256 { Sha256 }
 import tasks
@@ -20,25 +19,30 @@ pub fn Reader.next_chunk(edit self) -> List<u8>? {
   chunk
 }
 
-// Fails if the file is missing or damaged. Once it's open, deleting its capture doesn't disturb it.
-pub fn open(stored: attachments.File, uploaded_at: Moment) -> Reader {
+// Returns none if the file is missing or damaged. Once it's open, deleting its capture doesn't
+// disturb it.
+pub fn open(stored: attachments.File, uploaded_at: Moment) -> Reader? {
   {
     for path in candidates(stored.blob.size, uploaded_at) {
-      opened = io.open(path) catch e {
+      file = io.open(path) catch e {
         if e.reason is :missing { continue }
         fail e
       }
 
-      var hash = Sha256()
-      file =
-        steady_files.read_through(opened, stored.blob.size, part => hash.add(part)) else continue
-      if codec.hex(hash.digest()) == stored.sha256 { return Reader { file } }
+      return read_as(file, stored) else continue
     }
   } catch io.Error(e) {
     fail e.no_effect_error()
   }
 
-  fail error.failed("a capture's stored file is missing or damaged", :damaged, :store)
+  none
+}
+
+// Returns none unless `file` begins with the bytes that were uploaded.
+pub fn read_as(take file: io.File, stored: attachments.File) -> Reader? {
+  var hash = Sha256()
+  steady = try steady_files.read_through(file, stored.blob.size, part => hash.add(part))
+  if codec.hex(hash.digest()) == stored.sha256 { Reader { file: steady } } else { none }
 }
 
 // The files that are about the right size. A lab's captures may all be of one size, so those that

@@ -9,22 +9,26 @@ import tasks
 import uuid
 import ./gaps { Filler, Gaps }
 import ./helpers
-import ./packed_samples { Packer }
+import ./packed_samples { Packer, summary_bytes }
 import ./sample_file { Batch, Reader }
-import ./span { Places }
-import ./state { database }
+import ./span { Places, Span }
+import ./state { Capture, database }
+import ./steady_files { Cursor }
+import ./stored_files
 import ./trace { AnyTrace }
 import ./units { Phase, Spread, Unit }
 
 fn folder() -> Path { "{database.upload_folder().path}/unchecked" }
 fn path_of(name: Str) -> Path { "{folder()}/{name}" }
 
-// No capture's text begins with this, since it isn't UTF-8, and it's far from
-// `packed_samples.mark`.
+// No capture's text begins with these, since they aren't UTF-8.
 const mark: u8 = 0xf5
 const mark_before_left_out: u8 = 0xc1
 const mark_before_gaps: u8 = 0xc0
 const checksum_bytes = 4
+
+// A file's checksum begins with its name, so that another's doesn't pass for it.
+fn checksum_of(name: Str) -> u32 { crc.crc32c(0, name) }
 
 pub fn new_name() -> Text { "{uuid.v4(Random.bytes(16))}" }
 
@@ -100,7 +104,7 @@ pub fn with_copy<I: Any, R: Owned>(
   store: fn(fn() -> List<u8>? fails error.Error) -> R fails error.Error,
 ) -> R {
   file = create(name) catch e { fail e.no_effect_error() }
-  var converter = Converter(unit, places), written = Written {}
+  var converter = Converter(unit, places), written = Written { checksum: checksum_of(name) }
   with_syncs(file, (start_sync, finish_syncs) => store(() => {
     chunk = source(edit input)
     converter.next(chunk, bytes => {
@@ -120,7 +124,7 @@ pub fn with_copy<I: Any, R: Owned>(
 }
 
 // What's in a work file so far.
-data Written { size: Size = 0, checksum: u32 = 0 }
+data Written { size: Size = 0, checksum: u32 }
 
 fn Written.add(edit self, file: io.File, take bytes: List<u8>) {
   if @size == 0 { bytes.insert(0, mark) }
@@ -176,28 +180,34 @@ fn with_syncs<R: Owned>(
 
 pub data Contents { trace: AnyTrace, gaps: Gaps = Gaps {} }
 
-// Returns none if the file is missing or damaged. `unit` is its capture's.
-pub fn read(name: Str, unit: Unit) -> Contents? {
-  file = io.open(path_of(name)) catch e {
-    if e.reason is :missing { return none }
-    fail e.error()
-  }
+// A disk may fail for a moment, so a file that can't be read is only given up after this many
+// tries.
+const tries_to_read = 10
 
-  {
-    var first = [u8(0)]
-    _ = file.read_at(0, edit first)
-    if counts_after(first[0]) is some(counts) {
-      if not is_intact(file) { return none }
-      end = file.size() - checksum_bytes - 8 * counts
-      return Contents { trace: unpack(file, 1, end), gaps: read_gaps(file, end, counts) }
+// Returns none if the file is missing or damaged. If it's damaged while it's being read, this
+// fails, and the next try finds out.
+pub fn read(name: Str, capture: Capture, earlier_tries: Int) -> Contents? {
+  read_any_form(name, capture) catch io.Error(e) {
+    match e.reason {
+      :missing | :is_folder | :not_file => none
+      :other | :denied | :invalid if earlier_tries + 1 >= tries_to_read => none
+      else => fail e.error()
     }
-
-    // Earlier releases left just the packed form, and at first the text.
-    if first[0] == packed_samples.mark { return Contents { trace: unpack(file, 0, file.size()) } }
-    Contents { trace: packed_samples.unpack_bytes(try pack_text(file, unit)) }
-  } catch io.Error(e) {
-    fail e.error()
   }
+}
+
+fn read_any_form(name: Str, capture: Capture) -> Contents? {
+  file = io.open(path_of(name))
+  first = (try file.read_exact(0, 1))[0]
+  counts = counts_after(first) else return read_unsummed(file, first, capture)
+  (size, end) = (file.size(), file.size() - checksum_bytes - 8 * counts)
+  var checksum = if first == mark { checksum_of(name) } else { 0 }
+  steady = try steady_files.read_through(file, size, part => checksum = crc.crc32c(checksum, part))
+  if checksum != intact_checksum { return none }
+
+  var cursor = Cursor(steady)
+  trace = packed_samples.unpack(end - 1, (at, edit into) => cursor.read_at(1 + at, edit into))
+  Contents { trace, gaps: read_gaps(edit cursor, end, counts) }
 }
 
 // How many of the Gaps' counts a file with this mark has.
@@ -210,27 +220,10 @@ fn counts_after(first: u8) -> Size? {
 // Any bytes that are followed by their own CRC-32C have this one.
 const intact_checksum: u32 = 0x4867_4bc7
 
-fn is_intact(file: io.File) -> Bool {
-  var checksum: u32 = 0, at: Size = 0
-  while file.next_at(edit at) is some(chunk) {
-    checksum = crc.crc32c(checksum, chunk)
-    if not tasks.yield_now() { fail helpers.interrupted() }
-  }
-
-  checksum == intact_checksum
-}
-
-fn unpack(file: io.File, start: Size, end: Size) -> AnyTrace {
-  packed_samples.unpack(end - start, (at, edit into) => {
-    if not tasks.yield_now() { fail helpers.interrupted() }
-    read_exactly(file, start + at, edit into)
-  })
-}
-
-fn read_gaps(file: io.File, at: Size, counts: Size) -> Gaps {
+fn read_gaps(edit cursor: Cursor, at: Size, counts: Size) -> Gaps {
   if counts == 0 { return Gaps {} }
   var bytes = List<u8>.filled(8 * counts, 0)
-  read_exactly(file, at, edit bytes)
+  cursor.read_at(at, edit bytes)
   Gaps {
     skipped: Int(bytes.load_le64(0)),
     filled: Int(bytes.load_le64(8)),
@@ -238,20 +231,31 @@ fn read_gaps(file: io.File, at: Size, counts: Size) -> Gaps {
   }
 }
 
-fn read_exactly(file: io.File, at: Size, edit into: [u8]) {
-  count = file.read_at(at, edit into) catch e { fail e.error() }
-  if count < into.size { fail error.other("a work file is cut short") }
+// The first releases left the capture's text, and then just its packed form, with no checksum. A
+// damaged file may look like either, so only bytes with the upload's SHA-256 are judged. Those are
+// the text itself, or else the stored file, if it packs to the same summary.
+fn read_unsummed(take file: io.File, first: u8, capture: Capture) -> Contents? {
+  if capture.span != Span {} { return none }  // Those releases had no spans.
+  if first != packed_samples.mark {
+    if file.size() != capture.file.blob.size { return none }
+    return contents_of(try pack_text(try stored_files.read_as(file, capture.file), capture.unit))
+  }
+
+  summary = try file.read_exact(max(file.size() - summary_bytes, 0), summary_bytes)
+  packed = try pack_text(try stored_files.open(capture.file, capture.uploaded_at), capture.unit)
+  if packed.ends_with(summary) { contents_of(packed) } else { none }
 }
 
-// Returns none if it isn't a capture's text. No release that left text had spans, or took `nan`.
-fn pack_text(file: io.File, unit: Unit) -> List<u8>? {
-  var converter = Converter(unit), packed = List<u8>(), at: Size = 0
+fn contents_of(packed: [u8]) -> Contents { Contents { trace: packed_samples.unpack_bytes(packed) } }
+
+// Returns none if it isn't text that those releases took, as when it has a `nan`.
+fn pack_text(take text: stored_files.Reader, unit: Unit) -> List<u8>? {
+  var converter = Converter(unit), packed = List<u8>()
   loop {
-    chunk = file.next_at(edit at)
+    chunk = text.next_chunk()
     converter.next(chunk, bytes => packed.extend(bytes)) catch _ { return none }
     if converter.reader.missed > 0 { return none }
     if chunk is none { return packed + converter.packer.finish() }
-    if not tasks.yield_now() { fail helpers.interrupted() }
   }
 }
 
