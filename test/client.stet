@@ -51,9 +51,9 @@ pub fn stop(server: exec.Child) {
   if exec.stop(server, :term, 20s) is not :exited(0) { panic("the server didn't stop cleanly") }
 }
 
-pub fn upload(api: web.Client, file: Str, mask: Str = usual_mask) -> Text {
+pub fn upload(api: web.Client, file: Str, mask: Str = usual_mask, sampling: multipart.Part = :field("interval_s", "1")) -> Text {
   form = multipart.encode([
-    :field("interval_s", "1"),
+    sampling,
     :field("mask", mask),
     :field("unit", "ns"),
     :file("capture", "clock.txt", "", file),
@@ -68,14 +68,15 @@ pub fn recheck(api: web.Client, id: Str, changes: Str) -> Text {
   api.request(path, post).parse_json<Capture>().id
 }
 
-pub fn checked(api: web.Client, id: Str) -> Capture {
-  for _ in 0..1_200 {
+pub fn checked(api: web.Client, id: Str, limit: Duration = 5m) -> Capture {
+  deadline = Clock.monotonic() + limit
+  while Clock.monotonic() < deadline {
     capture = api.get_json<Capture>("/captures/{id}")
     if capture.status != "pending" { return capture }
-    _ = tasks.sleep(250ms)
+    _ = tasks.sleep(50ms)
   }
 
-  panic("the check took over five minutes")
+  panic("the check took too long")
 }
 
 // `part` is what follows the capture's id in the path.
