@@ -5,7 +5,7 @@ import ./curve
 import ./mask { Mask }
 import ./packed_samples { Packer }
 import ./piece { Piece }
-import ./trace { AnyTrace, Grid }
+import ./trace { AnyTrace, Grid, Narrow, Trace }
 import ./units { Phase, Sampling, Spread }
 
 // Any mix of the things that real clocks do.
@@ -42,6 +42,12 @@ pub fn Wander.with_faults(self, count: Size, faults: [Fault]) -> List<Phase> {
   }
 
   samples
+}
+
+// A clock that gains 50 a sample, with a sawtooth of this period that falls by far more.
+pub fn patterned(count: Size, period: Size, noise: Size = 1) -> List<Phase> {
+  var rng = random.new(1)
+  List.filled_by(count, at => 50 * at + at % period * 7 + rng.below(noise))
 }
 
 // The error at every length, from every pair of samples. It shares nothing with the server's way.
@@ -115,6 +121,11 @@ pub fn trace_of(samples: [Phase], grid: Grid = Grid {}, batch_size: Size = 100) 
   for batch in samples.chunks(batch_size) { packed.append(packer.add(batch)) }
   packed.append(packer.finish())
   packed_samples.unpack_bytes(packed, grid)
+}
+
+pub fn narrow_trace(samples: [Phase]) -> Trace<Narrow> {
+  :narrow(trace) = trace_of(samples) else panic("its range is small")
+  trace
 }
 
 pub fn pieces_of(samples: [Phase], grid: Grid = Grid {}) -> List<Piece> {

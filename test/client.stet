@@ -51,7 +51,12 @@ pub fn stop(server: exec.Child) {
   if exec.stop(server, :term, 20s) is not :exited(0) { panic("the server didn't stop cleanly") }
 }
 
-pub fn upload(api: web.Client, file: Str, mask: Str = usual_mask, sampling: multipart.Part = :field("interval_s", "1")) -> Text {
+pub fn upload(
+  api: web.Client,
+  file: Str,
+  mask: Str = usual_mask,
+  sampling: multipart.Part = :field("interval_s", "1"),
+) -> Text {
   form = multipart.encode([
     sampling,
     :field("mask", mask),

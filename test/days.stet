@@ -35,7 +35,8 @@ fn Day.samples(self) -> List<Int> {
       :tick(megahertz) => picoseconds((phase * megahertz / 1e3).round() * 1e3 / megahertz)
       :seven_digits => to_seven_digits(picoseconds(phase))
       :held(count) => if at % count == 0 { picoseconds(phase) } else { samples[at - 1] }
-      :sawtooth(rate, height) => picoseconds(phase + rate * t - (rate * t / height).floor() * height)
+      :sawtooth(rate, height) =>
+        picoseconds(phase + rate * t - (rate * t / height).floor() * height)
       :sine(amplitude, period) => picoseconds(phase + amplitude * (tau * t / period).sin())
     })
   }
@@ -54,8 +55,8 @@ fn to_seven_digits(number: Int) -> Int {
 const mask = `[{"tau_s":1,"limit_ns":10},{"tau_s":4,"limit_ns":40}]`
 const windows = [1, 30, 4_097, 123_457, 1_296_000, 2_500_001, 2_591_999]
 
-// Expects a verdict within `limit` of the upload's start, and compares it and some of the curve with
-// a plain scan's.
+// Expects a verdict within `limit` of the upload's start, and compares it and some of the curve
+// with a plain scan's.
 pub fn check(api: web.Client, day: Day, limit: Duration) {
   samples = day.samples()
   file = samples.map(phase => decimal.text(phase, 3)).join("\n")
