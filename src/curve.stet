@@ -6,7 +6,9 @@
 part proofs/curve
 
 import ./band { Band, Tile, are_attained, is_among, is_missed }
+import ./fold { Stride }
 import ./helpers
+import ./ladder { Measures, is_measured }
 import ./mtie { error_at, error_before }
 import ./piece { Piece, Writer, can_be_written }
 import ./sliding { Tracker }
@@ -48,15 +50,19 @@ pub spec fn never_decreases(pieces: [Piece]) -> Bool {
   }
 }
 
-// Searches the stretches side by side. It fails only if it's canceled.
-pub fn of<T: Lane>(trace: Trace<T>) -> List<Piece> {
+// Searches the bands, or else folds the capture at `stride`. It fails only if it's canceled.
+pub fn of<T: Lane>(trace: Trace<T>, stride: Stride? = none) -> List<Piece> {
   require trace.heights.size >= 1
   claim if succeeds { is_curve(trace.samples(), result) }
   claim if succeeds { never_decreases(result) }
 
   parts = stretches(trace.blocks.size)
-  found = helpers.map(parts, it => search_on_helper(trace, it))
-  prove every number, searched in found { is_searched(trace, parts[number], searched) }
+  found = if stride is some(given) {
+    fold_all(trace, given, parts)
+  } else {
+    search_all(trace, parts)
+  }
+
   var pieces = List<Piece>(), floor: Spread = 0
   for number, (piece, last) in take found {
     invariant pieces.size == number
@@ -91,6 +97,56 @@ fn stretches(band_count: Size) -> List<Stretch> {
   }
 
   found
+}
+
+// Searches the stretches side by side.
+fn search_all<T: Lane>(trace: Trace<T>, parts: [Stretch]) -> List<(Piece, Spread)> {
+  claim if succeeds { are_searched(trace, parts, result) }
+
+  helpers.map(parts, it => search_on_helper(trace, it))
+}
+
+// Gives what `search_all` does, by way of a fold.
+fn fold_all<T: Lane>(trace: Trace<T>, stride: Stride, parts: [Stretch]) -> List<(Piece, Spread)> {
+  claim if succeeds { are_searched(trace, parts, result) }
+
+  measures = Measures(trace, stride)
+  helpers.map(parts, it => gather_on_helper(trace, measures, it))
+}
+
+fn gather_on_helper<T: Lane>(
+  trace: Trace<T>,
+  measures: Measures<T>,
+  stretch: Stretch,
+) -> (Piece, Spread) {
+  proved require identical(measures.trace, trace)
+  claim if succeeds { is_searched(trace, stretch, result) }
+
+  helpers.compute(() => gather(trace, measures, stretch))
+}
+
+// A length's error is the largest move at any lag up to it.
+fn gather<T: Lane>(trace: Trace<T>, measures: Measures<T>, stretch: Stretch) -> (Piece, Spread) {
+  require stretch.first < stretch.end <= trace.blocks.size
+  proved require identical(measures.trace, trace)
+  claim is_searched(trace, stretch, result)
+
+  start = stretch.first * trace.grid.block
+  proof has_a_sample(trace, stretch.first)
+  var errors = List<T>()
+  for lag in start..min(stretch.end * trace.grid.block, trace.heights.size) {
+    invariant errors.size == lag - start
+    invariant are_found(trace, start, errors) and can_be_written(errors, trace.scale)
+
+    move = measures.at(lag)
+    error = if errors.last() is some(before) and before > move { before } else { move }
+    proof move_is_gathered(trace, start, errors, move, error)
+    errors.push(error)
+  }
+
+  var writer = Writer<T>(start, trace.scale)
+  writer.add(errors)
+  writer.finish()
 }
 
 fn search_on_helper<T: Lane>(trace: Trace<T>, stretch: Stretch) -> (Piece, Spread) {

@@ -1,4 +1,5 @@
 import ./clocks { AnyGrid, Faults, Wander, plain_curve }
+import ./fold { Gain, max_gain }
 import ./trace { Grid }
 import ./units { max_phase }
 
@@ -169,4 +170,59 @@ test "with the server's grid, a failing clock's whole curve is exact" (
   set_time_limit(120s)
   samples = wander.with_faults(8_192 + Int(past_two_blocks), faults)
   expect found(samples) == plain_curve(samples)
+}
+
+// A gain is a few quanta, or nothing like the clock's.
+data AnyStride { samples: u8, usual: i16, others: [Gain; 2], count: u8 }
+
+fn AnyStride.stride(self) -> Stride {
+  gains: List<Gain> = [Int(@usual) << 12]
+  Stride { samples: Int(@samples) % 70 + 1, gains: gains + @others[..Int(@count % 3)] }
+}
+
+fn folded(samples: [Phase], stride: Stride, grid: Grid = Grid {}) -> List<Spread> {
+  pieces = match clocks.trace_of(samples, grid) {
+    :narrow(trace) => of(trace, stride)
+    :wide(trace) => of(trace, stride)
+  }
+
+  pieces.flat_map(piece => piece.errors())
+}
+
+test "a fold gives the same curve, at any stride" (
+  wander: Wander,
+  faults: Faults,
+  any_stride: AnyStride,
+  any_grid: AnyGrid,
+) {
+  fine = wander.with_faults(700, faults)
+  samples = match each(0..3) {
+    0 => fine
+    1 => fine.map(phase => Phase(phase.round_down(37)))
+    else => List<Phase>.filled_by(fine.size, at => (fine[at] << 36) + at * at % 3)
+  }
+
+  expect folded(samples, any_stride.stride(), any_grid.grid()) == plain_curve(samples)
+}
+
+test "so it does for any samples at all" (samples: List<Phase>, any_stride: AnyStride) {
+  few = samples.first_items(200)
+  if few.is_empty() { return }
+  expect folded(few, any_stride.stride()) == scanned(few)
+}
+
+test "and where the stride fits, so that most pairs are ruled out" (period: u8, noise: u8) {
+  (stride, sign) = (Int(period) % 100 + 1, each(1, -1))
+  samples = clocks.patterned(5_000, stride, Int(noise) + 1).map(phase => Phase(sign * phase))
+  gains: List<Gain> = [(sign * 50 * stride) << 16]
+  expect folded(samples, Stride { samples: stride, gains }) == plain_curve(samples)
+}
+
+test "a fold of the widest range doesn't overflow, at the largest gains" {
+  (period, stride, gain) = (each(2, 64, 300), each(1, 7), each(max_gain, -max_gain, 0))
+  samples = List<Phase>.filled_by(600, at => {
+    if at % period < period / 2 { at % 3 - max_phase } else { max_phase - at % 5 }
+  })
+
+  expect folded(samples, Stride { samples: stride, gains: [gain, -gain] }) == plain_curve(samples)
 }

@@ -45,6 +45,11 @@ spec fn is_searched<T: Lane>(trace: Trace<T>, stretch: Stretch, found: (Piece, S
     }
 }
 
+spec fn are_searched<T: Lane>(trace: Trace<T>, parts: [Stretch], found: [(Piece, Spread)]) -> Bool {
+  found.size == parts.size
+    and every number, searched in found { is_searched(trace, parts[number], searched) }
+}
+
 // Whether the next band can begin from `largest`.
 spec fn carries_on<T: Lane>(trace: Trace<T>, start: Int, written: [T], largest: T) -> Bool {
   if written.size == 0 {
@@ -249,6 +254,20 @@ proof fn band_is_found<T: Lane>(
   } by {
     error_is_found(trace, start, number, least, errors, k)
   }
+}
+
+proof fn move_is_gathered<T: Lane>(trace: Trace<T>, start: Int, errors: [T], move: T, error: T) {
+  spec before = if errors.size == 0 { 0 } else { errors[errors.size - 1].fine() }
+
+  require start >= 0 and are_found(trace, start, errors) and can_be_written(errors, trace.scale)
+  require is_measured(trace, start + errors.size, move.fine())
+  require error.fine() == max(before, move.fine())
+
+  claim are_found(trace, start, errors + [error]) and can_be_written(errors + [error], trace.scale)
+
+  unfold is_measured(trace, start + errors.size, move.fine())
+  if errors.size > 0 { wholes_subtract(trace.scale, before, move.fine()) }
+  prove is_found(trace.samples(), start, start + errors.size, trace.scale.exact(error.fine()))
 }
 
 proof fn exact_never_decreases(samples: [Phase], pieces: [Piece]) {
