@@ -1,0 +1,140 @@
+// Looks for a stride at which a capture folds well. A bad one only makes the search slower.
+import random
+import ./fold { Fold, Gain, Stride, max_gain, teeth }
+import ./helpers
+import ./ladder
+import ./trace { Lane, Trace }
+
+// A shorter pattern repeats at a multiple too, and that fills more of each run of combs.
+const shortest = 128
+
+// About how many nanoseconds a search takes, on one core.
+data Trial { stride: Stride, work: Int }
+
+// Returns none unless a search at some stride should take under `limit` nanoseconds of work. It
+// fails only if it's canceled.
+pub fn find<T: Lane>(trace: Trace<T>, limit: Int) -> Stride? {
+  // A search of plain noise takes about this, so a pattern that's as good has been taken out.
+  enough = trace.heights.size.pow(2) / 1_100
+
+  var best: Trial? = none
+  for samples in likely_strides(trace) {
+    stride = Stride { samples, gains: [usual_gain(trace, samples)] }
+
+    // More gains may yet bring it under the limit, and they do more for a shorter stride.
+    best = try_out(trace, stride, best.map(it => it.work * 3 / 4) else (2 * limit)) else best
+    if best is some(trial) and trial.work < min(enough, limit) { return trial.stride }
+  }
+
+  plain = try best
+  gains = plain.stride.gains + other_gains(trace, plain.stride.samples)
+  chosen = try_out(trace, Stride { ..plain.stride, gains }, plain.work / 2) else plain
+  if chosen.work < limit { chosen.stride } else { none }
+}
+
+// `misfit` adds up how many bits it takes to tell one rise over a few strides from another.
+data Candidate { samples: Size, misfit: Int = 0 }
+
+// The best fit of each octave, shortest first, apart from those that are far worse than another.
+fn likely_strides<T: Lane>(trace: Trace<T>) -> List<Size> {
+  // Any longer, and most ladders would lack half of their rungs.
+  longest = trace.heights.size / (2 * teeth)
+  var octaves = List<(Size, Size)>(), from: Size = shortest
+  while from < longest {
+    octaves.push((from, min(2 * from, longest)))
+    from *= 2
+  }
+
+  fits = helpers.map(octaves, ((start, end)) => helpers.compute(() => best_fit(trace, start, end)))
+  least = fits.min_by(it => it.misfit)?.misfit else return []
+  fits.filter(it => it.misfit <= least + least / 4 + fit_rounds.sum()).map(it => it.samples)
+}
+
+// How many rises each round compares. An eighth of the candidates go on to the next.
+const fit_rounds = [8, 24, 96, 384, 1_536]
+
+// A near miss only shows after many strides, and a wide one is told apart after a few.
+const multiples = [1, 3, 8, 21]
+
+fn best_fit<T: Lane>(trace: Trace<T>, from: Size, to: Size) -> Candidate {
+  (heights, bits) = (trace.heights, trace.scale.fraction_bits())
+  var candidates = List.filled_by(to - from, k => Candidate { samples: from + k })
+  var rng = random.new(1)
+  for count in fit_rounds {
+    for k in 0..count {
+      multiple = multiples[k % multiples.size]
+      room = heights.size - multiple * to
+      (a, b) = (heights[rng.below(room)..], heights[rng.below(room)..])
+      for edit candidate in candidates {
+        lag = multiple * candidate.samples
+        miss = (a[lag].fine() - a[0].fine()) - (b[lag].fine() - b[0].fine())
+        candidate.misfit += (miss.abs() >> bits).bit_width()
+      }
+    }
+
+    candidates.sort_by_int(it => it.misfit)
+    candidates.truncate(max(candidates.size / 8, 4))
+  }
+
+  candidates[0]
+}
+
+const strides_per_rise = 16
+
+// Some rises from all over the capture, in order of size.
+fn rises<T: Lane>(trace: Trace<T>, samples: Size) -> List<Int> {
+  var rng = random.new(1)
+  lag = strides_per_rise * samples
+  List
+    .filled_by(1_001, _ => {
+      at = rng.below(trace.heights.size - lag)
+      trace.heights[at + lag].fine() - trace.heights[at].fine()
+    })
+    .sorted()
+}
+
+fn gain_of(rise: Int) -> Gain { (rise / strides_per_rise).clamp(-max_gain, max_gain) }
+
+// The median is a whole number of a counter's ticks. Those were rounded when they were written, so
+// the mean of the rises that are next to it gives their exact size.
+fn usual_gain<T: Lane>(trace: Trace<T>, samples: Size) -> Gain {
+  found = rises(trace, samples)
+  median = found[found.size / 2]
+  near = found.map(it => it - median).filter(it => it.abs() <= 2 << trace.scale.fraction_bits())
+  gain_of(median + near.sum() / near.size)
+}
+
+const other_gain_count = 14
+
+// These are spread evenly over all but the rarest rises.
+fn other_gains<T: Lane>(trace: Trace<T>, samples: Size) -> List<Gain> {
+  found = rises(trace, samples)
+  (low, high) = (found[found.size / 100], found[found.size - 1 - found.size / 100])
+  half_step = (high - low) / (2 * other_gain_count)
+  List<Gain>.filled_by(other_gain_count, k => gain_of(low + (2 * k + 1) * half_step))
+}
+
+const tasks_per_trial = 4
+const ladders_per_task = 32
+
+// Measures ladders from all over the fold. Returns none if the whole would take `limit` or more.
+fn try_out<T: Lane>(trace: Trace<T>, stride: Stride, limit: Int) -> Trial? {
+  folded = Fold(trace, stride)
+  seeds = List.filled_by(tasks_per_trial, task => u64(task))
+  estimates = helpers.map(seeds, seed => helpers.compute(() => estimate(folded, seed, limit)))
+  work = estimates.sum() / tasks_per_trial
+  if work < limit { Trial { stride, work } } else { none }
+}
+
+// It stops early if the work is going to be far over `limit`.
+fn estimate<T: Lane>(folded: Fold<T>, seed: u64, limit: Int) -> Int {
+  count = ladder.count_in(folded)
+  var rng = random.new(seed), total = 0, done = 0
+  while done < ladders_per_task and total < 2 * limit * (done + 2) {
+    // The first of the two has nothing to begin from, unlike most.
+    total += count * ladder.measure_from(folded, rng.below(count), 2)[1].work
+    done += 1
+  }
+
+  total / max(done, 1)
+}
