@@ -40,6 +40,7 @@ pub type Band<T: Lane> {
   exact_bars: [Level; 64] = [max_level; 64],
   lowest_bar: Level = -max_level,
   compared: [Size; 64] = [0; 64],  // for each strip, how many samples since its bar was set
+  pub readonly work: Size = 0,     // about how many pairs it could have compared in the time so far
 }
 
 // Whether none of its errors is too high.
@@ -115,15 +116,18 @@ pub spec fn is_among<T: Lane>(tiles: [Tile], trace: Trace<T>, pair: Pair) -> Boo
   any tile in tiles { tile.has(trace, pair) }
 }
 
-// Raises each error to the largest difference in these tiles, at its lag or a shorter one.
-pub fn Band.search<T: Lane>(edit self, trace: Trace<T>, take tiles: List<Tile>) {
+// Raises each error to the largest difference in these tiles, at its lag or a shorter one. If it's
+// given a `limit`, it gives up once its work is over that.
+pub fn Band.search<T: Lane>(edit self, trace: Trace<T>, take tiles: List<Tile>, limit: Int?) {
   proved require @is_sound(trace) and @errors.is_sorted()
   proved require every pair: Pair {
     if @misses(trace, pair) { is_among(tiles, trace, pair) }
   }
 
   claim @follows(trace, old self) and @errors.is_sorted()
-  claim every pair: Pair { not @misses(trace, pair) }
+  claim if limit is none {
+    every pair: Pair { not @misses(trace, pair) }
+  }
 
   if tiles.is_empty() { return }
   @estimate(trace, edit tiles)
@@ -152,6 +156,7 @@ pub fn Band.search<T: Lane>(edit self, trace: Trace<T>, take tiles: List<Tile>) 
       break
     }
 
+    if limit is some(most) and @work > most { break }
     @search_tile(trace, tile)
   }
 
@@ -366,6 +371,7 @@ inline fn Band.compare_in_strips<T: Lane>(
   }
 
   width = trace.grid.cell
+  @work += (strips.count_ones() + 2) * width  // Picking the strips costs about as much as two.
   for strip in set_bits(strips) {
     invariant every pair: Pair {
       if @misses_in(trace, tile, pair) and pair.earlier == at {
@@ -556,6 +562,7 @@ simd fn Band.compare_later<T: Lane>(
   (from, to) = (max(after - end, 0), min(after - start, @errors.size))
   if from >= to { return }
   (height, partners) = (trace.heights[at], trace.heights[after - to..after - from])
+  @work += to - from
   last = partners.size - 1
   if tile.is_rising {
     raise(edit @errors[from..to], (error, k) => error.raised(height, partners[last - k]))

@@ -12,6 +12,7 @@ import ./ladder { Measures, is_measured }
 import ./mtie { error_at, error_before }
 import ./piece { Piece, Writer, can_be_written }
 import ./sliding { Tracker }
+import ./strides
 import ./trace {
   Lane, Outline, Pair, Slope, Trace, difference_is_attained, has_a_sample, samples_differ,
   is_within_reach, reach_is_attained, stays_attained, wholes_subtract,
@@ -78,6 +79,52 @@ pub fn of<T: Lane>(trace: Trace<T>, stride: Stride? = none) -> List<Piece> {
 
   proof exact_never_decreases(trace.samples(), pieces)
   pieces
+}
+
+// A capture has a pair of blocks for each tile. These are nanoseconds of work for each, on average.
+// Below the first, the bands are too quick for a fold to be worth looking for. Past the second, it
+// would take too long to find out just how slow they are.
+const quick_tile = 40_000
+const slow_tile = 400_000
+
+const most_probes = 8
+const bands_per_probe = 32
+
+// Returns a stride if folding at it should take under half as long as the bands, going by a few of
+// those. It fails only if it's canceled.
+pub fn faster_stride<T: Lane>(trace: Trace<T>) -> Stride? {
+  bands = trace.blocks.size
+  count = min(bands / bands_per_probe, most_probes)
+  if count == 0 { return none }
+  numbers = List<Size>.filled_by(count, k => (2 * k + 1) * bands / (2 * count))
+  probes = helpers.map(numbers, number => {
+    helpers.compute(() => work_in(trace, number, bands / 2 * slow_tile))
+  })
+
+  work = probes.sum() / count * bands
+  if work < bands * bands / 2 * quick_tile { none } else { strides.find(trace, work / 2) }
+}
+
+// About how many nanoseconds a band takes, or a little over `limit` if it's more.
+fn work_in<T: Lane>(trace: Trace<T>, number: Size, limit: Int) -> Int {
+  require number < trace.blocks.size
+
+  (outline, stretch) = (trace.outline(), Stretch { first: number, end: number + 1 })
+  least = floor_of(trace, outline, number)
+  starts = starts_above(outline, stretch, least.fine())
+  tiles = tiles_above(outline, starts, number, least.fine())
+  proof tiles_have_the_rest(
+    trace,
+    outline,
+    stretch,
+    starts,
+    least.fine(),
+    number,
+    least.fine(),
+    tiles,
+  )
+  pairs_per_ns = if trace.scale.is_narrow() { 9 } else { 4 }
+  search_band(trace, number, least, 0, tiles, true, limit * pairs_per_ns).work / pairs_per_ns
 }
 
 // The bands from `first` up to `end`. Band n begins at the length of n blocks.
@@ -203,17 +250,18 @@ fn search_band<T: Lane>(
   slope: Slope,
   take tiles: List<Tile>,
   is_first: Bool,
+  limit: Int? = none,
 ) -> Band<T> {
   proved require trace.attains(number * trace.grid.block, least.fine())
   proved require has_pairs_above(tiles, trace, number, least.fine())
-  claim is_complete(trace, number, least, result.errors)
+  claim if limit is none { is_complete(trace, number, least, result.errors) }
 
   first = number * trace.grid.block
   errors = List.filled(min(trace.grid.block, trace.heights.size - first), least)
   proof level_band_is_sound(trace, number, least, errors, tiles)
   var band = Band(number, errors, slope)
   if is_first { band.estimate(trace, edit tiles) }
-  band.search(trace, tiles)
+  band.search(trace, tiles, limit)
   band
 }
 
