@@ -15,7 +15,7 @@ fn like(day: Day, edit rng: random.Rng) -> Day {
     :seven_digits => :seven_digits
     :held(_) => :held(2 + rng.below(120))
     :sawtooth(_, _) => :sawtooth(between(edit rng, 0.5, 10.0), between(edit rng, 8.0, 50.0))
-    :sine(_, _) => :sine(between(edit rng, 100.0, 1_000.0), between(edit rng, 20.0, 500.0))
+    :sine(_, _) => :sine(between(edit rng, 100.0, 1_000.0), between(edit rng, 20.0, 2_000.0))
   }
 
   Day { ppb, noise: day.noise, pattern }

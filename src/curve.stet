@@ -87,22 +87,33 @@ pub fn of<T: Lane>(trace: Trace<T>, stride: Stride? = none) -> List<Piece> {
 const quick_tile = 40_000
 const slow_tile = 400_000
 
-const most_probes = 8
-const bands_per_probe = 32
-
-// Returns a stride if folding at it should take under half as long as the bands, going by a few of
-// those. It fails only if it's canceled.
+// Returns a stride if folding at it should be quicker than the bands, going by a few of those.
+// Their count leaves some work out, so a close call goes to the fold. It fails only if it's
+// canceled.
 pub fn faster_stride<T: Lane>(trace: Trace<T>) -> Stride? {
   bands = trace.blocks.size
-  count = min(bands / bands_per_probe, most_probes)
+  (quick, count) = (bands * bands / 2 * quick_tile, min(bands / 32, 8))
   if count == 0 { return none }
-  numbers = List<Size>.filled_by(count, k => (2 * k + 1) * bands / (2 * count))
+  var work = work_by_probes(trace, 0, count)
+
+  // A slow wander has most of its work in a few bands, so it takes more probes to settle a doubt.
+  if quick / 4 < work < 3 * quick {
+    work = (work + 3 * work_by_probes(trace, count, 3 * count)) / 4
+  }
+
+  if work < quick { none } else { strides.find(trace, work) }
+}
+
+// The work of all the bands, going by `count` of them. Those are a golden section apart, so that
+// they're spread evenly and keep in step with no pattern.
+fn work_by_probes<T: Lane>(trace: Trace<T>, first: Size, count: Size) -> Int {
+  bands = trace.blocks.size
+  numbers = List<Size>.filled_by(count, k => (first + k + 1) * 618 % 1_000 * bands / 1_000)
   probes = helpers.map(numbers, number => {
     helpers.compute(() => work_in(trace, number, bands / 2 * slow_tile))
   })
 
-  work = probes.sum() / count * bands
-  if work < bands * bands / 2 * quick_tile { none } else { strides.find(trace, work / 2) }
+  probes.sum() / count * bands
 }
 
 // About how many nanoseconds a band takes, or a little over `limit` if it's more.

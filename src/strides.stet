@@ -8,6 +8,9 @@ import ./trace { Lane, Trace }
 // A shorter pattern repeats at a multiple too, and that fills more of each run of combs.
 const shortest = 128
 
+// A capture has to be this many strides long, which is enough for each rise that's compared here.
+const fewest_rows = 22
+
 // About how many nanoseconds a search takes, on one core.
 data Trial { stride: Stride, work: Int }
 
@@ -19,17 +22,18 @@ pub fn find<T: Lane>(trace: Trace<T>, limit: Int) -> Stride? {
 
   var best: Trial? = none
   for samples in likely_strides(trace) {
+    // Past this, most ladders lack half of their rungs, and more gains do little for them.
+    if best is not none and samples * 2 * teeth > trace.heights.size { break }
     stride = Stride { samples, gains: [usual_gain(trace, samples)] }
 
-    // More gains may yet bring it under the limit, and they do more for a shorter stride.
-    best = try_out(trace, stride, best.map(it => it.work * 3 / 4) else (2 * limit)) else best
-    if best is some(trial) and trial.work < min(enough, limit) { return trial.stride }
+    // More gains do more for a shorter stride, so a longer one has to be clearly better.
+    best = try_out(trace, stride, best.map(it => it.work * 3 / 4) else limit) else best
+    if best is some(trial) and trial.work < enough { return trial.stride }
   }
 
   plain = try best
   gains = plain.stride.gains + other_gains(trace, plain.stride.samples)
-  chosen = try_out(trace, Stride { ..plain.stride, gains }, plain.work / 2) else plain
-  if chosen.work < limit { chosen.stride } else { none }
+  (try_out(trace, Stride { ..plain.stride, gains }, plain.work / 2) else plain).stride
 }
 
 // `misfit` adds up how many bits it takes to tell one rise over a few strides from another.
@@ -37,8 +41,7 @@ data Candidate { samples: Size, misfit: Int = 0 }
 
 // The best fit of each octave, shortest first, apart from those that are far worse than another.
 fn likely_strides<T: Lane>(trace: Trace<T>) -> List<Size> {
-  // Any longer, and most ladders would lack half of their rungs.
-  longest = trace.heights.size / (2 * teeth)
+  longest = trace.heights.size / fewest_rows
   var octaves = List<(Size, Size)>(), from: Size = shortest
   while from < longest {
     octaves.push((from, min(2 * from, longest)))

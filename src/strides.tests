@@ -5,7 +5,7 @@ import ./units { Phase }
 const any_work = 1 << 40
 
 test "a pattern's stride is found, with its gain" {
-  period = each(7, 150, 601)
+  period = each(7, 150, 601, 1_500)
   stride =
     find(narrow_trace(patterned(40_000, period, noise: 3)), any_work) else panic("it has one")
   expect stride.samples % period == 0
@@ -27,7 +27,7 @@ test "a wander that slips with each stride is given more gains" {
 }
 
 test "there's none if the capture is too short, or a fold would take too long" {
-  expect find(narrow_trace(patterned(8_192, 7)), any_work) is none
+  expect find(narrow_trace(patterned(2_000, 7)), any_work) is none
   expect find(narrow_trace(patterned(40_000, 7)), 1_000) is none
 }
 
