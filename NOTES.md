@@ -30,6 +30,8 @@ with missed readings filled in, and less the offset if I have it removed.
 14. A file with no missed reading gets the answers that it got before `nan` was taken, as fast.
 15. Every missed reading in my span is counted exactly once, in `filled` or in `left_out`.
 16. A damaged file never gives me a wrong verdict, or leaves me waiting forever.
+17. However a curve is searched for, an undamaged capture gets the same curve, verdict and worst
+    window.
 
 ## Other rules
 - Only a mask's times have to increase. Its limits may stay level or fall.
