@@ -193,8 +193,9 @@ fn gather<T: Lane>(trace: Trace<T>, measures: Measures<T>, stretch: Stretch) -> 
   proof has_a_sample(trace, stretch.first)
   var errors = List<T>()
   for lag in start..min(stretch.end * trace.grid.block, trace.heights.size) {
-    invariant errors.size == lag - start
-    invariant are_found(trace, start, errors) and can_be_written(errors, trace.scale)
+    // Each error so far is the true one, unless that's the one from before the stretch.
+    invariant errors.size == lag - start and are_found(trace, start, errors)
+    invariant can_be_written(errors, trace.scale)
 
     move = measures.at(lag)
     error = if errors.last() is some(before) and before > move { before } else { move }

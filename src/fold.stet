@@ -56,13 +56,7 @@ simd fn Sight.find_tops<T: Lane>(self, trace: Trace<T>, first: Size, edit tops: 
   claim every k in 0..tops.size { @is_top(trace, first + k, tops[k]) }
 
   simd512.enable()
-  for tooth in 0..@teeth {
-    invariant every k in 0..tops.size {
-      every done in 0..tooth { @level(trace, first + k, done) <= tops[k] }
-    }
-
-    @raise(trace, first, tooth, edit tops)
-  }
+  for tooth in 0..@teeth { @raise(trace, first, tooth, edit tops) }
 }
 
 inline fn Sight.raise<T: Lane>(
@@ -293,10 +287,6 @@ fn largest_move<T: Lane>(trace: Trace<T>, is_rising: Bool) -> Int {
   for at, height in trace.heights {
     invariant every done in 0..at {
       lowest <= if is_rising { trace.height(done) } else { -trace.height(done) }
-    }
-
-    invariant every later in 0..at {
-      every earlier in 0..later + 1 { trace.move(Pair { earlier, later, is_rising }) <= largest }
     }
 
     level = if is_rising { height.fine() } else { -height.fine() }

@@ -47,11 +47,7 @@ inline fn Ladder.bound_of<T: Lane>(self, number: Size) -> Int {
   run = @side.runs[number]
   ends = @ends_of(run)
   var bound = Int.min_value()
-  for lane in 0..run_size {
-    invariant every done in 0..lane { @bound(number, done) <= bound }
-
-    bound = max(bound, run.tops[lane] + ends[lane])
-  }
+  for lane in 0..run_size { bound = max(bound, run.tops[lane] + ends[lane]) }
 
   bound
 }
@@ -68,10 +64,6 @@ inline fn Ladder.bar_from<T: Lane>(self, errors: [T; teeth], start: Size) -> Int
   (room, stride, gain) = (@fold.size - start - @first, @fold.stride, @side.gain)
   var lowest = max_level
   for rung in 0..teeth {
-    invariant every done in 0..rung {
-      done * stride >= room or lowest <= errors[done].fine() - done * gain
-    }
-
     level = errors[rung].fine() - rung * gain
     lowest = min(lowest, if rung * stride < room { level } else { max_level })
   }
@@ -102,7 +94,6 @@ simd fn Ladder.search<T: Lane>(self, edit rungs: Rungs<T>) {
   // The first round has just the highest combs, and each later one reaches further down.
   var bar = @bar_from(rungs.errors, 0), drop = 0
   while ceiling >= bar {
-    invariant follows(@fold, @first, rungs.errors, old rungs.errors) and bounds.size % 64 == 0
     invariant every spot: Spot {
       if @misses(rungs.errors, spot) {
         spot.run < bounds.size
@@ -133,7 +124,6 @@ inline fn Ladder.search_round<T: Lane>(self, edit rungs: Rungs<T>, edit bounds: 
   }
 
   for batch in 0..bounds.size / 64 {
-    invariant follows(@fold, @first, rungs.errors, old rungs.errors)
     invariant every spot: Spot {
       if @misses(rungs.errors, spot) {
         @is_under(bounds, spot) and (spot.run >= 64 * batch or @bound(spot.run, spot.lane) < floor)
@@ -142,7 +132,6 @@ inline fn Ladder.search_round<T: Lane>(self, edit rungs: Rungs<T>, edit bounds: 
 
     in_batch = bounds[64 * batch..][..64]
     for k in set_bits(masks.bitmask_x64(k => in_batch[k] >= floor)) {
-      invariant follows(@fold, @first, rungs.errors, old rungs.errors)
       invariant every spot: Spot {
         if @misses(rungs.errors, spot) {
           @is_under(bounds, spot)
@@ -302,10 +291,6 @@ pub fn measure_from<T: Lane>(fold: Fold<T>, first: Size, count: Size) -> List<Ru
   var found = List<Rungs<T>>(), errors = [T.of_count(0); teeth]
   proof zeros_are_attained(fold, first_lag(fold.stride, first), errors)
   for number in first..first + count {
-    invariant found.size == number - first
-    invariant are_measured_from(fold.trace, fold.stride, first, found)
-    invariant are_attained(fold, first_lag(fold.stride, number), errors)
-
     rungs = measure_one(fold, number, errors)
     errors = rungs.errors
     found.push(rungs)

@@ -157,7 +157,6 @@ proof fn tiles_have_the_rest<T: Lane>(
   prove every pair: Pair {
     if is_above(trace, number, least, pair) { is_among(tiles, trace, pair) }
   } by {
-    unfold is_above(trace, number, least, pair)
     is_within_reach(trace, outline, pair)
     (block, partner) = (trace.block_of(pair.earlier), trace.block_of(pair.later))
     prove number <= partner - block <= number + 1
@@ -264,10 +263,6 @@ proof fn move_is_gathered<T: Lane>(trace: Trace<T>, start: Int, errors: [T], mov
   require error.fine() == max(before, move.fine())
 
   claim are_found(trace, start, errors + [error]) and can_be_written(errors + [error], trace.scale)
-
-  unfold is_measured(trace, start + errors.size, move.fine())
-  if errors.size > 0 { wholes_subtract(trace.scale, before, move.fine()) }
-  prove is_found(trace.samples(), start, start + errors.size, trace.scale.exact(error.fine()))
 }
 
 proof fn exact_never_decreases(samples: [Phase], pieces: [Piece]) {

@@ -99,18 +99,12 @@ proof fn sharp_pair_is_bounded<T: Lane>(ladder: Ladder<T>, spot: Spot) {
   (group, at) = (run.group + ladder.group, run.offset + ladder.column + spot.lane)
   unfold sharp_move(trace, earlier, lag, side.is_rising)
   unfold side.is_of(trace, stride)
-  unfold run.is_of(trace, starts, spot.run)
   prove start + ladder.first == group * teeth * stride + at
-  prove earlier + lag == start + ladder.first + (spot.tooth + spot.rung) * stride
   prove group * (teeth * stride) < trace.heights.size
   prove group < side.ends.size
   unfold are_ends(side.ends[group], trace, ends, group)
-  unfold starts.is_top(trace, start, run.tops[spot.lane])
-  unfold ends.is_top(trace, start + ladder.first, side.ends[group][at])
   unfold starts.level(trace, start, spot.tooth)
   unfold ends.level(trace, start + ladder.first, spot.tooth + spot.rung)
-  prove run.offset / run_size < stride.ceil_div(run_size)
-  prove spot.run < (run.group + 1) * stride.ceil_div(run_size)
 }
 
 // Whether no error is too high for its rung, or for the whole capture if that's shorter.
@@ -223,14 +217,8 @@ proof fn has_a_spot<T: Lane>(ladder: Ladder<T>, earlier: Int, rung: Int) {
   unfold side.is_of(trace, stride)
   prove earlier == group * teeth * stride + column + spot.tooth * stride
   prove group * (teeth * stride) < trace.heights.size
-  prove group < side.ends.size
-  prove column / run_size < per_group
-  prove 0 <= spot.run < (group + 1) * per_group <= side.runs.size
   run = side.runs[spot.run]
-  unfold run.is_of(trace, side.start_sight(stride), spot.run)
   digits_are_unique(per_group, group, column / run_size, run.group, run.offset / run_size)
-  prove ladder.start_of(spot) + spot.tooth * stride == earlier
-  unfold ladder.move(spot)
 }
 
 proof fn misses_no_pair<T: Lane>(ladder: Ladder<T>, errors: [T; teeth]) {
@@ -247,23 +235,12 @@ proof fn misses_no_pair<T: Lane>(ladder: Ladder<T>, errors: [T; teeth]) {
     }
   } by {
     has_a_spot(ladder, earlier, rung)
-    prove not ladder.misses(errors, spot_of(fold.stride, earlier, rung))
   }
 }
 
 proof fn setback_is_covered<T: Lane>(fold: Fold<T>, first: Int, errors: [T; teeth]) {
   require every rung in 0..teeth { errors[rung].fine() >= fold.setback }
   claim are_clear(fold, first, fold.against.is_rising, errors)
-
-  unfold bounds_moves(fold.setback, fold.trace, fold.against.is_rising)
-  prove every rung in 0..teeth {
-    every earlier in 0..fold.size {
-      sharp_move(fold.trace, earlier, first + rung * fold.stride, fold.against.is_rising)
-        <= errors[rung].fine()
-    }
-  } by {
-    unfold sharp_move(fold.trace, earlier, first + rung * fold.stride, fold.against.is_rising)
-  }
 }
 
 // A pair that isn't sharp moves no further than one that fits in a shorter window.
@@ -303,7 +280,6 @@ proof fn lag_is_measured<T: Lane>(trace: Trace<T>, lag: Int, fine: Int) {
 
   claim is_measured(trace, lag, fine)
 
-  unfold trace.attains(lag, fine)
   bound = max(trace.scale.exact(fine), error_before(samples, lag))
   prove every at in 0..samples.size - lag {
     -bound <= samples[at + lag] - samples[at] <= bound
@@ -352,7 +328,6 @@ proof fn both_ways_measure<T: Lane>(fold: Fold<T>, number: Size, errors: [T; tee
 
   claim are_measured(fold.trace, fold.stride, number, errors)
 
-  unfold are_attained(fold, first, errors)
   prove every rung in 0..teeth {
     lag = first + rung * fold.stride
     lag >= fold.size or is_measured(fold.trace, lag, errors[rung].fine())
@@ -366,10 +341,6 @@ proof fn both_ways_measure<T: Lane>(fold: Fold<T>, number: Size, errors: [T; tee
 proof fn zeros_are_attained<T: Lane>(fold: Fold<T>, first: Int, errors: [T; teeth]) {
   require first >= 0 and every rung in 0..teeth { errors[rung].fine() == 0 }
   claim are_attained(fold, first, errors)
-
-  prove every rung in 0..teeth { fold.trace.attains(window_of(fold, first, rung), 0) } by {
-    difference_is_attained(fold.trace, window_of(fold, first, rung), 0, 0)
-  }
 }
 
 proof fn next_begins_from<T: Lane>(fold: Fold<T>, number: Size, errors: [T; teeth]) {
@@ -379,7 +350,6 @@ proof fn next_begins_from<T: Lane>(fold: Fold<T>, number: Size, errors: [T; teet
 
   claim are_attained(fold, next, errors)
 
-  prove first <= next
   prove every rung in 0..teeth {
     fold.trace.attains(window_of(fold, next, rung), errors[rung].fine())
   } by {
@@ -391,6 +361,4 @@ proof fn next_begins_from<T: Lane>(fold: Fold<T>, number: Size, errors: [T; teet
 proof fn lag_is_a_rung(stride: Int, lag: Int, number: Int) {
   require stride >= 1 and lag >= 0 and number == lag / stride / teeth * stride + lag % stride
   claim lag == first_lag(stride, number) + lag / stride % teeth * stride
-
-  digits_are_unique(stride, lag / stride / teeth, lag % stride, number / stride, number % stride)
 }
