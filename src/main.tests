@@ -42,28 +42,38 @@ fn capture_file(samples: Str) -> multipart.Part {
   :file("capture", "clock.txt", "text/plain", samples)
 }
 
+// Each setting is written as name=value, and they're separated by spaces. Unless they say
+// otherwise, the unit is ns, the interval is 1 s and the mask is `usual_mask`.
+fn fields(settings: Str) -> List<(Text, Text)> {
+  var found = List<(Text, Text)>()
+  for setting in settings.words() {
+    (name, value) = setting.cut('=')
+    found.push((name, value else panic("a setting has a value")))
+  }
+
+  has_rate = found.any(((name, _)) => name == "rate_hz")
+  for (name, value) in [("unit", "ns"), ("interval_s", "1"), ("mask", usual_mask)] {
+    is_given = found.any(((given, _)) => given == name) or (name == "interval_s" and has_rate)
+    if not is_given { found.push((name, value)) }
+  }
+
+  found
+}
+
+// Sends the `fields` of these settings, then the file, and then any `late` parts.
 fn upload(
   client: TestClient,
   samples: Str,
-  interval: Str = "1",
-  mask: Str = usual_mask,
-  unit: Str = "ns",
+  settings: Str = "",
+  late: [multipart.Part] = [],
+  query: Str = "",
 ) -> Reply {
-  post_form(client, [
-    :field("interval_s", interval),
-    :field("mask", mask),
-    :field("unit", unit),
-    capture_file(samples),
-  ])
-}
-
-fn upload_at_rate(client: TestClient, samples: Str, rate: Str, mask: Str = usual_mask) -> Reply {
-  post_form(client, [
-    :field("rate_hz", rate),
-    :field("mask", mask),
-    :field("unit", "ns"),
-    capture_file(samples),
-  ])
+  early = fields(settings)
+  var parts = List<multipart.Part>()
+  for (name, value) in early { parts.push(:field(name, value)) }
+  parts.push(capture_file(samples))
+  parts.extend(late)
+  post_form(client, parts, query)
 }
 
 // Waits for a capture's check, and returns what's then shown.
@@ -87,7 +97,7 @@ test "an upload needs a member, and a form with a capture" with scenarios {
 test "a capture that's over the mask fails, and its worst window is named" with scenarios {
   with_server(() => {
     ann = sign_up("ann")
-    accepted = upload(ann, "0\n1\n2\n-3\n-9\n-19.5\n-18\n", interval: "0.5")
+    accepted = upload(ann, "0\n1\n2\n-3\n-9\n-19.5\n-18\n", "interval_s=0.5")
     expect accepted.text_at("status") == "pending"
 
     shown = checked(ann, accepted.text_at("id"))
@@ -101,7 +111,7 @@ test "a capture that's over the mask fails, and its worst window is named" with 
 test "a capture that lies exactly on the mask passes" with scenarios {
   with_server(() => {
     ann = sign_up("ann")
-    shown = checked(ann, upload(ann, "0\n10\n20\n30\n40\n").text_at("id"))
+    shown = judged(ann, "0\n10\n20\n30\n40\n")
     expect shown.text_at("status") == "passed" and shown.json_at("result.covers_mask") == "true"
   })
 }
@@ -110,7 +120,7 @@ test "so does one whose errors are too long for a float" with scenarios {
   with_server(() => {
     ann = sign_up("ann")
     mask = `[{"tau_s":1,"limit_ns":1e9},{"tau_s":1000,"limit_ns":1e12}]`
-    id = upload(ann, List.filled_by(200, at => "{at}e9").join("\n"), mask: mask).text_at("id")
+    id = upload(ann, List.filled_by(200, at => "{at}e9").join("\n"), "mask={mask}").text_at("id")
     expect checked(ann, id).text_at("status") == "passed"
   })
 }
@@ -121,7 +131,7 @@ test "a capture fails if it's over the mask by part of a femtosecond" with scena
   with_server(() => {
     ann = sign_up("ann")
     mask = `[{"tau_s":1,"limit_ns":10},{"tau_s":4,"limit_ns":20}]`
-    id = upload(ann, "0\n7\n{error}\n", mask: mask).text_at("id")
+    id = upload(ann, "0\n7\n{error}\n", "mask={mask}").text_at("id")
     expect checked(ann, id).text_at("status") == status
   })
 }
@@ -136,7 +146,7 @@ test "a clock that moves 135 ns in a second fails, in each unit" with scenarios 
   )
   with_server(() => {
     ann = sign_up("ann")
-    id = upload(ann, samples, unit: unit).text_at("id")
+    id = upload(ann, samples, "unit={unit}").text_at("id")
     shown = checked(ann, id)
     expect shown.text_at("status") == "failed" and shown.text_at("unit") == unit
     expect shown.json_at("rate_hz") == "null"
@@ -158,9 +168,9 @@ test "an upload that doesn't name a unit before its file is refused, and nothing
     for refused in [
       post_form(ann, [interval, mask, file]),
       post_form(ann, [interval, mask, file, :field("unit", "s")]),
-      upload(ann, samples, unit: ""),
-      upload(ann, samples, unit: "sec"),
-      upload(ann, samples, unit: "NS"),
+      upload(ann, samples, "unit="),
+      upload(ann, samples, "unit=sec"),
+      upload(ann, samples, "unit=NS"),
     ] {
       expect is_refused(refused, "bad_unit") and refused.contains("s, ms, us, ns or ps")
     }
@@ -173,8 +183,8 @@ test "an upload that doesn't name a unit before its file is refused, and nothing
 test "a bad interval or mask is reported before a bad unit" with scenarios {
   with_server(() => {
     ann = sign_up("ann")
-    expect is_refused(upload(ann, "0\n1\n", interval: "0", unit: "sec"), "bad_interval")
-    expect is_refused(upload(ann, "0\n1\n", mask: "[]", unit: "sec"), "bad_mask")
+    expect is_refused(upload(ann, "0\n1\n", "interval_s=0 unit=sec"), "bad_interval")
+    expect is_refused(upload(ann, "0\n1\n", "mask=[] unit=sec"), "bad_mask")
   })
 }
 
@@ -188,11 +198,11 @@ test "a sample is scaled exactly, rounded once, and has to be within 1,000 s" wi
       ("ps", "0.0035", "0.000004"),
       ("ps", "1e15", "1000000000000.000000"),
     ] {
-      id = upload(ann, "0\n{sample}\n", unit: unit).text_at("id")
+      id = upload(ann, "0\n{sample}\n", "unit={unit}").text_at("id")
       expect checked(ann, id).json_at("result.worst.mtie_ns") == error
     }
 
-    refused = upload(ann, "0\n1000.000000000000001\n", unit: "s")
+    refused = upload(ann, "0\n1000.000000000000001\n", "unit=s")
     expect is_refused(refused, "bad_capture") and refused.contains("Line 2 ")
   })
 }
@@ -221,7 +231,7 @@ test "any phase errors get their own curve and verdict, in each unit" (phases: F
     ann = sign_up("ann")
     for (unit, places) in unit_places {
       file = phases.map(phase => decimal.text(phase, places)).join("\n")
-      id = upload(ann, file, unit: unit).text_at("id")
+      id = upload(ann, file, "unit={unit}").text_at("id")
       expect checked(ann, id).text_at("status") == status
       expect ann.get("/captures/{id}/curve").body == csv
     }
@@ -234,7 +244,15 @@ test "no other word is taken for a unit, even if it has one in it" (before: Text
     ann = sign_up("ann")
     for word in unit_places.map(((unit, _)) => "{before}{unit}{after}") + [before] {
       is_unit = unit_places.any(((unit, _)) => unit == word)
-      expect is_refused(upload(ann, "0\n1\n", unit: word), "bad_unit") == not is_unit
+
+      // The word may have spaces, so it can't be one of `upload`'s settings.
+      reply = post_form(ann, [
+        :field("interval_s", "1"),
+        :field("mask", usual_mask),
+        :field("unit", word),
+        capture_file("0\n1\n"),
+      ])
+      expect is_refused(reply, "bad_unit") == not is_unit
     }
   })
 }
@@ -242,14 +260,14 @@ test "no other word is taken for a unit, even if it has one in it" (before: Text
 test "at 30 samples a second, window 30 is judged at 1 s" with scenarios {
   with_server(() => {
     (ann, samples) = (sign_up("ann"), "0\n".repeat(60) + "10.2\n".repeat(61))
-    shown = checked(ann, upload_at_rate(ann, samples, "30").text_at("id"))
+    shown = judged(ann, samples, "rate_hz=30")
     expect shown.text_at("status") == "failed" and shown.json_at("result.covers_mask") == "true"
     expect shown.json_at("result.worst")
       == `{"window":30,"tau_s":1.000000000,"mtie_ns":10.200000,"limit_ns":10.000000,"starts_at_s":1.000000000}`
     expect shown.json_at("rate_hz") == "30" and shown.json_at("interval_s") == "0.033333333"
 
     // An interval means just what it says.
-    near = checked(ann, upload(ann, samples, interval: "0.033333333").text_at("id"))
+    near = judged(ann, samples, "interval_s=0.033333333")
     expect near.text_at("status") == "passed" and near.json_at("result.covers_mask") == "false"
     expect near.int_at("result.worst.window") == 31 and near.json_at("rate_hz") == "null"
   })
@@ -259,7 +277,8 @@ test "at a rate, a capture that lies exactly on the mask passes" with scenarios 
   with_server(() => {
     ann = sign_up("ann")
     mask = `[{"tau_s":0.1,"limit_ns":3},{"tau_s":1,"limit_ns":30}]`
-    id = upload_at_rate(ann, List.filled_by(31, at => "{at}").join("\n"), "30", mask).text_at("id")
+    id = upload(ann, List.filled_by(31, at => "{at}").join("\n"), "rate_hz=30 mask={mask}")
+      .text_at("id")
     shown = checked(ann, id)
     expect shown.text_at("status") == "passed" and shown.json_at("result.covers_mask") == "true"
     expect shown.json_at("result.worst")
@@ -276,7 +295,7 @@ test "a time that's shown as a breakpoint's isn't judged as if it were" with sce
   with_server(() => {
     (ann, samples) = (sign_up("ann"), "0\n1\n2\n3\n")
     (first, last) = (`{"tau_s":0.000976562,"limit_ns":5}`, `{"tau_s":0.002929688,"limit_ns":5}`)
-    id = upload_at_rate(ann, samples, "1024", "[{first},{last}]").text_at("id")
+    id = upload(ann, samples, "rate_hz=1024 mask=[{first},{last}]").text_at("id")
     shown = checked(ann, id)
     expect shown.text_at("status") == "passed" and shown.json_at("result.covers_mask") == "false"
     expect shown.json_at("interval_s") == "0.000976562"
@@ -287,7 +306,7 @@ test "a time that's shown as a breakpoint's isn't judged as if it were" with sce
       "3,0.002929688,3.000000,5.000000",
     ]
 
-    expect is_refused(upload_at_rate(ann, samples, "1024", "[{first}]"), "outside_mask")
+    expect is_refused(upload(ann, samples, "rate_hz=1024 mask=[{first}]"), "outside_mask")
   })
 }
 
@@ -342,7 +361,7 @@ test "at any rate, each window is judged at its exact time" (rate: Rate, slope: 
       }
 
       samples = "0\n" + "{Nanoseconds.units(error)}\n".repeat(longest)
-      reply = upload_at_rate(ann, samples, "{rate}", line.mask())
+      reply = upload(ann, samples, "rate_hz={rate} mask={line.mask()}")
       if limits.is_empty() {
         expect is_refused(reply, "outside_mask")
         continue
@@ -362,7 +381,7 @@ test "at any rate, each window is judged at its exact time" (rate: Rate, slope: 
 test "the curve has every window, and outlasts a power loss" with scenarios {
   with_server(() => {
     ann = sign_up("ann")
-    id = upload(ann, "0\n1\n3\n6\n7.25\n", interval: "0.5").text_at("id")
+    id = upload(ann, "0\n1\n3\n6\n7.25\n", "interval_s=0.5").text_at("id")
     _ = checked(ann, id)
     power_loss()
     start([])
@@ -529,7 +548,7 @@ test "no copy of a capture is left once it's refused, checked or deleted" with s
   with_server(() => {
     ann = sign_up("ann")
     expect upload(ann, "# refused\n0\n").status() == 400
-    _ = checked(ann, upload(ann, "# checked\n0\n1\n").text_at("id"))
+    _ = judged(ann, "# checked\n0\n1\n")
     expect ann.delete("/captures/{upload(ann, "# deleted\n0\n1\n").text_at("id")}").status() == 204
     wait(1m)
     expect count_files_containing("# refused") == 0 and count_files_containing("# deleted") == 0
@@ -542,7 +561,7 @@ test "no copy of a capture is left once it's refused, checked or deleted" with s
 // one write, which would outlast a kill, so this cuts the power before that's synced.
 fn stop_after_upload(client: TestClient, samples: Str = "0\n11\n", settings: Str = "") -> Text {
   set_disk_fault(:slow(2s))
-  id = upload_with(client, samples, settings).text_at("id")
+  id = upload(client, samples, settings).text_at("id")
   power_loss()
   set_disk_fault(:ok)
   id
@@ -775,7 +794,7 @@ test "a bad mask is refused" with scenarios {
       `[]`,
       `G.811`,
     ] {
-      expect is_refused(upload(ann, "0\n1\n", mask: mask), "bad_mask")
+      expect is_refused(upload(ann, "0\n1\n", "mask={mask}"), "bad_mask")
     }
   })
 }
@@ -784,7 +803,7 @@ test "a bad interval is refused" with scenarios {
   with_server(() => {
     ann = sign_up("ann")
     for interval in ["0", "-1", "1e-10", "fast", "", "9e9"] {
-      expect is_refused(upload(ann, "0\n1\n2\n", interval), "bad_interval")
+      expect is_refused(upload(ann, "0\n1\n2\n", "interval_s={interval}"), "bad_interval")
     }
   })
 }
@@ -793,11 +812,11 @@ test "a rate is a whole number from 1 to a million" with scenarios {
   with_server(() => {
     (ann, mask) = (sign_up("ann"), `[{"tau_s":0.000001,"limit_ns":10},{"tau_s":9e9,"limit_ns":10}]`)
     for rate in ["0", "-30", "29.97", "1000001", "fast", ""] {
-      expect is_refused(upload_at_rate(ann, "0\n1\n", rate, mask), "bad_interval")
+      expect is_refused(upload(ann, "0\n1\n", "rate_hz={rate} mask={mask}"), "bad_interval")
     }
 
     for (rate, shown) in [("1", 1), ("1000000", 1_000_000), ("30.0", 30), ("1e3", 1_000)] {
-      id = upload_at_rate(ann, "0\n1\n", rate, mask).text_at("id")
+      id = upload(ann, "0\n1\n", "rate_hz={rate} mask={mask}").text_at("id")
       expect checked(ann, id).int_at("rate_hz") == shown
     }
   })
@@ -830,8 +849,8 @@ test "an upload has an interval or a rate before its file, and never both" with 
 test "a capture that the mask says nothing about is refused, and doesn't pass" with scenarios {
   with_server(() => {
     ann = sign_up("ann")
-    expect is_refused(upload(ann, "0\n900\n", interval: "0.5"), "outside_mask")
-    expect is_refused(upload(ann, "0\n900\n", interval: "5"), "outside_mask")
+    expect is_refused(upload(ann, "0\n900\n", "interval_s=0.5"), "outside_mask")
+    expect is_refused(upload(ann, "0\n900\n", "interval_s=5"), "outside_mask")
   })
 }
 
@@ -940,42 +959,9 @@ test "when two requests delete the same capture, only one succeeds" with scenari
   })
 }
 
-// Each setting is written as name=value, and they're separated by spaces. Any of `usual` that they
-// don't name are added.
-fn fields(settings: Str) -> List<(Text, Text)> {
-  var found = List<(Text, Text)>()
-  for setting in settings.words() {
-    (name, value) = setting.cut('=')
-    found.push((name, value else panic("a setting has a value")))
-  }
-
-  has_rate = found.any(((name, _)) => name == "rate_hz")
-  for (name, value) in [("unit", "ns"), ("interval_s", "1"), ("mask", usual_mask)] {
-    is_given = found.any(((given, _)) => given == name) or (name == "interval_s" and has_rate)
-    if not is_given { found.push((name, value)) }
-  }
-
-  found
-}
-
-// `late` follows the file.
-fn upload_with(
-  client: TestClient,
-  samples: Str,
-  settings: Str,
-  late: [multipart.Part] = [],
-  query: Str = "",
-) -> Reply {
-  early = fields(settings)
-  var parts = List<multipart.Part>()
-  for (name, value) in early { parts.push(:field(name, value)) }
-  parts.push(capture_file(samples))
-  parts.extend(late)
-  post_form(client, parts, query)
-}
-
-fn judged(client: TestClient, samples: Str, settings: Str) -> Reply {
-  checked(client, upload_with(client, samples, settings).text_at("id"))
+// Uploads a capture, and returns what's shown once it has been checked.
+fn judged(client: TestClient, samples: Str, settings: Str = "") -> Reply {
+  checked(client, upload(client, samples, settings).text_at("id"))
 }
 
 // A checked capture's status, its number of samples and its worst window.
@@ -1015,7 +1001,7 @@ test "only the span is judged, and the whole file is kept" with scenarios {
     expect judged(ann, settling, "from_s=1.5 to_s=6.9").json_at("result") == shown.json_at("result")
     expect outcome(judged(ann, settling, "to_s=1"))
       == "failed, 2 samples, 300 ns at window 1 from 0 s"
-    whole = judged(ann, settling, "")
+    whole = judged(ann, settling)
     expect whole.json_at("from_s") == "null" and whole.json_at("to_s") == "null"
   })
 }
@@ -1083,13 +1069,13 @@ test "a bad span is refused, and nothing is kept" with scenarios {
       "from_s=2 from_s=2",
       "to_s=6 to_s=6",
     ] {
-      expect is_refused(upload_with(ann, settling, span), "bad_span")
+      expect is_refused(upload(ann, settling, span), "bad_span")
     }
 
     mask = `[{"tau_s":4,"limit_ns":40}]`
-    expect is_refused(upload_with(ann, settling, "from_s=2 to_s=5 mask={mask}"), "outside_mask")
-    expect is_refused(upload_with(ann, "x\n{settling[4..]}", "from_s=2 to_s=6"), "bad_capture")
-    expect is_refused(upload_with(ann, "{settling}x\n", "from_s=2 to_s=6"), "bad_capture")
+    expect is_refused(upload(ann, settling, "from_s=2 to_s=5 mask={mask}"), "outside_mask")
+    expect is_refused(upload(ann, "x\n{settling[4..]}", "from_s=2 to_s=6"), "bad_capture")
+    expect is_refused(upload(ann, "{settling}x\n", "from_s=2 to_s=6"), "bad_capture")
     expect_nothing_kept(ann)
   })
 }
@@ -1101,19 +1087,16 @@ fn names_bad_field(reply: Reply, name: Str) -> Bool {
 test "a field that's unknown or late is refused by name, and nothing is kept" with scenarios {
   with_server(() => {
     ann = sign_up("ann")
-    expect names_bad_field(upload_with(ann, settling, "form_s=2"), "form_s")
-    expect names_bad_field(upload_with(ann, settling, "from_s=2 To_s=6"), "To_s")
+    expect names_bad_field(upload(ann, settling, "form_s=2"), "form_s")
+    expect names_bad_field(upload(ann, settling, "from_s=2 To_s=6"), "To_s")
     for name in ["from_s", "to_s", "remove_offset", "colour"] {
-      expect names_bad_field(upload_with(ann, settling, "", [:field(name, "2")]), name)
+      expect names_bad_field(upload(ann, settling, late: [:field(name, "2")]), name)
     }
 
-    expect names_bad_field(
-      upload_with(ann, settling, "from_s=2", [:field("from_s", "3")]),
-      "from_s",
-    )
+    expect names_bad_field(upload(ann, settling, "from_s=2", [:field("from_s", "3")]), "from_s")
 
     // The misspelling is why the span is too short.
-    expect names_bad_field(upload_with(ann, settling, "from_s=7 rate=2"), "rate")
+    expect names_bad_field(upload(ann, settling, "from_s=7 rate=2"), "rate")
     expect_nothing_kept(ann)
   })
 }
@@ -1128,10 +1111,10 @@ test "a bad interval, mask or unit is reported before a bad span, offset or fiel
         ("mask=[]", "bad_mask"),
         ("unit=sec", "bad_unit"),
       ] {
-        expect is_refused(upload_with(ann, settling, "{fault} {first}"), code)
+        expect is_refused(upload(ann, settling, "{fault} {first}"), code)
       }
 
-      expect is_refused(upload_with(ann, settling, fault, [:field("rate_hz", "2")]), "bad_interval")
+      expect is_refused(upload(ann, settling, fault, [:field("rate_hz", "2")]), "bad_interval")
     }
   })
 }
@@ -1179,11 +1162,11 @@ test "a bad remove_offset is refused, and so is true for samples over 500 s apar
   with_server(() => {
     ann = sign_up("ann")
     for value in ["yes", "", "True", "1", "true remove_offset=true"] {
-      expect is_refused(upload_with(ann, settling, "remove_offset={value}"), "bad_offset")
+      expect is_refused(upload(ann, settling, "remove_offset={value}"), "bad_offset")
     }
 
     for samples in ["0\n500.000000000000001", "0\n-250\n250.000000000000001\n0"] {
-      expect is_refused(upload_with(ann, samples, "unit=s remove_offset=true"), "bad_offset")
+      expect is_refused(upload(ann, samples, "unit=s remove_offset=true"), "bad_offset")
     }
 
     expect_nothing_kept(ann)
@@ -1237,7 +1220,7 @@ const after_settling = `{"from_s": 2, "remove_offset": true}`
 test "a recheck keeps the settings that it leaves out, and outlasts its original" with scenarios {
   with_server(() => {
     ann = sign_up("ann")
-    original = judged(ann, settling_fast, "")
+    original = judged(ann, settling_fast)
     (p, curve) = (original.text_at("id"), curve_of(ann, original))
     expect outcome(original) == "failed, 7 samples, 600 ns at window 1 from 0 s"
     expect original.json_at("recheck_of") == "null"
@@ -1274,7 +1257,7 @@ test "a recheck keeps the settings that it leaves out, and outlasts its original
 test "a recheck's interval replaces a rate, and null clears the span's end" with scenarios {
   with_server(() => {
     ann = sign_up("ann")
-    id = upload_with(ann, settling, "rate_hz=2 to_s=1e99").text_at("id")
+    id = upload(ann, settling, "rate_hz=2 to_s=1e99").text_at("id")
     expect rejudged(ann, id, `{}`).json_at("to_s") == "1e99"
     shown = rejudged(ann, id, `{"interval_s": 1, "to_s": null}`)
     expect shown.json_at("rate_hz") == "null" and shown.json_at("interval_s") == "1.000000000"
@@ -1322,12 +1305,12 @@ test "a recheck has an upload's refusals, and then makes no capture" with scenar
 test "a setting in the URL is refused by name, and nothing is kept" with scenarios {
   with_server(() => {
     (ann, file) = (sign_up("ann"), file_of("0 1 2 3 4 99"))
-    expect names_bad_field(upload_with(ann, file, "", query: "?to_s=4"), "to_s")
-    expect names_bad_field(upload_with(ann, file, "", query: "?nonsense&to_s=4"), "nonsense")
+    expect names_bad_field(upload(ann, file, query: "?to_s=4"), "to_s")
+    expect names_bad_field(upload(ann, file, query: "?nonsense&to_s=4"), "nonsense")
     expect_nothing_kept(ann)
     expect count_files_containing(file) == 0
 
-    id = upload_with(ann, file, "", query: "?").text_at("id")
+    id = upload(ann, file, query: "?").text_at("id")
     expect outcome(checked(ann, id)) == "failed, 6 samples, 95 ns at window 1 from 4 s"
     expect names_bad_field(recheck(ann, id, `{}`, "?to_s=4"), "to_s")
     expect ann.get("/captures").int_at("captures.size") == 1 and count_files_containing(file) == 1
@@ -1350,7 +1333,7 @@ test "any query is refused as an unknown field would be, whatever else is wrong"
 
   with_server(() => {
     ann = sign_up("ann")
-    id = judged(ann, settling, "").text_at("id")
+    id = judged(ann, settling).text_at("id")
     for (settings, changes, is_first) in [
       ("", `{}`, false),
       ("interval_s=9e9", `{"interval_s": 9e9}`, true),
@@ -1361,11 +1344,8 @@ test "any query is refused as an unknown field would be, whatever else is wrong"
       ("remove_offset=1", `{"remove_offset": 1}`, false),
       ("interval_s=5", `{"interval_s": 5}`, false),
     ] {
-      plain = upload_with(ann, settling, settings)
-      for reply in [
-        upload_with(ann, settling, settings, query: sent),
-        recheck(ann, id, changes, sent),
-      ] {
+      plain = upload(ann, settling, settings)
+      for reply in [upload(ann, settling, settings, query: sent), recheck(ann, id, changes, sent)] {
         if query.first() is some((name, _)) and not is_first {
           expect names_bad_field(reply, name)
         } else {
@@ -1375,7 +1355,7 @@ test "any query is refused as an unknown field would be, whatever else is wrong"
       }
     }
 
-    expect is_refused(upload_with(ann, "{settling}x\n", "", query: sent), "bad_capture")
+    expect is_refused(upload(ann, "{settling}x\n", query: sent), "bad_capture")
     expect recheck(ann, "missing", `{}`, sent).status() == 404
     expect ann.get("/captures").int_at("captures.size") == if query.is_empty() { 4 } else { 2 }
   })
@@ -1405,7 +1385,7 @@ fn picked(picks: Picks) -> List<(Text, Text)> {
 
 fn upload_picked(client: TestClient, samples: Str, picks: Picks) -> Reply {
   settings = picked(picks).map(((name, value)) => "{name}={value.trim_chars(`"`)}")
-  upload_with(client, samples, settings.join(" "))
+  upload(client, samples, settings.join(" "))
 }
 
 test "any recheck is answered as a fresh upload is" (first: Picks, changes: Picks, phases: [i16; 8])
@@ -1483,7 +1463,7 @@ test "whatever fails, deleting a recheck or its original leaves the other whole"
   deletes_original = each(true, false)
   with_server(() => {
     ann = sign_up("ann")
-    id = judged(ann, settling_fast, "").text_at("id")
+    id = judged(ann, settling_fast).text_at("id")
     reply = simulate(() => {
       sent = recheck(ann, id, after_settling)
       if sent.end is :status(202) {
@@ -1506,7 +1486,7 @@ test "a recheck that races its original's deletion is whole, or is 404" with sce
   delay = 100ms * each(0..4)
   with_server(() => {
     ann = sign_up("ann")
-    id = judged(ann, settling_fast, "").text_at("id")
+    id = judged(ann, settling_fast).text_at("id")
     set_disk_fault(:slow(100ms))
     (reply, _) = simulate(
       only: [],
@@ -1543,7 +1523,7 @@ test "a recheck reads its own file among others of that size, whatever their tim
   with_server(() => {
     (ann, bo) = (sign_up("ann"), sign_up("bo"))
     id = upload(ann, "0\n11\n").text_at("id")
-    for other in ["0\n01\n", "0\n1\n", "0\n11\n0\n"] { _ = judged(bo, other, "") }
+    for other in ["0\n01\n", "0\n1\n", "0\n11\n0\n"] { _ = judged(bo, other) }
     wait(day)
     change_stored("0\n11\n", _ => {})
     shown = rejudged(ann, id, `{}`)
@@ -1556,7 +1536,7 @@ test "a capture doesn't pass a recheck because its stored file is damaged" with 
   is_cut_short = each(false, true)
   with_server(() => {
     ann = sign_up("ann")
-    id = judged(ann, "0\n11\n", "").text_at("id")
+    id = judged(ann, "0\n11\n").text_at("id")
     change_stored("0\n11\n", bytes => if is_cut_short { bytes.truncate(3) } else { bytes[2] = '0' })
     expect recheck(ann, id, `{}`).status() == 500
     expect ann.get("/captures").int_at("captures.size") == 1
@@ -1612,7 +1592,7 @@ test "whatever the damage and whenever it comes, a recheck has my bytes or gets 
 ) with scenarios {
   with_server(() => {
     ann = sign_up("ann")
-    original = judged(ann, settling, "")
+    original = judged(ann, settling)
     at = Sim.below(settling.size)
     reply = recheck_during(ann, original.text_at("id"), 700ms * Sim.below(5), file => {
       written = byte else return file.resize(at)
@@ -1631,13 +1611,13 @@ fn filled(shown: Reply) -> Int { shown.int_at("result.filled") }
 test "a missed reading takes its place in time, and a blank line doesn't" with scenarios {
   with_server(() => {
     (ann, file) = (sign_up("ann"), file_of("0 nan 16 18 20"))
-    shown = judged(ann, file, "")
+    shown = judged(ann, file)
     expect outcome(shown) == "passed, 5 samples, 8 ns at window 1 from 0 s"
     expect filled(shown) == 1 and shown.json_at("result.covers_mask") == "true"
     expect errors_of(ann, shown) == ["8", "16", "18", "20"]
     expect ann.get("/captures/{shown.text_at("id")}/samples").body == file
 
-    blank = judged(ann, file.replace("nan", ""), "")
+    blank = judged(ann, file.replace("nan", ""))
     expect outcome(blank) == "failed, 4 samples, 16 ns at window 1 from 0 s" and filled(blank) == 0
   })
 }
@@ -1645,10 +1625,10 @@ test "a missed reading takes its place in time, and a blank line doesn't" with s
 test "a run of missed readings is filled on a straight line, rounded down" with scenarios {
   with_server(() => {
     (ann, run) = (sign_up("ann"), "0\nNaN\n-nan\n +NAN \n")
-    shown = judged(ann, "{run}44", "")
+    shown = judged(ann, "{run}44")
     expect shown.text_at("status") == "failed" and filled(shown) == 3
     expect errors_of(ann, shown) == ["11", "22", "33", "44"]
-    expect judged(ann, "{run}40", "").text_at("status") == "passed"
+    expect judged(ann, "{run}40").text_at("status") == "passed"
 
     for (unit, last) in [("ns", "0.000001"), ("ps", "0.001")] {
       expect outcome(judged(ann, file_of("0 nan nan {last}"), "unit={unit}"))
@@ -1662,19 +1642,19 @@ test "a run of missed readings is filled on a straight line, rounded down" with 
 test "a run at either end of a file isn't judged, but takes its time" with scenarios {
   with_server(() => {
     (ann, file) = (sign_up("ann"), file_of("nan nan 3 0 8 nan"))
-    shown = judged(ann, file, "")
+    shown = judged(ann, file)
     expect outcome(shown) == "passed, 3 samples, 8 ns at window 1 from 3 s"
     expect filled(shown) == 0 and shown.json_at("result.covers_mask") == "false"
     expect errors_of(ann, shown) == ["8", "8"]
-    expect is_refused(upload(ann, file, mask: `[{"tau_s":4,"limit_ns":40}]`), "outside_mask")
-    expect is_refused(upload(ann, file, interval: "2e9"), "bad_interval")
+    expect is_refused(upload(ann, file, `mask=[{"tau_s":4,"limit_ns":40}]`), "outside_mask")
+    expect is_refused(upload(ann, file, "interval_s=2e9"), "bad_interval")
   })
 }
 
 test "a run is filled only from readings that are in the span" with scenarios {
   with_server(() => {
     ann = sign_up("ann")
-    whole = judged(ann, file_of("500 nan 200 3 nan 9 0 90"), "")
+    whole = judged(ann, file_of("500 nan 200 3 nan 9 0 90"))
     expect outcome(whole) == "failed, 8 samples, 197 ns at window 1 from 2 s" and filled(whole) == 2
 
     id = whole.text_at("id")
@@ -1698,7 +1678,7 @@ fn left_out(shown: Reply) -> Int { shown.int_at("result.left_out") }
 test "a counter that dies early passes, and says how much was left out" with scenarios {
   with_server(() => {
     ann = sign_up("ann")
-    shown = judged(ann, file_of("0 1 2 3 4 ") + "nan\n".repeat(86_395), "")
+    shown = judged(ann, file_of("0 1 2 3 4 ") + "nan\n".repeat(86_395))
     expect outcome(shown) == "passed, 5 samples, 1 ns at window 1 from 0 s"
     expect filled(shown) == 0 and left_out(shown) == 86_395
     for (to, count) in [(4, 0), (10, 6), (100_000, 86_395)] {
@@ -1727,7 +1707,7 @@ test "a run at a span's edge is counted as left out" with scenarios {
 test "a filled sample counts toward the offset" with scenarios {
   with_server(() => {
     (ann, file) = (sign_up("ann"), file_of("0 nan 46 61 80"))
-    expect outcome(judged(ann, file, "")) == "failed, 5 samples, 23 ns at window 1 from 0 s"
+    expect outcome(judged(ann, file)) == "failed, 5 samples, 23 ns at window 1 from 0 s"
     shown = judged(ann, file, "remove_offset=true")
     expect outcome(shown) == "passed, 5 samples, 4.8 ns at window 1 from 2 s"
     expect filled(shown) == 1 and shown.json_at("result.offset_ppb") == "19.800000"
@@ -1750,7 +1730,7 @@ test "a file with under two readings, or any other word, is refused" with scenar
 test "a run may cross a long file's chunks" with scenarios {
   with_server(() => {
     ann = sign_up("ann")
-    shown = judged(ann, padded(["nan", "0", "nan", "nan", "9", "nan"]), "")
+    shown = judged(ann, padded(["nan", "0", "nan", "nan", "9", "nan"]))
     expect outcome(shown) == "passed, 4 samples, 3 ns at window 1 from 1 s" and filled(shown) == 2
   })
 }
@@ -1774,7 +1754,7 @@ test "a span with missed readings gets the plain version's answers, whatever is 
 
   with_server(() => {
     ann = sign_up("ann")
-    reply = upload_with(
+    reply = upload(
       ann,
       file.map(line => line.map(phase => decimal.text(phase, 6)) else "nan").join("\n"),
       "from_s={before.size} to_s={before.size + span.size - 1} remove_offset={removes_offset}",
@@ -1819,7 +1799,7 @@ test "each missed reading in a span is counted once, as filled or as left out" (
 
   with_server(() => {
     ann = sign_up("ann")
-    reply = upload_with(ann, lines.map(line => line.map(it => "{it}") else "nan").join("\n"), span)
+    reply = upload(ann, lines.map(line => line.map(it => "{it}") else "nan").join("\n"), span)
     expect (reply.status() == 202) == (inside.size - missed >= 2)
     if reply.status() != 202 { return }
     shown = checked(ann, reply.text_at("id"))
@@ -1832,7 +1812,7 @@ test "each missed reading in a span is counted once, as filled or as left out" (
 // JSON, so this sends those.
 fn set_up_customer(name: Str) -> Customer {
   (owner, spare) = (sign_up(name), log_in(name))
-  id = checked(owner, upload(owner, "# {name}'s clock\n0\n1\n").text_at("id")).text_at("id")
+  id = judged(owner, "# {name}'s clock\n0\n1\n").text_at("id")
   _ = rejudged(owner, id, `{"remove_offset": true}`)
   Customer { people: [owner], leavers: [(spare, spare.new_request("POST", "/logout", ""))] }
 }
@@ -1869,8 +1849,8 @@ test "an old session needs the password to delete the account" with scenarios {
 test "deleting an account deletes its captures, and leaves other members'" with scenarios {
   with_server(() => {
     (ann, bo) = (sign_up("ann"), sign_up("bo"))
-    _ = checked(ann, upload(ann, "# ann's clock\n0\n1\n").text_at("id"))
-    kept = checked(bo, upload(bo, "# bo's clock\n0\n1\n").text_at("id")).text_at("id")
+    _ = judged(ann, "# ann's clock\n0\n1\n")
+    kept = judged(bo, "# bo's clock\n0\n1\n").text_at("id")
     expect ann.delete("/me").status() == 204
     expect becomes_true(10m, () => count_files_containing("# ann's clock") == 0)
     expect bo.get("/captures/{kept}/curve").body.lines().size == 2
