@@ -10,7 +10,7 @@ import server/access_test { Customer }
 import server/request_search
 import server/scenarios {
   Reply, TestClient, anonymous, as_user, becomes_true, consistently, count_files_containing, day,
-  kill, power_loss, set_disk_fault, start, wait, write_file,
+  power_loss, set_disk_fault, start, wait, write_file,
 }
 import server/two_worlds
 import ./allowances { Allowances, Allowed }
@@ -18,71 +18,17 @@ import ./clocks
 import ./mask { Breakpoint }
 import ./packed_samples { Packer }
 import ./units { Nanoseconds, Phase, Rate, Seconds }
-
-fn with_server(scenario: fn()) { scenarios.run(main, scenario) }
-
-fn sign_up(name: Str) -> TestClient {
-  as_user(name).with_login(anonymous().post("/join", "name={name}&password={name}+password", :form))
+import ./scenes/helpers {
+  FewPhases, capture_file, checked, count_curve_files, curve_heading, curve_of, errors_of,
+  expect_nothing_kept, file_of, is_refused, judged, names_bad_field, no_packing, one_rise_packs,
+  outcome, padded, post_form, recheck, rejudged, settling, settling_fast, sign_up,
+  stop_after_upload, upload, usual_mask, with_server, work_folder,
 }
 
 fn log_in(name: Str) -> TestClient {
   as_user(name)
     .with_login(anonymous().post("/login", "name={name}&password={name}+password", :form))
 }
-
-fn post_form(client: TestClient, parts: [multipart.Part], query: Str = "") -> Reply {
-  form = multipart.encode(parts) catch _ { panic("the test's form has a bad name") }
-  client.with_header("content-type", form.content_type)
-    .call_with_bytes("POST", "/captures{query}", form.body)
-}
-
-const usual_mask = `[{"tau_s":1,"limit_ns":10},{"tau_s":4,"limit_ns":40}]`
-
-fn capture_file(samples: Str) -> multipart.Part {
-  :file("capture", "clock.txt", "text/plain", samples)
-}
-
-// Each setting is written as name=value, and they're separated by spaces. Unless they say
-// otherwise, the unit is ns, the interval is 1 s and the mask is `usual_mask`.
-fn fields(settings: Str) -> List<(Text, Text)> {
-  var found = List<(Text, Text)>()
-  for setting in settings.words() {
-    (name, value) = setting.cut('=')
-    found.push((name, value else panic("a setting has a value")))
-  }
-
-  has_rate = found.any(((name, _)) => name == "rate_hz")
-  for (name, value) in [("unit", "ns"), ("interval_s", "1"), ("mask", usual_mask)] {
-    is_given = found.any(((given, _)) => given == name) or (name == "interval_s" and has_rate)
-    if not is_given { found.push((name, value)) }
-  }
-
-  found
-}
-
-// Sends the `fields` of these settings, then the file, and then any `late` parts.
-fn upload(
-  client: TestClient,
-  samples: Str,
-  settings: Str = "",
-  late: [multipart.Part] = [],
-  query: Str = "",
-) -> Reply {
-  early = fields(settings)
-  var parts = List<multipart.Part>()
-  for (name, value) in early { parts.push(:field(name, value)) }
-  parts.push(capture_file(samples))
-  parts.extend(late)
-  post_form(client, parts, query)
-}
-
-// Waits for a capture's check, and returns what's then shown.
-fn checked(client: TestClient, id: Str) -> Reply {
-  expect becomes_true(10m, () => client.get("/captures/{id}").text_at("status") != "pending")
-  client.get("/captures/{id}")
-}
-
-fn is_refused(reply: Reply, code: Str) -> Bool { reply.status() == 400 and reply.contains(code) }
 
 test "an upload needs a member, and a form with a capture" with scenarios {
   with_server(() => {
@@ -215,8 +161,6 @@ const unit_places: List<(Text, decimal.Places)> = [
   ("ns", 6),
   ("ps", 3),
 ]
-
-type FewPhases = List<Phase> where 2 <= it.size <= 5
 
 test "any phase errors get their own curve and verdict, in each unit" (phases: FewPhases)
     with scenarios {
@@ -459,13 +403,6 @@ test "whatever fails, each accepted capture is kept and gets its own verdict" wi
   with_server(check_captures_outlast_faults)
 }
 
-const curve_heading = "window,tau_s,mtie_ns,limit_ns"
-
-// With this, any curve that rises is too large to pack, and is saved as a file.
-const no_packing = Allowances { bytes_per_packed_curve: 0 }
-
-fn count_curve_files() -> Int { count_files_containing(curve_heading) }
-
 test "so it is if its curve is too large to pack" with scenarios, Allowed = no_packing {
   set_time_limit(5m)
   with_server(check_captures_outlast_faults)
@@ -490,9 +427,6 @@ test "a curve that's saved as a file has the rows of all its pieces"
     expect becomes_true(10m, () => count_curve_files() == 0)
   })
 }
-
-// A curve that rises once packs into 10 bytes, and one that rises twice into 11.
-const one_rise_packs = Allowances { bytes_per_packed_curve: 10 }
 
 test "a curve that finds the disk full waits for room, packed or not"
     with scenarios, Allowed = one_rise_packs {
@@ -556,18 +490,6 @@ test "no copy of a capture is left once it's refused, checked or deleted" with s
     expect io.list_names(work_folder).is_empty()
   })
 }
-
-// Leaves the server stopped, with a capture that's accepted but not yet checked. A check takes only
-// one write, which would outlast a kill, so this cuts the power before that's synced.
-fn stop_after_upload(client: TestClient, samples: Str = "0\n11\n", settings: Str = "") -> Text {
-  set_disk_fault(:slow(2s))
-  id = upload(client, samples, settings).text_at("id")
-  power_loss()
-  set_disk_fault(:ok)
-  id
-}
-
-const work_folder: Path = "data/unchecked"
 
 test "a start keeps the work files that are needed, and removes the others" with scenarios {
   with_server(() => {
@@ -750,9 +672,6 @@ test "a capture with a bad line is refused" with scenarios {
     expect refused.status() == 400 and refused.contains("Line 3")
   })
 }
-
-// Comments make a capture long enough for several chunks, and keep it quick to check.
-fn padded(samples: [Str]) -> Text { samples.join("\n" + ("#".repeat(999) + "\n").repeat(300)) }
 
 test "a long capture is read in chunks, and a bad line in any of them refuses it" with scenarios {
   with_server(() => {
@@ -959,32 +878,6 @@ test "when two requests delete the same capture, only one succeeds" with scenari
   })
 }
 
-// Uploads a capture, and returns what's shown once it has been checked.
-fn judged(client: TestClient, samples: Str, settings: Str = "") -> Reply {
-  checked(client, upload(client, samples, settings).text_at("id"))
-}
-
-// A checked capture's status, its number of samples and its worst window.
-fn outcome(shown: Reply) -> Text {
-  [window, error, start] = ["window", "mtie_ns", "starts_at_s"].map(
-    name => shown.json_at("result.worst.{name}").without_trailing_zeros()
-  ) else panic("it has three")
-  "{shown.text_at("status")}, {shown.int_at("result.samples")} samples, {error} ns at window {window} from {start} s"
-}
-
-fn curve_of(client: TestClient, shown: Reply) -> Text {
-  client.get("/captures/{shown.text_at("id")}/curve").body
-}
-
-// The curve's errors, in nanoseconds.
-fn errors_of(client: TestClient, shown: Reply) -> List<Text> {
-  curve_of(client, shown).lines()[1..].map(row => {
-    (row.split(',').get(2) else panic("a row has an error")).without_trailing_zeros()
-  })
-}
-
-const settling = "500\n200\n3\n0\n8\n2\n5\n90\n"
-
 test "only the span is judged, and the whole file is kept" with scenarios {
   with_server(() => {
     ann = sign_up("ann")
@@ -1045,11 +938,6 @@ test "a span counts samples and not lines, across a long file's chunks" with sce
   })
 }
 
-fn expect_nothing_kept(client: TestClient) {
-  expect client.get("/captures").int_at("captures.size") == 0
-  expect io.list_names(work_folder).is_empty() and count_files_containing(settling) == 0
-}
-
 test "a bad span is refused, and nothing is kept" with scenarios {
   with_server(() => {
     ann = sign_up("ann")
@@ -1078,10 +966,6 @@ test "a bad span is refused, and nothing is kept" with scenarios {
     expect is_refused(upload(ann, "{settling}x\n", "from_s=2 to_s=6"), "bad_capture")
     expect_nothing_kept(ann)
   })
-}
-
-fn names_bad_field(reply: Reply, name: Str) -> Bool {
-  is_refused(reply, "bad_field") and reply.text_at("field") == name
 }
 
 test "a field that's unknown or late is refused by name, and nothing is kept" with scenarios {
@@ -1204,17 +1088,6 @@ test "a span gets the plain version's answers, whatever is outside it and whatev
   })
 }
 
-fn recheck(client: TestClient, id: Str, changes: Str, query: Str = "") -> Reply {
-  client.post("/captures/{id}/recheck{query}", changes)
-}
-
-fn rejudged(client: TestClient, id: Str, changes: Str) -> Reply {
-  accepted = recheck(client, id, changes)
-  expect accepted.status() == 202 and accepted.text_at("recheck_of") == id
-  checked(client, accepted.text_at("id"))
-}
-
-const settling_fast = "900\n300\n0\n21\n46\n61\n80\n"
 const after_settling = `{"from_s": 2, "remove_offset": true}`
 
 test "a recheck keeps the settings that it leaves out, and outlasts its original" with scenarios {
@@ -1602,9 +1475,6 @@ test "whatever the damage and whenever it comes, a recheck has my bytes or gets 
     expect_same_or_none(ann, reply, original, settling)
   })
 }
-
-// The lines are separated by spaces.
-fn file_of(words: Str) -> Text { words.replace(" ", "\n") }
 
 fn filled(shown: Reply) -> Int { shown.int_at("result.filled") }
 
