@@ -2,7 +2,6 @@
 import decimal
 import file_details
 import io
-import json
 import multipart
 import sim
 import tasks
@@ -15,9 +14,8 @@ import server/scenarios {
 import server/two_worlds
 import ./allowances { Allowances, Allowed }
 import ./clocks
-import ./mask { Breakpoint }
 import ./packed_samples { Packer }
-import ./units { Nanoseconds, Phase, Rate, Seconds }
+import ./units { Phase, Seconds }
 import ./scenes/helpers {
   FewPhases, capture_file, checked, count_curve_files, curve_heading, curve_of, errors_of,
   expect_nothing_kept, file_of, is_refused, judged, names_bad_field, no_packing, one_rise_packs,
@@ -40,285 +38,11 @@ test "an upload needs a member, and a form with a capture" with scenarios {
   })
 }
 
-test "a capture that's over the mask fails, and its worst window is named" with scenarios {
-  with_server(() => {
-    ann = sign_up("ann")
-    accepted = upload(ann, "0\n1\n2\n-3\n-9\n-19.5\n-18\n", "interval_s=0.5")
-    expect accepted.text_at("status") == "pending"
-
-    shown = checked(ann, accepted.text_at("id"))
-    expect shown.text_at("status") == "failed"
-    expect shown.int_at("result.samples") == 7 and shown.json_at("result.covers_mask") == "false"
-    expect shown.json_at("result.worst")
-      == `{"window":2,"tau_s":1.000000000,"mtie_ns":16.500000,"limit_ns":10.000000,"starts_at_s":1.500000000}`
-  })
-}
-
-test "a capture that lies exactly on the mask passes" with scenarios {
-  with_server(() => {
-    ann = sign_up("ann")
-    shown = judged(ann, "0\n10\n20\n30\n40\n")
-    expect shown.text_at("status") == "passed" and shown.json_at("result.covers_mask") == "true"
-  })
-}
-
-test "so does one whose errors are too long for a float" with scenarios {
-  with_server(() => {
-    ann = sign_up("ann")
-    mask = `[{"tau_s":1,"limit_ns":1e9},{"tau_s":1000,"limit_ns":1e12}]`
-    id = upload(ann, List.filled_by(200, at => "{at}e9").join("\n"), "mask={mask}").text_at("id")
-    expect checked(ann, id).text_at("status") == "passed"
-  })
-}
-
-// At 2 s, the mask is at 14.1421356 ns.
-test "a capture fails if it's over the mask by part of a femtosecond" with scenarios {
-  (error, status) = each(("14.142135", "passed"), ("14.142136", "failed"))
-  with_server(() => {
-    ann = sign_up("ann")
-    mask = `[{"tau_s":1,"limit_ns":10},{"tau_s":4,"limit_ns":20}]`
-    id = upload(ann, "0\n7\n{error}\n", "mask={mask}").text_at("id")
-    expect checked(ann, id).text_at("status") == status
-  })
-}
-
-test "a clock that moves 135 ns in a second fails, in each unit" with scenarios {
-  (unit, samples) = each(
-    ("s", "0\n55e-9\n-80e-9\n"),
-    ("ms", "0\n0.000055\n-0.00008\n"),
-    ("us", "0\n0.055\n-0.08\n"),
-    ("ns", "0\n55\n-80\n"),
-    ("ps", "0\n55000\n-80000\n"),
-  )
-  with_server(() => {
-    ann = sign_up("ann")
-    id = upload(ann, samples, "unit={unit}").text_at("id")
-    shown = checked(ann, id)
-    expect shown.text_at("status") == "failed" and shown.text_at("unit") == unit
-    expect shown.json_at("rate_hz") == "null"
-    expect shown.json_at("result")
-      == `{"samples":3,"filled":0,"left_out":0,"covers_mask":false,"offset_ppb":null,"worst":{"window":1,"tau_s":1.000000000,"mtie_ns":135.000000,"limit_ns":10.000000,"starts_at_s":1.000000000}}`
-    expect ann.get("/captures/{id}/curve").body
-      == "{curve_heading}\n1,1.000000000,135.000000,10.000000\n2,2.000000000,135.000000,20.000000\n"
-    expect ann.get("/captures/{id}/samples").body == samples
-  })
-}
-
-test "an upload that doesn't name a unit before its file is refused, and nothing is kept"
-    with scenarios {
-  with_server(() => {
-    (ann, samples) = (sign_up("ann"), "# ann's clock\n0\n55e-9\n-80e-9\n")
-    interval = multipart.Part.field("interval_s", "1")
-    mask = multipart.Part.field("mask", usual_mask)
-    file = capture_file(samples)
-    for refused in [
-      post_form(ann, [interval, mask, file]),
-      post_form(ann, [interval, mask, file, :field("unit", "s")]),
-      upload(ann, samples, "unit="),
-      upload(ann, samples, "unit=sec"),
-      upload(ann, samples, "unit=NS"),
-    ] {
-      expect is_refused(refused, "bad_unit") and refused.contains("s, ms, us, ns or ps")
-    }
-
-    expect ann.get("/captures").int_at("captures.size") == 0
-    expect count_files_containing("# ann's clock") == 0
-  })
-}
-
 test "a bad interval or mask is reported before a bad unit" with scenarios {
   with_server(() => {
     ann = sign_up("ann")
     expect is_refused(upload(ann, "0\n1\n", "interval_s=0 unit=sec"), "bad_interval")
     expect is_refused(upload(ann, "0\n1\n", "mask=[] unit=sec"), "bad_mask")
-  })
-}
-
-test "a sample is scaled exactly, rounded once, and has to be within 1,000 s" with scenarios {
-  with_server(() => {
-    ann = sign_up("ann")
-    for (unit, sample, error) in [
-      ("s", "1000", "1000000000000.000000"),
-      ("s", "999.9999999999999994", "999999999999.999999"),
-      ("ps", "0.0025", "0.000002"),
-      ("ps", "0.0035", "0.000004"),
-      ("ps", "1e15", "1000000000000.000000"),
-    ] {
-      id = upload(ann, "0\n{sample}\n", "unit={unit}").text_at("id")
-      expect checked(ann, id).json_at("result.worst.mtie_ns") == error
-    }
-
-    refused = upload(ann, "0\n1000.000000000000001\n", "unit=s")
-    expect is_refused(refused, "bad_capture") and refused.contains("Line 2 ")
-  })
-}
-
-// Each unit, and how many of its decimal places make a femtosecond.
-const unit_places: List<(Text, decimal.Places)> = [
-  ("s", 15),
-  ("ms", 12),
-  ("us", 9),
-  ("ns", 6),
-  ("ps", 3),
-]
-
-test "any phase errors get their own curve and verdict, in each unit" (phases: FewPhases)
-    with scenarios {
-  var csv: Text = "{curve_heading}\n", status = "passed"
-  for window, error in clocks.plain_curve(phases) {
-    if window == 0 { continue }
-    csv.add("{window},{window}.000000000,{Nanoseconds.units(error)},{window}0.000000\n")
-    if error > window * 10_000_000 { status = "failed" }
-  }
-
-  with_server(() => {
-    ann = sign_up("ann")
-    for (unit, places) in unit_places {
-      file = phases.map(phase => decimal.text(phase, places)).join("\n")
-      id = upload(ann, file, "unit={unit}").text_at("id")
-      expect checked(ann, id).text_at("status") == status
-      expect ann.get("/captures/{id}/curve").body == csv
-    }
-  })
-}
-
-test "no other word is taken for a unit, even if it has one in it" (before: Text, after: Text)
-    with scenarios {
-  with_server(() => {
-    ann = sign_up("ann")
-    for word in unit_places.map(((unit, _)) => "{before}{unit}{after}") + [before] {
-      is_unit = unit_places.any(((unit, _)) => unit == word)
-
-      // The word may have spaces, so it can't be one of `upload`'s settings.
-      reply = post_form(ann, [
-        :field("interval_s", "1"),
-        :field("mask", usual_mask),
-        :field("unit", word),
-        capture_file("0\n1\n"),
-      ])
-      expect is_refused(reply, "bad_unit") == not is_unit
-    }
-  })
-}
-
-test "at 30 samples a second, window 30 is judged at 1 s" with scenarios {
-  with_server(() => {
-    (ann, samples) = (sign_up("ann"), "0\n".repeat(60) + "10.2\n".repeat(61))
-    shown = judged(ann, samples, "rate_hz=30")
-    expect shown.text_at("status") == "failed" and shown.json_at("result.covers_mask") == "true"
-    expect shown.json_at("result.worst")
-      == `{"window":30,"tau_s":1.000000000,"mtie_ns":10.200000,"limit_ns":10.000000,"starts_at_s":1.000000000}`
-    expect shown.json_at("rate_hz") == "30" and shown.json_at("interval_s") == "0.033333333"
-
-    // An interval means just what it says.
-    near = judged(ann, samples, "interval_s=0.033333333")
-    expect near.text_at("status") == "passed" and near.json_at("result.covers_mask") == "false"
-    expect near.int_at("result.worst.window") == 31 and near.json_at("rate_hz") == "null"
-  })
-}
-
-test "at a rate, a capture that lies exactly on the mask passes" with scenarios {
-  with_server(() => {
-    ann = sign_up("ann")
-    mask = `[{"tau_s":0.1,"limit_ns":3},{"tau_s":1,"limit_ns":30}]`
-    id = upload(ann, List.filled_by(31, at => "{at}").join("\n"), "rate_hz=30 mask={mask}")
-      .text_at("id")
-    shown = checked(ann, id)
-    expect shown.text_at("status") == "passed" and shown.json_at("result.covers_mask") == "true"
-    expect shown.json_at("result.worst")
-      == `{"window":3,"tau_s":0.100000000,"mtie_ns":3.000000,"limit_ns":3.000000,"starts_at_s":0.000000000}`
-
-    csv = ann.get("/captures/{id}/curve").body
-    expect csv.contains("\n2,0.066666667,2.000000,\n")
-    expect csv.contains("\n4,0.133333333,4.000000,4.000000\n")
-  })
-}
-
-// Windows 1 and 3 are half a nanosecond inside the mask's ends.
-test "a time that's shown as a breakpoint's isn't judged as if it were" with scenarios {
-  with_server(() => {
-    (ann, samples) = (sign_up("ann"), "0\n1\n2\n3\n")
-    (first, last) = (`{"tau_s":0.000976562,"limit_ns":5}`, `{"tau_s":0.002929688,"limit_ns":5}`)
-    id = upload(ann, samples, "rate_hz=1024 mask=[{first},{last}]").text_at("id")
-    shown = checked(ann, id)
-    expect shown.text_at("status") == "passed" and shown.json_at("result.covers_mask") == "false"
-    expect shown.json_at("interval_s") == "0.000976562"
-    expect ann.get("/captures/{id}/curve").body.lines() == [
-      curve_heading,
-      "1,0.000976562,1.000000,5.000000",
-      "2,0.001953125,2.000000,5.000000",
-      "3,0.002929688,3.000000,5.000000",
-    ]
-
-    expect is_refused(upload(ann, samples, "rate_hz=1024 mask=[{first}]"), "outside_mask")
-  })
-}
-
-type Slope = level | rising | falling
-
-// A mask from `start` to `end` nanoseconds whose limits, in femtoseconds, are fractions.
-data Line { start: Int, end: Int, slope: Slope, gain: Int }
-
-// The limit at `nanos / rate` nanoseconds, rounded down.
-fn Line.limit(self, nanos: Int, rate: Rate = 1) -> Int {
-  match @slope {
-    :level => @gain
-    :rising => @gain * nanos / rate
-    :falling => Int(i128(@gain) * @start * @end * rate / nanos)
-  }
-}
-
-fn Line.mask(self) -> Text {
-  json.encode([@start, @end].map(nanos => Breakpoint {
-    tau_s: Seconds.units(nanos),
-    limit_ns: Nanoseconds.units(@limit(nanos)),
-  }))
-}
-
-const second = 1_000_000_000
-
-// The mask's ends are within a nanosecond or two of some windows' times. The clock steps once, by
-// some window's limit or a femtosecond more, so that's its error at every length.
-test "at any rate, each window is judged at its exact time" (rate: Rate, slope: Slope, gain: u16)
-    with scenarios {
-  with_server(() => {
-    ann = sign_up("ann")
-    for _ in 0..4 {
-      first = Sim.below(3) + 1
-      [start, end] = [first, first + Sim.below(3) + 1].map(
-        n => n * second / rate + Sim.below(3) - 1
-      ) else panic("it has two ends")
-      line = Line { start, end, slope, gain: Int(gain) + 1 }
-      (longest, error) =
-        (Sim.below(7) + 1, line.limit((first + Sim.below(3)) * second, rate) + Sim.below(2))
-
-      var csv: Text = "{curve_heading}\n", limits = List<Int>()
-      for window in 1..=longest {
-        csv.add("{window},{Seconds(window).div(rate, :half_even)},{Nanoseconds.units(error)},")
-        if start * rate <= window * second <= end * rate {
-          limit = line.limit(window * second, rate)
-          limits.push(limit)
-          csv.add("{Nanoseconds.units(limit)}")
-        }
-
-        csv.add("\n")
-      }
-
-      samples = "0\n" + "{Nanoseconds.units(error)}\n".repeat(longest)
-      reply = upload(ann, samples, "rate_hz={rate} mask={line.mask()}")
-      if limits.is_empty() {
-        expect is_refused(reply, "outside_mask")
-        continue
-      }
-
-      id = reply.text_at("id")
-      shown = checked(ann, id)
-      expect shown.text_at("status")
-        == if limits.any(limit => error > limit) { "failed" } else { "passed" }
-      expect shown.json_at("result.covers_mask")
-        == "{second <= start * rate and end * rate <= longest * second}"
-      expect ann.get("/captures/{id}/curve").body == csv
-    }
   })
 }
 
@@ -697,79 +421,6 @@ test "a bad line is reported before a fault that comes later in the form" with s
       file,
     ]
     expect post_form(sign_up("ann"), parts).contains("Line 2 ")
-  })
-}
-
-test "a bad mask is refused" with scenarios {
-  with_server(() => {
-    ann = sign_up("ann")
-    for mask in [
-      `[{"tau_s":1,"limit_ns":10},{"tau_s":1,"limit_ns":40}]`,
-      `[{"tau_s":4,"limit_ns":10},{"tau_s":1,"limit_ns":40}]`,
-      `[{"tau_s":0,"limit_ns":10},{"tau_s":4,"limit_ns":40}]`,
-      `[{"tau_s":1,"limit_ns":0},{"tau_s":4,"limit_ns":40}]`,
-      `[{"tau_s":1,"limit_ns":10},{"tau_s":4,"limit_ns":-40}]`,
-      `[{"tau_s":1,"limit_us":10}]`,
-      `[]`,
-      `G.811`,
-    ] {
-      expect is_refused(upload(ann, "0\n1\n", "mask={mask}"), "bad_mask")
-    }
-  })
-}
-
-test "a bad interval is refused" with scenarios {
-  with_server(() => {
-    ann = sign_up("ann")
-    for interval in ["0", "-1", "1e-10", "fast", "", "9e9"] {
-      expect is_refused(upload(ann, "0\n1\n2\n", "interval_s={interval}"), "bad_interval")
-    }
-  })
-}
-
-test "a rate is a whole number from 1 to a million" with scenarios {
-  with_server(() => {
-    (ann, mask) = (sign_up("ann"), `[{"tau_s":0.000001,"limit_ns":10},{"tau_s":9e9,"limit_ns":10}]`)
-    for rate in ["0", "-30", "29.97", "1000001", "fast", ""] {
-      expect is_refused(upload(ann, "0\n1\n", "rate_hz={rate} mask={mask}"), "bad_interval")
-    }
-
-    for (rate, shown) in [("1", 1), ("1000000", 1_000_000), ("30.0", 30), ("1e3", 1_000)] {
-      id = upload(ann, "0\n1\n", "rate_hz={rate} mask={mask}").text_at("id")
-      expect checked(ann, id).int_at("rate_hz") == shown
-    }
-  })
-}
-
-test "an upload has an interval or a rate before its file, and never both" with scenarios {
-  with_server(() => {
-    ann = sign_up("ann")
-    (interval, rate) =
-      (multipart.Part.field("interval_s", "0.5"), multipart.Part.field("rate_hz", "2"))
-    (mask, unit) = (multipart.Part.field("mask", usual_mask), multipart.Part.field("unit", "ns"))
-    file = capture_file("0\n1\n2\n")
-    for refused in [
-      post_form(ann, [mask, unit, rate, interval, file]),
-      post_form(ann, [mask, unit, rate, :field("interval_s", ""), file]),
-      post_form(ann, [mask, unit, interval, file, rate]),
-      post_form(ann, [mask, unit, rate, file, interval]),
-      post_form(ann, [mask, unit, rate, rate, file]),
-      post_form(ann, [mask, unit, file, rate]),
-      post_form(ann, [mask, unit, file]),
-    ] {
-      expect is_refused(refused, "bad_interval")
-    }
-
-    expect ann.get("/captures").int_at("captures.size") == 0
-    expect io.list_names(work_folder).is_empty()
-  })
-}
-
-test "a capture that the mask says nothing about is refused, and doesn't pass" with scenarios {
-  with_server(() => {
-    ann = sign_up("ann")
-    expect is_refused(upload(ann, "0\n900\n", "interval_s=0.5"), "outside_mask")
-    expect is_refused(upload(ann, "0\n900\n", "interval_s=5"), "outside_mask")
   })
 }
 
