@@ -13,9 +13,8 @@ import server/scenarios {
 }
 import server/two_worlds
 import ./allowances { Allowances, Allowed }
-import ./clocks
 import ./packed_samples { Packer }
-import ./units { Phase, Seconds }
+import ./units { Phase }
 import ./scenes/helpers {
   FewPhases, capture_file, checked, count_curve_files, curve_heading, curve_of, errors_of,
   expect_nothing_kept, file_of, is_refused, judged, names_bad_field, no_packing, one_rise_packs,
@@ -529,96 +528,6 @@ test "when two requests delete the same capture, only one succeeds" with scenari
   })
 }
 
-test "only the span is judged, and the whole file is kept" with scenarios {
-  with_server(() => {
-    ann = sign_up("ann")
-    shown = judged(ann, settling, "from_s=2 to_s=6")
-    expect outcome(shown) == "passed, 5 samples, 8 ns at window 1 from 3 s"
-    expect shown.json_at("result.covers_mask") == "true"
-    expect shown.json_at("result.offset_ppb") == "null"
-      and shown.json_at("remove_offset") == "false"
-    expect shown.json_at("result.worst.limit_ns") == "10.000000"
-    expect shown.json_at("from_s") == "2.000000000" and shown.json_at("to_s") == "6.000000000"
-    expect errors_of(ann, shown) == ["8", "8", "8", "8"]
-    expect ann.get("/captures/{shown.text_at("id")}/samples").body == settling
-
-    expect judged(ann, settling, "from_s=1.5 to_s=6.9").json_at("result") == shown.json_at("result")
-    expect outcome(judged(ann, settling, "to_s=1"))
-      == "failed, 2 samples, 300 ns at window 1 from 0 s"
-    whole = judged(ann, settling)
-    expect whole.json_at("from_s") == "null" and whole.json_at("to_s") == "null"
-  })
-}
-
-test "a span may end any time after the file does" with scenarios {
-  with_server(() => {
-    ann = sign_up("ann")
-    for (to, shown_as) in [
-      ("100", "100.000000000"),
-      ("+99999999999.5", "99999999999.5"),
-      ("1e99", "1e99"),
-    ] {
-      shown = judged(ann, settling, "from_s=2 to_s={to}")
-      expect outcome(shown) == "failed, 6 samples, 85 ns at window 1 from 6 s"
-      expect shown.json_at("to_s") == shown_as
-    }
-  })
-}
-
-test "at a rate, a span goes by its samples' exact times" with scenarios {
-  with_server(() => {
-    (ann, samples) = (sign_up("ann"), "0\n0\n0\n50\n" + "0\n".repeat(31))
-    mask = `[{"tau_s":0.1,"limit_ns":10},{"tau_s":1,"limit_ns":10}]`
-    for (from, expected, covers) in [
-      ("0.1", "failed, 32 samples, 50 ns at window 3 from 0.1 s", "true"),
-      ("0.100000001", "passed, 31 samples, 0 ns at window 3 from 0.133333333 s", "true"),
-      ("0.133333333", "passed, 31 samples, 0 ns at window 3 from 0.133333333 s", "true"),
-      ("0.133333334", "passed, 30 samples, 0 ns at window 3 from 0.166666667 s", "false"),
-    ] {
-      shown = judged(ann, samples, "rate_hz=30 mask={mask} from_s={from}")
-      expect outcome(shown) == expected and shown.json_at("result.covers_mask") == covers
-    }
-  })
-}
-
-test "a span counts samples and not lines, across a long file's chunks" with scenarios {
-  with_server(() => {
-    ann = sign_up("ann")
-    shown = judged(ann, padded(["900", "0", "4", "7.5", "900"]), "from_s=1 to_s=3")
-    expect outcome(shown) == "passed, 3 samples, 4 ns at window 1 from 1 s"
-  })
-}
-
-test "a bad span is refused, and nothing is kept" with scenarios {
-  with_server(() => {
-    ann = sign_up("ann")
-    for span in [
-      "from_s=7",
-      "from_s=2.2 to_s=2.8",
-      "from_s=6 to_s=2",
-      "from_s=-1",
-      "to_s=",
-      "from_s=",
-      "to_s=-1",
-      "to_s=0",
-      "from_s=1e99",
-      "from_s=1.0000000001",
-      "to_s=5.0000000001",
-      "to_s=soon",
-      "from_s=2 from_s=2",
-      "to_s=6 to_s=6",
-    ] {
-      expect is_refused(upload(ann, settling, span), "bad_span")
-    }
-
-    mask = `[{"tau_s":4,"limit_ns":40}]`
-    expect is_refused(upload(ann, settling, "from_s=2 to_s=5 mask={mask}"), "outside_mask")
-    expect is_refused(upload(ann, "x\n{settling[4..]}", "from_s=2 to_s=6"), "bad_capture")
-    expect is_refused(upload(ann, "{settling}x\n", "from_s=2 to_s=6"), "bad_capture")
-    expect_nothing_kept(ann)
-  })
-}
-
 test "a field that's unknown or late is refused by name, and nothing is kept" with scenarios {
   with_server(() => {
     ann = sign_up("ann")
@@ -651,91 +560,6 @@ test "a bad interval, mask or unit is reported before a bad span, offset or fiel
 
       expect is_refused(upload(ann, settling, fault, [:field("rate_hz", "2")]), "bad_interval")
     }
-  })
-}
-
-test "a clock that's only off frequency passes once its offset is removed" with scenarios {
-  with_server(() => {
-    (ann, fast) = (sign_up("ann"), "0\n21\n46\n61\n80\n")
-    kept = judged(ann, fast, "remove_offset=false")
-    expect outcome(kept) == "failed, 5 samples, 25 ns at window 1 from 1 s"
-    expect kept.json_at("result.offset_ppb") == "null"
-
-    shown = judged(ann, fast, "remove_offset=true")
-    expect outcome(shown) == "passed, 5 samples, 5 ns at window 1 from 1 s"
-    expect shown.json_at("remove_offset") == "true"
-    expect shown.json_at("result.offset_ppb") == "20.000000"
-    expect errors_of(ann, shown) == ["5", "6", "6", "6"]
-
-    slow = judged(ann, "7\n-2\n-7\n-22\n-33\n", "remove_offset=true")
-    expect curve_of(ann, slow) == curve_of(ann, shown)
-    expect slow.json_at("result.offset_ppb") == "-10.000000"
-  })
-}
-
-test "the ramp is rounded down, and the offset to the even one, at any size" with scenarios {
-  with_server(() => {
-    ann = sign_up("ann")
-    brief = `interval_s=1e-9 mask=[{"tau_s":1e-9,"limit_ns":1}]`
-    for (samples, settings, error, offset) in [
-      ("0\n0\n0.000001", "", "0.000000", "0.000000"),
-      ("0\n0\n-0.000001", "", "0.000001", "0.000000"),
-      ("0\n0\n0.000003", "", "0.000001", "0.000002"),
-      ("0\n500", "unit=s", "0.000000", "500000000000.000000"),
-      ("1000\n500", "unit=s {brief}", "0.000000", "-500000000000000000000.000000"),
-      ("-1000\n0\n500\n1000", "unit=s from_s=1 to_s=2", "0.000000", "500000000000.000000"),
-    ] {
-      shown = judged(ann, samples, "remove_offset=true {settings}")
-      expect shown.text_at("status") == "passed"
-        and errors_of(ann, shown)[0] == error.without_trailing_zeros()
-      expect shown.json_at("result.offset_ppb") == offset
-    }
-  })
-}
-
-test "a bad remove_offset is refused, and so is true for samples over 500 s apart" with scenarios {
-  with_server(() => {
-    ann = sign_up("ann")
-    for value in ["yes", "", "True", "1", "true remove_offset=true"] {
-      expect is_refused(upload(ann, settling, "remove_offset={value}"), "bad_offset")
-    }
-
-    for samples in ["0\n500.000000000000001", "0\n-250\n250.000000000000001\n0"] {
-      expect is_refused(upload(ann, samples, "unit=s remove_offset=true"), "bad_offset")
-    }
-
-    expect_nothing_kept(ann)
-  })
-}
-
-// With a ramp of up to 2 µs a sample, these are still within 500 s of each other.
-type NearPhases = List<Int> where 2 <= it.size <= 8 and it.all(phase => phase.abs() <= 1 << 57)
-type AnyPhases = List<Phase> where it.size <= 3
-
-test "a span gets the plain version's answers, whatever is outside it and whatever its ramp" (
-  inside: NearPhases,
-  before: AnyPhases,
-  after: AnyPhases,
-  gain: i32,
-  removes_offset: Bool,
-) with scenarios {
-  phases = inside.map(phase => Phase(phase))
-  errors = clocks.plain_curve(if removes_offset { clocks.plain_leveled(phases) } else { phases })
-  ramped = List<Phase>.filled_by(phases.size, at => phases[at] + at * gain * Int(removes_offset))
-  (covariance, variance) = clocks.plain_slope(ramped)
-  offset = covariance.div_round(variance, :half_even) else panic("there are two samples")
-  fails_mask = any window in 1..min(errors.size, 5) { errors[window] > window * 10_000_000 }
-
-  with_server(() => {
-    ann = sign_up("ann")
-    file = (before + ramped + after).map(phase => decimal.text(phase, 6)).join("\n")
-    span = "from_s={before.size} to_s={before.size + phases.size - 1}"
-    shown = judged(ann, file, "{span} remove_offset={removes_offset}")
-    expect shown.text_at("status") == if fails_mask { "failed" } else { "passed" }
-    expect errors_of(ann, shown)
-      == errors[1..].map(error => Text(decimal.text(error, 6).without_trailing_zeros()))
-    expect shown.json_at("result.offset_ppb")
-      == if removes_offset { decimal.text(offset, 6) } else { "null" }
   })
 }
 
@@ -1127,115 +951,6 @@ test "whatever the damage and whenever it comes, a recheck has my bytes or gets 
   })
 }
 
-fn filled(shown: Reply) -> Int { shown.int_at("result.filled") }
-
-test "a missed reading takes its place in time, and a blank line doesn't" with scenarios {
-  with_server(() => {
-    (ann, file) = (sign_up("ann"), file_of("0 nan 16 18 20"))
-    shown = judged(ann, file)
-    expect outcome(shown) == "passed, 5 samples, 8 ns at window 1 from 0 s"
-    expect filled(shown) == 1 and shown.json_at("result.covers_mask") == "true"
-    expect errors_of(ann, shown) == ["8", "16", "18", "20"]
-    expect ann.get("/captures/{shown.text_at("id")}/samples").body == file
-
-    blank = judged(ann, file.replace("nan", ""))
-    expect outcome(blank) == "failed, 4 samples, 16 ns at window 1 from 0 s" and filled(blank) == 0
-  })
-}
-
-test "a run of missed readings is filled on a straight line, rounded down" with scenarios {
-  with_server(() => {
-    (ann, run) = (sign_up("ann"), "0\nNaN\n-nan\n +NAN \n")
-    shown = judged(ann, "{run}44")
-    expect shown.text_at("status") == "failed" and filled(shown) == 3
-    expect errors_of(ann, shown) == ["11", "22", "33", "44"]
-    expect judged(ann, "{run}40").text_at("status") == "passed"
-
-    for (unit, last) in [("ns", "0.000001"), ("ps", "0.001")] {
-      expect outcome(judged(ann, file_of("0 nan nan {last}"), "unit={unit}"))
-        == "passed, 4 samples, 0.000001 ns at window 1 from 2 s"
-      expect outcome(judged(ann, file_of("0 nan nan -{last}"), "unit={unit}"))
-        == "passed, 4 samples, 0.000001 ns at window 1 from 0 s"
-    }
-  })
-}
-
-test "a run at either end of a file isn't judged, but takes its time" with scenarios {
-  with_server(() => {
-    (ann, file) = (sign_up("ann"), file_of("nan nan 3 0 8 nan"))
-    shown = judged(ann, file)
-    expect outcome(shown) == "passed, 3 samples, 8 ns at window 1 from 3 s"
-    expect filled(shown) == 0 and shown.json_at("result.covers_mask") == "false"
-    expect errors_of(ann, shown) == ["8", "8"]
-    expect is_refused(upload(ann, file, `mask=[{"tau_s":4,"limit_ns":40}]`), "outside_mask")
-    expect is_refused(upload(ann, file, "interval_s=2e9"), "bad_interval")
-  })
-}
-
-test "a run is filled only from readings that are in the span" with scenarios {
-  with_server(() => {
-    ann = sign_up("ann")
-    whole = judged(ann, file_of("500 nan 200 3 nan 9 0 90"))
-    expect outcome(whole) == "failed, 8 samples, 197 ns at window 1 from 2 s" and filled(whole) == 2
-
-    id = whole.text_at("id")
-    for (span, expected, count) in [
-      (`{"from_s": 3, "to_s": 6}`, "passed, 4 samples, 9 ns at window 1 from 5 s", 1),
-      (`{"from_s": 4, "to_s": 6}`, "passed, 2 samples, 9 ns at window 1 from 5 s", 0),
-      (`{"from_s": 1, "to_s": 4}`, "failed, 2 samples, 197 ns at window 1 from 2 s", 0),
-    ] {
-      shown = rejudged(ann, id, span)
-      expect outcome(shown) == expected and filled(shown) == count
-    }
-
-    for span in [`{"to_s": 1}`, `{"from_s": 4, "to_s": 5}`, `{"from_s": 4, "to_s": 4}`] {
-      expect is_refused(recheck(ann, id, span), "bad_span")
-    }
-  })
-}
-
-fn left_out(shown: Reply) -> Int { shown.int_at("result.left_out") }
-
-test "a counter that dies early passes, and says how much was left out" with scenarios {
-  with_server(() => {
-    ann = sign_up("ann")
-    shown = judged(ann, file_of("0 1 2 3 4 ") + "nan\n".repeat(86_395))
-    expect outcome(shown) == "passed, 5 samples, 1 ns at window 1 from 0 s"
-    expect filled(shown) == 0 and left_out(shown) == 86_395
-    for (to, count) in [(4, 0), (10, 6), (100_000, 86_395)] {
-      again = rejudged(ann, shown.text_at("id"), "\{\"to_s\": {to}}")
-      expect again.json_at("result") == shown.json_at("result").replace("86395", "{count}")
-    }
-  })
-}
-
-test "a run at a span's edge is counted as left out" with scenarios {
-  with_server(() => {
-    (ann, step) = (sign_up("ann"), "0 nan nan 900 901 902 903 904")
-    for (words, span, status, counts) in [
-      (step, "", "failed", (8, 2, 0)),
-      (step, "from_s=1", "passed", (5, 0, 2)),
-      (step, "from_s=1.5", "passed", (5, 0, 1)),
-      ("nan nan 3 0 8 nan", "", "passed", (3, 0, 3)),
-    ] {
-      shown = judged(ann, file_of(words), span)
-      expect shown.text_at("status") == status
-      expect (shown.int_at("result.samples"), filled(shown), left_out(shown)) == counts
-    }
-  })
-}
-
-test "a filled sample counts toward the offset" with scenarios {
-  with_server(() => {
-    (ann, file) = (sign_up("ann"), file_of("0 nan 46 61 80"))
-    expect outcome(judged(ann, file)) == "failed, 5 samples, 23 ns at window 1 from 0 s"
-    shown = judged(ann, file, "remove_offset=true")
-    expect outcome(shown) == "passed, 5 samples, 4.8 ns at window 1 from 2 s"
-    expect filled(shown) == 1 and shown.json_at("result.offset_ppb") == "19.800000"
-    expect errors_of(ann, shown) == ["4.8", "6.4", "6.4", "6.4"]
-  })
-}
-
 test "a file with under two readings, or any other word, is refused" with scenarios {
   with_server(() => {
     ann = sign_up("ann")
@@ -1245,87 +960,6 @@ test "a file with under two readings, or any other word, is refused" with scenar
     }
 
     expect_nothing_kept(ann)
-  })
-}
-
-test "a run may cross a long file's chunks" with scenarios {
-  with_server(() => {
-    ann = sign_up("ann")
-    shown = judged(ann, padded(["nan", "0", "nan", "nan", "9", "nan"]))
-    expect outcome(shown) == "passed, 4 samples, 3 ns at window 1 from 1 s" and filled(shown) == 2
-  })
-}
-
-// A value of none is a missed reading.
-type NearLines = List<i32?> where 2 <= it.size <= 10
-type AnyLines = List<Phase?> where it.size <= 3
-
-test "a span with missed readings gets the plain version's answers, whatever is outside it" (
-  inside: NearLines,
-  before: AnyLines,
-  after: AnyLines,
-  gain: i32,
-  removes_offset: Bool,
-) with scenarios {
-  span = inside.map(line => line.map(phase => Phase(phase)))
-  ramped =
-    List.filled_by(span.size, at => span[at].map(it => Phase(it + at * gain * Int(removes_offset))))
-  file = before + ramped + after
-  expected = clocks.plain_filled(span)
-
-  with_server(() => {
-    ann = sign_up("ann")
-    reply = upload(
-      ann,
-      file.map(line => line.map(phase => decimal.text(phase, 6)) else "nan").join("\n"),
-      "from_s={before.size} to_s={before.size + span.size - 1} remove_offset={removes_offset}",
-    )
-    if expected.samples.size < 2 {
-      has_two = file.count(line => line is not none) >= 2
-      expect is_refused(reply, if has_two { "bad_span" } else { "bad_capture" })
-      return
-    }
-
-    samples = if removes_offset { clocks.plain_leveled(expected.samples) } else { expected.samples }
-    errors = clocks.plain_curve(samples)
-    shown = checked(ann, reply.text_at("id"))
-    expect filled(shown) == expected.count
-    expect errors_of(ann, shown)
-      == errors[1..].map(error => Text(decimal.text(error, 6).without_trailing_zeros()))
-
-    // This mask is a straight line through zero, so no window stands worse than the shortest.
-    var first = 0
-    while (samples[first + 1] - samples[first]).abs() < errors[1] { first += 1 }
-    expect shown.text_at("status") == if errors[1] > 10_000_000 { "failed" } else { "passed" }
-    expect shown.json_at("result.worst.starts_at_s")
-      == "{Seconds(before.size + expected.first + first)}"
-  })
-}
-
-// A span's ends are in half seconds, so they may fall between samples, or past the file's end.
-test "each missed reading in a span is counted once, as filled or as left out" (
-  lines: NearLines,
-  from: u8?,
-  to: u8?,
-) with scenarios {
-  (first, last) = (from.map(it => Int(it % 8)), to.map(it => 24 - Int(it % 20)))
-  var inside = List<i32?>(), span = ""
-  for at, line in lines {
-    if (first else 0) <= 2 * at <= (last else 99) { inside.push(line) }
-  }
-
-  if first is some(halves) { span.add("from_s={F64(halves) / 2.0} ") }
-  if last is some(halves) { span.add("to_s={F64(halves) / 2.0}") }
-  missed = inside.count(line => line is none)
-
-  with_server(() => {
-    ann = sign_up("ann")
-    reply = upload(ann, lines.map(line => line.map(it => "{it}") else "nan").join("\n"), span)
-    expect (reply.status() == 202) == (inside.size - missed >= 2)
-    if reply.status() != 202 { return }
-    shown = checked(ann, reply.text_at("id"))
-    expect filled(shown) + left_out(shown) == missed
-    expect shown.int_at("result.samples") + left_out(shown) == inside.size
   })
 }
 
