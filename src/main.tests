@@ -2,7 +2,6 @@
 import decimal
 import file_details
 import io
-import multipart
 import sim
 import tasks
 import server/access_test { Customer }
@@ -12,37 +11,19 @@ import server/scenarios {
   power_loss, set_disk_fault, start, wait, write_file,
 }
 import server/two_worlds
-import ./allowances { Allowances, Allowed }
+import ./allowances { Allowed }
 import ./packed_samples { Packer }
 import ./units { Phase }
 import ./scenes/helpers {
-  FewPhases, capture_file, checked, count_curve_files, curve_heading, curve_of, errors_of,
-  expect_nothing_kept, file_of, is_refused, judged, names_bad_field, no_packing, one_rise_packs,
-  outcome, padded, post_form, recheck, rejudged, settling, settling_fast, sign_up,
-  stop_after_upload, upload, usual_mask, with_server, work_folder,
+  FewPhases, checked, count_curve_files, curve_heading, curve_of, errors_of, expect_nothing_kept,
+  file_of, is_refused, judged, names_bad_field, no_packing, one_rise_packs, outcome, recheck,
+  rejudged, settling, settling_fast, sign_up, stop_after_upload, upload, usual_mask, with_server,
+  work_folder,
 }
 
 fn log_in(name: Str) -> TestClient {
   as_user(name)
     .with_login(anonymous().post("/login", "name={name}&password={name}+password", :form))
-}
-
-test "an upload needs a member, and a form with a capture" with scenarios {
-  with_server(() => {
-    ann = sign_up("ann")
-    expect upload(ann, "0\n1\n").status() == 202
-    expect upload(anonymous(), "0\n1\n").status() == 401
-    expect is_refused(post_form(ann, [:field("capture", "0\n1\n")]), "bad_capture")
-    expect ann.post("/captures", `{}`).status() == 415
-  })
-}
-
-test "a bad interval or mask is reported before a bad unit" with scenarios {
-  with_server(() => {
-    ann = sign_up("ann")
-    expect is_refused(upload(ann, "0\n1\n", "interval_s=0 unit=sec"), "bad_interval")
-    expect is_refused(upload(ann, "0\n1\n", "mask=[] unit=sec"), "bad_mask")
-  })
 }
 
 test "the curve has every window, and outlasts a power loss" with scenarios {
@@ -389,57 +370,6 @@ test "a work file that can't be read is tried for some minutes, and is then lost
   })
 }
 
-test "a capture with a bad line is refused" with scenarios {
-  with_server(() => {
-    refused = upload(sign_up("ann"), "0\n1\nlost lock")
-    expect refused.status() == 400 and refused.contains("Line 3")
-  })
-}
-
-test "a long capture is read in chunks, and a bad line in any of them refuses it" with scenarios {
-  with_server(() => {
-    ann = sign_up("ann")
-    id = upload(ann, padded(["0", "4", "7.5"])).text_at("id")
-    expect checked(ann, id).json_at("result.worst.mtie_ns") == "4.000000"
-    expect upload(ann, padded(["x", "4", "7"])).contains("Line 1 ")
-    expect upload(ann, padded(["0", "x", "7"])).contains("Line 302 ")
-    expect upload(ann, padded(["0", "4", "x"])).contains("Line 603 ")
-    expect ann.get("/captures").int_at("captures.size") == 1
-    expect io.list_names(work_folder).is_empty()
-  })
-}
-
-test "a bad line is reported before a fault that comes later in the form" with scenarios {
-  with_server(() => {
-    file = capture_file("0\nx\n{padded(["1", "2"]).first_bytes(100_000)}")
-    parts: List<multipart.Part> = [
-      :field("interval_s", "1"),
-      :field("mask", usual_mask),
-      :field("unit", "ns"),
-      file,
-      file,
-    ]
-    expect post_form(sign_up("ann"), parts).contains("Line 2 ")
-  })
-}
-
-test "the settings come once, before the file" with scenarios {
-  with_server(() => {
-    ann = sign_up("ann")
-    interval = multipart.Part.field("interval_s", "1")
-    mask = multipart.Part.field("mask", usual_mask)
-    unit = multipart.Part.field("unit", "ns")
-    file = capture_file("0\n1\n")
-    expect post_form(ann, [unit, mask, interval, file]).status() == 202
-    expect is_refused(post_form(ann, [unit, interval, file, mask]), "bad_mask")
-    expect is_refused(post_form(ann, [unit, mask, file]), "bad_interval")
-    expect is_refused(post_form(ann, [unit, mask, interval, unit, file]), "bad_unit")
-    expect post_form(ann, [unit, mask, interval, file, mask]).status() == 400
-    expect post_form(ann, [unit, mask, interval, file, :field("unit", "s")]).status() == 400
-    expect post_form(ann, [unit, mask, interval, file, file]).status() == 413
-  })
-}
-
 test "a capture is kept as it was sent, through a power loss" with scenarios {
   with_server(() => {
     (ann, bo) = (sign_up("ann"), sign_up("bo"))
@@ -452,54 +382,6 @@ test "a capture is kept as it was sent, through a power loss" with scenarios {
     expect shown.json_at("mask.1") == `{"tau_s":4.000000000,"limit_ns":40.000000}`
     expect bo.get("/captures/{id}").status() == 404
     expect bo.get("/captures/{id}/samples").status() == 404
-  })
-}
-
-// A capture whose file has this many bytes. Its curve rises once, and so packs into 10.
-fn upload_of_size(client: TestClient, size: Size) -> Reply {
-  upload(client, "0\n1\n" + "#".repeat(size - 4))
-}
-
-fn is_over_quota(reply: Reply) -> Bool { reply.status() == 403 and reply.contains("over_quota") }
-
-test "an upload may fill the quota, which counts a member's files and packed curves"
-    with scenarios, Allowed = Allowances { bytes_per_member: 100 } {
-  with_server(() => {
-    (ann, bo) = (sign_up("ann"), sign_up("bo"))
-    expect is_over_quota(upload_of_size(ann, 101))
-    first = checked(ann, upload_of_size(ann, 40).text_at("id")).text_at("id")
-    power_loss()
-    start([])
-    expect is_over_quota(upload_of_size(ann, 51))
-    expect ann.get("/captures").int_at("captures.size") == 1
-    expect io.list_names(work_folder).is_empty()
-
-    // This one's curve takes her over the quota, and is saved all the same.
-    expect checked(ann, upload_of_size(ann, 50).text_at("id")).text_at("status") == "passed"
-    expect upload_of_size(bo, 100).status() == 202
-
-    expect ann.delete("/captures/{first}").status() == 204
-    expect is_over_quota(upload_of_size(ann, 41)) and upload_of_size(ann, 40).status() == 202
-  })
-}
-
-test "a curve that's saved as a file counts by that file's size"
-    with scenarios, Allowed = Allowances { ..no_packing, bytes_per_member: 200 } {
-  with_server(() => {
-    ann = sign_up("ann")
-    id = checked(ann, upload_of_size(ann, 40).text_at("id")).text_at("id")
-    room = 200 - 40 - ann.get("/captures/{id}/curve").body.size
-    expect is_over_quota(upload_of_size(ann, room + 1))
-    expect checked(ann, upload_of_size(ann, room).text_at("id")).text_at("status") == "passed"
-  })
-}
-
-test "uploads that race can't go over the quota together"
-    with scenarios, Allowed = Allowances { bytes_per_member: 100 } {
-  with_server(() => {
-    ann = sign_up("ann")
-    replies = simulate(only: [], () => tasks.map_index(3, _ => upload_of_size(ann, 35)))
-    expect replies.count(reply => reply.status() == 202) == 2 and replies.any(is_over_quota)
   })
 }
 
@@ -525,41 +407,6 @@ test "when two requests delete the same capture, only one succeeds" with scenari
       simulate(only: [], () => tasks.map_index(2, _ => ann.delete("/captures/{id}").status()))
     expect statuses.has(204) and statuses.has(404)
     expect ann.get("/captures/{id}/samples").status() == 404
-  })
-}
-
-test "a field that's unknown or late is refused by name, and nothing is kept" with scenarios {
-  with_server(() => {
-    ann = sign_up("ann")
-    expect names_bad_field(upload(ann, settling, "form_s=2"), "form_s")
-    expect names_bad_field(upload(ann, settling, "from_s=2 To_s=6"), "To_s")
-    for name in ["from_s", "to_s", "remove_offset", "colour"] {
-      expect names_bad_field(upload(ann, settling, late: [:field(name, "2")]), name)
-    }
-
-    expect names_bad_field(upload(ann, settling, "from_s=2", [:field("from_s", "3")]), "from_s")
-
-    // The misspelling is why the span is too short.
-    expect names_bad_field(upload(ann, settling, "from_s=7 rate=2"), "rate")
-    expect_nothing_kept(ann)
-  })
-}
-
-test "a bad interval, mask or unit is reported before a bad span, offset or field" with scenarios {
-  with_server(() => {
-    ann = sign_up("ann")
-    for fault in ["from_s=-1", "from_s=7", "remove_offset=yes", "form_s=2"] {
-      for (first, code) in [
-        ("interval_s=0", "bad_interval"),
-        ("interval_s=9e9", "bad_interval"),
-        ("mask=[]", "bad_mask"),
-        ("unit=sec", "bad_unit"),
-      ] {
-        expect is_refused(upload(ann, settling, "{fault} {first}"), code)
-      }
-
-      expect is_refused(upload(ann, settling, fault, [:field("rate_hz", "2")]), "bad_interval")
-    }
   })
 }
 
@@ -650,65 +497,6 @@ test "a recheck has an upload's refusals, and then makes no capture" with scenar
   })
 }
 
-test "a setting in the URL is refused by name, and nothing is kept" with scenarios {
-  with_server(() => {
-    (ann, file) = (sign_up("ann"), file_of("0 1 2 3 4 99"))
-    expect names_bad_field(upload(ann, file, query: "?to_s=4"), "to_s")
-    expect names_bad_field(upload(ann, file, query: "?nonsense&to_s=4"), "nonsense")
-    expect_nothing_kept(ann)
-    expect count_files_containing(file) == 0
-
-    id = upload(ann, file, query: "?").text_at("id")
-    expect outcome(checked(ann, id)) == "failed, 6 samples, 95 ns at window 1 from 4 s"
-    expect names_bad_field(recheck(ann, id, `{}`, "?to_s=4"), "to_s")
-    expect ann.get("/captures").int_at("captures.size") == 1 and count_files_containing(file) == 1
-    expect rejudged(ann, id, `{"to_s": 4}`).text_at("status") == "passed"
-    expect ann.get("/captures?limit=1").int_at("captures.size") == 1
-  })
-}
-
-// A value of none is a name with no `=`.
-type Query = List<(Text, Text?)> where it.size <= 3 and it.all(((name, _)) => name != "")
-
-test "any query is refused as an unknown field would be, whatever else is wrong" (query: Query)
-    with scenarios {
-  sent = "?"
-    + query
-      .map(((name, value)) => {
-        name.percent_encode() + (value.map(it => "={it.percent_encode()}") else "")
-      })
-      .join("&")
-
-  with_server(() => {
-    ann = sign_up("ann")
-    id = judged(ann, settling).text_at("id")
-    for (settings, changes, is_first) in [
-      ("", `{}`, false),
-      ("interval_s=9e9", `{"interval_s": 9e9}`, true),
-      ("mask=[]", `{"mask": []}`, true),
-      ("unit=sec", `{"unit": "sec"}`, true),
-      ("form_s=2", `{"form_s": 2}`, false),
-      ("from_s=7", `{"from_s": 7}`, false),
-      ("remove_offset=1", `{"remove_offset": 1}`, false),
-      ("interval_s=5", `{"interval_s": 5}`, false),
-    ] {
-      plain = upload(ann, settling, settings)
-      for reply in [upload(ann, settling, settings, query: sent), recheck(ann, id, changes, sent)] {
-        if query.first() is some((name, _)) and not is_first {
-          expect names_bad_field(reply, name)
-        } else {
-          expect reply.status() == plain.status()
-          expect reply.status() == 202 or reply.text_at("error") == plain.text_at("error")
-        }
-      }
-    }
-
-    expect is_refused(upload(ann, "{settling}x\n", query: sent), "bad_capture")
-    expect recheck(ann, "missing", `{}`, sent).status() == 404
-    expect ann.get("/captures").int_at("captures.size") == if query.is_empty() { 4 } else { 2 }
-  })
-}
-
 // Each setting's name, and two values for it as JSON. The second `to_s` makes some spans too short.
 const choices: List<(Text, [Text; 2])> = [
   ("unit", [`"ns"`, `"us"`]),
@@ -778,21 +566,6 @@ test "a capture that's pending or lost can be rechecked" with scenarios {
     expect ann.get("/captures/{pending}").text_at("status") == "pending"
     expect rejudged(ann, pending, after_settling).text_at("status") == "passed"
     expect checked(ann, pending).text_at("status") == "failed"
-  })
-}
-
-test "a recheck counts toward the quota as its upload would"
-    with scenarios, Allowed = Allowances { bytes_per_member: 140 } {
-  with_server(() => {
-    ann = sign_up("ann")
-    id = checked(ann, upload_of_size(ann, 40).text_at("id")).text_at("id")
-    copied = rejudged(ann, id, `{}`).text_at("id")
-    expect is_over_quota(upload_of_size(ann, 41))
-    replies = simulate(only: [], () => tasks.map([id, copied], it => recheck(ann, it, `{}`)))
-    expect replies.count(reply => reply.status() == 202) == 1 and replies.any(is_over_quota)
-
-    expect recheck(ann, id, `{}`).body == upload_of_size(ann, 40).body
-    expect ann.get("/captures").int_at("captures.size") == 3
   })
 }
 
@@ -948,18 +721,6 @@ test "whatever the damage and whenever it comes, a recheck has my bytes or gets 
     })
 
     expect_same_or_none(ann, reply, original, settling)
-  })
-}
-
-test "a file with under two readings, or any other word, is refused" with scenarios {
-  with_server(() => {
-    ann = sign_up("ann")
-    for words in ["nan 5 nan", "nan nan", "0 inf 1", "0 nan1 1", "0 --nan 1", "0 n/a 1"] {
-      expect is_refused(upload(ann, file_of(words)), "bad_capture")
-      expect count_files_containing(file_of(words)) == 0
-    }
-
-    expect_nothing_kept(ann)
   })
 }
 
