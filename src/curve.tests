@@ -26,24 +26,32 @@ test "every window has the direct scan's error" (wander: Wander, size: u8) {
   expect found(samples) == scanned(samples)
 }
 
-test "so it has with many blocks" (wander: Wander, size: u8, any_grid: AnyGrid) {
+test "the curve is exact with many blocks" (wander: Wander, size: u8, any_grid: AnyGrid) {
   samples = wander.samples(Int(size) + 200)
   expect found(samples, any_grid.grid()) == measured(samples)
 }
 
-test "so it has when the clock fails" (wander: Wander, faults: Faults, any_grid: AnyGrid) {
+test "the curve is exact when the clock fails" (wander: Wander, faults: Faults, any_grid: AnyGrid) {
   samples = wander.with_faults(300, faults)
   errors = measured(samples)
   expect found(samples, any_grid.grid()) == errors and plain_curve(samples) == errors
 }
 
-test "so it has when it's read by a coarse counter" (wander: Wander, step: u8, any_grid: AnyGrid) {
+test "the curve is exact when the clock is read by a coarse counter" (
+  wander: Wander,
+  step: u8,
+  any_grid: AnyGrid,
+) {
   quantum = Int(step) + 1
   samples = wander.samples(300).map(phase => Phase(phase.round_down(quantum) + 7))
   expect found(samples, any_grid.grid()) == measured(samples)
 }
 
-test "so it has when its range needs over 32 bits" (wander: Wander, bits: u8, any_grid: AnyGrid) {
+test "the curve is exact when the samples' range needs over 32 bits" (
+  wander: Wander,
+  bits: u8,
+  any_grid: AnyGrid,
+) {
   // The wandering itself takes up to 17 bits.
   gain = 1 << (Int(bits) % 43)
   coarse = wander.samples(300)
@@ -55,7 +63,7 @@ fn found_with_tilt(samples: [Phase], grid: Grid) -> List<Spread> {
   clocks.pieces_in(clocks.trace_of(samples, grid).with_tilt()).flat_map(piece => piece.errors())
 }
 
-test "so it has with a tilt, when a counter's readings have lost their offset" (
+test "the curve is exact with a tilt, when a counter's readings have lost their offset" (
   wander: Wander,
   faults: Faults,
   any_grid: AnyGrid,
@@ -83,7 +91,7 @@ fn with_runs(readings: [Phase], step: Int, runs: [(u8, u8)]) -> List<Phase> {
   clocks.plain_filled(lines).samples
 }
 
-test "so it has with a step, when a counter's missed readings have been filled in" (
+test "the curve is exact with a step, when a counter's missed readings have been filled in" (
   wander: Wander,
   faults: Faults,
   runs: Runs,
@@ -100,7 +108,7 @@ test "the step is found, though filled samples aren't on it" {
   expect trace.scale.quantum == 1 and trace.scale.spread(trace.step else 0) == 1_000
 }
 
-test "so it has for any samples at all" (samples: List<Phase>, any_grid: AnyGrid) {
+test "the curve is exact for any samples at all" (samples: List<Phase>, any_grid: AnyGrid) {
   few = samples.first_items(200)
   if few.is_empty() { return }
   expect found(few) == scanned(few) and found(few, any_grid.grid()) == scanned(few)
@@ -127,7 +135,7 @@ test "the steepest drift doesn't overflow" {
   for samples in [ramp, jump] { expect found(samples) == scanned(samples) }
 }
 
-test "nor does the widest range, with the steepest slopes along whole blocks" {
+test "the widest range doesn't overflow, with the steepest slopes along whole blocks" {
   period = each(2, 4_096, 8_192, 12_000)
   samples = List<Phase>.filled_by(9_000, at => {
     if at % period < period / 2 { at % 3 - max_phase } else { max_phase - at % 5 }
@@ -139,7 +147,7 @@ test "nor does the widest range, with the steepest slopes along whole blocks" {
   }
 }
 
-test "nor does rounding the widest range to the largest step" {
+test "rounding the widest range to the largest step doesn't overflow" {
   step = 1 << 57
   samples = List<Phase>.filled_by(9_000, at => {
     if at == 8_999 {
@@ -189,7 +197,7 @@ fn folded(samples: [Phase], stride: Stride, grid: Grid = Grid {}) -> List<Spread
   pieces.flat_map(piece => piece.errors())
 }
 
-test "a fold gives the same curve, at any stride" (
+test "a fold's curve is exact at any stride" (
   wander: Wander,
   faults: Faults,
   any_stride: AnyStride,
@@ -205,13 +213,19 @@ test "a fold gives the same curve, at any stride" (
   expect folded(samples, any_stride.stride(), any_grid.grid()) == plain_curve(samples)
 }
 
-test "so it does for any samples at all" (samples: List<Phase>, any_stride: AnyStride) {
+test "a fold's curve is exact for any samples at all" (
+  samples: List<Phase>,
+  any_stride: AnyStride,
+) {
   few = samples.first_items(200)
   if few.is_empty() { return }
   expect folded(few, any_stride.stride()) == scanned(few)
 }
 
-test "and where the stride fits, so that most pairs are ruled out" (period: u8, noise: u8) {
+test "a fold's curve is exact where the stride fits, so that most pairs are ruled out" (
+  period: u8,
+  noise: u8,
+) {
   (stride, sign) = (Int(period) % 100 + 1, each(1, -1))
   samples = clocks.patterned(5_000, stride, Int(noise) + 1).map(phase => Phase(sign * phase))
   gains: List<Gain> = [(sign * 50 * stride) << 16]

@@ -100,6 +100,6 @@ test "the size of a million rows takes little work" {
   expect quick_size(mask) > 40_000_000
 }
 
-test "so it does under any mask" (turns: Turns) {
+test "the size of a million rows takes little work under any mask" (turns: Turns) {
   expect quick_size(zigzag(turns, 1_000)) > 30_000_000
 }

@@ -67,7 +67,11 @@ test "the limit is the power law, rounded down" (p: u8, q: u8, seconds: u16) {
 
 // The breakpoints' times are in the ratio (a/b)^run, and their limits in the ratio (a/b)^rise or
 // its inverse. Small times often put a whole femtosecond exactly on the line.
-test "so it is at any time, with limits of any size" (p: u8, q: u8, is_falling: Bool) {
+test "the limit is the power law at any time, with limits of any size" (
+  p: u8,
+  q: u8,
+  is_falling: Bool,
+) {
   (rise, run) = (Int(p) % 3 + 1, Int(q) % 3 + 1)
   for _ in 0..40 {
     a = any_up_to(1_000_000)
@@ -89,7 +93,7 @@ test "so it is at any time, with limits of any size" (p: u8, q: u8, is_falling: 
 }
 
 // The same lines, at times that fall between two nanoseconds.
-test "so it is at a fraction of a nanosecond" (p: u8, q: u8, is_falling: Bool) {
+test "the limit is the power law at a fraction of a nanosecond" (p: u8, q: u8, is_falling: Bool) {
   (rise, run) = (Int(p) % 3 + 1, Int(q) % 3 + 1)
   for _ in 0..40 {
     denominator: Rate = any_up_to(1_000_000)
@@ -112,7 +116,7 @@ test "so it is at a fraction of a nanosecond" (p: u8, q: u8, is_falling: Bool) {
 }
 
 // At k/n of the way along on log axes, limit^n = from^(n - k) * to^k.
-test "so it is between any two limits" (steps: u8, step: u8) {
+test "the limit is the power law between any two limits" (steps: u8, step: u8) {
   n = Int(steps) % 4 + 2
   k = Int(step) % (n - 1) + 1
   for _ in 0..40 {

@@ -14,7 +14,11 @@ test "any samples read back exactly" (samples: List<Phase>, batch_size: u8) {
   if not samples.is_empty() { expect read_back(samples, Int(batch_size) + 1).0 == samples }
 }
 
-test "so do a counter's, and their quantum is found" (wander: Wander, step: u32, batch_size: u8) {
+test "a counter's samples read back exactly, and their quantum is found" (
+  wander: Wander,
+  step: u32,
+  batch_size: u8,
+) {
   samples = wander.samples(200).map(phase => Phase(phase * step + 5))
   var quantum = 0
   for phase in samples { quantum = (phase - samples[0]).gcd(quantum) }

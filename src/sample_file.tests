@@ -125,13 +125,13 @@ test "there's a limit on the number of samples" {
   expect reader.add("2\n", edit batch) fails error.Error { status: 413, .. }
 }
 
-test "missed readings count toward it" {
+test "missed readings count toward the limit on samples" {
   var reader = Reader { unit: :ns, count: max_samples - 1 }, batch = Batch {}
   reader.add("nan\n", edit batch)
   expect reader.add(each("2\n", "nan\n"), edit batch) fails error.Error { status: 413, .. }
 }
 
-test "it holds for lines that are read many at a time" {
+test "the limit on samples holds for lines that are read many at a time" {
   room = each(1, 2, 17, 18, 19, 100)
   var reader = Reader { unit: :ns, count: max_samples - room }, batch = Batch {}
   expect reader.add("1\n".repeat(400), edit batch) fails error.Error { status: 413, .. }
@@ -160,7 +160,10 @@ test "lines are read or refused as the plain version does" (lines: u8, chunk_siz
   expect outcome(() => batch_of(file, Int(chunk_size) + 1)) == outcome(() => plain_read(file))
 }
 
-test "so are lines that are alike, with one byte changed" (place: u16, byte: u8) {
+test "like lines with one byte changed are read or refused as the plain version does" (
+  place: u16,
+  byte: u8,
+) {
   (digits, places) = (Sim.below(10) + 1, Sim.below(8))
   ending = sim.one_of(["\n", "\r\n"])
   var file = List<u8>()
@@ -180,7 +183,7 @@ test "so are lines that are alike, with one byte changed" (place: u16, byte: u8)
   expect outcome(() => batch_of(file, 4096)) == outcome(() => plain_read(file))
 }
 
-test "so are the longest lines" {
+test "the longest lines are read or refused as the plain version does" {
   line = "#".repeat(max_line_bytes + each(-2, -1, 0, 1))
   file = "1\n2\n{line}{each("", "\r", "\n", "\r\n3", "\r\r\n")}"
   chunk_size = each(21_847, max_line_bytes + 4, max_line_bytes + 5)

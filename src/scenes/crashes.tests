@@ -48,7 +48,8 @@ test "whatever fails, each accepted capture is kept and gets its own verdict" wi
   with_server(check_captures_outlast_faults)
 }
 
-test "so it is if its curve is too large to pack" with scenarios, Allowed = no_packing {
+test "whatever fails, a capture whose curve is too large to pack is kept and gets its verdict"
+    with scenarios, Allowed = no_packing {
   set_time_limit(5m)
   with_server(check_captures_outlast_faults)
 }

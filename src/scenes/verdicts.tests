@@ -24,7 +24,8 @@ test "a capture that lies exactly on the mask passes" with scenarios {
   })
 }
 
-test "so does one whose errors are too long for a float" with scenarios {
+test "a capture that's on the mask passes, though its errors are too long for a float"
+    with scenarios {
   with_server(() => {
     ann = sign_up("ann")
     mask = `[{"tau_s":1,"limit_ns":1e9},{"tau_s":1000,"limit_ns":1e12}]`

@@ -62,7 +62,7 @@ test "a capture whose work file has gone says so, and can still be downloaded" w
   })
 }
 
-test "so does one whose work file is cut short" with scenarios {
+test "a capture is lost if its work file is cut short" with scenarios {
   check_after_change("lost", bytes => bytes.truncate(bytes.size / 2))
 }
 
@@ -86,7 +86,7 @@ test "a work file that begins with 0xff is lost, and its capture can be rechecke
   })
 }
 
-test "so it is whichever other byte its work file begins with" with scenarios {
+test "a capture is lost whichever other byte its work file begins with" with scenarios {
   set_time_limit(5m)
   mask = each(1..256)
   check_after_change("lost", bytes => bytes[0] ^= u8(mask))
@@ -94,7 +94,7 @@ test "so it is whichever other byte its work file begins with" with scenarios {
 
 type Damage = flipped(bit: u8) | cut_short | zeroed_to_end | repeated
 
-test "nor does any other damage to it give a verdict" (damage: Damage) with scenarios {
+test "no damage to a work file gives a verdict" (damage: Damage) with scenarios {
   check_after_change("lost", bytes => {
     (before, at) = (copy bytes, Sim.below(bytes.size))
     match damage {
@@ -180,7 +180,9 @@ test "a work file with no checksum, as an earlier release left, is still checked
   check_after_change("failed", bytes => bytes = packed([0, 11_000_000]))
 }
 
-test "but its samples come from the stored file, so damage to them changes nothing" with scenarios {
+// Its samples come from the stored file.
+test "damage to the samples of a work file with no checksum doesn't change the verdict"
+    with scenarios {
   check_after_change("failed", bytes => {
     bytes = packed([0, 11_000_000])
     at = bytes.find_bytes([1, 0, 1, 0]) else panic("the row has a width, and two counts")
