@@ -66,3 +66,12 @@ test "a setting in the URL is refused by name, and nothing is kept" with scenari
     expect ann.get("/captures?limit=1").int_at("captures.size") == 1
   })
 }
+
+test "a query parameter is refused by its decoded name, or by none if that's empty" with scenarios {
+  with_server(() => {
+    (ann, file) = (sign_up("ann"), file_of("0 1 2 3 4"))
+    expect names_bad_field(upload(ann, file, query: "?to%5Fs=4"), "to_s")
+    nameless = upload(ann, file, query: "?=4")
+    expect is_refused(nameless, "bad_field") and not nameless.body.contains(`"field"`)
+  })
+}

@@ -2,8 +2,8 @@
 import io
 import server/scenarios { count_files_containing }
 import ./helpers {
-  checked, expect_nothing_kept, file_of, is_refused, padded, sign_up, upload, with_server,
-  work_folder,
+  checked, expect_nothing_kept, file_of, is_refused, judged, outcome, padded, sign_up, upload,
+  with_server, work_folder,
 }
 
 test "a capture with a bad line is refused" with scenarios {
@@ -35,5 +35,21 @@ test "a file with under two readings, or any other word, is refused" with scenar
     }
 
     expect_nothing_kept(ann)
+  })
+}
+
+test "a bare CR doesn't end a comment, and CR LF does" with scenarios {
+  with_server(() => {
+    (ann, file) = (sign_up("ann"), "0\n# relock\r99\n0\n0\n0\n0\n")
+    expect outcome(judged(ann, file)) == "passed, 5 samples, 0 ns at window 1 from 0 s"
+    expect outcome(judged(ann, file.replace("\r", "\r\n")))
+      == "failed, 6 samples, 99 ns at window 1 from 0 s"
+  })
+}
+
+test "a last line that's cut off is judged as it stands" with scenarios {
+  with_server(() => {
+    expect outcome(judged(sign_up("ann"), "0\n1.2e-9\n1.2", "unit=s"))
+      == "failed, 3 samples, 1199999998.8 ns at window 1 from 1 s"
   })
 }

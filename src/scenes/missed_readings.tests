@@ -196,3 +196,21 @@ test "each missed reading in a span is counted once, as filled or as left out" (
     expect shown.int_at("result.samples") + left_out(shown) == inside.size
   })
 }
+
+test "missed readings are counted alike with and without the offset, in a span at a rate"
+    with scenarios {
+  with_server(() => {
+    (ann, file) = (sign_up("ann"), file_of("9 nan 0 0.021 nan 0.061 0.08 nan nan 7"))
+    leveled = judged(ann, file, "unit=us rate_hz=2 from_s=0.5 to_s=4 remove_offset=true")
+    expect outcome(leveled) == "passed, 5 samples, 1 ns at window 2 from 1 s"
+    expect leveled.json_at("result.offset_ppb") == "40.000000"
+
+    kept = rejudged(ann, leveled.text_at("id"), `{"remove_offset": false}`)
+    expect outcome(kept) == "failed, 5 samples, 41 ns at window 2 from 1 s"
+    expect kept.json_at("result.offset_ppb") == "null"
+    for shown in [leveled, kept] {
+      expect filled(shown) == 1 and left_out(shown) == 3
+      expect shown.json_at("result.covers_mask") == "false"
+    }
+  })
+}

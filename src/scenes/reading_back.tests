@@ -19,6 +19,17 @@ test "captures are listed newest first, a page at a time" with scenarios {
   })
 }
 
+test "a page has from 1 to 200 captures" with scenarios {
+  with_server(() => {
+    ann = sign_up("ann")
+    expect ann.get("/captures?limit=200").status() == 200
+    for limit in [0, 201] {
+      refused = ann.get("/captures?limit={limit}")
+      expect refused.status() == 400 and refused.text_at("field") == "limit"
+    }
+  })
+}
+
 test "the curve has every window, and outlasts a power loss" with scenarios {
   with_server(() => {
     ann = sign_up("ann")

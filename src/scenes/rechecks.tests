@@ -5,9 +5,9 @@ import server/scenarios {
   Reply, TestClient, anonymous, count_files_containing, set_disk_fault, start, wait,
 }
 import ./helpers {
-  checked, curve_of, errors_of, expect_nothing_kept, is_refused, judged, names_bad_field, outcome,
-  recheck, rejudged, settling, settling_fast, sign_up, stop_after_upload, upload, usual_mask,
-  with_server, work_folder,
+  checked, curve_of, errors_of, expect_nothing_kept, file_of, is_refused, judged, names_bad_field,
+  outcome, recheck, rejudged, settling, settling_fast, sign_up, stop_after_upload, upload,
+  usual_mask, with_server, work_folder,
 }
 
 const after_settling = `{"from_s": 2, "remove_offset": true}`
@@ -224,5 +224,15 @@ test "a recheck that races its original's deletion is whole, or is 404" with sce
     wait(1m)
     if reply.status() == 404 { return expect_nothing_kept(ann) }
     expect_whole(ann, reply.text_at("id"), as_rechecked)
+  })
+}
+
+test "a recheck that's sent twice makes two captures, even with one idempotency-key"
+    with scenarios {
+  with_server(() => {
+    ann = sign_up("ann")
+    id = judged(ann, file_of("0 1 2 3 4")).text_at("id")
+    keyed = ann.with_header("idempotency-key", "again")
+    expect rejudged(keyed, id, `{}`).text_at("id") != rejudged(keyed, id, `{}`).text_at("id")
   })
 }

@@ -2,8 +2,8 @@
 import multipart
 import server/scenarios
 import ./helpers {
-  capture_file, is_refused, judged, names_bad_field, padded, post_form, recheck, settling, sign_up,
-  upload, usual_mask, with_server,
+  capture_file, file_of, is_refused, judged, names_bad_field, padded, post_form, recheck, settling,
+  sign_up, upload, usual_mask, with_server,
 }
 
 test "a bad interval or mask is reported before a bad unit" with scenarios {
@@ -43,6 +43,34 @@ test "a bad line is reported before a fault that comes later in the form" with s
       file,
     ]
     expect post_form(sign_up("ann"), parts).contains("Line 2 ")
+  })
+}
+
+test "a bad field or value is reported before a span that's too short" with scenarios {
+  with_server(() => {
+    ann = sign_up("ann")
+    for (settings, code) in [
+      ("from_s=7", "bad_span"),
+      ("from_s=7 remove_offset=yes", "bad_offset"),
+      ("from_s=-1 remove_offset=yes", "bad_span"),
+      ("from_s=-1 remove_offset=yes colour=1", "bad_field"),
+    ] {
+      expect is_refused(upload(ann, file_of("0 1 2 3 4"), settings), code)
+    }
+  })
+}
+
+test "a rate after the file is reported after a bad line, unless that has no ending"
+    with scenarios {
+  with_server(() => {
+    ann = sign_up("ann")
+    for (file, code) in [
+      ("0\nx\n", "bad_capture"),
+      ("0\nx", "bad_interval"),
+      ("0\n", "bad_interval"),
+    ] {
+      expect is_refused(upload(ann, file, late: [:field("rate_hz", "2")]), code)
+    }
   })
 }
 

@@ -1,6 +1,9 @@
 // How a capture is judged against its mask, and which masks are refused.
 import server/scenarios
-import ./helpers { checked, is_refused, judged, sign_up, upload, with_server }
+import ./helpers {
+  checked, curve_heading, curve_of, file_of, is_refused, judged, outcome, sign_up, upload,
+  with_server,
+}
 
 test "a capture that's over the mask fails, and its worst window is named" with scenarios {
   with_server(() => {
@@ -68,5 +71,35 @@ test "a capture that the mask says nothing about is refused, and doesn't pass" w
     ann = sign_up("ann")
     expect is_refused(upload(ann, "0\n900\n", "interval_s=0.5"), "outside_mask")
     expect is_refused(upload(ann, "0\n900\n", "interval_s=5"), "outside_mask")
+  })
+}
+
+test "under a falling mask, the longest window may be the worst" with scenarios {
+  with_server(() => {
+    ann = sign_up("ann")
+    mask = `mask=[{"tau_s":1,"limit_ns":40},{"tau_s":2,"limit_ns":20},{"tau_s":4,"limit_ns":10}]`
+    shown = judged(ann, file_of("0 2 4 6 10"), mask)
+    expect outcome(shown) == "passed, 5 samples, 10 ns at window 4 from 0 s"
+    expect curve_of(ann, shown).lines() == [
+      curve_heading,
+      "1,1.000000000,4.000000,40.000000",
+      "2,2.000000000,6.000000,20.000000",
+      "3,3.000000000,8.000000,13.333333",
+      "4,4.000000000,10.000000,10.000000",
+    ]
+
+    expect outcome(judged(ann, file_of("0 2 4 6 10.000001"), mask))
+      == "failed, 5 samples, 10.000001 ns at window 4 from 0 s"
+  })
+}
+
+test "a dip in the mask that no window falls in isn't judged, and counts as covered"
+    with scenarios {
+  with_server(() => {
+    mask = `[{"tau_s":1,"limit_ns":100},{"tau_s":1.5,"limit_ns":10},{"tau_s":2,"limit_ns":100}]`
+    shown = judged(sign_up("ann"), file_of("0 50 0 50 0"), "mask={mask}")
+    expect outcome(shown) == "passed, 5 samples, 50 ns at window 1 from 0 s"
+    expect shown.json_at("result.worst.limit_ns") == "100.000000"
+    expect shown.json_at("result.covers_mask") == "true"
   })
 }
