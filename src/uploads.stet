@@ -10,13 +10,14 @@ import ./access
 import ./allowances { Allowed }
 import ./capture_settings { Settings, bad_interval, bad_offset, bad_span }
 import ./checks
+import ./converter { Tally }
 import ./offset
 import ./replies { CaptureReply }
 import ./sample_file
 import ./state { Capture, database }
 import ./units
 import ./verdict
-import ./work_files { Tally }
+import ./work_files
 
 const max_form_bytes = 1 << 30
 const max_field_bytes = 65_536  // A mask is kept in memory, and this is room for 1,000 breakpoints.

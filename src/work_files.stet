@@ -7,16 +7,16 @@ import io
 import queue
 import tasks
 import uuid
-import ./gaps { Filler, Gaps }
+import ./converter { Converter, Tally }
+import ./gaps { Gaps }
 import ./helpers
-import ./packed_samples { Packer, summary_bytes }
-import ./sample_file { Batch, Reader }
+import ./packed_samples { summary_bytes }
 import ./span { Places, Span }
 import ./state { Capture, database }
 import ./steady_files { Cursor }
 import ./stored_files
 import ./trace { AnyTrace }
-import ./units { Phase, Spread, Unit }
+import ./units { Unit }
 
 fn folder() -> Path { "{database.upload_folder().path}/unchecked" }
 fn path_of(name: Str) -> Path { "{folder()}/{name}" }
@@ -31,61 +31,6 @@ const checksum_bytes = 4
 fn checksum_of(name: Str) -> u32 { crc.crc32c(0, name) }
 
 pub fn new_name() -> Text { "{uuid.v4(Random.bytes(16))}" }
-
-// Turns a capture's text into the packed form of the samples that are judged. `batch` and `samples`
-// are only kept for their memory.
-type Converter {
-  reader: Reader,
-  places: Places,
-  filler: Filler = Filler(),
-  packer: Packer = Packer(),
-  batch: Batch = Batch {},
-  samples: List<Phase> = [],
-}
-
-fn Converter.new(unit: Unit, places: Places = Places {}) -> Converter {
-  Converter { reader: Reader(unit), places }
-}
-
-// Takes the next chunk, or none at the end, and writes the packed form's next bytes. Its last come
-// from the packer's `finish`.
-fn Converter.next(edit self, chunk: [u8]?, write: fn(List<u8>) fails error.Error) {
-  start = @reader.count
-  @batch.clear()
-  if chunk is some(bytes) { @reader.add(bytes, edit @batch) } else { @reader.finish(edit @batch) }
-
-  // The span is picked first, so that no reading outside it is used to fill a run.
-  @samples.clear()
-  @batch.each_stretch((offset, stretch) => {
-    readings = @places.in_batch(stretch, start + offset)
-    if readings.is_empty() { return }
-    while not @filler.add(max(start + offset, @places.first), readings, edit @samples) {
-      write(@packer.add(@samples))
-      @samples.clear()
-
-      // A write needn't wait, and a long run would hold up the other requests on this core.
-      if not tasks.yield_now() { fail helpers.interrupted() }
-    }
-  })
-
-  write(@packer.add(@samples))
-}
-
-// How many samples a capture has, and how far apart the highest and lowest that are judged are.
-pub data Tally { in_file: Size, judged: Size, spread: Spread }
-
-fn Converter.tally(self) -> Tally {
-  Tally { in_file: @reader.count, judged: @packer.count(), spread: @packer.spread() }
-}
-
-// Call this at the file's end, if the span has a reading.
-fn Converter.gaps(self) -> Gaps {
-  Gaps {
-    skipped: @filler.first - @places.first,
-    filled: @filler.filled,
-    left_out: @places.count_in(@reader.count) - @packer.count(),
-  }
-}
 
 // The file is synced in the background each time that it grows by this much, so that there's little
 // left to wait for at its end.
@@ -115,7 +60,7 @@ pub fn with_copy<I: Any, R: Owned>(
 
     if chunk is none {
       accept(input, converter.tally())
-      written.finish(file, converter.packer.finish(), converter.gaps())
+      written.finish(file, converter.last_bytes(), converter.gaps())
       finish_syncs()
     }
 
@@ -254,8 +199,8 @@ fn pack_text(take text: stored_files.Reader, unit: Unit) -> List<u8>? {
   loop {
     chunk = text.next_chunk()
     converter.next(chunk, bytes => packed.extend(bytes)) catch _ { return none }
-    if converter.reader.missed > 0 { return none }
-    if chunk is none { return packed + converter.packer.finish() }
+    if converter.has_seen_nan() { return none }
+    if chunk is none { return packed + converter.last_bytes() }
   }
 }
 

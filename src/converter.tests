@@ -10,7 +10,7 @@ test "a long run is written a part at a time, and packs as the filled samples wo
   }
 
   :narrow(trace) =
-    packed_samples.unpack_bytes(packed + converter.packer.finish()) else panic("its range is small")
+    packed_samples.unpack_bytes(packed + converter.last_bytes()) else panic("its range is small")
   ramp = List<Phase>.filled_by(count + 1, at => at * 1_000)
   expect trace.phases(0, trace.heights.size) == [7_000] + ramp + [75_000_500, 1_000]
   expect converter.gaps() == Gaps { skipped: 1, filled: count, left_out: 2 } and writes == 3
