@@ -6,7 +6,7 @@ import server/http { Request, Response, SignedIn }
 import server/verbs { Verbs }
 import ./access
 import ./curve_downloads
-import ./work_files
+import ./work_folder
 import ./replies { CaptureReply }
 import ./state { Capture, database }
 
@@ -60,7 +60,7 @@ fn delete(caller: SignedIn<Text>, request: Request, id: Str) -> Response {
 
   // Its check would remove this too, but may be waiting behind long ones.
   if response.status == 204 and before?.progress is some(:waiting(work_file)) {
-    work_files.discard(work_file)
+    work_folder.discard(work_file)
   }
 
   response

@@ -18,6 +18,7 @@ import ./offset
 import ./packed_samples
 import ./state { Capture, Curve, Findings, Progress, State, database }
 import ./work_files
+import ./work_folder
 
 data Check { owner: Text, id: Text, work_file: Text }
 Check is Json { is_saved = true }
@@ -64,7 +65,7 @@ fn run(operator: Operator, check: Check, earlier_tries: Int) {
     check_capture(operator, check, capture, earlier_tries)
   }
 
-  work_files.discard(check.work_file)
+  work_folder.discard(check.work_file)
 }
 
 fn check_capture(operator: Operator, check: Check, capture: Capture, earlier_tries: Int) {

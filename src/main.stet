@@ -18,7 +18,7 @@ import ./captures
 import ./checks
 import ./rechecks
 import ./uploads
-import ./work_files
+import ./work_folder
 import ./state { database }
 
 // A saved capture can only be read for its owner: once they've signed in, in a change that's made
@@ -64,7 +64,7 @@ fn main() {
   // Check the settings first, since opening the data may upgrade it, and that can't be undone.
   http_config.validate(host)
   with saved_state.Store = saved_state_disk.open(database, store_options) {
-    work_files.remove_strays()
+    work_folder.remove_strays()
 
     // Up to four cores serve requests. They share what's provided above, and each has its own
     // copy of anything that's created inside this call.

@@ -18,6 +18,7 @@ import ./state { Capture, database }
 import ./units
 import ./verdict
 import ./work_files
+import ./work_folder
 
 const max_form_bytes = 1 << 30
 const max_field_bytes = 65_536  // A mask is kept in memory, and this is room for 1,000 breakpoints.
@@ -68,7 +69,7 @@ pub fn receive<I: Any>(
   next_chunk: fn(edit I) -> List<u8>? fails error.Error,
   check_fields: fn(I) fails error.Error,
 ) -> CaptureReply {
-  work_file = work_files.new_name()
+  work_file = work_folder.new_name()
   work_files.with_copy(
     work_file,
     settings.unit,
@@ -82,7 +83,7 @@ pub fn receive<I: Any>(
     },
     source => store(caller, settings, work_file, source),
   ) catch e {
-    if e.had_no_effect() { work_files.discard(work_file) }
+    if e.had_no_effect() { work_folder.discard(work_file) }
     fail e
   }
 }

@@ -4,22 +4,17 @@
 import crc
 import error
 import io
-import queue
-import tasks
-import uuid
+import ./background_sync
 import ./converter { Converter, Tally }
 import ./gaps { Gaps }
-import ./helpers
 import ./packed_samples { summary_bytes }
 import ./span { Places, Span }
-import ./state { Capture, database }
+import ./state { Capture }
 import ./steady_files { Cursor }
 import ./stored_files
 import ./trace { AnyTrace }
 import ./units { Unit }
-
-fn folder() -> Path { "{database.upload_folder().path}/unchecked" }
-fn path_of(name: Str) -> Path { "{folder()}/{name}" }
+import ./work_folder
 
 // No capture's text begins with these, since they aren't UTF-8.
 const mark: u8 = 0xf5
@@ -30,10 +25,7 @@ const checksum_bytes = 4
 // A file's checksum begins with its name, so that another's doesn't pass for it.
 fn checksum_of(name: Str) -> u32 { crc.crc32c(0, name) }
 
-pub fn new_name() -> Text { "{uuid.v4(Random.bytes(16))}" }
-
-// The file is synced in the background each time that it grows by this much, so that there's little
-// left to wait for at its end.
+// The file is synced in the background each time that it grows by this much.
 const bytes_per_sync = 1 << 20
 
 // Calls `store` with a source that passes on the text that `source` takes from `input`, and writes
@@ -48,9 +40,9 @@ pub fn with_copy<I: Any, R: Owned>(
   accept: fn(I, Tally) fails error.Error,
   store: fn(fn() -> List<u8>? fails error.Error) -> R fails error.Error,
 ) -> R {
-  file = create(name) catch e { fail e.no_effect_error() }
+  file = work_folder.create(name) catch e { fail e.no_effect_error() }
   var converter = Converter(unit, places), written = Written { checksum: checksum_of(name) }
-  with_syncs(file, (start_sync, finish_syncs) => store(() => {
+  background_sync.during(file, (start_sync, finish_syncs) => store(() => {
     chunk = source(edit input)
     converter.next(chunk, bytes => {
       is_due = written.size % bytes_per_sync + bytes.size >= bytes_per_sync
@@ -86,43 +78,6 @@ fn Written.finish(edit self, file: io.File, take last: List<u8>, gaps: Gaps) {
   file.write_at(@size, last) catch e { fail e.no_effect_error() }
 }
 
-fn create(name: Str) -> io.File {
-  io.make_folders(folder())
-  io.open_to_write(path_of(name))
-}
-
-// One task makes all of the file's syncs, since of two at once, only one might learn of a failure.
-// `body` is given a function that asks for a sync, and one that waits for a last one.
-fn with_syncs<R: Owned>(
-  file: io.File,
-  body: fn(fn(), fn() fails error.Error) -> R fails error.Error,
-) -> R {
-  queue.Queue<()>.new(1).with_handle(wanted => queue.Queue<()>.new(1).with_handle(finished => {
-    (result, _) = tasks.all(
-      () => body(
-        () => {
-          _ = queue.try_put(wanted, ())
-          _ = tasks.sleep(0s)
-        },
-        () => {
-          _ = queue.try_put(wanted, ())
-          queue.close(wanted)
-          if queue.pop(finished) is not :ok(_) { fail helpers.interrupted() }
-        },
-      ),
-      () => {
-        while queue.pop(wanted) is :ok(_) {
-          file.sync() catch e { fail e.no_effect_error() }
-        }
-
-        if not tasks.is_canceled() { _ = queue.put(finished, ()) }
-      },
-    )
-
-    result
-  }))
-}
-
 pub data Contents { trace: AnyTrace, gaps: Gaps = Gaps {} }
 
 // A disk may fail for a moment, so a file that can't be read is only given up after this many
@@ -142,7 +97,7 @@ pub fn read(name: Str, capture: Capture, earlier_tries: Int) -> Contents? {
 }
 
 fn read_any_form(name: Str, capture: Capture) -> Contents? {
-  file = io.open(path_of(name))
+  file = work_folder.open(name)
   first = (try file.read_exact(0, 1))[0]
   counts = counts_after(first) else return read_unsummed(file, first, capture)
   (size, end) = (file.size(), file.size() - checksum_bytes - 8 * counts)
@@ -201,25 +156,5 @@ fn pack_text(take text: stored_files.Reader, unit: Unit) -> List<u8>? {
     converter.next(chunk, bytes => packed.extend(bytes)) catch _ { return none }
     if converter.has_seen_nan() { return none }
     if chunk is none { return packed + converter.last_bytes() }
-  }
-}
-
-// A file that can't be removed now is left for `remove_strays`.
-pub fn discard(name: Str) {
-  as_cleanup(() => io.remove(path_of(name))) catch e {
-    Log.line("couldn't remove a work file: {e}")
-  }
-}
-
-// Removes the files that a crash left behind. Call it before serving, since an upload that's under
-// way has no row yet.
-pub fn remove_strays() {
-  names = io.list_names(folder()) catch e {
-    if e.reason is :missing { return }
-    fail e
-  }
-
-  for name in names {
-    if database.state().captures.count_by(it => it.work_file, name) == 0 { discard(name) }
   }
 }
