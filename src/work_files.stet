@@ -1,25 +1,28 @@
-// An attachment is slow to find and read back. So until a capture has been checked, there's a
-// packed copy of the samples to judge for the check to read, in DATA/unchecked. It comes after a
-// mark, and before its Gaps and a checksum, since the store doesn't look after that folder.
+// A capture's *work file*, which has the samples to judge until they've been checked. It's there
+// because the uploaded file is slow to find and read back. In order, it has:
+// - one byte, `format_tag`;
+// - the samples, as src/packed_samples.stet packs them;
+// - the Gaps' `skipped`, `filled` and `left_out`, in 8 bytes each;
+// - the CRC-32C of the file's name followed by all of that, in 4 bytes.
+//
+// Numbers are little-endian. src/old_work_files.stet reads the formats of earlier releases.
 import crc
 import error
 import io
 import ./background_sync
 import ./converter { Converter, Tally }
 import ./gaps { Gaps }
-import ./packed_samples { summary_bytes }
-import ./span { Places, Span }
+import ./old_work_files
+import ./packed_samples
+import ./span { Places }
 import ./state { Capture }
 import ./steady_files { Cursor }
-import ./stored_files
 import ./trace { AnyTrace }
 import ./units { Unit }
 import ./work_folder
 
-// No capture's text begins with these, since they aren't UTF-8.
-const mark: u8 = 0xf5
-const mark_before_left_out: u8 = 0xc1
-const mark_before_gaps: u8 = 0xc0
+// A new format needs a first byte that no earlier one could have.
+const format_tag: u8 = 0xf5
 const checksum_bytes = 4
 
 // A file's checksum begins with its name, so that another's doesn't pass for it.
@@ -64,7 +67,7 @@ pub fn with_copy<I: Any, R: Owned>(
 data Written { size: Size = 0, checksum: u32 }
 
 fn Written.add(edit self, file: io.File, take bytes: List<u8>) {
-  if @size == 0 { bytes.insert(0, mark) }
+  if @size == 0 { bytes.insert(0, format_tag) }
   @checksum = crc.crc32c(@checksum, bytes)
   file.write_at(@size, bytes) catch e { fail e.no_effect_error() }
   @size += bytes.size
@@ -87,7 +90,7 @@ const tries_to_read = 10
 // Returns none if the file is missing or damaged. If it's damaged while it's being read, this
 // fails, and the next try finds out.
 pub fn read(name: Str, capture: Capture, earlier_tries: Int) -> Contents? {
-  read_any_form(name, capture) catch io.Error(e) {
+  read_any_format(name, capture) catch io.Error(e) {
     match e.reason {
       :missing | :is_folder | :not_file => none
       :other | :denied | :invalid if earlier_tries + 1 >= tries_to_read => none
@@ -96,65 +99,28 @@ pub fn read(name: Str, capture: Capture, earlier_tries: Int) -> Contents? {
   }
 }
 
-fn read_any_form(name: Str, capture: Capture) -> Contents? {
+fn read_any_format(name: Str, capture: Capture) -> Contents? {
   file = work_folder.open(name)
-  first = (try file.read_exact(0, 1))[0]
-  counts = counts_after(first) else return read_unsummed(file, first, capture)
-  (size, end) = (file.size(), file.size() - checksum_bytes - 8 * counts)
-  var checksum = if first == mark { checksum_of(name) } else { 0 }
-  steady = try steady_files.read_through(file, size, part => checksum = crc.crc32c(checksum, part))
-  if checksum != intact_checksum { return none }
+  first_byte = (try file.read_exact(0, 1))[0]
+  if first_byte != format_tag { return old_work_files.read(file, first_byte, capture) }
 
-  var cursor = Cursor(steady)
-  trace = packed_samples.unpack(end - 1, (at, edit into) => cursor.read_at(1 + at, edit into))
-  Contents { trace, gaps: read_gaps(edit cursor, end, counts) }
-}
-
-// How many of the Gaps' counts a file with this mark has.
-fn counts_after(first: u8) -> Size? {
-  [(mark, 3), (mark_before_left_out, 2), (mark_before_gaps, 0)].first_where(
-    ((known, _)) => known == first
-  )?.1
+  (trace, counts) = try read_summed(file, checksum_of(name), count: 3)
+  Contents { trace, gaps: Gaps { skipped: counts[0], filled: counts[1], left_out: counts[2] } }
 }
 
 // Any bytes that are followed by their own CRC-32C have this one.
 const intact_checksum: u32 = 0x4867_4bc7
 
-fn read_gaps(edit cursor: Cursor, at: Size, counts: Size) -> Gaps {
-  if counts == 0 { return Gaps {} }
-  var bytes = List<u8>.filled(8 * counts, 0)
-  cursor.read_at(at, edit bytes)
-  Gaps {
-    skipped: Int(bytes.load_le64(0)),
-    filled: Int(bytes.load_le64(8)),
-    left_out: bytes.le64(16).map(count => Size(Int(count))),
-  }
-}
+// Returns a file's samples and the `count` numbers after them, or none if its checksum is wrong.
+// `seed` is what the checksum starts from.
+pub fn read_summed(take file: io.File, seed: u32, count: Size) -> (AnyTrace, List<Size>)? {
+  (size, end) = (file.size(), file.size() - checksum_bytes - 8 * count)
+  var checksum = seed
+  steady = try steady_files.read_through(file, size, part => checksum = crc.crc32c(checksum, part))
+  if checksum != intact_checksum { return none }
 
-// The first releases left the capture's text, and then just its packed form, with no checksum. A
-// damaged file may look like either, so only bytes with the upload's SHA-256 are judged. Those are
-// the text itself, or else the stored file, if it packs to the same summary.
-fn read_unsummed(take file: io.File, first: u8, capture: Capture) -> Contents? {
-  if capture.span != Span {} { return none }  // Those releases had no spans.
-  if first != packed_samples.mark {
-    if file.size() != capture.file.blob.size { return none }
-    return contents_of(try pack_text(try stored_files.read_as(file, capture.file), capture.unit))
-  }
-
-  summary = try file.read_exact(max(file.size() - summary_bytes, 0), summary_bytes)
-  packed = try pack_text(try stored_files.open(capture.file, capture.uploaded_at), capture.unit)
-  if packed.ends_with(summary) { contents_of(packed) } else { none }
-}
-
-fn contents_of(packed: [u8]) -> Contents { Contents { trace: packed_samples.unpack_bytes(packed) } }
-
-// Returns none if it isn't text that those releases took, as when it has a `nan`.
-fn pack_text(take text: stored_files.Reader, unit: Unit) -> List<u8>? {
-  var converter = Converter(unit), packed = List<u8>()
-  loop {
-    chunk = text.next_chunk()
-    converter.next(chunk, bytes => packed.extend(bytes)) catch _ { return none }
-    if converter.has_seen_nan() { return none }
-    if chunk is none { return packed + converter.last_bytes() }
-  }
+  var cursor = Cursor(steady), numbers = List<u8>.filled(8 * count, 0)
+  trace = packed_samples.unpack(end - 1, (at, edit into) => cursor.read_at(1 + at, edit into))
+  cursor.read_at(end, edit numbers)
+  (trace, List<Size>.filled_by(count, k => Int(numbers.load_le64(8 * k))))
 }
