@@ -6,92 +6,182 @@ import multipart
 import url
 import server/http { Request }
 import ./mask { Breakpoint, Mask, Refusal }
-import ./span { End, Span, Time }
+import ./span { End, Places, Span, Time }
 import ./state { Capture }
 import ./units { Interval, Rate, Sampling, Seconds, Unit }
 
-pub data Settings {
-  sampling: Sampling,
-  mask: Mask,
-  unit: Unit,
-  span: Span = Span {},
-  removes_offset: Bool = false,
-  recheck_of: Text? = none,
+// Each setting, as a request spells it.
+pub type Name = unit | interval_s | rate_hz | mask | from_s | to_s | remove_offset
 
-  // Some faults in an interval only show once the whole file has been read, and they're reported
-  // before a bad time or `remove_offset`. So that refusal waits here until then.
-  refusal: error.Error? = none,
+pub data Settings { sampling: Sampling, mask: Mask, unit: Unit, options: Options }
+
+// The settings that an upload may leave out.
+pub data Options { span: Span = Span {}, removes_offset: Bool = false }
+
+// Enough of the settings to read the file by. A bad option is reported after any fault in the file,
+// so a draft doesn't give its Settings, or that refusal, until it's asked.
+pub type Draft { sampling: Sampling, mask: Mask, pub readonly unit: Unit, options: ReadOptions }
+type ReadOptions = good(Options) | bad(error.Error)
+
+// Fails if an option is bad.
+pub fn Draft.settings(self) -> Settings {
+  match @options {
+    :good(options) => Settings { sampling: @sampling, mask: @mask, unit: @unit, options }
+    :bad(refusal) => fail refusal
+  }
 }
+
+const no_places = Places { first: 1, last: 0 }
+
+// Which of the file's samples are to be judged.
+pub fn Draft.places(self) -> Places {
+  if @options is :good(options) { options.span.places(@sampling) } else { no_places }
+}
+
+// Whether each sample in a file of this many would have a time.
+pub fn Draft.can_time(self, samples: Size) -> Bool { units.has_tau(samples - 1, @sampling) }
 
 // Reads the fields that have come before the file.
-pub fn from_form(edit form: multipart.Reader) -> Settings {
-  sampling = read_sampling(edit form)
-  mask = read_mask(form.field_so_far("mask"))
-  unit = read_unit(edit form)
-  var settings = Settings { sampling, mask, unit }
-  settings.read_optional(form) catch e { settings.refusal = e }
-  settings
-}
-
-fn Settings.read_optional(edit self, form: multipart.Reader) {
-  if peek(form, "from_s", bad_time()) is some(text) { @span.from = read_time(text) }
-  if peek(form, "to_s", bad_time()) is some(text) { @span.to = read_end(text) }
-  if peek(form, "remove_offset", bad_switch()) is some(text) { @removes_offset = read_switch(text) }
-}
-
-// Fails with `refusal` if the field is repeated, or isn't UTF-8. It asks a copy of the form, which
-// would otherwise refuse the same field after the file itself, and not as `bad_field`.
-fn peek(form: multipart.Reader, name: Str, refusal: error.Error) -> Text? {
-  var reader = copy form
-  reader.field_so_far(name) catch _ { fail refusal }
+pub fn from_form(edit form: multipart.Reader) -> Draft {
+  read(:form, none, name => field_of(edit form, name))
 }
 
 // Whatever `changes` leaves out stays as the original has it. Each value is read from its JSON
-// text, so a null, or a number in quotes, is as bad as it would be in a form.
-pub fn for_recheck(id: Str, original: Capture, changes: json.Node) -> Settings {
+// text, so a number in quotes is as bad as it would be in a form.
+pub fn for_recheck(original: Capture, changes: json.Node) -> Draft {
   if changes.as_object() is none { fail error.bad_request("The body must be a JSON object.") }
-  sampling: Sampling = match (changes.get("interval_s"), changes.get("rate_hz")) {
-    (none, none) => original.sampling
-    (some(interval), none) => :interval(read_interval(interval.json()))
-    (none, some(rate)) => :rate(read_rate(rate.json()))
-    else => fail bad_interval("A recheck may have interval_s or rate_hz, but not both.")
+  kept = Settings {
+    sampling: original.sampling,
+    mask: original.mask,
+    unit: original.unit,
+    options: Options { span: original.span, removes_offset: original.removes_offset },
   }
 
-  mask = if changes.get("mask") is some(value) { read_mask(value.json()) } else { original.mask }
-  unit = if changes.get("unit") is some(value) { unit_in(value) } else { original.unit }
-  var settings = Settings {
-    sampling,
-    mask,
-    unit,
-    span: original.span,
-    removes_offset: original.removes_offset,
-    recheck_of: id,
-  }
-
-  settings.change_optional(changes) catch e { settings.refusal = e }
-  settings
+  read(:json, kept, name => {
+    value = try changes.get(name.name)
+    if name is :unit and value.as_text() is some(word) { word } else { value.json() }
+  })
 }
 
-fn Settings.change_optional(edit self, changes: json.Node) {
-  if changes.get("from_s") is some(value) {
-    @span.from = if value.has_value() { read_time(value.json()) } else { none }
+// Only JSON has a null, and each kind of body has its own words for some refusals.
+type Body = form | json
+
+// `given` returns a setting's text, or none if it's left out, and then it's taken from `kept`. The
+// settings are read in the order that their faults are reported.
+fn read(body: Body, kept: Settings?, given: fn(Name) -> Text? fails error.Error) -> Draft {
+  sampling: Sampling = match (given(:rate_hz), given(:interval_s)) {
+    (some(rate), none) => :rate(read_rate(rate))
+    (none, some(interval)) => :interval(read_interval(interval))
+    (none, none) => kept?.sampling else fail not_one_sampling(body)
+    (some(_), some(_)) => fail not_one_sampling(body)
   }
 
-  if changes.get("to_s") is some(value) {
-    @span.to = if value.has_value() { read_end(value.json()) } else { none }
+  mask = if given(:mask) is some(text) {
+    read_mask(text)
+  } else {
+    kept?.mask else fail bad_mask("The form needs the field mask, before its file.")
   }
 
-  if changes.get("remove_offset") is some(value) { @removes_offset = read_switch(value.json()) }
+  // A file can't say what its unit is, so there's no default.
+  named = if given(:unit) is some(word) { Unit.from_name(word) } else { kept?.unit }
+  unit = named else fail bad_unit(body)
+  options = ReadOptions.good(
+    read_options(body, kept?.options else Options {}, given)
+  ) catch refusal {
+    ReadOptions.bad(refusal)
+  }
+
+  Draft { sampling, mask, unit, options }
 }
 
-fn unit_in(value: json.Node) -> Unit {
-  if value.as_text() is some(name) and Unit.from_name(name) is some(unit) { return unit }
-  fail error.bad_request("unit must be s, ms, us, ns or ps.", code: "bad_unit")
+fn read_options(body: Body, kept: Options, given: fn(Name) -> Text? fails error.Error) -> Options {
+  var options = kept
+  if given(:from_s) is some(text) {
+    options.span.from = if body.is_null(text) { none } else { read_time(text) }
+  }
+
+  if given(:to_s) is some(text) {
+    options.span.to = if body.is_null(text) { none } else { read_end(text) }
+  }
+
+  if given(:remove_offset) is some(text) { options.removes_offset = read_switch(text) }
+  options
 }
 
-const names: List<Text> = [
-  "unit", "interval_s", "rate_hz", "mask", "from_s", "to_s", "remove_offset",
-]
+fn Body.is_null(self, text: Str) -> Bool { self is :json and text == "null" }
+
+// Fails if the field is repeated, or isn't UTF-8.
+fn field_of(edit form: multipart.Reader, name: Name) -> Text? {
+  match name {
+    :interval_s | :mask => form.field_so_far(name.name)
+    :rate_hz => form.field_so_far(name.name) catch _ { fail bad_rate() }
+    :unit => form.field_so_far(name.name) catch _ { fail bad_unit(:form) }
+    :from_s | :to_s => peek(form, name) catch _ { fail bad_time() }
+    :remove_offset => peek(form, name) catch _ { fail bad_switch() }
+  }
+}
+
+// This asks a copy of the form, which would otherwise refuse the same field after the file itself,
+// and not as `bad_field`.
+fn peek(form: multipart.Reader, name: Name) -> Text? {
+  var reader = copy form
+  reader.field_so_far(name.name)
+}
+
+// A form mustn't have both an interval and a rate, even if one follows its file. Call this at the
+// form's end.
+pub fn require_one_sampling(edit form: multipart.Reader) {
+  if field_of(edit form, :rate_hz) is not none and field_of(edit form, :interval_s) is not none {
+    fail not_one_sampling(:form)
+  }
+}
+
+fn read_rate(text: Str) -> Rate {
+  Rate.of(decimal.read(text.trim(), 0) else fail bad_rate()) else fail bad_rate()
+}
+
+fn read_interval(text: Str) -> Interval {
+  if Seconds.read(text.trim()) is some(seconds) and seconds > 0 { return seconds }
+  fail bad_interval("interval_s must be a positive number with at most 9 decimal places.")
+}
+
+fn read_mask(text: Str) -> Mask {
+  breakpoints = json.decode_strict<List<Breakpoint>>(text) catch _ {
+    fail bad_mask(
+      "mask must be a JSON list of breakpoints, each with the numbers tau_s (up to 9 decimal places) and limit_ns (up to 6)."
+    )
+  }
+
+  Mask(breakpoints) catch refusal { fail bad_mask(explain(refusal)) }
+}
+
+fn explain(refusal: Refusal) -> error.Sentence {
+  match refusal {
+    :empty => "The mask has no breakpoints."
+    :tau_not_positive => "Each tau_s must be positive."
+    :tau_not_increasing => "Each tau_s must be greater than the one before it."
+    :limit_not_positive => "Each limit_ns must be positive."
+  }
+}
+
+fn read_time(text: Str) -> Time {
+  Time.of(Seconds.read(text.trim()) else fail bad_time()) else fail bad_time()
+}
+
+fn read_end(text: Str) -> End {
+  number = Unbounded.read(text.trim()) else fail bad_time()
+  (_, places) = number.size()
+  if number.is_negative or places > 9 { fail bad_time() }
+  if number.to<Seconds>() is some(time) { :at(time) } else { :far("{number}") }
+}
+
+fn read_switch(text: Str) -> Bool {
+  match text {
+    "true" => true
+    "false" => false
+    else => fail bad_switch()
+  }
+}
 
 // Call this at the form's end. `early` is how many fields came before its file.
 pub fn require_none_unread(form: multipart.Reader, early: Int) {
@@ -118,77 +208,18 @@ pub fn require_no_query(request: Request) {
 }
 
 fn require_known(name: Str) {
-  if not names.has(name) { fail bad_field(name, "There's no such setting.") }
-}
-
-// `field_so_far` fails if a field is repeated, or isn't UTF-8.
-pub fn read_sampling(edit form: multipart.Reader) -> Sampling {
-  rate_field = form.field_so_far("rate_hz") catch _ { fail bad_rate() }
-  match (form.field_so_far("interval_s"), rate_field) {
-    (some(interval), none) => :interval(read_interval(interval))
-    (none, some(rate)) => :rate(read_rate(rate))
-    else => fail bad_interval(
-      "The form needs either interval_s or rate_hz, before its file, and not both."
-    )
-  }
-}
-
-fn read_rate(text: Str) -> Rate {
-  Rate.of(decimal.read(text.trim(), 0) else fail bad_rate()) else fail bad_rate()
-}
-
-fn read_interval(text: Str) -> Interval {
-  if Seconds.read(text.trim()) is some(seconds) and seconds > 0 { return seconds }
-  fail bad_interval("interval_s must be a positive number with at most 9 decimal places.")
-}
-
-fn read_mask(field: Str?) -> Mask {
-  text = field else fail bad_mask("The form needs the field mask, before its file.")
-  breakpoints = json.decode_strict<List<Breakpoint>>(text) catch _ {
-    fail bad_mask(
-      "mask must be a JSON list of breakpoints, each with the numbers tau_s (up to 9 decimal places) and limit_ns (up to 6)."
-    )
-  }
-
-  Mask(breakpoints) catch refusal { fail bad_mask(explain(refusal)) }
-}
-
-fn explain(refusal: Refusal) -> error.Sentence {
-  match refusal {
-    :empty => "The mask has no breakpoints."
-    :tau_not_positive => "Each tau_s must be positive."
-    :tau_not_increasing => "Each tau_s must be greater than the one before it."
-    :limit_not_positive => "Each limit_ns must be positive."
-  }
-}
-
-// A file can't say what its unit is, so there's no default.
-fn read_unit(edit form: multipart.Reader) -> Unit {
-  field = form.field_so_far("unit") catch _ { fail bad_unit() }  // It's repeated, or isn't UTF-8.
-  Unit.from_name(field else fail bad_unit()) else fail bad_unit()
-}
-
-fn read_time(text: Str) -> Time {
-  Time.of(Seconds.read(text.trim()) else fail bad_time()) else fail bad_time()
-}
-
-fn read_end(text: Str) -> End {
-  number = Unbounded.read(text.trim()) else fail bad_time()
-  (_, places) = number.size()
-  if number.is_negative or places > 9 { fail bad_time() }
-  if number.to<Seconds>() is some(time) { :at(time) } else { :far("{number}") }
-}
-
-fn read_switch(text: Str) -> Bool {
-  match text {
-    "true" => true
-    "false" => false
-    else => fail bad_switch()
-  }
+  if Name.from_name(name) is none { fail bad_field(name, "There's no such setting.") }
 }
 
 pub fn bad_interval(take reason: error.Sentence) -> error.Error {
   error.bad_request(reason, code: "bad_interval")
+}
+
+fn not_one_sampling(body: Body) -> error.Error {
+  bad_interval(match body {
+    :form => "The form needs either interval_s or rate_hz, before its file, and not both."
+    :json => "A recheck may have interval_s or rate_hz, but not both."
+  })
 }
 
 fn bad_rate() -> error.Error {
@@ -199,11 +230,13 @@ fn bad_mask(take reason: error.Sentence) -> error.Error {
   error.bad_request(reason, code: "bad_mask")
 }
 
-fn bad_unit() -> error.Error {
-  error.bad_request(
-    "The form needs one field unit, before its file: s, ms, us, ns or ps.",
-    code: "bad_unit",
-  )
+fn bad_unit(body: Body) -> error.Error {
+  reason: error.Sentence = match body {
+    :form => "The form needs one field unit, before its file: s, ms, us, ns or ps."
+    :json => "unit must be s, ms, us, ns or ps."
+  }
+
+  error.bad_request(reason, code: "bad_unit")
 }
 
 pub fn bad_span(take reason: error.Sentence) -> error.Error {

@@ -25,7 +25,7 @@ fn recheck(
 ) -> Accepted<CaptureReply> {
   original = captures.find(caller, request, id)
   changes = body.read()
-  settings = capture_settings.for_recheck(id, original, changes.root())
+  draft = capture_settings.for_recheck(original, changes.root())
   var file = stored_files.open(original.file, original.uploaded_at) else {
     _ = captures.find(caller, request, id)  // It's 404 if the original has just been deleted.
     fail error.failed("a capture's stored file is missing or damaged", :damaged, :store)
@@ -34,7 +34,8 @@ fn recheck(
   Accepted(
     uploads.receive(
       caller,
-      settings,
+      draft,
+      id,
       edit file,
       reader => reader.next_chunk(),
       _ => {

@@ -8,14 +8,13 @@ import server/rules
 import server/verbs { Verbs }
 import ./access
 import ./allowances { Allowed }
-import ./capture_settings { Settings, bad_interval, bad_offset, bad_span }
+import ./capture_settings { Draft, Settings, bad_interval, bad_offset, bad_span }
 import ./checks
 import ./converter { Tally }
 import ./offset
 import ./replies { CaptureReply }
 import ./sample_file
 import ./state { Capture, database }
-import ./units
 import ./verdict
 import ./work_files
 import ./work_folder
@@ -38,17 +37,16 @@ fn upload(caller: SignedIn<Text>, edit out: http.Stream, request: Request) {
   }
 
   // These come first, so that a bad mask is refused without waiting for a large file.
-  settings = capture_settings.from_form(edit form)
+  draft = capture_settings.from_form(edit form)
   early = form.field_count()
   reply = receive(
     caller,
-    settings,
+    draft,
+    none,
     edit form,
     parts => {
       chunk = parts.next_chunk(() => out.next_chunk(request))
-
-      // A form mustn't have both an interval and a rate, even if one of them follows its file.
-      if chunk is none { _ = capture_settings.read_sampling(edit parts) }
+      if chunk is none { capture_settings.require_one_sampling(edit parts) }
       chunk
     },
     parts => {
@@ -64,7 +62,8 @@ fn upload(caller: SignedIn<Text>, edit out: http.Stream, request: Request) {
 // nothing. `check_fields` is called at the file's end.
 pub fn receive<I: Any>(
   caller: SignedIn<Text>,
-  settings: Settings,
+  draft: Draft,
+  recheck_of: Text?,
   edit input: I,
   next_chunk: fn(edit I) -> List<u8>? fails error.Error,
   check_fields: fn(I) fails error.Error,
@@ -72,16 +71,16 @@ pub fn receive<I: Any>(
   work_file = work_folder.new_name()
   work_files.with_copy(
     work_file,
-    settings.unit,
-    settings.span.places(settings.sampling),
+    draft.unit,
+    draft.places(),
     edit input,
     next_chunk,
     (ended, tally) => {
-      require_timeable(tally, settings)
+      require_timeable(tally, draft)
       check_fields(ended)
-      require_judgeable(tally, settings)
+      require_judgeable(tally, draft.settings())
     },
-    source => store(caller, settings, work_file, source),
+    source => store(caller, draft, recheck_of, work_file, source),
   ) catch e {
     if e.had_no_effect() { work_folder.discard(work_file) }
     fail e
@@ -91,7 +90,8 @@ pub fn receive<I: Any>(
 // Saves the file that `source` gives, and then its row and its check in one change.
 fn store(
   caller: SignedIn<Text>,
-  settings: Settings,
+  draft: Draft,
+  recheck_of: Text?,
   work_file: Str,
   source: fn() -> List<u8>? fails error.Error,
 ) -> CaptureReply {
@@ -105,15 +105,15 @@ fn store(
     (state, tx, file) => {
       used_bytes = tx.files.bytes_used_by(tx.user_id) + state.packed_bytes_of(tx.user_id)
       require_room(used_bytes, file.blob.size, Allowed.get().bytes_per_member)
-      id = tx.new_id()
+      (id, settings) = (tx.new_id(), draft.settings())
       capture = Capture {
         file,
         unit: settings.unit,
         sampling: settings.sampling,
         mask: settings.mask,
-        span: settings.span,
-        removes_offset: settings.removes_offset,
-        recheck_of: settings.recheck_of,
+        span: settings.options.span,
+        removes_offset: settings.options.removes_offset,
+        recheck_of,
         uploaded_at: tx.now,
         progress: :waiting(work_file),
       }
@@ -125,16 +125,15 @@ fn store(
   )
 }
 
-fn require_timeable(tally: Tally, settings: Settings) {
-  if not units.has_tau(tally.in_file - 1, settings.sampling) {
+fn require_timeable(tally: Tally, draft: Draft) {
+  if not draft.can_time(tally.in_file) {
     fail bad_interval("At this interval, the capture would last over 292 years.")
   }
 }
 
 fn require_judgeable(tally: Tally, settings: Settings) {
-  if settings.refusal is some(refusal) { fail refusal }
   if tally.judged < 2 { fail bad_span("The span needs at least two samples.") }
-  if settings.removes_offset and tally.spread > offset.max_spread {
+  if settings.options.removes_offset and tally.spread > offset.max_spread {
     fail bad_offset("The span's samples are over 500 s apart, so no offset can be removed.")
   }
 
