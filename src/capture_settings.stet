@@ -3,8 +3,6 @@ import decimal { Unbounded }
 import error
 import json
 import multipart
-import url
-import server/http { Request }
 import ./mask { Breakpoint, Mask, Refusal }
 import ./span { End, Places, Span, Time }
 import ./state { Capture }
@@ -183,34 +181,6 @@ fn read_switch(text: Str) -> Bool {
   }
 }
 
-// Call this at the form's end. `early` is how many fields came before its file.
-pub fn require_none_unread(form: multipart.Reader, early: Int) {
-  for at, (name, _) in (copy form).finish_as_bytes() {
-    require_known(name)
-    if at >= early {
-      fail bad_field(name, "This field has to come before the file.")
-    }
-  }
-}
-
-pub fn require_all_known(changes: json.Node) {
-  for member in changes.as_object() else panic("`for_recheck` has read it") {
-    require_known(member.name)
-  }
-}
-
-// No setting is read from a URL, so one that's put there mustn't pass unseen.
-pub fn require_no_query(request: Request) {
-  (_, query) = request.target().cut('?')
-  if url.parse_query(query else return).first() is some(param) {
-    fail bad_field(param.name, "A setting goes in the request's body, and not in its URL.")
-  }
-}
-
-fn require_known(name: Str) {
-  if Name.from_name(name) is none { fail bad_field(name, "There's no such setting.") }
-}
-
 pub fn bad_interval(take reason: error.Sentence) -> error.Error {
   error.bad_request(reason, code: "bad_interval")
 }
@@ -253,8 +223,4 @@ pub fn bad_offset(take reason: error.Sentence) -> error.Error {
 
 fn bad_switch() -> error.Error {
   bad_offset("remove_offset must be just one of true and false.")
-}
-
-fn bad_field(name: Str, take reason: error.Sentence) -> error.Error {
-  error.with_field(error.bad_request(reason, code: "bad_field"), name)
 }

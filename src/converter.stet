@@ -24,7 +24,7 @@ pub fn Converter.new(unit: Unit, places: Places = Places {}) -> Converter {
 }
 
 // Takes the next chunk, or none at the end, and writes the packed form's next bytes.
-pub fn Converter.next(edit self, chunk: [u8]?, write: fn(List<u8>) fails error.Error) {
+pub fn Converter.next(edit self, chunk: [u8]?, write: fn(take List<u8>) fails error.Error) {
   start = @reader.count
   @batch.clear()
   if chunk is some(bytes) { @reader.add(bytes, edit @batch) } else { @reader.finish(edit @batch) }

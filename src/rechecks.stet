@@ -6,9 +6,9 @@ import server/http { Accepted, Later, Request, SignedIn }
 import server/verbs { Verbs }
 import ./capture_settings
 import ./captures
+import ./intake { Field }
 import ./replies { CaptureReply }
 import ./stored_files
-import ./uploads
 
 pub fn add_routes(edit router: http.Router<Text>) {
   router.with(
@@ -31,17 +31,14 @@ fn recheck(
     fail error.failed("a capture's stored file is missing or damaged", :damaged, :store)
   }
 
-  Accepted(
-    uploads.receive(
-      caller,
-      draft,
-      id,
-      edit file,
-      reader => reader.next_chunk(),
-      _ => {
-        capture_settings.require_no_query(request)
-        capture_settings.require_all_known(changes.root())
-      },
-    )
-  )
+  reply = intake.receive(caller, request, draft, recheck_of: id, () => {
+    if file.next_chunk() is some(text) { :chunk(text) } else { :end(fields_of(changes.root())) }
+  })
+
+  Accepted(reply)
+}
+
+fn fields_of(changes: json.Node) -> List<Field> {
+  members = changes.as_object() else panic("`for_recheck` has read it")
+  members.map(member => Field { name: member.name })
 }

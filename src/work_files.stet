@@ -10,15 +10,12 @@ import crc
 import error
 import io
 import ./background_sync
-import ./converter { Converter, Tally }
 import ./gaps { Gaps }
 import ./old_work_files
 import ./packed_samples
-import ./span { Places }
 import ./state { Capture }
 import ./steady_files { Cursor }
 import ./trace { AnyTrace }
-import ./units { Unit }
 import ./work_folder
 
 // A new format needs a first byte that no earlier one could have.
@@ -31,36 +28,33 @@ fn checksum_of(name: Str) -> u32 { crc.crc32c(0, name) }
 // The file is synced in the background each time that it grows by this much.
 const bytes_per_sync = 1 << 20
 
-// Calls `store` with a source that passes on the text that `source` takes from `input`, and writes
-// its work file on the way. By the time that source ends, `accept` has been given the tally, and
-// the work file is synced. `accept` has to refuse an empty span.
-pub fn with_copy<I: Any, R: Owned>(
+// The next bytes of the packed samples, or their last.
+pub type Part = samples(List<u8>) | end(List<u8>, Gaps)
+
+// Makes a work file, and gives `body` a function that writes its next part. Once the end has been
+// written, the file is synced. If `body` fails, the file is kept only if a capture may need it.
+pub fn create<R: Owned>(
   name: Str,
-  unit: Unit,
-  places: Places,
-  edit input: I,
-  source: fn(edit I) -> List<u8>? fails error.Error,
-  accept: fn(I, Tally) fails error.Error,
-  store: fn(fn() -> List<u8>? fails error.Error) -> R fails error.Error,
+  body: fn(fn(take Part) fails error.Error) -> R fails error.Error,
 ) -> R {
-  file = work_folder.create(name) catch e { fail e.no_effect_error() }
-  var converter = Converter(unit, places), written = Written { checksum: checksum_of(name) }
-  background_sync.during(file, (start_sync, finish_syncs) => store(() => {
-    chunk = source(edit input)
-    converter.next(chunk, bytes => {
-      is_due = written.size % bytes_per_sync + bytes.size >= bytes_per_sync
-      written.add(file, bytes)
-      if is_due { start_sync() }
-    })
-
-    if chunk is none {
-      accept(input, converter.tally())
-      written.finish(file, converter.last_bytes(), converter.gaps())
-      finish_syncs()
-    }
-
-    chunk
-  }))
+  {
+    file = work_folder.create(name) catch e { fail e.no_effect_error() }
+    var written = Written { checksum: checksum_of(name) }
+    background_sync.during(file, (start_sync, finish_syncs) => body(part => match take part {
+      :samples(bytes) => {
+        is_due = written.size % bytes_per_sync + bytes.size >= bytes_per_sync
+        written.add(file, bytes)
+        if is_due { start_sync() }
+      }
+      :end(bytes, gaps) => {
+        written.finish(file, bytes, gaps)
+        finish_syncs()
+      }
+    }))
+  } catch e {
+    if e.had_no_effect() { work_folder.discard(name) }
+    fail e
+  }
 }
 
 // What's in a work file so far.
