@@ -89,7 +89,7 @@ fn analyze<T: Lane>(trace: Trace<T>, sampling: Sampling, mask: Mask) -> Analysis
       and mtie.is_earliest(samples, result.worst.window, result.worst_start)
   }
 
-  pieces = curve.of(trace, curve.faster_stride(trace))
+  pieces = curve.of(trace, curve.faster_pattern(trace))
   worst = worst_window<T>(pieces, sampling, mask, proof_only(trace))
     else panic("the mask judges some window")
   start = start_of(worst, trace, pieces)

@@ -39,8 +39,8 @@ pub type Band<T: Lane> {
   bars: [Level; 64] = [max_level; 64],
   exact_bars: [Level; 64] = [max_level; 64],
   lowest_bar: Level = -max_level,
-  compared: [Size; 64] = [0; 64],  // for each strip, how many samples since its bar was set
-  pub readonly work: Size = 0,     // about how many pairs it could have compared in the time so far
+  compared: [Size; 64] = [0; 64],      // for each strip, how many samples since its bar was set
+  pub readonly pairs_spent: Size = 0,  // its time so far, as the pairs that it could have compared
 }
 
 // Whether none of its errors is too high.
@@ -117,15 +117,15 @@ pub spec fn is_among<T: Lane>(tiles: [Tile], trace: Trace<T>, pair: Pair) -> Boo
 }
 
 // Raises each error to the largest difference in these tiles, at its lag or a shorter one. If it's
-// given a `limit`, it gives up once its work is over that.
-pub fn Band.search<T: Lane>(edit self, trace: Trace<T>, take tiles: List<Tile>, limit: Int?) {
+// given `most_pairs`, it gives up once it has spent more than that.
+pub fn Band.search<T: Lane>(edit self, trace: Trace<T>, take tiles: List<Tile>, most_pairs: Int?) {
   proved require @is_sound(trace) and @errors.is_sorted()
   proved require every pair: Pair {
     if @misses(trace, pair) { is_among(tiles, trace, pair) }
   }
 
   claim @follows(trace, old self) and @errors.is_sorted()
-  claim if limit is none {
+  claim if most_pairs is none {
     every pair: Pair { not @misses(trace, pair) }
   }
 
@@ -156,7 +156,7 @@ pub fn Band.search<T: Lane>(edit self, trace: Trace<T>, take tiles: List<Tile>, 
       break
     }
 
-    if limit is some(most) and @work > most { break }
+    if most_pairs is some(most) and @pairs_spent > most { break }
     @search_tile(trace, tile)
   }
 
@@ -371,7 +371,9 @@ inline fn Band.compare_in_strips<T: Lane>(
   }
 
   width = trace.grid.cell
-  @work += (strips.count_ones() + 2) * width  // Picking the strips costs about as much as two.
+
+  // Picking the strips costs about as much as two.
+  @pairs_spent += (strips.count_ones() + 2) * width
   for strip in set_bits(strips) {
     invariant every pair: Pair {
       if @misses_in(trace, tile, pair) and pair.earlier == at {
@@ -562,7 +564,7 @@ simd fn Band.compare_later<T: Lane>(
   (from, to) = (max(after - end, 0), min(after - start, @errors.size))
   if from >= to { return }
   (height, partners) = (trace.heights[at], trace.heights[after - to..after - from])
-  @work += to - from
+  @pairs_spent += to - from
   last = partners.size - 1
   if tile.is_rising {
     raise(edit @errors[from..to], (error, k) => error.raised(height, partners[last - k]))

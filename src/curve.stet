@@ -6,7 +6,7 @@
 part proofs/curve
 
 import ./band { Band, Tile, are_attained, is_among, is_missed }
-import ./fold { Stride }
+import ./fold { Pattern }
 import ./helpers
 import ./ladder { Measures, is_measured }
 import ./mtie { error_at, error_before }
@@ -51,14 +51,14 @@ pub spec fn never_decreases(pieces: [Piece]) -> Bool {
   }
 }
 
-// Searches the bands, or else folds the capture at `stride`. It fails only if it's canceled.
-pub fn of<T: Lane>(trace: Trace<T>, stride: Stride? = none) -> List<Piece> {
+// Searches the bands, or else folds the capture by `pattern`. It fails only if it's canceled.
+pub fn of<T: Lane>(trace: Trace<T>, pattern: Pattern? = none) -> List<Piece> {
   require trace.heights.size >= 1
   claim if succeeds { is_curve(trace.samples(), result) }
   claim if succeeds { never_decreases(result) }
 
   parts = stretches(trace.blocks.size)
-  found = if stride is some(given) {
+  found = if pattern is some(given) {
     fold_all(trace, given, parts)
   } else {
     search_all(trace, parts)
@@ -87,10 +87,10 @@ pub fn of<T: Lane>(trace: Trace<T>, stride: Stride? = none) -> List<Piece> {
 const quick_tile = 40_000
 const slow_tile = 400_000
 
-// Returns a stride if folding at it should be quicker than the bands, going by a few of those.
+// Returns a pattern if folding by it should be quicker than the bands, going by a few of those.
 // Their count leaves some work out, so a close call goes to the fold. It fails only if it's
 // canceled.
-pub fn faster_stride<T: Lane>(trace: Trace<T>) -> Stride? {
+pub fn faster_pattern<T: Lane>(trace: Trace<T>) -> Pattern? {
   bands = trace.blocks.size
   (quick, count) = (bands * bands / 2 * quick_tile, min(bands / 32, 8))
   if count == 0 { return none }
@@ -116,8 +116,8 @@ fn work_by_probes<T: Lane>(trace: Trace<T>, first: Size, count: Size) -> Int {
   probes.sum() / count * bands
 }
 
-// About how many nanoseconds a band takes, or a little over `limit` if it's more.
-fn work_in<T: Lane>(trace: Trace<T>, number: Size, limit: Int) -> Int {
+// About how many nanoseconds a band takes, or a little over `budget_ns` if it's more.
+fn work_in<T: Lane>(trace: Trace<T>, number: Size, budget_ns: Int) -> Int {
   require number < trace.blocks.size
 
   (outline, stretch) = (trace.outline(), Stretch { first: number, end: number + 1 })
@@ -135,7 +135,8 @@ fn work_in<T: Lane>(trace: Trace<T>, number: Size, limit: Int) -> Int {
     tiles,
   )
   pairs_per_ns = if trace.scale.is_narrow() { 9 } else { 4 }
-  search_band(trace, number, least, 0, tiles, true, limit * pairs_per_ns).work / pairs_per_ns
+  search_band(trace, number, least, 0, tiles, true, budget_ns * pairs_per_ns).pairs_spent
+    / pairs_per_ns
 }
 
 // The bands from `first` up to `end`. Band n begins at the length of n blocks.
@@ -165,10 +166,10 @@ fn search_all<T: Lane>(trace: Trace<T>, parts: [Stretch]) -> List<(Piece, Spread
 }
 
 // Gives what `search_all` does, by way of a fold.
-fn fold_all<T: Lane>(trace: Trace<T>, stride: Stride, parts: [Stretch]) -> List<(Piece, Spread)> {
+fn fold_all<T: Lane>(trace: Trace<T>, pattern: Pattern, parts: [Stretch]) -> List<(Piece, Spread)> {
   claim if succeeds { are_searched(trace, parts, result) }
 
-  measures = Measures(trace, stride)
+  measures = Measures(trace, pattern)
   helpers.map(parts, it => gather_on_helper(trace, measures, it))
 }
 
@@ -262,18 +263,18 @@ fn search_band<T: Lane>(
   slope: Slope,
   take tiles: List<Tile>,
   is_first: Bool,
-  limit: Int? = none,
+  most_pairs: Int? = none,
 ) -> Band<T> {
   proved require trace.attains(number * trace.grid.block, least.fine())
   proved require has_pairs_above(tiles, trace, number, least.fine())
-  claim if limit is none { is_complete(trace, number, least, result.errors) }
+  claim if most_pairs is none { is_complete(trace, number, least, result.errors) }
 
   first = number * trace.grid.block
   errors = List.filled(min(trace.grid.block, trace.heights.size - first), least)
   proof level_band_is_sound(trace, number, least, errors, tiles)
   var band = Band(number, errors, slope)
   if is_first { band.estimate(trace, edit tiles) }
-  band.search(trace, tiles, limit)
+  band.search(trace, tiles, most_pairs)
   band
 }
 

@@ -181,17 +181,17 @@ test "with the server's grid, a failing clock's whole curve is exact" (
 }
 
 // A gain is a few quanta, or nothing like the clock's.
-data AnyStride { samples: u8, usual: i16, others: [Gain; 2], count: u8 }
+data AnyPattern { stride: u8, usual: i16, others: [Gain; 2], count: u8 }
 
-fn AnyStride.stride(self) -> Stride {
+fn AnyPattern.pattern(self) -> Pattern {
   gains: List<Gain> = [Int(@usual) << 12]
-  Stride { samples: Int(@samples) % 70 + 1, gains: gains + @others[..Int(@count % 3)] }
+  Pattern { stride: Int(@stride) % 70 + 1, gains: gains + @others[..Int(@count % 3)] }
 }
 
-fn folded(samples: [Phase], stride: Stride, grid: Grid = Grid {}) -> List<Spread> {
+fn folded(samples: [Phase], pattern: Pattern, grid: Grid = Grid {}) -> List<Spread> {
   pieces = match clocks.trace_of(samples, grid) {
-    :narrow(trace) => of(trace, stride)
-    :wide(trace) => of(trace, stride)
+    :narrow(trace) => of(trace, pattern)
+    :wide(trace) => of(trace, pattern)
   }
 
   pieces.flat_map(piece => piece.errors())
@@ -200,7 +200,7 @@ fn folded(samples: [Phase], stride: Stride, grid: Grid = Grid {}) -> List<Spread
 test "a fold's curve is exact at any stride" (
   wander: Wander,
   faults: Faults,
-  any_stride: AnyStride,
+  any_pattern: AnyPattern,
   any_grid: AnyGrid,
 ) {
   fine = wander.with_faults(700, faults)
@@ -210,16 +210,16 @@ test "a fold's curve is exact at any stride" (
     else => List<Phase>.filled_by(fine.size, at => (fine[at] << 36) + at * at % 3)
   }
 
-  expect folded(samples, any_stride.stride(), any_grid.grid()) == plain_curve(samples)
+  expect folded(samples, any_pattern.pattern(), any_grid.grid()) == plain_curve(samples)
 }
 
 test "a fold's curve is exact for any samples at all" (
   samples: List<Phase>,
-  any_stride: AnyStride,
+  any_pattern: AnyPattern,
 ) {
   few = samples.first_items(200)
   if few.is_empty() { return }
-  expect folded(few, any_stride.stride()) == scanned(few)
+  expect folded(few, any_pattern.pattern()) == scanned(few)
 }
 
 test "a fold's curve is exact where the stride fits, so that most pairs are ruled out" (
@@ -229,7 +229,7 @@ test "a fold's curve is exact where the stride fits, so that most pairs are rule
   (stride, sign) = (Int(period) % 100 + 1, each(1, -1))
   samples = clocks.patterned(5_000, stride, Int(noise) + 1).map(phase => Phase(sign * phase))
   gains: List<Gain> = [(sign * 50 * stride) << 16]
-  expect folded(samples, Stride { samples: stride, gains }) == plain_curve(samples)
+  expect folded(samples, Pattern { stride, gains }) == plain_curve(samples)
 }
 
 test "a fold of the widest range doesn't overflow, at the largest gains" {
@@ -238,13 +238,13 @@ test "a fold of the widest range doesn't overflow, at the largest gains" {
     if at % period < period / 2 { at % 3 - max_phase } else { max_phase - at % 5 }
   })
 
-  expect folded(samples, Stride { samples: stride, gains: [gain, -gain] }) == plain_curve(samples)
+  expect folded(samples, Pattern { stride, gains: [gain, -gain] }) == plain_curve(samples)
 }
 
 test "a drifting clock is folded if it has a pattern, and not if it only has noise" {
-  expect faster_stride(clocks.narrow_trace(clocks.patterned(140_000, 1, noise: 200))) is none
+  expect faster_pattern(clocks.narrow_trace(clocks.patterned(140_000, 1, noise: 200))) is none
 
   noisy = clocks.patterned(140_000, 1, noise: 200)
   held = List.filled_by(noisy.size, at => noisy[at - at % 30])
-  expect faster_stride(clocks.narrow_trace(held)) is some(stride) and stride.samples % 30 == 0
+  expect faster_pattern(clocks.narrow_trace(held)) is some(pattern) and pattern.stride % 30 == 0
 }

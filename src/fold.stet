@@ -1,9 +1,9 @@
 // A capture that's folded at a stride, so that each sample lies beside those like it.
 //
-// A counter's tick, a held reading or a periodic wander repeats after some number of samples, the
-// *stride*, with the phase higher by a steady *gain*. A *comb* is a few dozen samples that are a
-// stride apart, its *teeth*. With the gain taken out they differ only by noise, so one number, the
-// comb's *top*, bounds them all closely. Any stride and gain give true bounds.
+// A *pattern*, such as a counter's tick, a held reading or a periodic wander, repeats after some
+// number of samples, its *stride*, with the phase higher by a steady *gain*. A *comb* is a few
+// dozen samples that are a stride apart, its *teeth*. With the gain taken out they differ only by
+// noise, so one number, the comb's *top*, bounds them all closely. Any pattern gives true bounds.
 import tasks
 import cpu/simd512
 import ./helpers
@@ -23,7 +23,7 @@ pub type Gain = Int where -max_gain <= it <= max_gain
 
 // The first gain is the usual one. If the pattern slips a little with each stride, the gain depends
 // on the clock's slope, and the others are for where that's steep.
-pub data Stride { samples: Size, gains: List<Gain> } where samples >= 1 and gains.size >= 1
+pub data Pattern { stride: Size, gains: List<Gain> } where stride >= 1 and gains.size >= 1
 
 // A way of looking at combs: upright or upside down, and less the gain. A tooth only counts if it
 // stands above the sample that's `beside` it, since a pair would move as far with that one instead.
@@ -170,14 +170,14 @@ fn side_on_helper<T: Lane>(trace: Trace<T>, stride: Size, is_rising: Bool, rise:
   helpers.compute(() => side_of(trace, stride, is_rising, rise))
 }
 
-fn sides_of<T: Lane>(trace: Trace<T>, stride: Stride, is_rising: Bool) -> List<Side> {
+fn sides_of<T: Lane>(trace: Trace<T>, pattern: Pattern, is_rising: Bool) -> List<Side> {
   claim if succeeds {
     every side in result {
-      side.is_of(trace, stride.samples) and side.is_rising == is_rising
+      side.is_of(trace, pattern.stride) and side.is_rising == is_rising
     }
   }
 
-  helpers.map(stride.gains, gain => side_on_helper(trace, stride.samples, is_rising, gain))
+  helpers.map(pattern.gains, gain => side_on_helper(trace, pattern.stride, is_rising, gain))
 }
 
 // `along` has a side for each gain, in the direction of the clock's drift. No pair moves `against`
@@ -203,23 +203,23 @@ pub type Fold<T: Lane> {
     and every first, column in @columns { is_column(column, @trace, @stride, first) }
 
 // It fails only if it's canceled.
-pub fn Fold.new<T: Lane>(trace: Trace<T>, stride: Stride) -> Fold<T> {
+pub fn Fold.new<T: Lane>(trace: Trace<T>, pattern: Pattern) -> Fold<T> {
   require trace.heights.size >= 1
   claim if succeeds { identical(result.trace, trace) }
 
-  (samples, is_rising) = (stride.samples, stride.gains[0] >= 0)
+  (stride, is_rising) = (pattern.stride, pattern.gains[0] >= 0)
   (along, against, setback, columns) = tasks.all(
-    () => sides_of(trace, stride, is_rising),
-    () => side_on_helper(trace, samples, not is_rising, stride.gains[0]),
+    () => sides_of(trace, pattern, is_rising),
+    () => side_on_helper(trace, stride, not is_rising, pattern.gains[0]),
     () => largest_move_on_helper(trace, not is_rising),
-    () => columns_on_helper(trace, samples),
+    () => columns_on_helper(trace, stride),
   )
 
   Fold {
     trace: proof_only(trace),
     size: trace.heights.size,
     quantum: 1 << trace.scale.fraction_bits(),
-    stride: samples,
+    stride,
     along,
     against,
     setback,

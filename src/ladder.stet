@@ -12,7 +12,7 @@ import masks
 import cpu/simd512
 import ./bits { set_bits }
 import ./fold {
-  Fold, Gain, Run, Side, Stride, are_ends, bounds_moves, end_teeth, run_size, teeth, tooth_height,
+  Fold, Gain, Pattern, Run, Side, are_ends, bounds_moves, end_teeth, run_size, teeth, tooth_height,
 }
 import ./helpers
 import ./mtie { error_at, error_before }
@@ -23,12 +23,12 @@ import ./trace {
 
 // The largest move that's been found at each rung or a shorter lag, and about how many nanoseconds
 // that took.
-pub data Rungs<T: Lane> { errors: [T; teeth], work: Int = 0 }
+pub data Rungs<T: Lane> { errors: [T; teeth], cost_ns: Int = 0 }
 
-const work_to_bound_run = 15
-const work_to_search_run = 50
-const work_to_compare_combs = 110
-const work_to_compare_tooth = 4
+const ns_to_bound_run = 15
+const ns_to_search_run = 50
+const ns_to_compare_combs = 110
+const ns_to_compare_tooth = 4
 
 // One side of a ladder. Its first lag is `column` past the start of a group.
 type Ladder<T: Lane> { fold: read Fold<T>, side: read Side, group: Size, column: Size, first: Size }
@@ -89,7 +89,7 @@ simd fn Ladder.search<T: Lane>(self, edit rungs: Rungs<T>) {
     ceiling = max(ceiling, bounds[number])
   }
 
-  rungs.work += count * work_to_bound_run
+  rungs.cost_ns += count * ns_to_bound_run
 
   // The first round has just the highest combs, and each later one reaches further down.
   var bar = @bar_from(rungs.errors, 0), drop = 0
@@ -168,7 +168,7 @@ inline fn Ladder.search_run<T: Lane>(
     }
   }
 
-  rungs.work += work_to_search_run
+  rungs.cost_ns += ns_to_search_run
   run = @side.runs[number]
   bar = @bar_from(rungs.errors, run.first)
   if ceiling < bar { return Int.min_value() }
@@ -222,7 +222,7 @@ inline fn Ladder.compare_combs<T: Lane>(self, edit rungs: Rungs<T>, start: Size,
     if @misses(rungs.errors, spot) and @start_of(spot) == start { not has_bit(chosen, spot.tooth) }
   }
 
-  rungs.work += work_to_compare_combs + chosen.count_ones() * work_to_compare_tooth
+  rungs.cost_ns += ns_to_compare_combs + chosen.count_ones() * ns_to_compare_tooth
   (earlier, later) = (@fold.comb(start), @fold.comb(start + @first))
   var errors = rungs.errors
   for tooth in set_bits(chosen) {
@@ -268,7 +268,7 @@ fn measure_one<T: Lane>(fold: Fold<T>, number: Size, errors: [T; teeth]) -> Rung
   last = ((fold.size - first) / fold.stride - 1).clamp(0, teeth - 1)
   rise = errors[last].fine() - errors[0].fine()
   nearest = fold.along.find_min_by(it => (it.gain * last - rise).abs())
-  side = fold.along[if rise == 0 { 0 } else { nearest else panic("a stride has a gain") }]
+  side = fold.along[if rise == 0 { 0 } else { nearest else panic("a pattern has a gain") }]
   along = Ladder { fold, side, group, column, first }
   along.search(edit rungs)
   proof misses_no_pair(along, rungs.errors)
@@ -321,11 +321,11 @@ pub type Measures<T: Lane> {
   }
 
 // It fails only if it's canceled.
-pub fn Measures.new<T: Lane>(trace: Trace<T>, stride: Stride) -> Measures<T> {
+pub fn Measures.new<T: Lane>(trace: Trace<T>, pattern: Pattern) -> Measures<T> {
   require trace.heights.size >= 1
   claim if succeeds { identical(result.trace, trace) }
 
-  fold = Fold(trace, stride)
+  fold = Fold(trace, pattern)
   numbers = List<Size>.filled_by(count_in(fold).ceil_div(ladders_per_task), task => task)
   tasks = helpers.map(numbers, task => measure_on_helper(fold, task))
   Measures { trace: proof_only(trace), stride: fold.stride, tasks }

@@ -1,6 +1,6 @@
 // Looks for a stride at which a capture folds well. A bad one only makes the search slower.
 import random
-import ./fold { Fold, Gain, Stride, max_gain, teeth }
+import ./fold { Fold, Gain, Pattern, max_gain, teeth }
 import ./helpers
 import ./ladder
 import ./trace { Lane, Trace }
@@ -12,32 +12,32 @@ const shortest = 128
 const fewest_rows = 22
 
 // About how many nanoseconds a search takes, on one core.
-data Trial { stride: Stride, work: Int }
+data Trial { pattern: Pattern, cost_ns: Int }
 
-// Returns none unless a search at some stride should take under `limit` nanoseconds of work. It
+// Returns none unless a search at some stride should take under `budget_ns`. It
 // fails only if it's canceled.
-pub fn find<T: Lane>(trace: Trace<T>, limit: Int) -> Stride? {
+pub fn find<T: Lane>(trace: Trace<T>, budget_ns: Int) -> Pattern? {
   // A search of plain noise takes about this, so a pattern that's as good has been taken out.
-  enough = trace.heights.size.pow(2) / 1_100
+  enough_ns = trace.heights.size.pow(2) / 1_100
 
   var best: Trial? = none
-  for samples in likely_strides(trace) {
+  for stride in likely_strides(trace) {
     // Past this, most ladders lack half of their rungs, and more gains do little for them.
-    if best is not none and samples * 2 * teeth > trace.heights.size { break }
-    stride = Stride { samples, gains: [usual_gain(trace, samples)] }
+    if best is not none and stride * 2 * teeth > trace.heights.size { break }
+    pattern = Pattern { stride, gains: [usual_gain(trace, stride)] }
 
     // More gains do more for a shorter stride, so a longer one has to be clearly better.
-    best = try_out(trace, stride, best.map(it => it.work * 3 / 4) else limit) else best
-    if best is some(trial) and trial.work < enough { return trial.stride }
+    best = try_out(trace, pattern, best.map(it => it.cost_ns * 3 / 4) else budget_ns) else best
+    if best is some(trial) and trial.cost_ns < enough_ns { return trial.pattern }
   }
 
   plain = try best
-  gains = plain.stride.gains + other_gains(trace, plain.stride.samples)
-  (try_out(trace, Stride { ..plain.stride, gains }, plain.work / 2) else plain).stride
+  gains = plain.pattern.gains + other_gains(trace, plain.pattern.stride)
+  (try_out(trace, Pattern { ..plain.pattern, gains }, plain.cost_ns / 2) else plain).pattern
 }
 
 // `misfit` adds up how many bits it takes to tell one rise over a few strides from another.
-data Candidate { samples: Size, misfit: Int = 0 }
+data Candidate { stride: Size, misfit: Int = 0 }
 
 // The best fit of each octave, shortest first, apart from those that are far worse than another.
 fn likely_strides<T: Lane>(trace: Trace<T>) -> List<Size> {
@@ -50,7 +50,7 @@ fn likely_strides<T: Lane>(trace: Trace<T>) -> List<Size> {
 
   fits = helpers.map(octaves, ((start, end)) => helpers.compute(() => best_fit(trace, start, end)))
   least = fits.min_by(it => it.misfit)?.misfit else return []
-  fits.filter(it => it.misfit <= least + least / 4 + fit_rounds.sum()).map(it => it.samples)
+  fits.filter(it => it.misfit <= least + least / 4 + fit_rounds.sum()).map(it => it.stride)
 }
 
 // How many rises each round compares. An eighth of the candidates go on to the next.
@@ -61,7 +61,7 @@ const multiples = [1, 3, 8, 21]
 
 fn best_fit<T: Lane>(trace: Trace<T>, from: Size, to: Size) -> Candidate {
   (heights, bits) = (trace.heights, trace.scale.fraction_bits())
-  var candidates = List.filled_by(to - from, k => Candidate { samples: from + k })
+  var candidates = List.filled_by(to - from, k => Candidate { stride: from + k })
   var rng = random.new(1)
   for count in fit_rounds {
     for k in 0..count {
@@ -69,7 +69,7 @@ fn best_fit<T: Lane>(trace: Trace<T>, from: Size, to: Size) -> Candidate {
       room = heights.size - multiple * to
       (a, b) = (heights[rng.below(room)..], heights[rng.below(room)..])
       for edit candidate in candidates {
-        lag = multiple * candidate.samples
+        lag = multiple * candidate.stride
         miss = (a[lag].fine() - a[0].fine()) - (b[lag].fine() - b[0].fine())
         candidate.misfit += (miss.abs() >> bits).bit_width()
       }
@@ -85,9 +85,9 @@ fn best_fit<T: Lane>(trace: Trace<T>, from: Size, to: Size) -> Candidate {
 const strides_per_rise = 16
 
 // Some rises from all over the capture, in order of size.
-fn rises<T: Lane>(trace: Trace<T>, samples: Size) -> List<Int> {
+fn rises<T: Lane>(trace: Trace<T>, stride: Size) -> List<Int> {
   var rng = random.new(1)
-  lag = strides_per_rise * samples
+  lag = strides_per_rise * stride
   List
     .filled_by(1_001, _ => {
       at = rng.below(trace.heights.size - lag)
@@ -100,8 +100,8 @@ fn gain_of(rise: Int) -> Gain { (rise / strides_per_rise).clamp(-max_gain, max_g
 
 // The median is a whole number of a counter's ticks. Those were rounded when they were written, so
 // the mean of the rises that are next to it gives their exact size.
-fn usual_gain<T: Lane>(trace: Trace<T>, samples: Size) -> Gain {
-  found = rises(trace, samples)
+fn usual_gain<T: Lane>(trace: Trace<T>, stride: Size) -> Gain {
+  found = rises(trace, stride)
   median = found[found.size / 2]
   near = found.map(it => it - median).filter(it => it.abs() <= 2 << trace.scale.fraction_bits())
   gain_of(median + near.sum() / near.size)
@@ -110,8 +110,8 @@ fn usual_gain<T: Lane>(trace: Trace<T>, samples: Size) -> Gain {
 const other_gain_count = 14
 
 // These are spread evenly over all but the rarest rises.
-fn other_gains<T: Lane>(trace: Trace<T>, samples: Size) -> List<Gain> {
-  found = rises(trace, samples)
+fn other_gains<T: Lane>(trace: Trace<T>, stride: Size) -> List<Gain> {
+  found = rises(trace, stride)
   (low, high) = (found[found.size / 100], found[found.size - 1 - found.size / 100])
   half_step = (high - low) / (2 * other_gain_count)
   List<Gain>.filled_by(other_gain_count, k => gain_of(low + (2 * k + 1) * half_step))
@@ -120,22 +120,23 @@ fn other_gains<T: Lane>(trace: Trace<T>, samples: Size) -> List<Gain> {
 const tasks_per_trial = 4
 const ladders_per_task = 32
 
-// Measures ladders from all over the fold. Returns none if the whole would take `limit` or more.
-fn try_out<T: Lane>(trace: Trace<T>, stride: Stride, limit: Int) -> Trial? {
-  folded = Fold(trace, stride)
+// Measures ladders from all over the fold. Returns none if the whole would take `budget_ns` or
+// more.
+fn try_out<T: Lane>(trace: Trace<T>, pattern: Pattern, budget_ns: Int) -> Trial? {
+  folded = Fold(trace, pattern)
   seeds = List.filled_by(tasks_per_trial, task => u64(task))
-  estimates = helpers.map(seeds, seed => helpers.compute(() => estimate(folded, seed, limit)))
-  work = estimates.sum() / tasks_per_trial
-  if work < limit { Trial { stride, work } } else { none }
+  estimates = helpers.map(seeds, seed => helpers.compute(() => estimate(folded, seed, budget_ns)))
+  cost_ns = estimates.sum() / tasks_per_trial
+  if cost_ns < budget_ns { Trial { pattern, cost_ns } } else { none }
 }
 
-// It stops early if the work is going to be far over `limit`.
-fn estimate<T: Lane>(folded: Fold<T>, seed: u64, limit: Int) -> Int {
+// It stops early if the cost is going to be far over `budget_ns`.
+fn estimate<T: Lane>(folded: Fold<T>, seed: u64, budget_ns: Int) -> Int {
   count = ladder.count_in(folded)
   var rng = random.new(seed), total = 0, done = 0
-  while done < ladders_per_task and total < 2 * limit * (done + 2) {
+  while done < ladders_per_task and total < 2 * budget_ns * (done + 2) {
     // The first of the two has nothing to begin from, unlike most.
-    total += count * ladder.measure_from(folded, rng.below(count), 2)[1].work
+    total += count * ladder.measure_from(folded, rng.below(count), 2)[1].cost_ns
     done += 1
   }
 
