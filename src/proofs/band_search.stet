@@ -2,53 +2,7 @@
 //
 // A band's errors aren't too high, and no pair at one of its lags moves by more. By induction on
 // the length, each is then the true error, or else that's the one from before the stretch.
-part of curve
-
-// How many bands the first `count` stretches have.
-spec fn bands_in(parts: [Stretch], count: Int) -> Int {
-  if 1 <= count <= parts.size { parts[count - 1].end } else { 0 }
-}
-
-spec fn are_in_turn(parts: [Stretch], band_count: Int) -> Bool {
-  every number, part in parts {
-    part.first == bands_in(parts, number) and part.first < part.end <= band_count
-  }
-}
-
-// Where a band begins, or the curve's end if there's no such band.
-spec fn first_length<T: Lane>(trace: Trace<T>, number: Int) -> Int {
-  min(number * trace.grid.block, trace.heights.size)
-}
-
-// Whether `error` is the true one at this length, unless that's the one from before `start`.
-spec fn is_found(samples: [Phase], start: Int, window: Int, error: Int) -> Bool {
-  0 <= start <= window < samples.size
-    and max(error, error_before(samples, start)) == error_at(samples, window)
-}
-
-spec fn are_found<T: Lane>(trace: Trace<T>, start: Int, errors: [T]) -> Bool {
-  every k in 0..errors.size {
-    is_found(trace.samples(), start, start + k, trace.scale.exact(errors[k].fine()))
-  }
-}
-
-spec fn is_searched<T: Lane>(trace: Trace<T>, stretch: Stretch, found: (Piece, Spread)) -> Bool {
-  opaque
-  (piece, last) = found
-  piece.first == first_length(trace, stretch.first)
-    and piece.first + piece.count == first_length(trace, stretch.end)
-    and piece.count >= 1
-    and piece.floor == 0
-    and last == piece.error(piece.count - 1)
-    and every k in 0..piece.count {
-      is_found(trace.samples(), piece.first, piece.first + k, piece.error(k))
-    }
-}
-
-spec fn are_searched<T: Lane>(trace: Trace<T>, parts: [Stretch], found: [(Piece, Spread)]) -> Bool {
-  found.size == parts.size
-    and every number, searched in found { is_searched(trace, parts[number], searched) }
-}
+part of band_search
 
 // Whether the next band can begin from `largest`.
 spec fn carries_on<T: Lane>(trace: Trace<T>, start: Int, written: [T], largest: T) -> Bool {
@@ -252,26 +206,5 @@ proof fn band_is_found<T: Lane>(
       and trace.attains(first + k, errors[k].fine())
   } by {
     error_is_found(trace, start, number, least, errors, k)
-  }
-}
-
-proof fn move_is_gathered<T: Lane>(trace: Trace<T>, start: Int, errors: [T], move: T, error: T) {
-  spec before = if errors.size == 0 { 0 } else { errors[errors.size - 1].fine() }
-
-  require start >= 0 and are_found(trace, start, errors) and can_be_written(errors, trace.scale)
-  require is_measured(trace, start + errors.size, move.fine())
-  require error.fine() == max(before, move.fine())
-
-  claim are_found(trace, start, errors + [error]) and can_be_written(errors + [error], trace.scale)
-}
-
-proof fn exact_never_decreases(samples: [Phase], pieces: [Piece]) {
-  require every piece in pieces { is_exact(samples, piece) }
-  claim never_decreases(pieces)
-
-  prove every longer in 0..samples.size {
-    every shorter in 0..longer + 1 { error_at(samples, shorter) <= error_at(samples, longer) }
-  } by {
-    mtie.never_decreases(samples, shorter, longer)
   }
 }
