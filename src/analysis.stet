@@ -6,6 +6,7 @@ import ./helpers
 import ./mask { Limit, Mask }
 import ./mtie { error_at, error_before }
 import ./piece { Piece }
+import ./search_choice
 import ./trace { AnyTrace, Lane, Trace }
 import ./units { Phase, Sampling, Spread, has_tau, tau_of }
 import ./verdict { Standing, outranks }
@@ -89,7 +90,7 @@ fn analyze<T: Lane>(trace: Trace<T>, sampling: Sampling, mask: Mask) -> Analysis
       and mtie.is_earliest(samples, result.worst.window, result.worst_start)
   }
 
-  pieces = curve.of(trace, curve.faster_pattern(trace))
+  pieces = curve.of(trace, search_choice.faster_pattern(trace))
   worst = worst_window<T>(pieces, sampling, mask, proof_only(trace))
     else panic("the mask judges some window")
   start = start_of(worst, trace, pieces)

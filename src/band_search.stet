@@ -35,10 +35,8 @@ fn search<T: Lane>(trace: Trace<T>, stretch: Stretch) -> (Piece, Spread) {
   require stretch.first < stretch.end <= trace.blocks.size
   claim is_searched(trace, stretch, result)
 
-  outline = trace.outline()
-  var largest = floor_of(trace, outline, stretch.first)
-  starts = starts_above(outline, stretch, largest.fine())
-  spec floor = largest.fine()
+  survey = survey_of(trace, stretch)
+  var largest = survey.floor
   spec start = stretch.first * trace.grid.block
 
   var slope: Slope = 0, writer = Writer<T>(stretch.first * trace.grid.block, trace.scale)
@@ -46,11 +44,10 @@ fn search<T: Lane>(trace: Trace<T>, stretch: Stretch) -> (Piece, Spread) {
     // Each error so far is the true one, unless that's the one from before the stretch.
     invariant are_found(trace, start, writer.written)
     invariant start + writer.written.size == first_length(trace, number)
-    invariant floor <= largest.fine() and carries_on(trace, start, writer.written, largest)
+    invariant survey.floor.fine() <= largest.fine()
+      and carries_on(trace, start, writer.written, largest)
 
     proof has_a_sample(trace, number)
-    tiles = tiles_above(outline, starts, number, largest.fine())
-    proof tiles_have_the_rest(trace, outline, stretch, starts, floor, number, largest.fine(), tiles)
     proof if number > stretch.first {
       stays_attained(
         trace,
@@ -60,7 +57,7 @@ fn search<T: Lane>(trace: Trace<T>, stretch: Stretch) -> (Piece, Spread) {
       )
     }
 
-    band = search_band(trace, number, largest, slope, tiles, number == stretch.first)
+    band = search_band(trace, survey, number, largest, slope)
     proof band_is_found(trace, start, writer.written, largest, number, band.errors)
     (largest, slope) = (band.errors[band.errors.size - 1], band.slope)
     writer.add(band.errors)
@@ -69,48 +66,50 @@ fn search<T: Lane>(trace: Trace<T>, stretch: Stretch) -> (Piece, Spread) {
   writer.finish()
 }
 
-// About how many nanoseconds a band takes, or a little over `budget_ns` if it's more.
-pub fn work_in<T: Lane>(trace: Trace<T>, number: Size, budget_ns: Int) -> Int {
+// What it costs to search one band by itself. That gives up once it has spent over `most_pairs`.
+pub fn pairs_spent_on<T: Lane>(trace: Trace<T>, number: Size, most_pairs: Int) -> Int {
   require number < trace.blocks.size
 
-  (outline, stretch) = (trace.outline(), Stretch { first: number, end: number + 1 })
-  least = floor_of(trace, outline, number)
-  starts = starts_above(outline, stretch, least.fine())
-  tiles = tiles_above(outline, starts, number, least.fine())
-  proof tiles_have_the_rest(
-    trace,
-    outline,
-    stretch,
-    starts,
-    least.fine(),
-    number,
-    least.fine(),
-    tiles,
-  )
-  pairs_per_ns = if trace.scale.is_narrow() { 9 } else { 4 }
-  search_band(trace, number, least, 0, tiles, true, budget_ns * pairs_per_ns).pairs_spent
-    / pairs_per_ns
+  survey = survey_of(trace, Stretch { first: number, end: number + 1 })
+  search_band(trace, survey, number, survey.floor, 0, most_pairs).pairs_spent
 }
 
-// No error in the band is below `least`, and `tiles` has the pairs that move by more.
+// What the blocks' extremes say about a stretch. None of its errors is below `floor`, and the phase
+// can only move by more from the blocks in `starts`.
+data Survey<T: Lane> { stretch: Stretch, outline: Outline, floor: T, starts: List<Tile> }
+
+fn survey_of<T: Lane>(trace: Trace<T>, stretch: Stretch) -> Survey<T> {
+  require stretch.first < stretch.end <= trace.blocks.size
+  claim result.stretch == stretch and result.is_of(trace)
+  claim trace.attains(stretch.first * trace.grid.block, result.floor.fine())
+
+  outline = trace.outline()
+  floor = floor_of(trace, outline, stretch.first)
+  starts = starts_above(outline, stretch, floor.fine())
+  Survey { stretch, outline, floor, starts }
+}
+
+// No error in the band is below `least`.
 fn search_band<T: Lane>(
   trace: Trace<T>,
+  survey: Survey<T>,
   number: Size,
   least: T,
   slope: Slope,
-  take tiles: List<Tile>,
-  is_first: Bool,
   most_pairs: Int? = none,
 ) -> Band<T> {
+  proved require survey.is_of(trace) and survey.stretch.first <= number < survey.stretch.end
+  proved require survey.floor.fine() <= least.fine()
   proved require trace.attains(number * trace.grid.block, least.fine())
-  proved require has_pairs_above(tiles, trace, number, least.fine())
   claim if most_pairs is none { is_complete(trace, number, least, result.errors) }
 
+  var tiles = tiles_above(survey.outline, survey.starts, number, least.fine())
+  proof tiles_have_the_rest(trace, survey, number, least.fine(), tiles)
   first = number * trace.grid.block
   errors = List.filled(min(trace.grid.block, trace.heights.size - first), least)
   proof level_band_is_sound(trace, number, least, errors, tiles)
   var band = Band(number, errors, slope)
-  if is_first { band.estimate(trace, edit tiles) }
+  if number == survey.stretch.first { band.estimate(trace, edit tiles) }
   band.search(trace, tiles, most_pairs)
   band
 }

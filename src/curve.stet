@@ -2,16 +2,14 @@
 //
 // One pass over the samples for each of millions of lengths would take hours. There are two quicker
 // searches, and both are proved to give the same curve: src/band_search.stet suits most captures,
-// and src/fold_search.stet those with a pattern. Either finds the errors a stretch of lengths at a
-// time, and this module joins the stretches.
+// and src/fold_search.stet those with a pattern. src/search_choice.stet guesses which is quicker.
+// Either finds the errors a stretch of lengths at a time, and this module joins the stretches.
 import ./band_search
 import ./fold { Pattern }
 import ./fold_search
-import ./helpers
 import ./mtie { error_at, error_before }
 import ./piece { Piece }
 import ./stretches { bands_in, first_length }
-import ./strides
 import ./trace { Lane, Trace }
 import ./units { Phase, Spread }
 
@@ -47,7 +45,8 @@ pub spec fn never_decreases(pieces: [Piece]) -> Bool {
   }
 }
 
-// Searches the bands, or else folds the capture by `pattern`. It fails only if it's canceled.
+// Folds the capture if it's given a pattern, and otherwise searches the bands. It fails only if
+// it's canceled.
 pub fn of<T: Lane>(trace: Trace<T>, pattern: Pattern? = none) -> List<Piece> {
   require trace.heights.size >= 1
   claim if succeeds { is_curve(trace.samples(), result) }
@@ -75,41 +74,6 @@ pub fn of<T: Lane>(trace: Trace<T>, pattern: Pattern? = none) -> List<Piece> {
 
   proof exact_never_decreases(trace.samples(), pieces)
   pieces
-}
-
-// A capture has a pair of blocks for each tile. These are nanoseconds of work for each, on average.
-// Below the first, the bands are too quick for a fold to be worth looking for. Past the second, it
-// would take too long to find out just how slow they are.
-const quick_tile = 40_000
-const slow_tile = 400_000
-
-// Returns a pattern if folding by it should be quicker than the bands, going by a few of those.
-// Their count leaves some work out, so a close call goes to the fold. It fails only if it's
-// canceled.
-pub fn faster_pattern<T: Lane>(trace: Trace<T>) -> Pattern? {
-  bands = trace.blocks.size
-  (quick, count) = (bands * bands / 2 * quick_tile, min(bands / 32, 8))
-  if count == 0 { return none }
-  var work = work_by_probes(trace, 0, count)
-
-  // A slow wander has most of its work in a few bands, so it takes more probes to settle a doubt.
-  if quick / 4 < work < 3 * quick {
-    work = (work + 3 * work_by_probes(trace, count, 3 * count)) / 4
-  }
-
-  if work < quick { none } else { strides.find(trace, work) }
-}
-
-// The work of all the bands, going by `count` of them. Those are a golden section apart, so that
-// they're spread evenly and keep in step with no pattern.
-fn work_by_probes<T: Lane>(trace: Trace<T>, first: Size, count: Size) -> Int {
-  bands = trace.blocks.size
-  numbers = List<Size>.filled_by(count, k => (first + k + 1) * 618 % 1_000 * bands / 1_000)
-  probes = helpers.map(numbers, number => {
-    helpers.compute(() => band_search.work_in(trace, number, bands / 2 * slow_tile))
-  })
-
-  probes.sum() / count * bands
 }
 
 proof fn exact_never_decreases(samples: [Phase], pieces: [Piece]) {

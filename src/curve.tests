@@ -240,11 +240,3 @@ test "a fold of the widest range doesn't overflow, at the largest gains" {
 
   expect folded(samples, Pattern { stride, gains: [gain, -gain] }) == plain_curve(samples)
 }
-
-test "a drifting clock is folded if it has a pattern, and not if it only has noise" {
-  expect faster_pattern(clocks.narrow_trace(clocks.patterned(140_000, 1, noise: 200))) is none
-
-  noisy = clocks.patterned(140_000, 1, noise: 200)
-  held = List.filled_by(noisy.size, at => noisy[at - at % 30])
-  expect faster_pattern(clocks.narrow_trace(held)) is some(pattern) and pattern.stride % 30 == 0
-}

@@ -44,6 +44,12 @@ spec fn has_starts(
   }
 }
 
+spec fn Survey.is_of<T: Lane>(self, trace: Trace<T>) -> Bool {
+  @outline.is_of(trace)
+    and are_in_order(@starts)
+    and has_starts(@starts, @outline, @stretch, @floor.fine(), @outline.highs.size)
+}
+
 spec fn may_exceed(outline: Outline, tile: Tile, number: Size, least: Int) -> Bool {
   (partner, size) = (tile.block + number, outline.highs.size)
   (partner < size and outline.reach(tile.block, partner, tile.is_rising) > least)
@@ -92,18 +98,15 @@ proof fn spread_is_attained<T: Lane>(trace: Trace<T>, outline: Outline, count: I
 
 proof fn tiles_have_the_rest<T: Lane>(
   trace: Trace<T>,
-  outline: Outline,
-  stretch: Stretch,
-  starts: [Tile],
-  floor: Int,
+  survey: Survey<T>,
   number: Size,
   least: Int,
   tiles: [Tile],
 ) {
-  require outline.is_of(trace) and stretch.first <= number < stretch.end and floor <= least
-  require has_starts(starts, outline, stretch, floor, outline.highs.size)
-  require every start in starts {
-    if may_exceed(outline, start, number, least) { tiles.has(start) }
+  require survey.is_of(trace) and survey.stretch.first <= number < survey.stretch.end
+  require survey.floor.fine() <= least
+  require every start in survey.starts {
+    if may_exceed(survey.outline, start, number, least) { tiles.has(start) }
   }
 
   claim has_pairs_above(tiles, trace, number, least)
@@ -111,7 +114,7 @@ proof fn tiles_have_the_rest<T: Lane>(
   prove every pair: Pair {
     if is_above(trace, number, least, pair) { is_among(tiles, trace, pair) }
   } by {
-    is_within_reach(trace, outline, pair)
+    is_within_reach(trace, survey.outline, pair)
     (block, partner) = (trace.block_of(pair.earlier), trace.block_of(pair.later))
     prove number <= partner - block <= number + 1
   }

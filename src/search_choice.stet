@@ -1,9 +1,61 @@
-// Looks for a stride at which a capture folds well. A bad one only makes the search slower.
+// Guesses which of the two searches will find a capture's curve sooner. It tries a few bands, and
+// if they show that the rest would be slow, it looks for a pattern that's quicker to fold by.
+//
+// None of this is proved, or needs to be, since a bad guess only makes a check slower. Costs are
+// rough nanoseconds on one core. They're counted and not timed, so a capture always gets the same
+// guess.
 import random
+import ./band_search
 import ./fold { Fold, Gain, Pattern, max_gain, teeth }
 import ./helpers
 import ./ladder
 import ./trace { Lane, Trace }
+
+// A capture has a pair of blocks for each tile, and these are average costs of one. Below the
+// first, the bands are too quick for a pattern to be worth looking for. Past the second, it would
+// take too long to find out just how slow they are.
+const quick_tile_ns = 40_000
+const slow_tile_ns = 400_000
+
+// Returns a pattern if folding by it should be quicker than the bands. Their cost leaves some work
+// out, so a close call goes to the fold. It fails only if it's canceled.
+pub fn faster_pattern<T: Lane>(trace: Trace<T>) -> Pattern? {
+  bands = trace.blocks.size
+  (quick_ns, probes) = (bands * bands / 2 * quick_tile_ns, min(bands / 32, 8))
+  if probes == 0 { return none }
+  var bands_ns = cost_of_bands(trace, 0, probes)
+
+  // A slow wander has most of its cost in a few bands, so it takes more probes to settle a doubt.
+  if quick_ns / 4 < bands_ns < 3 * quick_ns {
+    bands_ns = (bands_ns + 3 * cost_of_bands(trace, probes, 3 * probes)) / 4
+  }
+
+  if bands_ns < quick_ns { none } else { find_pattern(trace, bands_ns) }
+}
+
+// The cost of all the bands, going by `count` of them. Those are a golden section apart, so that
+// they're spread evenly and keep in step with no pattern.
+fn cost_of_bands<T: Lane>(trace: Trace<T>, first: Size, count: Size) -> Int {
+  bands = trace.blocks.size
+  numbers = List<Size>.filled_by(count, k => (first + k + 1) * 618 % 1_000 * bands / 1_000)
+  costs = helpers.map(numbers, number => {
+    helpers.compute(() => cost_of_band(trace, number, bands / 2 * slow_tile_ns))
+  })
+
+  costs.sum() / count * bands
+}
+
+// A band counts pairs and a ladder nanoseconds, so these rough speeds let the two be compared.
+// Pairs are compared a vector at a time. Wide heights have twice the bits, so they go about half as
+// fast.
+const narrow_pairs_per_ns = 9
+const wide_pairs_per_ns = 4
+
+// It's a little over `budget_ns` if the band would take any longer than that.
+fn cost_of_band<T: Lane>(trace: Trace<T>, number: Size, budget_ns: Int) -> Int {
+  pairs_per_ns = if trace.scale.is_narrow() { narrow_pairs_per_ns } else { wide_pairs_per_ns }
+  band_search.pairs_spent_on(trace, number, budget_ns * pairs_per_ns) / pairs_per_ns
+}
 
 // A shorter pattern repeats at a multiple too, and that fills more of each run of combs.
 const shortest = 128
@@ -11,12 +63,11 @@ const shortest = 128
 // A capture has to be this many strides long, which is enough for each rise that's compared here.
 const fewest_rows = 22
 
-// About how many nanoseconds a search takes, on one core.
+// What a fold by this pattern should cost.
 data Trial { pattern: Pattern, cost_ns: Int }
 
-// Returns none unless a search at some stride should take under `budget_ns`. It
-// fails only if it's canceled.
-pub fn find<T: Lane>(trace: Trace<T>, budget_ns: Int) -> Pattern? {
+// Returns none unless a fold by some pattern should cost under `budget_ns`.
+fn find_pattern<T: Lane>(trace: Trace<T>, budget_ns: Int) -> Pattern? {
   // A search of plain noise takes about this, so a pattern that's as good has been taken out.
   enough_ns = trace.heights.size.pow(2) / 1_100
 
