@@ -8,7 +8,7 @@
 // band, which rules out most cells. A sample in one of the rest is compared with its partners in
 // just the strips where it could reach the bar.
 //
-// If the trace has a step, levels and bars are rounded to it. That's loose in a long run of filled
+// If the trace has a tick, levels and bars are rounded to it. That's loose in a long run of filled
 // samples, so a cell also has to reach a strip's *exact bar*, with nothing rounded.
 part proofs/band
 
@@ -16,9 +16,9 @@ import masks
 import ./bits { set_bits }
 import ./sliding { Tracker }
 import ./trace {
-  difference_is_attained, exceeds_by_a_step, has_a_block, is_in_its_block, is_on_scale,
-  place_in_cell, stays_attained, wholes_subtract, Lane, Level, Pair, Slope, Step, Trace, View,
-  highest, max_cell, max_level, on_step, rounded, slope_of,
+  difference_is_attained, exceeds_by_a_tick, has_a_block, is_in_its_block, is_on_scale,
+  place_in_cell, stays_attained, wholes_subtract, Lane, Level, Pair, Slope, Tick, Trace, View,
+  highest, max_cell, max_level, on_tick, rounded, slope_of,
 }
 
 // The pairs that rise, or that fall, from the samples of one block. No pair's levels add up to more
@@ -266,7 +266,7 @@ simd fn Band.search_tile<T: Lane>(edit self, trace: Trace<T>, tile: Tile) {
     }
   }
 
-  exact = if trace.step is none { none } else { some(@cells(trace, tile, is_rounded: false)) }
+  exact = if trace.tick is none { none } else { some(@cells(trace, tile, is_rounded: false)) }
   var partners = Tracker(reach, :highest, 0)
   for _ in 1..trace.grid.cells() { partners.advance_end() }
   spec before = self
@@ -633,8 +633,8 @@ inline fn Band.set_bar<T: Lane>(edit self, trace: Trace<T>, strip: Size) {
   if from == end { return }
   lowest = lowest_level(@errors[from..end], @slope) - @slope * from
   @exact_bars[strip] = lowest + (1 << trace.scale.fraction_bits())
-  @bars[strip] = if trace.step is some(step) {
-    lowest_level(@errors[from..end], @slope, step) - @slope * from + step
+  @bars[strip] = if trace.tick is some(tick) {
+    lowest_level(@errors[from..end], @slope, tick) - @slope * from + tick
   } else {
     @exact_bars[strip]
   }
@@ -668,13 +668,13 @@ inline fn keep_largest<T: Lane>(edit errors: [T]) {
   }
 }
 
-inline fn lowest_level<T: Lane>(errors: [T], slope: Slope, step: Step? = none) -> Int {
+inline fn lowest_level<T: Lane>(errors: [T], slope: Slope, tick: Tick? = none) -> Int {
   require errors.size <= max_cell
-  claim every k in 0..errors.size { result <= on_step(errors[k].fine(), step, false) - slope * k }
+  claim every k in 0..errors.size { result <= on_tick(errors[k].fine(), tick, false) - slope * k }
 
   var lowest = Int.max_value()
   for k in 0..errors.size {
-    lowest = min(lowest, rounded(errors[k].fine(), step, false) - slope * k)
+    lowest = min(lowest, rounded(errors[k].fine(), tick, false) - slope * k)
   }
 
   lowest

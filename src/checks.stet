@@ -100,7 +100,7 @@ fn analyze(check: Check, capture: Capture, earlier_tries: Int) -> Finished? {
     trace = packed_samples.unpack_bytes(leveled.packed).with_tilt()
     offset_micro_ppb = leveled.line.micro_ppb(capture.sampling)
   } else if gaps.filled > 0 {
-    trace = trace.with_step()
+    trace = trace.with_tick()
   }
 
   Finished { analysis: analysis.of(trace, capture.sampling, capture.mask), offset_micro_ppb, gaps }

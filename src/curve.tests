@@ -39,10 +39,10 @@ test "the curve is exact when the clock fails" (wander: Wander, faults: Faults, 
 
 test "the curve is exact when the clock is read by a coarse counter" (
   wander: Wander,
-  step: u8,
+  tick: u8,
   any_grid: AnyGrid,
 ) {
-  quantum = Int(step) + 1
+  quantum = Int(tick) + 1
   samples = wander.samples(300).map(phase => Phase(phase.round_down(quantum) + 7))
   expect found(samples, any_grid.grid()) == measured(samples)
 }
@@ -73,16 +73,16 @@ test "the curve is exact with a tilt, when a counter's readings have lost their 
   expect found_with_tilt(samples, any_grid.grid()) == plain_curve(samples)
 }
 
-fn found_with_step(samples: [Phase], grid: Grid) -> List<Spread> {
-  clocks.pieces_in(clocks.trace_of(samples, grid).with_step()).flat_map(piece => piece.errors())
+fn found_with_tick(samples: [Phase], grid: Grid) -> List<Spread> {
+  clocks.pieces_in(clocks.trace_of(samples, grid).with_tick()).flat_map(piece => piece.errors())
 }
 
 // Each run of missed readings has a place and a length.
 type Runs = List<(u8, u8)> where it.size <= 12
 
-// A counter's readings in steps of `step`, with these runs filled in.
-fn with_runs(readings: [Phase], step: Int, runs: [(u8, u8)]) -> List<Phase> {
-  var lines = readings.map(phase => some(Phase(phase.floor_div(16) * step)))
+// A counter's readings in ticks of `tick`, with these runs filled in.
+fn with_runs(readings: [Phase], tick: Int, runs: [(u8, u8)]) -> List<Phase> {
+  var lines = readings.map(phase => some(Phase(phase.floor_div(16) * tick)))
   for (place, length) in runs {
     from = Int(place) * 37 % 256 + 1
     lines[from..from + Int(length) % 40 + 1].fill(none)
@@ -91,7 +91,7 @@ fn with_runs(readings: [Phase], step: Int, runs: [(u8, u8)]) -> List<Phase> {
   clocks.plain_filled(lines).samples
 }
 
-test "the curve is exact with a step, when a counter's missed readings have been filled in" (
+test "the curve is exact with a tick, when a counter's missed readings have been filled in" (
   wander: Wander,
   faults: Faults,
   runs: Runs,
@@ -99,13 +99,13 @@ test "the curve is exact with a step, when a counter's missed readings have been
 ) {
   moving = each(wander, Wander { ..wander, noise: wander.noise % 8, walk: 0, aging: 0, swing: 0 })
   samples = with_runs(moving.with_faults(300, faults), each(3, 1_000, 1 << 40), runs)
-  expect found_with_step(samples, any_grid.grid()) == plain_curve(samples)
+  expect found_with_tick(samples, any_grid.grid()) == plain_curve(samples)
 }
 
-test "the step is found, though filled samples aren't on it" {
+test "the tick is found, though filled samples aren't on it" {
   samples = with_runs(List.filled_by(300, at => at * 5 + at * at % 23), 1_000, [(1, 5), (3, 30)])
-  :narrow(trace) = clocks.trace_of(samples).with_step() else panic("its range is small")
-  expect trace.scale.quantum == 1 and trace.scale.spread(trace.step else 0) == 1_000
+  :narrow(trace) = clocks.trace_of(samples).with_tick() else panic("its range is small")
+  expect trace.scale.quantum == 1 and trace.scale.spread(trace.tick else 0) == 1_000
 }
 
 test "the curve is exact for any samples at all" (samples: List<Phase>, any_grid: AnyGrid) {
@@ -113,7 +113,7 @@ test "the curve is exact for any samples at all" (samples: List<Phase>, any_grid
   if few.is_empty() { return }
   expect found(few) == scanned(few) and found(few, any_grid.grid()) == scanned(few)
   expect found_with_tilt(few, any_grid.grid()) == scanned(few)
-  expect found_with_step(few, any_grid.grid()) == scanned(few)
+  expect found_with_tick(few, any_grid.grid()) == scanned(few)
 }
 
 test "a range may be just within 32 bits, or just past them" {
@@ -147,17 +147,17 @@ test "the widest range doesn't overflow, with the steepest slopes along whole bl
   }
 }
 
-test "rounding the widest range to the largest step doesn't overflow" {
-  step = 1 << 57
+test "rounding the widest range to the largest tick doesn't overflow" {
+  tick = 1 << 57
   samples = List<Phase>.filled_by(9_000, at => {
     if at == 8_999 {
       max_phase
     } else {
-      at / 32 % 2 * 13 * step + at / 4_000 % 2 * step * Int(at / 32 % 2 == 0) - max_phase
+      at / 32 % 2 * 13 * tick + at / 4_000 % 2 * tick * Int(at / 32 % 2 == 0) - max_phase
     }
   })
 
-  expect found_with_step(samples, Grid {}) == found(samples)
+  expect found_with_tick(samples, Grid {}) == found(samples)
 }
 
 test "a long capture has the error that one pass finds" (wander: Wander, lengths: [u16; 8]) {

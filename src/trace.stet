@@ -1,7 +1,7 @@
 // A capture's samples, in the form that's searched for its curve.
 //
 // Each sample is held as its height above the lowest. Heights are counted in the capture's quantum,
-// the step that all of its samples differ by multiples of, so most captures fit in 32 bits. They
+// the amount that all of its samples differ by multiples of, so most captures fit in 32 bits. They
 // come with the extremes of each block, and of each cell of a block, which let a search pass over
 // most of them unread.
 part proofs/trace
@@ -24,27 +24,27 @@ pub const max_level = (1 << 62) - 1
 pub type Level = Int where -max_level <= it <= max_level
 
 // The fine height from one value that a counter can read to the next, where that's over a quantum.
-const max_step = 1 << 57
-pub type Step = Int where 1 <= it <= max_step
+const max_tick = 1 << 57
+pub type Tick = Int where 1 <= it <= max_tick
 
-// A fine height that may have been rounded up to a step.
-pub type Rounded = Int where 0 <= it <= 2 * max_phase + max_step
+// A fine height that may have been rounded up to a tick.
+pub type Rounded = Int where 0 <= it <= 2 * max_phase + max_tick
 
-// Rounds to a whole number of steps, if there's a step.
-pub spec fn on_step(fine: Int, step: Step?, is_up: Bool) -> Int {
+// Rounds to a whole number of ticks, if there's a tick.
+pub spec fn on_tick(fine: Int, tick: Tick?, is_up: Bool) -> Int {
   opaque
 
-  claim if step is none { result == fine }
-  claim if fine >= 0 { 0 <= result <= fine + max_step }
+  claim if tick is none { result == fine }
+  claim if fine >= 0 { 0 <= result <= fine + max_tick }
 
-  size = step else return fine
+  size = tick else return fine
   (if is_up { fine + size - 1 } else { fine }).floor_div(size) * size
 }
 
-pub inline fn rounded(fine: Fine, step: Step?, is_up: Bool) -> Rounded {
-  claim result == on_step(fine, step, is_up)
+pub inline fn rounded(fine: Fine, tick: Tick?, is_up: Bool) -> Rounded {
+  claim result == on_tick(fine, tick, is_up)
 
-  size = step else return fine
+  size = tick else return fine
   (if is_up { fine + size - 1 } else { fine }) / size * size
 }
 
@@ -169,8 +169,8 @@ spec fn Block.takes_in(self, fine: Int, at: Int, cell: Int) -> Bool {
   @flat.has(fine) and @sloped.has(level) and is_in_its_cell(@cells, cell, at, level)
 }
 
-spec fn Block.takes_in_rounded(self, fine: Int, at: Int, cell: Int, step: Step) -> Bool {
-  @takes_in(on_step(fine, step, true), at, cell) and @takes_in(on_step(fine, step, false), at, cell)
+spec fn Block.takes_in_rounded(self, fine: Int, at: Int, cell: Int, tick: Tick) -> Bool {
+  @takes_in(on_tick(fine, tick, true), at, cell) and @takes_in(on_tick(fine, tick, false), at, cell)
 }
 
 spec fn is_extent_of<T: Lane>(extent: Extent, heights: [T]) -> Bool {
@@ -201,20 +201,20 @@ pub fn Block.of<T: Lane>(heights: [T], cell: Size, slope: Slope) -> Block {
 }
 
 // The same block, with its extents widened to take in each height rounded either way.
-fn Block.widened<T: Lane>(take self, heights: [T], cell: Size, step: Step) -> Block {
+fn Block.widened<T: Lane>(take self, heights: [T], cell: Size, tick: Tick) -> Block {
   proved require cell >= 1 and @describes(heights, cell)
-  claim every at in 0..heights.size { result.takes_in_rounded(heights[at].fine(), at, cell, step) }
+  claim every at in 0..heights.size { result.takes_in_rounded(heights[at].fine(), at, cell, tick) }
 
   var block = self
   for at, height in heights {
     invariant every done in 0..at {
-      block.takes_in_rounded(heights[done].fine(), done, cell, step)
+      block.takes_in_rounded(heights[done].fine(), done, cell, tick)
     }
 
     invariant every left in at..heights.size { block.takes_in(heights[left].fine(), left, cell) }
 
-    if height.fine() % step == 0 { continue }
-    (highest, lowest) = (rounded(height.fine(), step, true), rounded(height.fine(), step, false))
+    if height.fine() % tick == 0 { continue }
+    (highest, lowest) = (rounded(height.fine(), tick, true), rounded(height.fine(), tick, false))
     sloped = Extent { highest: highest - block.slope * at, lowest: lowest - block.slope * at }
     block.flat = block.flat.join(Extent { highest, lowest })
     block.sloped = block.sloped.join(sloped)
@@ -283,14 +283,14 @@ pub type Trace<T: Lane> {
   pub readonly grid: Grid,
   pub readonly blocks: List<Block>,
   pub readonly tilt: Slope?,  // a slope that each block has in place of its own, if it fits as well
-  pub readonly step: Step? = none,
-  widened: List<Block> = [],  // the blocks again, if there's a step
+  pub readonly tick: Tick? = none,
+  widened: List<Block> = [],  // the blocks again, if there's a tick
 }
   claim @blocks.size == @heights.size.ceil_div(@grid.block)
   claim every number, block in @blocks { is_block(block, number, @heights, @scale, @grid) }
-  claim if @step is some(step) {
+  claim if @tick is some(tick) {
     @widened.size == @blocks.size
-      and every number, block in @widened { is_widened(block, number, @heights, @grid, step) }
+      and every number, block in @widened { is_widened(block, number, @heights, @grid, tick) }
   }
 
 spec fn is_widened<T: Lane>(
@@ -298,12 +298,12 @@ spec fn is_widened<T: Lane>(
   number: Int,
   heights: [T],
   grid: Grid,
-  step: Step,
+  tick: Tick,
 ) -> Bool {
   opaque
   start = number * grid.block
   0 <= start and every at in start..min(start + grid.block, heights.size) {
-    block.takes_in_rounded(heights[at].fine(), at - start, grid.cell, step)
+    block.takes_in_rounded(heights[at].fine(), at - start, grid.cell, tick)
   }
 }
 
@@ -460,55 +460,55 @@ fn Outline.usual_slope(self, grid: Grid) -> Slope? {
 }
 
 // The same samples, ready for a search though some were filled in. A search rules out most pairs of
-// a counter's readings because they'd have to beat an error by a whole step, but one filled sample
-// can shrink the quantum to a femtosecond. So this finds the step again, and the search bounds a
-// pair by rounding its lower sample down and its higher one up. A bad step only makes that slower.
+// a counter's readings because they'd have to beat an error by a whole tick, but one filled sample
+// can shrink the quantum to a femtosecond. So this finds the tick again, and the search bounds a
+// pair by rounding its lower sample down and its higher one up. A bad tick only makes that slower.
 //
 // It fails only if it's canceled.
-pub fn AnyTrace.with_step(take self) -> AnyTrace {
+pub fn AnyTrace.with_tick(take self) -> AnyTrace {
   claim if succeeds { result.samples() == (old self).samples() }
 
   match take self {
-    :narrow(trace) => :narrow(trace.with_step())
-    :wide(trace) => :wide(trace.with_step())
+    :narrow(trace) => :narrow(trace.with_tick())
+    :wide(trace) => :wide(trace.with_tick())
   }
 }
 
-fn Trace.with_step<T: Lane>(take self) -> Trace<T> {
+fn Trace.with_tick<T: Lane>(take self) -> Trace<T> {
   claim if succeeds { result.samples() == (old self).samples() }
 
-  step = helpers.compute(() => @step_of_readings()) else return self
-  widened = helpers.compute(() => List.filled_by(@blocks.size, number => @widened_at(number, step)))
-  Trace { ..self, step, widened }
+  tick = helpers.compute(() => @tick_of_readings()) else return self
+  widened = helpers.compute(() => List.filled_by(@blocks.size, number => @widened_at(number, tick)))
+  Trace { ..self, tick, widened }
 }
 
-fn Trace.widened_at<T: Lane>(self, number: Size, step: Step) -> Block {
-  claim is_widened(result, number, @heights, @grid, step)
+fn Trace.widened_at<T: Lane>(self, number: Size, tick: Tick) -> Block {
+  claim is_widened(result, number, @heights, @grid, tick)
 
   start = number * @grid.block
   @blocks[number].widened(
     @heights[start..min(start + @grid.block, @heights.size)],
     @grid.cell,
-    step,
+    tick,
   )
 }
 
 // A filled sample is within a quantum of the line between its neighbors, so one that isn't is a
 // reading, as the lowest is. This tries one of those in each cell, and returns none if they have no
-// step that's over a quantum.
-fn Trace.step_of_readings<T: Lane>(self) -> Step? {
+// tick that's over a quantum.
+fn Trace.tick_of_readings<T: Lane>(self) -> Tick? {
   (heights, quantum) = (@heights, 1 << @scale.fraction_bits())
-  var step = 0
+  var tick = 0
   for start in 1..heights.size - 1 by @grid.cell {
     for at in start..min(start + @grid.cell, heights.size - 1) {
       bend = heights[at - 1].fine() - 2 * heights[at].fine() + heights[at + 1].fine()
       if bend.abs() <= quantum { continue }
-      step = step.gcd(heights[at].fine())
+      tick = tick.gcd(heights[at].fine())
       break
     }
   }
 
-  if step > quantum { Step.of(step) } else { none }
+  if tick > quantum { Tick.of(tick) } else { none }
 }
 
 // A sample's fine height.
@@ -611,21 +611,21 @@ pub fn Trace.phases<T: Lane>(self, from: Size, to: Size) -> List<Phase> {
 
 // A way of looking at the heights: upright or upside down, and less a slope from the sample
 // `origin`. What a height looks like is its *level*. If the view `is_rounded` and the trace has a
-// step, a height is first rounded the way that raises its level.
+// tick, a height is first rounded the way that raises its level.
 pub data View { is_upright: Bool, is_rounded: Bool, slope: Slope, origin: Size }
 
-inline fn Trace.step_in<T: Lane>(self, view: View) -> Step? {
-  if view.is_rounded { @step } else { none }
+inline fn Trace.tick_in<T: Lane>(self, view: View) -> Tick? {
+  if view.is_rounded { @tick } else { none }
 }
 
 inline fn Trace.blocks_in<T: Lane>(self, view: View) -> [Block] {
-  if @step_in(view) is none { @blocks } else { @widened }
+  if @tick_in(view) is none { @blocks } else { @widened }
 }
 
 pub inline fn Trace.level_at<T: Lane>(self, view: View, at: Size) -> Int {
   claim result == @level(view, at)
 
-  view.level(rounded(@heights[at].fine(), @step_in(view), view.is_upright), at - view.origin)
+  view.level(rounded(@heights[at].fine(), @tick_in(view), view.is_upright), at - view.origin)
 }
 
 // The level of a sample that's `offset` past the origin.
@@ -646,7 +646,7 @@ pub spec fn Trace.level_with<T: Lane>(
   at: Int,
 ) -> Int {
   opaque
-  fine = on_step(@height(at), if is_rounded { @step } else { none }, is_upright)
+  fine = on_tick(@height(at), if is_rounded { @tick } else { none }, is_upright)
   (if is_upright { fine } else { -fine }) - slope * (at - origin)
 }
 
@@ -716,13 +716,13 @@ pub inline fn Trace.cell_bounds<T: Lane>(self, view: View, number: Int, edit bou
   (start, cell) = (number * @grid.block, @grid.cell)
   rise = (if view.is_upright { block.slope } else { -block.slope }) - view.slope
   var offset = max(rise, 0) * (cell - 1) - view.slope * (start - view.origin)
-  step = rise * cell
+  rise_per_cell = rise * cell
   for c, extent in block.cells {
     invariant offset == cell_offset(view, block.slope, start, cell, c) and c <= bounds.size
     invariant every done in 0..c { bounds[done] == cell_bound(view, block, start, cell, done) }
 
     bounds[c] = (if view.is_upright { extent.highest } else { -extent.lowest }) + offset
-    offset += step
+    offset += rise_per_cell
   }
 }
 
@@ -742,12 +742,12 @@ inline fn Trace.levels<T: Lane>(self, view: View, cell: Size) -> [Level; max_cel
   offset: Offset = cell * @grid.cell
   heights = @heights[min(view.origin + offset, @heights.size)..].first_items(@grid.cell)
   var levels: [Level; max_cell] = [-max_level; max_cell]
-  step = @step_in(view)
-  if heights.size == max_cell and step is none {
+  tick = @tick_in(view)
+  if heights.size == max_cell and tick is none {
     for k in 0..max_cell { levels[k] = view.level(heights[k].fine(), offset + k) }
   } else {
     for k, height in heights {
-      levels[k] = view.level(rounded(height.fine(), step, view.is_upright), offset + k)
+      levels[k] = view.level(rounded(height.fine(), tick, view.is_upright), offset + k)
     }
   }
 

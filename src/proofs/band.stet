@@ -136,7 +136,7 @@ proof fn partners_lie<T: Lane>(band: Band<T>, trace: Trace<T>) {
 }
 
 // A pair's levels add up to its move, less the slope. If it's missed, that's a quantum or more
-// above the error, or a step once they're rounded. No pair is missed at lag 0.
+// above the error, or a tick once they're rounded. No pair is missed at lag 0.
 proof fn exceeds_by_a_quantum<T: Lane>(band: Band<T>, trace: Trace<T>, pair: Pair) {
   require band.is_sound(trace) and band.misses(trace, pair)
   claim {
@@ -148,9 +148,9 @@ proof fn exceeds_by_a_quantum<T: Lane>(band: Band<T>, trace: Trace<T>, pair: Pai
 
   claim {
     k = pair.lag() - band.number * trace.grid.block
-    if trace.step is some(step) {
+    if trace.tick is some(tick) {
       band.sum(trace, pair, is_rounded: true)
-        >= on_step(band.errors[k].fine(), step, false) - band.slope * k + step
+        >= on_tick(band.errors[k].fine(), tick, false) - band.slope * k + tick
     } else {
       band.sum(trace, pair, is_rounded: true) == band.sum(trace, pair, is_rounded: false)
     }
@@ -160,10 +160,10 @@ proof fn exceeds_by_a_quantum<T: Lane>(band: Band<T>, trace: Trace<T>, pair: Pai
   is_on_scale(trace, pair.earlier)
   is_on_scale(trace, pair.later)
   wholes_subtract(trace.scale, trace.move(pair), band.errors[k].fine())
-  if trace.step is some(step) {
+  if trace.tick is some(tick) {
     (earlier, later) = (trace.height(pair.earlier), trace.height(pair.later))
     (higher, lower) = if pair.is_rising { (later, earlier) } else { (earlier, later) }
-    exceeds_by_a_step(higher, lower, band.errors[k].fine(), step)
+    exceeds_by_a_tick(higher, lower, band.errors[k].fine(), tick)
   }
 }
 

@@ -39,19 +39,19 @@ proof fn is_taken_in<T: Lane>(trace: Trace<T>, view: View, number: Int, at: Int)
   require trace.is_in_block(number, at)
   claim 0 <= number < trace.blocks.size and trace.blocks_in(view).size == trace.blocks.size
   claim {
-    fine = on_step(trace.height(at), trace.step_in(view), view.is_upright)
+    fine = on_tick(trace.height(at), trace.tick_in(view), view.is_upright)
     trace.blocks_in(view)[number].takes_in(fine, at - number * trace.grid.block, trace.grid.cell)
   }
 }
 
-// A rise that's over an error is a whole step over it, once each is rounded.
-pub proof fn exceeds_by_a_step(higher: Int, lower: Int, error: Int, step: Step) {
+// A rise that's over an error is a whole tick over it, once each is rounded.
+pub proof fn exceeds_by_a_tick(higher: Int, lower: Int, error: Int, tick: Tick) {
   require higher - lower > error
-  claim on_step(higher, step, true) - on_step(lower, step, false)
-    >= on_step(error, step, false) + step
+  claim on_tick(higher, tick, true) - on_tick(lower, tick, false)
+    >= on_tick(error, tick, false) + tick
 
-  (a, b, c) = ((higher + step - 1).floor_div(step), lower.floor_div(step), error.floor_div(step))
-  prove a * step >= higher and b * step <= lower and c * step <= error
+  (a, b, c) = ((higher + tick - 1).floor_div(tick), lower.floor_div(tick), error.floor_div(tick))
+  prove a * tick >= higher and b * tick <= lower and c * tick <= error
 }
 
 spec fn cell_offset(view: View, slope: Int, start: Int, cell: Int, c: Int) -> Int {
