@@ -14,6 +14,7 @@ import ./allowances { Allowed }
 import ./analysis { Analysis }
 import ./curve_file
 import ./gaps { Gaps }
+import ./hints
 import ./offset
 import ./packed_samples
 import ./state { Capture, Curve, Findings, Progress, State, database }
@@ -95,12 +96,16 @@ fn analyze(check: Check, capture: Capture, earlier_tries: Int) -> Finished? {
   gaps = contents.gaps
   var trace = take contents.trace
   var offset_micro_ppb: i128? = none
+
+  // The search is quick on a counter's readings because they lie on its ticks, which the trace's
+  // quantum usually shows. Filled samples hide that, so the tick is looked for again. But removing
+  // an offset moves the readings off their ticks and onto tilted lines, so then only a tilt helps.
   if capture.removes_offset {
     leveled = offset.remove(trace)
-    trace = packed_samples.unpack_bytes(leveled.packed).with_tilt()
+    trace = hints.with_tilt(packed_samples.unpack_bytes(leveled.packed))
     offset_micro_ppb = leveled.line.micro_ppb(capture.sampling)
   } else if gaps.filled > 0 {
-    trace = trace.with_tick()
+    trace = hints.with_tick(trace)
   }
 
   Finished { analysis: analysis.of(trace, capture.sampling, capture.mask), offset_micro_ppb, gaps }

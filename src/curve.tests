@@ -1,5 +1,6 @@
 import ./clocks { AnyGrid, Faults, Wander, plain_curve }
 import ./fold { Gain, max_gain }
+import ./hints
 import ./trace { Grid }
 import ./units { max_phase }
 
@@ -60,7 +61,8 @@ test "the curve is exact when the samples' range needs over 32 bits" (
 }
 
 fn found_with_tilt(samples: [Phase], grid: Grid) -> List<Spread> {
-  clocks.pieces_in(clocks.trace_of(samples, grid).with_tilt()).flat_map(piece => piece.errors())
+  clocks.pieces_in(hints.with_tilt(clocks.trace_of(samples, grid)))
+    .flat_map(piece => piece.errors())
 }
 
 test "the curve is exact with a tilt, when a counter's readings have lost their offset" (
@@ -74,7 +76,8 @@ test "the curve is exact with a tilt, when a counter's readings have lost their 
 }
 
 fn found_with_tick(samples: [Phase], grid: Grid) -> List<Spread> {
-  clocks.pieces_in(clocks.trace_of(samples, grid).with_tick()).flat_map(piece => piece.errors())
+  clocks.pieces_in(hints.with_tick(clocks.trace_of(samples, grid)))
+    .flat_map(piece => piece.errors())
 }
 
 // Each run of missed readings has a place and a length.
@@ -104,7 +107,7 @@ test "the curve is exact with a tick, when a counter's missed readings have been
 
 test "the tick is found, though filled samples aren't on it" {
   samples = with_runs(List.filled_by(300, at => at * 5 + at * at % 23), 1_000, [(1, 5), (3, 30)])
-  :narrow(trace) = clocks.trace_of(samples).with_tick() else panic("its range is small")
+  :narrow(trace) = hints.with_tick(clocks.trace_of(samples)) else panic("its range is small")
   expect trace.scale.quantum == 1 and trace.scale.spread(trace.tick else 0) == 1_000
 }
 

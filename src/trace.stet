@@ -423,61 +423,18 @@ fn blocks_from<T: Lane>(
   helpers.compute(() => List.filled_by(size, k => block_at(first + k, heights, scale, grid, tilt)))
 }
 
-// The same samples, ready for a search once their offset has been removed. A counter's readings
-// then lie along lines that are barely tilted, and millions of pairs come within a femtosecond of
-// the curve. It takes the lines' very slope to rule those out, and in one block the noise hides it.
-//
-// It fails only if it's canceled.
-pub fn AnyTrace.with_tilt(take self) -> AnyTrace {
+// The same samples, in blocks that take this slope if it fits. It fails only if it's canceled.
+pub fn Trace.with_tilt<T: Lane>(take self, tilt: Slope?) -> Trace<T> {
   claim if succeeds { result.samples() == (old self).samples() }
 
-  match take self {
-    :narrow(trace) => :narrow(trace.with_tilt())
-    :wide(trace) => :wide(trace.with_tilt())
-  }
-}
-
-fn Trace.with_tilt<T: Lane>(take self) -> Trace<T> {
-  claim if succeeds { result.samples() == (old self).samples() }
-
-  tilt = @outline().usual_slope(@grid)
   Trace(take @heights, @scale, @grid, tilt)
 }
 
-// The median slope between blocks' extremes, taken a sixteenth of the capture apart so that it's
-// precise. Returns none if there's only one block.
-fn Outline.usual_slope(self, grid: Grid) -> Slope? {
-  apart = @highs.size.ceil_div(16)
-  var gains = List<Int>()
-  for block in apart..@highs.size {
-    gains.push(@highs[block] - @highs[block - apart])
-    gains.push(@lows[block] - @lows[block - apart])
-  }
-
-  gains.sort()
-  median = try gains.get(gains.size / 2)
-  (median / (apart * grid.block)).clamp(-max_slope, max_slope)
-}
-
-// The same samples, ready for a search though some were filled in. A search rules out most pairs of
-// a counter's readings because they'd have to beat an error by a whole tick, but one filled sample
-// can shrink the quantum to a femtosecond. So this finds the tick again, and the search bounds a
-// pair by rounding its lower sample down and its higher one up. A bad tick only makes that slower.
-//
-// It fails only if it's canceled.
-pub fn AnyTrace.with_tick(take self) -> AnyTrace {
+// The same samples, with blocks that allow for rounding them to this tick. It fails only if it's
+// canceled.
+pub fn Trace.with_tick<T: Lane>(take self, tick: Tick) -> Trace<T> {
   claim if succeeds { result.samples() == (old self).samples() }
 
-  match take self {
-    :narrow(trace) => :narrow(trace.with_tick())
-    :wide(trace) => :wide(trace.with_tick())
-  }
-}
-
-fn Trace.with_tick<T: Lane>(take self) -> Trace<T> {
-  claim if succeeds { result.samples() == (old self).samples() }
-
-  tick = helpers.compute(() => @tick_of_readings()) else return self
   widened = helpers.compute(() => List.filled_by(@blocks.size, number => @widened_at(number, tick)))
   Trace { ..self, tick, widened }
 }
@@ -491,24 +448,6 @@ fn Trace.widened_at<T: Lane>(self, number: Size, tick: Tick) -> Block {
     @grid.cell,
     tick,
   )
-}
-
-// A filled sample is within a quantum of the line between its neighbors, so one that isn't is a
-// reading, as the lowest is. This tries one of those in each cell, and returns none if they have no
-// tick that's over a quantum.
-fn Trace.tick_of_readings<T: Lane>(self) -> Tick? {
-  (heights, quantum) = (@heights, 1 << @scale.fraction_bits())
-  var tick = 0
-  for start in 1..heights.size - 1 by @grid.cell {
-    for at in start..min(start + @grid.cell, heights.size - 1) {
-      bend = heights[at - 1].fine() - 2 * heights[at].fine() + heights[at + 1].fine()
-      if bend.abs() <= quantum { continue }
-      tick = tick.gcd(heights[at].fine())
-      break
-    }
-  }
-
-  if tick > quantum { Tick.of(tick) } else { none }
 }
 
 // A sample's fine height.
