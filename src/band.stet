@@ -17,9 +17,10 @@ import ./bits { set_bits }
 import ./sliding { Tracker }
 import ./trace {
   difference_is_attained, exceeds_by_a_tick, has_a_block, is_in_its_block, is_on_scale,
-  place_in_cell, stays_attained, wholes_subtract, Lane, Level, Pair, Slope, Tick, Trace, View,
-  highest, max_cell, max_level, on_tick, rounded, slope_of,
+  place_in_cell, stays_attained, wholes_subtract, Lane, Level, Pair, Slope, Tick, Trace, max_cell,
+  max_level, on_tick, rounded, slope_of,
 }
+import ./views { View, highest, level_with }
 
 // The pairs that rise, or that fall, from the samples of one block. No pair's levels add up to more
 // than `bound`.
@@ -196,9 +197,9 @@ inline fn Band.bound_of<T: Lane>(self, trace: Trace<T>, tile: Tile) -> Int {
 
   (earlier, later) = @views(trace, tile)
   partner = tile.block + @number
-  var to = trace.block_bound(later, partner)
-  if partner + 1 < trace.blocks.size { to = max(to, trace.block_bound(later, partner + 1)) }
-  trace.block_bound(earlier, tile.block) + to
+  var to = later.block_bound(trace, partner)
+  if partner + 1 < trace.blocks.size { to = max(to, later.block_bound(trace, partner + 1)) }
+  earlier.block_bound(trace, tile.block) + to
 }
 
 // Bounds on the levels in the cells of a tile's earlier samples, and of its later ones. A cell
@@ -211,9 +212,9 @@ inline fn Band.cells<T: Lane>(self, trace: Trace<T>, tile: Tile, is_rounded: Boo
 
   (earlier, later) = @views(trace, tile, is_rounded)
   var cells = Cells { earlier: [-max_level; 64], later: [-max_level; 128] }
-  trace.cell_bounds(earlier, tile.block, edit cells.earlier)
-  trace.cell_bounds(later, tile.block + @number, edit cells.later)
-  trace.cell_bounds(later, tile.block + @number + 1, edit cells.later[trace.grid.cells()..])
+  earlier.cell_bounds(trace, tile.block, edit cells.earlier)
+  later.cell_bounds(trace, tile.block + @number, edit cells.later)
+  later.cell_bounds(trace, tile.block + @number + 1, edit cells.later[trace.grid.cells()..])
   proof partners_lie(self, trace)
   cells
 }
@@ -228,11 +229,11 @@ simd fn Band.probe<T: Lane>(edit self, trace: Trace<T>, tile: Tile) {
   (earlier, later) = @views(trace, tile)
   var cells = @cells(trace, tile)
   for _ in 0..probes {
-    if trace.take_peak(earlier, edit cells.earlier).first() is some(at) {
+    if earlier.take_peak(trace, edit cells.earlier).first() is some(at) {
       @compare_earlier(trace, tile, at, 0, @errors.size)
     }
 
-    if trace.take_peak(later, edit cells.later).first() is some(at) {
+    if later.take_peak(trace, edit cells.later).first() is some(at) {
       @compare_later(trace, tile, at, 0, at + 1)
     }
   }
@@ -338,7 +339,7 @@ inline fn Band.search_cell<T: Lane>(
 
   if top < least_of_all { return }
   ((view, _), width) = (@views(trace, tile), trace.grid.cell)
-  for k in set_bits(trace.levels_from(view, cell, least_of_all)) {
+  for k in set_bits(view.levels_from(trace, cell, least_of_all)) {
     invariant @follows(trace, old self)
     invariant every pair: Pair {
       if @misses_in_cell(trace, tile, cell, pair) {
@@ -347,7 +348,7 @@ inline fn Band.search_cell<T: Lane>(
     }
 
     at = view.origin + cell * width + k
-    level = trace.level_at(view, at)
+    level = view.level_at(trace, at)
     @compare_in_strips(trace, tile, at, strips & masks.bitmask_x64(strip => least[strip] <= level))
   }
 
@@ -458,7 +459,7 @@ inline fn Band.search_later_cell<T: Lane>(
   }
 
   (_, later) = @views(trace, tile)
-  samples = trace.levels_from(later, cell, least)
+  samples = later.levels_from(trace, cell, least)
   @compare_each_later(trace, tile, later.origin + cell * trace.grid.cell, samples)
 }
 
@@ -510,7 +511,7 @@ inline fn Band.search_peaks<T: Lane>(edit self, trace: Trace<T>, tile: Tile, edi
   (_, later) = @views(trace, tile)
   for _ in 0..most_peaks {
     if highest(cells.later) + common < mean_bar { return }
-    peak = trace.take_peak(later, edit cells.later)
+    peak = later.take_peak(trace, edit cells.later)
     @compare_each_later(trace, tile, peak.start, peak.samples)
   }
 }

@@ -3,10 +3,10 @@
 // Each sample is held as its height above the lowest. Heights are counted in the capture's quantum,
 // the amount that all of its samples differ by multiples of, so most captures fit in 32 bits. They
 // come with the extremes of each block, and of each cell of a block, which let a search pass over
-// most of them unread.
+// most of them unread. If src/hints.stet has guessed a *tilt* or a counter's *tick*, the blocks
+// allow for that too.
 part proofs/trace
 
-import masks
 import ./helpers
 import ./mtie { error_at }
 import ./units { Phase, Spread, max_phase }
@@ -49,7 +49,7 @@ pub inline fn rounded(fine: Fine, tick: Tick?, is_up: Bool) -> Rounded {
 }
 
 pub const max_cell = 64
-const max_block = 64 * max_cell
+pub const max_block = 64 * max_cell
 const fraction_bits = 16
 
 // What a height is held in.
@@ -140,6 +140,12 @@ pub data Grid { cell: Size = max_cell, block: Size = max_block }
 
 pub fn Grid.cells(self) -> Int { @block / @cell }
 
+// The cell that a sample is in, if they're counted from the sample `origin`.
+pub spec fn Grid.cell_of(self, origin: Int, at: Int) -> Int {
+  opaque
+  (at - origin).floor_div(@cell)
+}
+
 // The extremes of some fine heights, which may have had a slope taken out.
 pub data Extent { highest: Int, lowest: Int }
 
@@ -164,7 +170,7 @@ spec fn Block.describes<T: Lane>(self, heights: [T], cell: Int) -> Bool {
 }
 
 // Whether the block's extents take in this height, which is `at` samples past its first.
-spec fn Block.takes_in(self, fine: Int, at: Int, cell: Int) -> Bool {
+pub spec fn Block.takes_in(self, fine: Int, at: Int, cell: Int) -> Bool {
   level = fine - @slope * at
   @flat.has(fine) and @sloped.has(level) and is_in_its_cell(@cells, cell, at, level)
 }
@@ -284,7 +290,7 @@ pub type Trace<T: Lane> {
   pub readonly blocks: List<Block>,
   pub readonly tilt: Slope?,  // a slope that each block has in place of its own, if it fits as well
   pub readonly tick: Tick? = none,
-  widened: List<Block> = [],  // the blocks again, if there's a tick
+  pub readonly widened: List<Block> = [],  // the blocks again, if there's a tick
 }
   claim @blocks.size == @heights.size.ceil_div(@grid.block)
   claim every number, block in @blocks { is_block(block, number, @heights, @scale, @grid) }
@@ -546,216 +552,4 @@ pub fn Trace.phases<T: Lane>(self, from: Size, to: Size) -> List<Phase> {
   claim result == @samples()[from..to]
 
   @heights[from..to].map(height => Phase(@scale.lowest + @scale.spread(height.fine())))
-}
-
-// A way of looking at the heights: upright or upside down, and less a slope from the sample
-// `origin`. What a height looks like is its *level*. If the view `is_rounded` and the trace has a
-// tick, a height is first rounded the way that raises its level.
-pub data View { is_upright: Bool, is_rounded: Bool, slope: Slope, origin: Size }
-
-inline fn Trace.tick_in<T: Lane>(self, view: View) -> Tick? {
-  if view.is_rounded { @tick } else { none }
-}
-
-inline fn Trace.blocks_in<T: Lane>(self, view: View) -> [Block] {
-  if @tick_in(view) is none { @blocks } else { @widened }
-}
-
-pub inline fn Trace.level_at<T: Lane>(self, view: View, at: Size) -> Int {
-  claim result == @level(view, at)
-
-  view.level(rounded(@heights[at].fine(), @tick_in(view), view.is_upright), at - view.origin)
-}
-
-// The level of a sample that's `offset` past the origin.
-inline fn View.level(self, fine: Rounded, offset: Int) -> Int {
-  (if @is_upright { fine } else { -fine }) - @slope * offset
-}
-
-pub spec fn Trace.level<T: Lane>(self, view: View, at: Int) -> Int {
-  @level_with(view.is_upright, view.is_rounded, view.slope, view.origin, at)
-}
-
-pub spec fn Trace.level_with<T: Lane>(
-  self,
-  is_upright: Bool,
-  is_rounded: Bool,
-  slope: Int,
-  origin: Int,
-  at: Int,
-) -> Int {
-  opaque
-  fine = on_tick(@height(at), if is_rounded { @tick } else { none }, is_upright)
-  (if is_upright { fine } else { -fine }) - slope * (at - origin)
-}
-
-// The cell that a sample is in, if they're counted from the sample `origin`.
-pub spec fn Grid.cell_of(self, origin: Int, at: Int) -> Int {
-  opaque
-  (at - origin).floor_div(@cell)
-}
-
-// Whether a sample's level is within its cell's bound. The cells are counted from `origin`.
-pub spec fn Trace.is_under<T: Lane>(
-  self,
-  bounds: [Level],
-  view: View,
-  origin: Int,
-  at: Int,
-) -> Bool {
-  cell = @grid.cell_of(origin, at)
-  0 <= cell < bounds.size and @level(view, at) <= bounds[cell]
-}
-
-// No level in `start..end` is above this. `extent` covers them, less `slope` from `block_start`.
-inline fn View.bound(
-  self,
-  extent: Extent,
-  slope: Slope,
-  block_start: Int,
-  start: Int,
-  end: Int,
-) -> Int {
-  claim every at in start..end {
-    top = if @is_upright { extent.highest } else { -extent.lowest }
-    rise = if @is_upright { slope } else { -slope }
-    top + rise * (at - block_start) - @slope * (at - @origin) <= result
-  }
-
-  (top, rise) = if @is_upright { (extent.highest, slope) } else { (-extent.lowest, -slope) }
-  at = if rise > @slope { end - 1 } else { start }
-  top + rise * (at - block_start) - @slope * (at - @origin)
-}
-
-// No level in this block is above the result.
-pub inline fn Trace.block_bound<T: Lane>(self, view: View, number: Int) -> Int {
-  claim every at in 0..@heights.size {
-    if @is_in_block(number, at) { @level(view, at) <= result }
-  } by {
-    is_taken_in(self, view, number, at)
-  }
-
-  (block, start) = (@blocks_in(view)[number], number * @grid.block)
-  end = min(start + @grid.block, @heights.size)
-  min(
-    view.bound(block.flat, 0, start, start, end),
-    view.bound(block.sloped, block.slope, start, start, end),
-  )
-}
-
-// Sets a bound on the levels in each cell of this block, if there's such a block.
-pub inline fn Trace.cell_bounds<T: Lane>(self, view: View, number: Int, edit bounds: [Level]) {
-  claim every at in 0..@heights.size {
-    if @is_in_block(number, at) { @is_under(bounds, view, number * @grid.block, at) }
-  } by {
-    is_within_cell_bound(self, view, number, at)
-  }
-
-  block = @blocks_in(view).get(number) else return
-  (start, cell) = (number * @grid.block, @grid.cell)
-  rise = (if view.is_upright { block.slope } else { -block.slope }) - view.slope
-  var offset = max(rise, 0) * (cell - 1) - view.slope * (start - view.origin)
-  rise_per_cell = rise * cell
-  for c, extent in block.cells {
-    invariant offset == cell_offset(view, block.slope, start, cell, c) and c <= bounds.size
-    invariant every done in 0..c { bounds[done] == cell_bound(view, block, start, cell, done) }
-
-    bounds[c] = (if view.is_upright { extent.highest } else { -extent.lowest }) + offset
-    offset += rise_per_cell
-  }
-}
-
-// The levels in a cell, which is counted from the view's origin. Where there's no sample, it has
-// the lowest level.
-inline fn Trace.levels<T: Lane>(self, view: View, cell: Size) -> [Level; max_cell] {
-  claim every at in 0..@heights.size {
-    k = at - view.origin - cell * @grid.cell
-    if @grid.cell_of(view.origin, at) == cell {
-      0 <= k < max_cell and result[k] == @level(view, at) and result[k] > -max_level
-    }
-  } by {
-    place_in_cell(@grid, view.origin, at)
-    level_is_above_lowest(self, view, at)
-  }
-
-  offset: Offset = cell * @grid.cell
-  heights = @heights[min(view.origin + offset, @heights.size)..].first_items(@grid.cell)
-  var levels: [Level; max_cell] = [-max_level; max_cell]
-  tick = @tick_in(view)
-  if heights.size == max_cell and tick is none {
-    for k in 0..max_cell { levels[k] = view.level(heights[k].fine(), offset + k) }
-  } else {
-    for k, height in heights {
-      levels[k] = view.level(rounded(height.fine(), tick, view.is_upright), offset + k)
-    }
-  }
-
-  levels
-}
-
-type Offset = Int where 0 <= it <= 2 * max_block
-
-// A mask of the cell's samples whose level is at least `least`.
-pub inline fn Trace.levels_from<T: Lane>(self, view: View, cell: Size, least: Int) -> u64 {
-  claim every at in 0..@heights.size {
-    if @grid.cell_of(view.origin, at) == cell and @level(view, at) >= least {
-      has_bit(result, at - view.origin - cell * @grid.cell)
-    }
-  }
-
-  (levels, bar) = (@levels(view, cell), max(least, 1 - max_level))
-  masks.bitmask_x64(k => levels[k] >= bar)
-}
-
-// Some samples of one cell: its first sample's position, and a mask.
-pub data Peak { start: Size, samples: u64 }
-
-// Finds the highest samples that are within the highest of these bounds on cells, and lowers that
-// bound to below them.
-pub inline fn Trace.take_peak<T: Lane, n>(self, view: View, edit bounds: [Level; n]) -> Peak {
-  claim every at in 0..@heights.size {
-    if @is_under(old bounds, view, view.origin, at) {
-      @is_under(bounds, view, view.origin, at) or has_bit(result.samples, at - result.start)
-    }
-  }
-
-  top = highest(bounds)
-  if top == -max_level { return Peak { start: 0, samples: 0 } }
-  var cell = 0
-  for half in 0..n / 64 {
-    found = masks.bitmask_x64(c => bounds[half * 64 + c] == top)
-    if found != 0 { cell = half * 64 + masks.first_set_bit(found) }
-  }
-
-  levels = @levels(view, cell)
-  var peak = -max_level, next = -max_level
-  for k in 0..max_cell {
-    invariant every done in 0..k { levels[done] > top or levels[done] <= peak }
-
-    peak = max(peak, if levels[k] <= top { levels[k] } else { -max_level })
-  }
-
-  for k in 0..max_cell {
-    invariant every done in 0..k { levels[done] >= peak or levels[done] <= next }
-
-    next = max(next, if levels[k] < peak { levels[k] } else { -max_level })
-  }
-
-  bounds[cell] = next
-  Peak {
-    start: view.origin + cell * @grid.cell,
-    samples: masks.bitmask_x64(k => levels[k] == peak),
-  }
-}
-
-pub fn Peak.first(self) -> Size? {
-  if @samples == 0 { none } else { @start + masks.first_set_bit(@samples) }
-}
-
-pub inline fn highest<n>(levels: [Level; n]) -> Level {
-  claim every k in 0..n { levels[k] <= result }
-
-  var top = -max_level
-  for k in 0..n { top = max(top, levels[k]) }
-  top
 }

@@ -37,11 +37,18 @@ spec fn Band.strip_of<T: Lane>(self, trace: Trace<T>, pair: Pair) -> Int {
 }
 
 spec fn Band.earlier_level<T: Lane>(self, trace: Trace<T>, pair: Pair, is_rounded: Bool) -> Int {
-  trace.level_with(not pair.is_rising, is_rounded, -@slope, origin_of(trace, 0, pair), pair.earlier)
+  level_with(
+    trace,
+    not pair.is_rising,
+    is_rounded,
+    -@slope,
+    origin_of(trace, 0, pair),
+    pair.earlier,
+  )
 }
 
 spec fn Band.later_level<T: Lane>(self, trace: Trace<T>, pair: Pair, is_rounded: Bool) -> Int {
-  trace.level_with(pair.is_rising, is_rounded, @slope, origin_of(trace, @number, pair), pair.later)
+  level_with(trace, pair.is_rising, is_rounded, @slope, origin_of(trace, @number, pair), pair.later)
 }
 
 spec fn Band.sum<T: Lane>(self, trace: Trace<T>, pair: Pair, is_rounded: Bool) -> Int {

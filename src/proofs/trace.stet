@@ -34,16 +34,6 @@ proof fn is_described<T: Lane>(trace: Trace<T>, number: Int, at: Int) {
   unfold is_block(block, number, trace.heights, trace.scale, trace.grid)
 }
 
-// The same, for the block and the height as a view has them.
-proof fn is_taken_in<T: Lane>(trace: Trace<T>, view: View, number: Int, at: Int) {
-  require trace.is_in_block(number, at)
-  claim 0 <= number < trace.blocks.size and trace.blocks_in(view).size == trace.blocks.size
-  claim {
-    fine = on_tick(trace.height(at), trace.tick_in(view), view.is_upright)
-    trace.blocks_in(view)[number].takes_in(fine, at - number * trace.grid.block, trace.grid.cell)
-  }
-}
-
 // A rise that's over an error is a whole tick over it, once each is rounded.
 pub proof fn exceeds_by_a_tick(higher: Int, lower: Int, error: Int, tick: Tick) {
   require higher - lower > error
@@ -52,42 +42,6 @@ pub proof fn exceeds_by_a_tick(higher: Int, lower: Int, error: Int, tick: Tick) 
 
   (a, b, c) = ((higher + tick - 1).floor_div(tick), lower.floor_div(tick), error.floor_div(tick))
   prove a * tick >= higher and b * tick <= lower and c * tick <= error
-}
-
-spec fn cell_offset(view: View, slope: Int, start: Int, cell: Int, c: Int) -> Int {
-  rise = (if view.is_upright { slope } else { -slope }) - view.slope
-  max(rise, 0) * (cell - 1) - view.slope * (start - view.origin) + rise * cell * c
-}
-
-spec fn cell_bound(view: View, block: Block, start: Int, cell: Int, c: Int) -> Int {
-  opaque
-
-  require 0 <= c < block.cells.size
-
-  top = if view.is_upright { block.cells[c].highest } else { -block.cells[c].lowest }
-  top + cell_offset(view, block.slope, start, cell, c)
-}
-
-proof fn is_within_cell_bound<T: Lane>(trace: Trace<T>, view: View, number: Int, at: Int) {
-  require trace.is_in_block(number, at)
-  claim 0 <= number < trace.blocks_in(view).size
-  claim {
-    (block, start) = (trace.blocks_in(view)[number], number * trace.grid.block)
-    c = trace.grid.cell_of(start, at)
-    0 <= c < block.cells.size
-      and trace.level(view, at) <= cell_bound(view, block, start, trace.grid.cell, c)
-  }
-
-  is_taken_in(trace, view, number, at)
-  (block, start, cell) = (trace.blocks_in(view)[number], number * trace.grid.block, trace.grid.cell)
-  c = trace.grid.cell_of(start, at)
-  rise = (if view.is_upright { block.slope } else { -block.slope }) - view.slope
-  prove rise * (at - start - c * cell) <= max(rise, 0) * (cell - 1)
-}
-
-// So the lowest level can stand for no sample.
-proof fn level_is_above_lowest<T: Lane>(trace: Trace<T>, view: View, at: Int) {
-  claim if 0 <= at - view.origin <= 3 * max_block { trace.level(view, at) > -max_level }
 }
 
 pub proof fn is_in_its_block<T: Lane>(trace: Trace<T>, at: Int) {
