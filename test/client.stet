@@ -4,7 +4,6 @@ import io
 import json { Json }
 import multipart
 import settings
-import system
 import tasks
 import web
 
@@ -14,20 +13,6 @@ pub data Findings is Json { samples: Int, filled: Int = 0, offset_ppb: F64? = no
 pub data Capture is Json { id: Text, status: Text, result: Findings? }
 
 const usual_mask = `[{"tau_s":1,"limit_ns":100},{"tau_s":1000,"limit_ns":100}]`
-
-// Puts an earlier release's files in the server's DATA.
-pub fn restore(saved: [(Str, [u8])]) {
-  system.private_file_modes()
-  folder: Path = "data"
-  io.make_folders(folder)
-  for (name, bytes) in saved {
-    if name.cut('/') is (subfolder, some(_)) {
-      io.make_folders(folder.inside(subfolder) else panic("that's a path"))
-    }
-
-    io.save(folder.inside(name) else panic("that's a path"), bytes)
-  }
-}
 
 // Starts the server, and waits until it says that it's ready.
 pub fn start() -> exec.Child {
