@@ -48,8 +48,6 @@ An upload or a recheck that has several faults is refused for the first of these
 12. A member's files taking too much space (`over_quota`).
 
 ### Settings and files
-- Only a mask's times have to increase. Its limits may stay level or fall. It may have a single
-  breakpoint, which judges just that observation time.
 - A form that has both `interval_s` and `rate_hz` is refused even if one is empty.
 - A rate goes by its value, as an interval does, so `30.0` and `1e3` are whole numbers.
 - A sample with digits below a femtosecond is rounded to the nearest, or the even one of two. An

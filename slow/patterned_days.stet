@@ -1,5 +1,8 @@
 // Holds the built server to 5 s for the lab's five days, and for days like them with drawn offsets,
-// ticks and periods. It needs four cores to itself. README.md says how to run it.
+// ticks and periods. It needs four cores to itself.
+//
+// Build it with `stet build`, and run it in an empty folder, with the server's path in PROGRAM, a
+// free PORT and that port's URL.
 import random
 import /test/client
 import /test/days { Day, Pattern }
