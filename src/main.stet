@@ -32,7 +32,7 @@ claim never uses private_rows.read_as except [
   access.viewer_as,
 ]
 
-// uploads.stet has the quota, since the library's could refuse the curve of an accepted capture.
+// intake.stet has the quota, since the library's could refuse the curve of an accepted capture.
 const store_options = saved_state.Options {
   files: attachments.Options { max_bytes_per_owner: system.no_limit },
 }
