@@ -7,7 +7,7 @@ import ./helpers
 import ./ladder { Measures, is_measured }
 import ./piece { Piece, Writer, can_be_written }
 import ./stretches { Stretch, are_found, are_searched, is_searched }
-import ./trace { Lane, Trace, has_a_sample }
+import ./trace { Lane, Trace }
 import ./units { Spread }
 
 // It fails only if it's canceled.
@@ -40,12 +40,10 @@ fn gather<T: Lane>(trace: Trace<T>, measures: Measures<T>, stretch: Stretch) -> 
   claim is_searched(trace, stretch, result)
 
   start = stretch.first * trace.grid.block
-  proof has_a_sample(trace, stretch.first)
   var errors = List<T>()
   for lag in start..min(stretch.end * trace.grid.block, trace.heights.size) {
     // Each error so far is the true one, unless that's the one from before the stretch.
     invariant errors.size == lag - start and are_found(trace, start, errors)
-    invariant can_be_written(errors, trace.scale)
 
     move = measures.at(lag)
     error = if errors.last() is some(before) and before > move { before } else { move }

@@ -115,6 +115,8 @@ proof fn tiles_have_the_rest<T: Lane>(
     if is_above(trace, number, least, pair) { is_among(tiles, trace, pair) }
   } by {
     is_within_reach(trace, survey.outline, pair)
+
+    // The pair ends in one of the two blocks that `may_exceed` looks at.
     (block, partner) = (trace.block_of(pair.earlier), trace.block_of(pair.later))
     prove number <= partner - block <= number + 1
   }
